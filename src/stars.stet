@@ -1,0 +1,49 @@
+// Reads the simulator's stars where they lie, whether it keeps an array of structs or an array for
+// each field.
+
+import ./problem { Problem }
+import ./vector { Vector }
+
+// One number for each star. Star i's is values[i * stride], so the stride counts numbers and not
+// bytes, and a stride of 0 gives every star the same number.
+pub data Strided<T: Plain> { values: [T], stride: Int }
+
+pub fn Strided.covers(self, count: Int) -> Bool {
+  @stride >= 0 and (count == 0 or (count > 0 and i128(count - 1) * @stride < @values.size))
+}
+
+pub fn Strided.at(self, star: Int) -> T { @values[star * @stride] }
+
+// One vector for each star.
+pub data StridedVectors { x: Strided<F64>, y: Strided<F64>, z: Strided<F64> }
+
+pub fn StridedVectors.covers(self, count: Int) -> Bool {
+  @x.covers(count) and @y.covers(count) and @z.covers(count)
+}
+
+pub fn StridedVectors.at(self, star: Int) -> Vector {
+  Vector(@x.at(star), @y.at(star), @z.at(star))
+}
+
+// The simulator's stars. One whose mass is 0 is a tracer, which feels gravity and exerts none.
+pub data Stars {
+  count: Int,
+  positions: StridedVectors,
+  velocities: StridedVectors,
+  masses: Strided<F64>,
+}
+
+pub fn Stars.is_readable(self) -> Bool {
+  @positions.covers(@count) and @velocities.covers(@count) and @masses.covers(@count)
+}
+
+pub fn Stars.validate(self) fails Problem {
+  if not @is_readable() { fail :bad_layout }
+
+  for star in 0..@count {
+    is_valid = @positions.at(star).is_finite()
+      and @velocities.at(star).is_finite()
+      and 0.0 <= @masses.at(star) <= F64.max_value()
+    if not is_valid { fail :bad_star(star) }
+  }
+}
