@@ -4,3 +4,5 @@ pub type Problem =
   | bad_layout
   // This star has a negative mass, or a number that isn't finite.
   | bad_star(Int)
+  // A scratch array is too small.
+  | out_of_scratch

@@ -1,5 +1,7 @@
 // Stars for the tests to share.
 
+import random
+import ./body { Body }
 import ./stars { Stars, Strided, StridedVectors }
 import ./vector { Vector, zero }
 
@@ -30,4 +32,41 @@ pub fn view(numbers: [F64]) -> Stars {
 
 fn field(numbers: [F64], offset: Size) -> Strided<F64> {
   Strided { values: numbers[min(offset, numbers.size)..], stride: numbers_per_star }
+}
+
+pub fn bodies_of(stars: [Star]) -> List<Body> {
+  List.filled_by(stars.size, star => Body {
+    position: stars[star].position,
+    mass: stars[star].mass,
+    star,
+  })
+}
+
+// Arrangements of stars, most of which are hard on a tree.
+pub type Shape = ball | disk | grid | pile | three_piles | neighboring_floats | shrinking_gaps
+
+// Stars of uneven masses and velocities. One in five is a tracer.
+pub fn scatter(shape: Shape, count: Size, seed: Int) -> List<Star> {
+  var rng = random.new(seed)
+  List.filled_by(count, index => Star {
+    position: place(shape, index, edit rng),
+    velocity: normal_vector(edit rng),
+    mass: if rng.chance(0.2) { 0.0 } else { 0.1 + rng.float() },
+  })
+}
+
+fn place(shape: Shape, index: Int, edit rng: random.Rng) -> Vector {
+  match shape {
+    :ball => normal_vector(edit rng)
+    :disk => Vector { ..normal_vector(edit rng), z: 0.0 }
+    :grid => Vector(F64(rng.below(5)), F64(rng.below(5)), F64(rng.below(5)))
+    :pile => Vector(0.1, 0.2, 0.3)
+    :three_piles => Vector(0.1, 0.2, 0.3).times(F64(rng.below(3)))
+    :neighboring_floats => Vector(1.0 + F64(rng.below(3)) * F64.epsilon(), 1.0, 1.0)
+    :shrinking_gaps => Vector(F64(0.4).powi(index), 0.0, 0.0)
+  }
+}
+
+fn normal_vector(edit rng: random.Rng) -> Vector {
+  Vector(rng.normal(), rng.normal(), rng.normal())
 }

@@ -21,6 +21,24 @@ pub fn Vector.divided_by(self, divisor: F64) -> Vector {
   Vector(@x / divisor, @y / divisor, @z / divisor)
 }
 
+// The smaller of each coordinate. A comparison is faster than `min`, which also looks for a NaN.
+pub fn Vector.lowest(self, other: Vector) -> Vector {
+  Vector(
+    if @x < other.x { @x } else { other.x },
+    if @y < other.y { @y } else { other.y },
+    if @z < other.z { @z } else { other.z },
+  )
+}
+
+// The larger of each coordinate.
+pub fn Vector.highest(self, other: Vector) -> Vector {
+  Vector(
+    if @x > other.x { @x } else { other.x },
+    if @y > other.y { @y } else { other.y },
+    if @z > other.z { @z } else { other.z },
+  )
+}
+
 pub fn Vector.length_squared(self) -> F64 { @x * @x + @y * @y + @z * @z }
 
 pub fn Vector.length(self) -> F64 { @length_squared().sqrt() }

@@ -1,0 +1,83 @@
+// The library's working copy of the stars, and how it's measured and sorted into octants.
+
+import ./vector { Vector, zero }
+
+// Scratch space for one star, which the library is free to reorder.
+pub data Body {
+  position: Vector,
+  mass: F64,
+  // Its index in the simulator's arrays.
+  star: Int,
+}
+
+// Where some bodies are, and what they weigh. `low` and `high` are the corners of their box.
+pub data Extent { low: Vector, high: Vector, mass: F64, center_of_mass: Vector }
+
+pub fn Extent.of(bodies: [Body]) -> Extent {
+  require not bodies.is_empty()
+
+  // Measuring from one of the bodies gives an exact center to those that share a position.
+  origin = bodies[0].position
+  var low = origin, high = origin, mass = 0.0, moment = zero
+  for body in bodies {
+    low = low.lowest(body.position)
+    high = high.highest(body.position)
+    mass += body.mass
+    moment = moment.plus(body.position.minus(origin).times(body.mass))
+  }
+
+  center_of_mass = if mass == 0.0 { origin } else { origin.plus(moment.divided_by(mass)) }
+  Extent { low, high, mass, center_of_mass }
+}
+
+// The side of the smallest cube that holds the bodies.
+pub fn Extent.side(self) -> F64 {
+  edges = @high.minus(@low)
+  max(edges.x, max(edges.y, edges.z))
+}
+
+// The middle of that cube. Its corner is at `low`, so that a thin disk isn't cut into two layers.
+pub fn Extent.middle(self) -> Vector {
+  half = @side() / 2.0
+  @low.plus(Vector(half, half, half))
+}
+
+// Part k of some bodies is those in cuts[k]..cuts[k + 1], and may be empty.
+pub type Cuts = [Int; 9]
+
+// Sorts the bodies into the eight octants around `middle`. No part ever gets all of them.
+pub fn split(edit bodies: [Body], middle: Vector) -> Cuts {
+  require bodies.size >= 2
+
+  size = bodies.size
+  half = partition(edit bodies, 0, size, body => body.position.x < middle.x)
+  (a, b, c) = quarter(edit bodies, 0, half, middle)
+  (d, e, f) = quarter(edit bodies, half, size, middle)
+  cuts = [0, a, b, c, half, d, e, f, size]
+  if cuts.any(cut => 0 < cut < size) { return cuts }
+
+  // No plane comes between bodies that share a position. Halving them by number keeps the tree
+  // shallow, and spares them from being summed pair by pair.
+  [0, size / 2, size, size, size, size, size, size, size]
+}
+
+// Sorts bodies[first..end] into four quadrants by y and z, and returns the cuts between those.
+fn quarter(edit bodies: [Body], first: Int, end: Int, middle: Vector) -> (Int, Int, Int) {
+  half = partition(edit bodies, first, end, body => body.position.y < middle.y)
+  lower = partition(edit bodies, first, half, body => body.position.z < middle.z)
+  upper = partition(edit bodies, half, end, body => body.position.z < middle.z)
+  (lower, half, upper)
+}
+
+// Moves the low ones of bodies[first..end] ahead of the others, and returns where they end.
+inline fn partition(edit bodies: [Body], first: Int, end: Int, is_low: fn(Body) -> Bool) -> Int {
+  var cut = first
+  for at in first..end {
+    // Swapping every body is cheaper than a branch that can't be predicted.
+    step = Int(is_low(bodies[at]))
+    bodies.swap(at, cut)
+    cut += step
+  }
+
+  cut
+}

@@ -1,0 +1,85 @@
+// Sorts bodies into nested cubes, in the caller's scratch space.
+//
+// A cube's bodies are side by side, and so are its children. Each cube links to the one to visit
+// after it, so neither building the tree nor walking it needs a stack, however deep it is.
+
+import ./body { Body, Cuts, Extent, split }
+import ./problem { Problem }
+import ./vector { Vector, zero }
+
+// A cube with more bodies than this is split. Timings from 8 to 16 hardly differ.
+const max_leaf_bodies = 12
+
+// The link to no cube. It's the root's index, since nothing links to that.
+pub const no_cube = 0
+
+// What a cube looks like from far away.
+pub data PointMass {
+  position: Vector,
+  mass: F64,
+  // The square of the distance from `position` within which the cube has to be opened.
+  reach_squared: F64,
+}
+
+// Scratch space for one cube of the tree.
+pub data Cube {
+  // It contains bodies[first..end].
+  first: Int,
+  end: Int,
+  // The first of the cubes inside it.
+  child: Int = no_cube,
+  // The cube whose bodies come next: its sibling, or else an ancestor's.
+  next: Int,
+  point: PointMass = PointMass { position: zero, mass: 0.0, reach_squared: 0.0 },
+}
+
+// Reorders the bodies, and returns how many of the cubes it used. Two for each body are enough.
+pub fn build(edit bodies: [Body], edit cubes: [Cube], opening_angle: F64) -> Int fails Problem {
+  if bodies.is_empty() { return 0 }
+  if cubes.is_empty() { fail :out_of_scratch }
+
+  // cubes[at..used] are the ones that haven't been measured or split yet.
+  cubes[0] = Cube { first: 0, end: bodies.size, next: no_cube }
+  var at = 0, used = 1
+  while at < used {
+    edit inside = bodies[cubes[at].first..cubes[at].end]
+    extent = Extent.of(inside)
+    cubes[at].point = point_mass(extent, opening_angle)
+    if inside.size > max_leaf_bodies {
+      cuts = split(edit inside, extent.middle())
+      used = add_children(edit cubes, used, at, cuts)
+    }
+
+    at += 1
+  }
+
+  used
+}
+
+// Appends a cube for each part of cubes[at] that isn't empty, and returns how many are then in use.
+fn add_children(edit cubes: [Cube], used: Int, at: Int, cuts: Cuts) -> Int fails Problem {
+  parent = cubes[at]
+  var free = used
+  for part in 0..8 {
+    (first, end) = (parent.first + cuts[part], parent.first + cuts[part + 1])
+    if first == end { continue }
+    if free == cubes.size { fail :out_of_scratch }
+
+    cubes[free] = Cube { first, end, next: if end == parent.end { parent.next } else { free + 1 } }
+    free += 1
+  }
+
+  cubes[at].child = used
+  free
+}
+
+fn point_mass(extent: Extent, opening_angle: F64) -> PointMass {
+  // Bodies at one position, or with no mass, pull exactly as a point does from any distance.
+  is_exact = extent.side() == 0.0 or extent.mass == 0.0
+
+  // Adding the offset (Barnes, 1994) protects a star that's next to the light end of a lopsided
+  // cube.
+  offset = extent.low.plus(extent.high).times(0.5).minus(extent.center_of_mass).length()
+  reach = if is_exact { 0.0 } else { extent.side() / opening_angle + offset }
+  PointMass { position: extent.center_of_mass, mass: extent.mass, reach_squared: reach * reach }
+}

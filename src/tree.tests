@@ -1,0 +1,84 @@
+import ./samples { Shape, bodies_of, scatter }
+
+data Tree { bodies: List<Body>, cubes: List<Cube> }
+
+fn Tree.of(take bodies: List<Body>, room: Size) -> Tree {
+  // C's scratch space may hold anything.
+  var cubes = List.filled(room, Cube { first: -7, end: 1 << 60, child: 3, next: -1 })
+  used = build(edit bodies, edit cubes, 0.5)
+  Tree { bodies, cubes: cubes[..used] }
+}
+
+fn Tree.children(self, parent: Cube) -> List<Cube> {
+  var children = List<Cube>(), at = parent.child
+  while at != no_cube and at != parent.next {
+    children.push(@cubes[at])
+    at = @cubes[at].next
+  }
+
+  children
+}
+
+fn Tree.extent(self, cube: Cube) -> Extent { Extent.of(@bodies[cube.first..cube.end]) }
+
+fn cubes_used(shape: Shape, count: Size, room: Size) -> Int {
+  Tree.of(bodies_of(scatter(shape, count, 1)), room).cubes.size
+}
+
+test "each cube is shared out among its children, and weighs what its bodies do" (
+  shape: Shape,
+  count: u8,
+  seed: Int,
+) {
+  original = bodies_of(scatter(shape, count, seed))
+  tree = Tree.of(original, 2 * original.size)
+  expect tree.bodies.sorted_by(body => body.star) == original
+
+  for cube in tree.cubes {
+    inside = tree.bodies[cube.first..cube.end]
+    children = tree.children(cube)
+    expect children.is_empty() == (inside.size <= max_leaf_bodies)
+    expect children.map(child => child.first) + [cube.end]
+        == [cube.first] + children.map(child => child.end)
+      or children.is_empty()
+
+    var mass = 0.0, moment = zero
+    for body in inside {
+      mass += body.mass
+      moment = moment.plus(body.position.times(body.mass))
+    }
+
+    expect cube.point.mass.is_near(mass, 1e-11)
+    expect cube.point.position.times(mass).minus(moment).length() < 1e-11
+  }
+}
+
+test "a cube is at most half as wide as its parent, and has every body that's in its box" (
+  count: u8,
+  seed: Int,
+) {
+  tree = Tree.of(bodies_of(scatter(each(Shape.ball, :disk), count, seed)), 512)
+  for cube in tree.cubes {
+    box = tree.extent(cube)
+    expect tree.children(cube).all(child => tree.extent(child).side() <= box.side() / 2.0)
+
+    in_box =
+      tree.bodies.filter(body => body.position.highest(box.low).lowest(box.high) == body.position)
+    expect in_box == tree.bodies[cube.first..cube.end]
+  }
+}
+
+test "a tree fits in exactly the cubes that it uses, and no fewer" {
+  shape = each(Shape.all)
+  needed = cubes_used(shape, 100, 200)
+  expect cubes_used(shape, 100, needed) == needed
+  expect cubes_used(shape, 100, each(0, 1, needed - 1)) fails :out_of_scratch
+}
+
+test "stars at one position make a small tree" { expect cubes_used(:pile, 4096, 8192) == 1023 }
+
+test "the deepest trees take nearly two cubes for each star" {
+  expect cubes_used(:shrinking_gaps, 700, 1400) == 2 * (700 - max_leaf_bodies) + 1
+}
+
+test "no stars need no cubes" { expect cubes_used(:ball, 0, 0) == 0 }
