@@ -1,0 +1,51 @@
+// The Barnes-Hut walk, which decides which cubes each group of bodies opens.
+
+import ./body { Body }
+import ./group { Group, Pull, lanes }
+import ./problem { Problem }
+import ./settings { Settings }
+import ./tree { Cube, no_cube }
+
+// Reorders the bodies, and sets pulls[i] to what all the others do to bodies[i].
+pub fn find_pulls(edit bodies: [Body], edit pulls: [Pull], edit cubes: [Cube], settings: Settings)
+    fails Problem {
+  require pulls.size == bodies.size
+
+  used = tree.build(edit bodies, edit cubes, settings.opening_angle)
+  pulls.parallel_chunks(lanes, (first, edit chunk) => {
+    pull_on_group(bodies, cubes[..used], settings, first, edit chunk)
+  })
+}
+
+simd fn pull_on_group(
+  bodies: [Body],
+  cubes: [Cube],
+  settings: Settings,
+  first: Int,
+  edit pulls: [Pull],
+) {
+  var group = Group(bodies, first, first + pulls.size, settings.softening)
+  walk(edit group, bodies, cubes)
+  for lane in 0..pulls.size {
+    pulls[lane] = group.pull(lane, settings.gravitational_constant)
+  }
+}
+
+// A cube is opened for the whole group if any one member needs that.
+inline fn walk(edit group: Group, bodies: [Body], cubes: [Cube]) {
+  var at = 0
+  loop {
+    cube = cubes[at]
+    if not group.has_member_in(cube) and group.is_far_from(cube) {
+      group.add_cube(cube)
+      at = cube.next
+    } else if cube.child != no_cube {
+      at = cube.child
+    } else {
+      for inside in cube.first..cube.end { group.add_body(bodies, inside) }
+      at = cube.next
+    }
+
+    if at == no_cube { return }
+  }
+}

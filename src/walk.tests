@@ -1,0 +1,70 @@
+import ./direct { direct_sum }
+import ./samples { Shape, Star, bodies_of, scatter }
+import ./vector { Vector, zero }
+
+// Returns the pulls in the stars' own order.
+fn pulls_on(stars: [Star], settings: Settings) -> List<Pull> {
+  var bodies = bodies_of(stars)
+  var pulls = List.filled(stars.size, Pull { acceleration: zero, potential: F64.nan() })
+  var cubes = List.filled(2 * stars.size, Cube { first: -1, end: -1, next: -1 })
+  find_pulls(edit bodies, edit pulls, edit cubes, settings)
+
+  var ordered = copy pulls
+  for at, body in bodies { ordered[body.star] = pulls[at] }
+  ordered
+}
+
+fn expect_direct_sums(stars: [Star], opening_angle: F64, tolerance: F64) {
+  settings = Settings { gravitational_constant: 3.0, softening: 0.01, opening_angle }
+  for star, pull in pulls_on(stars, settings) {
+    exact = direct_sum(stars, star, settings)
+    expect pull.acceleration.minus(exact.acceleration).length() <= tolerance * exact.scale
+    expect (pull.potential - exact.potential).abs() <= tolerance * -exact.potential
+  }
+}
+
+type Count = Int where 0 <= it <= 150
+
+test "an opening angle of 0 gives the direct sum" (shape: Shape, count: Count, seed: Int) {
+  expect_direct_sums(scatter(shape, count, seed), 0.0, 1e-13)
+}
+
+// A single mass leaves out the cube's quadrupole, which for an even square is angle^2 / 8.
+test "the error falls with the square of the opening angle" {
+  angle = each(0.125, 0.25, 0.5)
+  expect_direct_sums(scatter(each(Shape.all), 500, 1), angle, angle * angle / 8.0)
+}
+
+// With a softening that dwarfs every distance, the potential is just the mass that was counted.
+test "each star feels every other star once, and never itself" (
+  shape: Shape,
+  count: Count,
+  seed: Int,
+) {
+  stars = scatter(shape, count, seed)
+  settings = Settings { gravitational_constant: 1e9, softening: 1e9, opening_angle: each(0.7, 1e6) }
+  var total = 0.0
+  for star in stars { total += star.mass }
+
+  for star, pull in pulls_on(stars, settings) {
+    expect pull.potential.is_near(stars[star].mass - total, 1e-9)
+  }
+}
+
+// The light star is so far from the root's center of mass that distance alone wouldn't open it.
+test "a cube that contains the star is opened at any angle" {
+  stars = [Star { position: zero, mass: 1000.0 }, Star { position: Vector(2.0, 0.0, 0.0) }]
+    + List.filled(15, Star { position: zero, mass: 0.0 })
+  settings = Settings { gravitational_constant: 1.0, softening: 0.0, opening_angle: 1e6 }
+  expect pulls_on(stars, settings)[1].potential.is_near(-500.0, 1e-11)
+}
+
+test "a distant cube counts as one mass" {
+  stars = List.filled(lanes, Star { position: zero, mass: 0.0 })
+    + [Star { position: Vector(9.0, 0.0, 0.0) }, Star { position: Vector(11.0, 0.0, 0.0) }]
+  settings = Settings { gravitational_constant: 1.0, softening: 0.0, opening_angle: 0.21 }
+  expect pulls_on(stars, settings)[0].potential.is_near(-2.0 / 10.0, 1e-15)
+
+  narrower = Settings { ..settings, opening_angle: 0.19 }
+  expect pulls_on(stars, narrower)[0].potential.is_near(-1.0 / 9.0 - 1.0 / 11.0, 1e-15)
+}
