@@ -8,3 +8,17 @@ pub type Problem =
   | bad_star(Int)
   // A scratch array is too small.
   | out_of_scratch
+  // An answer for this star isn't finite. Either it shares its position with another star and the
+  // softening is 0, or the numbers are too large for a double.
+  | infinite_result(Int)
+
+// Says what went wrong, without the star's index. The text is a constant, with no zero after it.
+export fn Problem.message(self) -> Str {
+  match self {
+    :bad_settings => "a setting is outside its range"
+    :bad_layout => "the count or a stride is negative, or an array is too short"
+    :bad_star(_) => "a star has a negative mass, or a number that isn't finite"
+    :out_of_scratch => "the scratch space ran out"
+    :infinite_result(_) => "two stars meet with no softening, or a result is too large for a double"
+  }
+}

@@ -1,6 +1,7 @@
 // Reads the simulator's stars where they lie, whether it keeps an array of structs or an array for
 // each field.
 
+import ./body { Body }
 import ./problem { Problem }
 import ./vector { Vector }
 
@@ -46,4 +47,8 @@ pub fn Stars.validate(self) fails Problem {
       and 0.0 <= @masses.at(star) <= F64.max_value()
     if not is_valid { fail :bad_star(star) }
   }
+}
+
+pub fn Stars.body(self, star: Int) -> Body {
+  Body { position: @positions.at(star), mass: @masses.at(star), star }
 }

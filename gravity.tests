@@ -1,0 +1,164 @@
+import ./src/direct { direct_sum }
+import ./src/samples { Shape, Star, packed, scatter, view }
+import ./src/vector { zero }
+
+const exact = Settings { gravitational_constant: 1.0, softening: 0.05, opening_angle: 0.0 }
+const unsoftened = Settings { ..exact, softening: 0.0 }
+
+const old_vector = Vector(7.0, 8.0, 9.0)
+const old_energy = Energy { kinetic: 5.0, potential: 6.0 }
+
+// The arrays that a C caller would own.
+data Caller {
+  numbers: List<F64>,
+  bodies: List<Body>,
+  pulls: List<Pull>,
+  cubes: List<Cube>,
+  accelerations: List<Vector>,
+  energies: List<Energy>,
+}
+
+fn Caller.new(stars: [Star]) -> Caller {
+  count = stars.size
+  Caller {
+    numbers: packed(stars),
+    bodies: List.filled(count, Body { position: zero, mass: F64.nan(), star: -1 }),
+    pulls: List.filled(count, Pull { acceleration: zero, potential: F64.nan() }),
+    cubes: List.filled(max_cubes_per_star * count, Cube { first: -1, end: -1, next: -1 }),
+    accelerations: List.filled(count, old_vector),
+    energies: List.filled(count, old_energy),
+  }
+}
+
+fn Caller.accelerate(edit self, settings: Settings = exact) -> Energy {
+  accelerate(
+    view(@numbers),
+    settings,
+    edit @bodies,
+    edit @pulls,
+    edit @cubes,
+    edit @accelerations,
+    edit @energies,
+  )
+}
+
+fn Caller.is_untouched(self) -> Bool {
+  @accelerations.all(each => each == old_vector) and @energies.all(each => each == old_energy)
+}
+
+test "two stars follow Newton's law" {
+  var caller = Caller([
+    Star { position: Vector(0.0, 2.0, 0.0), velocity: Vector(3.0, 0.0, 4.0), mass: 1.0 },
+    Star { position: zero, mass: 8.0 },
+  ])
+  total = caller.accelerate(unsoftened)
+  expect caller.accelerations[0].minus(Vector(0.0, -2.0, 0.0)).length() < 1e-14
+  expect caller.accelerations[1].minus(Vector(0.0, 0.25, 0.0)).length() < 1e-14
+  expect caller.energies[0].kinetic == 12.5 and caller.energies[0].potential.is_near(-4.0, 1e-14)
+  expect total.kinetic == 12.5 and total.potential.is_near(-4.0, 1e-14)
+}
+
+test "galaxies can be measured in meters and kilograms" {
+  var caller = Caller([
+    Star { position: zero, mass: 2e42 },
+    Star { position: Vector(2e22, 0.0, 0.0), mass: 4e42 },
+  ])
+  total = caller.accelerate(Settings { ..unsoftened, gravitational_constant: 6.674e-11 })
+  expect (caller.accelerations[0].x / 6.674e-13).is_near(1.0, 1e-14)
+  expect (total.potential / -2.6696e52).is_near(1.0, 1e-14)
+}
+
+test "each star gets its own answers" (shape: Shape, count: u8, seed: Int) {
+  stars = scatter(shape, count / 2, seed)
+  var caller = Caller(stars)
+  _ = caller.accelerate()
+  for index, star in stars {
+    sum = direct_sum(stars, index, exact)
+    expect caller.accelerations[index].minus(sum.acceleration).length() <= 1e-13 * sum.scale
+    expect caller.energies[index].potential.is_near(sum.potential, 1e-10)
+    expect caller.energies[index].kinetic == star.velocity.length_squared() / 2.0
+  }
+}
+
+test "no stars have no energy" {
+  var caller = Caller([])
+  expect caller.accelerate() == Energy { kinetic: 0.0, potential: 0.0 }
+}
+
+test "a lone star feels nothing, and the outputs past it are left alone" {
+  var caller = Caller(scatter(:ball, 2, 1))
+  caller.numbers = packed([Star { position: old_vector }])
+  expect caller.accelerate(each(exact, unsoftened)) == Energy { kinetic: 0.0, potential: 0.0 }
+  expect caller.accelerations == [zero, old_vector] and caller.energies[1] == old_energy
+}
+
+type Shortage = of_bodies | of_pulls | of_cubes
+
+fn Caller.run_short(edit self, shortage: Shortage) {
+  match shortage {
+    :of_bodies => _ = @bodies.pop()
+    :of_pulls => _ = @pulls.pop()
+    :of_cubes => @cubes.truncate(5)
+  }
+}
+
+test "running out of scratch space leaves the outputs untouched" {
+  var caller = Caller(scatter(each(Shape.all), 200, 1))
+  caller.run_short(each(Shortage.all))
+  expect caller.accelerate() fails :out_of_scratch
+  expect caller.is_untouched()
+}
+
+test "stars at one position need softening, unless they're all tracers" {
+  var caller = Caller(List.filled(each(2, 100), Star { position: old_vector }))
+  expect caller.accelerate(unsoftened) fails :infinite_result(_)
+  expect caller.is_untouched()
+
+  var tracers = Caller(List.filled(100, Star { position: old_vector, mass: 0.0 }))
+  expect tracers.accelerate(unsoftened) == Energy { kinetic: 0.0, potential: 0.0 }
+}
+
+test "any numbers give finite answers, or else a failure that changes nothing" (
+  stars: List<Star>,
+  copies: u8,
+  softening: F64,
+) {
+  var caller = Caller(stars.flat_map(star => List.filled(copies % 8, star)))
+  total = caller.accelerate(Settings { ..exact, softening, opening_angle: 0.7 }) catch _ {
+    expect caller.is_untouched()
+    return
+  }
+
+  expect total.is_finite() and caller.energies.all(Energy.is_finite)
+  expect caller.accelerations.all(Vector.is_finite)
+}
+
+test "an answer that overflows is refused" {
+  huge = Vector(F64.max_value(), 0.0, 0.0)
+  extreme = each(
+    Star { position: huge },
+    Star { position: zero, velocity: huge },
+    Star { position: zero, mass: 1e308 },
+  )
+  var caller = Caller(scatter(:ball, 40, 1) + [extreme, extreme])
+  expect caller.accelerate() fails :infinite_result(_)
+  expect caller.is_untouched()
+}
+
+test "bad settings are refused" {
+  bad = each(-1.0, F64.nan(), F64.infinity())
+  settings = each(
+    Settings { ..exact, gravitational_constant: 0.0 },
+    Settings { ..exact, gravitational_constant: bad },
+    Settings { ..exact, softening: bad },
+    Settings { ..exact, opening_angle: bad },
+  )
+  var caller = Caller(scatter(:ball, 3, 1))
+  expect caller.accelerate(settings) fails :bad_settings
+}
+
+test "a short output is refused" {
+  var caller = Caller(scatter(:ball, 3, 1))
+  if each(true, false) { caller.accelerations.truncate(2) } else { caller.energies.truncate(2) }
+  expect caller.accelerate() fails :bad_layout
+}
