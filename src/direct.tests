@@ -27,3 +27,17 @@ pub fn direct_sum(stars: [Star], target: Int, settings: Settings) -> DirectSum {
 
   DirectSum { acceleration: Vector { x, y, z }, potential, scale }
 }
+
+// A star's energy per unit mass, seen from the stars' center of mass.
+pub fn direct_energy(stars: [Star], target: Int, settings: Settings) -> F64 {
+  own = stars[target].velocity
+  var x = 0.0, y = 0.0, z = 0.0, mass = 0.0
+  for other in stars {
+    x += other.mass * (other.velocity.x - own.x)
+    y += other.mass * (other.velocity.y - own.y)
+    z += other.mass * (other.velocity.z - own.z)
+    mass += other.mass
+  }
+
+  (x * x + y * y + z * z) / (2.0 * mass * mass) + direct_sum(stars, target, settings).potential
+}

@@ -1,0 +1,82 @@
+import ./direct { direct_energy }
+import ./samples { Shape, Star, bodies_of, packed, scatter, view }
+
+const exact = Settings { gravitational_constant: 1.0, softening: 0.01, opening_angle: 0.0 }
+
+// Returns the indexes of the stars that are held, in order.
+fn survivors(stars: [Star], settings: Settings = exact) -> List<Int> {
+  numbers = packed(stars)
+  var bodies = bodies_of(stars)
+  var pulls = List.filled(stars.size, Pull { acceleration: zero, potential: F64.nan() })
+  var cubes = List.filled(2 * stars.size, Cube { first: -1, end: -1, next: -1 })
+  held = strip(view(numbers), settings, edit bodies, edit pulls, edit cubes)
+  bodies[..held].map(body => body.star).sorted()
+}
+
+// A star on the x axis that moves along y.
+fn star(x: F64, speed: F64, mass: F64) -> Star {
+  Star { position: Vector(x, 0.0, 0.0), velocity: Vector(0.0, speed, 0.0), mass }
+}
+
+test "a point mass holds the tracers that are below escape speed, however it moves" {
+  drift = each(0.0, 0.1, -1e6 / 3.0)
+  expect survivors([
+    star(1.5, drift + 1.99, 0.0),
+    star(1.5, drift + 2.01, 0.0),
+    star(0.0, drift, 3.0),
+  ]) == [0, 2]
+}
+
+test "a star that only an escaper was holding is stripped in a later round" {
+  core = [star(0.0, 0.0, 10.0), star(1.0, 0.0, 10.0)]
+  follower = star(100.1, 2.0, 0.0)
+  expect survivors(core + [star(100.0, 0.0, 1.0), follower]) == [0, 1, 2, 3]
+  expect survivors(core + [star(100.0, 2.0, 1.0), follower]) == [0, 1]
+}
+
+test "a fast tail doesn't take the core with it" {
+  core = scatter(:ball, 100, 1)
+  tail = scatter(:ball, each(1, 30, 80), 2)
+    .map(each => Star { ..each, velocity: each.velocity.plus(Vector(1e4, 0.0, 0.0)), mass: 0.5 })
+  expect survivors(core + tail) == List.filled_by(100, index => index)
+}
+
+test "a pair that flies apart leaves its heavier star, or neither in a tie" {
+  expect survivors([star(0.0, -9.0, 1.0), star(1.0, 9.0, 2.0)]) == [1]
+  expect survivors([star(0.0, -9.0, 1.0), star(1.0, 9.0, 1.0)]) == []
+}
+
+test "escapers of equal energy are all dropped, however their mean rounds" {
+  expect survivors([star(0.0, 0.0, 1.0)] + List.filled(each(1..40), star(1.0, 3.3, 0.0))) == [0]
+}
+
+test "tracers alone hold nothing" {
+  expect survivors(List.filled(each(0, 1, 50), star(1.0, 0.0, 0.0))) == []
+}
+
+test "the stars that remain hold each other" (shape: Shape, count: u8, seed: Int) {
+  stars = scatter(shape, count / 2, seed)
+  settings = Settings { ..exact, gravitational_constant: 8.0 / F64(stars.size + 1), softening: 1.0 }
+  held = survivors(stars, settings).map(index => stars[index])
+  for index in 0..held.size { expect direct_energy(held, index, settings) <= 1e-12 }
+}
+
+// The plain version removes the one worst escaper, and then works everything out again.
+fn survivors_one_by_one(stars: [Star], settings: Settings) -> List<Int> {
+  var held = List.filled_by(stars.size, index => index)
+  loop {
+    rest = held.map(index => stars[index])
+    energies = List.filled_by(rest.size, at => direct_energy(rest, at, settings))
+    worst = energies.find_max_by(each => each) else return held
+    if energies[worst] <= 0.0 { return held }
+    _ = held.remove(worst)
+  }
+}
+
+test "a warm cluster keeps the stars that it would if they left one by one" {
+  stars = scatter(:ball, 80, each(1..=5))
+  settings = Settings { ..exact, gravitational_constant: 0.15 }
+  held = survivors(stars, settings)
+  expect 20 < held.size < 78
+  expect held == survivors_one_by_one(stars, settings)
+}
