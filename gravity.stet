@@ -4,8 +4,10 @@
 
 import ./src/body { Body }
 import ./src/energy { Energy }
+import ./src/galaxies { Homes }
 import ./src/group { Pull }
 import ./src/problem { Problem }
+import ./src/remnant { Remnant }
 import ./src/settings { Settings }
 import ./src/stars { Stars }
 import ./src/tree { Cube }
@@ -33,9 +35,8 @@ export fn accelerate(
   if accelerations.size < count or energies.size < count { fail :bad_layout }
   settings.validate()
   stars.validate()
-  if bodies.size < count or pulls.size < count { fail :out_of_scratch }
 
-  for star in 0..count { bodies[star] = stars.body(star) }
+  load(stars, edit bodies, pulls)
   find_pulls(edit bodies[..count], edit pulls[..count], edit cubes, settings)
   total = energy.checked_total(stars, bodies[..count], pulls[..count])
 
@@ -45,4 +46,48 @@ export fn accelerate(
   }
 
   total
+}
+
+// Finds what each galaxy still holds, by stripping its escaping stars until none is left. Only its
+// own remaining stars count toward holding one. If it fails, `is_bound` and `remnants` are
+// untouched.
+//
+// `homes` gives each star's galaxy, as an index into `remnants`. `bodies`, `pulls` and `cubes` are
+// scratch space, as they are for `accelerate`.
+export fn find_bound(
+  stars: Stars,
+  homes: Homes,
+  settings: Settings,
+  edit bodies: [Body],
+  edit pulls: [Pull],
+  edit cubes: [Cube],
+  edit is_bound: [Bool],
+  edit remnants: [Remnant],
+) fails Problem {
+  count = stars.count
+  if is_bound.size < count { fail :bad_layout }
+  settings.validate()
+  stars.validate()
+  galaxies.validate(homes, count, remnants.size)
+
+  load(stars, edit bodies, pulls)
+  bound = galaxies.strip_each(
+    stars,
+    homes,
+    settings,
+    edit bodies[..count],
+    edit pulls[..count],
+    edit cubes,
+  )
+
+  is_bound[..count].fill(false)
+  for body in bodies[..bound] { is_bound[body.star] = true }
+  galaxies.summarize(stars, homes, bodies[..bound], edit remnants)
+}
+
+// Copies the stars into scratch space.
+fn load(stars: Stars, edit bodies: [Body], pulls: [Pull]) fails Problem {
+  if bodies.size < stars.count or pulls.size < stars.count { fail :out_of_scratch }
+
+  for star in 0..stars.count { bodies[star] = stars.body(star) }
 }

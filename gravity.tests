@@ -1,4 +1,4 @@
-import ./src/direct { direct_sum }
+import ./src/direct { direct_energy, direct_sum }
 import ./src/samples { Shape, Star, packed, scatter, view }
 import ./src/vector { zero }
 
@@ -7,26 +7,36 @@ const unsoftened = Settings { ..exact, softening: 0.0 }
 
 const old_vector = Vector(7.0, 8.0, 9.0)
 const old_energy = Energy { kinetic: 5.0, potential: 6.0 }
+const old_remnant = Remnant { star_count: -1 }
+
+fn old_flags(count: Size) -> List<Bool> { List.filled_by(count, star => star % 3 == 0) }
 
 // The arrays that a C caller would own.
 data Caller {
   numbers: List<F64>,
+  homes: List<i32>,
   bodies: List<Body>,
   pulls: List<Pull>,
   cubes: List<Cube>,
   accelerations: List<Vector>,
   energies: List<Energy>,
+  is_bound: List<Bool>,
+  remnants: List<Remnant>,
 }
 
+// The stars take turns to be in galaxies 2 and 0, and galaxy 1 has none.
 fn Caller.new(stars: [Star]) -> Caller {
   count = stars.size
   Caller {
     numbers: packed(stars),
+    homes: List.filled_by(count, star => i32(if star % 2 == 0 { 2 } else { 0 })),
     bodies: List.filled(count, Body { position: zero, mass: F64.nan(), star: -1 }),
     pulls: List.filled(count, Pull { acceleration: zero, potential: F64.nan() }),
     cubes: List.filled(max_cubes_per_star * count, Cube { first: -1, end: -1, next: -1 }),
     accelerations: List.filled(count, old_vector),
     energies: List.filled(count, old_energy),
+    is_bound: old_flags(count),
+    remnants: List.filled(3, old_remnant),
   }
 }
 
@@ -42,8 +52,24 @@ fn Caller.accelerate(edit self, settings: Settings = exact) -> Energy {
   )
 }
 
+fn Caller.find_bound(edit self, settings: Settings = exact) {
+  find_bound(
+    view(@numbers),
+    Homes { values: @homes, stride: 1 },
+    settings,
+    edit @bodies,
+    edit @pulls,
+    edit @cubes,
+    edit @is_bound,
+    edit @remnants,
+  )
+}
+
 fn Caller.is_untouched(self) -> Bool {
-  @accelerations.all(each => each == old_vector) and @energies.all(each => each == old_energy)
+  @accelerations.all(each => each == old_vector)
+    and @energies.all(each => each == old_energy)
+    and @is_bound == old_flags(@is_bound.size)
+    and @remnants.all(each => each == old_remnant)
 }
 
 test "two stars follow Newton's law" {
@@ -106,12 +132,15 @@ test "running out of scratch space leaves the outputs untouched" {
   var caller = Caller(scatter(each(Shape.all), 200, 1))
   caller.run_short(each(Shortage.all))
   expect caller.accelerate() fails :out_of_scratch
+  expect caller.find_bound() fails :out_of_scratch
   expect caller.is_untouched()
 }
 
 test "stars at one position need softening, unless they're all tracers" {
   var caller = Caller(List.filled(each(2, 100), Star { position: old_vector }))
+  caller.homes.fill(0)
   expect caller.accelerate(unsoftened) fails :infinite_result(_)
+  expect caller.find_bound(unsoftened) fails :infinite_result(_)
   expect caller.is_untouched()
 
   var tracers = Caller(List.filled(100, Star { position: old_vector, mass: 0.0 }))
@@ -140,8 +169,9 @@ test "an answer that overflows is refused" {
     Star { position: zero, velocity: huge },
     Star { position: zero, mass: 1e308 },
   )
-  var caller = Caller(scatter(:ball, 40, 1) + [extreme, extreme])
+  var caller = Caller(scatter(:ball, 40, 1) + List.filled(4, extreme))
   expect caller.accelerate() fails :infinite_result(_)
+  expect caller.find_bound() fails :infinite_result(_)
   expect caller.is_untouched()
 }
 
@@ -155,10 +185,100 @@ test "bad settings are refused" {
   )
   var caller = Caller(scatter(:ball, 3, 1))
   expect caller.accelerate(settings) fails :bad_settings
+  expect caller.find_bound(settings) fails :bad_settings
 }
 
 test "a short output is refused" {
   var caller = Caller(scatter(:ball, 3, 1))
   if each(true, false) { caller.accelerations.truncate(2) } else { caller.energies.truncate(2) }
   expect caller.accelerate() fails :bad_layout
+
+  caller.is_bound.truncate(2)
+  expect caller.find_bound() fails :bad_layout
+}
+
+test "each galaxy reports what it holds, and holds only its own stars" {
+  (near, far, fast) = (Vector(4.0, 0.0, 0.0), Vector(1e3, 0.0, 0.0), Vector(0.0, 50.0, 0.0))
+  var caller = Caller([
+    Star { position: zero, mass: 3.0 },
+    Star { position: far, velocity: fast, mass: 5.0 },
+    Star { position: far, velocity: fast },  // This one has left with the other galaxy.
+    Star { position: far, velocity: fast, mass: 2.0 },
+    Star { position: near, velocity: Vector(0.0, 0.0, 1.0) },
+  ])
+  caller.find_bound()
+  expect caller.is_bound == [true, true, false, true, true]
+  expect caller.remnants == [
+    Remnant { star_count: 2, mass: 7.0, position: far, velocity: fast },
+    Remnant {},
+    Remnant {
+      star_count: 2,
+      mass: 4.0,
+      position: Vector(1.0, 0.0, 0.0),
+      velocity: Vector(0.0, 0.0, 0.25),
+    },
+  ]
+}
+
+test "every bound star is held by the bound stars of its galaxy" (
+  shape: Shape,
+  count: u8,
+  seed: Int,
+) {
+  stars = scatter(shape, count, seed)
+  settings = Settings {
+    ..exact,
+    gravitational_constant: 16.0 / F64(stars.size + 1),
+    softening: 1.0,
+  }
+
+  var caller = Caller(stars)
+  caller.find_bound(settings)
+  for galaxy, remnant in caller.remnants {
+    var held = List<Star>(), mass = 0.0
+    for index, star in stars {
+      if caller.is_bound[index] and caller.homes[index] == galaxy {
+        held.push(star)
+        mass += star.mass
+      }
+    }
+
+    expect remnant.star_count == held.size and remnant.mass.is_near(mass, 1e-11)
+    for index in 0..held.size { expect direct_energy(held, index, settings) <= 1e-12 }
+  }
+}
+
+test "running out in the last galaxy leaves the first one's outputs untouched too" {
+  var caller = Caller(scatter(:pile, 200, 1))
+  caller.homes.fill(2)
+  caller.homes[..3].fill(0)
+  caller.run_short(:of_cubes)
+  expect caller.find_bound() fails :out_of_scratch
+  expect caller.is_untouched()
+}
+
+test "a home that's unknown or missing is refused" {
+  var caller = Caller(scatter(:ball, 3, 1))
+  caller.homes[1] = each(-1, 3)
+  expect caller.find_bound() fails :unknown_galaxy(1)
+
+  caller.homes.truncate(2)
+  expect caller.find_bound() fails :bad_layout
+}
+
+test "any numbers give finite remnants, or else a failure that changes nothing" (
+  stars: List<Star>,
+  copies: u8,
+) {
+  var caller = Caller(stars.flat_map(star => List.filled(copies % 8, star)))
+  caller.find_bound(Settings { ..exact, opening_angle: 0.7 }) catch _ {
+    expect caller.is_untouched()
+    return
+  }
+
+  for remnant in caller.remnants {
+    expect remnant.mass.is_finite()
+      and remnant.position.is_finite()
+      and remnant.velocity.is_finite()
+  }
 }

@@ -13,6 +13,9 @@ type Row = [F64; lanes]
 // Scratch space for what all the other stars do to one.
 pub data Pull { acceleration: Vector, potential: F64 }
 
+// Two bodies that meet with no softening show up in the acceleration, and not in the potential.
+pub fn Pull.is_finite(self) -> Bool { @acceleration.is_finite() and @potential.is_finite() }
+
 // Lane k has bodies[first + k]. The sums leave out the factor G.
 pub type Group {
   pub readonly first: Int,

@@ -6,6 +6,8 @@ pub type Problem =
   | bad_layout
   // This star has a negative mass, or a number that isn't finite.
   | bad_star(Int)
+  // This star's home galaxy isn't an index into the remnants.
+  | unknown_galaxy(Int)
   // A scratch array is too small.
   | out_of_scratch
   // An answer for this star isn't finite. Either it shares its position with another star and the
@@ -18,6 +20,7 @@ export fn Problem.message(self) -> Str {
     :bad_settings => "a setting is outside its range"
     :bad_layout => "the count or a stride is negative, or an array is too short"
     :bad_star(_) => "a star has a negative mass, or a number that isn't finite"
+    :unknown_galaxy(_) => "a star's home galaxy isn't an index into the remnants"
     :out_of_scratch => "the scratch space ran out"
     :infinite_result(_) => "two stars meet with no softening, or a result is too large for a double"
   }

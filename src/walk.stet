@@ -15,6 +15,10 @@ pub fn find_pulls(edit bodies: [Body], edit pulls: [Pull], edit cubes: [Cube], s
   pulls.parallel_chunks(lanes, (first, edit chunk) => {
     pull_on_group(bodies, cubes[..used], settings, first, edit chunk)
   })
+
+  for at, pull in pulls {
+    if not pull.is_finite() { fail :infinite_result(bodies[at].star) }
+  }
 }
 
 simd fn pull_on_group(

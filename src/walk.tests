@@ -51,12 +51,13 @@ test "each star feels every other star once, and never itself" (
   }
 }
 
-// The light star is so far from the root's center of mass that distance alone wouldn't open it.
+// The light stars fill a group, so far from the root's center of mass that distance wouldn't open
+// it.
 test "a cube that contains the star is opened at any angle" {
-  stars = [Star { position: zero, mass: 1000.0 }, Star { position: Vector(2.0, 0.0, 0.0) }]
-    + List.filled(15, Star { position: zero, mass: 0.0 })
-  settings = Settings { gravitational_constant: 1.0, softening: 0.0, opening_angle: 1e6 }
-  expect pulls_on(stars, settings)[1].potential.is_near(-500.0, 1e-11)
+  stars = List.filled(lanes, Star { position: Vector(2.0, 0.0, 0.0) })
+    + List.filled(lanes, Star { position: zero, mass: 1000.0 })
+  settings = Settings { gravitational_constant: 1.0, softening: 1.5, opening_angle: 1e6 }
+  expect pulls_on(stars, settings)[0].potential.is_near(-16_000.0 / 2.5 - 15.0 / 1.5, 1e-10)
 }
 
 test "a distant cube counts as one mass" {
