@@ -9,6 +9,9 @@ compile() {
     -pthread -lm -o "dist/$1"
 }
 
+compile tests
+dist/tests
+
 # The collision conserves energy, and costs the light galaxy far more of its mass than the heavy one.
 compile collide
 dist/collide > dist/collide.txt

@@ -1,0 +1,168 @@
+// Tests what only the built library shows: C's layouts, its threads, and a million stars.
+#include <assert.h>
+#include <pthread.h>
+#include <string.h>
+#include <time.h>
+
+#include "universe.h"
+
+#define BYTES(slice) ((slice).size * sizeof *(slice).data)
+#define SCRIBBLE(slice) memset((slice).data, 0xA5, BYTES(slice))
+#define SAME(a, b) (memcmp((a).data, (b).data, BYTES(a)) == 0)
+
+static Universe galaxies(size_t count) {
+  Universe u = universe_new(count);
+  place_galaxies(&u);
+  return u;
+}
+
+static void pile_up(Universe *u) {
+  for (size_t i = 0; i < u->count; i++) u->stars[i].position = (gravity_Vector){0.1, 0.2, 0.3};
+}
+
+static void *call_both(void *u) {
+  assert(accelerate(u).kind == gravity_EnergyOrProblem_ok);
+  assert(find_bound(u).kind == gravity_NothingOrProblem_ok);
+  return NULL;
+}
+
+static bool same_outputs(const Universe *a, const Universe *b) {
+  return SAME(a->accelerations, b->accelerations) && SAME(a->energies, b->energies) &&
+         SAME(a->is_bound, b->is_bound) && SAME(a->remnants, b->remnants);
+}
+
+static double length(double x, double y, double z) { return sqrt(x * x + y * y + z * z); }
+
+// The relative error in a star's acceleration, against the sum over every other star.
+static double error_of(const Universe *u, size_t star) {
+  gravity_Vector here = u->stars[star].position, found = u->accelerations.data[star];
+  double x = 0, y = 0, z = 0, softening = u->settings.softening;
+  for (size_t i = 0; i < u->count; i++) {
+    if (i == star) continue;
+    gravity_Vector there = u->stars[i].position;
+    double dx = there.x - here.x, dy = there.y - here.y, dz = there.z - here.z;
+    double square = dx * dx + dy * dy + dz * dz + softening * softening;
+    double strength = u->stars[i].mass / (square * sqrt(square));
+    x += strength * dx, y += strength * dy, z += strength * dz;
+  }
+  return length(found.x - x, found.y - y, found.z - z) / length(x, y, z);
+}
+
+static double seconds(void) {
+  struct timespec now;
+  clock_gettime(CLOCK_MONOTONIC, &now);
+  return now.tv_sec + now.tv_nsec * 1e-9;
+}
+
+static void test_an_array_for_each_field(void) {
+  double xs[] = {0, 2}, masses[] = {8, 1}, nothing = 0;
+  gravity_StridedF64 zero = {{&nothing, 1}, 0};
+  gravity_Stars stars = {2, {{{xs, 2}, 1}, zero, zero}, {zero, zero, zero}, {{masses, 2}, 1}};
+
+  Universe u = universe_new(2);
+  u.settings.softening = 0;
+  gravity_EnergyOrProblem total = gravity_accelerate(&stars, &u.settings, u.bodies, u.pulls,
+                                                     u.cubes, u.accelerations, u.energies);
+  assert(total.kind == gravity_EnergyOrProblem_ok && fabs(total.ok.potential + 4) < 1e-14);
+  assert(fabs(u.accelerations.data[0].x - 0.25) < 1e-14);
+  assert(fabs(u.accelerations.data[1].x + 2) < 1e-14);
+  universe_free(&u);
+}
+
+static void test_a_bad_star_is_named(void) {
+  Universe u = galaxies(100);
+  u.stars[42].position.y = NAN;
+  gravity_EnergyOrProblem total = accelerate(&u);
+  assert(total.kind == gravity_EnergyOrProblem_failed);
+  assert(total.failed.kind == gravity_Problem_bad_star && total.failed.bad_star == 42);
+  universe_free(&u);
+}
+
+static void test_running_out_of_cubes(bool is_pile) {
+  Universe u = galaxies(5000), before = galaxies(5000);
+  call_both(&u);
+  call_both(&before);
+
+  if (is_pile) pile_up(&u);
+  u.settings.gravitational_constant = 0.1;  // Any answer that's written would now differ.
+  u.cubes.size = 100;
+  u.cubes.data[100].first = -12345;
+
+  gravity_EnergyOrProblem total = accelerate(&u);
+  assert(total.kind == gravity_EnergyOrProblem_failed);
+  assert(total.failed.kind == gravity_Problem_out_of_scratch);
+  gravity_NothingOrProblem outcome = find_bound(&u);
+  assert(outcome.kind == gravity_NothingOrProblem_failed);
+  assert(outcome.failed.kind == gravity_Problem_out_of_scratch);
+
+  assert(same_outputs(&u, &before) && u.cubes.data[100].first == -12345);
+  universe_free(&u);
+  universe_free(&before);
+}
+
+static void test_threads_and_dirty_scratch_change_nothing(void) {
+  Universe alone = galaxies(20001);
+  gravity_limit_threads(1);
+  call_both(&alone);
+  gravity_limit_threads(0);
+
+  Universe others[3];
+  pthread_t callers[3];
+  for (int i = 0; i < 3; i++) {
+    others[i] = galaxies(alone.count);
+    SCRIBBLE(others[i].bodies), SCRIBBLE(others[i].pulls), SCRIBBLE(others[i].cubes);
+    assert(pthread_create(&callers[i], NULL, call_both, &others[i]) == 0);
+  }
+  for (int i = 0; i < 3; i++) {
+    assert(pthread_join(callers[i], NULL) == 0 && same_outputs(&alone, &others[i]));
+    universe_free(&others[i]);
+  }
+  universe_free(&alone);
+}
+
+static void test_a_million_stars(void) {
+  Universe u = galaxies(1000000);
+  u.cubes.size = u.count / 2;
+
+  double start = seconds();
+  assert(accelerate(&u).kind == gravity_EnergyOrProblem_ok);
+  double middle = seconds();
+  assert(find_bound(&u).kind == gravity_NothingOrProblem_ok);
+  double end = seconds();
+
+  double mean_error = 0;
+  for (size_t i = 0; i < 100; i++) mean_error += error_of(&u, i * 9999) / 100;
+  printf("a million stars: accelerate %.2f s, find_bound %.2f s, mean error %.1e\n",
+         middle - start, end - middle, mean_error);
+  assert(mean_error < 2e-3);
+  assert(u.remnants.data[0].star_count > 499000 && u.remnants.data[1].star_count > 499000);
+  universe_free(&u);
+}
+
+static void test_a_million_stars_at_one_position(void) {
+  Universe u = galaxies(1000000);
+  pile_up(&u);
+
+  double start = seconds();
+  assert(accelerate(&u).kind == gravity_EnergyOrProblem_ok);
+  printf("a million stars at one position: accelerate %.2f s\n", seconds() - start);
+
+  // The lightest star adds 1e-5 to a potential, so one too many or too few would show.
+  for (size_t i = 0; i < u.count; i++) {
+    gravity_Vector pull = u.accelerations.data[i];
+    double potential = -(1.25 - u.stars[i].mass) / u.settings.softening;
+    assert(length(pull.x, pull.y, pull.z) == 0);
+    assert(fabs(u.energies.data[i].potential - potential) < 1e-8);
+  }
+  universe_free(&u);
+}
+
+int main(void) {
+  test_an_array_for_each_field();
+  test_a_bad_star_is_named();
+  test_running_out_of_cubes(false);
+  test_running_out_of_cubes(true);
+  test_threads_and_dirty_scratch_change_nothing();
+  test_a_million_stars();
+  test_a_million_stars_at_one_position();
+}
