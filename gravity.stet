@@ -31,6 +31,10 @@ export fn accelerate(
   edit accelerations: [Vector],
   edit energies: [Energy],
 ) -> Energy fails Problem {
+  claim if fails {
+    identical(accelerations, old accelerations) and identical(energies, old energies)
+  }
+
   count = stars.count
   if accelerations.size < count or energies.size < count { fail :bad_layout }
   settings.validate()
@@ -64,6 +68,10 @@ export fn find_bound(
   edit is_bound: [Bool],
   edit remnants: [Remnant],
 ) fails Problem {
+  claim if fails {
+    is_bound == old is_bound and identical(remnants, old remnants)
+  }
+
   count = stars.count
   if is_bound.size < count { fail :bad_layout }
   settings.validate()
