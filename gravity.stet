@@ -17,6 +17,10 @@ import ./src/walk { find_pulls }
 // This many cubes for each star are enough, wherever the stars are. Galaxies take about 0.3.
 export const max_cubes_per_star = 2
 
+spec fn has_room(stars: Int, bodies: Int, pulls: Int, cubes: Int) -> Bool {
+  bodies >= stars and pulls >= stars and cubes >= max_cubes_per_star * stars
+}
+
 // Writes each star's acceleration and its energy per unit mass, and returns the system's energy.
 // If it fails, `accelerations` and `energies` are untouched.
 //
@@ -33,6 +37,10 @@ export fn accelerate(
 ) -> Energy fails Problem {
   claim if fails {
     identical(accelerations, old accelerations) and identical(energies, old energies)
+  }
+
+  claim if has_room(stars.count, bodies.size, pulls.size, cubes.size) {
+    never (fails :out_of_scratch)
   }
 
   count = stars.count
@@ -70,6 +78,10 @@ export fn find_bound(
 ) fails Problem {
   claim if fails {
     is_bound == old is_bound and identical(remnants, old remnants)
+  }
+
+  claim if has_room(stars.count, bodies.size, pulls.size, cubes.size) {
+    never (fails :out_of_scratch)
   }
 
   count = stars.count

@@ -45,9 +45,19 @@ pub fn Extent.middle(self) -> Vector {
 // Part k of some bodies is those in cuts[k]..cuts[k + 1], and may be empty.
 pub type Cuts = [Int; 9]
 
-// Sorts the bodies into the eight octants around `middle`. No part ever gets all of them.
+// The parts share out `size` bodies, and no part has all of them.
+pub spec fn divides(cuts: Cuts, size: Int) -> Bool {
+  cuts[0] == 0
+    and cuts[8] == size
+    and every k in 0..8 { cuts[k] <= cuts[k + 1] }
+    and any k in 0..9 { 0 < cuts[k] < size }
+}
+
+// Sorts the bodies into the eight octants around `middle`.
 pub fn split(edit bodies: [Body], middle: Vector) -> Cuts {
   require bodies.size >= 2
+  claim is_permutation(bodies, old bodies)
+  claim divides(result, bodies.size)
 
   size = bodies.size
   half = partition(edit bodies, 0, size, body => body.position.x < middle.x)
@@ -63,6 +73,10 @@ pub fn split(edit bodies: [Body], middle: Vector) -> Cuts {
 
 // Sorts bodies[first..end] into four quadrants by y and z, and returns the cuts between those.
 fn quarter(edit bodies: [Body], first: Int, end: Int, middle: Vector) -> (Int, Int, Int) {
+  require 0 <= first <= end <= bodies.size
+  claim is_permutation(bodies, old bodies)
+  claim first <= result.0 <= result.1 <= result.2 <= end
+
   half = partition(edit bodies, first, end, body => body.position.y < middle.y)
   lower = partition(edit bodies, first, half, body => body.position.z < middle.z)
   upper = partition(edit bodies, half, end, body => body.position.z < middle.z)
@@ -71,6 +85,10 @@ fn quarter(edit bodies: [Body], first: Int, end: Int, middle: Vector) -> (Int, I
 
 // Moves the low ones of bodies[first..end] ahead of the others, and returns where they end.
 inline fn partition(edit bodies: [Body], first: Int, end: Int, is_low: fn(Body) -> Bool) -> Int {
+  require 0 <= first <= end <= bodies.size
+  claim is_permutation(bodies, old bodies)
+  claim first <= result <= end
+
   var cut = first
   for at in first..end {
     // Swapping every body is cheaper than a branch that can't be predicted.

@@ -3,7 +3,7 @@
 // A cube's bodies are side by side, and so are its children. Each cube links to the one to visit
 // after it, so neither building the tree nor walking it needs a stack, however deep it is.
 
-import ./body { Body, Cuts, Extent, split }
+import ./body { Body, Cuts, Extent, divides, split }
 import ./problem { Problem }
 import ./vector { Vector, zero }
 
@@ -33,8 +33,34 @@ pub data Cube {
   point: PointMass = PointMass { position: zero, mass: 0.0, reach_squared: 0.0 },
 }
 
+// Whichever links a walk follows from the root, it passes each of the bodies once, in order.
+pub spec fn is_tree(cubes: [Cube], body_count: Int) -> Bool {
+  cubes.size > 0 and cubes[0].first == 0 and every at, cube in cubes {
+    0 <= cube.first < cube.end <= body_count
+      and (cube.child == no_cube
+        or (at < cube.child < cubes.size and cubes[cube.child].first == cube.first))
+      and if cube.next == no_cube {
+        cube.end == body_count
+      } else {
+        0 < cube.next < cubes.size and cubes[cube.next].first == cube.end
+      }
+  }
+}
+
+// The most cubes that can ever be made inside these.
+spec fn most_descendants(cubes: [Cube]) -> Int {
+  cubes.sum(cube => 2 * (cube.end - cube.first - 1))
+}
+
 // Reorders the bodies, and returns how many of the cubes it used. Two for each body are enough.
 pub fn build(edit bodies: [Body], edit cubes: [Cube], opening_angle: F64) -> Int fails Problem {
+  claim is_permutation(bodies, old bodies)
+  claim if succeeds {
+    0 <= result <= cubes.size and (bodies.is_empty() or is_tree(cubes[..result], bodies.size))
+  }
+
+  claim if cubes.size >= 2 * bodies.size { succeeds }
+
   if bodies.is_empty() { return 0 }
   if cubes.is_empty() { fail :out_of_scratch }
 
@@ -42,6 +68,11 @@ pub fn build(edit bodies: [Body], edit cubes: [Cube], opening_angle: F64) -> Int
   cubes[0] = Cube { first: 0, end: bodies.size, next: no_cube }
   var at = 0, used = 1
   while at < used {
+    invariant 0 <= at <= used <= cubes.size
+    invariant is_permutation(bodies, old bodies)
+    invariant is_tree(cubes[..used], bodies.size)
+    invariant used + most_descendants(cubes[at..used]) <= 2 * bodies.size
+
     edit inside = bodies[cubes[at].first..cubes[at].end]
     extent = Extent.of(inside)
     cubes[at].point = point_mass(extent, opening_angle)
@@ -58,9 +89,42 @@ pub fn build(edit bodies: [Body], edit cubes: [Cube], opening_angle: F64) -> Int
 
 // Appends a cube for each part of cubes[at] that isn't empty, and returns how many are then in use.
 fn add_children(edit cubes: [Cube], used: Int, at: Int, cuts: Cuts) -> Int fails Problem {
+  require 0 <= at < used <= cubes.size
+  spec size = old (cubes[at].end - cubes[at].first)
+  proved require cubes[at].first >= 0 and divides(cuts, cubes[at].end - cubes[at].first)
+  claim if used + size <= cubes.size { succeeds }
+  claim if succeeds { used < result <= cubes.size }
+  claim if succeeds {
+    every count: Int {
+      if is_tree((old cubes)[..used], count) { is_tree(cubes[..result], count) }
+    }
+  }
+
+  claim if succeeds {
+    result + most_descendants(cubes[at + 1..result])
+      <= used + most_descendants((old cubes)[at..used])
+  }
+
   parent = cubes[at]
   var free = used
   for part in 0..8 {
+    invariant used <= free <= cubes.size and free - used <= cuts[part]
+    invariant identical(cubes[..used], (old cubes)[..used])
+    invariant most_descendants(cubes[used..free]) == 2 * (cuts[part] - (free - used))
+    invariant if free == used {
+      cuts[part] == 0
+    } else {
+      cubes[used].first == parent.first and cubes[free - 1].end == parent.first + cuts[part]
+    }
+
+    invariant free >= used + 2 or every k in 0..=part { cuts[k] == 0 or cuts[k] == cuts[part] }
+    invariant every k in used..free {
+      parent.first <= cubes[k].first < cubes[k].end <= parent.end
+        and cubes[k].child == no_cube
+        and cubes[k].next == (if cubes[k].end == parent.end { parent.next } else { k + 1 })
+        and (k + 1 == free or cubes[k + 1].first == cubes[k].end)
+    }
+
     (first, end) = (parent.first + cuts[part], parent.first + cuts[part + 1])
     if first == end { continue }
     if free == cubes.size { fail :out_of_scratch }
