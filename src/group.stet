@@ -8,10 +8,16 @@ import ./vector { Vector }
 // 16 was faster than 24 or 32, with both AVX2 and AVX-512.
 pub const lanes = 16
 
+const no_lane = -1
+
 type Row = [F64; lanes]
 
 // Scratch space for what all the other stars do to one.
 pub data Pull { acceleration: Vector, potential: F64 }
+
+pub fn Pull.times(self, factor: F64) -> Pull {
+  Pull { acceleration: @acceleration.times(factor), potential: @potential * factor }
+}
 
 // Two bodies that meet with no softening show up in the acceleration, and not in the potential.
 pub fn Pull.is_finite(self) -> Bool { @acceleration.is_finite() and @potential.is_finite() }
@@ -28,9 +34,13 @@ pub type Group {
   pull_y: Row = [0.0; lanes],
   pull_z: Row = [0.0; lanes],
   potential: Row = [0.0; lanes],
+  // The index of each body that's in the sums, as often as it was added.
+  pub readonly sources: ProofOnly<List<Int>> = proof_only([]),
 }
 
 pub inline fn Group.new(bodies: [Body], first: Int, end: Int, softening: F64) -> Group {
+  claim result.first == first and result.end == end and result.sources == []
+
   var group = Group { first, end, softening_squared: softening * softening }
   for lane in 0..lanes {
     // Spare lanes repeat the last body, so they don't make the group open any more cubes.
@@ -58,35 +68,82 @@ pub inline fn Group.is_far_from(self, cube: Cube) -> Bool {
 
 // Adds all of a cube's bodies, as one mass.
 pub inline fn Group.add_cube(edit self, cube: Cube) {
-  @add_mass(cube.point.position, cube.point.mass, skipped_lane: -1)
+  // A cube that contains a member is never taken whole.
+  proved require every member in @first..@end { not cube.first <= member < cube.end }
+  claim @has_added(old self, cube.point.position, cube.point.mass, no_lane)
+
+  @add_mass(cube.point.position, cube.point.mass, skipped_lane: no_lane)
+  @sources = proof_only(@sources + range_list(cube.first, cube.end))
 }
 
-// Adds one body's pull on every member but itself.
 pub inline fn Group.add_body(edit self, bodies: [Body], at: Int) {
-  @add_mass(bodies[at].position, bodies[at].mass, skipped_lane: at - @first)
+  // A body pulls on every member but itself.
+  claim @has_added(old self, bodies[at].position, bodies[at].mass, at - @first)
+
+  // Most bodies aren't members, and their copy of the loop needs no mask.
+  body = bodies[at]
+  if 0 <= at - @first < lanes {
+    @add_mass(body.position, body.mass, skipped_lane: at - @first)
+  } else {
+    @add_mass(body.position, body.mass, skipped_lane: no_lane)
+  }
+
+  @sources = proof_only(@sources + [at])
 }
 
-pub inline fn Group.pull(self, lane: Int, gravitational_constant: F64) -> Pull {
+pub inline fn Group.sums(self, lane: Int) -> Pull {
   Pull {
-    acceleration: Vector(@pull_x[lane], @pull_y[lane], @pull_z[lane]).times(gravitational_constant),
-    potential: @potential[lane] * gravitational_constant,
+    acceleration: Vector(@pull_x[lane], @pull_y[lane], @pull_z[lane]),
+    potential: @potential[lane],
+  }
+}
+
+// One lane is as it was before, and each of the others has gained this mass's pull, if it has any.
+spec fn Group.has_added(
+  self,
+  before: Group,
+  position: Vector,
+  mass: F64,
+  skipped_lane: Int,
+) -> Bool {
+  every lane in 0..lanes {
+    if lane == skipped_lane or mass == 0.0 {
+      identical(@sums(lane), before.sums(lane))
+    } else {
+      identical(@sums(lane), before.sums_with(lane, position, mass))
+    }
   }
 }
 
 inline fn Group.add_mass(edit self, position: Vector, mass: F64, skipped_lane: Int) {
-  // A tracer adds nothing, even at no distance, where the sums below would give a NaN.
+  claim @has_added(old self, position, mass, skipped_lane)
+
+  // A tracer adds nothing, even at no distance, where the formula would give a NaN.
   if mass == 0.0 { return }
 
   for lane in 0..lanes {
-    offset = @offset(lane, position)
-    inverse = inverse_sqrt(square_plus(offset, @softening_squared))
-    nearness = if lane == skipped_lane { 0.0 } else { inverse }
-    depth = mass * nearness
-    strength = depth * (nearness * nearness)
-    @pull_x[lane] = strength.mul_add(offset.x, @pull_x[lane])
-    @pull_y[lane] = strength.mul_add(offset.y, @pull_y[lane])
-    @pull_z[lane] = strength.mul_add(offset.z, @pull_z[lane])
-    @potential[lane] -= depth
+    added = @sums_with(lane, position, mass)
+    is_skipped = lane == skipped_lane
+    @pull_x[lane] = if is_skipped { @pull_x[lane] } else { added.acceleration.x }
+    @pull_y[lane] = if is_skipped { @pull_y[lane] } else { added.acceleration.y }
+    @pull_z[lane] = if is_skipped { @pull_z[lane] } else { added.acceleration.z }
+    @potential[lane] = if is_skipped { @potential[lane] } else { added.potential }
+  }
+}
+
+// A lane's sums with one more mass. This is Newton's law, softened.
+inline fn Group.sums_with(self, lane: Int, position: Vector, mass: F64) -> Pull {
+  offset = @offset(lane, position)
+  nearness = inverse_sqrt(square_plus(offset, @softening_squared))
+  depth = mass * nearness
+  strength = depth * (nearness * nearness)
+  Pull {
+    acceleration: Vector(
+      strength.mul_add(offset.x, @pull_x[lane]),
+      strength.mul_add(offset.y, @pull_y[lane]),
+      strength.mul_add(offset.z, @pull_z[lane]),
+    ),
+    potential: @potential[lane] - depth,
   }
 }
 

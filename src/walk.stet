@@ -4,7 +4,7 @@ import ./body { Body }
 import ./group { Group, Pull, lanes }
 import ./problem { Problem }
 import ./settings { Settings }
-import ./tree { Cube, no_cube }
+import ./tree { Cube, is_tree, no_cube }
 
 // Reorders the bodies, and sets pulls[i] to what all the others do to bodies[i].
 pub fn find_pulls(edit bodies: [Body], edit pulls: [Pull], edit cubes: [Cube], settings: Settings)
@@ -28,17 +28,28 @@ simd fn pull_on_group(
   first: Int,
   edit pulls: [Pull],
 ) {
+  proved require is_tree(cubes, bodies.size)
+
   var group = Group(bodies, first, first + pulls.size, settings.softening)
   walk(edit group, bodies, cubes)
   for lane in 0..pulls.size {
-    pulls[lane] = group.pull(lane, settings.gravitational_constant)
+    pulls[lane] = group.sums(lane).times(settings.gravitational_constant)
   }
 }
 
 // A cube is opened for the whole group if any one member needs that.
 inline fn walk(edit group: Group, bodies: [Body], cubes: [Cube]) {
+  proved require is_tree(cubes, bodies.size) and group.sources == []
+
+  // Every body is added exactly once, alone or as part of one cube.
+  claim group.sources == range_list(0, bodies.size)
+
   var at = 0
   loop {
+    invariant 0 <= at < cubes.size
+    invariant group.sources == range_list(0, cubes[at].first)
+    decreases (bodies.size - cubes[at].first, cubes.size - at)
+
     cube = cubes[at]
     if not group.has_member_in(cube) and group.is_far_from(cube) {
       group.add_cube(cube)
