@@ -2,6 +2,9 @@
 //
 // Each call works out all its answers in scratch space, and only then writes to its outputs.
 
+// A panic would end the whole simulation.
+must not panic
+
 import ./src/body { Body }
 import ./src/energy { Energy }
 import ./src/galaxies { Homes }
@@ -35,6 +38,7 @@ export fn accelerate(
   edit accelerations: [Vector],
   edit energies: [Energy],
 ) -> Energy fails Problem {
+  claim terminates
   claim if fails {
     identical(accelerations, old accelerations) and identical(energies, old energies)
   }
@@ -76,6 +80,7 @@ export fn find_bound(
   edit is_bound: [Bool],
   edit remnants: [Remnant],
 ) fails Problem {
+  claim terminates
   claim if fails {
     is_bound == old is_bound and identical(remnants, old remnants)
   }
@@ -107,6 +112,11 @@ export fn find_bound(
 
 // Copies the stars into scratch space.
 fn load(stars: Stars, edit bodies: [Body], pulls: [Pull]) fails Problem {
+  proved require stars.is_readable()
+  claim if succeeds {
+    stars.count <= bodies.size and every star in 0..stars.count { bodies[star].star == star }
+  }
+
   if bodies.size < stars.count or pulls.size < stars.count { fail :out_of_scratch }
 
   for star in 0..stars.count { bodies[star] = stars.body(star) }

@@ -1,6 +1,5 @@
 // Sorts the stars by their home galaxies, so that each galaxy can be stripped by itself.
 
-import sorted
 import ./body { Body }
 import ./group { Pull }
 import ./problem { Problem }
@@ -29,10 +28,17 @@ pub fn strip_each(
   edit pulls: [Pull],
   edit cubes: [Cube],
 ) -> Int fails Problem {
-  sorted.sort_unstable(edit bodies, (a, b) => homes.at(a.star) < homes.at(b.star))
+  proved require stars.has_all(bodies) and pulls.size == bodies.size
+  proved require homes.covers(stars.count)
+  claim if succeeds { 0 <= result <= bodies.size and stars.has_all(bodies) }
+
+  sort_by_home(homes, edit bodies)
+  proof permutation_all(bodies, old bodies, body => 0 <= body.star < stars.count)
 
   var first = 0, bound = 0
   while first < bodies.size {
+    invariant 0 <= bound <= first <= bodies.size and stars.has_all(bodies)
+
     end = galaxy_end(homes, bodies, first)
     held = strip(stars, settings, edit bodies[first..end], edit pulls[first..end], edit cubes)
     bodies.copy_items(first, bound, held)
@@ -44,6 +50,9 @@ pub fn strip_each(
 
 // Sums up the bodies that `strip_each` kept.
 pub fn summarize(stars: Stars, homes: Homes, bound: [Body], edit remnants: [Remnant]) {
+  proved require stars.has_all(bound) and homes.covers(stars.count)
+  proved require every star in 0..stars.count { 0 <= homes.at(star) < remnants.size }
+
   remnants.fill(Remnant {})
 
   var first = 0
@@ -54,10 +63,44 @@ pub fn summarize(stars: Stars, homes: Homes, bound: [Body], edit remnants: [Remn
   }
 }
 
+// This is Shell's sort, with Knuth's gaps, since it needs neither a heap nor a stack.
+fn sort_by_home(homes: Homes, edit bodies: [Body]) {
+  proved require have_homes(bodies, homes)
+  claim is_permutation(bodies, old bodies)
+
+  var gap = 1
+  while gap < bodies.size / 3 { gap = 3 * gap + 1 }
+
+  while gap > 0 {
+    invariant is_permutation(bodies, old bodies)
+
+    for next in gap..bodies.size {
+      invariant is_permutation(bodies, old bodies)
+
+      var at = next
+      while at >= gap and homes.at(bodies[at].star) < homes.at(bodies[at - gap].star) {
+        invariant is_permutation(bodies, old bodies)
+
+        bodies.swap(at, at - gap)
+        at -= gap
+      }
+    }
+
+    gap /= 3
+  }
+}
+
 // Returns where the bodies that share a home with bodies[first] end.
 fn galaxy_end(homes: Homes, bodies: [Body], first: Int) -> Int {
+  proved require have_homes(bodies, homes) and 0 <= first < bodies.size
+  claim first < result <= bodies.size
+
   home = homes.at(bodies[first].star)
   var end = first + 1
   while end < bodies.size and homes.at(bodies[end].star) == home { end += 1 }
   end
+}
+
+spec fn have_homes(bodies: [Body], homes: Homes) -> Bool {
+  every body in bodies { 0 <= body.star * homes.stride < homes.values.size }
 }

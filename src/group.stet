@@ -77,6 +77,8 @@ pub inline fn Group.add_cube(edit self, cube: Cube) {
 }
 
 pub inline fn Group.add_body(edit self, bodies: [Body], at: Int) {
+  proved require 0 <= at < bodies.size
+
   // A body pulls on every member but itself.
   claim @has_added(old self, bodies[at].position, bodies[at].mass, at - @first)
 

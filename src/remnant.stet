@@ -20,6 +20,8 @@ pub data Remnant {
 }
 
 pub fn Remnant.of(stars: Stars, bodies: [Body]) -> Remnant {
+  proved require stars.has_all(bodies)
+
   massive = bodies.first_where(body => body.mass > 0.0) else return Remnant {}
 
   // Measuring from one of the stars leaves a lone mass exactly at rest. With a rounding error, it
@@ -51,8 +53,14 @@ pub fn strip(
   edit pulls: [Pull],
   edit cubes: [Cube],
 ) -> Int fails Problem {
+  proved require stars.has_all(bodies) and pulls.size == bodies.size
+  claim if succeeds { 0 <= result <= bodies.size and stars.has_all(bodies) }
+
   var held = bodies.size
   loop {
+    invariant 0 <= held <= bodies.size and stars.has_all(bodies)
+    decreases held
+
     find_pulls(edit bodies[..held], edit pulls[..held], edit cubes, settings)
     remaining = drop_escapers(stars, edit bodies[..held], edit pulls[..held])
     if remaining == held { return held }
@@ -65,8 +73,14 @@ pub fn strip(
 // A fast tail drags the mean velocity with it, which can make the core seem to escape too. So the
 // worst go first, and the rest are judged again.
 fn drop_escapers(stars: Stars, edit bodies: [Body], edit pulls: [Pull]) -> Int fails Problem {
+  proved require stars.has_all(bodies) and pulls.size == bodies.size
+  claim if succeeds { 0 <= result <= bodies.size and stars.has_all(bodies) }
+
   var held = bodies.size
   loop {
+    invariant 0 <= held <= bodies.size and stars.has_all(bodies)
+    decreases held
+
     remaining = drop_worst(stars, edit bodies[..held], edit pulls[..held])
     if remaining == held { return held }
     held = remaining
@@ -75,6 +89,9 @@ fn drop_escapers(stars: Stars, edit bodies: [Body], edit pulls: [Pull]) -> Int f
 
 // Drops the escapers whose energy is at least their average, and returns how many bodies remain.
 fn drop_worst(stars: Stars, edit bodies: [Body], edit pulls: [Pull]) -> Int fails Problem {
+  proved require stars.has_all(bodies) and pulls.size == bodies.size
+  claim if succeeds { 0 <= result <= bodies.size and stars.has_all(bodies) }
+
   remnant = Remnant.of(stars, bodies)
   if remnant.star_count == 0 { return 0 }
   if not remnant.is_finite() { fail :infinite_result(bodies[0].star) }
@@ -94,6 +111,8 @@ fn drop_worst(stars: Stars, edit bodies: [Body], edit pulls: [Pull]) -> Int fail
 // Returns none if no body escapes.
 fn mean_escape_energy(stars: Stars, bodies: [Body], pulls: [Pull], frame: Vector) -> F64?
     fails Problem {
+  proved require stars.has_all(bodies) and pulls.size == bodies.size
+
   var count = 0, sum = 0.0, highest = 0.0
   for at, body in bodies {
     excess = orbital_energy(stars, body, pulls[at], frame)
@@ -108,7 +127,7 @@ fn mean_escape_energy(stars: Stars, bodies: [Body], pulls: [Pull], frame: Vector
 }
 
 // A body's energy per unit mass, seen from a galaxy that moves at `frame`. Above 0, it escapes.
-fn orbital_energy(stars: Stars, body: Body, pull: Pull, frame: Vector) -> F64 {
+inline fn orbital_energy(stars: Stars, body: Body, pull: Pull, frame: Vector) -> F64 {
   own = Energy.of_star(stars.velocities.at(body.star).minus(frame), pull)
   own.kinetic + own.potential
 }

@@ -13,7 +13,7 @@ pub fn Strided.covers(self, count: Int) -> Bool {
   @stride >= 0 and (count == 0 or (count > 0 and i128(count - 1) * @stride < @values.size))
 }
 
-pub fn Strided.at(self, star: Int) -> T { @values[star * @stride] }
+pub inline fn Strided.at(self, star: Int) -> T { @values[star * @stride] }
 
 // One vector for each star.
 pub data StridedVectors { x: Strided<F64>, y: Strided<F64>, z: Strided<F64> }
@@ -22,7 +22,7 @@ pub fn StridedVectors.covers(self, count: Int) -> Bool {
   @x.covers(count) and @y.covers(count) and @z.covers(count)
 }
 
-pub fn StridedVectors.at(self, star: Int) -> Vector {
+pub inline fn StridedVectors.at(self, star: Int) -> Vector {
   Vector(@x.at(star), @y.at(star), @z.at(star))
 }
 
@@ -38,6 +38,11 @@ pub fn Stars.is_readable(self) -> Bool {
   @positions.covers(@count) and @velocities.covers(@count) and @masses.covers(@count)
 }
 
+// Each of the bodies stands for a star that can be read.
+pub spec fn Stars.has_all(self, bodies: [Body]) -> Bool {
+  @is_readable() and every body in bodies { 0 <= body.star < @count }
+}
+
 pub fn Stars.validate(self) fails Problem {
   if not @is_readable() { fail :bad_layout }
 
@@ -49,6 +54,6 @@ pub fn Stars.validate(self) fails Problem {
   }
 }
 
-pub fn Stars.body(self, star: Int) -> Body {
+pub inline fn Stars.body(self, star: Int) -> Body {
   Body { position: @positions.at(star), mass: @masses.at(star), star }
 }

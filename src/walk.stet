@@ -10,6 +10,7 @@ import ./tree { Cube, is_tree, no_cube }
 pub fn find_pulls(edit bodies: [Body], edit pulls: [Pull], edit cubes: [Cube], settings: Settings)
     fails Problem {
   require pulls.size == bodies.size
+  claim is_permutation(bodies, old bodies)
 
   used = tree.build(edit bodies, edit cubes, settings.opening_angle)
   pulls.parallel_chunks(lanes, (first, edit chunk) => {
@@ -28,6 +29,7 @@ simd fn pull_on_group(
   first: Int,
   edit pulls: [Pull],
 ) {
+  require 1 <= pulls.size <= lanes, 0 <= first <= bodies.size - pulls.size
   proved require is_tree(cubes, bodies.size)
 
   var group = Group(bodies, first, first + pulls.size, settings.softening)
