@@ -47,16 +47,34 @@ export fn accelerate(
     never (fails :out_of_scratch)
   }
 
+  claim if succeeds {
+    result.is_finite() and every star in 0..stars.count {
+      accelerations[star].is_finite() and energies[star].is_finite()
+    }
+  }
+
   count = stars.count
   if accelerations.size < count or energies.size < count { fail :bad_layout }
   settings.validate()
   stars.validate()
 
   load(stars, edit bodies, pulls)
+  spec loaded = bodies[..count]
   find_pulls(edit bodies[..count], edit pulls[..count], edit cubes, settings)
   total = energy.checked_total(stars, bodies[..count], pulls[..count])
 
+  // Sorting lost no star, so each one's outputs are written.
+  prove every star in 0..count {
+    loaded[star].star == star and bodies[..count].any(body => body.star == star)
+  } by {
+    permutation_all(loaded, bodies[..count], body => body.star != star)
+  }
+
   for at, body in bodies[..count] {
+    invariant every done in bodies[..at] {
+      accelerations[done.star].is_finite() and energies[done.star].is_finite()
+    }
+
     accelerations[body.star] = pulls[at].acceleration
     energies[body.star] = Energy.of_star(stars.velocities.at(body.star), pulls[at])
   }

@@ -16,6 +16,11 @@ pub fn Energy.is_finite(self) -> Bool { @kinetic.is_finite() and @potential.is_f
 // Adds up the system's energy. It fails unless that and every star's own are finite.
 pub fn checked_total(stars: Stars, bodies: [Body], pulls: [Pull]) -> Energy fails Problem {
   proved require stars.has_all(bodies) and pulls.size == bodies.size
+  claim if succeeds {
+    result.is_finite() and every at, body in bodies {
+      Energy.of_star(stars.velocities.at(body.star), pulls[at]).is_finite()
+    }
+  }
 
   var total = Energy { kinetic: 0.0, potential: 0.0 }
   for at, body in bodies {

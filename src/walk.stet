@@ -11,6 +11,9 @@ pub fn find_pulls(edit bodies: [Body], edit pulls: [Pull], edit cubes: [Cube], s
     fails Problem {
   require pulls.size == bodies.size
   claim is_permutation(bodies, old bodies)
+  claim if succeeds {
+    every pull in pulls { pull.is_finite() }
+  }
 
   used = tree.build(edit bodies, edit cubes, settings.opening_angle)
   pulls.parallel_chunks(lanes, (first, edit chunk) => {
