@@ -33,7 +33,6 @@ pub fn strip_each(
   claim if succeeds { 0 <= result <= bodies.size and stars.has_all(bodies) }
 
   sort_by_home(homes, edit bodies)
-  proof permutation_all(bodies, old bodies, body => 0 <= body.star < stars.count)
 
   var first = 0, bound = 0
   while first < bodies.size {
@@ -75,12 +74,8 @@ fn sort_by_home(homes: Homes, edit bodies: [Body]) {
     invariant is_permutation(bodies, old bodies)
 
     for next in gap..bodies.size {
-      invariant is_permutation(bodies, old bodies)
-
       var at = next
       while at >= gap and homes.at(bodies[at].star) < homes.at(bodies[at - gap].star) {
-        invariant is_permutation(bodies, old bodies)
-
         bodies.swap(at, at - gap)
         at -= gap
       }

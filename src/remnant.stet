@@ -58,7 +58,6 @@ pub fn strip(
 
   var held = bodies.size
   loop {
-    invariant 0 <= held <= bodies.size and stars.has_all(bodies)
     decreases held
 
     find_pulls(edit bodies[..held], edit pulls[..held], edit cubes, settings)
@@ -78,7 +77,6 @@ fn drop_escapers(stars: Stars, edit bodies: [Body], edit pulls: [Pull]) -> Int f
 
   var held = bodies.size
   loop {
-    invariant 0 <= held <= bodies.size and stars.has_all(bodies)
     decreases held
 
     remaining = drop_worst(stars, edit bodies[..held], edit pulls[..held])

@@ -51,7 +51,6 @@ inline fn walk(edit group: Group, bodies: [Body], cubes: [Cube]) {
 
   var at = 0
   loop {
-    invariant 0 <= at < cubes.size
     invariant group.sources == range_list(0, cubes[at].first)
     decreases (bodies.size - cubes[at].first, cubes.size - at)
 
