@@ -72,7 +72,7 @@ int main(void) {
 
 On four cores with AVX-512, at an opening angle of 0.5, accelerating a million stars takes about
 1.3 s (2.1 s with AVX2), with a mean error of 0.07%. Each round of stripping costs about as much.
-Galaxies of that size that lost 1% of their stars took 18 s, and nearly dissolving ones a minute.
+Galaxies of that size that lost 1% of their stars took 11 s, and nearly dissolving ones 41 s.
 
 ## What's proved
 
