@@ -1,5 +1,7 @@
+import math { tau }
+import random
 import ./src/direct { direct_energy, direct_sum }
-import ./src/samples { Shape, Star, packed, scatter, view }
+import ./src/samples { Shape, Star, cloud, moved, packed, plummer, scatter, view }
 import ./src/vector { zero }
 
 const exact = Settings { gravitational_constant: 1.0, softening: 0.05, opening_angle: 0.0 }
@@ -281,4 +283,108 @@ test "any numbers give finite remnants, or else a failure that changes nothing" 
       and remnant.position.is_finite()
       and remnant.velocity.is_finite()
   }
+}
+
+// Galaxies that have lost most of their stars.
+
+fn one_galaxy(stars: [Star], opening_angle: F64, softening: F64 = 0.0) -> Caller {
+  var caller = Caller(stars)
+  caller.homes.fill(0)
+  caller.find_bound(Settings { gravitational_constant: 1.0, softening, opening_angle })
+  caller
+}
+
+fn Caller.bound_stars(self) -> List<Int> {
+  first_stars(@is_bound.size).filter(star => @is_bound[star])
+}
+
+fn first_stars(count: Size) -> List<Int> { List.filled_by(count, star => star) }
+
+const core_remnant = Remnant {
+  star_count: 8,
+  mass: 8.0,
+  position: Vector(1e5, 0.0, 0.0),
+  velocity: Vector(0.0, 300.0, 0.0),
+}
+
+// Places stars that are given as the core sees them.
+fn at_core(stars: [Star]) -> List<Star> {
+  moved(stars, core_remnant.position, core_remnant.velocity)
+}
+
+fn core_of_eight() -> List<Star> {
+  at_core(List.filled_by(8, corner => Star {
+    position: Vector(F64(corner % 2) - 0.5, F64(corner / 2 % 2) - 0.5, F64(corner / 4) - 0.5),
+  }))
+}
+
+fn ring(count: Size) -> List<Star> {
+  List.filled_by(count, index => {
+    angle = tau * F64(index + 1) / F64(count + 1)
+    Star {
+      position: Vector(angle.cos(), angle.sin(), 0.0).times(1e5),
+      velocity: Vector(-angle.sin(), angle.cos(), 0.0).times(100.0),
+    }
+  })
+}
+
+// Two stars on the z axis, which move in opposite directions along x.
+fn pair(distance: F64, speed: F64 = 0.0) -> List<Star> {
+  [-1.0, 1.0].map(sign => Star {
+    position: Vector(0.0, 0.0, sign * distance / 2.0),
+    velocity: Vector(sign * speed, 0.0, 0.0),
+  })
+}
+
+test "a core is found in a ring of lost stars, in any order" {
+  var stars = core_of_eight() + ring(each(24, 792)), rng = random.new(each(1..=4))
+  rng.shuffle(edit stars)
+  caller = one_galaxy(stars, each(0.0, 0.5))
+  expect caller.remnants[0] == core_remnant
+  expect caller.is_bound == stars.map(star => star.velocity == core_remnant.velocity)
+}
+
+test "a star that passes through the middle of the core isn't bound" {
+  passer = Star { position: core_remnant.position }
+  caller = one_galaxy(core_of_eight() + ring(24) + [passer], each(0.0, 0.5))
+  expect caller.remnants[0] == core_remnant and caller.bound_stars() == first_stars(8)
+}
+
+test "the core holds a slow tracer, and not a fast one" {
+  tracers = at_core([
+    Star { position: Vector(2.0, 0.0, 0.0), velocity: Vector(0.0, 1.0, 0.0), mass: 0.0 },
+    Star { position: Vector(-2.0, 0.0, 0.0), velocity: Vector(0.0, 4.0, 0.0), mass: 0.0 },
+  ])
+  caller = one_galaxy(core_of_eight() + tracers + ring(24), each(0.0, 0.5))
+  expect caller.remnants[0] == Remnant { ..core_remnant, star_count: 9 }
+  expect caller.bound_stars() == first_stars(9)
+}
+
+test "a tight pair isn't taken for the core" {
+  caller = one_galaxy(core_of_eight() + pair(0.002), each(0.0, 0.5))
+  expect caller.remnants[0] == core_remnant and caller.bound_stars() == first_stars(8)
+}
+
+test "each of two galaxies finds its own core" {
+  var caller = Caller((core_of_eight() + ring(24)).flat_map(star => [
+    star,
+    Star { position: star.position.times(-1.0), velocity: star.velocity.times(-1.0) },
+  ]))
+  caller.homes = List.filled_by(64, star => i32(star % 2))
+  caller.find_bound(Settings { ..unsoftened, opening_angle: each(0.0, 0.5) })
+  expect caller.bound_stars() == first_stars(16)
+  expect caller.remnants[0] == core_remnant
+  expect caller.remnants[1] == Remnant {
+    ..core_remnant,
+    position: Vector(-1e5, 0.0, 0.0),
+    velocity: Vector(0.0, -300.0, 0.0),
+  }
+}
+
+test "a Plummer sphere is found in a cloud of nine times its mass" {
+  var rng = random.new(each(1..=2))
+  sphere = moved(plummer(500, 2e-5, 0.2, edit rng), Vector(5.0, 0.0, 0.0), Vector(0.0, 1.0, 0.0))
+  caller = one_galaxy(sphere + cloud(4500, 2e-5, 10.0, 0.3, edit rng), each(0.0, 0.5), 0.01)
+  expect caller.bound_stars().count(star => star < 500) >= 490
+  expect caller.bound_stars().count(star => star >= 500) <= 10
 }

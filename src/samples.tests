@@ -67,6 +67,50 @@ fn place(shape: Shape, index: Int, edit rng: random.Rng) -> Vector {
   }
 }
 
+// A Plummer sphere in equilibrium at the origin, for G = 1, after Aarseth, Henon and Wielen (1974).
+pub fn plummer(count: Size, star_mass: F64, radius: F64, edit rng: random.Rng) -> List<Star> {
+  List.filled_by(count, _ => {
+    distance = radius / ((0.999 * rng.float()).pow(-2.0 / 3.0) - 1.0).sqrt()
+    escape_speed = (2.0 * F64(count) * star_mass / distance.hypot(radius)).sqrt()
+    var q = rng.float()
+    while 0.1 * rng.float() > q * q * (1.0 - q * q).pow(3.5) { q = rng.float() }
+
+    Star {
+      position: direction(edit rng).times(distance),
+      velocity: direction(edit rng).times(q * escape_speed),
+      mass: star_mass,
+    }
+  })
+}
+
+// Stars spread evenly through a ball at the origin. Each part of a velocity is normal.
+pub fn cloud(
+  count: Size,
+  star_mass: F64,
+  radius: F64,
+  deviation: F64,
+  edit rng: random.Rng,
+) -> List<Star> {
+  List.filled_by(count, _ => Star {
+    position: direction(edit rng).times(radius * rng.float().cbrt()),
+    velocity: normal_vector(edit rng).times(deviation),
+    mass: star_mass,
+  })
+}
+
+pub fn moved(stars: [Star], offset: Vector, boost: Vector) -> List<Star> {
+  stars.map(star => Star {
+    position: star.position.plus(offset),
+    velocity: star.velocity.plus(boost),
+    mass: star.mass,
+  })
+}
+
+pub fn direction(edit rng: random.Rng) -> Vector {
+  vector = normal_vector(edit rng)
+  vector.divided_by(vector.length())
+}
+
 fn normal_vector(edit rng: random.Rng) -> Vector {
   Vector(rng.normal(), rng.normal(), rng.normal())
 }
