@@ -1,7 +1,7 @@
 import math { tau }
 import random
 import ./src/direct { direct_energy, direct_sum }
-import ./src/samples { Shape, Star, cloud, moved, packed, plummer, scatter, view }
+import ./src/samples { Shape, Star, cloud, direction, moved, packed, plummer, scatter, view }
 import ./src/vector { zero }
 
 const exact = Settings { gravitational_constant: 1.0, softening: 0.05, opening_angle: 0.0 }
@@ -387,4 +387,55 @@ test "a Plummer sphere is found in a cloud of nine times its mass" {
   caller = one_galaxy(sphere + cloud(4500, 2e-5, 10.0, 0.3, edit rng), each(0.0, 0.5), 0.01)
   expect caller.bound_stars().count(star => star < 500) >= 490
   expect caller.bound_stars().count(star => star >= 500) <= 10
+}
+
+type Debris = wide_cloud | swarm | stream | dense_knot | blast | tight_pairs | light_clumps
+
+// Lost stars that outweigh a core of mass 1 and radius 1, which is at rest at the origin. The core
+// far outweighs any group of them that holds itself.
+fn debris(kind: Debris, mass: F64, edit rng: random.Rng) -> List<Star> {
+  count = 600
+  star_mass = mass / F64(count)
+  (aside, heading) = (direction(edit rng), direction(edit rng))
+  match kind {
+    :wide_cloud => moved(cloud(count, star_mass, 100.0, 2.0, edit rng), aside, heading.times(5.0))
+    :swarm => cloud(count, star_mass, 3.0, 20.0, edit rng)
+    :stream => moved(cloud(count, star_mass, 5.0, 8.0, edit rng), aside, heading.times(100.0))
+    :dense_knot => moved(cloud(count, star_mass, 0.1, 60.0, edit rng), aside.times(50.0), heading)
+    :blast => cloud(count, star_mass, 10.0, 0.0, edit rng).map(star => Star {
+      position: star.position.plus(aside.times(200.0)),
+      velocity: star.position.times(0.1 * mass.sqrt()).plus(heading.times(20.0)),
+      mass: star_mass,
+    })
+    :tight_pairs => {
+      pairs = cloud(50, 0.0, 100.0, 20.0, edit rng).flat_map(center => {
+        moved(cloud(2, 0.002, 1e-7, 0.0, edit rng), center.position, center.velocity)
+      })
+
+      pairs + debris(:wide_cloud, mass, edit rng)
+    }
+    :light_clumps => cloud(count / 20, 0.0, 100.0, 100.0, edit rng).flat_map(center => {
+      moved(plummer(20, 0.01, 0.01, edit rng), center.position, center.velocity)
+    })
+  }
+}
+
+// Among lost stars, a core keeps the stars that it keeps by itself, apart from borderline ones.
+fn expect_core_is_held(kind: Debris, size: u8, loss: u8, seed: Int) {
+  var rng = random.new(seed)
+  core = plummer(40 + size / 2, 1.0 / F64(40 + size / 2), 1.0, edit rng)
+  lost = debris(kind, 2.0 + F64(loss) / 16.0, edit rng)
+  stars = moved(core + lost, direction(edit rng).times(1e3), direction(edit rng).times(1e2))
+  bound = one_galaxy(stars, 0.0).bound_stars()
+
+  alone = one_galaxy(core, 0.0).bound_stars()
+  expect alone.count(star => not bound.has(star)) <= core.size / 20
+  expect bound.count(star => star >= core.size) <= 20
+
+  held = bound.map(star => stars[star])
+  for index in 0..held.size { expect direct_energy(held, index, unsoftened) <= 1e-12 }
+}
+
+test "a galaxy holds its core, whatever it has lost" (kind: Debris, size: u8, loss: u8, seed: Int) {
+  expect_core_is_held(kind, size, loss, seed)
 }
