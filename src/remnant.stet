@@ -55,6 +55,7 @@ pub fn strip(
 ) -> Int fails Problem {
   proved require stars.has_all(bodies) and pulls.size == bodies.size
   claim if succeeds { 0 <= result <= bodies.size and stars.has_all(bodies) }
+  claim is_permutation(bodies, old bodies)
 
   var held = bodies.size
   loop {
@@ -74,6 +75,7 @@ pub fn strip(
 fn drop_escapers(stars: Stars, edit bodies: [Body], edit pulls: [Pull]) -> Int fails Problem {
   proved require stars.has_all(bodies) and pulls.size == bodies.size
   claim if succeeds { 0 <= result <= bodies.size and stars.has_all(bodies) }
+  claim is_permutation(bodies, old bodies)
 
   var held = bodies.size
   loop {
@@ -89,6 +91,7 @@ fn drop_escapers(stars: Stars, edit bodies: [Body], edit pulls: [Pull]) -> Int f
 fn drop_worst(stars: Stars, edit bodies: [Body], edit pulls: [Pull]) -> Int fails Problem {
   proved require stars.has_all(bodies) and pulls.size == bodies.size
   claim if succeeds { 0 <= result <= bodies.size and stars.has_all(bodies) }
+  claim is_permutation(bodies, old bodies)
 
   remnant = Remnant.of(stars, bodies)
   if remnant.star_count == 0 { return 0 }
@@ -98,7 +101,8 @@ fn drop_worst(stars: Stars, edit bodies: [Body], edit pulls: [Pull]) -> Int fail
   var kept = 0
   for at in 0..bodies.size {
     if orbital_energy(stars, bodies[at], pulls[at], remnant.velocity) < cutoff {
-      (bodies[kept], pulls[kept]) = (bodies[at], pulls[at])
+      bodies.swap(kept, at)
+      pulls[kept] = pulls[at]
       kept += 1
     }
   }
