@@ -84,7 +84,12 @@ fn quarter(edit bodies: [Body], first: Int, end: Int, middle: Vector) -> (Int, I
 }
 
 // Moves the low ones of bodies[first..end] ahead of the others, and returns where they end.
-inline fn partition(edit bodies: [Body], first: Int, end: Int, is_low: fn(Body) -> Bool) -> Int {
+pub inline fn partition(
+  edit bodies: [Body],
+  first: Int,
+  end: Int,
+  is_low: fn(Body) -> Bool,
+) -> Int {
   require 0 <= first <= end <= bodies.size
   claim is_permutation(bodies, old bodies)
   claim first <= result <= end

@@ -1,0 +1,116 @@
+// Guesses where a galaxy's core is and how it moves, from which stars are close and move alike.
+
+import random
+import ./body { Body, partition }
+import ./group { Pull }
+import ./problem { Problem }
+import ./remnant { Remnant }
+import ./settings { Settings }
+import ./stars { Stars }
+import ./tree { Cube, is_tree, no_cube }
+import ./vector { Vector, zero }
+
+// How many stars of a sample stand for the mass that's sought.
+const samples_per_mass = 32.0
+
+const hosts_per_task = 16
+
+// What a core may be like.
+pub data Guess { position: Vector = zero, velocity: Vector = zero, mass: F64 = 0.0 }
+
+pub fn Guess.of(stars: Stars, bodies: [Body]) -> Guess {
+  proved require stars.has_all(bodies)
+
+  Remnant { position, velocity, mass, .. } = Remnant.of(stars, bodies)
+  Guess { position, velocity, mass }
+}
+
+// Whether the body would be held, if all of the mass were at the center.
+pub inline fn Guess.would_hold(self, stars: Stars, settings: Settings, body: Body) -> Bool {
+  offset = body.position.minus(@position)
+  distance = (offset.length_squared() + settings.softening * settings.softening).sqrt()
+  kinetic = stars.velocities.at(body.star).minus(@velocity).length_squared() / 2.0
+  kinetic * distance <= settings.gravitational_constant * @mass
+}
+
+// Finds the star that would hold the most of its neighbors' mass, if it had this mass itself.
+//
+// It looks at a sample, which is sparser for a larger mass. That keeps a tight but light clump from
+// standing out, and lets a star's neighbors span a whole core.
+pub fn guess_core(
+  stars: Stars,
+  settings: Settings,
+  mass: F64,
+  edit bodies: [Body],
+  edit pulls: [Pull],
+  edit cubes: [Cube],
+) -> Guess fails Problem {
+  proved require stars.has_all(bodies) and pulls.size == bodies.size
+  claim is_permutation(bodies, old bodies)
+
+  size = bodies.size
+  count = partition(edit bodies, 0, size, body => is_sampled(body, mass))
+
+  // A sparser sample can afford more neighbors, and their number goes as 1 / angle^3.
+  angle = 0.7 * (F64(count) / F64(size)).cbrt()
+  used = tree.build(edit bodies[..count], edit cubes, angle)
+
+  // The pulls are free, so each one's potential holds its body's score.
+  pulls[..count].parallel_chunks(hosts_per_task, (first, edit chunk) => {
+    for at in 0..chunk.size {
+      guess = companions(stars, settings, mass, first + at, bodies[..count], cubes[..used])
+      chunk[at].potential = guess.mass
+    }
+  })
+
+  best = pulls[..count].find_max_by(pull => pull.potential) else return Guess {}
+  companions(stars, settings, mass, best, bodies[..count], cubes[..used])
+}
+
+// The seed is the star's index, so that every call draws the same sample.
+fn is_sampled(body: Body, mass: F64) -> Bool {
+  var rng = random.new(body.star)
+  rng.chance(samples_per_mass * body.mass / mass)
+}
+
+// Sums up the neighbors that sample[host] would hold if it had `host_mass`. Its neighbors are the
+// bodies of each leaf that a walk reaches.
+fn companions(
+  stars: Stars,
+  settings: Settings,
+  host_mass: F64,
+  host: Int,
+  sample: [Body],
+  cubes: [Cube],
+) -> Guess {
+  proved require stars.has_all(sample) and is_tree(cubes, sample.size) and 0 <= host < sample.size
+
+  (position, velocity) = (sample[host].position, stars.velocities.at(sample[host].star))
+  probe = Guess { position, velocity, mass: host_mass }
+  var mass = 0.0, momentum = zero, at = 0
+  loop {
+    decreases (sample.size - cubes[at].first, cubes.size - at)
+
+    cube = cubes[at]
+    if cube.child == no_cube {
+      for body in sample[cube.first..cube.end] {
+        if not probe.would_hold(stars, settings, body) { continue }
+
+        // A light star stands for those that weren't drawn. A heavy one counts for no more than
+        // the host, or it would hide every lighter core.
+        weight = body.mass.clamp(host_mass / samples_per_mass, host_mass)
+        mass += weight
+        momentum = momentum.plus(stars.velocities.at(body.star).minus(velocity).times(weight))
+      }
+
+      at = cube.next
+    } else {
+      is_near = cube.point.position.minus(position).length_squared() < cube.point.reach_squared
+      at = if is_near or cube.first <= host < cube.end { cube.child } else { cube.next }
+    }
+
+    if at == no_cube { break }
+  }
+
+  Guess { position, velocity: velocity.plus(momentum.divided_by(mass)), mass }
+}

@@ -1,0 +1,28 @@
+import ./samples { Star, bodies_of, cloud, moved, packed, plummer, view }
+
+const unsoftened = Settings { gravitational_constant: 1.0, softening: 0.0, opening_angle: 0.5 }
+
+fn guess_among(stars: [Star], mass: F64) -> Guess {
+  numbers = packed(stars)
+  var bodies = bodies_of(stars)
+  var pulls = List.filled(stars.size, Pull { acceleration: zero, potential: F64.nan() })
+  var cubes = List.filled(2 * stars.size, Cube { first: -1, end: -1, next: -1 })
+  guess_core(view(numbers), unsoftened, mass, edit bodies, edit pulls, edit cubes)
+}
+
+test "a guess lands in the core, and not on a denser clump or a heavier star" {
+  var rng = random.new(each(1..=5))
+  (place, motion) = (Vector(30.0, 0.0, 0.0), Vector(0.0, 10.0, 0.0))
+  stars = moved(plummer(200, 0.005, 1.0, edit rng), place, motion)
+    + plummer(40, 0.005, 0.001, edit rng)
+    + [Star { position: place.times(-1.0), velocity: motion.times(-5.0), mass: 3.0 }]
+    + cloud(2000, 0.005, 100.0, 3.0, edit rng)
+  guess = guess_among(stars, 0.25)
+  expect guess.position.minus(place).length() < 2.0
+  expect guess.velocity.minus(motion).length() < 0.3
+  expect 0.5 < guess.mass < 1.0
+}
+
+test "tracers give no guess" {
+  expect guess_among(List.filled(each(0, 20), Star { position: zero, mass: 0.0 }), 1.0) == Guess {}
+}
