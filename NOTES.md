@@ -1,13 +1,12 @@
 # Notes
 
 ## Open questions
-- **Can a galaxy capture another's star?** The spec asks what each galaxy "still holds", so no. The
-  caller names each star's home galaxy, and only that galaxy's remaining stars can hold it. To ask
-  what a merged pair holds, give both the same number.
-- **Which energies?** Each star gets its kinetic and potential energy per unit of its mass, which
-  also suits a massless tracer. The call returns the whole system's two totals.
-- **What do stars at one position do to each other with no softening?** Their energy is infinite,
-  and leaving the pair out would break rule 1, so the call fails and names a star.
+- **When is a galaxy "still mostly whole"?** When plain stripping leaves it more than half of its
+  mass. It then keeps that answer, even where a search would find more: one fast star with a tenth
+  of a galaxy's mass can cost it a quarter of its stars. Searching every galaxy would change such
+  answers, and take several times as long.
+- **Is a lone star a group?** No, so a core is reported ahead of a lost star that outweighs it,
+  unless that star has most of the galaxy's mass.
 
 ## Rules that must always hold
 1. Every other star contributes to a star's pull exactly once, alone or as part of one cube.
@@ -19,8 +18,13 @@
 6. A star that's reported as bound is held by the stars that remain in its galaxy, with no help
    from those that were stripped.
 7. I never get a NaN or an infinity as an answer.
+8. A galaxy with a clear bound core isn't reported as gone because of the stars that it has already
+   lost, even if they far outnumber it, move quite differently or are passing through it.
 
 ## Other rules
+- A galaxy holds only its own stars. To ask what a merged pair holds, give both the same number.
+- A star's energies are per unit of its mass. The totals are the whole system's.
+- Stars that meet with no softening fail the call, which names one of them.
 - Each cube is shrunk to fit its stars before it's cut in eight. It counts as one mass for a star
   that's at least side / opening angle from its center of mass, plus that center's distance from
   the middle of its stars. Sixteen neighbors walk together, and open what any of them has to.
@@ -28,10 +32,12 @@
   those it was put in, and the others count as single masses, which is exact.
 - A star escapes if its energy is above 0, seen from the center of mass of what remains of its
   galaxy. Its potential comes from the tree, so a borderline star depends on the opening angle.
-- The worst escapers are stripped first, so a fast tail doesn't take the core with it. A stripped
-  star isn't taken back in that call, but each call starts again from all of a galaxy's stars.
-- A lone star with mass holds itself, so a galaxy that has dissolved may report one star. Tracers
-  alone hold nothing.
+- The worst escapers are stripped first, so a fast tail doesn't take the core with it. Each call,
+  and each guess at a core, starts again from all of a galaxy's stars.
+- The search samples stars by their indexes. So the same input gives the same answer, but another
+  order may change borderline stars, or which of two like clumps is reported.
+- A galaxy that has dissolved may report a few stars that happen to hold each other, or else one
+  star, since a lone star with mass holds itself. Tracers alone hold nothing.
 - Every star needs a home galaxy. Give field stars one of their own.
 - An output for each star may be longer than the count, and the rest is left alone. Every remnant
   is written. Scratch space may be overwritten even by a call that fails.

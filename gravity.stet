@@ -83,8 +83,8 @@ export fn accelerate(
 }
 
 // Finds what each galaxy still holds, by stripping its escaping stars until none is left. Only its
-// own remaining stars count toward holding one. If it fails, `is_bound` and `remnants` are
-// untouched.
+// own remaining stars count toward holding one. A galaxy that this leaves with half of its mass or
+// less is searched for its core. If it fails, `is_bound` and `remnants` are untouched.
 //
 // `homes` gives each star's galaxy, as an index into `remnants`. `bodies`, `pulls` and `cubes` are
 // scratch space, as they are for `accelerate`.

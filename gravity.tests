@@ -389,6 +389,44 @@ test "a Plummer sphere is found in a cloud of nine times its mass" {
   expect caller.bound_stars().count(star => star >= 500) <= 10
 }
 
+test "a pair that's bound in any frame isn't part of the core, even as it passes through" {
+  strays = moved(pair(2e-6), each(zero, core_remnant.position), zero)
+  caller = one_galaxy(core_of_eight() + ring(each(0, 24)) + strays, each(0.0, 0.5))
+  expect caller.remnants[0] == core_remnant and caller.bound_stars() == first_stars(8)
+}
+
+test "a tight pair that moves with the core is part of it" {
+  stars = core_of_eight() + at_core(pair(0.002, speed: 16.0)) + ring(792)
+  expect one_galaxy(stars, each(0.0, 0.5)).bound_stars() == first_stars(10)
+}
+
+test "a heavy star that was lost isn't taken for the core" {
+  stars = core_of_eight() + ring(24) + [Star { position: zero, mass: each(3.0, 20.0) }]
+  expect one_galaxy(stars, 0.5).bound_stars() == first_stars(8)
+}
+
+test "a galaxy that has split into like clumps holds one, unless they move together" {
+  clumps = core_of_eight() + moved(core_of_eight(), Vector(50.0, 0.0, 0.0), zero)
+  expect one_galaxy(clumps + ring(24), 0.5).bound_stars() == first_stars(16)
+
+  parting = clumps[..8] + moved(clumps[8..], zero, Vector(20.0, 0.0, 0.0))
+  bound = one_galaxy(parting + ring(each(0, 24)), 0.5).bound_stars()
+  expect bound == first_stars(8) or bound == first_stars(16)[8..]
+}
+
+test "a core is found in any units" {
+  (length, speed) = each((3e19, 2e5), (1e-9, 1e-12))
+  var caller = Caller((core_of_eight() + ring(24)).map(star => Star {
+    position: star.position.times(length),
+    velocity: star.velocity.times(speed),
+    mass: length * speed * speed / 6.674e-11,
+  }))
+
+  caller.homes.fill(0)
+  caller.find_bound(Settings { ..unsoftened, gravitational_constant: 6.674e-11 })
+  expect caller.bound_stars() == first_stars(8)
+}
+
 type Debris = wide_cloud | swarm | stream | dense_knot | blast | tight_pairs | light_clumps
 
 // Lost stars that outweigh a core of mass 1 and radius 1, which is at rest at the origin. The core
@@ -438,4 +476,8 @@ fn expect_core_is_held(kind: Debris, size: u8, loss: u8, seed: Int) {
 
 test "a galaxy holds its core, whatever it has lost" (kind: Debris, size: u8, loss: u8, seed: Int) {
   expect_core_is_held(kind, size, loss, seed)
+}
+
+test "scattered tight pairs don't cost the core its stars" {
+  expect_core_is_held(:tight_pairs, 158, 1, 5)
 }

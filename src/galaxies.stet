@@ -1,9 +1,10 @@
 // Sorts the stars by their home galaxies, so that each galaxy can be stripped by itself.
 
 import ./body { Body }
+import ./core { find_core }
 import ./group { Pull }
 import ./problem { Problem }
-import ./remnant { Remnant, strip }
+import ./remnant { Remnant }
 import ./settings { Settings }
 import ./stars { Stars, Strided }
 import ./tree { Cube }
@@ -39,7 +40,7 @@ pub fn strip_each(
     invariant 0 <= bound <= first <= bodies.size and stars.has_all(bodies)
 
     end = galaxy_end(homes, bodies, first)
-    held = strip(stars, settings, edit bodies[first..end], edit pulls[first..end], edit cubes)
+    held = find_core(stars, settings, edit bodies[first..end], edit pulls[first..end], edit cubes)
     bodies.copy_items(first, bound, held)
     (first, bound) = (end, bound + held)
   }

@@ -47,6 +47,7 @@ pub fn guess_core(
 ) -> Guess fails Problem {
   proved require stars.has_all(bodies) and pulls.size == bodies.size
   claim is_permutation(bodies, old bodies)
+  claim if cubes.size >= 2 * bodies.size { never (fails :out_of_scratch) }
 
   size = bodies.size
   count = partition(edit bodies, 0, size, body => is_sampled(body, mass))

@@ -56,6 +56,7 @@ pub fn strip(
   proved require stars.has_all(bodies) and pulls.size == bodies.size
   claim if succeeds { 0 <= result <= bodies.size and stars.has_all(bodies) }
   claim is_permutation(bodies, old bodies)
+  claim if cubes.size >= 2 * bodies.size { never (fails :out_of_scratch) }
 
   var held = bodies.size
   loop {
@@ -76,6 +77,7 @@ fn drop_escapers(stars: Stars, edit bodies: [Body], edit pulls: [Pull]) -> Int f
   proved require stars.has_all(bodies) and pulls.size == bodies.size
   claim if succeeds { 0 <= result <= bodies.size and stars.has_all(bodies) }
   claim is_permutation(bodies, old bodies)
+  claim never (fails :out_of_scratch)
 
   var held = bodies.size
   loop {
@@ -92,6 +94,7 @@ fn drop_worst(stars: Stars, edit bodies: [Body], edit pulls: [Pull]) -> Int fail
   proved require stars.has_all(bodies) and pulls.size == bodies.size
   claim if succeeds { 0 <= result <= bodies.size and stars.has_all(bodies) }
   claim is_permutation(bodies, old bodies)
+  claim never (fails :out_of_scratch)
 
   remnant = Remnant.of(stars, bodies)
   if remnant.star_count == 0 { return 0 }

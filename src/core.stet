@@ -1,0 +1,163 @@
+// Finds what one galaxy still holds, even if it has lost most of its stars.
+//
+// Stripping judges each star by the mean velocity of those that remain. Where lost stars set that
+// mean, it strips the core. So it's then tried on just the stars around each of a few guesses.
+
+import ./body { Body, partition }
+import ./group { Pull }
+import ./guess { Guess, guess_core }
+import ./problem { Problem }
+import ./remnant { strip }
+import ./settings { Settings }
+import ./stars { Stars }
+import ./tree { Cube }
+
+// Each guess seeks a mass that's this many times less than the last one did.
+const mass_step = 4
+
+// A guess is rough, so it's given this many times its mass before a star is ruled out.
+const mass_allowance = 4.0
+
+// Two or more stars that hold each other, or nothing if its mass is 0. Scratch space has no room
+// for a list of them.
+data Clump {
+  center: Guess = Guess {},
+  // Twice its stars' mean distance from the center, which takes in most of its mass.
+  radius: F64 = 0.0,
+  // The guess that led to it, or none if stripping the whole galaxy did.
+  source: Guess? = none,
+}
+
+fn Clump.of(stars: Stars, bodies: [Body]) -> Clump {
+  proved require stars.has_all(bodies)
+
+  if bodies.size < 2 { return Clump {} }
+
+  center = Guess.of(stars, bodies)
+  mean_distance = bodies.sum(body => {
+    body.mass / center.mass * body.position.minus(center.position).length()
+  })
+
+  Clump { center, radius: 2.0 * mean_distance }
+}
+
+// Moves the heaviest group that's found to hold itself to the front, and returns its size.
+pub fn find_core(
+  stars: Stars,
+  settings: Settings,
+  edit bodies: [Body],
+  edit pulls: [Pull],
+  edit cubes: [Cube],
+) -> Int fails Problem {
+  proved require stars.has_all(bodies) and pulls.size == bodies.size
+  claim if succeeds { 0 <= result <= bodies.size and stars.has_all(bodies) }
+  claim is_permutation(bodies, old bodies)
+  claim if cubes.size >= 2 * bodies.size { never (fails :out_of_scratch) }
+
+  // Nothing can far outweigh a group that has most of the mass.
+  total = mass_of(bodies)
+  var held = strip(stars, settings, edit bodies, edit pulls, edit cubes)
+  if total == 0.0 or mass_of(bodies[..held]) > total / 2.0 { return held }
+
+  held = drop_strays(stars, settings, edit bodies[..held], edit pulls[..held], edit cubes)
+  var best = Clump.of(stars, bodies[..held])
+
+  // A core stands out at about a quarter of its mass, so this stops where only a lighter one would.
+  var parts = mass_step
+  while parts <= mass_step * bodies.size {
+    invariant is_permutation(bodies, old bodies)
+
+    mass = total / F64(parts)
+    if mass < best.center.mass / F64(mass_step) { break }
+    parts *= mass_step
+
+    guess = guess_core(stars, settings, mass, edit bodies, edit pulls, edit cubes)
+    if guess.mass > best.center.mass {
+      best.try_guess(stars, settings, guess, edit bodies, edit pulls, edit cubes)
+    }
+  }
+
+  // With no clump, all that the galaxy can hold is a lone star.
+  if best.center.mass == 0.0 {
+    return strip(stars, settings, edit bodies, edit pulls, edit cubes)
+  }
+
+  // The clump's own center is a better guess than the one that led to it.
+  best.try_guess(stars, settings, best.center, edit bodies, edit pulls, edit cubes)
+
+  // The stars of a tight pair move too fast to have been let in, so try all those inside the clump.
+  held =
+    strip_around(stars, settings, best.center, edit bodies, edit pulls, edit cubes, best.radius)
+  if mass_of(bodies[..held]) >= best.center.mass { return held }
+
+  // That let in stars that are passing through, so find the clump again as it was found before.
+  if best.source is some(guess) {
+    return strip_around(stars, settings, guess, edit bodies, edit pulls, edit cubes)
+  }
+
+  held = strip(stars, settings, edit bodies, edit pulls, edit cubes)
+  drop_strays(stars, settings, edit bodies[..held], edit pulls[..held], edit cubes)
+}
+
+// Replaces this clump with the one around the guess, if that's heavier.
+fn Clump.try_guess(
+  edit self,
+  stars: Stars,
+  settings: Settings,
+  guess: Guess,
+  edit bodies: [Body],
+  edit pulls: [Pull],
+  edit cubes: [Cube],
+) fails Problem {
+  proved require stars.has_all(bodies) and pulls.size == bodies.size
+  claim is_permutation(bodies, old bodies)
+  claim if cubes.size >= 2 * bodies.size { never (fails :out_of_scratch) }
+
+  held = strip_around(stars, settings, guess, edit bodies, edit pulls, edit cubes)
+  found = Clump.of(stars, bodies[..held])
+  if found.center.mass > @center.mass { self = Clump { ..found, source: guess } }
+}
+
+// Stripping keeps a tight clump however far away it is, since that's bound in any frame. This drops
+// those that the rest couldn't hold, and returns how many bodies remain.
+fn drop_strays(
+  stars: Stars,
+  settings: Settings,
+  edit bodies: [Body],
+  edit pulls: [Pull],
+  edit cubes: [Cube],
+) -> Int fails Problem {
+  proved require stars.has_all(bodies) and pulls.size == bodies.size
+  claim if succeeds { 0 <= result <= bodies.size }
+  claim is_permutation(bodies, old bodies)
+  claim if cubes.size >= 2 * bodies.size { never (fails :out_of_scratch) }
+
+  strip_around(stars, settings, Guess.of(stars, bodies), edit bodies, edit pulls, edit cubes)
+}
+
+// Strips just the bodies that the guess might hold, and any others within `radius` of it. Returns
+// how many hold each other, which are at the front.
+fn strip_around(
+  stars: Stars,
+  settings: Settings,
+  guess: Guess,
+  edit bodies: [Body],
+  edit pulls: [Pull],
+  edit cubes: [Cube],
+  radius: F64 = 0.0,
+) -> Int fails Problem {
+  proved require stars.has_all(bodies) and pulls.size == bodies.size
+  claim if succeeds { 0 <= result <= bodies.size }
+  claim is_permutation(bodies, old bodies)
+  claim if cubes.size >= 2 * bodies.size { never (fails :out_of_scratch) }
+
+  generous = Guess { ..guess, mass: mass_allowance * guess.mass }
+  near = partition(edit bodies, 0, bodies.size, body => {
+    generous.would_hold(stars, settings, body)
+      or body.position.minus(guess.position).length() < radius
+  })
+
+  strip(stars, settings, edit bodies[..near], edit pulls[..near], edit cubes)
+}
+
+fn mass_of(bodies: [Body]) -> F64 { bodies.sum(body => body.mass) }
