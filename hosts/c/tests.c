@@ -20,6 +20,20 @@ static void pile_up(Universe *u) {
   for (size_t i = 0; i < u->count; i++) u->stars[i].position = (gravity_Vector){0.1, 0.2, 0.3};
 }
 
+// Nine in ten of the light galaxy's stars.
+static bool is_lost(size_t star) { return star % GALAXIES == 1 && star / GALAXIES % 10 != 0; }
+
+static void scatter_lost_stars(Universe *u) {
+  for (size_t i = 0; i < u->count; i++) {
+    if (!is_lost(i)) continue;
+    u->stars[i].position = around((gravity_Vector){0, 0, 0}, 50 * cbrt(drand48()));
+    u->stars[i].velocity = around((gravity_Vector){2, 0, 0}, cbrt(drand48()));
+  }
+
+  // The core keeps the mass that its stars' speeds were drawn for.
+  for (size_t i = 1; i < u->count; i += GALAXIES) u->stars[i].mass *= 10;
+}
+
 static void *call_both(void *u) {
   assert(accelerate(u).kind == gravity_EnergyOrProblem_ok);
   assert(find_bound(u).kind == gravity_NothingOrProblem_ok);
@@ -100,8 +114,9 @@ static void test_running_out_of_cubes(bool is_pile) {
   universe_free(&before);
 }
 
-static void test_threads_and_dirty_scratch_change_nothing(void) {
+static void test_threads_and_dirty_scratch_change_nothing(bool is_stripped) {
   Universe alone = galaxies(20001);
+  if (is_stripped) scatter_lost_stars(&alone);
   gravity_limit_threads(1);
   call_both(&alone);
   gravity_limit_threads(0);
@@ -110,6 +125,7 @@ static void test_threads_and_dirty_scratch_change_nothing(void) {
   pthread_t callers[3];
   for (int i = 0; i < 3; i++) {
     others[i] = galaxies(alone.count);
+    if (is_stripped) scatter_lost_stars(&others[i]);
     SCRIBBLE(others[i].bodies), SCRIBBLE(others[i].pulls), SCRIBBLE(others[i].cubes);
     assert(pthread_create(&callers[i], NULL, call_both, &others[i]) == 0);
   }
@@ -139,6 +155,20 @@ static void test_a_million_stars(void) {
   universe_free(&u);
 }
 
+static void test_a_core_among_a_million_stars(void) {
+  Universe u = galaxies(1000000);
+  scatter_lost_stars(&u);
+  u.cubes.size = u.count / 2;
+
+  double start = seconds();
+  assert(find_bound(&u).kind == gravity_NothingOrProblem_ok);
+  printf("a core among a million stars: find_bound %.2f s\n", seconds() - start);
+
+  assert(u.remnants.data[0].star_count > 499000 && u.remnants.data[1].star_count > 49900);
+  for (size_t i = 0; i < u.count; i++) assert(!(is_lost(i) && u.is_bound.data[i]));
+  universe_free(&u);
+}
+
 static void test_a_million_stars_at_one_position(void) {
   Universe u = galaxies(1000000);
   pile_up(&u);
@@ -162,7 +192,9 @@ int main(void) {
   test_a_bad_star_is_named();
   test_running_out_of_cubes(false);
   test_running_out_of_cubes(true);
-  test_threads_and_dirty_scratch_change_nothing();
+  test_threads_and_dirty_scratch_change_nothing(false);
+  test_threads_and_dirty_scratch_change_nothing(true);
   test_a_million_stars();
+  test_a_core_among_a_million_stars();
   test_a_million_stars_at_one_position();
 }
