@@ -73,11 +73,27 @@ int main(void) {
 On four cores with AVX-512, at an opening angle of 0.5, accelerating a million stars takes about
 1.3 s (2.1 s with AVX2), with a mean error of 0.07%. Each round of stripping costs about as much.
 Galaxies of that size that lost 1% of their stars took 11 s, and nearly dissolving ones 41 s.
+Finding a core among a million stars took 2 to 9 s, and 70 s in a galaxy that had only just
+dissolved, where many guesses come close to holding.
+
+## How the core is found
+
+If stripping leaves a galaxy with half of its mass or less, the library picks the star that would
+hold the most of its neighbors if it had a quarter of the galaxy's mass, then a sixteenth, and so on,
+and strips just the stars near each pick that move like it. It reports the heaviest group that holds
+itself, and stops below a quarter of that group's mass, or of an average star's.
+
+- **Of clumps of like mass you get one,** which may not be the heaviest, and may change from one
+  time step to the next. Clumps that move alike count as one group, if none of their stars escapes.
+- **It can miss** a core that's barely bound, is lighter than an average star, or is made mostly of
+  tight pairs.
 
 ## What's proved
 
 - The tree keeps every star, and a walk adds each other star to a star's pull exactly once, alone
   or as part of one cube. That a cube has its stars' mass and center is only tested.
+- Stripping a galaxy and searching for its core only reorder its stars, so none is lost or repeated
+  between guesses.
 - No star pulls on itself, and a cube that a star was sorted into is always opened for it.
 - A call that fails, for any reason, leaves its outputs untouched.
 - With a body, a pull and two cubes for each star, scratch space never runs out, even if the stars
@@ -93,6 +109,8 @@ Galaxies of that size that lost 1% of their stars took 11 s, and nearly dissolvi
   with direct sums.
 - That the bound stars hold each other is checked with direct sums too. Which stars they are is
   compared with removing one at a time, on a few clusters.
+- That the core is found is tested on drawn cores among seven kinds of lost stars. That a galaxy
+  that's mostly whole holds just what stripping leaves is tested on drawn galaxies.
 - That remnants are finite is checked on every call, and tested.
 - test/hosts.sh runs the demo and hosts/c/tests.c, which has a million stars, a million at one
-  position, and several callers at once.
+  position, a core among a million, and several callers at once.
