@@ -17,12 +17,6 @@ static double update_gravity(Universe *u) {
   return total.ok.kinetic + total.ok.potential;
 }
 
-static void advance(gravity_Vector *value, gravity_Vector rate, double time) {
-  value->x += rate.x * time;
-  value->y += rate.y * time;
-  value->z += rate.z * time;
-}
-
 static void drift(Universe *u, double time) {
   for (size_t i = 0; i < u->count; i++) advance(&u->stars[i].position, u->stars[i].velocity, time);
 }

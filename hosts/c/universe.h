@@ -1,4 +1,4 @@
-// A simulator's stars, and how it hands them to the library. The demo and the tests share this.
+// A simulator's stars, and how it hands them to the library. Each C program here shares this.
 #ifndef UNIVERSE_H
 #define UNIVERSE_H
 
@@ -90,6 +90,12 @@ static inline gravity_NothingOrProblem find_bound(Universe *u) {
   gravity_StridedI32 homes = FIELD(u, home);
   return gravity_find_bound(&stars, &homes, &u->settings, u->bodies, u->pulls, u->cubes,
                             u->is_bound, u->remnants);
+}
+
+static inline void advance(gravity_Vector *value, gravity_Vector rate, double time) {
+  value->x += rate.x * time;
+  value->y += rate.y * time;
+  value->z += rate.z * time;
 }
 
 // Returns a point at this distance from the center, in a random direction.
