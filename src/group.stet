@@ -1,16 +1,11 @@
 // Adds up the pulls on a group of neighboring bodies, with one body in each vector lane. Nearly all
-// of a call's time is spent here.
+// of the time that `accelerate` takes is spent here.
 
-import ./body { Body }
-import ./tree { Cube }
+import ./places { Gaps, Places, Row, lanes }
+import ./team { Batch, Groups, Source }
 import ./vector { Vector }
 
-// 16 was faster than 24 or 32, with both AVX2 and AVX-512.
-pub const lanes = 16
-
 const no_lane = -1
-
-type Row = [F64; lanes]
 
 // Scratch space for what all the other stars do to one.
 pub data Pull { acceleration: Vector, potential: F64 }
@@ -22,157 +17,68 @@ pub fn Pull.times(self, factor: F64) -> Pull {
 // Two bodies that meet with no softening show up in the acceleration, and not in the potential.
 pub fn Pull.is_finite(self) -> Bool { @acceleration.is_finite() and @potential.is_finite() }
 
-// Lane k has bodies[first + k]. The sums leave out the factor G.
-pub type Group {
-  pub readonly first: Int,
-  pub readonly end: Int,
+// A pull for each member of a group, without the factor G.
+pub data Sums { acceleration: Places = Places {}, potential: Row = [0.0; lanes] }
+
+pub inline fn Sums.at(self, lane: Int) -> Pull {
+  Pull { acceleration: @acceleration.at(lane), potential: @potential[lane] }
+}
+
+// Adds what a batch does to one of a team's groups, which begins at body `first`.
+pub simd fn Sums.add_batch(
+  edit self,
+  batch: Batch,
+  group: Groups,
+  first: Int,
+  members: Places,
   softening_squared: F64,
-  x: Row = [0.0; lanes],
-  y: Row = [0.0; lanes],
-  z: Row = [0.0; lanes],
-  pull_x: Row = [0.0; lanes],
-  pull_y: Row = [0.0; lanes],
-  pull_z: Row = [0.0; lanes],
-  potential: Row = [0.0; lanes],
-  // The index of each body that's in the sums, as often as it was added.
-  pub readonly sources: ProofOnly<List<Int>> = proof_only([]),
+) {
+  require first >= 0
+
+  // A copy that's made a lane at a time stays in registers.
+  var sums = Sums {}
+  for lane in 0..lanes { sums.set(lane, @at(lane)) }
+
+  // Each source is added a step late, so that its long chain of arithmetic overlaps the next one's.
+  var gaps = Gaps {}, last = Source {}
+  batch.each_for(group, (source, _) => {
+    next = Gaps.of(source.position, members, softening_squared)
+    sums.add(gaps.offset, gaps.nearness(), last, first)
+    (gaps, last) = (next, source)
+  })
+
+  sums.add(gaps.offset, gaps.nearness(), last, first)
+  for lane in 0..lanes { @set(lane, sums.at(lane)) }
 }
 
-pub inline fn Group.new(bodies: [Body], first: Int, end: Int, softening: F64) -> Group {
-  claim result.first == first and result.end == end and result.sources == []
-
-  var group = Group { first, end, softening_squared: softening * softening }
-  for lane in 0..lanes {
-    // Spare lanes repeat the last body, so they don't make the group open any more cubes.
-    position = bodies[min(first + lane, end - 1)].position
-    (group.x[lane], group.y[lane], group.z[lane]) = (position.x, position.y, position.z)
-  }
-
-  group
+inline fn Sums.set(edit self, lane: Int, pull: Pull) {
+  @acceleration.set(lane, pull.acceleration)
+  @potential[lane] = pull.potential
 }
 
-pub inline fn Group.has_member_in(self, cube: Cube) -> Bool {
-  cube.first < @end and @first < cube.end
-}
-
-// Whether every member is beyond the cube's reach.
-pub inline fn Group.is_far_from(self, cube: Cube) -> Bool {
-  var near: u64 = 0
-  for lane in 0..lanes {
-    offset = @offset(lane, cube.point.position)
-    near |= if square_plus(offset, 0.0) >= cube.point.reach_squared { 0 } else { 1 }
-  }
-
-  near == 0
-}
-
-// Adds all of a cube's bodies, as one mass.
-pub inline fn Group.add_cube(edit self, cube: Cube) {
-  // A cube that contains a member is never taken whole.
-  proved require every member in @first..@end { not cube.first <= member < cube.end }
-  claim @has_added(old self, cube.point.position, cube.point.mass, no_lane)
-
-  @add_mass(cube.point.position, cube.point.mass, skipped_lane: no_lane)
-  @sources = proof_only(@sources + range_list(cube.first, cube.end))
-}
-
-pub inline fn Group.add_body(edit self, bodies: [Body], at: Int) {
-  proved require 0 <= at < bodies.size
-
-  // A body pulls on every member but itself.
-  claim @has_added(old self, bodies[at].position, bodies[at].mass, at - @first)
-
-  // Most bodies aren't members, and their copy of the loop needs no mask.
-  body = bodies[at]
-  if 0 <= at - @first < lanes {
-    @add_mass(body.position, body.mass, skipped_lane: at - @first)
+// A body pulls on every member but itself.
+inline fn Sums.add(edit self, offsets: Places, nearness: Row, source: Source, first: Int) {
+  // Most sources aren't members, and their copy of the loop needs no mask.
+  if source.first >= first and source.first - first < lanes {
+    @add_mass(offsets, nearness, source.mass, skipped_lane: source.first - first)
   } else {
-    @add_mass(body.position, body.mass, skipped_lane: no_lane)
-  }
-
-  @sources = proof_only(@sources + [at])
-}
-
-pub inline fn Group.sums(self, lane: Int) -> Pull {
-  Pull {
-    acceleration: Vector(@pull_x[lane], @pull_y[lane], @pull_z[lane]),
-    potential: @potential[lane],
+    @add_mass(offsets, nearness, source.mass, skipped_lane: no_lane)
   }
 }
 
-// One lane is as it was before, and each of the others has gained this mass's pull, if it has any.
-spec fn Group.has_added(
-  self,
-  before: Group,
-  position: Vector,
-  mass: F64,
-  skipped_lane: Int,
-) -> Bool {
-  every lane in 0..lanes {
-    if lane == skipped_lane or mass == 0.0 {
-      identical(@sums(lane), before.sums(lane))
-    } else {
-      identical(@sums(lane), before.sums_with(lane, position, mass))
-    }
-  }
-}
-
-inline fn Group.add_mass(edit self, position: Vector, mass: F64, skipped_lane: Int) {
-  claim @has_added(old self, position, mass, skipped_lane)
-
-  // A tracer adds nothing, even at no distance, where the formula would give a NaN.
-  if mass == 0.0 { return }
-
+// This is Newton's law, softened.
+inline fn Sums.add_mass(edit self, offsets: Places, nearness: Row, mass: F64, skipped_lane: Int) {
   for lane in 0..lanes {
-    added = @sums_with(lane, position, mass)
+    (before, offset) = (@at(lane), offsets.at(lane))
+    depth = mass * nearness[lane]
+    strength = depth * (nearness[lane] * nearness[lane])
+    x = strength.mul_add(offset.x, before.acceleration.x)
+    y = strength.mul_add(offset.y, before.acceleration.y)
+    z = strength.mul_add(offset.z, before.acceleration.z)
     is_skipped = lane == skipped_lane
-    @pull_x[lane] = if is_skipped { @pull_x[lane] } else { added.acceleration.x }
-    @pull_y[lane] = if is_skipped { @pull_y[lane] } else { added.acceleration.y }
-    @pull_z[lane] = if is_skipped { @pull_z[lane] } else { added.acceleration.z }
-    @potential[lane] = if is_skipped { @potential[lane] } else { added.potential }
+    @acceleration.x[lane] = if is_skipped { before.acceleration.x } else { x }
+    @acceleration.y[lane] = if is_skipped { before.acceleration.y } else { y }
+    @acceleration.z[lane] = if is_skipped { before.acceleration.z } else { z }
+    @potential[lane] = if is_skipped { before.potential } else { before.potential - depth }
   }
 }
-
-// A lane's sums with one more mass. This is Newton's law, softened.
-inline fn Group.sums_with(self, lane: Int, position: Vector, mass: F64) -> Pull {
-  offset = @offset(lane, position)
-  nearness = inverse_sqrt(square_plus(offset, @softening_squared))
-  depth = mass * nearness
-  strength = depth * (nearness * nearness)
-  Pull {
-    acceleration: Vector(
-      strength.mul_add(offset.x, @pull_x[lane]),
-      strength.mul_add(offset.y, @pull_y[lane]),
-      strength.mul_add(offset.z, @pull_z[lane]),
-    ),
-    potential: @potential[lane] - depth,
-  }
-}
-
-inline fn Group.offset(self, lane: Int, to: Vector) -> Vector {
-  to.minus(Vector(@x[lane], @y[lane], @z[lane]))
-}
-
-inline fn square_plus(v: Vector, extra: F64) -> F64 {
-  v.x.mul_add(v.x, v.y.mul_add(v.y, v.z.mul_add(v.z, extra)))
-}
-
-// Returns 1 / sqrt(x), to about 15 digits. With AVX-512 this makes a walk 1.7 times as fast as a
-// square root and a division do. For 0 it's so large that its square is infinite.
-inline fn inverse_sqrt(x: F64) -> F64 {
-  // Halving and negating the exponent comes within 3.5%.
-  guess = F64.from_bits(0x5fe6_eb50_c7b5_37a9 -% (x.bits() >> 1))
-
-  // If e = 1 - x y^2, the answer is y (1 + e/2 + 3e^2/8 + 5e^3/16 + ...).
-  error = (-x * guess).mul_add(guess, 1.0)
-  better = (guess * error).mul_add(error.mul_add(0.3125, 0.375).mul_add(error, 0.5), guess)
-  rest = (-x * better).mul_add(better, 1.0)
-  (better * rest).mul_add(rest.mul_add(0.375, 0.5), better)
-}
-
-test "inverse_sqrt agrees with a square root and a division" (fraction: u16, exponent: i8) {
-  x = (1.0 + 3.0 * F64(fraction) / 65536.0).ldexp(7 * Int(exponent))
-  expect (inverse_sqrt(x) * x.sqrt()).is_near(1.0, 2e-15)
-}
-
-expect inverse_sqrt(0.0) * inverse_sqrt(0.0) == F64.infinity()

@@ -8,7 +8,7 @@ import ./problem { Problem }
 import ./vector { Vector, zero }
 
 // A cube with more bodies than this is split. Timings from 8 to 16 hardly differ.
-const max_leaf_bodies = 12
+pub const max_leaf_bodies = 12
 
 // The link to no cube. It's the root's index, since nothing links to that.
 pub const no_cube = 0

@@ -1,10 +1,12 @@
-// The Barnes-Hut walk, which decides which cubes each group of bodies opens.
+// Finds the pull on every body, by building the tree and walking it on every core.
 
 import ./body { Body }
-import ./group { Group, Pull, lanes }
+import ./group { Pull, Sums }
+import ./places { lanes }
+import ./team { Batch, Team }
 import ./problem { Problem }
 import ./settings { Settings }
-import ./tree { Cube, is_tree, no_cube }
+import ./tree { Cube }
 
 // Reorders the bodies, and sets pulls[i] to what all the others do to bodies[i].
 pub fn find_pulls(edit bodies: [Body], edit pulls: [Pull], edit cubes: [Cube], settings: Settings)
@@ -16,8 +18,8 @@ pub fn find_pulls(edit bodies: [Body], edit pulls: [Pull], edit cubes: [Cube], s
   }
 
   used = tree.build(edit bodies, edit cubes, settings.opening_angle)
-  pulls.parallel_chunks(lanes, (first, edit chunk) => {
-    pull_on_group(bodies, cubes[..used], settings, first, edit chunk)
+  pulls.parallel_chunks(lanes * lanes, (first, edit chunk) => {
+    pull_on_team(bodies, cubes[..used], settings, first, edit chunk)
   })
 
   for at, pull in pulls {
@@ -25,46 +27,24 @@ pub fn find_pulls(edit bodies: [Body], edit pulls: [Pull], edit cubes: [Cube], s
   }
 }
 
-simd fn pull_on_group(
-  bodies: [Body],
-  cubes: [Cube],
-  settings: Settings,
-  first: Int,
-  edit pulls: [Pull],
-) {
-  require 1 <= pulls.size <= lanes, 0 <= first <= bodies.size - pulls.size
-  proved require is_tree(cubes, bodies.size)
+fn pull_on_team(bodies: [Body], cubes: [Cube], settings: Settings, first: Int, edit pulls: [Pull]) {
+  var team = Team(), batch = Batch(), sums = [Sums {}; lanes]
+  for at in 0..pulls.size by lanes { team.add_group(bodies, first + at) }
 
-  var group = Group(bodies, first, first + pulls.size, settings.softening)
-  walk(edit group, bodies, cubes)
-  for lane in 0..pulls.size {
-    pulls[lane] = group.sums(lane).times(settings.gravitational_constant)
-  }
-}
-
-// A cube is opened for the whole group if any one member needs that.
-inline fn walk(edit group: Group, bodies: [Body], cubes: [Cube]) {
-  proved require is_tree(cubes, bodies.size) and group.sources == []
-
-  // Every body is added exactly once, alone or as part of one cube.
-  claim group.sources == range_list(0, bodies.size)
-
-  var at = 0
-  loop {
-    invariant group.sources == range_list(0, cubes[at].first)
-    decreases (bodies.size - cubes[at].first, cubes.size - at)
-
-    cube = cubes[at]
-    if not group.has_member_in(cube) and group.is_far_from(cube) {
-      group.add_cube(cube)
-      at = cube.next
-    } else if cube.child != no_cube {
-      at = cube.child
-    } else {
-      for inside in cube.first..cube.end { group.add_body(bodies, inside) }
-      at = cube.next
+  softening_squared = settings.softening * settings.softening
+  while team.next_batch(bodies, cubes, edit batch) {
+    for group in 0..team.size {
+      sums[group].add_batch(
+        batch,
+        u16(1) << group,
+        first + group * lanes,
+        team.members[group],
+        softening_squared,
+      )
     }
+  }
 
-    if at == no_cube { return }
+  for at in 0..pulls.size {
+    pulls[at] = sums[at / lanes].at(at % lanes).times(settings.gravitational_constant)
   }
 }

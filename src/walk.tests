@@ -1,5 +1,7 @@
+import random
 import ./direct { direct_sum }
-import ./samples { Shape, Star, bodies_of, scatter }
+import ./plain
+import ./samples { Shape, Star, bodies_of, plummer, scatter }
 import ./vector { Vector, zero }
 
 // Returns the pulls in the stars' own order.
@@ -68,4 +70,28 @@ test "a distant cube counts as one mass" {
 
   narrower = Settings { ..settings, opening_angle: 0.19 }
   expect pulls_on(stars, narrower)[0].potential.is_near(-1.0 / 9.0 - 1.0 / 11.0, 1e-15)
+}
+
+fn expect_plain_pulls(stars: [Star], settings: Settings) {
+  var bodies = bodies_of(stars)
+  var pulls = List.filled(stars.size, Pull { acceleration: zero, potential: F64.nan() })
+  var cubes = List.filled(2 * stars.size, Cube { first: -1, end: -1, next: -1 })
+  find_pulls(edit bodies, edit pulls, edit cubes, settings)
+  expect pulls == plain.pulls(bodies, cubes, settings)
+}
+
+test "each pull is exactly the plain walk's" (shape: Shape, count: u8, angle: u8, seed: Int) {
+  settings = Settings {
+    gravitational_constant: 3.0,
+    softening: 0.01,
+    opening_angle: F64(angle) / 64.0,
+  }
+
+  expect_plain_pulls(scatter(shape, count, seed), settings)
+}
+
+test "each pull in a galaxy of several teams is exactly the plain walk's" {
+  var rng = random.new(1)
+  settings = Settings { gravitational_constant: 1.0, softening: 0.0, opening_angle: each(0.5, 1.5) }
+  expect_plain_pulls(plummer(1500, 0.001, 1.0, edit rng), settings)
 }

@@ -1,0 +1,92 @@
+// The library as it was before it was tuned. The fast code has to give the same answers, to the
+// last bit.
+
+import ./body { Body }
+import ./group { Pull }
+import ./settings { Settings }
+import ./tree { Cube, no_cube }
+import ./vector { Vector, zero }
+
+const group_size = 16
+
+// The pull on each body, from a tree that's already built.
+pub fn pulls(bodies: [Body], cubes: [Cube], settings: Settings) -> List<Pull> {
+  var found = List<Pull>()
+  for first in 0..bodies.size by group_size {
+    end = min(first + group_size, bodies.size)
+    sources = walk(bodies, cubes, first, end)
+    for at in first..end {
+      found.push(pull_on(bodies[at].position, at, sources, settings))
+    }
+  }
+
+  found
+}
+
+// One mass that stands for bodies[first..end].
+pub data Source { position: Vector, mass: F64, first: Int, end: Int }
+
+// What pulls on bodies[first..end], in order. A cube is opened for all of them if any needs that.
+pub fn walk(bodies: [Body], cubes: [Cube], first: Int, end: Int) -> List<Source> {
+  var sources = List<Source>(), at = 0
+  loop {
+    cube = cubes[at]
+    (position, mass) = (cube.point.position, cube.point.mass)
+    is_far = bodies[first..end].all(body => {
+      square_plus(position.minus(body.position), 0.0) >= cube.point.reach_squared
+    })
+
+    if is_far and (cube.end <= first or end <= cube.first) {
+      sources.push(Source { position, mass, first: cube.first, end: cube.end })
+      at = cube.next
+    } else if cube.child != no_cube {
+      at = cube.child
+    } else {
+      for k in cube.first..cube.end {
+        sources.push(Source {
+          position: bodies[k].position,
+          mass: bodies[k].mass,
+          first: k,
+          end: k + 1,
+        })
+      }
+
+      at = cube.next
+    }
+
+    if at == no_cube { return sources }
+  }
+}
+
+fn pull_on(position: Vector, body: Int, sources: [Source], settings: Settings) -> Pull {
+  var sum = zero, potential = 0.0
+  for source in sources {
+    if source.first == body or source.mass == 0.0 { continue }
+
+    offset = source.position.minus(position)
+    nearness = inverse_sqrt(square_plus(offset, settings.softening * settings.softening))
+    depth = source.mass * nearness
+    strength = depth * (nearness * nearness)
+    sum = Vector(
+      strength.mul_add(offset.x, sum.x),
+      strength.mul_add(offset.y, sum.y),
+      strength.mul_add(offset.z, sum.z),
+    )
+    potential -= depth
+  }
+
+  factor = settings.gravitational_constant
+  Pull { acceleration: sum.times(factor), potential: potential * factor }
+}
+
+fn square_plus(v: Vector, extra: F64) -> F64 {
+  v.x.mul_add(v.x, v.y.mul_add(v.y, v.z.mul_add(v.z, extra)))
+}
+
+fn inverse_sqrt(x: F64) -> F64 {
+  guess = F64.from_bits(0x5fe6_eb50_c7b5_37a9 -% (x.bits() >> 1))
+  error = (-x * guess).mul_add(guess, 1.0)
+  better = (guess * error).mul_add(error.mul_add(0.3125, 0.375).mul_add(error, 0.5), guess)
+  rest = (-x * better).mul_add(better, 1.0)
+  (better * rest).mul_add(rest.mul_add(0.375, 0.5), better)
+}

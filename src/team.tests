@@ -1,0 +1,39 @@
+import ./plain
+import ./samples { Shape, bodies_of, scatter }
+import ./tree
+
+test "each group gets each body once, as it would alone, and never a cube that it's in" (
+  shape: Shape,
+  count: u8,
+  angle: u8,
+  chosen: u16,
+  seed: Int,
+) {
+  var bodies = bodies_of(scatter(shape, 1 + 2 * Int(count), seed))
+  var cubes = List.filled(2 * bodies.size, Cube { first: -1, end: -1, next: -1 })
+  _ = tree.build(edit bodies, edit cubes, F64(angle) / 32.0)
+
+  // A team's groups needn't be next to each other.
+  var team = Team(), batch = Batch()
+  for first in 0..bodies.size by lanes {
+    is_chosen = first == 0 or (chosen >> (first / lanes % 16)) & 1 == 1
+    if is_chosen and team.size < lanes { team.add_group(bodies, first) }
+  }
+
+  var given = List.filled(team.size, List<Source>())
+  while team.next_batch(bodies, cubes, edit batch) {
+    for group in 0..team.size {
+      batch.each_for(u16(1) << group, (source, _) => given[group].push(source))
+    }
+  }
+
+  for group, sources in given {
+    (first, end) = (team.firsts[group], min(team.firsts[group] + lanes, bodies.size))
+    alone = plain.walk(bodies, cubes, first, end)
+    expect alone.map(each => each.first) + [bodies.size] == [0] + alone.map(each => each.end)
+    expect alone.all(each => each.end == each.first + 1 or each.end <= first or end <= each.first)
+    expect sources == alone
+      .filter(each => each.mass != 0.0)
+      .map(each => Source { position: each.position, mass: each.mass, first: each.first })
+  }
+}
