@@ -1,6 +1,6 @@
 // The library's working copy of the stars, and how it's measured and sorted into octants.
 
-import ./vector { Vector, zero }
+import ./vector { Vector }
 
 // Scratch space for one star, which the library is free to reorder.
 pub data Body {
@@ -13,21 +13,32 @@ pub data Body {
 // Where some bodies are, and what they weigh. `low` and `high` are the corners of their box.
 pub data Extent { low: Vector, high: Vector, mass: F64, center_of_mass: Vector }
 
-pub fn Extent.of(bodies: [Body]) -> Extent {
+pub inline fn Extent.of(bodies: [Body]) -> Extent {
   require not bodies.is_empty()
 
-  // Measuring from one of the bodies gives an exact center to those that share a position.
+  // Measuring from one of the bodies gives an exact center to those that share a position. The
+  // fourth lane makes each row a whole vector.
   origin = bodies[0].position
-  var low = origin, high = origin, mass = 0.0, moment = zero
-  for body in bodies {
-    low = low.lowest(body.position)
-    high = high.highest(body.position)
+  start = [origin.x, origin.y, origin.z, 0.0]
+  var low = copy start, high = copy start, moment = [0.0; 4], mass = 0.0
+  for at, body in bodies {
+    bodies.prefetch(at + 32)
+    row = [body.position.x, body.position.y, body.position.z, body.mass]
     mass += body.mass
-    moment = moment.plus(body.position.minus(origin).times(body.mass))
+    for k in 0..4 {
+      low[k] = if low[k] < row[k] { low[k] } else { row[k] }
+      high[k] = if high[k] > row[k] { high[k] } else { row[k] }
+      moment[k] += (row[k] - start[k]) * body.mass
+    }
   }
 
-  center_of_mass = if mass == 0.0 { origin } else { origin.plus(moment.divided_by(mass)) }
-  Extent { low, high, mass, center_of_mass }
+  shift = Vector(moment[0], moment[1], moment[2]).divided_by(mass)
+  Extent {
+    low: Vector(low[0], low[1], low[2]),
+    high: Vector(high[0], high[1], high[2]),
+    mass,
+    center_of_mass: if mass == 0.0 { origin } else { origin.plus(shift) },
+  }
 }
 
 // The side of the smallest cube that holds the bodies.
@@ -54,7 +65,7 @@ pub spec fn divides(cuts: Cuts, size: Int) -> Bool {
 }
 
 // Sorts the bodies into the eight octants around `middle`.
-pub fn split(edit bodies: [Body], middle: Vector) -> Cuts {
+pub inline fn split(edit bodies: [Body], middle: Vector) -> Cuts {
   require bodies.size >= 2
   claim is_permutation(bodies, old bodies)
   claim divides(result, bodies.size)
@@ -72,7 +83,7 @@ pub fn split(edit bodies: [Body], middle: Vector) -> Cuts {
 }
 
 // Sorts bodies[first..end] into four quadrants by y and z, and returns the cuts between those.
-fn quarter(edit bodies: [Body], first: Int, end: Int, middle: Vector) -> (Int, Int, Int) {
+inline fn quarter(edit bodies: [Body], first: Int, end: Int, middle: Vector) -> (Int, Int, Int) {
   require 0 <= first <= end <= bodies.size
   claim is_permutation(bodies, old bodies)
   claim first <= result.0 <= result.1 <= result.2 <= end

@@ -4,10 +4,80 @@
 import ./body { Body }
 import ./group { Pull }
 import ./settings { Settings }
-import ./tree { Cube, no_cube }
+import ./tree { Cube, PointMass, no_cube }
 import ./vector { Vector, zero }
 
+const leaf_size = 12
 const group_size = 16
+
+// Sorts the bodies into cubes, one cube at a time.
+pub fn build(edit bodies: [Body], opening_angle: F64) -> List<Cube> {
+  var cubes = List<Cube>(), at = 0
+  if not bodies.is_empty() {
+    cubes.push(Cube { first: 0, end: bodies.size, next: no_cube })
+  }
+
+  while at < cubes.size {
+    Cube { first, end, next, .. } = cubes[at]
+    (point, middle) = measure(bodies[first..end], opening_angle)
+    cubes[at].point = point
+    if end - first > leaf_size {
+      cubes[at].child = cubes.size
+      cuts = split(edit bodies, first, end, middle)
+      for part in 1..cuts.size {
+        link = if cuts[part] == end { next } else { cubes.size + 1 }
+        cubes.push(Cube { first: cuts[part - 1], end: cuts[part], next: link })
+      }
+    }
+
+    at += 1
+  }
+
+  cubes
+}
+
+// Returns what the bodies look like from far away, and the middle of their cube.
+fn measure(bodies: [Body], opening_angle: F64) -> (PointMass, Vector) {
+  origin = bodies[0].position
+  var low = origin, high = origin, mass = 0.0, moment = zero
+  for body in bodies {
+    low = low.lowest(body.position)
+    high = high.highest(body.position)
+    mass += body.mass
+    moment = moment.plus(body.position.minus(origin).times(body.mass))
+  }
+
+  position = if mass == 0.0 { origin } else { origin.plus(moment.divided_by(mass)) }
+  side = max(high.x - low.x, max(high.y - low.y, high.z - low.z))
+  offset = low.plus(high).times(0.5).minus(position).length()
+  reach = if side == 0.0 or mass == 0.0 { 0.0 } else { side / opening_angle + offset }
+  middle = low.plus(Vector(side / 2.0, side / 2.0, side / 2.0))
+  (PointMass { position, mass, reach_squared: reach * reach }, middle)
+}
+
+// Sorts bodies[first..end] into octants, and returns the bounds of those that aren't empty.
+fn split(edit bodies: [Body], first: Int, end: Int, middle: Vector) -> List<Int> {
+  var cuts: List<Int> = [first, end]
+  for axis in 0..3 {
+    var finer: List<Int> = [first]
+    for part in 1..cuts.size {
+      var cut = cuts[part - 1]
+      for at in cuts[part - 1]..cuts[part] {
+        place = bodies[at].position
+        is_low = [place.x < middle.x, place.y < middle.y, place.z < middle.z][axis]
+        bodies.swap(at, cut)
+        cut += Int(is_low)
+      }
+
+      finer.extend([cut, cuts[part]])
+    }
+
+    cuts = finer
+  }
+
+  cuts.dedup()
+  if cuts.size > 2 { cuts } else { [first, first + (end - first) / 2, end] }
+}
 
 // The pull on each body, from a tree that's already built.
 pub fn pulls(bodies: [Body], cubes: [Cube], settings: Settings) -> List<Pull> {

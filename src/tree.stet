@@ -3,12 +3,17 @@
 // A cube's bodies are side by side, and so are its children. Each cube links to the one to visit
 // after it, so neither building the tree nor walking it needs a stack, however deep it is.
 
+import parallel
 import ./body { Body, Cuts, Extent, divides, split }
 import ./problem { Problem }
 import ./vector { Vector, zero }
 
 // A cube with more bodies than this is split. Timings from 8 to 16 hardly differ.
 pub const max_leaf_bodies = 12
+
+// This many cubes are split at a time, and fewer bodies than this aren't shared among threads.
+const splits_at_once = 256
+const bodies_per_task = 2048
 
 // The link to no cube. It's the root's index, since nothing links to that.
 pub const no_cube = 0
@@ -21,6 +26,8 @@ pub data PointMass {
   reach_squared: F64,
 }
 
+const no_point = PointMass { position: zero, mass: 0.0, reach_squared: 0.0 }
+
 // Scratch space for one cube of the tree.
 pub data Cube {
   // It contains bodies[first..end].
@@ -30,7 +37,7 @@ pub data Cube {
   child: Int = no_cube,
   // The cube whose bodies come next: its sibling, or else an ancestor's.
   next: Int,
-  point: PointMass = PointMass { position: zero, mass: 0.0, reach_squared: 0.0 },
+  point: PointMass = no_point,
 }
 
 // Whichever links a walk follows from the root, it passes each of the bodies once, in order.
@@ -64,27 +71,79 @@ pub fn build(edit bodies: [Body], edit cubes: [Cube], opening_angle: F64) -> Int
   if bodies.is_empty() { return 0 }
   if cubes.is_empty() { fail :out_of_scratch }
 
-  // cubes[at..used] are the ones that haven't been measured or split yet.
+  // cubes[at..used] are the ones that haven't been split yet.
   cubes[0] = Cube { first: 0, end: bodies.size, next: no_cube }
-  var at = 0, used = 1
+  var splits = [Split {}; splits_at_once], at = 0, used = 1
   while at < used {
-    invariant 0 <= at <= used <= cubes.size
-    invariant is_permutation(bodies, old bodies)
-    invariant is_tree(cubes[..used], bodies.size)
-    invariant used + most_descendants(cubes[at..used]) <= 2 * bodies.size
-
-    edit inside = bodies[cubes[at].first..cubes[at].end]
-    extent = Extent.of(inside)
-    cubes[at].point = point_mass(extent, opening_angle)
-    if inside.size > max_leaf_bodies {
-      cuts = split(edit inside, extent.middle())
-      used = add_children(edit cubes, used, at, cuts)
+    // The cubes of one level are in the order of their bodies.
+    var count = 0, end = 0
+    while at < used and count < splits_at_once and cubes[at].first >= end {
+      end = cubes[at].end
+      splits[count] = Split { cube: at, first: cubes[at].first, end }
+      count += Int(end - cubes[at].first > max_leaf_bodies)
+      at += 1
     }
 
-    at += 1
+    split_all(edit bodies, 0, edit splits[..count], opening_angle)
+    for done in splits[..count] {
+      cubes[done.cube].point = done.point
+      used = add_children(edit cubes, used, done.cube, done.cuts)
+    }
   }
 
+  cubes[..used].parallel_chunks(bodies_per_task, (_, edit chunk) => {
+    measure_leaves(bodies, edit chunk, opening_angle)
+  })
+
   used
+}
+
+// A cube that has to be split, and what came of that.
+data Split {
+  cube: Int = 0,
+  first: Int = 0,
+  end: Int = 0,
+  point: PointMass = no_point,
+  cuts: Cuts = [0; 9],
+}
+
+// Measures and sorts each cube's bodies, on several threads. `bodies` begins with body `base`.
+fn split_all(edit bodies: [Body], base: Int, edit splits: [Split], opening_angle: F64) {
+  require splits.size <= splits_at_once
+  decreases splits.size
+
+  if splits.size < 2 or splits[splits.size - 1].end - splits[0].first < 2 * bodies_per_task {
+    return split_each(edit bodies, base, edit splits, opening_angle)
+  }
+
+  middle = (splits[0].first + splits[splits.size - 1].end) / 2
+  half =
+    splits.partition_point(each => each.first + each.end < 2 * middle).clamp(1, splits.size - 1)
+  cut = splits[half].first
+  bodies.edit_split(cut - base, (edit low_bodies, edit high_bodies) => {
+    splits.edit_split(half, (edit low, edit high) => {
+      _ = parallel.both_complete(
+        () => split_all(edit low_bodies, base, edit low, opening_angle),
+        () => split_all(edit high_bodies, cut, edit high, opening_angle),
+      )
+    })
+  })
+}
+
+simd fn split_each(edit bodies: [Body], base: Int, edit splits: [Split], opening_angle: F64) {
+  for edit each in splits {
+    edit inside = bodies[each.first - base..each.end - base]
+    extent = Extent.of(inside)
+    each.point = point_mass(extent, opening_angle)
+    each.cuts = split(edit inside, extent.middle())
+  }
+}
+
+simd fn measure_leaves(bodies: [Body], edit cubes: [Cube], opening_angle: F64) {
+  for edit cube in cubes {
+    if cube.child != no_cube { continue }
+    cube.point = point_mass(Extent.of(bodies[cube.first..cube.end]), opening_angle)
+  }
 }
 
 // Appends a cube for each part of cubes[at] that isn't empty, and returns how many are then in use.

@@ -1,4 +1,6 @@
-import ./samples { Shape, bodies_of, scatter }
+import random
+import ./plain
+import ./samples { Shape, Star, bodies_of, plummer, scatter }
 
 data Tree { bodies: List<Body>, cubes: List<Cube> }
 
@@ -82,3 +84,19 @@ test "the deepest trees take nearly two cubes for each star" {
 }
 
 test "no stars need no cubes" { expect cubes_used(:ball, 0, 0) == 0 }
+
+fn expect_plain_tree(stars: [Star]) {
+  tree = Tree.of(bodies_of(stars), 2 * stars.size)
+  var bodies = bodies_of(stars)
+  expect tree.cubes == plain.build(edit bodies, 0.5)
+  expect tree.bodies == bodies
+}
+
+test "the tree is exactly the plain one" (shape: Shape, count: u8, seed: Int) {
+  expect_plain_tree(scatter(shape, count, seed))
+}
+
+test "a tree that's shared among threads is exactly the plain one" {
+  var rng = random.new(1)
+  expect_plain_tree(each(plummer(20_000, 1.0, 1.0, edit rng), scatter(:three_piles, 9000, 1)))
+}
