@@ -5,6 +5,7 @@
 // A panic would end the whole simulation.
 must not panic
 
+import ./src/answers
 import ./src/body { Body }
 import ./src/energy { Energy }
 import ./src/galaxies { Homes }
@@ -12,7 +13,7 @@ import ./src/group { Pull }
 import ./src/problem { Problem }
 import ./src/remnant { Remnant }
 import ./src/settings { Settings }
-import ./src/stars { Stars }
+import ./src/stars { Stars, stars_per_task }
 import ./src/tree { Cube }
 import ./src/vector { Vector }
 import ./src/walk { find_pulls }
@@ -59,26 +60,16 @@ export fn accelerate(
   stars.validate()
 
   load(stars, edit bodies, pulls)
-  spec loaded = bodies[..count]
   find_pulls(edit bodies[..count], edit pulls[..count], edit cubes, settings)
-  total = energy.checked_total(stars, bodies[..count], pulls[..count])
+  answers.fetch_velocities(stars, edit bodies[..count])
+  total = answers.checked_total(bodies[..count], pulls[..count])
 
-  // Sorting lost no star, so each one's outputs are written.
-  prove every star in 0..count {
-    loaded[star].star == star and bodies[..count].any(body => body.star == star)
-  } by {
-    permutation_all(loaded, bodies[..count], body => body.star != star)
-  }
-
-  for at, body in bodies[..count] {
-    invariant every done in bodies[..at] {
-      accelerations[done.star].is_finite() and energies[done.star].is_finite()
-    }
-
-    accelerations[body.star] = pulls[at].acceleration
-    energies[body.star] = Energy.of_star(stars.velocities.at(body.star), pulls[at])
-  }
-
+  answers.write(
+    bodies[..count],
+    pulls[..count],
+    edit accelerations[..count],
+    edit energies[..count],
+  )
   total
 }
 
@@ -137,5 +128,7 @@ fn load(stars: Stars, edit bodies: [Body], pulls: [Pull]) fails Problem {
 
   if bodies.size < stars.count or pulls.size < stars.count { fail :out_of_scratch }
 
-  for star in 0..stars.count { bodies[star] = stars.body(star) }
+  bodies[..stars.count].parallel_chunks(stars_per_task, (first, edit chunk) => {
+    for at in 0..chunk.size { chunk[at] = stars.body(first + at) }
+  })
 }

@@ -1,9 +1,13 @@
 // Reads the simulator's stars where they lie, whether it keeps an array of structs or an array for
 // each field.
 
+import parallel
 import ./body { Body }
 import ./problem { Problem }
 import ./vector { Vector }
+
+// A loop over the stars is shared among threads in runs of this many.
+pub const stars_per_task = 8192
 
 // One number for each star. Star i's is values[i * stride], so the stride counts numbers and not
 // bytes, and a stride of 0 gives every star the same number.
@@ -46,14 +50,26 @@ pub spec fn Stars.has_all(self, bodies: [Body]) -> Bool {
 pub fn Stars.validate(self) fails Problem {
   if not @is_readable() { fail :bad_layout }
 
-  for star in 0..@count {
-    is_valid = @positions.at(star).is_finite()
-      and @velocities.at(star).is_finite()
-      and 0.0 <= @masses.at(star) <= F64.max_value()
-    if not is_valid { fail :bad_star(star) }
-  }
+  parallel.each_index(@count.ceil_div(stars_per_task), part => {
+    first = part * stars_per_task
+    for star in first..first + min(stars_per_task, @count - first) {
+      is_valid = @positions.at(star).is_finite()
+        and @velocities.at(star).is_finite()
+        and 0.0 <= @masses.at(star) <= F64.max_value()
+      if not is_valid { fail Problem.bad_star(star) }
+    }
+  })
 }
 
 pub inline fn Stars.body(self, star: Int) -> Body {
   Body { position: @positions.at(star), mass: @masses.at(star), star }
+}
+
+// In a loop over sorted bodies, whose stars are all over memory, starts to load a later one's
+// velocity.
+pub inline fn Stars.prefetch_velocity(self, bodies: [Body], at: Size) {
+  later = bodies.get(at + 16) else return
+  @velocities.x.values.prefetch(later.star * @velocities.x.stride)
+  @velocities.y.values.prefetch(later.star * @velocities.y.stride)
+  @velocities.z.values.prefetch(later.star * @velocities.z.stride)
 }

@@ -44,3 +44,11 @@ test "a negative mass is refused" {
   numbers = packed([Star { ..sun, mass: -1.0 }])
   expect view(numbers).validate() fails :bad_star(0)
 }
+
+test "among many stars, the first bad one is named" {
+  var stars = List.filled(3 * stars_per_task + 1, sun)
+  bad = each(0, stars_per_task - 1, stars_per_task, 3 * stars_per_task)
+  (stars[bad].mass, stars[3 * stars_per_task].mass) = (-1.0, -1.0)
+  numbers = packed(stars)
+  expect view(numbers).validate() fails :bad_star(named) and named == bad
+}
