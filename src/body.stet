@@ -11,7 +11,14 @@ pub data Body {
 }
 
 // Where some bodies are, and what they weigh. `low` and `high` are the corners of their box.
-pub data Extent { low: Vector, high: Vector, mass: F64, center_of_mass: Vector }
+pub data Extent {
+  low: Vector,
+  high: Vector,
+  mass: F64,
+  center_of_mass: Vector,
+  // Their mean square distance from that center, by mass. It's never too low, even after rounding.
+  spread: F64,
+}
 
 pub inline fn Extent.of(bodies: [Body]) -> Extent {
   require not bodies.is_empty()
@@ -20,7 +27,7 @@ pub inline fn Extent.of(bodies: [Body]) -> Extent {
   // fourth lane makes each row a whole vector.
   origin = bodies[0].position
   start = [origin.x, origin.y, origin.z, 0.0]
-  var low = copy start, high = copy start, moment = [0.0; 4], mass = 0.0
+  var low = copy start, high = copy start, moment = [0.0; 4], second = [0.0; 4], mass = 0.0
   for at, body in bodies {
     bodies.prefetch(at + 32)
     row = [body.position.x, body.position.y, body.position.z, body.mass]
@@ -28,18 +35,25 @@ pub inline fn Extent.of(bodies: [Body]) -> Extent {
     for k in 0..4 {
       low[k] = if low[k] < row[k] { low[k] } else { row[k] }
       high[k] = if high[k] > row[k] { high[k] } else { row[k] }
-      moment[k] += (row[k] - start[k]) * body.mass
+      offset = row[k] - start[k]
+      moment[k] += offset * body.mass
+      second[k] += offset * body.mass * offset
     }
   }
 
   shift = Vector(moment[0], moment[1], moment[2]).divided_by(mass)
+  mean_square = (second[0] + second[1] + second[2]) / mass * (1.0 + rounding(bodies.size))
   Extent {
     low: Vector(low[0], low[1], low[2]),
     high: Vector(high[0], high[1], high[2]),
     mass,
     center_of_mass: if mass == 0.0 { origin } else { origin.plus(shift) },
+    spread: if mass == 0.0 { 0.0 } else { mean_square - shift.length_squared() },
   }
 }
+
+// More than the relative error in a mean of this many weighted numbers, or in two such means.
+pub fn rounding(count: Int) -> F64 { 4.0 * F64.epsilon() * (F64(count) + 4.0) }
 
 // The side of the smallest cube that holds the bodies.
 pub fn Extent.side(self) -> F64 {

@@ -10,7 +10,7 @@ import ./vector { Vector, zero }
 const leaf_size = 12
 const group_size = 16
 
-// Sorts the bodies into cubes, one cube at a time.
+// Sorts the bodies into cubes, one cube at a time. It leaves out their spreads.
 pub fn build(edit bodies: [Body], opening_angle: F64) -> List<Cube> {
   var cubes = List<Cube>(), at = 0
   if not bodies.is_empty() {
@@ -52,7 +52,7 @@ fn measure(bodies: [Body], opening_angle: F64) -> (PointMass, Vector) {
   offset = low.plus(high).times(0.5).minus(position).length()
   reach = if side == 0.0 or mass == 0.0 { 0.0 } else { side / opening_angle + offset }
   middle = low.plus(Vector(side / 2.0, side / 2.0, side / 2.0))
-  (PointMass { position, mass, reach_squared: reach * reach }, middle)
+  (PointMass { position, mass, reach_squared: reach * reach, spread: 0.0 }, middle)
 }
 
 // Sorts bodies[first..end] into octants, and returns the bounds of those that aren't empty.

@@ -90,7 +90,9 @@ pub simd fn Team.next_batch(edit self, bodies: [Body], cubes: [Cube], edit batch
     waiting = bitmask_x16(k => done[k] <= cube.first)
     var opening = waiting & @boxes_near(cube.point)
     if opening != 0 { opening = @members_near(cube.point, opening) }
-    if cube.first < team_end and team_first < cube.end { opening |= waiting & @inside(cube) }
+    if cube.first < team_end and team_first < cube.end {
+      opening |= waiting & groups_in(cube, @firsts)
+    }
 
     batch.push(whole, waiting & ~opening)
     at = cube.next
@@ -119,9 +121,9 @@ pub simd fn Team.next_batch(edit self, bodies: [Body], cubes: [Cube], edit batch
   true
 }
 
-// The groups that have a member in the cube.
-inline fn Team.inside(self, cube: Cube) -> Groups {
-  bitmask_x16(k => (cube.first < @firsts[k] + lanes) & (@firsts[k] < cube.end))
+// Those of the groups that begin at these bodies that have a member in the cube.
+pub inline fn groups_in(cube: Cube, firsts: [Int; lanes]) -> Groups {
+  bitmask_x16(k => (cube.first - lanes < firsts[k]) & (firsts[k] < cube.end))
 }
 
 // The groups whose boxes are within the point's reach. No member is closer to it than the nearest

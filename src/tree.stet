@@ -24,9 +24,11 @@ pub data PointMass {
   mass: F64,
   // The square of the distance from `position` within which the cube has to be opened.
   reach_squared: F64,
+  // The mean square distance of its mass from `position`, or a little more.
+  spread: F64,
 }
 
-const no_point = PointMass { position: zero, mass: 0.0, reach_squared: 0.0 }
+const no_point = PointMass { position: zero, mass: 0.0, reach_squared: 0.0, spread: 0.0 }
 
 // Scratch space for one cube of the tree.
 pub data Cube {
@@ -204,5 +206,10 @@ fn point_mass(extent: Extent, opening_angle: F64) -> PointMass {
   // cube.
   offset = extent.low.plus(extent.high).times(0.5).minus(extent.center_of_mass).length()
   reach = if is_exact { 0.0 } else { extent.side() / opening_angle + offset }
-  PointMass { position: extent.center_of_mass, mass: extent.mass, reach_squared: reach * reach }
+  PointMass {
+    position: extent.center_of_mass,
+    mass: extent.mass,
+    reach_squared: reach * reach,
+    spread: extent.spread,
+  }
 }

@@ -50,6 +50,9 @@ test "each cube is shared out among its children, and weighs what its bodies do"
       moment = moment.plus(body.position.times(body.mass))
     }
 
+    inertia =
+      inside.sum(body => body.mass * body.position.minus(cube.point.position).length_squared())
+    expect (cube.point.spread * mass).is_near(inertia, 1e-8)
     expect cube.point.mass.is_near(mass, 1e-11)
     expect cube.point.position.times(mass).minus(moment).length() < 1e-11
   }
@@ -88,7 +91,8 @@ test "no stars need no cubes" { expect cubes_used(:ball, 0, 0) == 0 }
 fn expect_plain_tree(stars: [Star]) {
   tree = Tree.of(bodies_of(stars), 2 * stars.size)
   var bodies = bodies_of(stars)
-  expect tree.cubes == plain.build(edit bodies, 0.5)
+  cubes = tree.cubes.map(cube => Cube { ..cube, point: PointMass { ..cube.point, spread: 0.0 } })
+  expect cubes == plain.build(edit bodies, 0.5)
   expect tree.bodies == bodies
 }
 

@@ -1,0 +1,54 @@
+import random
+import ./plain
+import ./samples { Shape, Star, bodies_of, moved, plummer, scatter }
+import ./settings { Settings }
+import ./tree
+import ./vector { zero }
+
+// Returns each body's bound, and its depth by the plain walk.
+fn bounds_and_depths(stars: [Star], settings: Settings, needed: F64) -> List<(F64, F64)> {
+  var bodies = bodies_of(stars)
+  var cubes = List.filled(2 * stars.size, Cube { first: -1, end: -1, next: -1 })
+  _ = tree.build(edit bodies, edit cubes, settings.opening_angle)
+  pulls = plain.pulls(bodies, cubes, settings)
+  size = 2.0 * (stars.map(star => star.position.length()).max() else 0.0)
+
+  var pairs = List<(F64, F64)>()
+  for first in 0..bodies.size by lanes * lanes {
+    bounds = Bounds.of(bodies, cubes, first, [needed; lanes], settings.softening, size)
+    for at in first..min(first + lanes * lanes, bodies.size) {
+      pairs.push((bounds.at((at - first) / lanes, bodies[at].position), -pulls[at].potential))
+    }
+  }
+
+  pairs
+}
+
+test "no bound is deeper than the walk's potential" (
+  shape: Shape,
+  count: u8,
+  angle: u8,
+  softening: u8,
+  needed: u8,
+  distance: u8,
+  seed: Int,
+) {
+  stars = moved(scatter(shape, 2 * Int(count), seed), Vector(F64(distance).powi(6), 0.0, 0.0), zero)
+  settings = Settings {
+    gravitational_constant: 1.0,
+    softening: 100.0 * F64(0.5).powi(softening % 64),
+    opening_angle: F64(angle) / 64.0,
+  }
+
+  for (bound, depth) in bounds_and_depths(stars, settings, F64(needed).powi(3)) {
+    expect bound <= depth
+  }
+}
+
+test "most bounds in a small galaxy are within a tenth of the potential" {
+  var rng = random.new(1)
+  settings = Settings { gravitational_constant: 1.0, softening: 0.05, opening_angle: 0.5 }
+  pairs = bounds_and_depths(plummer(4000, 0.00025, 1.0, edit rng), settings, 0.5)
+  expect pairs.all(((bound, depth)) => bound <= depth)
+  expect pairs.count(((bound, depth)) => bound > 0.9 * depth) > pairs.size / 2
+}
