@@ -19,6 +19,8 @@ pub fn Strided.covers(self, count: Int) -> Bool {
 
 pub inline fn Strided.at(self, star: Int) -> T { @values[star * @stride] }
 
+pub inline fn Strided.prefetch(self, star: Int) { @values.prefetch(star * @stride) }
+
 // One vector for each star.
 pub data StridedVectors { x: Strided<F64>, y: Strided<F64>, z: Strided<F64> }
 
@@ -28,6 +30,12 @@ pub fn StridedVectors.covers(self, count: Int) -> Bool {
 
 pub inline fn StridedVectors.at(self, star: Int) -> Vector {
   Vector(@x.at(star), @y.at(star), @z.at(star))
+}
+
+inline fn StridedVectors.prefetch(self, star: Int) {
+  @x.prefetch(star)
+  @y.prefetch(star)
+  @z.prefetch(star)
 }
 
 // The simulator's stars. One whose mass is 0 is a tracer, which feels gravity and exerts none.
@@ -69,7 +77,12 @@ pub inline fn Stars.body(self, star: Int) -> Body {
 // velocity.
 pub inline fn Stars.prefetch_velocity(self, bodies: [Body], at: Size) {
   later = bodies.get(at + 16) else return
-  @velocities.x.values.prefetch(later.star * @velocities.x.stride)
-  @velocities.y.values.prefetch(later.star * @velocities.y.stride)
-  @velocities.z.values.prefetch(later.star * @velocities.z.stride)
+  @velocities.prefetch(later.star)
+}
+
+// The same, for what `body` reads.
+pub inline fn Stars.prefetch_body(self, bodies: [Body], at: Size) {
+  later = bodies.get(at + 16) else return
+  @positions.prefetch(later.star)
+  @masses.prefetch(later.star)
 }
