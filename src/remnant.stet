@@ -5,10 +5,14 @@ import ./energy { Energy }
 import ./group { Pull }
 import ./problem { Problem }
 import ./settings { Settings }
+import ./shortcut { try_round }
 import ./stars { Stars }
 import ./tree { Cube }
 import ./vector { Vector, zero }
-import ./walk { find_pulls }
+import ./walk { walk_tree }
+
+// With fewer, finding every potential is as quick as bounding them.
+const min_bodies_for_shortcut = 256
 
 // What a galaxy still holds. Everything is 0 if it holds nothing.
 pub data Remnant {
@@ -62,11 +66,27 @@ pub fn strip(
   loop {
     decreases held
 
-    find_pulls(edit bodies[..held], edit pulls[..held], edit cubes, settings)
-    remaining = drop_escapers(stars, edit bodies[..held], edit pulls[..held])
+    used = tree.build(edit bodies[..held], edit cubes, settings.opening_angle)
+    remaining = strip_once(stars, settings, edit bodies[..held], edit pulls[..held], cubes[..used])
     if remaining == held { return held }
     held = remaining
   }
+}
+
+// Drops the bodies that escape from this tree's potentials, and returns how many remain.
+fn strip_once(
+  stars: Stars,
+  settings: Settings,
+  edit bodies: [Body],
+  edit pulls: [Pull],
+  cubes: [Cube],
+) -> Int fails Problem {
+  if bodies.size >= min_bodies_for_shortcut {
+    if try_round(stars, settings, edit bodies, edit pulls, cubes) is some(held) { return held }
+  }
+
+  walk_tree(bodies, edit pulls, cubes, settings)
+  drop_escapers(stars, edit bodies, edit pulls)
 }
 
 // Drops the bodies that escape from these potentials, and returns how many remain.

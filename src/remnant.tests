@@ -1,5 +1,6 @@
+import random
 import ./direct { direct_energy }
-import ./samples { Shape, Star, bodies_of, packed, scatter, view }
+import ./samples { Shape, Star, bodies_of, moved, packed, plummer, scatter, view }
 
 const exact = Settings { gravitational_constant: 1.0, softening: 0.01, opening_angle: 0.0 }
 
@@ -79,4 +80,84 @@ test "a warm cluster keeps the stars that it would if they left one by one" {
   held = survivors(stars, settings)
   expect 20 < held.size < 78
   expect held == survivors_one_by_one(stars, settings)
+}
+
+// In every round, the shortcut has to leave all the bodies in the order that the long way does.
+fn expect_same_rounds(stars: [Star], settings: Settings) {
+  numbers = packed(stars)
+  var bodies = bodies_of(stars)
+  var pulls = List.filled(stars.size, Pull { acceleration: zero, potential: F64.nan() })
+  var cubes = List.filled(2 * stars.size, Cube { first: -1, end: -1, next: -1 })
+  while bodies.any(body => body.mass > 0.0) {
+    used = tree.build(edit bodies, edit cubes, settings.opening_angle)
+    var quick = copy bodies
+    kept = try_round(view(numbers), settings, edit quick, edit pulls, cubes[..used])
+
+    walk_tree(bodies, edit pulls, cubes[..used], settings)
+    held = drop_escapers(view(numbers), edit bodies, edit pulls)
+    expect kept == held and quick == bodies
+    if held == bodies.size { return }
+
+    bodies.truncate(held)
+    pulls.truncate(held)
+  }
+}
+
+type Motions = warm | tied | drifting | with_bullet | with_heavy_tail
+
+fn set_moving(stars: [Star], motions: Motions) -> List<Star> {
+  match motions {
+    :warm => stars.list()
+    :tied => stars.map(each => Star {
+      position: each.position,
+      velocity: Vector(each.velocity.x.round(), 0.0, 0.0),
+    })
+    :drifting => moved(stars, Vector(1e9, 0.0, 0.0), Vector(0.0, 1e13, 0.0))
+    :with_bullet => stars.list() + [star(0.0, 1e8, 1e-9)]
+    :with_heavy_tail => stars.list() + [star(1e9, 1e3, 1e9), star(-1e9, -1e3, 1e9)]
+  }
+}
+
+test "the shortcut drops what the long way does" (
+  shape: Shape,
+  motions: Motions,
+  count: u8,
+  strength: u8,
+  angle: u8,
+  seed: Int,
+) {
+  stars = set_moving(scatter(shape, count, seed), motions)
+  expect_same_rounds(stars, Settings {
+    gravitational_constant: F64(1 + strength % 32) / F64(stars.size + 1),
+    softening: 0.5,
+    opening_angle: F64(angle) / 128.0,
+  })
+}
+
+test "the shortcut dissolves a hot galaxy of several parts as the long way does" {
+  var rng = random.new(1)
+  stars = set_moving(plummer(2500, 0.0004, 1.0, edit rng), each(Motions.warm, :with_bullet))
+  settings = Settings {
+    gravitational_constant: each(0.3, 0.5),
+    softening: 0.05,
+    opening_angle: 0.7,
+  }
+
+  expect_same_rounds(stars, settings)
+}
+
+test "the shortcut settles ties, and a galaxy that loses all of its mass" {
+  expect_same_rounds([star(0.0, 0.0, 1.0)] + List.filled(each(0..40), star(1.0, 3.3, 0.0)), exact)
+  expect_same_rounds([star(0.0, -9.0, 1.0), star(1.0, 9.0, 1.0), star(0.5, 0.0, 0.0)], exact)
+}
+
+test "stars that may overflow are stripped the long way, which refuses them" {
+  extreme = each(star(1e200, 0.0, 1.0), star(1.0, 1e200, 1.0), star(1.0, 0.0, 1e308))
+  stars = scatter(:ball, min_bodies_for_shortcut, 1) + [extreme, extreme]
+  expect survivors(stars) fails :infinite_result(_)
+
+  pile = scatter(:pile, min_bodies_for_shortcut, 1)
+  expect survivors(pile, Settings { ..exact, softening: each(0.0, 1e-200) }) fails :infinite_result(
+    _
+  )
 }

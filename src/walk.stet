@@ -18,8 +18,19 @@ pub fn find_pulls(edit bodies: [Body], edit pulls: [Pull], edit cubes: [Cube], s
   }
 
   used = tree.build(edit bodies, edit cubes, settings.opening_angle)
+  walk_tree(bodies, edit pulls, cubes[..used], settings)
+}
+
+// Sets the pulls from a tree that's already built.
+pub fn walk_tree(bodies: [Body], edit pulls: [Pull], cubes: [Cube], settings: Settings)
+    fails Problem {
+  require pulls.size == bodies.size
+  claim if succeeds {
+    every pull in pulls { pull.is_finite() }
+  }
+
   pulls.parallel_chunks(lanes * lanes, (first, edit chunk) => {
-    pull_on_team(bodies, cubes[..used], settings, first, edit chunk)
+    pull_on_team(bodies, cubes, settings, first, edit chunk)
   })
 
   for at, pull in pulls {
