@@ -3,17 +3,13 @@
 import random
 import ./body { Body, partition }
 import ./group { Pull }
+import ./hosts { best_host, samples_per_mass, weight_of }
 import ./problem { Problem }
 import ./remnant { Remnant }
 import ./settings { Settings }
 import ./stars { Stars }
 import ./tree { Cube, is_tree, no_cube }
 import ./vector { Vector, zero }
-
-// How many stars of a sample stand for the mass that's sought.
-const samples_per_mass = 32.0
-
-const hosts_per_task = 16
 
 // What a core may be like.
 pub data Guess { position: Vector = zero, velocity: Vector = zero, mass: F64 = 0.0 }
@@ -56,15 +52,8 @@ pub fn guess_core(
   angle = 0.7 * (F64(count) / F64(size)).cbrt()
   used = tree.build(edit bodies[..count], edit cubes, angle)
 
-  // The pulls are free, so each one's potential holds its body's score.
-  pulls[..count].parallel_chunks(hosts_per_task, (first, edit chunk) => {
-    for at in 0..chunk.size {
-      guess = companions(stars, settings, mass, first + at, bodies[..count], cubes[..used])
-      chunk[at].potential = guess.mass
-    }
-  })
-
-  best = pulls[..count].find_max_by(pull => pull.potential) else return Guess {}
+  best = best_host(stars, settings, mass, bodies[..count], edit pulls[..count], cubes[..used])
+    else return Guess {}
   companions(stars, settings, mass, best, bodies[..count], cubes[..used])
 }
 
@@ -97,9 +86,7 @@ fn companions(
       for body in sample[cube.first..cube.end] {
         if not probe.would_hold(stars, settings, body) { continue }
 
-        // A light star stands for those that weren't drawn. A heavy one counts for no more than
-        // the host, or it would hide every lighter core.
-        weight = body.mass.clamp(host_mass / samples_per_mass, host_mass)
+        weight = weight_of(body, host_mass)
         mass += weight
         momentum = momentum.plus(stars.velocities.at(body.star).minus(velocity).times(weight))
       }

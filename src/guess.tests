@@ -1,4 +1,4 @@
-import ./samples { Star, bodies_of, cloud, moved, packed, plummer, view }
+import ./samples { Shape, Star, bodies_of, cloud, moved, packed, plummer, scatter, view }
 
 const unsoftened = Settings { gravitational_constant: 1.0, softening: 0.0, opening_angle: 0.5 }
 
@@ -25,4 +25,41 @@ test "a guess lands in the core, and not on a denser clump or a heavier star" {
 
 test "tracers give no guess" {
   expect guess_among(List.filled(each(0, 20), Star { position: zero, mass: 0.0 }), 1.0) == Guess {}
+}
+
+test "the best host is the one that's found by scoring each in turn" (
+  shape: Shape,
+  count: u8,
+  angle: u8,
+  mass: u8,
+  units: i8,
+  seed: Int,
+) {
+  // Lengths and speeds are scaled far enough for their squares to underflow.
+  (length, speed) = (F64(2.0).powi(4 * Int(units) - 30), F64(0.5).powi(2 * Int(units) + 280))
+  (scale, pace) = each((1.0, 1.0), (length, speed), (speed, length))
+  stars = scatter(shape, count, seed).map(star => Star {
+    position: star.position.times(scale),
+    velocity: star.velocity.times(pace),
+    mass: star.mass,
+  })
+
+  numbers = packed(stars)
+  settings = Settings {
+    gravitational_constant: scale * pace * pace,
+    softening: each(0.0, 0.1 * scale),
+    opening_angle: 0.5,
+  }
+
+  var bodies = bodies_of(stars)
+  var pulls = List.filled(stars.size, Pull { acceleration: zero, potential: F64.nan() })
+  var cubes = List.filled(2 * stars.size, Cube { first: -1, end: -1, next: -1 })
+  _ = tree.build(edit bodies, edit cubes, F64(angle) / 64.0)
+  host_mass = 0.01 + F64(mass) / 32.0
+  scores = List.filled_by(stars.size, host => {
+    companions(view(numbers), settings, host_mass, host, bodies, cubes).mass
+  })
+
+  expect best_host(view(numbers), settings, host_mass, bodies, edit pulls, cubes)
+    == scores.find_max_by(score => score)
 }

@@ -1,0 +1,155 @@
+// Finds the star of a sample that would hold the most of its neighbors. Its scores are the masses
+// that `companions` gives, but it works them out for sixteen stars at once.
+
+import masks { bitmask_x16 }
+import parallel
+import ./body { Body }
+import ./group { Pull }
+import ./places { Places, Row, lanes, square_plus }
+import ./settings { Settings }
+import ./stars { Stars, stars_per_task }
+import ./tree { Cube, no_cube }
+
+// How many stars of a sample stand for the mass that's sought.
+pub const samples_per_mass = 32.0
+
+// The sample is shared among threads in up to this many parts.
+const max_parts = 256
+
+// A light star stands for those that weren't drawn. A heavy one counts for no more than the host,
+// or it would hide every lighter core.
+pub fn weight_of(body: Body, host_mass: F64) -> F64 {
+  body.mass.clamp(host_mass / samples_per_mass, host_mass)
+}
+
+data Host { at: Int = 0, score: F64 = -1.0 }
+
+// Returns the first of the best hosts, or none if the sample is empty.
+pub fn best_host(
+  stars: Stars,
+  settings: Settings,
+  host_mass: F64,
+  sample: [Body],
+  edit pulls: [Pull],
+  cubes: [Cube],
+) -> Int? {
+  require pulls.size == sample.size
+
+  if sample.is_empty() { return none }
+
+  // The pulls are free, so each one holds its body's velocity.
+  pulls.parallel_chunks(stars_per_task, (first, edit chunk) => {
+    for at in 0..chunk.size {
+      stars.prefetch_velocity(sample, first + at)
+      chunk[at].acceleration = stars.velocities.at(sample[first + at].star)
+    }
+  })
+
+  size = sample.size.ceil_div(max_parts).round_up(lanes)
+  var bests = [Host {}; max_parts]
+  parallel.each_index(sample.size.ceil_div(size), part => {
+    bests[part] = best_among(
+      settings,
+      host_mass,
+      sample,
+      pulls,
+      cubes,
+      part * size,
+      min(part * size + size, sample.size),
+    )
+  })
+
+  var best = Host {}
+  for host in bests {
+    if host.score > best.score { best = host }
+  }
+
+  best.at
+}
+
+fn best_among(
+  settings: Settings,
+  host_mass: F64,
+  sample: [Body],
+  velocities: [Pull],
+  cubes: [Cube],
+  first: Size,
+  end: Size,
+) -> Host {
+  var best = Host {}
+  for start in first..end by lanes {
+    found = scores(settings, host_mass, sample, velocities, cubes, start)
+    for lane in 0..min(lanes, end - start) {
+      if found[lane] > best.score { best = Host { at: start + lane, score: found[lane] } }
+    }
+  }
+
+  best
+}
+
+// Scores the hosts from sample[first] on. Each has its own neighbors, which are the bodies of every
+// leaf that its own walk would reach.
+simd fn scores(
+  settings: Settings,
+  host_mass: F64,
+  sample: [Body],
+  velocities: [Pull],
+  cubes: [Cube],
+  first: Size,
+) -> Row {
+  var place = Places.of(sample, first), motion = Places {}, hosts = [0; lanes]
+  for k in 0..lanes {
+    hosts[k] = min(first + k, sample.size - 1)
+    motion.set(k, velocities[hosts[k]].acceleration)
+  }
+
+  grip = settings.gravitational_constant * host_mass
+  softening_squared = settings.softening * settings.softening
+
+  // These are for a quick test that has no square root. It errs on the side of holding a star, even
+  // if its numbers underflow.
+  scale = (1.0 - 1e-9) / max(2.0 * grip, 1e-150)
+  floor = softening_squared - 1e-300
+
+  var score = [0.0; lanes], done = [0; lanes], at = 0
+  loop {
+    cube = cubes[at]
+    waiting = bitmask_x16(k => done[k] <= cube.first)
+    at = cube.next
+    if cube.child == no_cube {
+      for other in cube.first..cube.end {
+        (position, velocity) = (sample[other].position, velocities[other].acceleration)
+        may_hold = waiting & bitmask_x16(k => {
+          heat = square_plus(velocity.minus(motion.at(k)), 0.0) * scale
+          not heat * square_plus(position.minus(place.at(k)), floor) * heat > 1.0
+        })
+
+        if may_hold == 0 { continue }
+
+        weight = weight_of(sample[other], host_mass)
+        for k in 0..lanes {
+          distance = (position.minus(place.at(k)).length_squared() + softening_squared).sqrt()
+          kinetic = velocity.minus(motion.at(k)).length_squared() / 2.0
+          is_held = (done[k] <= cube.first) & (kinetic * distance <= grip)
+          score[k] = if is_held { score[k] + weight } else { score[k] }
+        }
+      }
+    } else {
+      opening = waiting & bitmask_x16(k => {
+        is_near = cube.point.position.minus(place.at(k)).length_squared() < cube.point.reach_squared
+        is_near | ((cube.first <= hosts[k]) & (hosts[k] < cube.end))
+      })
+
+      if opening != 0 {
+        passing = waiting & ~opening
+        for k in 0..lanes {
+          done[k] = if (passing >> k) & 1 != 0 { cube.end } else { done[k] }
+        }
+
+        at = cube.child
+      }
+    }
+
+    if at == no_cube { return score }
+  }
+}
