@@ -10,12 +10,12 @@
 import masks { bitmask_x16 }
 import ./body { Body, rounding }
 import ./places { Places, Row, lanes, rough_inverse_sqrt, square_plus }
-import ./team { groups_in }
+import ./team { Groups, groups_in }
 import ./tree { Cube, no_cube }
 import ./vector { Vector }
 
 // A cube is opened if taking it whole would lose more than this share of the depth that's needed.
-const max_loss = 1e-4
+const max_loss = 2e-4
 
 // The bounds give up this share of their depth, to cover rounding in the cubes' centers.
 const margin = 1e-5
@@ -45,9 +45,10 @@ pub simd fn Bounds.of(
   softening: F64,
   size: F64,
 ) -> Bounds {
-  var anchor = Places {}, radius = [0.0; lanes], firsts = [0; lanes], done = [0; lanes]
+  var anchor = Places {}, radius = [0.0; lanes], firsts = [0; lanes], ends = [0; lanes]
+  var done = [0; lanes]
   for group in 0..lanes {
-    firsts[group] = first + group * lanes
+    (firsts[group], ends[group]) = (first + group * lanes, first + group * lanes + lanes)
     done[group] = if firsts[group] < bodies.size { 0 } else { Int.max_value() }
     (center, farthest) = center_of(Places.of(bodies, firsts[group]))
     anchor.set(group, center)
@@ -59,43 +60,64 @@ pub simd fn Bounds.of(
   slip = 2.0 * rounding(bodies.size) * size
   blur = softening * softening + slip * slip / margin
 
-  var depth = [0.0; lanes], slope = Places {}, curve = [0.0; lanes], at = 0
+  // The tangents are taken at about the members' mean square distance.
+  var aside = [0.0; lanes], reserve = [0.0; lanes], bar = [0.0; lanes], places = Places {}
+  for k in 0..lanes {
+    (aside[k], reserve[k]) = (radius[k] * radius[k] / 2.0, radius[k] * (1.0 + margin))
+    bar[k] = needed[k] * (2.0 * max_loss)
+    places.set(k, anchor.at(k))
+  }
+
+  var weights = [0.0; lanes], excess = [0.0; lanes], slope = Places {}, curve = [0.0; lanes]
+  var at = 0
   loop {
     cube = cubes[at]
     point = cube.point
-    reach = point.reach_squared.sqrt()
-    inside = groups_in(cube, firsts)
+    reach = point.reach_squared.sqrt() * (1.0 + margin)
 
     var offset = Places {}, apart = [0.0; lanes], square = [0.0; lanes], guess = [0.0; lanes]
     for k in 0..lanes {
-      offset.set(k, point.position.minus(anchor.at(k)))
+      offset.set(k, point.position.minus(places.at(k)))
       apart[k] = square_plus(offset.at(k), 0.0)
 
       // Where the real walk is sure to take the cube as one mass, its spread doesn't count.
-      limit = (reach + radius[k]) * (1.0 + margin)
+      limit = reach + reserve[k]
       square[k] = apart[k] + if apart[k] > limit * limit { blur } else { blur + point.spread }
-      guess[k] = rough_inverse_sqrt(square[k] + radius[k] * radius[k] / 2.0)
+      guess[k] = rough_inverse_sqrt(square[k] + aside[k])
+    }
+
+    var weight = [0.0; lanes], bend = [0.0; lanes]
+    for k in 0..lanes {
+      weight[k] = point.mass * guess[k]
+      bend[k] = weight[k] * (guess[k] * guess[k])
+    }
+
+    var opening: Groups = 0
+    if cube.child != no_cube {
+      opening =
+        bitmask_x16(k => (apart[k] < point.reach_squared) & (bend[k] * point.spread > bar[k]))
+    }
+
+    if cube.first < first + lanes * lanes and first < cube.end {
+      opening |= groups_in(cube, firsts, ends)
     }
 
     waiting = bitmask_x16(k => done[k] <= cube.first)
-    loss = if cube.child == no_cube { 0.0 } else { point.mass * point.spread / 2.0 / max_loss }
-    opening = waiting
-      & (inside | bitmask_x16(k => {
-        (apart[k] < point.reach_squared) & (loss * guess[k] * guess[k] * guess[k] > needed[k])
-      }))
-
     taking = waiting & ~opening
     for k in 0..lanes {
-      weight = if (taking >> k) & 1 != 0 { point.mass * guess[k] } else { 0.0 }
-      bend = weight * guess[k] * guess[k]
-      depth[k] += 1.5 * weight - 0.5 * bend * square[k]
-      slope.set(k, slope.at(k).plus(offset.at(k).times(bend)))
-      curve[k] += bend
+      is_taken = (taking >> k) & 1 != 0
+      pull = if is_taken { bend[k] } else { 0.0 }
+      weights[k] += if is_taken { weight[k] } else { 0.0 }
+      excess[k] = pull.mul_add(square[k], excess[k])
+      slope.x[k] = pull.mul_add(offset.x[k], slope.x[k])
+      slope.y[k] = pull.mul_add(offset.y[k], slope.y[k])
+      slope.z[k] = pull.mul_add(offset.z[k], slope.z[k])
+      curve[k] += pull
     }
 
     // A leaf that has a member is left out, which only lowers the bound.
     at = cube.next
-    if opening != 0 and cube.child != no_cube {
+    if taking != waiting and cube.child != no_cube {
       for k in 0..lanes {
         done[k] = if (taking >> k) & 1 != 0 { cube.end } else { done[k] }
       }
@@ -109,7 +131,8 @@ pub simd fn Bounds.of(
   share = 1.0 - margin - 16.0 * rounding(bodies.size)
   var bounds = Bounds { anchor }
   for k in 0..lanes {
-    (bounds.depth[k], bounds.curve[k]) = (depth[k] * share, curve[k] * share)
+    (bounds.depth[k], bounds.curve[k]) =
+      ((1.5 * weights[k] - 0.5 * excess[k]) * share, curve[k] * share)
     bounds.slope.set(k, slope.at(k).times(share))
   }
 

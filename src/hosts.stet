@@ -106,10 +106,11 @@ simd fn scores(
   grip = settings.gravitational_constant * host_mass
   softening_squared = settings.softening * settings.softening
 
-  // These are for a quick test that has no square root. It errs on the side of holding a star, even
-  // if its numbers underflow.
+  // These are for two quick tests, of whether a star is too fast to be held at any distance, and at
+  // its own. They err on the side of holding it, even if their numbers underflow.
   scale = (1.0 - 1e-9) / max(2.0 * grip, 1e-150)
   floor = softening_squared - 1e-300
+  hottest = 1.0 / (scale * max(floor, 0.0).sqrt())
 
   var score = [0.0; lanes], done = [0; lanes], at = 0
   loop {
@@ -119,9 +120,13 @@ simd fn scores(
     if cube.child == no_cube {
       for other in cube.first..cube.end {
         (position, velocity) = (sample[other].position, velocities[other].acceleration)
+        var heat = [0.0; lanes]
+        for k in 0..lanes { heat[k] = square_plus(velocity.minus(motion.at(k)), 0.0) }
+        if bitmask_x16(k => not heat[k] > hottest) == 0 { continue }
+
         may_hold = waiting & bitmask_x16(k => {
-          heat = square_plus(velocity.minus(motion.at(k)), 0.0) * scale
-          not heat * square_plus(position.minus(place.at(k)), floor) * heat > 1.0
+          ratio = heat[k] * scale
+          not ratio * square_plus(position.minus(place.at(k)), floor) * ratio > 1.0
         })
 
         if may_hold == 0 { continue }

@@ -27,7 +27,7 @@ const min_part_size = 1024
 
 // A walk takes in the stars that are within this share of escaping too, since later passes move
 // the frame a little.
-const foresight = 1e-3
+const foresight = 3e-3
 
 // With every number below `huge`, and the softening, G and the mass above its inverse, no pull or
 // energy can overflow, and an underflow changes an energy by less than `tiny`.

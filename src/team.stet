@@ -48,8 +48,9 @@ pub inline fn Batch.each_for(self, groups: Groups, visit: fn(Source, Groups)) {
 
 pub type Team {
   pub readonly size: Int = 0,
-  // Group k has the bodies from firsts[k] on, which are at members[k].
+  // Group k has bodies[firsts[k]..ends[k]], which are at members[k].
   firsts: [Int; lanes] = [0; lanes],
+  ends: [Int; lanes] = [0; lanes],
   pub readonly members: [Places; lanes] = [Places {}; lanes],
   // The corners of each group's box, and one of its members.
   low: Places = Places {},
@@ -68,7 +69,7 @@ pub fn Team.new() -> Team { Team {} }
 pub inline fn Team.add_group(edit self, bodies: [Body], first: Int) {
   members = Places.of(bodies, first)
   (low, high) = members.box()
-  @firsts[@size] = first
+  (@firsts[@size], @ends[@size]) = (first, min(first + lanes, bodies.size))
   @members[@size] = members
   @low.set(@size, low)
   @high.set(@size, high)
@@ -81,7 +82,7 @@ pub inline fn Team.add_group(edit self, bodies: [Body], first: Int) {
 pub simd fn Team.next_batch(edit self, bodies: [Body], cubes: [Cube], edit batch: Batch) -> Bool {
   if @is_finished { return false }
 
-  (team_first, team_end) = (@firsts[0], @firsts[@size - 1] + lanes)
+  (team_first, team_end) = (@firsts[0], @ends[@size - 1])
   var done = @done, at = @at
   batch.size = 0
   while batch.size < batch_size - max_leaf_bodies {
@@ -91,7 +92,7 @@ pub simd fn Team.next_batch(edit self, bodies: [Body], cubes: [Cube], edit batch
     var opening = waiting & @boxes_near(cube.point)
     if opening != 0 { opening = @members_near(cube.point, opening) }
     if cube.first < team_end and team_first < cube.end {
-      opening |= waiting & groups_in(cube, @firsts)
+      opening |= waiting & groups_in(cube, @firsts, @ends)
     }
 
     batch.push(whole, waiting & ~opening)
@@ -121,9 +122,9 @@ pub simd fn Team.next_batch(edit self, bodies: [Body], cubes: [Cube], edit batch
   true
 }
 
-// Those of the groups that begin at these bodies that have a member in the cube.
-pub inline fn groups_in(cube: Cube, firsts: [Int; lanes]) -> Groups {
-  bitmask_x16(k => (cube.first - lanes < firsts[k]) & (firsts[k] < cube.end))
+// Those of the groups with these bounds that have a member in the cube.
+pub inline fn groups_in(cube: Cube, firsts: [Int; lanes], ends: [Int; lanes]) -> Groups {
+  bitmask_x16(k => (cube.first < ends[k]) & (firsts[k] < cube.end))
 }
 
 // The groups whose boxes are within the point's reach. No member is closer to it than the nearest
