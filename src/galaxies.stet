@@ -6,7 +6,7 @@ import ./group { Pull }
 import ./problem { Problem }
 import ./remnant { Remnant }
 import ./settings { Settings }
-import ./stars { Stars, Strided }
+import ./stars { Stars, Strided, stars_per_task }
 import ./tree { Cube }
 
 // The number of the galaxy that each star began in.
@@ -33,7 +33,7 @@ pub fn strip_each(
   proved require homes.covers(stars.count)
   claim if succeeds { 0 <= result <= bodies.size and stars.has_all(bodies) }
 
-  sort_by_home(homes, edit bodies)
+  sort_by_home(stars, homes, edit bodies)
 
   var first = 0, bound = 0
   while first < bodies.size {
@@ -64,26 +64,41 @@ pub fn summarize(stars: Stars, homes: Homes, bound: [Body], edit remnants: [Remn
 }
 
 // This is Shell's sort, with Knuth's gaps, since it needs neither a heap nor a stack.
-fn sort_by_home(homes: Homes, edit bodies: [Body]) {
-  proved require have_homes(bodies, homes)
-  claim is_permutation(bodies, old bodies)
+fn sort_by_home(stars: Stars, homes: Homes, edit bodies: [Body]) {
+  proved require stars.has_all(bodies) and homes.covers(stars.count)
+  claim stars.has_all(bodies)
+
+  if bodies.is_sorted_by(body => homes.at(body.star)) { return }
+
+  // Looking up a home would miss the cache, so while they're sorted, a body's mass holds it.
+  bodies.parallel_chunks(stars_per_task, (_, edit chunk) => {
+    for edit body in chunk { body.mass = F64(homes.at(body.star)) }
+  })
 
   var gap = 1
   while gap < bodies.size / 3 { gap = 3 * gap + 1 }
 
   while gap > 0 {
-    invariant is_permutation(bodies, old bodies)
-
     for next in gap..bodies.size {
+      bodies.prefetch(next + 64)
+      (home, star) = (bodies[next].mass, bodies[next].star)
+      if not home < bodies[next - gap].mass { continue }
+
       var at = next
-      while at >= gap and homes.at(bodies[at].star) < homes.at(bodies[at - gap].star) {
-        bodies.swap(at, at - gap)
+      while at >= gap and home < bodies[at - gap].mass {
+        (bodies[at].mass, bodies[at].star) = (bodies[at - gap].mass, bodies[at - gap].star)
         at -= gap
       }
+
+      (bodies[at].mass, bodies[at].star) = (home, star)
     }
 
     gap /= 3
   }
+
+  bodies.parallel_chunks(stars_per_task, (_, edit chunk) => {
+    for edit body in chunk { body = stars.body(body.star) }
+  })
 }
 
 // Returns where the bodies that share a home with bodies[first] end.
@@ -92,9 +107,7 @@ fn galaxy_end(homes: Homes, bodies: [Body], first: Int) -> Int {
   claim first < result <= bodies.size
 
   home = homes.at(bodies[first].star)
-  var end = first + 1
-  while end < bodies.size and homes.at(bodies[end].star) == home { end += 1 }
-  end
+  first + 1 + bodies[first + 1..].partition_point(body => homes.at(body.star) == home)
 }
 
 spec fn have_homes(bodies: [Body], homes: Homes) -> Bool {

@@ -160,3 +160,21 @@ fn inverse_sqrt(x: F64) -> F64 {
   rest = (-x * better).mul_add(better, 1.0)
   (better * rest).mul_add(rest.mul_add(0.375, 0.5), better)
 }
+
+// Shell's sort isn't stable, and later answers depend on the order that it leaves.
+pub fn sort_by_home(homes: [i32], edit bodies: [Body]) {
+  var gap = 1
+  while gap < bodies.size / 3 { gap = 3 * gap + 1 }
+
+  while gap > 0 {
+    for next in gap..bodies.size {
+      var at = next
+      while at >= gap and homes[bodies[at].star] < homes[bodies[at - gap].star] {
+        bodies.swap(at, at - gap)
+        at -= gap
+      }
+    }
+
+    gap /= 3
+  }
+}

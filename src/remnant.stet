@@ -32,7 +32,8 @@ pub fn Remnant.of(stars: Stars, bodies: [Body]) -> Remnant {
   // would escape from itself and lose its tracers.
   origin = stars.velocities.at(massive.star)
   var momentum = zero
-  for body in bodies {
+  for at, body in bodies {
+    stars.prefetch_velocity(bodies, at)
     momentum = momentum.plus(stars.velocities.at(body.star).minus(origin).times(body.mass))
   }
 
