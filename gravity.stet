@@ -16,7 +16,6 @@ import ./src/settings { Settings }
 import ./src/stars { Stars, stars_per_task }
 import ./src/tree { Cube }
 import ./src/vector { Vector }
-import ./src/walk { find_pulls }
 
 // This many cubes for each star are enough, wherever the stars are. Galaxies take about 0.3.
 export const max_cubes_per_star = 2
@@ -60,16 +59,9 @@ export fn accelerate(
   stars.validate()
 
   load(stars, edit bodies, pulls)
-  find_pulls(edit bodies[..count], edit pulls[..count], edit cubes, settings)
-  answers.fetch_velocities(stars, edit bodies[..count])
-  total = answers.checked_total(bodies[..count], pulls[..count])
-
-  answers.write(
-    bodies[..count],
-    pulls[..count],
-    edit accelerations[..count],
-    edit energies[..count],
-  )
+  used = tree.build(edit bodies[..count], edit cubes, settings.opening_angle)
+  total = answers.find(stars, settings, edit bodies[..count], edit pulls[..count], cubes[..used])
+  answers.write(stars, bodies[..count], edit accelerations[..count], edit energies[..count])
   total
 }
 

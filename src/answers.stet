@@ -1,14 +1,21 @@
-// Turns the pulls on the bodies into what `accelerate` returns and writes.
+// Works out what `accelerate` returns, and then writes its outputs.
 //
-// A body's position isn't needed once the pulls are found, so here it holds the star's velocity.
+// The answers have to wait in scratch space until all of them are known to be finite. Each one
+// waits in its own body, so only a few of the pulls are ever touched.
 
 import parallel
 import ./body { Body }
-import ./energy { Energy }
+import ./energy { Energy, kinetic_energy }
 import ./group { Pull }
 import ./problem { Problem }
+import ./settings { Settings }
 import ./stars { Stars, stars_per_task }
+import ./tree { Cube }
 import ./vector { Vector }
+import ./walk { walk_from }
+
+// The pulls on this many bodies are found at a time.
+const window_size = 1 << 17
 
 // How many threads write the outputs. Each has to look through all of the bodies.
 const writers = 4
@@ -16,7 +23,54 @@ const writers = 4
 // A writer starts to load the outputs for this many bodies, and then writes them.
 const block_size = 256
 
-pub fn fetch_velocities(stars: Stars, edit bodies: [Body]) {
+fn answered(star: Int, pull: Pull) -> Body {
+  Body { position: pull.acceleration, mass: pull.potential, star }
+}
+
+fn answer_of(body: Body) -> Pull { Pull { acceleration: body.position, potential: body.mass } }
+
+// Replaces each body with its answer, and returns the system's energy. It fails unless that and
+// every star's own answers are finite.
+pub fn find(
+  stars: Stars,
+  settings: Settings,
+  edit bodies: [Body],
+  edit pulls: [Pull],
+  cubes: [Cube],
+  window: Size = window_size,
+) -> Energy fails Problem {
+  require pulls.size == bodies.size, window > 0
+
+  var total = Energy { kinetic: 0.0, potential: 0.0 }, overflowing: Int? = none
+  for first in 0..bodies.size by window {
+    end = min(first + window, bodies.size)
+    walk_from(
+      first,
+      bodies,
+      at => if at < first { stars.body(bodies[at].star) } else { bodies[at] },
+      edit pulls[..end - first],
+      cubes,
+      settings,
+    )
+
+    fetch_velocities(stars, edit bodies[first..end])
+    for at in first..end {
+      Body { position: velocity, mass, star } = bodies[at]
+      own = Energy.of_star(velocity, pulls[at - first])
+      total.kinetic += mass * own.kinetic
+      total.potential += mass * own.potential / 2.0  // Each pair is met from both ends.
+      if not (own.is_finite() and total.is_finite()) { overflowing = overflowing else star }
+      bodies[at] = answered(star, pulls[at - first])
+    }
+  }
+
+  // A star with an infinite pull is named ahead of this one, even if it's in a later window.
+  if overflowing is some(star) { fail :infinite_result(star) }
+  total
+}
+
+// Replaces each body's position with its velocity.
+fn fetch_velocities(stars: Stars, edit bodies: [Body]) {
   bodies.parallel_chunks(stars_per_task, (_, edit chunk) => {
     for at in 0..chunk.size {
       stars.prefetch_velocity(chunk, at)
@@ -25,34 +79,15 @@ pub fn fetch_velocities(stars: Stars, edit bodies: [Body]) {
   })
 }
 
-// Adds up the system's energy. It fails unless that and every star's own are finite.
-pub fn checked_total(bodies: [Body], pulls: [Pull]) -> Energy fails Problem {
-  proved require pulls.size == bodies.size
-  claim if succeeds {
-    result.is_finite()
-      and every at, body in bodies { Energy.of_star(body.position, pulls[at]).is_finite() }
-  }
-
-  var total = Energy { kinetic: 0.0, potential: 0.0 }
-  for at, body in bodies {
-    own = Energy.of_star(body.position, pulls[at])
-    total.kinetic += body.mass * own.kinetic
-    total.potential += body.mass * own.potential / 2.0  // Each pair is met from both ends.
-    if not (own.is_finite() and total.is_finite()) { fail :infinite_result(body.star) }
-  }
-
-  total
-}
-
-// Writes each body's answers to its star. Each thread has its own range of the stars.
-pub fn write(bodies: [Body], pulls: [Pull], edit accelerations: [Vector], edit energies: [Energy]) {
-  require pulls.size == bodies.size, accelerations.size == bodies.size, energies.size == bodies.size
+// Writes what `find` left in each body to its star. Each thread has its own range of the stars.
+pub fn write(stars: Stars, bodies: [Body], edit accelerations: [Vector], edit energies: [Energy]) {
+  require accelerations.size == bodies.size, energies.size == bodies.size
 
   size = max(stars_per_task, bodies.size.ceil_div(writers))
   parallel.each_index(bodies.size.ceil_div(size), part => {
     write_range(
+      stars,
       bodies,
-      pulls,
       part * size,
       edit accelerations.chunk_up_to(part, size),
       edit energies.chunk_up_to(part, size),
@@ -62,13 +97,13 @@ pub fn write(bodies: [Body], pulls: [Pull], edit accelerations: [Vector], edit e
 
 // The outputs are those of the stars from `first` on.
 fn write_range(
+  stars: Stars,
   bodies: [Body],
-  pulls: [Pull],
   first: Size,
   edit accelerations: [Vector],
   edit energies: [Energy],
 ) {
-  require pulls.size == bodies.size, accelerations.size == energies.size
+  require accelerations.size == energies.size
 
   var picked = [0; block_size]
   for block in 0..bodies.size by block_size {
@@ -81,12 +116,15 @@ fn write_range(
     for at in picked[..count] {
       accelerations.prefetch(bodies[at].star - first)
       energies.prefetch(bodies[at].star - first)
-      pulls.prefetch(at)
     }
 
     for at in picked[..count] {
-      accelerations[bodies[at].star - first] = pulls[at].acceleration
-      energies[bodies[at].star - first] = Energy.of_star(bodies[at].position, pulls[at])
+      (output, answer) = (bodies[at].star - first, answer_of(bodies[at]))
+      (accelerations[output], energies[output].potential) = (answer.acceleration, answer.potential)
     }
+  }
+
+  for at in 0..energies.size {
+    energies[at].kinetic = kinetic_energy(stars.velocities.at(first + at))
   }
 }

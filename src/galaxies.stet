@@ -40,7 +40,8 @@ pub fn strip_each(
     invariant 0 <= bound <= first <= bodies.size and stars.has_all(bodies)
 
     end = galaxy_end(homes, bodies, first)
-    held = find_core(stars, settings, edit bodies[first..end], edit pulls[first..end], edit cubes)
+    held =
+      find_core(stars, settings, edit bodies[first..end], edit pulls[..end - first], edit cubes)
     bodies.copy_items(first, bound, held)
     (first, bound) = (end, bound + held)
   }

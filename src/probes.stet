@@ -60,7 +60,7 @@ pub inline fn Survey.finish(
 
 fn Survey.walk(edit self, bodies: [Body], cubes: [Cube], softening: F64) {
   var batch = Batch()
-  while @team.next_batch(bodies, cubes, edit batch) {
+  while @team.next_batch(at => bodies[at], cubes, edit batch) {
     for edit row in @rows[..@count.ceil_div(lanes)] { row.add_batch(batch, softening * softening) }
   }
 }

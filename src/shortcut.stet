@@ -12,6 +12,7 @@
 import parallel
 import ./body { Body, rounding }
 import ./depth { Bounds }
+import ./energy { kinetic_energy }
 import ./group { Pull }
 import ./places { lanes }
 import ./probes { Survey }
@@ -318,7 +319,7 @@ fn drop(
 fn is_estimate(pull: Pull) -> Bool { pull.potential > 0.0 }
 
 inline fn kinetic(pull: Pull, frame: Vector) -> F64 {
-  pull.acceleration.minus(frame).length_squared() / 2.0
+  kinetic_energy(pull.acceleration.minus(frame))
 }
 
 // A body's energy per unit mass, or for an estimate the most that it can be.

@@ -79,7 +79,12 @@ pub inline fn Team.add_group(edit self, bodies: [Body], first: Int) {
 }
 
 // Walks on until the batch is nearly full. Returns false if the walk had already ended.
-pub simd fn Team.next_batch(edit self, bodies: [Body], cubes: [Cube], edit batch: Batch) -> Bool {
+pub simd fn Team.next_batch(
+  edit self,
+  body_at: fn(Int) -> Body,
+  cubes: [Cube],
+  edit batch: Batch,
+) -> Bool {
   if @is_finished { return false }
 
   (team_first, team_end) = (@firsts[0], @ends[@size - 1])
@@ -106,7 +111,7 @@ pub simd fn Team.next_batch(edit self, bodies: [Body], cubes: [Cube], edit batch
       at = cube.child
     } else if opening != 0 {
       for first in cube.first..cube.end {
-        body = bodies[first]
+        body = body_at(first)
         batch.push(Source { position: body.position, mass: body.mass, first }, opening)
       }
     }

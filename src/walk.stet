@@ -1,27 +1,14 @@
-// Finds the pull on every body, by building the tree and walking it on every core.
+// Finds the pull on each of a run of bodies, by walking the tree on every core.
 
 import ./body { Body }
 import ./group { Pull, Sums }
 import ./places { lanes }
-import ./team { Batch, Team }
 import ./problem { Problem }
 import ./settings { Settings }
+import ./team { Batch, Team }
 import ./tree { Cube }
 
-// Reorders the bodies, and sets pulls[i] to what all the others do to bodies[i].
-pub fn find_pulls(edit bodies: [Body], edit pulls: [Pull], edit cubes: [Cube], settings: Settings)
-    fails Problem {
-  require pulls.size == bodies.size
-  claim is_permutation(bodies, old bodies)
-  claim if succeeds {
-    every pull in pulls { pull.is_finite() }
-  }
-
-  used = tree.build(edit bodies, edit cubes, settings.opening_angle)
-  walk_tree(bodies, edit pulls, cubes[..used], settings)
-}
-
-// Sets the pulls from a tree that's already built.
+// Sets pulls[i] to what all the other bodies do to bodies[i].
 pub fn walk_tree(bodies: [Body], edit pulls: [Pull], cubes: [Cube], settings: Settings)
     fails Problem {
   require pulls.size == bodies.size
@@ -29,21 +16,46 @@ pub fn walk_tree(bodies: [Body], edit pulls: [Pull], cubes: [Cube], settings: Se
     every pull in pulls { pull.is_finite() }
   }
 
-  pulls.parallel_chunks(lanes * lanes, (first, edit chunk) => {
-    pull_on_team(bodies, cubes, settings, first, edit chunk)
+  walk_from(0, bodies, at => bodies[at], edit pulls, cubes, settings)
+}
+
+// Sets pulls[i] to what all the other bodies do to bodies[first + i]. Those before `first` are only
+// read through `body_at`, so they may have been overwritten.
+pub fn walk_from(
+  first: Size,
+  bodies: [Body],
+  body_at: pure fn(Int) -> Body,
+  edit pulls: [Pull],
+  cubes: [Cube],
+  settings: Settings,
+) fails Problem {
+  require first % lanes == 0, first + pulls.size <= bodies.size
+  claim if succeeds {
+    every pull in pulls { pull.is_finite() }
+  }
+
+  pulls.parallel_chunks(lanes * lanes, (start, edit chunk) => {
+    pull_on_team(first + start, bodies, body_at, edit chunk, cubes, settings)
   })
 
   for at, pull in pulls {
-    if not pull.is_finite() { fail :infinite_result(bodies[at].star) }
+    if not pull.is_finite() { fail :infinite_result(bodies[first + at].star) }
   }
 }
 
-fn pull_on_team(bodies: [Body], cubes: [Cube], settings: Settings, first: Int, edit pulls: [Pull]) {
+fn pull_on_team(
+  first: Size,
+  bodies: [Body],
+  body_at: pure fn(Int) -> Body,
+  edit pulls: [Pull],
+  cubes: [Cube],
+  settings: Settings,
+) {
   var team = Team(), batch = Batch(), sums = [Sums {}; lanes]
   for at in 0..pulls.size by lanes { team.add_group(bodies, first + at) }
 
   softening_squared = settings.softening * settings.softening
-  while team.next_batch(bodies, cubes, edit batch) {
+  while team.next_batch(body_at, cubes, edit batch) {
     for group in 0..team.size {
       sums[group].add_batch(
         batch,

@@ -2,6 +2,7 @@ import random
 import ./direct { direct_sum }
 import ./plain
 import ./samples { Shape, Star, bodies_of, plummer, scatter }
+import ./tree
 import ./vector { Vector, zero }
 
 // Returns the pulls in the stars' own order.
@@ -9,7 +10,8 @@ fn pulls_on(stars: [Star], settings: Settings) -> List<Pull> {
   var bodies = bodies_of(stars)
   var pulls = List.filled(stars.size, Pull { acceleration: zero, potential: F64.nan() })
   var cubes = List.filled(2 * stars.size, Cube { first: -1, end: -1, next: -1 })
-  find_pulls(edit bodies, edit pulls, edit cubes, settings)
+  _ = tree.build(edit bodies, edit cubes, settings.opening_angle)
+  walk_tree(bodies, edit pulls, cubes, settings)
 
   var ordered = copy pulls
   for at, body in bodies { ordered[body.star] = pulls[at] }
@@ -76,7 +78,8 @@ fn expect_plain_pulls(stars: [Star], settings: Settings) {
   var bodies = bodies_of(stars)
   var pulls = List.filled(stars.size, Pull { acceleration: zero, potential: F64.nan() })
   var cubes = List.filled(2 * stars.size, Cube { first: -1, end: -1, next: -1 })
-  find_pulls(edit bodies, edit pulls, edit cubes, settings)
+  _ = tree.build(edit bodies, edit cubes, settings.opening_angle)
+  walk_tree(bodies, edit pulls, cubes, settings)
   expect pulls == plain.pulls(bodies, cubes, settings)
 }
 
