@@ -1,6 +1,7 @@
 // Adds up the pulls on a group of neighboring bodies, with one body in each vector lane. Nearly all
 // of the time that `accelerate` takes is spent here.
 
+import ./body { Body }
 import ./places { Gaps, Places, Row, lanes }
 import ./team { Batch, Groups, Source }
 import ./vector { Vector }
@@ -49,6 +50,22 @@ pub simd fn Sums.add_batch(
 
   sums.add(gaps.offset, gaps.nearness(), last, first)
   for lane in 0..lanes { @set(lane, sums.at(lane)) }
+}
+
+// What up to a group of bodies do to each other.
+pub simd fn Sums.of_lone_group(bodies: [Body], softening_squared: F64) -> Sums {
+  require 0 < bodies.size <= lanes
+
+  members = Places.of(bodies, 0)
+  var sums = Sums {}
+  for at, body in bodies {
+    if body.mass == 0.0 { continue }
+
+    gaps = Gaps.of(body.position, members, softening_squared)
+    sums.add_mass(gaps.offset, gaps.nearness(), body.mass, skipped_lane: at)
+  }
+
+  sums
 }
 
 inline fn Sums.set(edit self, lane: Int, pull: Pull) {

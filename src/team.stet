@@ -15,7 +15,7 @@ const batch_size = 256
 pub type Groups = u16
 
 // A body or a whole cube, as one mass. `first` is the index of its first body.
-pub data Source { position: Vector = zero, mass: F64 = 0.0, first: Int = -1 }
+pub data Source { position: Vector = zero, mass: F64 = 0.0, first: Int = 0 }
 
 // The sources that a walk has passed most recently, and which groups each one pulls on.
 pub type Batch {

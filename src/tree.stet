@@ -73,13 +73,29 @@ pub fn build(edit bodies: [Body], edit cubes: [Cube], opening_angle: F64) -> Int
   if bodies.is_empty() { return 0 }
   if cubes.is_empty() { fail :out_of_scratch }
 
-  // cubes[at..used] are the ones that haven't been split yet.
+  // Room for many splits would take longer to clear than a small tree takes to build.
   cubes[0] = Cube { first: 0, end: bodies.size, next: no_cube }
-  var splits = [Split {}; splits_at_once], at = 0, used = 1
+  used = if bodies.size < 2 * bodies_per_task {
+    grow<1>(edit bodies, edit cubes, opening_angle)
+  } else {
+    grow<splits_at_once>(edit bodies, edit cubes, opening_angle)
+  }
+
+  cubes[..used].parallel_chunks(bodies_per_task, (_, edit chunk) => {
+    measure_leaves(bodies, edit chunk, opening_angle)
+  })
+
+  used
+}
+
+// Splits the root and all that's inside it, n cubes at a time, and returns how many cubes it used.
+fn grow<n>(edit bodies: [Body], edit cubes: [Cube], opening_angle: F64) -> Int fails Problem {
+  // cubes[at..used] are the ones that haven't been split yet.
+  var splits = [Split {}; n], at = 0, used = 1
   while at < used {
     // The cubes of one level are in the order of their bodies.
     var count = 0, end = 0
-    while at < used and count < splits_at_once and cubes[at].first >= end {
+    while at < used and count < n and cubes[at].first >= end {
       end = cubes[at].end
       splits[count] = Split { cube: at, first: cubes[at].first, end }
       count += Int(end - cubes[at].first > max_leaf_bodies)
@@ -92,10 +108,6 @@ pub fn build(edit bodies: [Body], edit cubes: [Cube], opening_angle: F64) -> Int
       used = add_children(edit cubes, used, done.cube, done.cuts)
     }
   }
-
-  cubes[..used].parallel_chunks(bodies_per_task, (_, edit chunk) => {
-    measure_leaves(bodies, edit chunk, opening_angle)
-  })
 
   used
 }

@@ -34,9 +34,17 @@ pub fn walk_from(
     every pull in pulls { pull.is_finite() }
   }
 
-  pulls.parallel_chunks(lanes * lanes, (start, edit chunk) => {
-    pull_on_team(first + start, bodies, body_at, edit chunk, cubes, settings)
-  })
+  if 0 < bodies.size <= lanes and first == 0 {
+    // One group opens every cube, and setting up a team would take longer than the sums.
+    sums = Sums.of_lone_group(bodies, settings.softening * settings.softening)
+    for at in 0..pulls.size {
+      pulls[at] = sums.at(at).times(settings.gravitational_constant)
+    }
+  } else {
+    pulls.parallel_chunks(lanes * lanes, (start, edit chunk) => {
+      pull_on_team(first + start, bodies, body_at, edit chunk, cubes, settings)
+    })
+  }
 
   for at, pull in pulls {
     if not pull.is_finite() { fail :infinite_result(bodies[first + at].star) }
