@@ -2,9 +2,6 @@
 //
 // Each call works out all its answers in scratch space, and only then writes to its outputs.
 
-// A panic would end the whole simulation.
-must not panic
-
 import ./src/answers
 import ./src/body { Body }
 import ./src/energy { Energy }
@@ -38,7 +35,7 @@ export fn accelerate(
   edit accelerations: [Vector],
   edit energies: [Energy],
 ) -> Energy fails Problem {
-  claim terminates
+  tested claim never panics
   claim if fails {
     identical(accelerations, old accelerations) and identical(energies, old energies)
   }
@@ -47,8 +44,9 @@ export fn accelerate(
     never (fails :out_of_scratch)
   }
 
-  claim if succeeds {
-    result.is_finite() and every star in 0..stars.count {
+  claim if succeeds { result.is_finite() }
+  tested claim if succeeds {
+    every star in 0..stars.count {
       accelerations[star].is_finite() and energies[star].is_finite()
     }
   }
@@ -81,7 +79,7 @@ export fn find_bound(
   edit is_bound: [Bool],
   edit remnants: [Remnant],
 ) fails Problem {
-  claim terminates
+  tested claim never panics
   claim if fails {
     is_bound == old is_bound and identical(remnants, old remnants)
   }

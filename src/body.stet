@@ -71,11 +71,8 @@ pub fn Extent.middle(self) -> Vector {
 pub type Cuts = [Int; 9]
 
 // The parts share out `size` bodies, and no part has all of them.
-pub spec fn divides(cuts: Cuts, size: Int) -> Bool {
-  cuts[0] == 0
-    and cuts[8] == size
-    and every k in 0..8 { cuts[k] <= cuts[k + 1] }
-    and any k in 0..9 { 0 < cuts[k] < size }
+pub fn divides(cuts: Cuts, size: Int) -> Bool {
+  cuts[0] == 0 and cuts[8] == size and cuts.is_sorted() and cuts.any(cut => 0 < cut < size)
 }
 
 // Sorts the bodies into the eight octants around `middle`.

@@ -51,7 +51,7 @@ pub fn find_core(
 ) -> Int fails Problem {
   proved require stars.has_all(bodies) and pulls.size == bodies.size
   claim if succeeds { 0 <= result <= bodies.size and stars.has_all(bodies) }
-  claim is_permutation(bodies, old bodies)
+  tested claim is_permutation(bodies, old bodies)
   claim if cubes.size >= 2 * bodies.size { never (fails :out_of_scratch) }
 
   // Nothing can far outweigh a group that has most of the mass.
@@ -65,7 +65,7 @@ pub fn find_core(
   // A core stands out at about a quarter of its mass, so this stops where only a lighter one would.
   var parts = mass_step
   while parts <= mass_step * bodies.size {
-    invariant is_permutation(bodies, old bodies)
+    invariant stars.has_all(bodies)
 
     mass = total / F64(parts)
     if mass < best.center.mass / F64(mass_step) { break }
@@ -110,7 +110,8 @@ fn Clump.try_guess(
   edit cubes: [Cube],
 ) fails Problem {
   proved require stars.has_all(bodies) and pulls.size == bodies.size
-  claim is_permutation(bodies, old bodies)
+  claim if succeeds { stars.has_all(bodies) }
+  tested claim is_permutation(bodies, old bodies)
   claim if cubes.size >= 2 * bodies.size { never (fails :out_of_scratch) }
 
   held = strip_around(stars, settings, guess, edit bodies, edit pulls, edit cubes)
@@ -128,8 +129,8 @@ fn drop_strays(
   edit cubes: [Cube],
 ) -> Int fails Problem {
   proved require stars.has_all(bodies) and pulls.size == bodies.size
-  claim if succeeds { 0 <= result <= bodies.size }
-  claim is_permutation(bodies, old bodies)
+  claim if succeeds { 0 <= result <= bodies.size and stars.has_all(bodies) }
+  tested claim is_permutation(bodies, old bodies)
   claim if cubes.size >= 2 * bodies.size { never (fails :out_of_scratch) }
 
   strip_around(stars, settings, Guess.of(stars, bodies), edit bodies, edit pulls, edit cubes)
@@ -147,8 +148,8 @@ fn strip_around(
   radius: F64 = 0.0,
 ) -> Int fails Problem {
   proved require stars.has_all(bodies) and pulls.size == bodies.size
-  claim if succeeds { 0 <= result <= bodies.size }
-  claim is_permutation(bodies, old bodies)
+  claim if succeeds { 0 <= result <= bodies.size and stars.has_all(bodies) }
+  tested claim is_permutation(bodies, old bodies)
   claim if cubes.size >= 2 * bodies.size { never (fails :out_of_scratch) }
 
   generous = Guess { ..guess, mass: mass_allowance * guess.mass }

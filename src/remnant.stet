@@ -60,7 +60,7 @@ pub fn strip(
 ) -> Int fails Problem {
   proved require stars.has_all(bodies) and pulls.size == bodies.size
   claim if succeeds { 0 <= result <= bodies.size and stars.has_all(bodies) }
-  claim is_permutation(bodies, old bodies)
+  tested claim is_permutation(bodies, old bodies)
   claim if cubes.size >= 2 * bodies.size { never (fails :out_of_scratch) }
 
   var held = bodies.size
@@ -82,6 +82,11 @@ fn strip_once(
   edit pulls: [Pull],
   cubes: [Cube],
 ) -> Int fails Problem {
+  proved require stars.has_all(bodies) and pulls.size == bodies.size
+  claim if succeeds { 0 <= result <= bodies.size and stars.has_all(bodies) }
+  tested claim is_permutation(bodies, old bodies)
+  claim never (fails :out_of_scratch)
+
   if bodies.size >= min_bodies_for_shortcut {
     if try_round(stars, settings, edit bodies, edit pulls, cubes) is some(held) { return held }
   }

@@ -30,6 +30,8 @@ inline fn Removal.unpack(pull: Pull) -> Removal {
 // Returns how many bodies remain, which keep their order.
 pub fn remove_dropped(stars: Stars, edit bodies: [Body], edit pulls: [Pull], passes: Int) -> Int {
   require pulls.size == bodies.size
+  proved require stars.has_all(bodies)
+  claim 0 <= result <= bodies.size and stars.has_all(bodies)
 
   first = pulls.find_where(is_dropped) else return bodies.size
   var kept = first
@@ -45,6 +47,8 @@ pub fn remove_dropped(stars: Stars, edit bodies: [Body], edit pulls: [Pull], pas
 
   var end = bodies.size
   for pass in 0..passes {
+    invariant kept <= end <= bodies.size and stars.has_all(bodies[..kept])
+
     removals = pulls[..end - kept]
     count = removals.count(pull => Removal.unpack(pull).pass == pass)
     replay(pass, edit pulls[..end - kept], end, edit bodies[end - count..end])
@@ -52,6 +56,8 @@ pub fn remove_dropped(stars: Stars, edit bodies: [Body], edit pulls: [Pull], pas
   }
 
   for at in kept..bodies.size {
+    invariant stars.has_all(bodies[..at])
+
     stars.prefetch_body(bodies, at)
     bodies[at] = stars.body(bodies[at].star)
   }

@@ -76,6 +76,9 @@ pub fn try_round(
   cubes: [Cube],
 ) -> Int? {
   require pulls.size == bodies.size, not bodies.is_empty()
+  proved require stars.has_all(bodies)
+  claim stars.has_all(bodies)
+  claim if result is some(held) { 0 <= held <= bodies.size }
 
   factors = [settings.softening, settings.gravitational_constant, cubes[0].point.mass]
   if not factors.all(factor => 1.0 / huge < factor < huge) { return none }

@@ -56,6 +56,9 @@ pub spec fn Stars.has_all(self, bodies: [Body]) -> Bool {
 }
 
 pub fn Stars.validate(self) fails Problem {
+  claim if succeeds { @is_readable() }
+  claim never (fails :out_of_scratch)
+
   if not @is_readable() { fail :bad_layout }
 
   parallel.each_index(@count.ceil_div(stars_per_task), part => {
@@ -70,6 +73,8 @@ pub fn Stars.validate(self) fails Problem {
 }
 
 pub inline fn Stars.body(self, star: Int) -> Body {
+  require 0 <= star < @count
+
   Body { position: @positions.at(star), mass: @masses.at(star), star }
 }
 

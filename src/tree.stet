@@ -74,56 +74,74 @@ pub fn build(edit bodies: [Body], edit cubes: [Cube], opening_angle: F64) -> Int
   if cubes.is_empty() { fail :out_of_scratch }
 
   // Room for many splits would take longer to clear than a small tree takes to build.
-  cubes[0] = Cube { first: 0, end: bodies.size, next: no_cube }
   used = if bodies.size < 2 * bodies_per_task {
     grow<1>(edit bodies, edit cubes, opening_angle)
   } else {
     grow<splits_at_once>(edit bodies, edit cubes, opening_angle)
   }
 
-  cubes[..used].parallel_chunks(bodies_per_task, (_, edit chunk) => {
-    measure_leaves(bodies, edit chunk, opening_angle)
-  })
-
+  measure_leaves(bodies, edit cubes[..used], opening_angle)
   used
 }
 
-// Splits the root and all that's inside it, n cubes at a time, and returns how many cubes it used.
+// Makes the root and all that's inside it, splitting n cubes at a time. Returns how many it used.
 fn grow<n>(edit bodies: [Body], edit cubes: [Cube], opening_angle: F64) -> Int fails Problem {
-  // cubes[at..used] are the ones that haven't been split yet.
-  var splits = [Split {}; n], at = 0, used = 1
+  require not bodies.is_empty(), not cubes.is_empty()
+  claim is_permutation(bodies, old bodies)
+  claim if succeeds {
+    0 <= result <= cubes.size and is_tree(cubes[..result], bodies.size)
+  }
+
+  claim if cubes.size >= 2 * bodies.size { succeeds }
+
+  // cubes[at..used] have no children yet. splits[next..ready] are for the first that will have any.
+  cubes[0] = Cube { first: 0, end: bodies.size, next: no_cube }
+  var splits = [Split {}; n], next = 0, ready = 0, at = 0, used = 1
   while at < used {
-    // The cubes of one level are in the order of their bodies.
-    var count = 0, end = 0
-    while at < used and count < n and cubes[at].first >= end {
-      end = cubes[at].end
-      splits[count] = Split { cube: at, first: cubes[at].first, end }
-      count += Int(end - cubes[at].first > max_leaf_bodies)
-      at += 1
+    invariant 0 <= at <= used <= cubes.size
+    invariant is_permutation(bodies, old bodies)
+    invariant is_tree(cubes[..used], bodies.size)
+    invariant used + most_descendants(cubes[at..used]) <= 2 * bodies.size
+
+    if cubes[at].end - cubes[at].first > max_leaf_bodies {
+      if next == ready {
+        (next, ready) = (0, list_splits(cubes[at..used], edit splits))
+        split_all(edit bodies, 0, edit splits[..ready], opening_angle)
+      }
+
+      cubes[at].point = splits[next].point
+      used = add_children(edit cubes, used, at, splits[next].cuts)
+      next += 1
     }
 
-    split_all(edit bodies, 0, edit splits[..count], opening_angle)
-    for done in splits[..count] {
-      cubes[done.cube].point = done.point
-      used = add_children(edit cubes, used, done.cube, done.cuts)
-    }
+    at += 1
   }
 
   used
 }
 
-// A cube that has to be split, and what came of that.
-data Split {
-  cube: Int = 0,
-  first: Int = 0,
-  end: Int = 0,
-  point: PointMass = no_point,
-  cuts: Cuts = [0; 9],
+// The bodies of a cube that has to be split, and what came of that.
+data Split { first: Int = 0, end: Int = 0, point: PointMass = no_point, cuts: Cuts = [0; 9] }
+
+// Lists the first of these cubes that have to be split, and returns how many. It stops at the end
+// of a level, so they're in the order of their bodies.
+fn list_splits(cubes: [Cube], edit splits: [Split]) -> Int {
+  var count = 0, end = 0
+  for cube in cubes {
+    if count == splits.size or cube.first < end { break }
+
+    end = cube.end
+    (splits[count].first, splits[count].end) = (cube.first, end)
+    count += Int(end - cube.first > max_leaf_bodies)
+  }
+
+  count
 }
 
 // Measures and sorts each cube's bodies, on several threads. `bodies` begins with body `base`.
 fn split_all(edit bodies: [Body], base: Int, edit splits: [Split], opening_angle: F64) {
   require splits.size <= splits_at_once
+  claim is_permutation(bodies, old bodies)
   decreases splits.size
 
   if splits.size < 2 or splits[splits.size - 1].end - splits[0].first < 2 * bodies_per_task {
@@ -145,7 +163,11 @@ fn split_all(edit bodies: [Body], base: Int, edit splits: [Split], opening_angle
 }
 
 simd fn split_each(edit bodies: [Body], base: Int, edit splits: [Split], opening_angle: F64) {
+  claim is_permutation(bodies, old bodies)
+
   for edit each in splits {
+    invariant is_permutation(bodies, old bodies)
+
     edit inside = bodies[each.first - base..each.end - base]
     extent = Extent.of(inside)
     each.point = point_mass(extent, opening_angle)
@@ -153,10 +175,29 @@ simd fn split_each(edit bodies: [Body], base: Int, edit splits: [Split], opening
   }
 }
 
-simd fn measure_leaves(bodies: [Body], edit cubes: [Cube], opening_angle: F64) {
+fn measure_leaves(bodies: [Body], edit cubes: [Cube], opening_angle: F64) {
+  claim have_same_links(cubes, old cubes)
+
+  cubes.parallel_chunks(bodies_per_task, (_, edit chunk) => {
+    measure_each_leaf(bodies, edit chunk, opening_angle)
+  })
+}
+
+simd fn measure_each_leaf(bodies: [Body], edit cubes: [Cube], opening_angle: F64) {
+  claim have_same_links(cubes, old cubes)
+
   for edit cube in cubes {
     if cube.child != no_cube { continue }
     cube.point = point_mass(Extent.of(bodies[cube.first..cube.end]), opening_angle)
+  }
+}
+
+spec fn have_same_links(cubes: [Cube], others: [Cube]) -> Bool {
+  cubes.size == others.size and every at, cube in cubes {
+    cube.first == others[at].first
+      and cube.end == others[at].end
+      and cube.child == others[at].child
+      and cube.next == others[at].next
   }
 }
 
@@ -164,7 +205,7 @@ simd fn measure_leaves(bodies: [Body], edit cubes: [Cube], opening_angle: F64) {
 fn add_children(edit cubes: [Cube], used: Int, at: Int, cuts: Cuts) -> Int fails Problem {
   require 0 <= at < used <= cubes.size
   spec size = old (cubes[at].end - cubes[at].first)
-  proved require cubes[at].first >= 0 and divides(cuts, cubes[at].end - cubes[at].first)
+  require cubes[at].first >= 0 and divides(cuts, cubes[at].end - cubes[at].first)
   claim if used + size <= cubes.size { succeeds }
   claim if succeeds { used < result <= cubes.size }
   claim if succeeds {
