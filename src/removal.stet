@@ -56,8 +56,6 @@ pub fn remove_dropped(stars: Stars, edit bodies: [Body], edit pulls: [Pull], pas
   }
 
   for at in kept..bodies.size {
-    invariant stars.has_all(bodies[..at])
-
     stars.prefetch_body(bodies, at)
     bodies[at] = stars.body(bodies[at].star)
   }

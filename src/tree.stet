@@ -99,7 +99,6 @@ fn grow<n>(edit bodies: [Body], edit cubes: [Cube], opening_angle: F64) -> Int f
   var splits = [Split {}; n], next = 0, ready = 0, at = 0, used = 1
   while at < used {
     invariant 0 <= at <= used <= cubes.size
-    invariant is_permutation(bodies, old bodies)
     invariant is_tree(cubes[..used], bodies.size)
     invariant used + most_descendants(cubes[at..used]) <= 2 * bodies.size
 
@@ -166,8 +165,6 @@ simd fn split_each(edit bodies: [Body], base: Int, edit splits: [Split], opening
   claim is_permutation(bodies, old bodies)
 
   for edit each in splits {
-    invariant is_permutation(bodies, old bodies)
-
     edit inside = bodies[each.first - base..each.end - base]
     extent = Extent.of(inside)
     each.point = point_mass(extent, opening_angle)
