@@ -21,3 +21,13 @@ awk '
   NR >= 2 { if (($2 / energy - 1) ^ 2 > 0.002 ^ 2) drifted = 1; heavy = $4; light = $5 / 0.25 }
   END { exit !(NR == 8 && !drifted && heavy > 0.95 && 0.4 < light && light < 0.9) }
 ' dist/collide.txt
+
+# A tenth of the benchmark gives the answers that it did before the library was tuned, and the same
+# bytes on one core as on all of them.
+compile bench
+dist/bench 100000 dist/bench.bin | tee dist/bench.txt
+for answer in 'energy -0.125992000873' '50000 and 32982' '50000 and 5170' '50000 and 10548'; do
+  grep -q "$answer\$" dist/bench.txt
+done
+STET_CORES=1 dist/bench 100000 dist/bench-alone.bin > /dev/null
+cmp dist/bench.bin dist/bench-alone.bin
