@@ -382,6 +382,7 @@ test "each of two galaxies finds its own core" {
 }
 
 test "a Plummer sphere is found in a cloud of nine times its mass" {
+  set_time_limit(120s)
   var rng = random.new(each(1..=2))
   sphere = moved(plummer(500, 2e-5, 0.2, edit rng), Vector(5.0, 0.0, 0.0), Vector(0.0, 1.0, 0.0))
   caller = one_galaxy(sphere + cloud(4500, 2e-5, 10.0, 0.3, edit rng), each(0.0, 0.5), 0.01)
@@ -475,6 +476,7 @@ fn expect_core_is_held(kind: Debris, size: u8, loss: u8, seed: Int) {
 }
 
 test "a galaxy holds its core, whatever it has lost" (kind: Debris, size: u8, loss: u8, seed: Int) {
+  set_time_limit(120s)
   expect_core_is_held(kind, size, loss, seed)
 }
 

@@ -1,5 +1,5 @@
 #!/bin/sh
-# Times the whole benchmark, and checks that its answers are those from before the library was tuned.
+# Times the whole benchmark, and checks that its answers are the untuned library's.
 set -eu
 
 stet build --lib c gravity.stet -o dist

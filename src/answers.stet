@@ -40,6 +40,8 @@ pub fn find(
   window: Size = window_size,
 ) -> Energy fails Problem {
   require pulls.size == bodies.size, window > 0
+  claim if succeeds { result.is_finite() }
+  claim never (fails :out_of_scratch)
 
   var total = Energy { kinetic: 0.0, potential: 0.0 }, overflowing: Int? = none
   for first in 0..bodies.size by window {

@@ -9,6 +9,9 @@ import ./vector { Vector }
 // A loop over the stars is shared among threads in runs of this many.
 pub const stars_per_task = 8192
 
+// The stars are checked in up to this many parts.
+const max_parts = 16
+
 // One number for each star. Star i's is values[i * stride], so the stride counts numbers and not
 // bytes, and a stride of 0 gives every star the same number.
 pub data Strided<T: Plain> { values: [T], stride: Int }
@@ -61,15 +64,28 @@ pub fn Stars.validate(self) fails Problem {
 
   if not @is_readable() { fail :bad_layout }
 
-  parallel.each_index(@count.ceil_div(stars_per_task), part => {
-    first = part * stars_per_task
-    for star in first..first + min(stars_per_task, @count - first) {
-      is_valid = @positions.at(star).is_finite()
-        and @velocities.at(star).is_finite()
-        and 0.0 <= @masses.at(star) <= F64.max_value()
-      if not is_valid { fail Problem.bad_star(star) }
-    }
+  // Each part notes its first bad star, since a parallel loop that can fail would use the heap.
+  size = max(stars_per_task, @count.ceil_div(max_parts))
+  var firsts = [@count; max_parts]
+  parallel.each_index(@count.ceil_div(size), part => {
+    first = part * size
+    firsts[part] = @first_bad(first, first + min(size, @count - first)) else @count
   })
+
+  for star in firsts {
+    if star < @count { fail :bad_star(star) }
+  }
+}
+
+fn Stars.first_bad(self, first: Int, end: Int) -> Int? {
+  for star in first..end {
+    is_valid = @positions.at(star).is_finite()
+      and @velocities.at(star).is_finite()
+      and 0.0 <= @masses.at(star) <= F64.max_value()
+    if not is_valid { return star }
+  }
+
+  none
 }
 
 pub inline fn Stars.body(self, star: Int) -> Body {

@@ -105,7 +105,7 @@ fn grow<n>(edit bodies: [Body], edit cubes: [Cube], opening_angle: F64) -> Int f
     if cubes[at].end - cubes[at].first > max_leaf_bodies {
       if next == ready {
         (next, ready) = (0, list_splits(cubes[at..used], edit splits))
-        split_all(edit bodies, 0, edit splits[..ready], opening_angle)
+        split_all(edit bodies, edit splits[..ready], opening_angle)
       }
 
       cubes[at].point = splits[next].point
@@ -137,12 +137,40 @@ fn list_splits(cubes: [Cube], edit splits: [Split]) -> Int {
   count
 }
 
-// Measures and sorts each cube's bodies, on several threads. `bodies` begins with body `base`.
-fn split_all(edit bodies: [Body], base: Int, edit splits: [Split], opening_angle: F64) {
-  require splits.size <= splits_at_once
+// Measures and sorts each cube's bodies, in up to sixteen tasks. This doesn't recurse, since a
+// recursion would stop the program if the caller's thread had a small stack.
+fn split_all(edit bodies: [Body], edit splits: [Split], opening_angle: F64) {
   claim is_permutation(bodies, old bodies)
-  decreases splits.size
 
+  in_halves(edit bodies, 0, edit splits, opening_angle, split_in_eight)
+}
+
+fn split_in_eight(edit bodies: [Body], base: Int, edit splits: [Split], opening_angle: F64) {
+  claim is_permutation(bodies, old bodies)
+
+  in_halves(edit bodies, base, edit splits, opening_angle, split_in_four)
+}
+
+fn split_in_four(edit bodies: [Body], base: Int, edit splits: [Split], opening_angle: F64) {
+  claim is_permutation(bodies, old bodies)
+
+  in_halves(edit bodies, base, edit splits, opening_angle, split_in_two)
+}
+
+fn split_in_two(edit bodies: [Body], base: Int, edit splits: [Split], opening_angle: F64) {
+  claim is_permutation(bodies, old bodies)
+
+  in_halves(edit bodies, base, edit splits, opening_angle, split_each)
+}
+
+// Shares the splits between two tasks, by their bodies. `bodies` begins with body `base`.
+inline fn in_halves(
+  edit bodies: [Body],
+  base: Int,
+  edit splits: [Split],
+  opening_angle: F64,
+  task: pure fn(edit [Body], Int, edit [Split], F64),
+) {
   if splits.size < 2 or splits[splits.size - 1].end - splits[0].first < 2 * bodies_per_task {
     return split_each(edit bodies, base, edit splits, opening_angle)
   }
@@ -154,8 +182,8 @@ fn split_all(edit bodies: [Body], base: Int, edit splits: [Split], opening_angle
   bodies.edit_split(cut - base, (edit low_bodies, edit high_bodies) => {
     splits.edit_split(half, (edit low, edit high) => {
       _ = parallel.both_complete(
-        () => split_all(edit low_bodies, base, edit low, opening_angle),
-        () => split_all(edit high_bodies, cut, edit high, opening_angle),
+        () => task(edit low_bodies, base, edit low, opening_angle),
+        () => task(edit high_bodies, cut, edit high, opening_angle),
       )
     })
   })

@@ -30,6 +30,7 @@ pub fn walk_from(
   settings: Settings,
 ) fails Problem {
   require first % lanes == 0, first + pulls.size <= bodies.size
+  claim never (fails :out_of_scratch)
   claim if succeeds {
     every pull in pulls { pull.is_finite() }
   }

@@ -9,6 +9,9 @@ compile() {
     -pthread -lm -o "dist/$1"
 }
 
+# Everything that the library needs is in the caller's scratch space or on the stack.
+if nm dist/libgravity.a 2> /dev/null | grep -q ' U gravity_stet_alloc$'; then exit 1; fi
+
 compile tests
 dist/tests
 

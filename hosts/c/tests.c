@@ -1,5 +1,6 @@
 // Tests what only the built library shows: C's layouts, its threads, and a million stars.
 #include <assert.h>
+#include <limits.h>
 #include <pthread.h>
 #include <string.h>
 #include <time.h>
@@ -121,18 +122,25 @@ static void test_threads_and_dirty_scratch_change_nothing(bool is_stripped) {
   call_both(&alone);
   gravity_limit_threads(0);
 
+  // The library has to work on a thread with a small stack.
+  pthread_attr_t small_stack;
+  size_t stack_size = PTHREAD_STACK_MIN > 80 * 1024 ? PTHREAD_STACK_MIN : 80 * 1024;
+  assert(pthread_attr_init(&small_stack) == 0);
+  assert(pthread_attr_setstacksize(&small_stack, stack_size) == 0);
+
   Universe others[3];
   pthread_t callers[3];
   for (int i = 0; i < 3; i++) {
     others[i] = galaxies(alone.count);
     if (is_stripped) scatter_lost_stars(&others[i]);
     SCRIBBLE(others[i].bodies), SCRIBBLE(others[i].pulls), SCRIBBLE(others[i].cubes);
-    assert(pthread_create(&callers[i], NULL, call_both, &others[i]) == 0);
+    assert(pthread_create(&callers[i], &small_stack, call_both, &others[i]) == 0);
   }
   for (int i = 0; i < 3; i++) {
     assert(pthread_join(callers[i], NULL) == 0 && same_outputs(&alone, &others[i]));
     universe_free(&others[i]);
   }
+  pthread_attr_destroy(&small_stack);
   universe_free(&alone);
 }
 
