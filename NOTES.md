@@ -1,6 +1,10 @@
 # Notes
 
 ## Open questions
+- **May an answer's last digits change, for speed?** The tuning took it that they may not, so every
+  answer is the same to the last bit. Adding distant cubes in single precision would probably halve
+  the time of a step. It would change the seventh digit, where the tree's own error is in the
+  fourth, and with it a few borderline stars.
 - **When is a galaxy "still mostly whole"?** When plain stripping leaves it more than half of its
   mass. It then keeps that answer, even where a search would find more: one fast star with a tenth
   of a galaxy's mass can cost it a quarter of its stars. Searching every galaxy would change such

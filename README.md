@@ -62,19 +62,36 @@ int main(void) {
 
 - **A stride counts numbers, not bytes,** and 0 gives every star the same number. hosts/c/universe.h
   shows an array of structs, and a call of `gravity_find_bound`.
-- **Scratch space** is a body, a pull and at most two cubes for each star, or 216 bytes. Galaxies
+- **Scratch space** is a body, a pull and at most two cubes for each star, or 232 bytes. Galaxies
   use about 0.3 cubes a star, so you can lend fewer, and try again with more on `out_of_scratch`.
+  `gravity_accelerate` touches at most 4 MB of the pulls. A call also takes about 64 KB of stack.
 - **Scratch arrays and outputs mustn't overlap** each other or an input. That aborts the program.
 - **Kinetic energy comes from the velocities that you pass,** so read it when they're in step with
   the positions.
 - **A call uses every core,** and gives the same answers on any number. After
   `gravity_limit_threads(1)` it starts no threads.
 
-On four cores with AVX-512, at an opening angle of 0.5, accelerating a million stars takes about
-1.3 s (2.1 s with AVX2), with a mean error of 0.07%. Each round of stripping costs about as much.
-Galaxies of that size that lost 1% of their stars took 11 s, and nearly dissolving ones 41 s.
-Finding a core among a million stars took 2 to 9 s, and 70 s in a galaxy that had only just
-dissolved, where many guesses come close to holding.
+## Speed
+
+slow/bench.sh times hosts/c/bench.c, which has two galaxies of 500,000 stars, a softening of 0.05
+and an opening angle of 0.5. The mean error is then 0.07%. On four cores with AVX-512:
+
+| | Before tuning | Now |
+|-|-|-|
+| 20 steps of `gravity_accelerate` | 27.1 s | 17.0 s |
+| `gravity_find_bound`, with a third of the light galaxy lost | 7.7 s | 1.0 s |
+| with a core of a tenth left | 5.0 s | 1.4 s |
+| when it has just dissolved | 33.1 s | 5.8 s |
+| Peak memory, of which the simulator's own arrays are 100 MB | 192 MB | 179 MB |
+
+The answers are the same to the last bit. With AVX2 a step takes 1.7 s, and took 2.3 s. A call on
+under a hundred stars takes up to 2 microseconds longer than it did.
+
+- **A step** is three quarters arithmetic, near the processor's peak rate. Sixteen groups of sixteen
+  stars share each walk of the tree (src/team.stet).
+- **Stripping** bounds each star's potential cheaply, and finds it only for the stars that may
+  escape (src/shortcut.stet). That needs a softening above 0. With none, each round costs as much as
+  a step.
 
 ## How the core is found
 
@@ -90,21 +107,30 @@ itself, and stops below a quarter of that group's mass, or of an average star's.
 
 ## What's proved
 
-- The tree keeps every star, and a walk adds each other star to a star's pull exactly once, alone
-  or as part of one cube. That a cube has its stars' mass and center is only tested.
-- Stripping a galaxy and searching for its core only reorder its stars, so none is lost or repeated
-  between guesses.
-- No star pulls on itself, and a cube that a star was sorted into is always opened for it.
+These are about calls that return. That every call does is only tested.
+
+- The tree keeps every star, and its links pass each star once. That each cut shares out its cube's
+  stars is checked as the tree is built. That a cube has its stars' mass and center is only tested.
 - A call that fails, for any reason, leaves its outputs untouched.
 - With a body, a pull and two cubes for each star, scratch space never runs out, even if the stars
   share one position.
-- Both calls end, and neither panics, whatever numbers are in the inputs or the scratch space. C
-  has to pass true array sizes.
-- When `gravity_accelerate` succeeds, every star has a finite acceleration and energy. That holds
-  because they're checked on every call.
+- When `gravity_accelerate` succeeds, the total energy is finite. That holds because it's checked on
+  every call.
 
 ## What's only tested
 
+The first four were proved before the library was tuned, and have yet to be proved again.
+
+- A walk adds each other star to a star's pull exactly once, alone or as part of one cube. No star
+  pulls on itself, and a cube that a star was sorted into is always opened for it.
+- Stripping a galaxy and searching for its core only reorder its stars, so none is lost or repeated
+  between guesses.
+- Both calls end, and neither panics, whatever numbers are in the inputs or the scratch space. C
+  has to pass true array sizes.
+- Every star gets a finite acceleration and energy. They're checked on every call, before they're
+  written.
+- The tree, the pulls, each round of stripping and each guess at a core are compared with plain
+  versions, most of which are in src/plain.tests, and have to match exactly.
 - The values of the accelerations and energies, and that each goes to the right star, are compared
   with direct sums.
 - That the bound stars hold each other is checked with direct sums too. Which stars they are is
@@ -113,4 +139,5 @@ itself, and stops below a quarter of that group's mass, or of an average star's.
   that's mostly whole holds just what stripping leaves is tested on drawn galaxies.
 - That remnants are finite is checked on every call, and tested.
 - test/hosts.sh runs the demo and hosts/c/tests.c, which has a million stars, a million at one
-  position, a core among a million, and several callers at once.
+  position, a core among a million, and several callers at once on small stacks. It also checks a
+  tenth of the benchmark against the answers from before the tuning.
