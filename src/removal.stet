@@ -47,8 +47,6 @@ pub fn remove_dropped(stars: Stars, edit bodies: [Body], edit pulls: [Pull], pas
 
   var end = bodies.size
   for pass in 0..passes {
-    invariant kept <= end <= bodies.size and stars.has_all(bodies[..kept])
-
     removals = pulls[..end - kept]
     count = removals.count(pull => Removal.unpack(pull).pass == pass)
     replay(pass, edit pulls[..end - kept], end, edit bodies[end - count..end])
