@@ -12,6 +12,10 @@ compile() {
 # Everything that the library needs is in the caller's scratch space or on the stack.
 if nm dist/libgravity.a 2> /dev/null | grep -q ' U gravity_stet_alloc$'; then exit 1; fi
 
+# README.md asks for as much stack as the header does.
+stack=$(sed -n 's/^#define gravity_stet_stack //p' dist/gravity.h)
+tr -d , < README.md | grep -q "Leave $stack bytes of stack"
+
 compile tests
 dist/tests
 
