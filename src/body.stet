@@ -2,6 +2,9 @@
 
 import ./vector { Vector }
 
+// No array has more items than this.
+pub const max_bodies = 1 << 48
+
 // Scratch space for one star, which the library is free to reorder.
 pub data Body {
   position: Vector,
@@ -71,7 +74,7 @@ pub fn Extent.middle(self) -> Vector {
 pub type Cuts = [Int; 9]
 
 // The parts share out `size` bodies, and no part has all of them.
-pub fn divides(cuts: Cuts, size: Int) -> Bool {
+pub spec fn divides(cuts: Cuts, size: Int) -> Bool {
   cuts[0] == 0 and cuts[8] == size and cuts.is_sorted() and cuts.any(cut => 0 < cut < size)
 }
 

@@ -3,8 +3,10 @@
 // A cube's bodies are side by side, and so are its children. Each cube links to the one to visit
 // after it, so neither building the tree nor walking it needs a stack, however deep it is.
 
+must not panic
+
 import parallel
-import ./body { Body, Cuts, Extent, divides, split }
+import ./body { Body, Cuts, Extent, divides, max_bodies, split }
 import ./problem { Problem }
 import ./vector { Vector, zero }
 
@@ -42,8 +44,14 @@ pub data Cube {
   point: PointMass = no_point,
 }
 
-// Whichever links a walk follows from the root, it passes each of the bodies once, in order.
 pub spec fn is_tree(cubes: [Cube], body_count: Int) -> Bool {
+  is_linked(cubes, body_count)
+    and is_nested(cubes)
+    and every cube in cubes { not needs_split(cube) }
+}
+
+// Whichever links a walk follows from the root, it passes each of the bodies once, in order.
+pub spec fn is_linked(cubes: [Cube], body_count: Int) -> Bool {
   cubes.size > 0 and cubes[0].first == 0 and every at, cube in cubes {
     0 <= cube.first < cube.end <= body_count
       and (cube.child == no_cube
@@ -56,13 +64,31 @@ pub spec fn is_tree(cubes: [Cube], body_count: Int) -> Bool {
   }
 }
 
-// The most cubes that can ever be made inside these.
-spec fn most_descendants(cubes: [Cube]) -> Int {
-  cubes.sum(cube => 2 * (cube.end - cube.first - 1))
+// Two cubes share a body only if the later one is inside the earlier, which has children.
+spec fn is_nested(cubes: [Cube]) -> Bool {
+  every later in 0..cubes.size {
+    every earlier in 0..later { may_precede(cubes[earlier], cubes[later]) }
+  }
+}
+
+spec fn may_precede(earlier: Cube, later: Cube) -> Bool {
+  earlier.end <= later.first
+    or later.end <= earlier.first
+    or (earlier.child != no_cube and earlier.first <= later.first and later.end <= earlier.end)
+}
+
+spec fn needs_split(cube: Cube) -> Bool {
+  cube.child == no_cube and cube.end - cube.first > max_leaf_bodies
+}
+
+// The most cubes that have yet to be made inside these.
+spec fn most_to_come(cubes: [Cube]) -> Int {
+  cubes.sum(cube => if cube.child == no_cube { 2 * (cube.end - cube.first - 1) } else { 0 })
 }
 
 // Reorders the bodies, and returns how many of the cubes it used. Two for each body are enough.
 pub fn build(edit bodies: [Body], edit cubes: [Cube], opening_angle: F64) -> Int fails Problem {
+  claim terminates
   claim is_permutation(bodies, old bodies)
   claim if succeeds {
     0 <= result <= cubes.size and (bodies.is_empty() or is_tree(cubes[..result], bodies.size))
@@ -94,71 +120,134 @@ fn grow<n>(edit bodies: [Body], edit cubes: [Cube], opening_angle: F64) -> Int f
 
   claim if cubes.size >= 2 * bodies.size { succeeds }
 
-  // cubes[at..used] have no children yet. splits[next..ready] are for the first that will have any.
   cubes[0] = Cube { first: 0, end: bodies.size, next: no_cube }
-  var splits = [Split {}; n], next = 0, ready = 0, at = 0, used = 1
+  var splits = [Split {}; n], at = 0, used = 1
   while at < used {
     invariant 0 <= at <= used <= cubes.size
-    invariant is_tree(cubes[..used], bodies.size)
-    invariant used + most_descendants(cubes[at..used]) <= 2 * bodies.size
+    invariant is_growing(cubes[..used], bodies.size)
+    invariant every k in 0..at { not needs_split(cubes[k]) }
+    invariant every k in at..used { cubes[k].child == no_cube }
+    decreases cubes.size - at
 
-    if cubes[at].end - cubes[at].first > max_leaf_bodies {
-      if next == ready {
-        (next, ready) = (0, list_splits(cubes[at..used], edit splits))
-        split_all(edit bodies, edit splits[..ready], opening_angle)
-      }
-
-      cubes[at].point = splits[next].point
-      used = add_children(edit cubes, used, at, splits[next].cuts)
-      next += 1
-    }
-
-    at += 1
+    (count, end) = list_splits(cubes[..used], at, edit splits, proof_only(bodies.size))
+    split_all(edit bodies, edit splits[..count], opening_angle)
+    used = add_splits(edit cubes, used, proof_only(end), splits[..count], proof_only(bodies.size))
+    at = end
   }
 
   used
 }
 
-// The bodies of a cube that has to be split, and what came of that.
-data Split { first: Int = 0, end: Int = 0, point: PointMass = no_point, cuts: Cuts = [0; 9] }
+// It's a tree but for some leaves that are too large, and it will fit in two cubes for each body.
+spec fn is_growing(cubes: [Cube], body_count: Int) -> Bool {
+  is_linked(cubes, body_count)
+    and is_nested(cubes)
+    and cubes.size + most_to_come(cubes) <= 2 * body_count
+}
 
-// Lists the first of these cubes that have to be split, and returns how many. It stops at the end
-// of a level, so they're in the order of their bodies.
-fn list_splits(cubes: [Cube], edit splits: [Split]) -> Int {
+// A cube that has to be split, its bodies, and what came of that.
+data Split {
+  cube: Size = 0,
+  first: Size = 0,
+  end: Size = 0,
+  point: PointMass = no_point,
+  cuts: Cuts = [0; 9],
+}
+
+// Each has several of the bodies in first..end, and they're in the order of those.
+spec fn are_in_order(splits: [Split], first: Int, end: Int) -> Bool {
+  every at, each in splits {
+    first <= each.first
+      and each.first + 2 <= each.end <= end
+      and every earlier in 0..at { splits[earlier].end <= each.first }
+  }
+}
+
+// These are the cubes before `end` that need a split.
+spec fn are_pending(splits: [Split], cubes: [Cube], end: Int) -> Bool {
+  0 <= end <= cubes.size
+    and (every each in splits {
+      each.cube < end
+        and cubes[each.cube].child == no_cube
+        and cubes[each.cube].first == each.first
+        and cubes[each.cube].end == each.end
+    })
+    and every k in 0..end {
+      if needs_split(cubes[k]) {
+        any each in splits { each.cube == k }
+      }
+    }
+}
+
+// They're the same cubes as before, and each has its cuts.
+spec fn are_cut(splits: [Split], before: [Split]) -> Bool {
+  splits.size == before.size and every at, each in splits {
+    each.cube == before[at].cube
+      and each.first == before[at].first
+      and each.end == before[at].end
+      and divides(each.cuts, each.end - each.first)
+  }
+}
+
+// Lists the next cubes that have to be split, and returns how many, and where it stopped. It stops
+// at the end of a level, so they're in the order of their bodies.
+fn list_splits(
+  cubes: [Cube],
+  from: Size,
+  edit splits: [Split],
+  body_count: ProofOnly<Int>,
+) -> (Int, Int) {
+  proved require from < cubes.size and splits.size > 0
+  proved require is_linked(cubes, body_count) and body_count <= max_bodies
+  proved require every k in 0..from { not needs_split(cubes[k]) }
+  proved require every k in from..cubes.size { cubes[k].child == no_cube }
+  claim 0 <= result.0 <= splits.size and from < result.1
+  claim are_in_order(splits[..result.0], 0, body_count)
+  claim are_pending(splits[..result.0], cubes, result.1)
+
   var count = 0, end = 0
-  for cube in cubes {
-    if count == splits.size or cube.first < end { break }
+  for at in from..cubes.size {
+    invariant 0 <= count <= min(splits.size, at - from) and 0 <= end <= body_count
+    invariant at > from or end == 0
+    invariant are_in_order(splits[..count], 0, end) and are_pending(splits[..count], cubes, at)
+
+    cube = cubes[at]
+    if count == splits.size or cube.first < end { return (count, at) }
 
     end = cube.end
-    (splits[count].first, splits[count].end) = (cube.first, end)
+    (splits[count].cube, splits[count].first, splits[count].end) = (at, cube.first, end)
     count += Int(end - cube.first > max_leaf_bodies)
   }
 
-  count
+  (count, cubes.size)
 }
 
 // Measures and sorts each cube's bodies, in up to sixteen tasks. This doesn't recurse, since a
 // recursion would stop the program if the caller's thread had a small stack.
 fn split_all(edit bodies: [Body], edit splits: [Split], opening_angle: F64) {
-  claim is_permutation(bodies, old bodies)
+  proved require are_in_order(splits, 0, bodies.size)
+  claim is_permutation(bodies, old bodies) and are_cut(splits, old splits)
 
   in_halves(edit bodies, 0, edit splits, opening_angle, split_in_eight)
 }
 
-fn split_in_eight(edit bodies: [Body], base: Int, edit splits: [Split], opening_angle: F64) {
-  claim is_permutation(bodies, old bodies)
+fn split_in_eight(edit bodies: [Body], base: Size, edit splits: [Split], opening_angle: F64) {
+  proved require are_in_order(splits, base, base + bodies.size)
+  claim is_permutation(bodies, old bodies) and are_cut(splits, old splits)
 
   in_halves(edit bodies, base, edit splits, opening_angle, split_in_four)
 }
 
-fn split_in_four(edit bodies: [Body], base: Int, edit splits: [Split], opening_angle: F64) {
-  claim is_permutation(bodies, old bodies)
+fn split_in_four(edit bodies: [Body], base: Size, edit splits: [Split], opening_angle: F64) {
+  proved require are_in_order(splits, base, base + bodies.size)
+  claim is_permutation(bodies, old bodies) and are_cut(splits, old splits)
 
   in_halves(edit bodies, base, edit splits, opening_angle, split_in_two)
 }
 
-fn split_in_two(edit bodies: [Body], base: Int, edit splits: [Split], opening_angle: F64) {
-  claim is_permutation(bodies, old bodies)
+fn split_in_two(edit bodies: [Body], base: Size, edit splits: [Split], opening_angle: F64) {
+  proved require are_in_order(splits, base, base + bodies.size)
+  claim is_permutation(bodies, old bodies) and are_cut(splits, old splits)
 
   in_halves(edit bodies, base, edit splits, opening_angle, split_each)
 }
@@ -166,10 +255,10 @@ fn split_in_two(edit bodies: [Body], base: Int, edit splits: [Split], opening_an
 // Shares the splits between two tasks, by their bodies. `bodies` begins with body `base`.
 inline fn in_halves(
   edit bodies: [Body],
-  base: Int,
+  base: Size,
   edit splits: [Split],
   opening_angle: F64,
-  task: pure fn(edit [Body], Int, edit [Split], F64),
+  task: pure fn(edit [Body], Size, edit [Split], F64),
 ) {
   if splits.size < 2 or splits[splits.size - 1].end - splits[0].first < 2 * bodies_per_task {
     return split_each(edit bodies, base, edit splits, opening_angle)
@@ -189,10 +278,14 @@ inline fn in_halves(
   })
 }
 
-simd fn split_each(edit bodies: [Body], base: Int, edit splits: [Split], opening_angle: F64) {
-  claim is_permutation(bodies, old bodies)
+simd fn split_each(edit bodies: [Body], base: Size, edit splits: [Split], opening_angle: F64) {
+  proved require are_in_order(splits, base, base + bodies.size)
+  claim is_permutation(bodies, old bodies) and are_cut(splits, old splits)
 
-  for edit each in splits {
+  for at, edit each in splits {
+    invariant are_cut(splits[..at], (old splits)[..at])
+    invariant identical(splits[at..], (old splits)[at..])
+
     edit inside = bodies[each.first - base..each.end - base]
     extent = Extent.of(inside)
     each.point = point_mass(extent, opening_angle)
@@ -201,6 +294,7 @@ simd fn split_each(edit bodies: [Body], base: Int, edit splits: [Split], opening
 }
 
 fn measure_leaves(bodies: [Body], edit cubes: [Cube], opening_angle: F64) {
+  proved require every cube in cubes { 0 <= cube.first < cube.end <= bodies.size }
   claim have_same_links(cubes, old cubes)
 
   cubes.parallel_chunks(bodies_per_task, (_, edit chunk) => {
@@ -209,6 +303,7 @@ fn measure_leaves(bodies: [Body], edit cubes: [Cube], opening_angle: F64) {
 }
 
 simd fn measure_each_leaf(bodies: [Body], edit cubes: [Cube], opening_angle: F64) {
+  proved require every cube in cubes { 0 <= cube.first < cube.end <= bodies.size }
   claim have_same_links(cubes, old cubes)
 
   for edit cube in cubes {
@@ -226,43 +321,112 @@ spec fn have_same_links(cubes: [Cube], others: [Cube]) -> Bool {
   }
 }
 
-// Appends a cube for each part of cubes[at] that isn't empty, and returns how many are then in use.
-fn add_children(edit cubes: [Cube], used: Int, at: Int, cuts: Cuts) -> Int fails Problem {
-  require 0 <= at < used <= cubes.size
-  spec size = old (cubes[at].end - cubes[at].first)
-  require cubes[at].first >= 0 and divides(cuts, cubes[at].end - cubes[at].first)
-  claim if used + size <= cubes.size { succeeds }
-  claim if succeeds { used < result <= cubes.size }
+// Gives each split cube its children, and returns how many cubes are then in use.
+fn add_splits(
+  edit cubes: [Cube],
+  used: Int,
+  end: ProofOnly<Int>,
+  splits: [Split],
+  body_count: ProofOnly<Int>,
+) -> Int fails Problem {
+  proved require 0 <= used <= cubes.size and is_growing(cubes[..used], body_count)
+  proved require are_in_order(splits, 0, body_count) and are_pending(splits, cubes[..used], end)
+  proved require every each in splits { divides(each.cuts, each.end - each.first) }
+  proved require every k in end..used { cubes[k].child == no_cube }
+  claim if cubes.size >= 2 * body_count { succeeds }
   claim if succeeds {
-    every count: Int {
-      if is_tree((old cubes)[..used], count) { is_tree(cubes[..result], count) }
+    used <= result <= cubes.size
+      and is_growing(cubes[..result], body_count)
+      and (every k in 0..end { not needs_split(cubes[k]) })
+      and every k in end..result { cubes[k].child == no_cube }
+  }
+
+  var free = used
+  for at, each in splits {
+    invariant used <= free <= cubes.size and is_growing(cubes[..free], body_count)
+    invariant are_pending(splits[at..], cubes[..free], end)
+    invariant every k in end..free { cubes[k].child == no_cube }
+
+    spec before = cubes[..free]
+    proof has_room_to_split(before, each.cube, body_count)
+    free = add_children(edit cubes, free, each)
+    proof keeps_growing(before, cubes[..free], each.cube, body_count)
+  }
+
+  free
+}
+
+// `cubes` is `before` with new leaves at its end, which share out the bodies of cube `at`.
+spec fn adds_children(cubes: [Cube], before: [Cube], at: Int) -> Bool {
+  0 <= at < before.size
+    and before.size + 2 <= cubes.size
+    and identical(cubes[..before.size], before.with_item_at(at, Cube {
+      ..before[at],
+      child: cubes[at].child,
+      point: cubes[at].point,
+    }))
+    and cubes[at].child == before.size
+    and are_children(cubes, before.size, before[at], before[at].end)
+}
+
+// The cubes from `first` on are leaves that share out the parent's bodies up to `end`.
+spec fn are_children(cubes: [Cube], first: Int, parent: Cube, end: Int) -> Bool {
+  0 <= first < cubes.size
+    and cubes[first].first == parent.first
+    and cubes[cubes.size - 1].end == end
+    and most_to_come(cubes[first..]) == 2 * (end - parent.first - (cubes.size - first))
+    and every k in first..cubes.size {
+      parent.first <= cubes[k].first < cubes[k].end <= end
+        and cubes[k].child == no_cube
+        and cubes[k].next == (if cubes[k].end == parent.end { parent.next } else { k + 1 })
+        and (k + 1 == cubes.size or cubes[k + 1].first == cubes[k].end)
+        and every earlier in first..k { cubes[earlier].end <= cubes[k].first }
     }
-  }
+}
 
+proof fn has_room_to_split(cubes: [Cube], at: Int, body_count: Int) {
+  require is_growing(cubes, body_count), 0 <= at < cubes.size
+  require cubes[at].child == no_cube, cubes[at].end - cubes[at].first >= 2
+  claim cubes.size + cubes[at].end - cubes[at].first <= 2 * body_count
+
+  prove most_to_come(cubes[..at]) >= 0 and most_to_come(cubes[at + 1..]) >= 0
+}
+
+proof fn keeps_growing(before: [Cube], cubes: [Cube], at: Int, body_count: Int) {
+  require is_growing(before, body_count), adds_children(cubes, before, at)
+  require before[at].child == no_cube
+  claim is_growing(cubes, body_count)
+
+  prove is_linked(cubes, body_count)
+  prove every k in 0..before.size { k == at or may_precede(before[k], before[at]) }
+  prove is_nested(cubes)
+  prove most_to_come(cubes[..before.size])
+    == most_to_come(before) - 2 * (before[at].end - before[at].first - 1)
+}
+
+// Appends a cube for each part of a split that isn't empty, and returns how many are then in use.
+fn add_children(edit cubes: [Cube], used: Int, split: Split) -> Int fails Problem {
+  proved require split.cube < used <= cubes.size
+  proved require cubes[split.cube].first == split.first and cubes[split.cube].end == split.end
+  proved require divides(split.cuts, split.end - split.first)
+  claim if used + split.end - split.first <= cubes.size { succeeds }
   claim if succeeds {
-    result + most_descendants(cubes[at + 1..result])
-      <= used + most_descendants((old cubes)[at..used])
+    used < result <= cubes.size and adds_children(cubes[..result], (old cubes)[..used], split.cube)
   }
 
+  (at, cuts) = (split.cube, split.cuts)
   parent = cubes[at]
   var free = used
   for part in 0..8 {
     invariant used <= free <= cubes.size and free - used <= cuts[part]
     invariant identical(cubes[..used], (old cubes)[..used])
-    invariant most_descendants(cubes[used..free]) == 2 * (cuts[part] - (free - used))
     invariant if free == used {
       cuts[part] == 0
     } else {
-      cubes[used].first == parent.first and cubes[free - 1].end == parent.first + cuts[part]
+      are_children(cubes[..free], used, parent, parent.first + cuts[part])
     }
 
     invariant free >= used + 2 or every k in 0..=part { cuts[k] == 0 or cuts[k] == cuts[part] }
-    invariant every k in used..free {
-      parent.first <= cubes[k].first < cubes[k].end <= parent.end
-        and cubes[k].child == no_cube
-        and cubes[k].next == (if cubes[k].end == parent.end { parent.next } else { k + 1 })
-        and (k + 1 == free or cubes[k + 1].first == cubes[k].end)
-    }
 
     (first, end) = (parent.first + cuts[part], parent.first + cuts[part + 1])
     if first == end { continue }
@@ -272,7 +436,7 @@ fn add_children(edit cubes: [Cube], used: Int, at: Int, cuts: Cuts) -> Int fails
     free += 1
   }
 
-  cubes[at].child = used
+  (cubes[at].child, cubes[at].point) = (used, split.point)
   free
 }
 
