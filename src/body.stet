@@ -1,6 +1,6 @@
 // The library's working copy of the stars, and how it's measured and sorted into octants.
 
-import ./vector { Vector }
+import ./vector { Vector, zero }
 
 // No array has more items than this.
 pub const max_bodies = 1 << 48
@@ -23,8 +23,27 @@ pub data Extent {
   spread: F64,
 }
 
+pub spec fn total_mass(bodies: [Body]) -> F64 {
+  last = bodies.last() else return 0.0
+  total_mass(bodies[..bodies.size - 1]) + last.mass
+}
+
+spec fn moment_about(origin: Vector, bodies: [Body]) -> Vector {
+  last = bodies.last() else return zero
+  moment_about(origin, bodies[..bodies.size - 1]).plus(last.position.minus(origin).times(last.mass))
+}
+
+// Bodies with no mass are taken to be where the first of them is.
+pub spec fn center_of_mass(bodies: [Body]) -> Vector {
+  first = bodies.first() else return zero
+  if total_mass(bodies) == 0.0 { return first.position }
+  first.position.plus(moment_about(first.position, bodies).divided_by(total_mass(bodies)))
+}
+
 pub inline fn Extent.of(bodies: [Body]) -> Extent {
   require not bodies.is_empty()
+  claim identical(result.mass, total_mass(bodies))
+  claim identical(result.center_of_mass, center_of_mass(bodies))
 
   // Measuring from one of the bodies gives an exact center to those that share a position. The
   // fourth lane makes each row a whole vector.
@@ -32,6 +51,9 @@ pub inline fn Extent.of(bodies: [Body]) -> Extent {
   start = [origin.x, origin.y, origin.z, 0.0]
   var low = copy start, high = copy start, moment = [0.0; 4], second = [0.0; 4], mass = 0.0
   for at, body in bodies {
+    invariant identical(mass, total_mass(bodies[..at]))
+    invariant identical(Vector(moment[0], moment[1], moment[2]), moment_about(origin, bodies[..at]))
+
     bodies.prefetch(at + 32)
     row = [body.position.x, body.position.y, body.position.z, body.mass]
     mass += body.mass

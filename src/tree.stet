@@ -5,8 +5,10 @@
 
 must not panic
 
+part proofs/tree
+
 import parallel
-import ./body { Body, Cuts, Extent, divides, max_bodies, split }
+import ./body { Body, Cuts, Extent, center_of_mass, divides, max_bodies, split, total_mass }
 import ./problem { Problem }
 import ./vector { Vector, zero }
 
@@ -86,12 +88,38 @@ spec fn most_to_come(cubes: [Cube]) -> Int {
   cubes.sum(cube => if cube.child == no_cube { 2 * (cube.end - cube.first - 1) } else { 0 })
 }
 
+spec data Order { bodies: List<Body> }
+
+// These are the bodies' center and mass. How those round depends on the order of the sums.
+pub spec fn stands_for(position: Vector, mass: F64, bodies: [Body]) -> Bool {
+  opaque
+
+  any order: Order {
+    is_permutation(order.bodies, bodies)
+      and identical(mass, total_mass(order.bodies))
+      and identical(position, center_of_mass(order.bodies))
+  }
+}
+
+// It's these bodies' tree, and each cube has the mass and center of those that it contains.
+pub spec fn is_tree_of(cubes: [Cube], bodies: [Body]) -> Bool {
+  bodies.is_empty()
+    or (is_tree(cubes, bodies.size) and every cube in cubes { is_measured(cube, bodies) })
+}
+
+spec fn is_measured(cube: Cube, bodies: [Body]) -> Bool {
+  opaque
+
+  0 <= cube.first <= cube.end <= bodies.size
+    and stands_for(cube.point.position, cube.point.mass, bodies[cube.first..cube.end])
+}
+
 // Reorders the bodies, and returns how many of the cubes it used. Two for each body are enough.
 pub fn build(edit bodies: [Body], edit cubes: [Cube], opening_angle: F64) -> Int fails Problem {
   claim terminates
   claim is_permutation(bodies, old bodies)
   claim if succeeds {
-    0 <= result <= cubes.size and (bodies.is_empty() or is_tree(cubes[..result], bodies.size))
+    0 <= result <= cubes.size and is_tree_of(cubes[..result], bodies)
   }
 
   claim if cubes.size >= 2 * bodies.size { succeeds }
@@ -115,7 +143,9 @@ fn grow<n>(edit bodies: [Body], edit cubes: [Cube], opening_angle: F64) -> Int f
   require not bodies.is_empty(), not cubes.is_empty()
   claim is_permutation(bodies, old bodies)
   claim if succeeds {
-    0 <= result <= cubes.size and is_tree(cubes[..result], bodies.size)
+    0 <= result <= cubes.size
+      and is_tree(cubes[..result], bodies.size)
+      and parents_are_measured(cubes[..result], bodies)
   }
 
   claim if cubes.size >= 2 * bodies.size { succeeds }
@@ -124,14 +154,16 @@ fn grow<n>(edit bodies: [Body], edit cubes: [Cube], opening_angle: F64) -> Int f
   var splits = [Split {}; n], at = 0, used = 1
   while at < used {
     invariant 0 <= at <= used <= cubes.size
-    invariant is_growing(cubes[..used], bodies.size)
+    invariant is_growing(cubes[..used], bodies.size) and parents_are_measured(cubes[..used], bodies)
     invariant every k in 0..at { not needs_split(cubes[k]) }
     invariant every k in at..used { cubes[k].child == no_cube }
     decreases cubes.size - at
 
     (count, end) = list_splits(cubes[..used], at, edit splits, proof_only(bodies.size))
+    spec (before, listed) = (bodies, splits[..count])
     split_all(edit bodies, edit splits[..count], opening_angle)
-    used = add_splits(edit cubes, used, proof_only(end), splits[..count], proof_only(bodies.size))
+    proof parents_stay_measured(cubes[..used], end, listed, before, bodies)
+    used = add_splits(edit cubes, used, proof_only(end), splits[..count], proof_only(bodies))
     at = end
   }
 
@@ -143,6 +175,10 @@ spec fn is_growing(cubes: [Cube], body_count: Int) -> Bool {
   is_linked(cubes, body_count)
     and is_nested(cubes)
     and cubes.size + most_to_come(cubes) <= 2 * body_count
+}
+
+spec fn parents_are_measured(cubes: [Cube], bodies: [Body]) -> Bool {
+  every cube in cubes { cube.child == no_cube or is_measured(cube, bodies) }
 }
 
 // A cube that has to be split, its bodies, and what came of that.
@@ -179,14 +215,34 @@ spec fn are_pending(splits: [Split], cubes: [Cube], end: Int) -> Bool {
     }
 }
 
-// They're the same cubes as before, and each has its cuts.
-spec fn are_cut(splits: [Split], before: [Split]) -> Bool {
+// They're the same cubes as before, and each has its cuts and its point. `bodies` begins with body
+// `base`.
+spec fn are_cut(splits: [Split], before: [Split], bodies: [Body], base: Int) -> Bool {
   splits.size == before.size and every at, each in splits {
     each.cube == before[at].cube
       and each.first == before[at].first
       and each.end == before[at].end
+      and base <= each.first <= each.end <= base + bodies.size
       and divides(each.cuts, each.end - each.first)
+      and stands_for(
+        each.point.position,
+        each.point.mass,
+        bodies[each.first - base..each.end - base],
+      )
   }
+}
+
+// No body has left its split, and the others are where they were.
+spec fn are_moved_within(splits: [Split], bodies: [Body], before: [Body], base: Int) -> Bool {
+  opaque
+
+  bodies.size == before.size and every cut in 0..=bodies.size {
+    if is_between(splits, base + cut) { is_permutation(bodies[..cut], before[..cut]) }
+  }
+}
+
+spec fn is_between(splits: [Split], cut: Int) -> Bool {
+  every each in splits { cut <= each.first or each.end <= cut }
 }
 
 // Lists the next cubes that have to be split, and returns how many, and where it stopped. It stops
@@ -226,28 +282,32 @@ fn list_splits(
 // recursion would stop the program if the caller's thread had a small stack.
 fn split_all(edit bodies: [Body], edit splits: [Split], opening_angle: F64) {
   proved require are_in_order(splits, 0, bodies.size)
-  claim is_permutation(bodies, old bodies) and are_cut(splits, old splits)
+  claim is_permutation(bodies, old bodies) and are_cut(splits, old splits, bodies, 0)
+  claim are_moved_within(old splits, bodies, old bodies, 0)
 
   in_halves(edit bodies, 0, edit splits, opening_angle, split_in_eight)
 }
 
 fn split_in_eight(edit bodies: [Body], base: Size, edit splits: [Split], opening_angle: F64) {
   proved require are_in_order(splits, base, base + bodies.size)
-  claim is_permutation(bodies, old bodies) and are_cut(splits, old splits)
+  claim is_permutation(bodies, old bodies) and are_cut(splits, old splits, bodies, base)
+  claim are_moved_within(old splits, bodies, old bodies, base)
 
   in_halves(edit bodies, base, edit splits, opening_angle, split_in_four)
 }
 
 fn split_in_four(edit bodies: [Body], base: Size, edit splits: [Split], opening_angle: F64) {
   proved require are_in_order(splits, base, base + bodies.size)
-  claim is_permutation(bodies, old bodies) and are_cut(splits, old splits)
+  claim is_permutation(bodies, old bodies) and are_cut(splits, old splits, bodies, base)
+  claim are_moved_within(old splits, bodies, old bodies, base)
 
   in_halves(edit bodies, base, edit splits, opening_angle, split_in_two)
 }
 
 fn split_in_two(edit bodies: [Body], base: Size, edit splits: [Split], opening_angle: F64) {
   proved require are_in_order(splits, base, base + bodies.size)
-  claim is_permutation(bodies, old bodies) and are_cut(splits, old splits)
+  claim is_permutation(bodies, old bodies) and are_cut(splits, old splits, bodies, base)
+  claim are_moved_within(old splits, bodies, old bodies, base)
 
   in_halves(edit bodies, base, edit splits, opening_angle, split_each)
 }
@@ -260,6 +320,10 @@ inline fn in_halves(
   opening_angle: F64,
   task: pure fn(edit [Body], Size, edit [Split], F64),
 ) {
+  proved require are_in_order(splits, base, base + bodies.size)
+  claim is_permutation(bodies, old bodies) and are_cut(splits, old splits, bodies, base)
+  claim are_moved_within(old splits, bodies, old bodies, base)
+
   if splits.size < 2 or splits[splits.size - 1].end - splits[0].first < 2 * bodies_per_task {
     return split_each(edit bodies, base, edit splits, opening_angle)
   }
@@ -268,6 +332,8 @@ inline fn in_halves(
   half =
     splits.partition_point(each => each.first + each.end < 2 * middle).clamp(1, splits.size - 1)
   cut = splits[half].first
+  prove are_in_order(splits[..half], base, cut)
+  prove are_in_order(splits[half..], cut, base + bodies.size)
   bodies.edit_split(cut - base, (edit low_bodies, edit high_bodies) => {
     splits.edit_split(half, (edit low, edit high) => {
       _ = parallel.both_complete(
@@ -276,26 +342,45 @@ inline fn in_halves(
       )
     })
   })
+
+  proof halves_are_cut(splits, old splits, half, bodies, base, cut)
+  proof halves_are_moved_within(old splits, half, bodies, old bodies, base, cut)
 }
 
 simd fn split_each(edit bodies: [Body], base: Size, edit splits: [Split], opening_angle: F64) {
   proved require are_in_order(splits, base, base + bodies.size)
-  claim is_permutation(bodies, old bodies) and are_cut(splits, old splits)
+  claim is_permutation(bodies, old bodies) and are_cut(splits, old splits, bodies, base)
+  claim are_moved_within(old splits, bodies, old bodies, base)
 
+  proof none_has_moved(splits, bodies, base)
   for at, edit each in splits {
-    invariant are_cut(splits[..at], (old splits)[..at])
+    invariant are_cut(splits[..at], (old splits)[..at], bodies, base)
     invariant identical(splits[at..], (old splits)[at..])
+    invariant are_moved_within(old splits, bodies, old bodies, base)
 
+    spec (before, first, end) = (bodies, each.first - base, each.end - base)
     edit inside = bodies[each.first - base..each.end - base]
     extent = Extent.of(inside)
     each.point = point_mass(extent, opening_angle)
     each.cuts = split(edit inside, extent.middle())
+    proof {
+      stands_for_order(each.point, Order { bodies: before[first..end] }, bodies[first..end])
+      moves_within(old splits, at, bodies, before, old bodies, base)
+      prove every done in (old splits)[..at] {
+        identical(
+          bodies[done.first - base..done.end - base],
+          before[done.first - base..done.end - base],
+        )
+      }
+    }
   }
 }
 
 fn measure_leaves(bodies: [Body], edit cubes: [Cube], opening_angle: F64) {
   proved require every cube in cubes { 0 <= cube.first < cube.end <= bodies.size }
+  proved require parents_are_measured(cubes, bodies)
   claim have_same_links(cubes, old cubes)
+  claim every cube in cubes { is_measured(cube, bodies) }
 
   cubes.parallel_chunks(bodies_per_task, (_, edit chunk) => {
     measure_each_leaf(bodies, edit chunk, opening_angle)
@@ -304,11 +389,16 @@ fn measure_leaves(bodies: [Body], edit cubes: [Cube], opening_angle: F64) {
 
 simd fn measure_each_leaf(bodies: [Body], edit cubes: [Cube], opening_angle: F64) {
   proved require every cube in cubes { 0 <= cube.first < cube.end <= bodies.size }
+  proved require parents_are_measured(cubes, bodies)
   claim have_same_links(cubes, old cubes)
+  claim every cube in cubes { is_measured(cube, bodies) }
 
   for edit cube in cubes {
     if cube.child != no_cube { continue }
-    cube.point = point_mass(Extent.of(bodies[cube.first..cube.end]), opening_angle)
+
+    inside = bodies[cube.first..cube.end]
+    cube.point = point_mass(Extent.of(inside), opening_angle)
+    proof stands_for_order(cube.point, Order { bodies: inside }, inside)
   }
 }
 
@@ -327,30 +417,32 @@ fn add_splits(
   used: Int,
   end: ProofOnly<Int>,
   splits: [Split],
-  body_count: ProofOnly<Int>,
+  bodies: ProofOnly<List<Body>>,
 ) -> Int fails Problem {
-  proved require 0 <= used <= cubes.size and is_growing(cubes[..used], body_count)
-  proved require are_in_order(splits, 0, body_count) and are_pending(splits, cubes[..used], end)
-  proved require every each in splits { divides(each.cuts, each.end - each.first) }
+  proved require 0 <= used <= cubes.size and is_growing(cubes[..used], bodies.size)
+  proved require are_in_order(splits, 0, bodies.size) and are_pending(splits, cubes[..used], end)
+  proved require are_cut(splits, splits, bodies, 0) and parents_are_measured(cubes[..used], bodies)
   proved require every k in end..used { cubes[k].child == no_cube }
-  claim if cubes.size >= 2 * body_count { succeeds }
+  claim if cubes.size >= 2 * bodies.size { succeeds }
   claim if succeeds {
     used <= result <= cubes.size
-      and is_growing(cubes[..result], body_count)
+      and is_growing(cubes[..result], bodies.size)
+      and parents_are_measured(cubes[..result], bodies)
       and (every k in 0..end { not needs_split(cubes[k]) })
       and every k in end..result { cubes[k].child == no_cube }
   }
 
   var free = used
   for at, each in splits {
-    invariant used <= free <= cubes.size and is_growing(cubes[..free], body_count)
+    invariant used <= free <= cubes.size and is_growing(cubes[..free], bodies.size)
+    invariant parents_are_measured(cubes[..free], bodies)
     invariant are_pending(splits[at..], cubes[..free], end)
     invariant every k in end..free { cubes[k].child == no_cube }
 
     spec before = cubes[..free]
-    proof has_room_to_split(before, each.cube, body_count)
+    proof has_room_to_split(before, each.cube, bodies.size)
     free = add_children(edit cubes, free, each)
-    proof keeps_growing(before, cubes[..free], each.cube, body_count)
+    proof keeps_growing(before, cubes[..free], each.cube, bodies.size)
   }
 
   free
@@ -384,26 +476,6 @@ spec fn are_children(cubes: [Cube], first: Int, parent: Cube, end: Int) -> Bool 
     }
 }
 
-proof fn has_room_to_split(cubes: [Cube], at: Int, body_count: Int) {
-  require is_growing(cubes, body_count), 0 <= at < cubes.size
-  require cubes[at].child == no_cube, cubes[at].end - cubes[at].first >= 2
-  claim cubes.size + cubes[at].end - cubes[at].first <= 2 * body_count
-
-  prove most_to_come(cubes[..at]) >= 0 and most_to_come(cubes[at + 1..]) >= 0
-}
-
-proof fn keeps_growing(before: [Cube], cubes: [Cube], at: Int, body_count: Int) {
-  require is_growing(before, body_count), adds_children(cubes, before, at)
-  require before[at].child == no_cube
-  claim is_growing(cubes, body_count)
-
-  prove is_linked(cubes, body_count)
-  prove every k in 0..before.size { k == at or may_precede(before[k], before[at]) }
-  prove is_nested(cubes)
-  prove most_to_come(cubes[..before.size])
-    == most_to_come(before) - 2 * (before[at].end - before[at].first - 1)
-}
-
 // Appends a cube for each part of a split that isn't empty, and returns how many are then in use.
 fn add_children(edit cubes: [Cube], used: Int, split: Split) -> Int fails Problem {
   proved require split.cube < used <= cubes.size
@@ -411,7 +483,9 @@ fn add_children(edit cubes: [Cube], used: Int, split: Split) -> Int fails Proble
   proved require divides(split.cuts, split.end - split.first)
   claim if used + split.end - split.first <= cubes.size { succeeds }
   claim if succeeds {
-    used < result <= cubes.size and adds_children(cubes[..result], (old cubes)[..used], split.cube)
+    used < result <= cubes.size
+      and adds_children(cubes[..result], (old cubes)[..used], split.cube)
+      and identical(cubes[split.cube].point, split.point)
   }
 
   (at, cuts) = (split.cube, split.cuts)
