@@ -13,6 +13,7 @@ import ./stars { Stars, stars_per_task }
 import ./tree { Cube }
 import ./vector { Vector }
 import ./walk { walk_from }
+import ./window { Window }
 
 // The pulls on this many bodies are found at a time.
 const window_size = 1 << 17
@@ -47,9 +48,7 @@ pub fn find(
   for first in 0..bodies.size by window {
     end = min(first + window, bodies.size)
     walk_from(
-      first,
-      bodies,
-      at => if at < first { stars.body(bodies[at].star) } else { bodies[at] },
+      Window(stars, bodies, first, proof_only(old bodies)),
       edit pulls[..end - first],
       cubes,
       settings,

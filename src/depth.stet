@@ -8,9 +8,10 @@
 // - 1 / sqrt(x) is above each of its tangents. Those add up to one quadratic for a whole group.
 
 import masks { bitmask_x16 }
+import ./batch { Groups }
 import ./body { Body, rounding }
 import ./places { Places, Row, lanes, rough_inverse_sqrt, square_plus }
-import ./team { Groups, groups_in }
+import ./team { groups_in }
 import ./tree { Cube, no_cube }
 import ./vector { Vector }
 

@@ -1,9 +1,9 @@
 // Adds up the pulls on a group of neighboring bodies, with one body in each vector lane. Nearly all
 // of the time that `accelerate` takes is spent here.
 
+import ./batch { Batch, Groups, Source }
 import ./body { Body }
 import ./places { Gaps, Places, Row, lanes }
-import ./team { Batch, Groups, Source }
 import ./vector { Vector }
 
 const no_lane = -1

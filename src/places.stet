@@ -13,7 +13,12 @@ pub type Row = [F64; lanes]
 pub data Places { x: Row = [0.0; lanes], y: Row = [0.0; lanes], z: Row = [0.0; lanes] }
 
 // The places of the group that begins at bodies[first].
-pub inline fn Places.of(bodies: [Body], first: Int) -> Places {
+pub inline fn Places.of(bodies: [Body], first: Size) -> Places {
+  require not bodies.is_empty()
+  claim every lane in 0..lanes {
+    if 0 <= first + lane < bodies.size { identical(result.at(lane), bodies[first + lane].position) }
+  }
+
   var places = Places {}
 
   // Spare lanes repeat the last body, so they don't make the group open any more cubes.

@@ -1,10 +1,12 @@
 // Finds the potentials of a few chosen bodies, exactly as a walk for all of them would.
 
 import masks { clear_first_set_bit, first_set_bit }
+import ./batch { Batch, Groups, Source }
 import ./body { Body }
 import ./places { Gaps, Places, Row, lanes }
-import ./team { Batch, Groups, Source, Team }
+import ./team { Team }
 import ./tree { Cube }
+import ./window { Window }
 
 // Chosen bodies, one in each lane, from any of a team's groups.
 data Probes {
@@ -26,7 +28,7 @@ pub fn Survey.is_full(self) -> Bool { @team.size == lanes }
 // Chooses members of the group that begins at bodies[first], by a bit for each.
 pub simd fn Survey.choose(edit self, bodies: [Body], first: Size, members: u16) {
   group = u16(1) << @team.size
-  @team.add_group(bodies, first)
+  @team.add_group(Window.whole(bodies), first)
 
   var pending = u64(members)
   while pending != 0 {
@@ -60,7 +62,7 @@ pub inline fn Survey.finish(
 
 fn Survey.walk(edit self, bodies: [Body], cubes: [Cube], softening: F64) {
   var batch = Batch()
-  while @team.next_batch(at => bodies[at], cubes, edit batch) {
+  while @team.next_batch(Window.whole(bodies), cubes, edit batch) {
     for edit row in @rows[..@count.ceil_div(lanes)] { row.add_batch(batch, softening * softening) }
   }
 }

@@ -2,7 +2,7 @@
 // each field.
 
 import parallel
-import ./body { Body }
+import ./body { Body, max_bodies }
 import ./problem { Problem }
 import ./vector { Vector }
 
@@ -32,6 +32,8 @@ pub fn StridedVectors.covers(self, count: Int) -> Bool {
 }
 
 pub inline fn StridedVectors.at(self, star: Int) -> Vector {
+  claim identical(result, @vector_for(star))
+
   Vector(@x.at(star), @y.at(star), @z.at(star))
 }
 
@@ -53,9 +55,36 @@ pub fn Stars.is_readable(self) -> Bool {
   @positions.covers(@count) and @velocities.covers(@count) and @masses.covers(@count)
 }
 
-// Each of the bodies stands for a star that can be read.
+// Each of the bodies is a true copy of a star that can be read.
 pub spec fn Stars.has_all(self, bodies: [Body]) -> Bool {
-  @is_readable() and every body in bodies { 0 <= body.star < @count }
+  @is_readable() and @count <= max_bodies and every body in bodies { @has(body) }
+}
+
+pub spec fn Stars.has(self, body: Body) -> Bool {
+  0 <= body.star < @count and identical(body, @body_for(body.star))
+}
+
+pub spec fn Stars.body_for(self, star: Int) -> Body {
+  opaque
+
+  claim if 0 <= star < @count { result.star == star }
+
+  Body {
+    position: @positions.vector_for(star),
+    mass: number_for(@masses, star),
+    star: if 0 <= star < @count { star } else { 0 },
+  }
+}
+
+pub spec fn StridedVectors.vector_for(self, star: Int) -> Vector {
+  opaque
+
+  Vector { x: number_for(@x, star), y: number_for(@y, star), z: number_for(@z, star) }
+}
+
+spec fn number_for(numbers: Strided<F64>, star: Int) -> F64 {
+  at = star * numbers.stride
+  if 0 <= at < numbers.values.size { numbers.values[at] } else { 0.0 }
 }
 
 pub fn Stars.validate(self) fails Problem {
@@ -90,6 +119,7 @@ fn Stars.first_bad(self, first: Int, end: Int) -> Int? {
 
 pub inline fn Stars.body(self, star: Int) -> Body {
   require 0 <= star < @count
+  claim identical(result, @body_for(star))
 
   Body { position: @positions.at(star), mass: @masses.at(star), star }
 }

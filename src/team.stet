@@ -3,53 +3,20 @@
 // Neighboring groups open much the same cubes, so a team of them walks at once, with one group in
 // each vector lane. Each group gets the masses that it would by itself, in the same order.
 
-import masks { bitmask_x16, bitmask_x64, clear_first_set_bit, first_set_bit }
-import ./body { Body }
+part proofs/team
+
+import masks { bitmask_x16, clear_first_set_bit, first_set_bit }
+import ./batch { Batch, Entry, Groups, Source, batch_size, shares_for }
+import ./body { Body, max_bodies }
 import ./places { Places, is_within_reach, lanes }
-import ./tree { Cube, PointMass, max_leaf_bodies, no_cube }
-import ./vector { Vector, zero }
-
-const batch_size = 256
-
-// Some of a team's groups, with a bit for each lane.
-pub type Groups = u16
-
-// A body or a whole cube, as one mass. `first` is the index of its first body.
-pub data Source { position: Vector = zero, mass: F64 = 0.0, first: Int = 0 }
-
-// The sources that a walk has passed most recently, and which groups each one pulls on.
-pub type Batch {
-  size: Int = 0,
-  sources: [Source; batch_size] = [Source {}; batch_size],
-  targets: [Groups; batch_size] = [0; batch_size],
-}
-
-pub fn Batch.new() -> Batch { Batch {} }
-
-inline fn Batch.push(edit self, source: Source, targets: Groups) {
-  at = @size
-  (@sources[at], @targets[at]) = (source, targets)
-
-  // A tracer adds nothing, even at no distance, where the formula would give a NaN.
-  @size = at + Int((source.mass != 0.0) & (targets != 0))
-}
-
-// Visits the sources that pull on any of these groups, in order.
-pub inline fn Batch.each_for(self, groups: Groups, visit: fn(Source, Groups)) {
-  for block in 0..@size by 64 {
-    var pending = bitmask_x64(k => @targets[block + k] & groups != 0)
-    while pending != 0 {
-      at = block + first_set_bit(pending)
-      visit(@sources[at], @targets[at])
-      pending = clear_first_set_bit(pending)
-    }
-  }
-}
+import ./rules { Share, is_fair, each_alone, starts_fair, stays_fair, stays_fair_alone }
+import ./tree { Cube, PointMass, is_tree_of, max_leaf_bodies, no_cube }
+import ./window { Window }
 
 pub type Team {
   pub readonly size: Int = 0,
   // Group k has bodies[firsts[k]..ends[k]], which are at members[k].
-  firsts: [Int; lanes] = [0; lanes],
+  pub readonly firsts: [Int; lanes] = [0; lanes],
   ends: [Int; lanes] = [0; lanes],
   pub readonly members: [Places; lanes] = [Places {}; lanes],
   // The corners of each group's box, and one of its members.
@@ -59,14 +26,64 @@ pub type Team {
   // Each group has been given the bodies before this one. A spare lane has been given them all.
   done: [Int; lanes] = [Int.max_value(); lanes],
   // The cube to visit next.
-  at: Int = 0,
-  is_finished: Bool = false,
+  pub readonly at: Int = 0,
+  pub readonly is_finished: Bool = false,
 }
 
-pub fn Team.new() -> Team { Team {} }
+// Its groups are of these bodies, in order.
+pub spec fn Team.is_of(self, bodies: [Body]) -> Bool {
+  0 <= @size <= lanes and every k in 0..@size {
+    0 <= @firsts[0] <= @firsts[k] <= @firsts[@size - 1] < bodies.size
+      and @ends[k] == min(@firsts[k] + lanes, bodies.size)
+      and has_places(@members[k], bodies, @firsts[k])
+  }
+}
 
-// Adds the group that begins at bodies[first], which has to come after the others.
-pub inline fn Team.add_group(edit self, bodies: [Body], first: Int) {
+pub spec fn has_places(members: Places, bodies: [Body], first: Int) -> Bool {
+  every lane in 0..lanes {
+    if 0 <= first + lane < bodies.size {
+      identical(members.at(lane), bodies[first + lane].position)
+    }
+  }
+}
+
+pub spec fn Team.is_at_start(self) -> Bool {
+  @at == 0 and not @is_finished and every k in 0..lanes { k >= @size or @done[k] == 0 }
+}
+
+// Each group has been given each of the bodies that it has passed exactly once, and no cube that
+// has one of its members. When the walk is finished, that's all of the bodies.
+pub spec fn Team.has_given(self, entries: [Entry], bodies: [Body], cubes: [Cube]) -> Bool {
+  0 < @size <= lanes and 0 <= @at < cubes.size and every k in 0..@size {
+    if @is_finished {
+      is_fair(shares_for(k, entries), bodies, bodies.size, @firsts[k], @firsts[k] + lanes)
+    } else {
+      is_walking(shares_for(k, entries), @firsts[k], @done[k], bodies, cubes, cubes[@at])
+    }
+  }
+}
+
+// How many bodies the team has yet to pass.
+pub spec fn Team.remaining(self, cubes: [Cube], body_count: Int) -> Int {
+  if @is_finished or not 0 <= @at < cubes.size { 0 } else { body_count - cubes[@at].first }
+}
+
+pub fn Team.new() -> Team {
+  claim result.size == 0 and result.is_at_start()
+
+  Team {}
+}
+
+// Adds the group that begins at body `first`, which has to come after the others.
+pub inline fn Team.add_group(edit self, window: Window, first: Int) {
+  spec before = old self
+  proved require before.is_of(window.bodies) and before.is_at_start() and before.size < lanes
+  proved require window.first <= first < window.bodies.size
+  proved require before.size == 0 or before.firsts[before.size - 1] <= first
+  claim @is_of(window.bodies) and @is_at_start() and @size == before.size + 1
+  claim identical(@firsts[..], before.firsts.with_item_at(before.size, first))
+
+  bodies = window.scratch
   members = Places.of(bodies, first)
   (low, high) = members.box()
   (@firsts[@size], @ends[@size]) = (first, min(first + lanes, bodies.size))
@@ -79,40 +96,75 @@ pub inline fn Team.add_group(edit self, bodies: [Body], first: Int) {
 }
 
 // Walks on until the batch is nearly full. Returns false if the walk had already ended.
-pub simd fn Team.next_batch(
-  edit self,
-  body_at: fn(Int) -> Body,
-  cubes: [Cube],
-  edit batch: Batch,
-) -> Bool {
+pub simd fn Team.next_batch(edit self, window: Window, cubes: [Cube], edit batch: Batch) -> Bool {
+  spec bodies = window.bodies
+  proved require is_tree_of(cubes, bodies) and @is_of(bodies)
+  proved require @has_given(batch.pushed, bodies, cubes)
+  claim @has_given(batch.pushed, bodies, cubes) and result == not old @is_finished
+  claim identical(self, Team { ..old self, done: @done, at: @at, is_finished: @is_finished })
+  claim if result {
+    batch.is_padded() and identical(batch.cleared, (old batch).pushed)
+  } else {
+    @is_finished and identical(batch, old batch)
+  }
+
+  claim if result { is_past(@at, @is_finished, old @at, cubes) }
+
   if @is_finished { return false }
 
-  (team_first, team_end) = (@firsts[0], @ends[@size - 1])
   var done = @done, at = @at
-  batch.size = 0
+  batch.clear()
   while batch.size < batch_size - max_leaf_bodies {
-    cube = cubes[at]
-    whole = Source { position: cube.point.position, mass: cube.point.mass, first: cube.first }
-    waiting = bitmask_x16(k => done[k] <= cube.first)
-    var opening = waiting & @boxes_near(cube.point)
-    if opening != 0 { opening = @members_near(cube.point, opening) }
-    if cube.first < team_end and team_first < cube.end {
-      opening |= waiting & groups_in(cube, @firsts, @ends)
+    invariant 0 <= at < cubes.size and identical(batch.cleared, (old batch).pushed)
+    invariant not @is_finished
+    invariant (at == @at and batch.size == 0) or is_past(at, false, @at, cubes)
+    invariant every k in 0..@size {
+      is_walking(shares_for(k, batch.pushed), @firsts[k], done[k], bodies, cubes, cubes[at])
     }
 
-    batch.push(whole, waiting & ~opening)
+    decreases (bodies.size - cubes[at].first, cubes.size - at)
+
+    spec (visited, was_done, earlier) = (at, done, batch.pushed)
+    cube = cubes[at]
+    whole = Source { position: cube.point.position, mass: cube.point.mass, first: cube.first }
+    (taking, opening) = @choose(cube, done, proof_only(bodies))
+    batch.push(whole, proof_only(cube.end), taking)
     at = cube.next
     if opening != 0 and cube.child != no_cube {
-      taking = waiting & ~opening
       for k in 0..lanes {
         done[k] = if (taking >> k) & 1 != 0 { cube.end } else { done[k] }
       }
 
       at = cube.child
-    } else if opening != 0 {
-      for first in cube.first..cube.end {
-        body = body_at(first)
-        batch.push(Source { position: body.position, mass: body.mass, first }, opening)
+      prove every k in 0..@size {
+        is_walking(shares_for(k, batch.pushed), @firsts[k], done[k], bodies, cubes, cubes[at])
+      } by {
+        goes_down(
+          shares_for(k, earlier),
+          @firsts[k],
+          was_done[k],
+          has_bit(taking, k),
+          bodies,
+          cubes,
+          visited,
+        )
+      }
+    } else {
+      if opening != 0 { push_bodies(edit batch, window, cube, opening) }
+
+      prove every k in 0..@size {
+        has_left(shares_for(k, batch.pushed), @firsts[k], done[k], bodies, cubes, cube)
+      } by {
+        goes_on(
+          shares_for(k, earlier),
+          @firsts[k],
+          done[k],
+          has_bit(taking, k),
+          has_bit(opening, k),
+          bodies,
+          cubes,
+          visited,
+        )
       }
     }
 
@@ -122,13 +174,66 @@ pub simd fn Team.next_batch(
     }
   }
 
-  batch.targets[batch.size..].fill(0)
+  batch.pad()
   (@done, @at) = (done, at)
   true
 }
 
+// Returns the groups that take this cube as one mass, and those that open it.
+inline fn Team.choose(
+  self,
+  cube: Cube,
+  done: [Int; lanes],
+  bodies: ProofOnly<List<Body>>,
+) -> (Groups, Groups) {
+  proved require @is_of(bodies) and @size > 0 and cube.first < bodies.size
+
+  // A group that's waiting for the cube does one or the other, and opens one that it's in.
+  claim every k in 0..@size {
+    (has_bit(result.0, k) or has_bit(result.1, k)) == (done[k] <= cube.first)
+      and not (has_bit(result.0, k) and (has_bit(result.1, k) or has_member(cube, @firsts[k])))
+  }
+
+  waiting = bitmask_x16(k => done[k] <= cube.first)
+  var opening = waiting & @boxes_near(cube.point)
+  if opening != 0 { opening = @members_near(cube.point, opening) }
+  if cube.first < @ends[@size - 1] and @firsts[0] < cube.end {
+    opening |= waiting & groups_in(cube, @firsts, @ends)
+  }
+
+  (waiting & ~opening, opening)
+}
+
+inline fn push_bodies(edit batch: Batch, window: Window, leaf: Cube, targets: Groups) {
+  proved require 0 <= leaf.first <= leaf.end <= window.bodies.size
+  proved require batch.size + leaf.end - leaf.first <= batch_size
+  claim identical(batch.cleared, (old batch).cleared)
+  claim has_pushed(batch.pushed, (old batch).pushed, window.bodies, leaf.first, leaf.end, targets)
+
+  for first in leaf.first..leaf.end {
+    invariant batch.size <= (old batch).size + first - leaf.first
+    invariant identical(batch.cleared, (old batch).cleared)
+    invariant has_pushed(
+      batch.pushed,
+      (old batch).pushed,
+      window.bodies,
+      leaf.first,
+      first,
+      targets,
+    )
+
+    body = window.at(first)
+    source = Source { position: body.position, mass: body.mass, first }
+    batch.push(source, proof_only(first + 1), targets)
+  }
+}
+
 // Those of the groups with these bounds that have a member in the cube.
 pub inline fn groups_in(cube: Cube, firsts: [Int; lanes], ends: [Int; lanes]) -> Groups {
+  claim every k in 0..lanes {
+    has_bit(result, k) == (cube.first < ends[k] and firsts[k] < cube.end)
+  }
+
   bitmask_x16(k => (cube.first < ends[k]) & (firsts[k] < cube.end))
 }
 
@@ -140,9 +245,13 @@ inline fn Team.boxes_near(self, point: PointMass) -> Groups {
 
 // Those of the groups that have a member within the point's reach.
 inline fn Team.members_near(self, point: PointMass, groups: Groups) -> Groups {
+  claim result & ~groups == 0
+
   var near = groups & @sample.within_reach(point)
   var unsure = u64(groups & ~near)
   while unsure != 0 {
+    invariant near & ~groups == 0 and unsure & ~u64(groups) == 0
+
     group = first_set_bit(unsure)
     near |= u16(@members[group].within_reach(point) != 0) << group
     unsure = clear_first_set_bit(unsure)

@@ -17,11 +17,11 @@ test "each group gets each body once, as it would alone, and never a cube that i
   var team = Team(), batch = Batch()
   for first in 0..bodies.size by lanes {
     is_chosen = first == 0 or (chosen >> (first / lanes % 16)) & 1 == 1
-    if is_chosen and team.size < lanes { team.add_group(bodies, first) }
+    if is_chosen and team.size < lanes { team.add_group(Window.whole(bodies), first) }
   }
 
   var given = List.filled(team.size, List<Source>())
-  while team.next_batch(at => bodies[at], cubes, edit batch) {
+  while team.next_batch(Window.whole(bodies), cubes, edit batch) {
     for group in 0..team.size {
       batch.each_for(u16(1) << group, (source, _) => given[group].push(source))
     }

@@ -1,12 +1,14 @@
 // Finds the pull on each of a run of bodies, by walking the tree on every core.
 
+import ./batch { Batch }
 import ./body { Body }
 import ./group { Pull, Sums }
 import ./places { lanes }
 import ./problem { Problem }
 import ./settings { Settings }
-import ./team { Batch, Team }
+import ./team { Team }
 import ./tree { Cube }
+import ./window { Window }
 
 // Sets pulls[i] to what all the other bodies do to bodies[i].
 pub fn walk_tree(bodies: [Body], edit pulls: [Pull], cubes: [Cube], settings: Settings)
@@ -16,25 +18,19 @@ pub fn walk_tree(bodies: [Body], edit pulls: [Pull], cubes: [Cube], settings: Se
     every pull in pulls { pull.is_finite() }
   }
 
-  walk_from(0, bodies, at => bodies[at], edit pulls, cubes, settings)
+  walk_from(Window.whole(bodies), edit pulls, cubes, settings)
 }
 
-// Sets pulls[i] to what all the other bodies do to bodies[first + i]. Those before `first` are only
-// read through `body_at`, so they may have been overwritten.
-pub fn walk_from(
-  first: Size,
-  bodies: [Body],
-  body_at: pure fn(Int) -> Body,
-  edit pulls: [Pull],
-  cubes: [Cube],
-  settings: Settings,
-) fails Problem {
-  require first % lanes == 0, first + pulls.size <= bodies.size
+// Sets pulls[i] to what all the other bodies do to body window.first + i.
+pub fn walk_from(window: Window, edit pulls: [Pull], cubes: [Cube], settings: Settings)
+    fails Problem {
+  require window.first % lanes == 0, window.first + pulls.size <= window.scratch.size
   claim never (fails :out_of_scratch)
   claim if succeeds {
     every pull in pulls { pull.is_finite() }
   }
 
+  (first, bodies) = (window.first, window.scratch)
   if 0 < bodies.size <= lanes and first == 0 {
     // One group opens every cube, and setting up a team would take longer than the sums.
     sums = Sums.of_lone_group(bodies, settings.softening * settings.softening)
@@ -43,7 +39,7 @@ pub fn walk_from(
     }
   } else {
     pulls.parallel_chunks(lanes * lanes, (start, edit chunk) => {
-      pull_on_team(first + start, bodies, body_at, edit chunk, cubes, settings)
+      pull_on_team(first + start, window, edit chunk, cubes, settings)
     })
   }
 
@@ -54,17 +50,16 @@ pub fn walk_from(
 
 fn pull_on_team(
   first: Size,
-  bodies: [Body],
-  body_at: pure fn(Int) -> Body,
+  window: Window,
   edit pulls: [Pull],
   cubes: [Cube],
   settings: Settings,
 ) {
   var team = Team(), batch = Batch(), sums = [Sums {}; lanes]
-  for at in 0..pulls.size by lanes { team.add_group(bodies, first + at) }
+  for at in 0..pulls.size by lanes { team.add_group(window, first + at) }
 
   softening_squared = settings.softening * settings.softening
-  while team.next_batch(body_at, cubes, edit batch) {
+  while team.next_batch(window, cubes, edit batch) {
     for group in 0..team.size {
       sums[group].add_batch(
         batch,
