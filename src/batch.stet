@@ -6,6 +6,7 @@ import ./rules { Share, with_mass }
 import ./vector { Vector, zero }
 
 pub const batch_size = 256
+pub const block_size = 64
 
 // Some of a team's groups, with a bit for each lane.
 pub type Groups = u16
@@ -101,16 +102,38 @@ pub inline fn Batch.pad(edit self) {
   }
 }
 
+pub inline fn Batch.blocks(self) -> Int { @size.ceil_div(block_size) }
+
+// Has a bit for each source of a block that pulls on any of these groups.
+pub inline fn Batch.block(self, block: Int, groups: Groups) -> u64 {
+  require 0 <= block < batch_size / block_size
+  claim every k in 0..block_size {
+    has_bit(result, k) == (@targets[block * block_size + k] & groups != 0)
+  }
+
+  bitmask_x64(k => @targets[block * block_size + k] & groups != 0)
+}
+
 // Visits the sources that pull on any of these groups, in order.
 pub inline fn Batch.each_for(self, groups: Groups, visit: fn(Source, Groups)) {
-  for block in 0..@size by 64 {
-    var pending = bitmask_x64(k => @targets[block + k] & groups != 0)
+  for block in 0..@blocks() {
+    var pending = @block(block, groups)
     while pending != 0 {
-      at = block + first_set_bit(pending)
+      at = block * block_size + first_set_bit(pending)
       visit(@sources[at], @targets[at])
       pending = clear_first_set_bit(pending)
     }
   }
+}
+
+pub spec fn Batch.before(self, count: Int, group: Int) -> [Source] {
+  listed(group, @sources, @targets, count)
+}
+
+pub proof fn passes_over(batch: Batch, from: Int, to: Int, group: Int) {
+  require 0 <= from <= to <= batch_size
+  require every at in from..to { not has_bit(batch.targets[at], group) }
+  claim identical(batch.before(to, group), batch.before(from, group))
 }
 
 proof fn lists_alike(

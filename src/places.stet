@@ -54,15 +54,30 @@ pub inline fn is_within_reach(place: Vector, point: PointMass) -> Bool {
   not square_plus(point.position.minus(place), 0.0) >= point.reach_squared
 }
 
-// How far a mass is from each lane. With the defaults, adding no mass changes no bit of a sum.
+// How far a mass is from each lane.
 pub data Gaps {
-  offset: Places = Places { x: [-0.0; lanes], y: [-0.0; lanes], z: [-0.0; lanes] },
+  offset: Places = Places {},
   // The softened distance squared, and a guess at 1 over its root.
   square: Row = [1.0; lanes],
   guess: Row = [1.0; lanes],
 }
 
+pub spec fn Gaps.are_between(
+  self,
+  position: Vector,
+  places: Places,
+  softening_squared: F64,
+) -> Bool {
+  every lane in 0..lanes {
+    identical(@offset.at(lane), position.minus(places.at(lane)))
+      and identical(@square[lane], square_plus(@offset.at(lane), softening_squared))
+      and identical(@guess[lane], rough_inverse_sqrt(@square[lane]))
+  }
+}
+
 pub inline fn Gaps.of(position: Vector, places: Places, softening_squared: F64) -> Gaps {
+  claim result.are_between(position, places, softening_squared)
+
   var gaps = Gaps {}
   for lane in 0..lanes {
     offset = position.minus(places.at(lane))
@@ -77,6 +92,10 @@ pub inline fn Gaps.of(position: Vector, places: Places, softening_squared: F64) 
 // 1 over each softened distance, to about 15 digits. With AVX-512 this makes a walk 1.7 times as
 // fast as a square root and a division do. For 0 it's so large that its square is infinite.
 pub inline fn Gaps.nearness(self) -> Row {
+  claim every lane in 0..lanes {
+    identical(result[lane], refined(@square[lane], @guess[lane]))
+  }
+
   // If e = 1 - x y^2, then 1 / sqrt(x) is y (1 + e/2 + 3e^2/8 + 5e^3/16 + ...).
   var y = copy @guess, e = [0.0; lanes]
   for k in 0..lanes { e[k] = shortfall(@square[k], y[k]) }
@@ -87,6 +106,16 @@ pub inline fn Gaps.nearness(self) -> Row {
   for k in 0..lanes { e[k] = shortfall(@square[k], y[k]) }
   for k in 0..lanes { y[k] = (y[k] * e[k]).mul_add(e[k].mul_add(0.375, 0.5), y[k]) }
   y
+}
+
+// What `nearness` makes of a guess at 1 / sqrt(x). How close that comes is only tested.
+pub spec fn refined(x: F64, guess: F64) -> F64 {
+  opaque
+
+  error = shortfall(x, guess)
+  better = (guess * error).mul_add(error.mul_add(0.3125, 0.375).mul_add(error, 0.5), guess)
+  rest = shortfall(x, better)
+  (better * rest).mul_add(rest.mul_add(0.375, 0.5), better)
 }
 
 inline fn shortfall(x: F64, y: F64) -> F64 { (-(x * y)).mul_add(y, 1.0) }

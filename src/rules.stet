@@ -1,8 +1,27 @@
 // What SPEC.md asks of a star's pull. Only claims use this, and none of it runs.
 
+part proofs/rules
+
 import ./batch { Source }
 import ./body { Body, max_bodies }
+import ./group { Pull }
+import ./places { refined, rough_inverse_sqrt, square_plus }
+import ./settings { Settings }
 import ./tree { stands_for }
+import ./vector { Vector, zero }
+
+spec data Account { shares: List<Share> }
+
+// The pull on bodies[at] is the sum over some shares, which have every body exactly once. A share
+// is one body or one cube, and no cube has bodies[at] in it. That body's own share adds nothing.
+pub spec fn is_pull_on(pull: Pull, at: Int, bodies: [Body], settings: Settings) -> Bool {
+  opaque
+
+  0 <= at < bodies.size and any account: Account {
+    is_fair(account.shares, bodies, bodies.size, at, at + 1)
+      and identical(pull, pull_of(account.shares, bodies[at].position, at, settings))
+  }
+}
 
 // One mass that stands for bodies[source.first..end].
 pub spec data Share { source: Source, end: Int }
@@ -42,34 +61,52 @@ pub spec fn with_mass(shares: [Share]) -> [Source] {
   with_mass(shares[..shares.size - 1]) + if last.source.mass != 0.0 { [last.source] } else { [] }
 }
 
-pub proof fn starts_fair(bodies: [Body], first: Int, end: Int) {
-  claim is_fair([], bodies, 0, first, end)
+pub const no_pull = Pull { acceleration: zero, potential: 0.0 }
+
+pub spec fn pull_of(shares: [Share], place: Vector, body: Int, settings: Settings) -> Pull {
+  added(no_pull, with_mass(shares), place, body, settings.softening * settings.softening)
+    .times(settings.gravitational_constant)
 }
 
-pub proof fn stays_fair(shares: [Share], next: Share, bodies: [Body], first: Int, end: Int) {
-  require is_fair(shares, bodies, next.source.first, first, end)
-  require next.may_pull_on(bodies, first, end)
-  claim is_fair(shares + [next], bodies, next.end, first, end)
-
-  unfold is_fair(shares, bodies, next.source.first, first, end)
+// Adds the sources' pulls on a body to a sum, one after another.
+pub spec fn added(
+  sum: Pull,
+  sources: [Source],
+  place: Vector,
+  body: Int,
+  softening_squared: F64,
+) -> Pull {
+  last = sources.last() else return sum
+  before = added(sum, sources[..sources.size - 1], place, body, softening_squared)
+  with_source(before, last, place, body, softening_squared)
 }
 
-pub proof fn stays_fair_alone(
-  shares: [Share],
-  from: Int,
-  to: Int,
-  bodies: [Body],
-  first: Int,
-  end: Int,
-) {
-  require is_fair(shares, bodies, from, first, end), 0 <= from <= to <= bodies.size <= max_bodies
-  claim is_fair(shares + each_alone(bodies, from, to), bodies, to, first, end)
-  decreases to - from
+// No body pulls on itself.
+pub spec fn with_source(
+  sum: Pull,
+  source: Source,
+  place: Vector,
+  body: Int,
+  softening_squared: F64,
+) -> Pull {
+  if source.first == body { return sum }
 
-  if from < to {
-    stays_fair_alone(shares, from, to - 1, bodies, first, end)
-    Body { position, mass, .. } = bodies[to - 1]
-    next = Share { source: Source { position, mass, first: to - 1 }, end: to }
-    stays_fair(shares + each_alone(bodies, from, to - 1), next, bodies, first, end)
+  offset = source.position.minus(place)
+  square = square_plus(offset, softening_squared)
+  with_newton(sum, source.mass, offset, refined(square, rough_inverse_sqrt(square)))
+}
+
+// Newton's law, without the factor G. `nearness` is 1 over the softened distance.
+pub spec fn with_newton(sum: Pull, mass: F64, offset: Vector, nearness: F64) -> Pull {
+  opaque
+
+  strength = mass * nearness * (nearness * nearness)
+  Pull {
+    acceleration: Vector {
+      x: strength.mul_add(offset.x, sum.acceleration.x),
+      y: strength.mul_add(offset.y, sum.acceleration.y),
+      z: strength.mul_add(offset.z, sum.acceleration.z),
+    },
+    potential: sum.potential - mass * nearness,
   }
 }

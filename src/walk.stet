@@ -63,7 +63,7 @@ fn pull_on_team(
     for group in 0..team.size {
       sums[group].add_batch(
         batch,
-        u16(1) << group,
+        group,
         first + group * lanes,
         team.members[group],
         softening_squared,
