@@ -62,7 +62,8 @@ pub inline fn Survey.finish(
 
 fn Survey.walk(edit self, bodies: [Body], cubes: [Cube], softening: F64) {
   var batch = Batch()
-  while @team.next_batch(Window.whole(bodies), cubes, edit batch) {
+  while not @team.is_finished {
+    @team.next_batch(Window.whole(bodies), cubes, edit batch)
     for edit row in @rows[..@count.ceil_div(lanes)] { row.add_batch(batch, softening * softening) }
   }
 }

@@ -47,6 +47,13 @@ pub spec fn has_places(members: Places, bodies: [Body], first: Int) -> Bool {
   }
 }
 
+pub spec fn Team.has_groups_of(self, other: Team) -> Bool {
+  @size == other.size
+    and @firsts == other.firsts
+    and @ends == other.ends
+    and identical(@members, other.members)
+}
+
 pub spec fn Team.is_at_start(self) -> Bool {
   @at == 0 and not @is_finished and every k in 0..lanes { k >= @size or @done[k] == 0 }
 }
@@ -95,22 +102,15 @@ pub inline fn Team.add_group(edit self, window: Window, first: Int) {
   @size += 1
 }
 
-// Walks on until the batch is nearly full. Returns false if the walk had already ended.
-pub simd fn Team.next_batch(edit self, window: Window, cubes: [Cube], edit batch: Batch) -> Bool {
+// Walks on until the batch is nearly full.
+pub simd fn Team.next_batch(edit self, window: Window, cubes: [Cube], edit batch: Batch) {
   spec bodies = window.bodies
   proved require is_tree_of(cubes, bodies) and @is_of(bodies)
   proved require @has_given(batch.pushed, bodies, cubes)
-  claim @has_given(batch.pushed, bodies, cubes) and result == not old @is_finished
-  claim identical(self, Team { ..old self, done: @done, at: @at, is_finished: @is_finished })
-  claim if result {
-    batch.is_padded() and identical(batch.cleared, (old batch).pushed)
-  } else {
-    @is_finished and identical(batch, old batch)
-  }
-
-  claim if result { is_past(@at, @is_finished, old @at, cubes) }
-
-  if @is_finished { return false }
+  proved require not @is_finished
+  claim @has_groups_of(old self) and @has_given(batch.pushed, bodies, cubes)
+  claim batch.is_padded() and identical(batch.cleared, (old batch).pushed)
+  claim is_past(@at, @is_finished, old @at, cubes)
 
   var done = @done, at = @at
   batch.clear()
@@ -176,7 +176,6 @@ pub simd fn Team.next_batch(edit self, window: Window, cubes: [Cube], edit batch
 
   batch.pad()
   (@done, @at) = (done, at)
-  true
 }
 
 // Returns the groups that take this cube as one mass, and those that open it.

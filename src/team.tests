@@ -21,7 +21,8 @@ test "each group gets each body once, as it would alone, and never a cube that i
   }
 
   var given = List.filled(team.size, List<Source>())
-  while team.next_batch(Window.whole(bodies), cubes, edit batch) {
+  while not team.is_finished {
+    team.next_batch(Window.whole(bodies), cubes, edit batch)
     for group in 0..team.size {
       batch.each_for(u16(1) << group, (source, _) => given[group].push(source))
     }
