@@ -9,8 +9,9 @@ import ./src/galaxies { Homes }
 import ./src/group { Pull }
 import ./src/problem { Problem }
 import ./src/remnant { Remnant }
+import ./src/rules { are_answers }
 import ./src/settings { Settings }
-import ./src/stars { Stars, stars_per_task }
+import ./src/stars { Stars, has_each_once, stars_per_task }
 import ./src/tree { Cube }
 import ./src/vector { Vector }
 
@@ -44,8 +45,11 @@ export fn accelerate(
     never (fails :out_of_scratch)
   }
 
+  // Each other star adds to a star's pull exactly once, alone or as part of a cube that the star
+  // isn't in, and no star pulls on itself.
+  claim if succeeds { are_answers(accelerations, energies, stars, settings) }
   claim if succeeds { result.is_finite() }
-  tested claim if succeeds {
+  claim if succeeds {
     every star in 0..stars.count {
       accelerations[star].is_finite() and energies[star].is_finite()
     }
@@ -58,8 +62,11 @@ export fn accelerate(
 
   load(stars, edit bodies, pulls)
   used = tree.build(edit bodies[..count], edit cubes, settings.opening_angle)
+  spec sorted = bodies[..count]
+  proof has_each_once(stars, sorted)
   total = answers.find(stars, settings, edit bodies[..count], edit pulls[..count], cubes[..used])
   answers.write(stars, bodies[..count], edit accelerations[..count], edit energies[..count])
+  proof answers.are_all_written(bodies[..count], sorted, accelerations, energies, stars, settings)
   total
 }
 
@@ -113,7 +120,9 @@ export fn find_bound(
 fn load(stars: Stars, edit bodies: [Body], pulls: [Pull]) fails Problem {
   proved require stars.is_readable()
   claim if succeeds {
-    stars.count <= bodies.size and every star in 0..stars.count { bodies[star].star == star }
+    stars.count <= bodies.size
+      and identical(bodies[..stars.count], stars.bodies())
+      and stars.has_all(bodies[..stars.count])
   }
 
   if bodies.size < stars.count or pulls.size < stars.count { fail :out_of_scratch }

@@ -4,16 +4,18 @@
 // waits in its own body, so only a few of the pulls are ever touched.
 
 import parallel
-import ./body { Body }
+import ./body { Body, have_distinct_stars, have_same_stars, max_bodies }
 import ./energy { Energy, kinetic_energy }
 import ./group { Pull }
 import ./problem { Problem }
+import ./places { lanes }
+import ./rules { are_answers, is_pull_on }
 import ./settings { Settings }
-import ./stars { Stars, stars_per_task }
-import ./tree { Cube }
+import ./stars { Stars, has_each_once, stars_per_task }
+import ./tree { Cube, Order, is_tree_of }
 import ./vector { Vector }
 import ./walk { walk_from }
-import ./window { Window }
+import ./window { Window, is_intact }
 
 // The pulls on this many bodies are found at a time.
 const window_size = 1 << 17
@@ -30,6 +32,19 @@ fn answered(star: Int, pull: Pull) -> Body {
 
 fn answer_of(body: Body) -> Pull { Pull { acceleration: body.position, potential: body.mass } }
 
+// It holds the finite pull on sorted[at], whose kinetic energy is finite too.
+pub spec fn is_answered(
+  body: Body,
+  at: Int,
+  sorted: [Body],
+  stars: Stars,
+  settings: Settings,
+) -> Bool {
+  is_pull_on(answer_of(body), at, sorted, settings)
+    and answer_of(body).is_finite()
+    and stars.kinetic_for(body.star).is_finite()
+}
+
 // Replaces each body with its answer, and returns the system's energy. It fails unless that and
 // every star's own answers are finite.
 pub fn find(
@@ -40,22 +55,41 @@ pub fn find(
   cubes: [Cube],
   window: Size = window_size,
 ) -> Energy fails Problem {
-  require pulls.size == bodies.size, window > 0
+  require pulls.size == bodies.size, window > 0, window % lanes == 0
+  spec sorted = old bodies
+  proved require stars.has_all(bodies) and is_tree_of(cubes, bodies)
+  claim if succeeds {
+    have_same_stars(bodies, sorted)
+      and every at, body in bodies { is_answered(body, at, sorted, stars, settings) }
+  }
+
   claim if succeeds { result.is_finite() }
   claim never (fails :out_of_scratch)
 
   var total = Energy { kinetic: 0.0, potential: 0.0 }, overflowing: Int? = none
-  for first in 0..bodies.size by window {
+  var first = 0
+  while first < bodies.size {
+    invariant first == bodies.size or first % lanes == 0
+    invariant is_intact(bodies, sorted, first) and have_same_stars(bodies, sorted)
+    invariant overflowing is not none
+      or (total.is_finite()
+        and every at in 0..first { is_answered(bodies[at], at, sorted, stars, settings) })
+
     end = min(first + window, bodies.size)
     walk_from(
-      Window(stars, bodies, first, proof_only(old bodies)),
+      Window(stars, bodies, first, proof_only(sorted)),
       edit pulls[..end - first],
       cubes,
       settings,
     )
-
     fetch_velocities(stars, edit bodies[first..end])
     for at in first..end {
+      invariant is_intact(bodies, sorted, end) and have_same_stars(bodies, sorted)
+      invariant every k in at..end { has_velocity(bodies[k], stars) }
+      invariant overflowing is not none
+        or (total.is_finite()
+          and every k in 0..at { is_answered(bodies[k], k, sorted, stars, settings) })
+
       Body { position: velocity, mass, star } = bodies[at]
       own = Energy.of_star(velocity, pulls[at - first])
       total.kinetic += mass * own.kinetic
@@ -63,6 +97,8 @@ pub fn find(
       if not (own.is_finite() and total.is_finite()) { overflowing = overflowing else star }
       bodies[at] = answered(star, pulls[at - first])
     }
+
+    first = end
   }
 
   // A star with an infinite pull is named ahead of this one, even if it's in a later window.
@@ -70,8 +106,15 @@ pub fn find(
   total
 }
 
+spec fn has_velocity(body: Body, stars: Stars) -> Bool {
+  identical(body.position, stars.velocities.vector_for(body.star))
+}
+
 // Replaces each body's position with its velocity.
 fn fetch_velocities(stars: Stars, edit bodies: [Body]) {
+  proved require stars.knows_all(bodies)
+  claim have_same_stars(bodies, old bodies) and every body in bodies { has_velocity(body, stars) }
+
   bodies.parallel_chunks(stars_per_task, (_, edit chunk) => {
     for at in 0..chunk.size {
       stars.prefetch_velocity(chunk, at)
@@ -80,12 +123,42 @@ fn fetch_velocities(stars: Stars, edit bodies: [Body]) {
   })
 }
 
+// The outputs are those of the stars from `first` on, and `count` of them have their bodies'
+// answers.
+pub spec fn are_written(
+  bodies: [Body],
+  first: Int,
+  accelerations: [Vector],
+  energies: [Energy],
+  count: Int,
+) -> Bool {
+  accelerations.size == energies.size and every body in bodies {
+    output = body.star - first
+    if 0 <= output < min(count, energies.size) {
+      identical(answer_of(body), Pull {
+        acceleration: accelerations[output],
+        potential: energies[output].potential,
+      })
+    }
+  }
+}
+
 // Writes what `find` left in each body to its star. Each thread has its own range of the stars.
 pub fn write(stars: Stars, bodies: [Body], edit accelerations: [Vector], edit energies: [Energy]) {
   require accelerations.size == bodies.size, energies.size == bodies.size
+  proved require stars.knows_all(bodies)
+    and stars.count == bodies.size
+    and have_distinct_stars(bodies)
+  claim are_written(bodies, 0, accelerations, energies, energies.size)
+  claim every star in 0..stars.count { identical(energies[star].kinetic, stars.kinetic_for(star)) }
 
   size = max(stars_per_task, bodies.size.ceil_div(writers))
   parallel.each_index(bodies.size.ceil_div(size), part => {
+    invariant are_written(bodies, 0, accelerations, energies, part * size)
+    invariant every star in 0..min(part * size, stars.count) {
+      identical(energies[star].kinetic, stars.kinetic_for(star))
+    }
+
     write_range(
       stars,
       bodies,
@@ -105,27 +178,91 @@ fn write_range(
   edit energies: [Energy],
 ) {
   require accelerations.size == energies.size
+  proved require stars.is_readable() and first + energies.size <= stars.count
+  proved require have_distinct_stars(bodies)
+  claim are_written(bodies, first, accelerations, energies, energies.size)
+  claim every at, energy in energies { identical(energy.kinetic, stars.kinetic_for(first + at)) }
 
-  var picked = [0; block_size]
-  for block in 0..bodies.size by block_size {
-    var count = 0
-    for at in block..min(block + block_size, bodies.size) {
-      picked[count] = at
-      count += Int((bodies[at].star >= first) & (bodies[at].star < first + energies.size))
-    }
+  var picked = [0; block_size], block = 0
+  while block < bodies.size {
+    invariant 0 <= block <= bodies.size
+    invariant are_written(bodies[..block], first, accelerations, energies, energies.size)
 
+    end = min(block + block_size, bodies.size)
+    count = pick(bodies, block, end, first, first + energies.size, edit picked)
     for at in picked[..count] {
       accelerations.prefetch(bodies[at].star - first)
       energies.prefetch(bodies[at].star - first)
     }
 
-    for at in picked[..count] {
+    for turn, at in picked[..count] {
+      invariant every k in 0..end {
+        if k < block or picked[..turn].has(k) {
+          are_written([bodies[k]], first, accelerations, energies, energies.size)
+        }
+      }
+
       (output, answer) = (bodies[at].star - first, answer_of(bodies[at]))
       (accelerations[output], energies[output].potential) = (answer.acceleration, answer.potential)
     }
+
+    block = end
   }
 
   for at in 0..energies.size {
+    invariant are_written(bodies, first, accelerations, energies, energies.size)
+
     energies[at].kinetic = kinetic_energy(stars.velocities.at(first + at))
   }
+}
+
+// Lists those of bodies[first..end] whose stars are in low..high, and returns how many.
+inline fn pick(
+  bodies: [Body],
+  first: Int,
+  end: Int,
+  low: Int,
+  high: Int,
+  edit picked: [Int; block_size],
+) -> Int {
+  require 0 <= first <= end <= min(first + block_size, bodies.size)
+  claim 0 <= result <= block_size
+  claim every at in picked[..result] { first <= at < end and low <= bodies[at].star < high }
+  claim every at in first..end {
+    if low <= bodies[at].star < high { picked[..result].has(at) }
+  }
+
+  var count = 0
+  for at in first..end {
+    picked[count] = at
+    count += Int((bodies[at].star >= low) & (bodies[at].star < high))
+  }
+
+  count
+}
+
+pub proof fn are_all_written(
+  bodies: [Body],
+  sorted: [Body],
+  accelerations: [Vector],
+  energies: [Energy],
+  stars: Stars,
+  settings: Settings,
+) {
+  spec count = stars.count
+
+  require stars.is_readable(), count <= min(max_bodies, min(accelerations.size, energies.size))
+  require is_permutation(sorted, stars.bodies()), have_same_stars(bodies, sorted)
+  require every at, body in bodies { is_answered(body, at, sorted, stars, settings) }
+  require are_written(bodies, 0, accelerations[..count], energies[..count], count)
+  require every star in 0..count { identical(energies[star].kinetic, stars.kinetic_for(star)) }
+
+  claim are_answers(accelerations, energies, stars, settings)
+  claim every star in 0..count {
+    accelerations[star].is_finite() and energies[star].is_finite()
+  }
+
+  has_each_once(stars, sorted)
+  order = Order { bodies: sorted }
+  prove is_permutation(order.bodies, stars.bodies())
 }

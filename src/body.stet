@@ -13,6 +13,12 @@ pub data Body {
   star: Int,
 }
 
+pub spec fn have_same_stars(bodies: [Body], others: [Body]) -> Bool {
+  bodies.size == others.size and every at, body in bodies { body.star == others[at].star }
+}
+
+pub spec fn have_distinct_stars(bodies: [Body]) -> Bool { bodies.all_distinct(body => body.star) }
+
 // Where some bodies are, and what they weigh. `low` and `high` are the corners of their box.
 pub data Extent {
   low: Vector,

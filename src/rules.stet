@@ -4,11 +4,36 @@ part proofs/rules
 
 import ./batch { Source }
 import ./body { Body, max_bodies }
+import ./energy { Energy }
 import ./group { Pull }
 import ./places { refined, rough_inverse_sqrt, square_plus }
 import ./settings { Settings }
-import ./tree { stands_for }
+import ./stars { Stars }
+import ./tree { Order, stands_for }
 import ./vector { Vector, zero }
+
+// With the stars in some order, which is the tree's, each one's outputs are the pull on it and its
+// own kinetic energy.
+pub spec fn are_answers(
+  accelerations: [Vector],
+  energies: [Energy],
+  stars: Stars,
+  settings: Settings,
+) -> Bool {
+  any order: Order {
+    is_permutation(order.bodies, stars.bodies()) and every at, body in order.bodies {
+      star = body.star
+      0 <= star < min(accelerations.size, energies.size)
+        and is_pull_on(
+          Pull { acceleration: accelerations[star], potential: energies[star].potential },
+          at,
+          order.bodies,
+          settings,
+        )
+        and identical(energies[star].kinetic, stars.kinetic_for(star))
+    }
+  }
+}
 
 spec data Account { shares: List<Share> }
 

@@ -2,7 +2,7 @@
 // each field.
 
 import parallel
-import ./body { Body, max_bodies }
+import ./body { Body, have_distinct_stars, max_bodies }
 import ./problem { Problem }
 import ./vector { Vector }
 
@@ -60,6 +60,9 @@ pub spec fn Stars.has_all(self, bodies: [Body]) -> Bool {
   @is_readable() and @count <= max_bodies and every body in bodies { @has(body) }
 }
 
+// A body for each star, in their own order.
+pub spec fn Stars.bodies(self) -> [Body] { range_list(0, @count).map(star => @body_for(star)) }
+
 pub spec fn Stars.has(self, body: Body) -> Bool {
   0 <= body.star < @count and identical(body, @body_for(body.star))
 }
@@ -76,6 +79,11 @@ pub spec fn Stars.body_for(self, star: Int) -> Body {
   }
 }
 
+// Its kinetic energy per unit mass.
+pub spec fn Stars.kinetic_for(self, star: Int) -> F64 {
+  @velocities.vector_for(star).length_squared() / 2.0
+}
+
 pub spec fn StridedVectors.vector_for(self, star: Int) -> Vector {
   opaque
 
@@ -85,6 +93,11 @@ pub spec fn StridedVectors.vector_for(self, star: Int) -> Vector {
 spec fn number_for(numbers: Strided<F64>, star: Int) -> F64 {
   at = star * numbers.stride
   if 0 <= at < numbers.values.size { numbers.values[at] } else { 0.0 }
+}
+
+// Each body names a star that can be read, whatever its other fields hold.
+pub spec fn Stars.knows_all(self, bodies: [Body]) -> Bool {
+  @is_readable() and every body in bodies { 0 <= body.star < @count }
 }
 
 pub fn Stars.validate(self) fails Problem {
@@ -136,4 +149,17 @@ pub inline fn Stars.prefetch_body(self, bodies: [Body], at: Size) {
   later = bodies.get(at + 16) else return
   @positions.prefetch(later.star)
   @masses.prefetch(later.star)
+}
+
+pub proof fn has_each_once(stars: Stars, bodies: [Body]) {
+  require stars.is_readable(), stars.count <= max_bodies, is_permutation(bodies, stars.bodies())
+  claim stars.has_all(bodies) and have_distinct_stars(bodies) and bodies.size == stars.count
+  claim every star in 0..stars.count { bodies.any(body => body.star == star) }
+
+  permutation_distinct(bodies, stars.bodies(), body => body.star)
+  prove every star in 0..stars.count {
+    stars.bodies()[star].star == star and bodies.any(body => body.star == star)
+  } by {
+    permutation_all(stars.bodies(), bodies, body => body.star != star)
+  }
 }

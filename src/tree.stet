@@ -88,7 +88,7 @@ spec fn most_to_come(cubes: [Cube]) -> Int {
   cubes.sum(cube => if cube.child == no_cube { 2 * (cube.end - cube.first - 1) } else { 0 })
 }
 
-spec data Order { bodies: List<Body> }
+pub spec data Order { bodies: List<Body> }
 
 // These are the bodies' center and mass. How those round depends on the order of the sums.
 pub spec fn stands_for(position: Vector, mass: F64, bodies: [Body]) -> Bool {

@@ -1,6 +1,6 @@
 // A tree's bodies, as a walk reads them.
 
-import ./body { Body }
+import ./body { Body, have_same_stars }
 import ./stars { Stars }
 
 // The bodies before `first` may have been overwritten, all but their `star` fields. Those are read
@@ -21,9 +21,7 @@ pub spec fn is_intact(scratch: [Body], bodies: [Body], first: Int) -> Bool {
 }
 
 pub spec fn can_restore(stars: Stars, scratch: [Body], bodies: [Body]) -> Bool {
-  stars.has_all(bodies)
-    and scratch.size == bodies.size
-    and every at, body in scratch { body.star == bodies[at].star }
+  stars.has_all(bodies) and have_same_stars(scratch, bodies)
 }
 
 pub inline fn Window.whole(bodies: [Body]) -> Window {
