@@ -51,7 +51,7 @@ pub fn find_core(
 ) -> Int fails Problem {
   proved require stars.has_all(bodies) and pulls.size == bodies.size
   claim if succeeds { 0 <= result <= bodies.size and stars.has_all(bodies) }
-  tested claim is_permutation(bodies, old bodies)
+  claim is_permutation(bodies, old bodies)
   claim if cubes.size >= 2 * bodies.size { never (fails :out_of_scratch) }
 
   // Nothing can far outweigh a group that has most of the mass.
@@ -65,7 +65,7 @@ pub fn find_core(
   // A core stands out at about a quarter of its mass, so this stops where only a lighter one would.
   var parts = mass_step
   while parts <= mass_step * bodies.size {
-    invariant stars.has_all(bodies)
+    invariant stars.has_all(bodies) and is_permutation(bodies, old bodies)
 
     mass = total / F64(parts)
     if mass < best.center.mass / F64(mass_step) { break }
@@ -96,6 +96,7 @@ pub fn find_core(
   }
 
   held = strip(stars, settings, edit bodies, edit pulls, edit cubes)
+  prove is_permutation(bodies, old bodies)
   drop_strays(stars, settings, edit bodies[..held], edit pulls[..held], edit cubes)
 }
 
@@ -111,7 +112,7 @@ fn Clump.try_guess(
 ) fails Problem {
   proved require stars.has_all(bodies) and pulls.size == bodies.size
   claim if succeeds { stars.has_all(bodies) }
-  tested claim is_permutation(bodies, old bodies)
+  claim is_permutation(bodies, old bodies)
   claim if cubes.size >= 2 * bodies.size { never (fails :out_of_scratch) }
 
   held = strip_around(stars, settings, guess, edit bodies, edit pulls, edit cubes)
@@ -130,7 +131,7 @@ fn drop_strays(
 ) -> Int fails Problem {
   proved require stars.has_all(bodies) and pulls.size == bodies.size
   claim if succeeds { 0 <= result <= bodies.size and stars.has_all(bodies) }
-  tested claim is_permutation(bodies, old bodies)
+  claim is_permutation(bodies, old bodies)
   claim if cubes.size >= 2 * bodies.size { never (fails :out_of_scratch) }
 
   strip_around(stars, settings, Guess.of(stars, bodies), edit bodies, edit pulls, edit cubes)
@@ -149,7 +150,7 @@ fn strip_around(
 ) -> Int fails Problem {
   proved require stars.has_all(bodies) and pulls.size == bodies.size
   claim if succeeds { 0 <= result <= bodies.size and stars.has_all(bodies) }
-  tested claim is_permutation(bodies, old bodies)
+  claim is_permutation(bodies, old bodies)
   claim if cubes.size >= 2 * bodies.size { never (fails :out_of_scratch) }
 
   generous = Guess { ..guess, mass: mass_allowance * guess.mass }

@@ -1,12 +1,12 @@
 // Sorts the stars by their home galaxies, so that each galaxy can be stripped by itself.
 
-import ./body { Body }
+import ./body { Body, have_same_stars, stars_of }
 import ./core { find_core }
 import ./group { Pull }
 import ./problem { Problem }
 import ./remnant { Remnant }
 import ./settings { Settings }
-import ./stars { Stars, Strided, stars_per_task }
+import ./stars { Stars, Strided, are_restored, are_still_known, stars_per_task }
 import ./tree { Cube }
 
 // The number of the galaxy that each star began in.
@@ -64,42 +64,122 @@ pub fn summarize(stars: Stars, homes: Homes, bound: [Body], edit remnants: [Remn
   }
 }
 
+pub spec fn home_of(homes: Homes, star: Int) -> i32 {
+  opaque
+
+  at = star * homes.stride
+  if 0 <= at < homes.values.size { homes.values[at] } else { -1 }
+}
+
+spec fn are_sorted(bodies: [Body], homes: Homes) -> Bool {
+  every later in 0..bodies.size {
+    every earlier in 0..later {
+      home_of(homes, bodies[earlier].star) <= home_of(homes, bodies[later].star)
+    }
+  }
+}
+
 // This is Shell's sort, with Knuth's gaps, since it needs neither a heap nor a stack.
 fn sort_by_home(stars: Stars, homes: Homes, edit bodies: [Body]) {
   proved require stars.has_all(bodies) and homes.covers(stars.count)
-  claim stars.has_all(bodies)
+  claim stars.has_all(bodies) and is_permutation(bodies, old bodies) and are_sorted(bodies, homes)
 
-  if bodies.is_sorted_by(body => homes.at(body.star)) { return }
+  if bodies.is_sorted_by(body => homes.at(body.star)) {
+    prove every at in 1..bodies.size {
+      home_of(homes, bodies[at - 1].star) <= home_of(homes, bodies[at].star)
+    }
+
+    return
+  }
 
   // Looking up a home would miss the cache, so while they're sorted, a body's mass holds it.
   bodies.parallel_chunks(stars_per_task, (_, edit chunk) => {
-    for edit body in chunk { body.mass = F64(homes.at(body.star)) }
+    for edit body in chunk { body.mass = home_as_mass(homes, body.star) }
   })
 
+  prove identical(stars_of(bodies), stars_of(old bodies))
   var gap = 1
-  while gap < bodies.size / 3 { gap = 3 * gap + 1 }
+  while gap < bodies.size / 3 {
+    invariant leads_to_one(gap) and gap <= bodies.size + 1
+
+    gap = 3 * gap + 1
+  }
 
   while gap > 0 {
-    for next in gap..bodies.size {
+    invariant hold_homes(bodies, homes) and is_permutation(stars_of(bodies), stars_of(old bodies))
+    invariant 0 <= gap <= bodies.size + 1
+      and if gap == 0 { are_sorted(bodies, homes) } else { leads_to_one(gap) }
+
+    for next in gap..max(gap, bodies.size) {
+      invariant hold_homes(bodies, homes) and is_permutation(stars_of(bodies), stars_of(old bodies))
+      invariant gap > 1 or are_sorted(bodies[..min(next, bodies.size)], homes)
+
       bodies.prefetch(next + 64)
-      (home, star) = (bodies[next].mass, bodies[next].star)
-      if not home < bodies[next - gap].mass { continue }
-
-      var at = next
-      while at >= gap and home < bodies[at - gap].mass {
-        (bodies[at].mass, bodies[at].star) = (bodies[at - gap].mass, bodies[at - gap].star)
-        at -= gap
-      }
-
-      (bodies[at].mass, bodies[at].star) = (home, star)
+      insert(edit bodies, next, gap, proof_only(homes))
     }
 
     gap /= 3
   }
 
+  proof are_still_known(stars, bodies, old bodies)
+  spec sorted = bodies
   bodies.parallel_chunks(stars_per_task, (_, edit chunk) => {
     for edit body in chunk { body = stars.body(body.star) }
   })
+
+  prove have_same_stars(bodies, sorted) and identical(stars_of(bodies), stars_of(sorted))
+  proof are_restored(stars, bodies, old bodies)
+}
+
+inline fn home_as_mass(homes: Homes, star: Int) -> F64 {
+  claim identical(result, F64(home_of(homes, star)))
+
+  home = homes.at(star)
+  prove home == home_of(homes, star)
+  F64(home)
+}
+
+proof fn keeps_order(a: i32, b: i32) { claim (F64(a) < F64(b)) == (a < b) }
+
+spec fn leads_to_one(gap: Int) -> Bool { gap == 1 or (gap >= 3 and leads_to_one(gap / 3)) }
+
+spec fn hold_homes(bodies: [Body], homes: Homes) -> Bool {
+  every body in bodies { identical(body.mass, F64(home_of(homes, body.star))) }
+}
+
+// Moves bodies[next] back, `gap` places at a time, past those with later homes.
+inline fn insert(edit bodies: [Body], next: Int, gap: Int, homes: ProofOnly<Homes>) {
+  require 0 < gap <= next < bodies.size
+  proved require hold_homes(bodies, homes)
+  spec is_last_round = gap == 1 and are_sorted((old bodies)[..next], homes)
+  claim hold_homes(bodies, homes) and is_permutation(stars_of(bodies), stars_of(old bodies))
+  claim if is_last_round { are_sorted(bodies[..next + 1], homes) }
+
+  (home, star) = (bodies[next].mass, bodies[next].star)
+  proof keeps_order(home_of(homes, star), home_of(homes, bodies[next - gap].star))
+  if not home < bodies[next - gap].mass { return }
+
+  var at = next
+  while at >= gap and home < bodies[at - gap].mass {
+    invariant 0 <= at <= next and hold_homes(bodies, homes)
+    invariant is_permutation(stars_of(bodies).with_item_at(at, star), stars_of(old bodies))
+    invariant if gap == 1 {
+      (every k in 0..at { bodies[k].star == (old bodies)[k].star })
+        and every k in at + 1..next + 1 {
+          bodies[k].star == (old bodies)[k - 1].star
+            and home_of(homes, star) < home_of(homes, bodies[k].star)
+        }
+    }
+
+    (bodies[at].mass, bodies[at].star) = (bodies[at - gap].mass, bodies[at - gap].star)
+    at -= gap
+  }
+
+  proof if at >= gap {
+    keeps_order(home_of(homes, star), home_of(homes, bodies[at - gap].star))
+  }
+
+  (bodies[at].mass, bodies[at].star) = (home, star)
 }
 
 // Returns where the bodies that share a home with bodies[first] end.

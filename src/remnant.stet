@@ -7,7 +7,7 @@ import ./problem { Problem }
 import ./settings { Settings }
 import ./shortcut { try_round }
 import ./stars { Stars }
-import ./tree { Cube }
+import ./tree { Cube, is_tree_of }
 import ./vector { Vector, zero }
 import ./walk { walk_tree }
 
@@ -60,7 +60,7 @@ pub fn strip(
 ) -> Int fails Problem {
   proved require stars.has_all(bodies) and pulls.size == bodies.size
   claim if succeeds { 0 <= result <= bodies.size and stars.has_all(bodies) }
-  tested claim is_permutation(bodies, old bodies)
+  claim is_permutation(bodies, old bodies)
   claim if cubes.size >= 2 * bodies.size { never (fails :out_of_scratch) }
 
   var held = bodies.size
@@ -82,9 +82,9 @@ fn strip_once(
   edit pulls: [Pull],
   cubes: [Cube],
 ) -> Int fails Problem {
-  proved require stars.has_all(bodies) and pulls.size == bodies.size
+  proved require stars.has_all(bodies) and pulls.size == bodies.size and is_tree_of(cubes, bodies)
   claim if succeeds { 0 <= result <= bodies.size and stars.has_all(bodies) }
-  tested claim is_permutation(bodies, old bodies)
+  claim is_permutation(bodies, old bodies)
   claim never (fails :out_of_scratch)
 
   if bodies.size >= min_bodies_for_shortcut {

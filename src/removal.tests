@@ -28,6 +28,6 @@ test "the bodies end up as they would after each pass in turn" (count: u8, passe
     if fate < last { dropped(fate) } else { Pull { acceleration: zero, potential: -1.0 } }
   })
 
-  expect remove_dropped(view(numbers), edit bodies, edit pulls, last) == held
+  expect remove_dropped(view(numbers), edit bodies, edit pulls) == held
   expect bodies == expected
 }

@@ -77,7 +77,8 @@ pub fn try_round(
 ) -> Int? {
   require pulls.size == bodies.size, not bodies.is_empty()
   proved require stars.has_all(bodies)
-  claim stars.has_all(bodies)
+  claim stars.has_all(bodies) and is_permutation(bodies, old bodies)
+  claim if result is none { identical(bodies, old bodies) }
   claim if result is some(held) { 0 <= held <= bodies.size }
 
   factors = [settings.softening, settings.gravitational_constant, cubes[0].point.mass]
@@ -105,14 +106,14 @@ pub fn try_round(
     round.estimate(frame, 2.0 * distance, first, edit chunk)
   })
 
-  (passes, has_mass) = round.mark_escapers(edit parts, edit pulls, speed)
-  held = remove_dropped(stars, edit bodies, edit pulls, passes)
+  has_mass = round.mark_escapers(edit parts, edit pulls, speed)
+  held = remove_dropped(stars, edit bodies, edit pulls)
   if has_mass { held } else { 0 }
 }
 
-// Marks the bodies that each pass drops. Returns how many passes dropped any, and whether they left
-// any mass. No body is faster than `speed`, seen from the parts' origin.
-fn Round.mark_escapers(self, edit parts: [Part], edit pulls: [Pull], speed: F64) -> (Int, Bool) {
+// Marks the bodies that each pass drops. Returns whether they left any mass. No body is faster than
+// `speed`, seen from the parts' origin.
+fn Round.mark_escapers(self, edit parts: [Part], edit pulls: [Pull], speed: F64) -> Bool {
   size = @part_size
   whole = total_motion(parts)
   var pass = 0
@@ -130,12 +131,12 @@ fn Round.mark_escapers(self, edit parts: [Part], edit pulls: [Pull], speed: F64)
     }
 
     if escapers.is_unsure or is_close_call(parts, pulls, size, frame, escapers, doubt) {
-      frame = exact_frame(@bodies, pulls) else return (pass, false)
+      frame = exact_frame(@bodies, pulls) else return false
       _ = @find_escapers(edit parts, edit pulls, frame, tiny)
       escapers = tally(pulls, frame, tiny).0
     }
 
-    if escapers.count == 0 { return (pass, true) }
+    if escapers.count == 0 { return true }
 
     cutoff = escapers.cutoff()
     parallel.each_index(parts.size, k => {

@@ -2,7 +2,7 @@
 // each field.
 
 import parallel
-import ./body { Body, have_distinct_stars, max_bodies }
+import ./body { Body, have_distinct_stars, max_bodies, stars_of }
 import ./problem { Problem }
 import ./vector { Vector }
 
@@ -161,5 +161,26 @@ pub proof fn has_each_once(stars: Stars, bodies: [Body]) {
     stars.bodies()[star].star == star and bodies.any(body => body.star == star)
   } by {
     permutation_all(stars.bodies(), bodies, body => body.star != star)
+  }
+}
+
+// True copies of the same stars are the same bodies.
+pub proof fn are_restored(stars: Stars, bodies: [Body], before: [Body]) {
+  require stars.has_all(bodies), stars.has_all(before)
+  require is_permutation(stars_of(bodies), stars_of(before))
+  claim is_permutation(bodies, before)
+
+  permutation_map(stars_of(bodies), stars_of(before), star => stars.body_for(star))
+  prove identical(stars_of(bodies).map(star => stars.body_for(star)), bodies)
+  prove identical(stars_of(before).map(star => stars.body_for(star)), before)
+}
+
+pub proof fn are_still_known(stars: Stars, bodies: [Body], before: [Body]) {
+  require stars.knows_all(before), is_permutation(stars_of(bodies), stars_of(before))
+  claim stars.knows_all(bodies)
+
+  permutation_all(stars_of(bodies), stars_of(before), star => 0 <= star < stars.count)
+  prove every at, body in bodies {
+    stars_of(bodies)[at] == body.star and 0 <= body.star < stars.count
   }
 }
