@@ -1,6 +1,6 @@
 // The masses that a walk has passed most recently, on their way to the sums.
 
-import masks { bitmask_x64, clear_first_set_bit, first_set_bit }
+import masks { bitmask_x64 }
 import ./places { lanes }
 import ./rules { Share, with_mass }
 import ./vector { Vector, zero }
@@ -112,18 +112,6 @@ pub inline fn Batch.block(self, block: Int, groups: Groups) -> u64 {
   }
 
   bitmask_x64(k => @targets[block * block_size + k] & groups != 0)
-}
-
-// Visits the sources that pull on any of these groups, in order.
-pub inline fn Batch.each_for(self, groups: Groups, visit: fn(Source, Groups)) {
-  for block in 0..@blocks() {
-    var pending = @block(block, groups)
-    while pending != 0 {
-      at = block * block_size + first_set_bit(pending)
-      visit(@sources[at], @targets[at])
-      pending = clear_first_set_bit(pending)
-    }
-  }
 }
 
 pub spec fn Batch.before(self, count: Int, group: Int) -> [Source] {

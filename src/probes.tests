@@ -31,9 +31,12 @@ test "a chosen body's potential is exactly the plain walk's" (
       wanted.push((at, pulls[at].potential))
     }
 
-    if members != 0 { survey.choose(bodies, first, members) }
+    if members != 0 {
+      survey.choose(bodies, first, members, proof_only((0, bodies.size)))
+    }
+
     if survey.is_full() or first + lanes >= bodies.size {
-      survey.finish(bodies, cubes, settings.softening, (at, value) => found.push((at, value)))
+      survey.finish(bodies, cubes, settings, (at, value) => found.push((at, value)))
     }
   }
 

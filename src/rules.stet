@@ -48,6 +48,14 @@ pub spec fn is_pull_on(pull: Pull, at: Int, bodies: [Body], settings: Settings) 
   }
 }
 
+pub spec fn is_potential_on(potential: F64, at: Int, bodies: [Body], settings: Settings) -> Bool {
+  opaque
+
+  any pull: Pull {
+    is_pull_on(pull, at, bodies, settings) and identical(pull.potential, potential)
+  }
+}
+
 // One mass that stands for bodies[source.first..end].
 pub spec data Share { source: Source, end: Int }
 

@@ -17,9 +17,10 @@ import ./group { Pull }
 import ./places { lanes }
 import ./probes { Survey }
 import ./removal { dropped, is_dropped, remove_dropped }
+import ./rules { is_potential_on }
 import ./settings { Settings }
 import ./stars { Stars }
-import ./tree { Cube }
+import ./tree { Cube, is_tree_of }
 import ./vector { Vector, zero }
 
 // The bodies are shared among threads in parts, which are whole teams.
@@ -64,7 +65,8 @@ data Part {
 }
 
 // What stays the same through a round. Part k has `part_size` bodies, from k * part_size on.
-data Round { bodies: [Body], cubes: [Cube], settings: Settings, part_size: Size }
+type Round { bodies: [Body], cubes: [Cube], settings: Settings, part_size: Size }
+  claim is_tree_of(@cubes, @bodies)
 
 // Returns how many bodies remain at the front. If the numbers are so extreme that one may overflow,
 // it leaves the bodies as they were and returns none.
@@ -76,7 +78,7 @@ pub fn try_round(
   cubes: [Cube],
 ) -> Int? {
   require pulls.size == bodies.size, not bodies.is_empty()
-  proved require stars.has_all(bodies)
+  proved require stars.has_all(bodies) and is_tree_of(cubes, bodies)
   claim stars.has_all(bodies) and is_permutation(bodies, old bodies)
   claim if result is none { identical(bodies, old bodies) }
   claim if result is some(held) { 0 <= held <= bodies.size }
@@ -261,21 +263,51 @@ fn tally(pulls: [Pull], frame: Vector, doubt: F64) -> (Escapers, Bool) {
 
 // Finds the potential of each body from bodies[first] on that may escape.
 fn Round.measure(self, frame: Vector, doubt: F64, first: Size, edit pulls: [Pull]) {
+  proved require first + pulls.size <= @bodies.size
+  claim every at, pull in pulls { @is_kept_or_measured(pull, (old pulls)[at], first + at) }
+
   var survey = Survey()
-  for start in 0..pulls.size by lanes {
-    var members: u16 = 0
-    for lane, pull in pulls[start..min(start + lanes, pulls.size)] {
-      may_escape = kinetic(pull, frame) * (1.0 + foresight) - pull.potential >= -doubt
-      members |= u16(is_estimate(pull) & may_escape) << lane
+  for group in 0..pulls.size.ceil_div(lanes) {
+    invariant survey.is_waiting(@bodies, first, first + min(group * lanes, pulls.size))
+      and not survey.is_full()
+    invariant every at, pull in pulls { @is_kept_or_measured(pull, (old pulls)[at], first + at) }
+
+    (start, end) = (group * lanes, min(group * lanes + lanes, pulls.size))
+    members = unsure_members(pulls[start..end], frame, doubt)
+    if members != 0 {
+      survey.choose(@bodies, first + start, members, proof_only((first, first + end)))
     }
 
-    if members != 0 { survey.choose(@bodies, first + start, members) }
-    if survey.is_full() or start + lanes >= pulls.size {
-      survey.finish(@bodies, @cubes, @settings.softening, (at, potential) => {
-        pulls[at - first].potential = potential * @settings.gravitational_constant
+    if survey.is_full() or end == pulls.size {
+      survey.finish(@bodies, @cubes, @settings, (at, potential) => {
+        invariant every k, pull in pulls { @is_kept_or_measured(pull, (old pulls)[k], first + k) }
+
+        pulls[at - first].potential = potential
       })
     }
   }
+}
+
+spec fn Round.is_kept_or_measured(self, pull: Pull, before: Pull, at: Int) -> Bool {
+  identical(pull.acceleration, before.acceleration)
+    and (identical(pull.potential, before.potential)
+      or is_potential_on(pull.potential, at, @bodies, @settings))
+}
+
+// Has a bit for each member of a group that may escape, and has only an estimate.
+inline fn unsure_members(pulls: [Pull], frame: Vector, doubt: F64) -> u16 {
+  require pulls.size <= lanes
+  claim every lane in pulls.size..lanes { not has_bit(result, lane) }
+
+  var members: u16 = 0
+  for lane, pull in pulls {
+    invariant members < 1 << lane
+
+    may_escape = kinetic(pull, frame) * (1.0 + foresight) - pull.potential >= -doubt
+    members |= u16(is_estimate(pull) & may_escape) << lane
+  }
+
+  members
 }
 
 // Whether rounding could put an escaper on the other side of the cutoff.

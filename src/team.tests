@@ -24,7 +24,9 @@ test "each group gets each body once, as it would alone, and never a cube that i
   while not team.is_finished {
     team.next_batch(Window.whole(bodies), cubes, edit batch)
     for group in 0..team.size {
-      batch.each_for(u16(1) << group, (source, _) => given[group].push(source))
+      for at, targets in batch.targets {
+        if (targets >> group) & 1 == 1 { given[group].push(batch.sources[at]) }
+      }
     }
   }
 
