@@ -2,6 +2,9 @@
 //
 // Each call works out all its answers in scratch space, and only then writes to its outputs.
 
+// A panic would end the whole simulation.
+must not panic
+
 import ./src/answers
 import ./src/body { Body }
 import ./src/energy { Energy }
@@ -36,7 +39,7 @@ export fn accelerate(
   edit accelerations: [Vector],
   edit energies: [Energy],
 ) -> Energy fails Problem {
-  tested claim never panics
+  claim terminates
   claim if fails {
     identical(accelerations, old accelerations) and identical(energies, old energies)
   }
@@ -86,7 +89,7 @@ export fn find_bound(
   edit is_bound: [Bool],
   edit remnants: [Remnant],
 ) fails Problem {
-  tested claim never panics
+  claim terminates
   claim if fails {
     is_bound == old is_bound and identical(remnants, old remnants)
   }

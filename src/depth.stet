@@ -12,7 +12,7 @@ import ./batch { Groups }
 import ./body { Body, rounding }
 import ./places { Places, Row, lanes, rough_inverse_sqrt, square_plus }
 import ./team { groups_in }
-import ./tree { Cube, no_cube }
+import ./tree { Cube, is_linked, no_cube }
 import ./vector { Vector }
 
 // A cube is opened if taking it whole would lose more than this share of the depth that's needed.
@@ -46,6 +46,9 @@ pub simd fn Bounds.of(
   softening: F64,
   size: F64,
 ) -> Bounds {
+  require first < bodies.size
+  proved require is_linked(cubes, bodies.size)
+
   var anchor = Places {}, radius = [0.0; lanes], firsts = [0; lanes], ends = [0; lanes]
   var done = [0; lanes]
   for group in 0..lanes {
@@ -72,6 +75,9 @@ pub simd fn Bounds.of(
   var weights = [0.0; lanes], excess = [0.0; lanes], slope = Places {}, curve = [0.0; lanes]
   var at = 0
   loop {
+    invariant 0 <= at < cubes.size
+    decreases (bodies.size - cubes[at].first, cubes.size - at)
+
     cube = cubes[at]
     point = cube.point
     reach = point.reach_squared.sqrt() * (1.0 + margin)

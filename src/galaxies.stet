@@ -1,6 +1,6 @@
 // Sorts the stars by their home galaxies, so that each galaxy can be stripped by itself.
 
-import ./body { Body, have_same_stars, stars_of }
+import ./body { Body, have_same_stars, max_bodies, stars_of }
 import ./core { find_core }
 import ./group { Pull }
 import ./problem { Problem }
@@ -84,18 +84,10 @@ fn sort_by_home(stars: Stars, homes: Homes, edit bodies: [Body]) {
   proved require stars.has_all(bodies) and homes.covers(stars.count)
   claim stars.has_all(bodies) and is_permutation(bodies, old bodies) and are_sorted(bodies, homes)
 
-  if bodies.is_sorted_by(body => homes.at(body.star)) {
-    prove every at in 1..bodies.size {
-      home_of(homes, bodies[at - 1].star) <= home_of(homes, bodies[at].star)
-    }
-
-    return
-  }
+  if is_in_order(bodies, homes) { return }
 
   // Looking up a home would miss the cache, so while they're sorted, a body's mass holds it.
-  bodies.parallel_chunks(stars_per_task, (_, edit chunk) => {
-    for edit body in chunk { body.mass = home_as_mass(homes, body.star) }
-  })
+  bodies.parallel_chunks(stars_per_task, (_, edit chunk) => store_homes(homes, edit chunk))
 
   prove identical(stars_of(bodies), stars_of(old bodies))
   var gap = 1
@@ -123,20 +115,48 @@ fn sort_by_home(stars: Stars, homes: Homes, edit bodies: [Body]) {
 
   proof are_still_known(stars, bodies, old bodies)
   spec sorted = bodies
-  bodies.parallel_chunks(stars_per_task, (_, edit chunk) => {
-    for edit body in chunk { body = stars.body(body.star) }
-  })
-
-  prove have_same_stars(bodies, sorted) and identical(stars_of(bodies), stars_of(sorted))
+  bodies.parallel_chunks(stars_per_task, (_, edit chunk) => reload(stars, edit chunk))
+  prove identical(stars_of(bodies), stars_of(sorted))
   proof are_restored(stars, bodies, old bodies)
 }
 
-inline fn home_as_mass(homes: Homes, star: Int) -> F64 {
-  claim identical(result, F64(home_of(homes, star)))
+inline fn is_in_order(bodies: [Body], homes: Homes) -> Bool {
+  proved require have_homes(bodies, homes)
+  claim if result { are_sorted(bodies, homes) }
 
-  home = homes.at(star)
-  prove home == home_of(homes, star)
-  F64(home)
+  for at in 1..max(1, bodies.size) {
+    invariant are_sorted(bodies[..min(at, bodies.size)], homes)
+
+    (before, home) = (homes.at(bodies[at - 1].star), homes.at(bodies[at].star))
+    prove before == home_of(homes, bodies[at - 1].star) and home == home_of(homes, bodies[at].star)
+    if home < before { return false }
+  }
+
+  true
+}
+
+fn reload(stars: Stars, edit bodies: [Body]) {
+  proved require stars.knows_all(bodies) and stars.count <= max_bodies
+  claim stars.has_all(bodies) and have_same_stars(bodies, old bodies)
+
+  for at, edit body in bodies {
+    invariant stars.has_all(bodies[..at]) and have_same_stars(bodies, old bodies)
+
+    body = stars.body(body.star)
+  }
+}
+
+fn store_homes(homes: Homes, edit bodies: [Body]) {
+  proved require have_homes(bodies, homes)
+  claim hold_homes(bodies, homes) and have_same_stars(bodies, old bodies)
+
+  for at, edit body in bodies {
+    invariant hold_homes(bodies[..at], homes) and have_same_stars(bodies, old bodies)
+
+    home = homes.at(body.star)
+    prove home == home_of(homes, body.star)
+    body.mass = F64(home)
+  }
 }
 
 proof fn keeps_order(a: i32, b: i32) { claim (F64(a) < F64(b)) == (a < b) }
@@ -192,5 +212,5 @@ fn galaxy_end(homes: Homes, bodies: [Body], first: Int) -> Int {
 }
 
 spec fn have_homes(bodies: [Body], homes: Homes) -> Bool {
-  every body in bodies { 0 <= body.star * homes.stride < homes.values.size }
+  every body in bodies { homes.has(body.star) }
 }

@@ -8,7 +8,7 @@ import ./group { Pull }
 import ./places { Places, Row, lanes, square_plus }
 import ./settings { Settings }
 import ./stars { Stars, stars_per_task }
-import ./tree { Cube, no_cube }
+import ./tree { Cube, is_linked, no_cube }
 
 // How many stars of a sample stand for the mass that's sought.
 pub const samples_per_mass = 32.0
@@ -34,6 +34,8 @@ pub fn best_host(
   cubes: [Cube],
 ) -> Int? {
   require pulls.size == sample.size
+  proved require stars.has_all(sample) and (sample.is_empty() or is_linked(cubes, sample.size))
+  claim if result is some(host) { 0 <= host < sample.size }
 
   if sample.is_empty() { return none }
 
@@ -76,6 +78,10 @@ fn best_among(
   first: Size,
   end: Size,
 ) -> Host {
+  require end <= sample.size, velocities.size == sample.size
+  proved require is_linked(cubes, sample.size)
+  claim 0 <= result.at < sample.size
+
   var best = Host {}
   for start in first..end by lanes {
     found = scores(settings, host_mass, sample, velocities, cubes, start)
@@ -97,6 +103,9 @@ simd fn scores(
   cubes: [Cube],
   first: Size,
 ) -> Row {
+  require first < sample.size, velocities.size == sample.size
+  proved require is_linked(cubes, sample.size)
+
   var place = Places.of(sample, first), motion = Places {}, hosts = [0; lanes]
   for k in 0..lanes {
     hosts[k] = min(first + k, sample.size - 1)
@@ -114,6 +123,9 @@ simd fn scores(
 
   var score = [0.0; lanes], done = [0; lanes], at = 0
   loop {
+    invariant 0 <= at < cubes.size
+    decreases (sample.size - cubes[at].first, cubes.size - at)
+
     cube = cubes[at]
     waiting = bitmask_x16(k => done[k] <= cube.first)
     at = cube.next

@@ -10,7 +10,7 @@
 // - the mark of a dropped body, which is an infinite depth
 
 import parallel
-import ./body { Body, rounding }
+import ./body { Body, max_bodies, rounding }
 import ./depth { Bounds }
 import ./energy { kinetic_energy }
 import ./group { Pull }
@@ -68,6 +68,15 @@ data Part {
 type Round { bodies: [Body], cubes: [Cube], settings: Settings, part_size: Size }
   claim is_tree_of(@cubes, @bodies)
 
+// There's a pull for each body, and each part has some.
+spec fn Round.fits(self, parts: Int, pulls: Int) -> Bool {
+  pulls == @bodies.size and are_parts(parts, @part_size, pulls)
+}
+
+spec fn are_parts(parts: Int, size: Int, count: Int) -> Bool {
+  0 < parts <= max_parts and 0 < size <= 2 * max_bodies and (parts - 1) * size < count
+}
+
 // Returns how many bodies remain at the front. If the numbers are so extreme that one may overflow,
 // it leaves the bodies as they were and returns none.
 pub fn try_round(
@@ -108,18 +117,22 @@ pub fn try_round(
     round.estimate(frame, 2.0 * distance, first, edit chunk)
   })
 
-  has_mass = round.mark_escapers(edit parts, edit pulls, speed)
+  has_mass = try round.mark_escapers(edit parts, edit pulls, speed)
   held = remove_dropped(stars, edit bodies, edit pulls)
   if has_mass { held } else { 0 }
 }
 
 // Marks the bodies that each pass drops. Returns whether they left any mass. No body is faster than
 // `speed`, seen from the parts' origin.
-fn Round.mark_escapers(self, edit parts: [Part], edit pulls: [Pull], speed: F64) -> Bool {
+//
+// Each pass drops a body, but that rests on the margins. If the passes were to outnumber the
+// bodies, it would return none, and leave the round to the long way.
+fn Round.mark_escapers(self, edit parts: [Part], edit pulls: [Pull], speed: F64) -> Bool? {
+  proved require @fits(parts.size, pulls.size)
+
   size = @part_size
   whole = total_motion(parts)
-  var pass = 0
-  loop {
+  for pass in 0..=pulls.size {
     // The long way's frame is within `drift` of this one, so its energies are well within `doubt`.
     held = total_motion(parts)
     drift =
@@ -151,12 +164,14 @@ fn Round.mark_escapers(self, edit parts: [Part], edit pulls: [Pull], speed: F64)
         pass,
       )
     })
-
-    pass += 1
   }
+
+  none
 }
 
 fn total_motion(parts: [Part]) -> Motion {
+  require not parts.is_empty()
+
   var sum = Motion { origin: parts[0].motion.origin }
   for part in parts { sum.join(part.motion) }
   sum
@@ -164,6 +179,8 @@ fn total_motion(parts: [Part]) -> Motion {
 
 // The mean velocity of the bodies that remain, exactly as Remnant.of gives it.
 fn exact_frame(bodies: [Body], pulls: [Pull]) -> Vector? {
+  require pulls.size == bodies.size
+
   var motion = Motion {}
   for at, body in bodies {
     if body.mass == 0.0 or is_dropped(pulls[at]) { continue }
@@ -176,6 +193,9 @@ fn exact_frame(bodies: [Body], pulls: [Pull]) -> Vector? {
 
 // Fetches the bodies' velocities.
 fn load(stars: Stars, origin: Vector, bodies: [Body], edit pulls: [Pull]) -> Part {
+  require pulls.size == bodies.size
+  proved require stars.knows_all(bodies)
+
   var motion = Motion { origin }, fastest = 0.0, farthest = 0.0
   for at, body in bodies {
     stars.prefetch_velocity(bodies, at)
@@ -191,6 +211,8 @@ fn load(stars: Stars, origin: Vector, bodies: [Body], edit pulls: [Pull]) -> Par
 
 // Gives each body from bodies[first] on a depth that it's sure to reach.
 fn Round.estimate(self, frame: Vector, tree_size: F64, first: Size, edit pulls: [Pull]) {
+  require first + pulls.size <= @bodies.size
+
   factor = @settings.gravitational_constant
   for start in 0..pulls.size by lanes * lanes {
     edit team = pulls[start..min(start + lanes * lanes, pulls.size)]
@@ -217,8 +239,12 @@ fn Round.find_escapers(
   frame: Vector,
   doubt: F64,
 ) -> Escapers {
+  proved require @fits(parts.size, pulls.size)
+
   size = @part_size
   parallel.each_index(parts.size, k => {
+    invariant every done in parts[..k] { 0 <= done.escapers.count <= max_bodies }
+
     edit chunk = pulls.chunk_up_to(k, size)
     var (escapers, has_estimates) = tally(chunk, frame, doubt)
     if has_estimates {
@@ -230,7 +256,9 @@ fn Round.find_escapers(
   })
 
   var all = Escapers {}
-  for part in parts {
+  for k, part in parts {
+    invariant 0 <= all.count <= k * max_bodies
+
     Escapers { count, sum, worst, is_unsure } = part.escapers
     all = Escapers {
       count: all.count + count,
@@ -245,6 +273,8 @@ fn Round.find_escapers(
 
 // Stops early, and returns true too, at a body that may escape but has only an estimate.
 fn tally(pulls: [Pull], frame: Vector, doubt: F64) -> (Escapers, Bool) {
+  claim 0 <= result.0.count <= pulls.size
+
   var found = Escapers {}
   for pull in pulls {
     excess = energy(pull, frame)
@@ -319,6 +349,8 @@ fn is_close_call(
   escapers: Escapers,
   doubt: F64,
 ) -> Bool {
+  proved require are_parts(parts.size, size, pulls.size)
+
   // A lone escaper is at the mean, however that rounds.
   if escapers.count < 2 { return false }
 
@@ -342,6 +374,8 @@ fn drop(
   cutoff: F64,
   pass: Int,
 ) {
+  require pulls.size == bodies.size
+
   if part.escapers.worst < cutoff { return }
 
   for at, body in bodies {

@@ -20,6 +20,8 @@ pub fn Strided.covers(self, count: Int) -> Bool {
   @stride >= 0 and (count == 0 or (count > 0 and i128(count - 1) * @stride < @values.size))
 }
 
+pub spec fn Strided.has(self, star: Int) -> Bool { 0 <= star * @stride < @values.size }
+
 pub inline fn Strided.at(self, star: Int) -> T { @values[star * @stride] }
 
 pub inline fn Strided.prefetch(self, star: Int) { @values.prefetch(star * @stride) }
@@ -32,8 +34,6 @@ pub fn StridedVectors.covers(self, count: Int) -> Bool {
 }
 
 pub inline fn StridedVectors.at(self, star: Int) -> Vector {
-  claim identical(result, @vector_for(star))
-
   Vector(@x.at(star), @y.at(star), @z.at(star))
 }
 
@@ -120,6 +120,8 @@ pub fn Stars.validate(self) fails Problem {
 }
 
 fn Stars.first_bad(self, first: Int, end: Int) -> Int? {
+  proved require @is_readable() and 0 <= first and end <= @count
+
   for star in first..end {
     is_valid = @positions.at(star).is_finite()
       and @velocities.at(star).is_finite()
@@ -132,6 +134,7 @@ fn Stars.first_bad(self, first: Int, end: Int) -> Int? {
 
 pub inline fn Stars.body(self, star: Int) -> Body {
   require 0 <= star < @count
+  proved require @is_readable()
   claim identical(result, @body_for(star))
 
   Body { position: @positions.at(star), mass: @masses.at(star), star }

@@ -3,8 +3,6 @@
 // A cube's bodies are side by side, and so are its children. Each cube links to the one to visit
 // after it, so neither building the tree nor walking it needs a stack, however deep it is.
 
-must not panic
-
 part proofs/tree
 
 import parallel
@@ -116,7 +114,6 @@ spec fn is_measured(cube: Cube, bodies: [Body]) -> Bool {
 
 // Reorders the bodies, and returns how many of the cubes it used. Two for each body are enough.
 pub fn build(edit bodies: [Body], edit cubes: [Cube], opening_angle: F64) -> Int fails Problem {
-  claim terminates
   claim is_permutation(bodies, old bodies)
   claim if succeeds {
     0 <= result <= cubes.size and is_tree_of(cubes[..result], bodies)
