@@ -7,7 +7,7 @@ import ./body { Body, partition }
 import ./group { Pull }
 import ./guess { Guess, guess_core }
 import ./problem { Problem }
-import ./remnant { strip }
+import ./remnant { are_bound, strip }
 import ./settings { Settings }
 import ./stars { Stars }
 import ./tree { Cube }
@@ -51,6 +51,7 @@ pub fn find_core(
 ) -> Int fails Problem {
   proved require stars.has_all(bodies) and pulls.size == bodies.size
   claim if succeeds { 0 <= result <= bodies.size and stars.has_all(bodies) }
+  claim if succeeds { are_bound(bodies[..result], stars, settings) }
   claim is_permutation(bodies, old bodies)
   claim if cubes.size >= 2 * bodies.size { never (fails :out_of_scratch) }
 
@@ -131,6 +132,7 @@ fn drop_strays(
 ) -> Int fails Problem {
   proved require stars.has_all(bodies) and pulls.size == bodies.size
   claim if succeeds { 0 <= result <= bodies.size and stars.has_all(bodies) }
+  claim if succeeds { are_bound(bodies[..result], stars, settings) }
   claim is_permutation(bodies, old bodies)
   claim if cubes.size >= 2 * bodies.size { never (fails :out_of_scratch) }
 
@@ -150,6 +152,7 @@ fn strip_around(
 ) -> Int fails Problem {
   proved require stars.has_all(bodies) and pulls.size == bodies.size
   claim if succeeds { 0 <= result <= bodies.size and stars.has_all(bodies) }
+  claim if succeeds { are_bound(bodies[..result], stars, settings) }
   claim is_permutation(bodies, old bodies)
   claim if cubes.size >= 2 * bodies.size { never (fails :out_of_scratch) }
 

@@ -90,7 +90,7 @@ pub fn try_round(
   proved require stars.has_all(bodies) and is_tree_of(cubes, bodies)
   claim stars.has_all(bodies) and is_permutation(bodies, old bodies)
   claim if result is none { identical(bodies, old bodies) }
-  claim if result is some(held) { 0 <= held <= bodies.size }
+  claim if result is some(held) { 0 <= held <= bodies.size and settings.softening > 0.0 }
 
   factors = [settings.softening, settings.gravitational_constant, cubes[0].point.mass]
   if not factors.all(factor => 1.0 / huge < factor < huge) { return none }
