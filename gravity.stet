@@ -8,14 +8,14 @@ must not panic
 import ./src/answers
 import ./src/body { Body }
 import ./src/energy { Energy }
-import ./src/galaxies { Homes }
+import ./src/galaxies { Homes, are_marked, are_remnants }
 import ./src/group { Pull }
 import ./src/problem { Problem }
 import ./src/remnant { Remnant }
 import ./src/rules { are_answers }
 import ./src/settings { Settings }
 import ./src/stars { Stars, has_each_once, stars_per_task }
-import ./src/tree { Cube }
+import ./src/tree { Cube, Order }
 import ./src/vector { Vector }
 
 // This many cubes for each star are enough, wherever the stars are. Galaxies take about 0.3.
@@ -98,6 +98,13 @@ export fn find_bound(
     never (fails :out_of_scratch)
   }
 
+  // Each remnant is made of just its galaxy's marked stars. Those hold each other if they're too
+  // few for the shortcut, or there's no softening.
+  claim if succeeds { are_remnants(is_bound, remnants, stars, homes, settings) }
+  claim if succeeds {
+    every remnant in remnants { remnant.is_finite() }
+  }
+
   count = stars.count
   if is_bound.size < count { fail :bad_layout }
   settings.validate()
@@ -105,6 +112,7 @@ export fn find_bound(
   galaxies.validate(homes, count, remnants.size)
 
   load(stars, edit bodies, pulls)
+  proof has_each_once(stars, bodies[..count])
   bound = galaxies.strip_each(
     stars,
     homes,
@@ -114,9 +122,22 @@ export fn find_bound(
     edit cubes,
   )
 
-  is_bound[..count].fill(false)
-  for body in bodies[..bound] { is_bound[body.star] = true }
+  mark(stars, bodies[..bound], edit is_bound)
   galaxies.summarize(stars, homes, bodies[..bound], edit remnants)
+  spec order = Order { bodies: bodies[..bound] }
+  prove are_marked(is_bound, stars, order.bodies)
+}
+
+inline fn mark(stars: Stars, bound: [Body], edit is_bound: [Bool]) {
+  proved require stars.has_all(bound) and stars.count <= is_bound.size
+  claim are_marked(is_bound, stars, bound)
+
+  is_bound[..stars.count].fill(false)
+  for at, body in bound {
+    invariant are_marked(is_bound, stars, bound[..at])
+
+    is_bound[body.star] = true
+  }
 }
 
 // Copies the stars into scratch space.

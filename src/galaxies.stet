@@ -1,16 +1,59 @@
 // Sorts the stars by their home galaxies, so that each galaxy can be stripped by itself.
 
-import ./body { Body, have_same_stars, max_bodies, stars_of }
+part proofs/galaxies
+
+import ./body { Body, have_distinct_stars, have_same_stars, max_bodies, stars_of }
 import ./core { find_core }
 import ./group { Pull }
 import ./problem { Problem }
-import ./remnant { Remnant }
+import ./remnant { Remnant, are_bound, holds_nothing, remnant_of }
 import ./settings { Settings }
 import ./stars { Stars, Strided, are_restored, are_still_known, stars_per_task }
-import ./tree { Cube }
+import ./tree { Cube, Order }
 
 // The number of the galaxy that each star began in.
 pub type Homes = Strided<i32>
+
+// The stars that are marked are the members of the remnants, and in some order each galaxy's hold
+// each other.
+pub spec fn are_remnants(
+  is_bound: [Bool],
+  remnants: [Remnant],
+  stars: Stars,
+  homes: Homes,
+  settings: Settings,
+) -> Bool {
+  any order: Order {
+    bound = order.bodies
+    are_marked(is_bound, stars, bound)
+      and are_held(bound, stars, homes, settings)
+      and every galaxy, remnant in remnants {
+        identical(remnant, remnant_of(stars, members(galaxy, bound, homes)))
+      }
+  }
+}
+
+pub spec fn are_marked(is_bound: [Bool], stars: Stars, bound: [Body]) -> Bool {
+  stars.count <= is_bound.size
+    and every star in 0..stars.count { is_bound[star] == bound.any(body => body.star == star) }
+}
+
+// They're true copies of different stars. Each galaxy's are bound, and leave a finite remnant.
+pub spec fn are_held(bound: [Body], stars: Stars, homes: Homes, settings: Settings) -> Bool {
+  stars.has_all(bound)
+    and have_distinct_stars(bound)
+    and every galaxy: Int { is_held(members(galaxy, bound, homes), stars, settings) }
+}
+
+spec fn is_held(members: [Body], stars: Stars, settings: Settings) -> Bool {
+  are_bound(members, stars, settings) and remnant_of(stars, members).is_finite()
+}
+
+pub spec fn members(galaxy: Int, bodies: [Body], homes: Homes) -> [Body] {
+  opaque
+
+  bodies.filter(body => home_of(homes, body.star) == galaxy)
+}
 
 pub fn validate(homes: Homes, star_count: Int, galaxy_count: Int) fails Problem {
   if not homes.covers(star_count) { fail :bad_layout }
@@ -30,36 +73,94 @@ pub fn strip_each(
   edit cubes: [Cube],
 ) -> Int fails Problem {
   proved require stars.has_all(bodies) and pulls.size == bodies.size
-  proved require homes.covers(stars.count)
-  claim if succeeds { 0 <= result <= bodies.size and stars.has_all(bodies) }
+  proved require homes.covers(stars.count) and have_distinct_stars(bodies)
+  claim if succeeds {
+    0 <= result <= bodies.size
+      and are_held(bodies[..result], stars, homes, settings)
+      and are_sorted(bodies[..result], homes)
+  }
+
+  claim if cubes.size >= 2 * bodies.size { never (fails :out_of_scratch) }
 
   sort_by_home(stars, homes, edit bodies)
+  proof permutation_distinct(bodies, old bodies, body => body.star)
+  proof none_is_held(stars, homes, settings)
 
+  spec sorted = bodies
   var first = 0, bound = 0
   while first < bodies.size {
-    invariant 0 <= bound <= first <= bodies.size and stars.has_all(bodies)
+    invariant 0 <= bound <= first <= bodies.size and identical(bodies[first..], sorted[first..])
+    invariant are_held(bodies[..bound], stars, homes, settings)
+      and are_sorted(bodies[..bound], homes)
+    invariant first == bodies.size
+      or are_before(bodies[..bound], home_of(homes, sorted[first].star), homes)
 
-    end = galaxy_end(homes, bodies, first)
+    end = first + galaxy_size(homes, bodies[first..])
+    spec (kept, home) = (bodies[..bound], home_of(homes, sorted[first].star))
     held =
-      find_core(stars, settings, edit bodies[first..end], edit pulls[..end - first], edit cubes)
+      strip_galaxy(stars, settings, edit bodies[first..end], edit pulls[..end - first], edit cubes)
+    spec core = bodies[first..first + held]
+    proof keeps_members(bodies[first..end], sorted[first..end], held, home, homes)
+    proof holds_another(kept, core, home, stars, homes, settings)
     bodies.copy_items(first, bound, held)
+    prove identical(bodies[..bound + held], kept + core)
     (first, bound) = (end, bound + held)
   }
 
   bound
 }
 
+// Moves what one galaxy holds to the front, and fails unless its remnant is finite.
+fn strip_galaxy(
+  stars: Stars,
+  settings: Settings,
+  edit bodies: [Body],
+  edit pulls: [Pull],
+  edit cubes: [Cube],
+) -> Int fails Problem {
+  proved require stars.has_all(bodies) and pulls.size == bodies.size and not bodies.is_empty()
+  claim is_permutation(bodies, old bodies)
+  claim if succeeds {
+    0 <= result <= bodies.size
+      and stars.has_all(bodies)
+      and is_held(bodies[..result], stars, settings)
+  }
+
+  claim if cubes.size >= 2 * bodies.size { never (fails :out_of_scratch) }
+
+  held = find_core(stars, settings, edit bodies, edit pulls, edit cubes)
+  if not Remnant.of(stars, bodies[..held]).is_finite() { fail :infinite_result(bodies[0].star) }
+  held
+}
+
 // Sums up the bodies that `strip_each` kept.
 pub fn summarize(stars: Stars, homes: Homes, bound: [Body], edit remnants: [Remnant]) {
-  proved require stars.has_all(bound) and homes.covers(stars.count)
+  proved require stars.has_all(bound) and homes.covers(stars.count) and are_sorted(bound, homes)
   proved require every star in 0..stars.count { 0 <= homes.at(star) < remnants.size }
+  claim every galaxy, remnant in remnants {
+    identical(remnant, remnant_of(stars, members(galaxy, bound, homes)))
+  }
 
   remnants.fill(Remnant {})
+  prove every galaxy: Int {
+    identical(remnant_of(stars, members(galaxy, [], homes)), Remnant {})
+  }
 
   var first = 0
   while first < bound.size {
-    end = galaxy_end(homes, bound, first)
-    remnants[homes.at(bound[first].star)] = Remnant.of(stars, bound[first..end])
+    invariant 0 <= first <= bound.size
+    invariant first == bound.size
+      or are_before(bound[..first], home_of(homes, bound[first].star), homes)
+    invariant every galaxy, remnant in remnants {
+      identical(remnant, remnant_of(stars, members(galaxy, bound[..first], homes)))
+    }
+
+    end = first + galaxy_size(homes, bound[first..])
+    home = homes.at(bound[first].star)
+    prove home == home_of(homes, bound[first].star)
+    remnants[home] = Remnant.of(stars, bound[first..end])
+    proof adds_galaxy(bound[..first], bound[first..end], home, homes)
+    prove identical(bound[..end], bound[..first] + bound[first..end])
     first = end
   }
 }
@@ -71,7 +172,7 @@ pub spec fn home_of(homes: Homes, star: Int) -> i32 {
   if 0 <= at < homes.values.size { homes.values[at] } else { -1 }
 }
 
-spec fn are_sorted(bodies: [Body], homes: Homes) -> Bool {
+pub spec fn are_sorted(bodies: [Body], homes: Homes) -> Bool {
   every later in 0..bodies.size {
     every earlier in 0..later {
       home_of(homes, bodies[earlier].star) <= home_of(homes, bodies[later].star)
@@ -202,13 +303,16 @@ inline fn insert(edit bodies: [Body], next: Int, gap: Int, homes: ProofOnly<Home
   (bodies[at].mass, bodies[at].star) = (home, star)
 }
 
-// Returns where the bodies that share a home with bodies[first] end.
-fn galaxy_end(homes: Homes, bodies: [Body], first: Int) -> Int {
-  proved require have_homes(bodies, homes) and 0 <= first < bodies.size
-  claim first < result <= bodies.size
+// Returns how many of the bodies share a home with the first.
+fn galaxy_size(homes: Homes, bodies: [Body]) -> Int {
+  proved require have_homes(bodies, homes) and are_sorted(bodies, homes) and not bodies.is_empty()
+  spec first_home = home_of(homes, bodies[0].star)
+  claim 0 < result <= bodies.size and are_from(bodies[..result], first_home, homes)
+  claim result == bodies.size or first_home < home_of(homes, bodies[result].star)
 
-  home = homes.at(bodies[first].star)
-  first + 1 + bodies[first + 1..].partition_point(body => homes.at(body.star) == home)
+  home = homes.at(bodies[0].star)
+  prove every body in bodies { homes.at(body.star) == home_of(homes, body.star) }
+  1 + bodies[1..].partition_point(body => homes.at(body.star) == home)
 }
 
 spec fn have_homes(bodies: [Body], homes: Homes) -> Bool {

@@ -112,7 +112,7 @@ pub fn Remnant.of(stars: Stars, bodies: [Body]) -> Remnant {
   }
 }
 
-fn Remnant.is_finite(self) -> Bool {
+pub fn Remnant.is_finite(self) -> Bool {
   @mass.is_finite() and @position.is_finite() and @velocity.is_finite()
 }
 
@@ -261,4 +261,8 @@ fn mean_escape_energy(stars: Stars, bodies: [Body], pulls: [Pull], frame: Vector
 inline fn orbital_energy(stars: Stars, body: Body, pull: Pull, frame: Vector) -> F64 {
   own = Energy.of_star(stars.velocities.at(body.star).minus(frame), pull)
   own.kinetic + own.potential
+}
+
+pub proof fn holds_nothing(stars: Stars, settings: Settings) {
+  claim are_bound([], stars, settings) and identical(remnant_of(stars, []), Remnant {})
 }
