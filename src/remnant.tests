@@ -1,6 +1,6 @@
 import random
 import ./direct { direct_energy }
-import ./samples { Shape, Star, bodies_of, moved, packed, plummer, scatter, view }
+import ./samples { Shape, Star, bodies_of, knots, moved, packed, plummer, scatter, view }
 
 const exact = Settings { gravitational_constant: 1.0, softening: 0.01, opening_angle: 0.0 }
 
@@ -82,24 +82,29 @@ test "a warm cluster keeps the stars that it would if they left one by one" {
   expect held == survivors_one_by_one(stars, settings)
 }
 
-// In every round, the shortcut has to leave all the bodies in the order that the long way does.
+// The shortcut has to leave all the bodies in the order that the long way does. Returns how many
+// remain.
+fn expect_same_round(stars: Stars, edit bodies: [Body], settings: Settings) -> Int {
+  var pulls = List.filled(bodies.size, Pull { acceleration: zero, potential: F64.nan() })
+  var cubes = List.filled(2 * bodies.size, Cube { first: -1, end: -1, next: -1 })
+  used = tree.build(edit bodies, edit cubes, settings.opening_angle)
+  var quick = copy bodies
+  kept = try_round(stars, settings, edit quick, edit pulls, cubes[..used])
+
+  walk_tree(bodies, edit pulls, cubes[..used], settings)
+  held = drop_escapers(stars, edit bodies, edit pulls)
+  expect kept == held and quick == bodies
+  held
+}
+
 fn expect_same_rounds(stars: [Star], settings: Settings) {
   numbers = packed(stars)
   var bodies = bodies_of(stars)
-  var pulls = List.filled(stars.size, Pull { acceleration: zero, potential: F64.nan() })
-  var cubes = List.filled(2 * stars.size, Cube { first: -1, end: -1, next: -1 })
   while bodies.any(body => body.mass > 0.0) {
-    used = tree.build(edit bodies, edit cubes, settings.opening_angle)
-    var quick = copy bodies
-    kept = try_round(view(numbers), settings, edit quick, edit pulls, cubes[..used])
-
-    walk_tree(bodies, edit pulls, cubes[..used], settings)
-    held = drop_escapers(view(numbers), edit bodies, edit pulls)
-    expect kept == held and quick == bodies
+    held = expect_same_round(view(numbers), edit bodies, settings)
     if held == bodies.size { return }
 
     bodies.truncate(held)
-    pulls.truncate(held)
   }
 }
 
@@ -124,14 +129,117 @@ test "the shortcut drops what the long way does" (
   count: u8,
   strength: u8,
   angle: u8,
+  softening: u8,
   seed: Int,
 ) {
   stars = set_moving(scatter(shape, count, seed), motions)
   expect_same_rounds(stars, Settings {
     gravitational_constant: F64(1 + strength % 32) / F64(stars.size + 1),
-    softening: 0.5,
+    softening: each(0.5, F64(0.5).powi(Int(softening % 40) - 6)),
     opening_angle: F64(angle) / 128.0,
   })
+}
+
+// The shortcut gives each part 1,024 stars, so these make two to four parts.
+fn in_several_parts(shape: Shape, seed: Int) -> List<Star> {
+  var rng = random.new(seed)
+  scatter(shape, 1025 + rng.below(2200), seed)
+}
+
+// From far wider than the galaxy to far below the gaps between its stars, at any usual angle.
+fn any_settings(stars: [Star], edit rng: random.Rng) -> Settings {
+  Settings {
+    gravitational_constant: (1.0 + 15.0 * rng.float()) / F64(stars.size),
+    softening: F64(10.0).pow(1.5 - 6.0 * rng.float()),
+    opening_angle: 0.4 + 1.2 * rng.float(),
+  }
+}
+
+test "the shortcut drops what the long way does, in several parts and at any softening" (
+  shape: Shape,
+  motions: Motions,
+  seed: Int,
+) {
+  set_time_limit(120s)
+  var rng = random.new(seed)
+  stars = set_moving(in_several_parts(shape, seed), motions)
+  numbers = packed(stars)
+  var bodies = bodies_of(stars)
+  _ = expect_same_round(view(numbers), edit bodies, any_settings(stars, edit rng))
+}
+
+// Slows the stars that have mass until they're well held, and gives each tracer `speed` times its
+// escape speed. That moves no star, so the tree and the potentials stay as they are.
+fn near_escape(stars: [Star], settings: Settings, speed: fn(Int) -> F64) -> List<Star> {
+  var bodies = bodies_of(stars), moving = stars.list()
+  var pulls = List.filled(stars.size, Pull { acceleration: zero, potential: F64.nan() })
+  var cubes = List.filled(2 * stars.size, Cube { first: -1, end: -1, next: -1 })
+  used = tree.build(edit bodies, edit cubes, settings.opening_angle)
+  walk_tree(bodies, edit pulls, cubes[..used], settings)
+
+  slow = 0.1 * (pulls.map(pull => -pull.potential).min() else 0.0).sqrt()
+  for edit each in moving { each.velocity = each.velocity.times(slow) }
+
+  numbers = packed(moving)
+  frame = Remnant.of(view(numbers), bodies).velocity
+  for at, body in bodies {
+    if body.mass > 0.0 { continue }
+
+    heading = stars[body.star].velocity
+    wanted = speed(body.star) * (-2.0 * pulls[at].potential).sqrt()
+    moving[body.star].velocity = frame.plus(heading.times(wanted / heading.length()))
+  }
+
+  moving
+}
+
+// A bound that's deeper than its potential by a few billionths would keep a star that escapes.
+fn expect_close_fates(placed: [Star], settings: Settings) {
+  stars = near_escape(placed, settings, star => if star % 8 == 0 { 1.0 - 1e-9 } else { 1.0 + 1e-9 })
+  numbers = packed(stars)
+  var bodies = bodies_of(stars)
+  held = expect_same_round(view(numbers), edit bodies, settings)
+  expect bodies[..held].all(body => body.mass > 0.0 or body.star % 8 == 0)
+  expect bodies[held..].all(body => body.mass == 0.0 and body.star % 8 != 0)
+}
+
+test "no star that barely escapes is held, and none that's barely held is dropped" (
+  shape: Shape,
+  seed: Int,
+) {
+  set_time_limit(120s)
+  var rng = random.new(seed)
+  offset = Vector(F64(10.0).powi(rng.below(12)), 0.0, 0.0)
+  stars = moved(in_several_parts(shape, seed), offset, zero)
+  expect_close_fates(stars, any_settings(stars, edit rng))
+}
+
+test "no star that barely escapes is held, where its bound is nearly its potential" (seed: Int) {
+  set_time_limit(120s)
+  var rng = random.new(seed)
+  offset = if rng.chance(0.5) { 0.0 } else { F64(10.0).pow(9.0 + 6.0 * rng.float()) }
+  stars = moved(knots(edit rng), Vector(offset, 0.0, 0.0), zero)
+  expect_close_fates(stars, Settings {
+    ..any_settings(stars, edit rng),
+    opening_angle: if rng.chance(0.3) { 0.0 } else { 2.0 * rng.float() },
+  })
+}
+
+// Here the last bits of the mean velocity decide, in whichever part the star is.
+test "a star at just its escape speed meets the same fate as it does the long way" (
+  shape: Shape,
+  seed: Int,
+) {
+  set_time_limit(120s)
+  var rng = random.new(seed)
+  placed = in_several_parts(shape, seed)
+  settings = any_settings(placed, edit rng)
+  rarity = 1 << rng.below(8)
+  stars = near_escape(placed, settings, star => if star % rarity == 0 { 1.0 } else { 0.5 })
+
+  numbers = packed(stars)
+  var bodies = bodies_of(stars)
+  _ = expect_same_round(view(numbers), edit bodies, settings)
 }
 
 test "the shortcut dissolves a hot galaxy of several parts as the long way does" {

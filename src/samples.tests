@@ -67,6 +67,22 @@ fn place(shape: Shape, index: Int, edit rng: random.Rng) -> Vector {
   }
 }
 
+// A few knots of sixteen stars within 1 of the origin, and many of tracers around them. A knot
+// walks as one group, and so small a group has a bound that's nearly its whole depth.
+pub fn knots(edit rng: random.Rng) -> List<Star> {
+  var stars = List<Star>()
+  heavy = 1 + rng.below(3)
+  for knot in 0..80 {
+    distance = if knot < heavy { rng.float() } else { F64(10.0).pow(2.5 * rng.float().powi(2)) }
+    radius = distance * F64(10.0).pow(-0.7 - 3.0 * rng.float())
+    mass = if knot < heavy { 0.1 + rng.float() } else { 0.0 }
+    center = direction(edit rng).times(distance)
+    stars.append(moved(cloud(16, mass, radius, 1.0, edit rng), center, zero))
+  }
+
+  stars
+}
+
 // A Plummer sphere in equilibrium at the origin, for G = 1, after Aarseth, Henon and Wielen (1974).
 pub fn plummer(count: Size, star_mass: F64, radius: F64, edit rng: random.Rng) -> List<Star> {
   List.filled_by(count, _ => {

@@ -144,6 +144,74 @@ static void test_threads_and_dirty_scratch_change_nothing(bool is_stripped) {
   universe_free(&alone);
 }
 
+// Checks each bound star by a direct sum over the others, and returns how many it checked.
+static size_t check_bound_stars(const Universe *u) {
+  size_t checked = 0;
+  for (size_t star = 0; star < u->count; star++) {
+    if (!u->is_bound.data[star]) continue;
+
+    Star own = u->stars[star];
+    gravity_Vector momentum = {0, 0, 0};
+    double mass = own.mass, depth = 0, softening = u->settings.softening;
+    for (size_t i = 0; i < u->count; i++) {
+      Star other = u->stars[i];
+      if (i == star || !u->is_bound.data[i] || other.home != own.home) continue;
+
+      gravity_Vector offset = other.position;
+      advance(&offset, own.position, -1);
+      double distance = length(offset.x, offset.y, offset.z);
+      depth += other.mass / sqrt(distance * distance + softening * softening);
+      mass += other.mass;
+      advance(&other.velocity, own.velocity, -1);
+      advance(&momentum, other.velocity, other.mass);
+    }
+
+    double speed = length(momentum.x, momentum.y, momentum.z) / mass;
+    assert(speed * speed / 2 <= u->settings.gravitational_constant * depth * (1 + 1e-11));
+    checked++;
+  }
+  return checked;
+}
+
+// Galaxies of up to four parts, some too hot to hold more than a core, at softenings from 1e-4 to 3.
+static void test_bound_stars_hold_each_other(void) {
+  size_t checked = 0, count = 0;
+  for (int draw = 0; draw < 48; draw++) {
+    Universe u = galaxies(600 + 150 * draw);
+    srand48(draw);
+    u.settings = (gravity_Settings){.gravitational_constant = 0.3 + 0.7 * drand48(),
+                                    .softening = pow(10, 0.5 - 4.5 * drand48()),
+                                    .opening_angle = 0};
+    if (draw % 4 == 3) scatter_lost_stars(&u);
+    assert(find_bound(&u).kind == gravity_NothingOrProblem_ok);
+    checked += check_bound_stars(&u), count += u.count;
+    universe_free(&u);
+  }
+  assert(checked > count / 4 && checked < count * 3 / 4);
+}
+
+// One star in four is a tracer at a billionth above its escape speed, in a galaxy with as many parts
+// as the shortcut allows. The first round of stripping has the same tree as `accelerate`.
+static void test_no_star_that_barely_escapes_is_bound(double softening) {
+  Universe u = galaxies(200000);
+  u.settings.softening = softening;
+  for (size_t i = 0; i < u.count; i++) {
+    u.stars[i].home = 0;
+    u.stars[i].velocity = (gravity_Vector){0, 0, 0};
+    if (i % 8 < 2) u.stars[i].mass = 0;
+  }
+
+  assert(accelerate(&u).kind == gravity_EnergyOrProblem_ok);
+  for (size_t i = 0; i < u.count; i++) {
+    double speed = (1 + 1e-9) * sqrt(-2 * u.energies.data[i].potential);
+    if (u.stars[i].mass == 0) u.stars[i].velocity = around(u.stars[i].velocity, speed);
+  }
+
+  assert(find_bound(&u).kind == gravity_NothingOrProblem_ok);
+  for (size_t i = 0; i < u.count; i++) assert(u.is_bound.data[i] == (u.stars[i].mass > 0));
+  universe_free(&u);
+}
+
 static void test_a_million_stars(void) {
   Universe u = galaxies(1000000);
   u.cubes.size = u.count / 2;
@@ -202,6 +270,10 @@ int main(void) {
   test_running_out_of_cubes(true);
   test_threads_and_dirty_scratch_change_nothing(false);
   test_threads_and_dirty_scratch_change_nothing(true);
+  test_bound_stars_hold_each_other();
+  test_no_star_that_barely_escapes_is_bound(1e-4);
+  test_no_star_that_barely_escapes_is_bound(0.05);
+  test_no_star_that_barely_escapes_is_bound(3);
   test_a_million_stars();
   test_a_core_among_a_million_stars();
   test_a_million_stars_at_one_position();
