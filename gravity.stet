@@ -15,7 +15,7 @@ import ./src/remnant { Remnant }
 import ./src/rules { are_answers }
 import ./src/settings { Settings }
 import ./src/stars { Stars, has_each_once, stars_per_task }
-import ./src/tree { Cube, Order }
+import ./src/tree { Cube }
 import ./src/vector { Vector }
 
 // This many cubes for each star are enough, wherever the stars are. Galaxies take about 0.3.
@@ -124,8 +124,6 @@ export fn find_bound(
 
   mark(stars, bodies[..bound], edit is_bound)
   galaxies.summarize(stars, homes, bodies[..bound], edit remnants)
-  spec order = Order { bodies: bodies[..bound] }
-  prove are_marked(is_bound, stars, order.bodies)
 }
 
 inline fn mark(stars: Stars, bound: [Body], edit is_bound: [Bool]) {
@@ -133,11 +131,7 @@ inline fn mark(stars: Stars, bound: [Body], edit is_bound: [Bool]) {
   claim are_marked(is_bound, stars, bound)
 
   is_bound[..stars.count].fill(false)
-  for at, body in bound {
-    invariant are_marked(is_bound, stars, bound[..at])
-
-    is_bound[body.star] = true
-  }
+  for body in bound { is_bound[body.star] = true }
 }
 
 // Copies the stars into scratch space.

@@ -11,8 +11,8 @@ import ./problem { Problem }
 import ./places { lanes }
 import ./rules { are_answers, is_pull_on }
 import ./settings { Settings }
-import ./stars { Stars, has_each_once, stars_per_task }
-import ./tree { Cube, Order, is_tree_of }
+import ./stars { Stars, stars_per_task }
+import ./tree { Cube, is_tree_of }
 import ./vector { Vector }
 import ./walk { walk_from }
 import ./window { Window, is_intact }
@@ -69,7 +69,6 @@ pub fn find(
   var total = Energy { kinetic: 0.0, potential: 0.0 }, overflowing: Int? = none
   var first = 0
   while first < bodies.size {
-    invariant first == bodies.size or first % lanes == 0
     invariant is_intact(bodies, sorted, first) and have_same_stars(bodies, sorted)
     invariant overflowing is not none
       or (total.is_finite()
@@ -84,7 +83,6 @@ pub fn find(
     )
     fetch_velocities(stars, edit bodies[first..end])
     for at in first..end {
-      invariant is_intact(bodies, sorted, end) and have_same_stars(bodies, sorted)
       invariant every k in at..end { has_velocity(bodies[k], stars) }
       invariant overflowing is not none
         or (total.is_finite()
@@ -154,11 +152,6 @@ pub fn write(stars: Stars, bodies: [Body], edit accelerations: [Vector], edit en
 
   size = max(stars_per_task, bodies.size.ceil_div(writers))
   parallel.each_index(bodies.size.ceil_div(size), part => {
-    invariant are_written(bodies, 0, accelerations, energies, part * size)
-    invariant every star in 0..min(part * size, stars.count) {
-      identical(energies[star].kinetic, stars.kinetic_for(star))
-    }
-
     write_range(
       stars,
       bodies,
@@ -185,9 +178,6 @@ fn write_range(
 
   var picked = [0; block_size], block = 0
   while block < bodies.size {
-    invariant 0 <= block <= bodies.size
-    invariant are_written(bodies[..block], first, accelerations, energies, energies.size)
-
     end = min(block + block_size, bodies.size)
     count = pick(bodies, block, end, first, first + energies.size, edit picked)
     for at in picked[..count] {
@@ -210,8 +200,6 @@ fn write_range(
   }
 
   for at in 0..energies.size {
-    invariant are_written(bodies, first, accelerations, energies, energies.size)
-
     energies[at].kinetic = kinetic_energy(stars.velocities.at(first + at))
   }
 }
@@ -261,8 +249,4 @@ pub proof fn are_all_written(
   claim every star in 0..count {
     accelerations[star].is_finite() and energies[star].is_finite()
   }
-
-  has_each_once(stars, sorted)
-  order = Order { bodies: sorted }
-  prove is_permutation(order.bodies, stars.bodies())
 }

@@ -81,25 +81,12 @@ pub inline fn Batch.push(edit self, source: Source, end: ProofOnly<Int>, targets
   // A tracer adds nothing, even at no distance, where the formula would give a NaN.
   @size = at + Int((source.mass != 0.0) & (targets != 0))
   @pushed = proof_only(@pushed + [Entry { share: Share { source, end }, targets }])
-  prove every group in 0..lanes {
-    identical(listed(group, @sources, @targets, at), listed(group, old @sources, old @targets, at))
-  } by {
-    lists_alike(group, @sources, @targets, old @sources, old @targets, at)
-  }
 }
 
 pub inline fn Batch.pad(edit self) {
   claim @is_padded() and identical(@pushed, old @pushed) and identical(@cleared, old @cleared)
 
   @targets[@size..].fill(0)
-  prove every group in 0..lanes {
-    identical(
-      listed(group, @sources, @targets, @size),
-      listed(group, @sources, old @targets, @size),
-    )
-  } by {
-    lists_alike(group, @sources, @targets, @sources, old @targets, @size)
-  }
 }
 
 pub inline fn Batch.blocks(self) -> Int { @size.ceil_div(block_size) }
@@ -122,24 +109,4 @@ pub proof fn passes_over(batch: Batch, from: Int, to: Int, group: Int) {
   require 0 <= from <= to <= batch_size
   require every at in from..to { not has_bit(batch.targets[at], group) }
   claim identical(batch.before(to, group), batch.before(from, group))
-}
-
-proof fn lists_alike(
-  group: Int,
-  sources: [Source],
-  targets: [Groups],
-  old_sources: [Source],
-  old_targets: [Groups],
-  count: Int,
-) {
-  require sources.size == batch_size, targets.size == batch_size, 0 <= count <= batch_size
-  require old_sources.size == batch_size, old_targets.size == batch_size
-  require every at in 0..count {
-    identical(sources[at], old_sources[at]) and targets[at] == old_targets[at]
-  }
-
-  claim identical(
-    listed(group, sources, targets, count),
-    listed(group, old_sources, old_targets, count),
-  )
 }

@@ -59,7 +59,6 @@ pub inline fn Extent.of(bodies: [Body]) -> Extent {
   start = [origin.x, origin.y, origin.z, 0.0]
   var low = copy start, high = copy start, moment = [0.0; 4], second = [0.0; 4], mass = 0.0
   for at, body in bodies {
-    invariant identical(mass, total_mass(bodies[..at]))
     invariant identical(Vector(moment[0], moment[1], moment[2]), moment_about(origin, bodies[..at]))
 
     bodies.prefetch(at + 32)

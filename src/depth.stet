@@ -75,7 +75,6 @@ pub simd fn Bounds.of(
   var weights = [0.0; lanes], excess = [0.0; lanes], slope = Places {}, curve = [0.0; lanes]
   var at = 0
   loop {
-    invariant 0 <= at < cubes.size
     decreases (bodies.size - cubes[at].first, cubes.size - at)
 
     cube = cubes[at]

@@ -6,7 +6,7 @@ import ./body { Body, have_distinct_stars, have_same_stars, max_bodies, stars_of
 import ./core { find_core }
 import ./group { Pull }
 import ./problem { Problem }
-import ./remnant { Remnant, are_bound, holds_nothing, remnant_of }
+import ./remnant { Remnant, are_bound, remnant_of }
 import ./settings { Settings }
 import ./stars { Stars, Strided, are_restored, are_still_known, stars_per_task }
 import ./tree { Cube, Order }
@@ -84,7 +84,6 @@ pub fn strip_each(
 
   sort_by_home(stars, homes, edit bodies)
   proof permutation_distinct(bodies, old bodies, body => body.star)
-  proof none_is_held(stars, homes, settings)
 
   spec sorted = bodies
   var first = 0, bound = 0
@@ -103,7 +102,6 @@ pub fn strip_each(
     proof keeps_members(bodies[first..end], sorted[first..end], held, home, homes)
     proof holds_another(kept, core, home, stars, homes, settings)
     bodies.copy_items(first, bound, held)
-    prove identical(bodies[..bound + held], kept + core)
     (first, bound) = (end, bound + held)
   }
 
@@ -142,25 +140,17 @@ pub fn summarize(stars: Stars, homes: Homes, bound: [Body], edit remnants: [Remn
   }
 
   remnants.fill(Remnant {})
-  prove every galaxy: Int {
-    identical(remnant_of(stars, members(galaxy, [], homes)), Remnant {})
-  }
 
   var first = 0
   while first < bound.size {
-    invariant 0 <= first <= bound.size
-    invariant first == bound.size
-      or are_before(bound[..first], home_of(homes, bound[first].star), homes)
     invariant every galaxy, remnant in remnants {
       identical(remnant, remnant_of(stars, members(galaxy, bound[..first], homes)))
     }
 
     end = first + galaxy_size(homes, bound[first..])
     home = homes.at(bound[first].star)
-    prove home == home_of(homes, bound[first].star)
     remnants[home] = Remnant.of(stars, bound[first..end])
     proof adds_galaxy(bound[..first], bound[first..end], home, homes)
-    prove identical(bound[..end], bound[..first] + bound[first..end])
     first = end
   }
 }
@@ -226,11 +216,7 @@ inline fn is_in_order(bodies: [Body], homes: Homes) -> Bool {
   claim if result { are_sorted(bodies, homes) }
 
   for at in 1..max(1, bodies.size) {
-    invariant are_sorted(bodies[..min(at, bodies.size)], homes)
-
-    (before, home) = (homes.at(bodies[at - 1].star), homes.at(bodies[at].star))
-    prove before == home_of(homes, bodies[at - 1].star) and home == home_of(homes, bodies[at].star)
-    if home < before { return false }
+    if homes.at(bodies[at].star) < homes.at(bodies[at - 1].star) { return false }
   }
 
   true
@@ -240,24 +226,14 @@ fn reload(stars: Stars, edit bodies: [Body]) {
   proved require stars.knows_all(bodies) and stars.count <= max_bodies
   claim stars.has_all(bodies) and have_same_stars(bodies, old bodies)
 
-  for at, edit body in bodies {
-    invariant stars.has_all(bodies[..at]) and have_same_stars(bodies, old bodies)
-
-    body = stars.body(body.star)
-  }
+  for edit body in bodies { body = stars.body(body.star) }
 }
 
 fn store_homes(homes: Homes, edit bodies: [Body]) {
   proved require have_homes(bodies, homes)
   claim hold_homes(bodies, homes) and have_same_stars(bodies, old bodies)
 
-  for at, edit body in bodies {
-    invariant hold_homes(bodies[..at], homes) and have_same_stars(bodies, old bodies)
-
-    home = homes.at(body.star)
-    prove home == home_of(homes, body.star)
-    body.mass = F64(home)
-  }
+  for edit body in bodies { body.mass = F64(homes.at(body.star)) }
 }
 
 proof fn keeps_order(a: i32, b: i32) { claim (F64(a) < F64(b)) == (a < b) }
@@ -311,7 +287,6 @@ fn galaxy_size(homes: Homes, bodies: [Body]) -> Int {
   claim result == bodies.size or first_home < home_of(homes, bodies[result].star)
 
   home = homes.at(bodies[0].star)
-  prove every body in bodies { homes.at(body.star) == home_of(homes, body.star) }
   1 + bodies[1..].partition_point(body => homes.at(body.star) == home)
 }
 

@@ -65,16 +65,6 @@ pub simd fn Sums.add_batch(
   var gaps = Gaps {}, last: Source? = none
   spec var summed: List<Source> = []
   for block in 0..batch.blocks() {
-    invariant sums.has_added(self, summed, first, members, softening_squared)
-    invariant is_late(
-      last,
-      gaps,
-      summed,
-      batch.before(block * block_size, group),
-      members,
-      softening_squared,
-    )
-
     var pending = batch.block(block, u16(1) << group)
     spec start = block * block_size
     spec var from = start
@@ -87,9 +77,6 @@ pub simd fn Sums.add_batch(
       invariant is_late(last, gaps, summed, batch.before(from, group), members, softening_squared)
 
       at = block * block_size + first_set_bit(pending)
-      prove every k in from..at {
-        not has_bit(pending, k - start) and not has_bit(batch.targets[k], group)
-      }
 
       proof passes_over(batch, from, at, group)
       source = batch.sources[at]
@@ -99,10 +86,6 @@ pub simd fn Sums.add_batch(
       spec from = at + 1
       (gaps, last) = (next, source)
       pending = clear_first_set_bit(pending)
-    }
-
-    prove every k in from..start + block_size {
-      not has_bit(pending, k - start) and not has_bit(batch.targets[k], group)
     }
 
     proof passes_over(batch, from, start + block_size, group)

@@ -123,7 +123,6 @@ simd fn scores(
 
   var score = [0.0; lanes], done = [0; lanes], at = 0
   loop {
-    invariant 0 <= at < cubes.size
     decreases (sample.size - cubes[at].first, cubes.size - at)
 
     cube = cubes[at]

@@ -8,7 +8,7 @@ import ./body { Body }
 import ./places { Gaps, Places, Row, lanes, refined }
 import ./rules { deepened, deepens_in_turn, gives_potential_on, is_potential_on, with_mass }
 import ./settings { Settings }
-import ./team { Team, sets_out }
+import ./team { Team }
 import ./tree { Cube, is_tree_of }
 import ./window { Window }
 
@@ -139,12 +139,9 @@ fn Survey.walk(edit self, bodies: [Body], cubes: [Cube], settings: Settings) {
       )
   }
 
-  proof sets_out(@team, bodies, cubes)
   softening_squared = settings.softening * settings.softening
   var batch = Batch()
   while not @team.is_finished {
-    invariant @team.has_groups_of(old @team) and @team.has_given(batch.pushed, bodies, cubes)
-    invariant every k in 0..lanes { @rows[k].has_bodies_of((old @rows)[k]) }
     invariant every k in 0..@count.ceil_div(lanes) {
       @rows[k].has_summed(batch.pushed, softening_squared)
     }
@@ -153,7 +150,6 @@ fn Survey.walk(edit self, bodies: [Body], cubes: [Cube], settings: Settings) {
 
     @team.next_batch(Window.whole(bodies), cubes, edit batch)
     for at in 0..@count.ceil_div(lanes) {
-      invariant every k in 0..lanes { @rows[k].has_bodies_of((old @rows)[k]) }
       invariant every k in 0..@count.ceil_div(lanes) {
         @rows[k].has_summed(if k < at { batch.pushed } else { batch.cleared }, softening_squared)
       }
@@ -191,16 +187,6 @@ simd fn Probes.add_batch(edit self, batch: Batch, softening_squared: F64) {
   for lane in 0..lanes { potential[lane] = @potential[lane] }
 
   for block in 0..batch.blocks() {
-    invariant @is_late(
-      potential,
-      gaps,
-      last,
-      last_targets,
-      batch,
-      block * block_size,
-      softening_squared,
-    )
-
     var pending = batch.block(block, @groups)
     spec start = block * block_size
     spec var from = start
@@ -212,9 +198,6 @@ simd fn Probes.add_batch(edit self, batch: Batch, softening_squared: F64) {
       invariant @is_late(potential, gaps, last, last_targets, batch, from, softening_squared)
 
       at = block * block_size + first_set_bit(pending)
-      prove every k in from..at {
-        not has_bit(pending, k - start) and batch.targets[k] & @groups == 0
-      }
 
       proof skips(self, batch, from, at, softening_squared)
       (source, targets) = (batch.sources[at], batch.targets[at])
@@ -224,10 +207,6 @@ simd fn Probes.add_batch(edit self, batch: Batch, softening_squared: F64) {
       proof steps(self, potential, gaps, batch, at, softening_squared)
       spec from = at + 1
       pending = clear_first_set_bit(pending)
-    }
-
-    prove every k in from..start + block_size {
-      not has_bit(pending, k - start) and batch.targets[k] & @groups == 0
     }
 
     proof skips(self, batch, from, start + block_size, softening_squared)

@@ -179,7 +179,6 @@ fn drop_escapers(stars: Stars, edit bodies: [Body], edit pulls: [Pull]) -> Int f
 
   var held = bodies.size
   loop {
-    invariant held < bodies.size or (identical(bodies, old bodies) and identical(pulls, old pulls))
     decreases held
 
     remaining = drop_worst(stars, edit bodies[..held], edit pulls[..held])
@@ -261,8 +260,4 @@ fn mean_escape_energy(stars: Stars, bodies: [Body], pulls: [Pull], frame: Vector
 inline fn orbital_energy(stars: Stars, body: Body, pull: Pull, frame: Vector) -> F64 {
   own = Energy.of_star(stars.velocities.at(body.star).minus(frame), pull)
   own.kinetic + own.potential
-}
-
-pub proof fn holds_nothing(stars: Stars, settings: Settings) {
-  claim are_bound([], stars, settings) and identical(remnant_of(stars, []), Remnant {})
 }

@@ -53,7 +53,6 @@ pub fn remove_dropped(stars: Stars, edit bodies: [Body], edit pulls: [Pull]) -> 
   first = pulls.find_where(is_dropped) else return bodies.size
   kept = list_dropped(stars, first, edit bodies, edit pulls)
   replay_all(edit pulls[..bodies.size - kept], edit bodies[kept..], kept)
-  prove identical(stars_of(bodies), stars_of(bodies[..kept]) + stars_of(bodies[kept..]))
   proof are_still_known(stars, bodies, old bodies)
 
   spec sorted = bodies
@@ -64,7 +63,6 @@ pub fn remove_dropped(stars: Stars, edit bodies: [Body], edit pulls: [Pull]) -> 
     bodies[at] = stars.body(bodies[at].star)
   }
 
-  prove identical(stars_of(bodies), stars_of(sorted))
   proof are_restored(stars, bodies, old bodies)
   kept
 }
@@ -108,15 +106,12 @@ inline fn replay_all(edit removals: [Pull], edit slots: [Body], kept: Size) {
 
   var end = slots.size, pass = 0
   while end > 0 {
-    invariant 0 <= end <= slots.size and 0 <= pass
-    invariant every removal in removals[..end] { pass <= pass_of(removal) }
     invariant is_permutation(
       stars_listed(removals[..end]) + stars_of(slots[end..]),
       stars_listed(old removals),
     )
     decreases max_bodies + 1 - pass
 
-    prove pass <= pass_of(removals[0])
     count = removals[..end].count(pull => Removal.unpack(pull).pass == pass)
     replay(pass, edit removals[..end], kept + end, edit slots[end - count..end])
     prove identical(
@@ -201,8 +196,6 @@ inline fn Queue.turn(edit self, edit slots: [Body], steps: Int) {
   if @size == 0 { return }
 
   for _ in 0..(if steps < @size { steps } else { steps % @size }) {
-    invariant @is_in(slots) and is_permutation(@stars, old @stars)
-
     slots[@tail].star = slots[@head].star
     (@head, @tail) = (after(@head, slots), after(@tail, slots))
     @stars = proof_only(@stars[1..] + @stars[..1])

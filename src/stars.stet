@@ -158,13 +158,6 @@ pub proof fn has_each_once(stars: Stars, bodies: [Body]) {
   require stars.is_readable(), stars.count <= max_bodies, is_permutation(bodies, stars.bodies())
   claim stars.has_all(bodies) and have_distinct_stars(bodies) and bodies.size == stars.count
   claim every star in 0..stars.count { bodies.any(body => body.star == star) }
-
-  permutation_distinct(bodies, stars.bodies(), body => body.star)
-  prove every star in 0..stars.count {
-    stars.bodies()[star].star == star and bodies.any(body => body.star == star)
-  } by {
-    permutation_all(stars.bodies(), bodies, body => body.star != star)
-  }
 }
 
 // True copies of the same stars are the same bodies.
@@ -181,9 +174,4 @@ pub proof fn are_restored(stars: Stars, bodies: [Body], before: [Body]) {
 pub proof fn are_still_known(stars: Stars, bodies: [Body], before: [Body]) {
   require stars.knows_all(before), is_permutation(stars_of(bodies), stars_of(before))
   claim stars.knows_all(bodies)
-
-  permutation_all(stars_of(bodies), stars_of(before), star => 0 <= star < stars.count)
-  prove every at, body in bodies {
-    stars_of(bodies)[at] == body.star and 0 <= body.star < stars.count
-  }
 }

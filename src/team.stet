@@ -9,7 +9,7 @@ import masks { bitmask_x16, clear_first_set_bit, first_set_bit }
 import ./batch { Batch, Entry, Groups, Source, batch_size, shares_for }
 import ./body { Body, max_bodies }
 import ./places { Places, is_within_reach, lanes }
-import ./rules { Share, is_fair, each_alone, starts_fair, stays_fair, stays_fair_alone }
+import ./rules { Share, is_fair, each_alone, stays_fair_alone }
 import ./tree { Cube, PointMass, is_tree_of, max_leaf_bodies, no_cube }
 import ./window { Window }
 
@@ -115,8 +115,6 @@ pub simd fn Team.next_batch(edit self, window: Window, cubes: [Cube], edit batch
   var done = @done, at = @at
   batch.clear()
   while batch.size < batch_size - max_leaf_bodies {
-    invariant 0 <= at < cubes.size and identical(batch.cleared, (old batch).pushed)
-    invariant not @is_finished
     invariant (at == @at and batch.size == 0) or is_past(at, false, @at, cubes)
     invariant every k in 0..@size {
       is_walking(shares_for(k, batch.pushed), @firsts[k], done[k], bodies, cubes, cubes[at])
@@ -210,17 +208,6 @@ inline fn push_bodies(edit batch: Batch, window: Window, leaf: Cube, targets: Gr
   claim has_pushed(batch.pushed, (old batch).pushed, window.bodies, leaf.first, leaf.end, targets)
 
   for first in leaf.first..leaf.end {
-    invariant batch.size <= (old batch).size + first - leaf.first
-    invariant identical(batch.cleared, (old batch).cleared)
-    invariant has_pushed(
-      batch.pushed,
-      (old batch).pushed,
-      window.bodies,
-      leaf.first,
-      first,
-      targets,
-    )
-
     body = window.at(first)
     source = Source { position: body.position, mass: body.mass, first }
     batch.push(source, proof_only(first + 1), targets)

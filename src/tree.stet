@@ -150,10 +150,11 @@ fn grow<n>(edit bodies: [Body], edit cubes: [Cube], opening_angle: F64) -> Int f
   cubes[0] = Cube { first: 0, end: bodies.size, next: no_cube }
   var splits = [Split {}; n], at = 0, used = 1
   while at < used {
+    // The cubes before `at` are finished, and the others have no children yet.
     invariant 0 <= at <= used <= cubes.size
-    invariant is_growing(cubes[..used], bodies.size) and parents_are_measured(cubes[..used], bodies)
-    invariant every k in 0..at { not needs_split(cubes[k]) }
-    invariant every k in at..used { cubes[k].child == no_cube }
+      and is_growing(cubes[..used], bodies.size)
+      and (every k in 0..at { not needs_split(cubes[k]) })
+      and every k in at..used { cubes[k].child == no_cube }
     decreases cubes.size - at
 
     (count, end) = list_splits(cubes[..used], at, edit splits, proof_only(bodies.size))
@@ -260,8 +261,6 @@ fn list_splits(
 
   var count = 0, end = 0
   for at in from..cubes.size {
-    invariant 0 <= count <= min(splits.size, at - from) and 0 <= end <= body_count
-    invariant at > from or end == 0
     invariant are_in_order(splits[..count], 0, end) and are_pending(splits[..count], cubes, at)
 
     cube = cubes[at]
@@ -352,8 +351,6 @@ simd fn split_each(edit bodies: [Body], base: Size, edit splits: [Split], openin
   proof none_has_moved(splits, bodies, base)
   for at, edit each in splits {
     invariant are_cut(splits[..at], (old splits)[..at], bodies, base)
-    invariant identical(splits[at..], (old splits)[at..])
-    invariant are_moved_within(old splits, bodies, old bodies, base)
 
     spec (before, first, end) = (bodies, each.first - base, each.end - base)
     edit inside = bodies[each.first - base..each.end - base]
@@ -363,12 +360,6 @@ simd fn split_each(edit bodies: [Body], base: Size, edit splits: [Split], openin
     proof {
       stands_for_order(each.point, Order { bodies: before[first..end] }, bodies[first..end])
       moves_within(old splits, at, bodies, before, old bodies, base)
-      prove every done in (old splits)[..at] {
-        identical(
-          bodies[done.first - base..done.end - base],
-          before[done.first - base..done.end - base],
-        )
-      }
     }
   }
 }
@@ -395,7 +386,6 @@ simd fn measure_each_leaf(bodies: [Body], edit cubes: [Cube], opening_angle: F64
 
     inside = bodies[cube.first..cube.end]
     cube.point = point_mass(Extent.of(inside), opening_angle)
-    proof stands_for_order(cube.point, Order { bodies: inside }, inside)
   }
 }
 
@@ -432,12 +422,9 @@ fn add_splits(
   var free = used
   for at, each in splits {
     invariant used <= free <= cubes.size and is_growing(cubes[..free], bodies.size)
-    invariant parents_are_measured(cubes[..free], bodies)
     invariant are_pending(splits[at..], cubes[..free], end)
-    invariant every k in end..free { cubes[k].child == no_cube }
 
     spec before = cubes[..free]
-    proof has_room_to_split(before, each.cube, bodies.size)
     free = add_children(edit cubes, free, each)
     proof keeps_growing(before, cubes[..free], each.cube, bodies.size)
   }

@@ -6,11 +6,10 @@ import ./group { Pull, Sums }
 import ./places { Places, lanes }
 import ./problem { Problem }
 import ./rules {
-  added, adds_in_turn, each_alone, gives_pull_on, is_pull_on, no_pull, pull_of, starts_fair,
-  stays_fair_alone, with_mass,
+  added, adds_in_turn, each_alone, gives_pull_on, is_pull_on, no_pull, stays_fair_alone, with_mass,
 }
 import ./settings { Settings }
-import ./team { Team, sets_out }
+import ./team { Team }
 import ./tree { Cube, is_tree_of }
 import ./window { Window }
 
@@ -46,8 +45,6 @@ pub fn walk_from(window: Window, edit pulls: [Pull], cubes: [Cube], settings: Se
 
   (first, bodies) = (window.first, window.scratch)
   if 0 < bodies.size <= lanes and first == 0 {
-    prove identical(bodies, window.bodies)
-
     // One group opens every cube, and setting up a team would take longer than the sums.
     pull_on_lone_group(bodies, edit pulls, settings)
   } else {
@@ -70,7 +67,6 @@ inline fn pull_on_lone_group(bodies: [Body], edit pulls: [Pull], settings: Setti
   claim are_pulls(pulls, 0, bodies, settings)
 
   sums = Sums.of_lone_group(bodies, settings.softening * settings.softening)
-  proof starts_fair(bodies, 0, lanes)
   proof stays_fair_alone([], 0, bodies.size, bodies, 0, lanes)
   for at in 0..pulls.size {
     pulls[at] = sums.at(at).times(settings.gravitational_constant)
@@ -99,11 +95,10 @@ fn pull_on_team(
     team.add_group(window, first + group * lanes)
   }
 
-  proof sets_out(team, bodies, cubes)
   softening_squared = settings.softening * settings.softening
-  spec formed = team
   while not team.is_finished {
-    invariant team.has_groups_of(formed) and team.has_given(batch.pushed, bodies, cubes)
+    // Each group's shares so far are fair, and its sums have just those.
+    invariant team.has_given(batch.pushed, bodies, cubes)
     invariant every k in 0..team.size {
       sums[k].has_added(
         Sums {},
@@ -153,8 +148,6 @@ fn pull_on_team(
 
     pulls[at] = sums[at / lanes].at(at % lanes).times(settings.gravitational_constant)
     spec (shares, start) = (shares_for(at / lanes, batch.pushed), first + at / lanes * lanes)
-    prove identical(team.members[at / lanes].at(at % lanes), bodies[first + at].position)
-    prove identical(pulls[at], pull_of(shares, bodies[first + at].position, first + at, settings))
     proof gives_pull_on(shares, first + at, bodies, start, start + lanes, settings)
   }
 }

@@ -10,21 +10,10 @@ spec fn are_before(bodies: [Body], home: Int, homes: Homes) -> Bool {
   every body in bodies { home_of(homes, body.star) < home }
 }
 
-proof fn none_is_held(stars: Stars, homes: Homes, settings: Settings) {
-  require stars.has_all([])
-  claim are_held([], stars, homes, settings)
-
-  holds_nothing(stars, settings)
-  prove every galaxy: Int { members(galaxy, [], homes).is_empty() }
-}
-
 proof fn keeps_members(bodies: [Body], before: [Body], held: Int, home: Int, homes: Homes) {
   require is_permutation(bodies, before), 0 <= held <= bodies.size
   require have_distinct_stars(before), are_from(before, home, homes)
   claim have_distinct_stars(bodies[..held]) and are_from(bodies[..held], home, homes)
-
-  permutation_distinct(bodies, before, body => body.star)
-  permutation_all(bodies, before, body => home_of(homes, body.star) == home)
 }
 
 proof fn adds_galaxy(kept: [Body], core: [Body], home: Int, homes: Homes) {
@@ -35,7 +24,6 @@ proof fn adds_galaxy(kept: [Body], core: [Body], home: Int, homes: Homes) {
       if galaxy == home { core } else { members(galaxy, kept, homes) },
     )
   } by {
-    unfold members(galaxy, kept + core, homes)
     unfold members(galaxy, kept, homes)
   }
 }
@@ -52,6 +40,4 @@ proof fn holds_another(
   require are_held(kept, stars, homes, settings), are_sorted(kept, homes)
   require stars.has_all(core), have_distinct_stars(core), is_held(core, stars, settings)
   claim are_held(kept + core, stars, homes, settings) and are_sorted(kept + core, homes)
-
-  adds_galaxy(kept, core, home, homes)
 }

@@ -101,15 +101,6 @@ proof fn names_group(number: Int) {
 
   spec group = u64(u16(1) << number)
   claim is_group(group) and number_of(group) == number and has_bit(group, number)
-
-  unfold number_of(group)
-}
-
-proof fn tests_bit(group: u64, targets: Groups) {
-  require is_group(group)
-  claim (group & u64(targets) != 0) == has_bit(targets, number_of(group))
-
-  unfold is_group(group)
 }
 
 proof fn skips(row: Probes, batch: Batch, from: Int, to: Int, softening_squared: F64) {
@@ -152,15 +143,6 @@ proof fn steps(
     at + 1,
     softening_squared,
   )
-
-  prove every lane in 0..lanes {
-    if row.is_live(lane) {
-      (row.group[lane] & u64(batch.targets[at]) != 0)
-        == has_bit(batch.targets[at], number_of(row.group[lane]))
-    }
-  } by {
-    tests_bit(row.group[lane], batch.targets[at])
-  }
 }
 
 proof fn sums_batch(row: Probes, before: Probes, batch: Batch, softening_squared: F64) {

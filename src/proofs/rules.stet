@@ -2,18 +2,6 @@
 
 part of rules
 
-pub proof fn starts_fair(bodies: [Body], first: Int, end: Int) {
-  claim is_fair([], bodies, 0, first, end)
-}
-
-pub proof fn stays_fair(shares: [Share], next: Share, bodies: [Body], first: Int, end: Int) {
-  require is_fair(shares, bodies, next.source.first, first, end)
-  require next.may_pull_on(bodies, first, end)
-  claim is_fair(shares + [next], bodies, next.end, first, end)
-
-  unfold is_fair(shares, bodies, next.source.first, first, end)
-}
-
 pub proof fn stays_fair_alone(
   shares: [Share],
   from: Int,
@@ -26,12 +14,7 @@ pub proof fn stays_fair_alone(
   claim is_fair(shares + each_alone(bodies, from, to), bodies, to, first, end)
   decreases to - from
 
-  if from < to {
-    stays_fair_alone(shares, from, to - 1, bodies, first, end)
-    Body { position, mass, .. } = bodies[to - 1]
-    next = Share { source: Source { position, mass, first: to - 1 }, end: to }
-    stays_fair(shares + each_alone(bodies, from, to - 1), next, bodies, first, end)
-  }
+  if from < to { stays_fair_alone(shares, from, to - 1, bodies, first, end) }
 }
 
 pub proof fn adds_in_turn(
@@ -69,16 +52,6 @@ pub proof fn gives_pull_on(
 ) {
   require is_fair(shares, bodies, bodies.size, first, end), 0 <= first <= at < min(end, bodies.size)
   claim is_pull_on(pull_of(shares, bodies[at].position, at, settings), at, bodies, settings)
-
-  unfold is_fair(shares, bodies, bodies.size, first, end)
-  account = Account { shares }
-  prove is_fair(account.shares, bodies, bodies.size, at, at + 1)
-  unfold is_pull_on(
-    pull_of(account.shares, bodies[at].position, at, settings),
-    at,
-    bodies,
-    settings,
-  )
 }
 
 // The potential that `added` gives, for code that finds no acceleration.
@@ -149,5 +122,4 @@ pub proof fn gives_potential_on(
 
   gives_pull_on(shares, at, bodies, first, end, settings)
   deepens_as_added(with_mass(shares), bodies[at].position, at, softening_squared)
-  unfold is_potential_on(sum * settings.gravitational_constant, at, bodies, settings)
 }

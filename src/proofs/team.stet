@@ -73,15 +73,6 @@ spec fn whole_share(cube: Cube) -> Share {
   }
 }
 
-pub proof fn sets_out(team: Team, bodies: [Body], cubes: [Cube]) {
-  require team.is_of(bodies), team.is_at_start(), team.size > 0, is_tree_of(cubes, bodies)
-  claim team.has_given([], bodies, cubes)
-
-  prove every k in 0..team.size { is_walking([], team.firsts[k], 0, bodies, cubes, cubes[0]) } by {
-    starts_fair(bodies, team.firsts[k], team.firsts[k] + lanes)
-  }
-}
-
 proof fn goes_down(
   shares: [Share],
   first: Int,
@@ -102,13 +93,6 @@ proof fn goes_down(
     is_walking(shares + [whole_share(cube)], first, cube.end, bodies, cubes, cubes[cube.child])
   } else {
     is_walking(shares, first, done, bodies, cubes, cubes[cube.child])
-  }
-
-  unfold is_walking(shares, first, done, bodies, cubes, cube)
-  prove cubes[cube.child].end <= cube.end
-  if takes {
-    stays_fair(shares, whole_share(cube), bodies, first, first + lanes)
-    prove every later in cubes { not cube.first < later.first < cube.end < later.end }
   }
 }
 
@@ -140,14 +124,7 @@ proof fn goes_on(
 
   claim has_left(shares + added, first, done, bodies, cubes, cube)
 
-  unfold is_walking(shares, first, done, bodies, cubes, cube)
-  if takes {
-    stays_fair(shares, whole_share(cube), bodies, first, first + lanes)
-  }
-
   if opens {
     stays_fair_alone(shares, cube.first, cube.end, bodies, first, first + lanes)
   }
-
-  prove is_fair(shares + added, bodies, max(done, cube.end), first, first + lanes)
 }

@@ -2,14 +2,6 @@
 
 part of tree
 
-proof fn has_room_to_split(cubes: [Cube], at: Int, body_count: Int) {
-  require is_growing(cubes, body_count), 0 <= at < cubes.size
-  require cubes[at].child == no_cube, cubes[at].end - cubes[at].first >= 2
-  claim cubes.size + cubes[at].end - cubes[at].first <= 2 * body_count
-
-  prove most_to_come(cubes[..at]) >= 0 and most_to_come(cubes[at + 1..]) >= 0
-}
-
 proof fn keeps_growing(before: [Cube], cubes: [Cube], at: Int, body_count: Int) {
   require is_growing(before, body_count), adds_children(cubes, before, at)
   require before[at].child == no_cube
@@ -17,9 +9,6 @@ proof fn keeps_growing(before: [Cube], cubes: [Cube], at: Int, body_count: Int) 
 
   prove is_linked(cubes, body_count)
   prove every k in 0..before.size { k == at or may_precede(before[k], before[at]) }
-  prove is_nested(cubes)
-  prove most_to_come(cubes[..before.size])
-    == most_to_come(before) - 2 * (before[at].end - before[at].first - 1)
 }
 
 proof fn stands_for_order(point: PointMass, order: Order, bodies: [Body]) {
@@ -27,16 +16,6 @@ proof fn stands_for_order(point: PointMass, order: Order, bodies: [Body]) {
   require identical(point.mass, total_mass(order.bodies))
   require identical(point.position, center_of_mass(order.bodies))
   claim stands_for(point.position, point.mass, bodies)
-
-  unfold stands_for(point.position, point.mass, bodies)
-}
-
-proof fn stands_for_any_order(point: PointMass, bodies: [Body], before: [Body]) {
-  require stands_for(point.position, point.mass, before), is_permutation(bodies, before)
-  claim stands_for(point.position, point.mass, bodies)
-
-  unfold stands_for(point.position, point.mass, before)
-  unfold stands_for(point.position, point.mass, bodies)
 }
 
 proof fn none_has_moved(splits: [Split], bodies: [Body], base: Int) {
@@ -61,31 +40,6 @@ proof fn moves_within(
   require are_moved_within(splits, before, start, base)
 
   claim are_moved_within(splits, bodies, start, base)
-
-  unfold are_moved_within(splits, before, start, base)
-  prove every cut in 0..=bodies.size {
-    if is_between(splits, base + cut) { is_permutation(bodies[..cut], start[..cut]) }
-  } by {
-    prove is_permutation(before[..cut], start[..cut])
-    if cut <= first {
-      prove identical(bodies[..cut], before[..cut])
-    } else {
-      prove identical(bodies[end..cut], before[end..cut])
-      joins_permutations(bodies, before, 0, first, end)
-      joins_permutations(bodies, before, 0, end, cut)
-    }
-  }
-}
-
-// If two of these ranges have the same bodies as before, so has the third.
-proof fn joins_permutations(bodies: [Body], before: [Body], first: Int, middle: Int, end: Int) {
-  require 0 <= first <= middle <= end <= bodies.size, bodies.size == before.size
-  require is_permutation(bodies[first..middle], before[first..middle])
-  claim is_permutation(bodies[first..end], before[first..end])
-    == is_permutation(bodies[middle..end], before[middle..end])
-
-  prove identical(bodies[first..end], bodies[first..middle] + bodies[middle..end])
-  prove identical(before[first..end], before[first..middle] + before[middle..end])
 }
 
 proof fn halves_are_cut(
@@ -122,11 +76,8 @@ proof fn halves_are_moved_within(
   prove every cut in 0..=bodies.size {
     if is_between(splits, base + cut) { is_permutation(bodies[..cut], before[..cut]) }
   } by {
-    if cut <= size {
-      keeps_bodies(splits[..half], bodies[..size], before[..size], base, 0, cut)
-    } else {
+    if cut > size {
       keeps_bodies(splits[half..], bodies[size..], before[size..], middle, 0, cut - size)
-      joins_permutations(bodies, before, 0, size, cut)
     }
   }
 }
@@ -144,11 +95,6 @@ proof fn keeps_bodies(
   require 0 <= first <= end <= bodies.size
   require first == 0 or is_between(splits, base + first), is_between(splits, base + end)
   claim is_permutation(bodies[first..end], before[first..end])
-
-  unfold are_moved_within(splits, bodies, before, base)
-  prove is_permutation(bodies[..first], before[..first])
-  prove is_permutation(bodies[..end], before[..end])
-  joins_permutations(bodies, before, 0, first, end)
 }
 
 // Only leaves are split, and a parent has all of a leaf's bodies or none.
@@ -166,8 +112,6 @@ proof fn parents_stay_measured(
   prove every cube in cubes {
     if cube.child != no_cube { is_measured(cube, bodies) }
   } by {
-    prove every each in splits { may_precede(cube, cubes[each.cube]) }
     keeps_bodies(splits, bodies, before, 0, cube.first, cube.end)
-    stands_for_any_order(cube.point, bodies[cube.first..cube.end], before[cube.first..cube.end])
   }
 }
