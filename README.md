@@ -109,37 +109,54 @@ itself, and stops below a quarter of that group's mass, or of an average star's.
 
 ## What's proved
 
-These are about calls that return. That every call does is only tested.
+These are proved of the two calls that C makes, for any numbers in the inputs and the scratch space.
+C has to pass true array sizes that don't overlap, and leave enough stack.
 
-- The tree keeps every star, and its links pass each star once. That each cut shares out its cube's
-  stars is checked as the tree is built. That a cube has its stars' mass and center is only tested.
+- Both calls end, and neither panics.
 - A call that fails, for any reason, leaves its outputs untouched.
 - With a body, a pull and two cubes for each star, scratch space never runs out, even if the stars
   share one position.
-- When `gravity_accelerate` succeeds, the total energy is finite. That holds because it's checked on
-  every call.
+- When `gravity_accelerate` succeeds, each star's outputs are its own kinetic energy and the pull on
+  it. That pull is a sum in which each other star counts exactly once, alone or as part of one cube.
+  No star pulls on itself, and no cube that it was sorted into counts as one mass for it.
+- A cube that counts as one mass has its stars' mass and center of mass, as doubles add them up in
+  some order.
+- When `gravity_find_bound` succeeds, each remnant has the number, mass, center and velocity of just
+  its own galaxy's marked stars, each counted once.
+- **If a remnant has under 256 stars, or the softening is 0,** its stars hold each other. Seen from
+  their center of mass, none has an energy above 0, in a potential that's summed as above from those
+  stars alone. For any other remnant, that's only tested.
+- Every acceleration, energy and remnant is finite. That holds because they're checked on every
+  call, before anything is written.
+
+These are proved of the steps inside.
+
+- Building the tree, sorting by galaxy, stripping and searching for a core only reorder the stars,
+  so none is lost or repeated between guesses.
+- Each potential that the shortcut finds is such a sum too, and goes to its own star.
+
+src/rules.stet says what a pull has to be, and src/proofs/ has most of the lemmas.
 
 ## What's only tested
 
-The first four were proved before the library was tuned, and have yet to be proved again.
-
-- A walk adds each other star to a star's pull exactly once, alone or as part of one cube. No star
-  pulls on itself, and a cube that a star was sorted into is always opened for it.
-- Stripping a galaxy and searching for its core only reorder its stars, so none is lost or repeated
-  between guesses.
-- Both calls end, and neither panics, whatever numbers are in the inputs or the scratch space. C
-  has to pass true array sizes.
-- Every star gets a finite acceleration and energy. They're checked on every call, before they're
-  written.
-- The tree, the pulls, each round of stripping and each guess at a core are compared with plain
-  versions, most of which are in src/plain.tests, and have to match exactly.
-- The values of the accelerations and energies, and that each goes to the right star, are compared
-  with direct sums.
-- That the bound stars hold each other is checked with direct sums too. Which stars they are is
-  compared with removing one at a time, on a few clusters.
+- **That a larger remnant's stars hold each other,** with a softening above 0. That rests on the
+  shortcut's bounds never being deeper than the walk, and on its margins for rounding.
+  - Its rounds are compared with the long way's on drawn galaxies of up to 3,200 stars, in up to
+    four parts, at softenings from 0.00003 to 30.
+  - Tracers are set a billionth above and below their escape speeds, and at them. Some are placed
+    where a bound is nearly the whole potential. In C, 50,000 just above are among 200,000 stars.
+  - Bound stars are checked by direct sums, in galaxies of up to 3,800 stars.
+- **That valid stars get an answer.** The proofs would allow a call that refused them.
+- **That the answers are accurate.** The proofs don't say that a cube is compact, or far enough away
+  to count as one mass. They share the code's vector arithmetic and its formula for 1 over a square
+  root, and don't bound the rounding. So accelerations and energies are compared with direct sums,
+  as are the system's totals for two stars.
+- **That no star is stripped that should be held.** Which stars remain is compared with removing one
+  at a time, on a few clusters.
 - That the core is found is tested on drawn cores among seven kinds of lost stars. That a galaxy
   that's mostly whole holds just what stripping leaves is tested on drawn galaxies.
-- That remnants are finite is checked on every call, and tested.
+- The tree, the pulls, each round of stripping and each guess at a core are compared with plain
+  versions, most of which are in src/plain.tests, and have to match exactly.
 - test/hosts.sh runs the demo and hosts/c/tests.c, which has a million stars, a million at one
   position, a core among a million, and several callers at once on small stacks. It also checks a
   tenth of the benchmark against the answers from before the tuning.

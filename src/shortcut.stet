@@ -78,7 +78,7 @@ spec fn are_parts(parts: Int, size: Int, count: Int) -> Bool {
 }
 
 // Returns how many bodies remain at the front. If the numbers are so extreme that one may overflow,
-// it leaves the bodies as they were and returns none.
+// or its passes don't settle, it leaves the bodies as they were and returns none.
 pub fn try_round(
   stars: Stars,
   settings: Settings,

@@ -173,7 +173,7 @@ static size_t check_bound_stars(const Universe *u) {
   return checked;
 }
 
-// Galaxies of up to four parts, some too hot to hold more than a core, at softenings from 1e-4 to 3.
+// Galaxies of up to four parts, some too hot to hold much, at softenings from 1e-4 to 3.
 static void test_bound_stars_hold_each_other(void) {
   size_t checked = 0, count = 0;
   for (int draw = 0; draw < 48; draw++) {
@@ -190,8 +190,8 @@ static void test_bound_stars_hold_each_other(void) {
   assert(checked > count / 4 && checked < count * 3 / 4);
 }
 
-// One star in four is a tracer at a billionth above its escape speed, in a galaxy with as many parts
-// as the shortcut allows. The first round of stripping has the same tree as `accelerate`.
+// One star in four is a tracer a billionth above its escape speed, in a galaxy with nearly as many
+// parts as the shortcut allows. The first round of stripping has `accelerate`'s tree.
 static void test_no_star_that_barely_escapes_is_bound(double softening) {
   Universe u = galaxies(200000);
   u.settings.softening = softening;
