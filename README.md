@@ -109,7 +109,7 @@ itself, and stops below a quarter of that group's mass, or of an average star's.
 
 ## What's proved
 
-These are proved of the two calls that C makes, for any numbers in the inputs and the scratch space.
+These are proved of the two calls that C makes, for any numbers in the inputs and scratch space.
 C has to pass true array sizes that don't overlap, and leave enough stack.
 
 - Both calls end, and neither panics.
@@ -122,7 +122,7 @@ C has to pass true array sizes that don't overlap, and leave enough stack.
 - A cube that counts as one mass has its stars' mass and center of mass, as doubles add them up in
   some order.
 - When `gravity_find_bound` succeeds, each remnant has the number, mass, center and velocity of just
-  its own galaxy's marked stars, each counted once.
+  its own galaxy's marked stars, each counted once. It's all 0 if none of those has mass.
 - **If a remnant has under 256 stars, or the softening is 0,** its stars hold each other. Seen from
   their center of mass, none has an energy above 0, in a potential that's summed as above from those
   stars alone. For any other remnant, that's only tested.
