@@ -74,6 +74,18 @@ test "a distant cube counts as one mass" {
   expect pulls_on(stars, narrower)[0].potential.is_near(-1.0 / 9.0 - 1.0 / 11.0, 1e-15)
 }
 
+test "two piles that are a rounding error apart aren't summed pair by pair" {
+  place = each(1.0, 0.3, -7e20)
+  next = place.nextafter(F64.infinity())
+  var bodies = bodies_of(List.filled_by(4096, star => Star {
+    position: Vector(if star % 2 == 0 { place } else { next }, 0.0, 0.0),
+  }))
+
+  var cubes = List.filled(2 * bodies.size, Cube { first: -1, end: -1, next: -1 })
+  _ = tree.build(edit bodies, edit cubes, 0.5)
+  expect plain.walk(bodies, cubes, 0, lanes).size <= 2 * lanes
+}
+
 fn expect_plain_pulls(stars: [Star], settings: Settings) {
   var bodies = bodies_of(stars)
   var pulls = List.filled(stars.size, Pull { acceleration: zero, potential: F64.nan() })
