@@ -58,19 +58,62 @@ test "each cube is shared out among its children, and weighs what its bodies do"
   }
 }
 
-test "a cube is at most half as wide as its parent, and has every body that's in its box" (
-  count: u8,
-  seed: Int,
-) {
+test "a cube is at most half as wide as its parent" (count: u8, seed: Int) {
   tree = Tree.of(bodies_of(scatter(each(Shape.ball, :disk), count, seed)), 512)
   for cube in tree.cubes {
+    side = tree.extent(cube).side()
+    expect tree.children(cube).all(child => tree.extent(child).side() <= side / 2.0)
+  }
+}
+
+// Cubes that overlap have to open each other, however small they get. Only those of no size may
+// share a position, since they pull exactly as a point does.
+fn expect_cubes_are_apart(stars: [Star]) {
+  tree = Tree.of(bodies_of(stars), 2 * stars.size)
+  for cube in tree.cubes {
     box = tree.extent(cube)
-    expect tree.children(cube).all(child => tree.extent(child).side() <= box.side() / 2.0)
+    if box.side() == 0.0 { continue }
 
     in_box =
       tree.bodies.filter(body => body.position.highest(box.low).lowest(box.high) == body.position)
     expect in_box == tree.bodies[cube.first..cube.end]
   }
+}
+
+test "a cube that has a size has every body that's in its box" (
+  shape: Shape,
+  count: u8,
+  seed: Int,
+) {
+  expect_cubes_are_apart(scatter(shape, count, seed))
+}
+
+// One of the `width` doubles from `start` up.
+fn nudged(start: F64, width: Int, edit rng: random.Rng) -> F64 {
+  var number = start
+  for _ in 0..rng.below(width) { number = number.nextafter(F64.infinity()) }
+  number
+}
+
+test "cubes that are a few rounding errors wide don't overlap" (
+  corner: Vector,
+  count: u8,
+  seed: Int,
+) {
+  var rng = random.new(seed), stars = List<Star>()
+  (x, y, z) = (1 + rng.below(4), 1 + rng.below(4), 1 + rng.below(4))
+  for _ in 0..count {
+    stars.push(Star {
+      position: Vector(
+        nudged(corner.x, x, edit rng),
+        nudged(corner.y, y, edit rng),
+        nudged(corner.z, z, edit rng),
+      ),
+    })
+  }
+
+  // The library refuses any other position.
+  expect_cubes_are_apart(stars.filter(star => star.position.is_finite()))
 }
 
 test "a tree fits in exactly the cubes that it uses, and no fewer" {
