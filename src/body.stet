@@ -96,7 +96,16 @@ pub fn Extent.side(self) -> F64 {
 // The middle of that cube. Its corner is at `low`, so that a thin disk isn't cut into two layers.
 pub fn Extent.middle(self) -> Vector {
   half = @side() / 2.0
-  @low.plus(Vector(half, half, half))
+  Vector(
+    cut_at(@low.x, @high.x, half),
+    cut_at(@low.y, @high.y, half),
+    cut_at(@low.z, @high.z, half),
+  )
+}
+
+// Between two neighboring doubles the sum may round down to `low`, which would part nothing.
+fn cut_at(low: F64, high: F64, half: F64) -> F64 {
+  if low + half > low { low + half } else { high }
 }
 
 // Part k of some bodies is those in cuts[k]..cuts[k + 1], and may be empty.

@@ -1,5 +1,4 @@
-// The library as it was before it was tuned. The fast code has to give the same answers, to the
-// last bit.
+// The library without its tuning. The fast code has to give the same answers, to the last bit.
 
 import ./body { Body }
 import ./group { Pull }
@@ -51,7 +50,10 @@ fn measure(bodies: [Body], opening_angle: F64) -> (PointMass, Vector) {
   side = max(high.x - low.x, max(high.y - low.y, high.z - low.z))
   offset = low.plus(high).times(0.5).minus(position).length()
   reach = if side == 0.0 or mass == 0.0 { 0.0 } else { side / opening_angle + offset }
-  middle = low.plus(Vector(side / 2.0, side / 2.0, side / 2.0))
+  var middle = low.plus(Vector(side / 2.0, side / 2.0, side / 2.0))
+  if middle.x == low.x { middle.x = high.x }
+  if middle.y == low.y { middle.y = high.y }
+  if middle.z == low.z { middle.z = high.z }
   (PointMass { position, mass, reach_squared: reach * reach, spread: 0.0 }, middle)
 }
 
