@@ -483,3 +483,22 @@ test "a galaxy holds its core, whatever it has lost" (kind: Debris, size: u8, lo
 test "scattered tight pairs don't cost the core its stars" {
   expect_core_is_held(:tight_pairs, 158, 1, 5)
 }
+
+// Stars that aren't escaping, though the lost ones make them seem to.
+
+test "one fast, heavy star that was lost doesn't cost a galaxy its other stars" {
+  var rng = random.new(1)
+  runaway = Star { position: Vector(100.0, 0.0, 0.0), velocity: Vector(10.0, 0.0, 0.0), mass: 0.1 }
+  caller = one_galaxy(plummer(1000, 0.001, 1.0, edit rng) + [runaway], each(0.0, 0.5), 0.05)
+  expect caller.remnants[0].star_count == 1000 and not caller.is_bound[1000]
+}
+
+test "tracers don't cost a galaxy its stars" {
+  var rng = random.new(1)
+  tail =
+    moved(cloud(20, 0.01, 20.0, 0.3, edit rng), Vector(100.0, 0.0, 0.0), Vector(10.0, 0.0, 0.0))
+  whole = plummer(100, 0.01, 1.0, edit rng)
+  tracers = plummer(each(0, 5000), 0.0002, 1.0, edit rng).map(star => Star { ..star, mass: 0.0 })
+  expect one_galaxy(whole + tail + tracers, 0.5, 0.05).is_bound[..120].count(is_held => is_held)
+    == 100
+}
