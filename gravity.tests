@@ -502,3 +502,34 @@ test "tracers don't cost a galaxy its stars" {
   expect one_galaxy(whole + tail + tracers, 0.5, 0.05).is_bound[..120].count(is_held => is_held)
     == 100
 }
+
+// Each power of ten is as likely as the next.
+fn between(low: F64, high: F64, edit rng: random.Rng) -> F64 { low * (high / low).pow(rng.float()) }
+
+// What's lost weighs less than the galaxy, which has a mass of 1. It's in a few heavy stars or many
+// light ones, is passing through or far away, and is far too fast to be held.
+fn runaways(edit rng: random.Rng) -> List<Star> {
+  (count, mass) =
+    (1 + rng.below(if rng.chance(0.6) { 4 } else { 200 }), between(0.02, 0.5, edit rng))
+  speed = between(8.0, 300.0, edit rng)
+  stars = cloud(count, mass / F64(count), between(1.0, 30.0, edit rng), speed / 20.0, edit rng)
+  place = direction(edit rng).times(between(0.1, 1000.0, edit rng))
+  moved(stars, place, direction(edit rng).times(speed))
+}
+
+test "a galaxy that's mostly whole holds what it would without the stars it has lost" (seed: Int) {
+  set_time_limit(120s)
+  var rng = random.new(seed)
+  count = 100 + rng.below(300)
+  tracers = plummer(if rng.chance(0.3) { 500 } else { 0 }, 0.002, 1.0, edit rng)
+  galaxy = plummer(count, 1.0 / F64(count), 1.0, edit rng)
+    + tracers.map(star => Star { ..star, mass: 0.0 })
+
+  (angle, softening) = (each(0.0, 0.5), if rng.chance(0.3) { 0.0 } else { 0.05 })
+  alone = one_galaxy(galaxy, angle, softening).bound_stars()
+  bound = one_galaxy(galaxy + runaways(edit rng), angle, softening).is_bound
+  expect not bound[galaxy.size..].has(true)
+
+  // Only a few borderline stars may differ.
+  expect alone.count(star => not bound[star]) <= galaxy.size / 50
+}
