@@ -6,9 +6,9 @@
   the time of a step. It would change the seventh digit, where the tree's own error is in the
   fourth, and with it a few borderline stars.
 - **When is a galaxy "still mostly whole"?** When plain stripping leaves it more than half of its
-  mass. It then keeps that answer, even where a search would find more: one fast star with a tenth
-  of a galaxy's mass can cost it a quarter of its stars. Searching every galaxy would change such
-  answers, and take several times as long.
+  mass, and drops no star that the rest clearly hold, which is one with under nine tenths of the
+  kinetic energy that it needs to escape. It then keeps that answer. Any other galaxy is searched,
+  which takes several times as long.
 - **Is a lone star a group?** No, so a core is reported ahead of a lost star that outweighs it,
   unless that star has most of the galaxy's mass.
 
@@ -36,8 +36,9 @@
   those it was put in, and the others count as single masses, which is exact.
 - A star escapes if its energy is above 0, seen from the center of mass of what remains of its
   galaxy. Its potential comes from the tree, so a borderline star depends on the opening angle.
-- The worst escapers are stripped first, so a fast tail doesn't take the core with it. Each call,
-  and each guess at a core, starts again from all of a galaxy's stars.
+- The worst escapers are stripped first, so a fast tail seldom takes part of the core with it. If it
+  does, the core is searched for. Each call, and each guess at a core, starts again from all of a
+  galaxy's stars.
 - The search samples stars by their indexes. So the same input gives the same answer, but another
   order may change borderline stars, or which of two like clumps is reported.
 - A galaxy that has dissolved may report a few stars that happen to hold each other, or else one

@@ -97,10 +97,11 @@ under a hundred stars takes up to 2 microseconds longer than it did.
 
 ## How the core is found
 
-If stripping leaves a galaxy with half of its mass or less, the library picks the star that would
-hold the most of its neighbors if it had a quarter of the galaxy's mass, then a sixteenth, and so on,
-and strips just the stars near each pick that move like it. It reports the heaviest group that holds
-itself, and stops below a quarter of that group's mass, or of an average star's.
+The library searches for a core if stripping leaves a galaxy with half of its mass or less, or drops
+a star that the rest clearly hold. It picks the star that would hold the most of its neighbors if it
+had a quarter of the galaxy's mass, then a sixteenth, and so on, and strips just the stars near each
+pick that move like it. It reports the heaviest group that holds itself, and stops below a quarter
+of that group's mass, or of an average star's.
 
 - **Of clumps of like mass you get one,** which may not be the heaviest, and may change from one
   time step to the next. Clumps that move alike count as one group, if none of their stars escapes.
@@ -152,9 +153,10 @@ src/rules.stet says what a pull has to be, and src/proofs/ has most of the lemma
   root, and don't bound the rounding. So accelerations and energies are compared with direct sums,
   as are the system's totals for two stars.
 - **That no star is stripped that should be held.** Which stars remain is compared with removing one
-  at a time, on a few clusters.
-- That the core is found is tested on drawn cores among seven kinds of lost stars. That a galaxy
-  that's mostly whole holds just what stripping leaves is tested on drawn galaxies.
+  at a time, on a few clusters. Drawn galaxies that have lost fast stars, heavy or light, have to
+  hold what they would without those.
+- That the core is found is tested on drawn cores among seven kinds of lost stars. That any other
+  galaxy holds just what stripping leaves is tested on drawn galaxies.
 - The tree, the pulls, each round of stripping and each guess at a core are compared with plain
   versions, most of which are in src/plain.tests, and have to match exactly.
 - test/hosts.sh runs the demo and hosts/c/tests.c, which has a million stars, a million at one

@@ -6,6 +6,7 @@
 import ./body { Body, partition }
 import ./group { Pull }
 import ./guess { Guess, guess_core }
+import ./lost { holds_any }
 import ./problem { Problem }
 import ./remnant { are_bound, strip }
 import ./settings { Settings }
@@ -55,10 +56,16 @@ pub fn find_core(
   claim is_permutation(bodies, old bodies)
   claim if cubes.size >= 2 * bodies.size { never (fails :out_of_scratch) }
 
-  // Nothing can far outweigh a group that has most of the mass.
   total = mass_of(bodies)
   var held = strip(stars, settings, edit bodies, edit pulls, edit cubes)
-  if total == 0.0 or mass_of(bodies[..held]) > total / 2.0 { return held }
+  if total == 0.0 { return held }
+
+  // Nothing can far outweigh a group that has most of the mass. But if it holds a star that was
+  // dropped, it's only part of the core.
+  is_mostly_whole = mass_of(bodies[..held]) > total / 2.0
+  if is_mostly_whole and not holds_any(stars, settings, bodies[..held], cubes, bodies[held..]) {
+    return held
+  }
 
   held = drop_strays(stars, settings, edit bodies[..held], edit pulls[..held], edit cubes)
   var best = Clump.of(stars, bodies[..held])

@@ -8,7 +8,7 @@ import ./rules { is_pull_on }
 import ./settings { Settings }
 import ./shortcut { try_round }
 import ./stars { Stars }
-import ./tree { Cube, is_tree_of }
+import ./tree { Cube, has_tree, is_tree_of }
 import ./vector { Vector, zero }
 import ./walk { walk_tree }
 
@@ -116,7 +116,8 @@ pub fn Remnant.is_finite(self) -> Bool {
   @mass.is_finite() and @position.is_finite() and @velocity.is_finite()
 }
 
-// Moves the bodies that hold each other to the front, and returns how many those are.
+// Moves the bodies that hold each other to the front, and returns how many those are. Their tree is
+// left in `cubes`.
 pub fn strip(
   stars: Stars,
   settings: Settings,
@@ -127,7 +128,10 @@ pub fn strip(
   proved require stars.has_all(bodies) and pulls.size == bodies.size
   claim if succeeds { 0 <= result <= bodies.size and stars.has_all(bodies) }
   claim is_permutation(bodies, old bodies)
-  claim if succeeds { are_bound(bodies[..result], stars, settings) }
+  claim if succeeds {
+    are_bound(bodies[..result], stars, settings) and has_tree(cubes, result)
+  }
+
   claim if cubes.size >= 2 * bodies.size { never (fails :out_of_scratch) }
 
   var held = bodies.size

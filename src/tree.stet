@@ -99,6 +99,11 @@ pub spec fn stands_for(position: Vector, mass: F64, bodies: [Body]) -> Bool {
   }
 }
 
+// The scratch space begins with a tree of this many bodies.
+pub spec fn has_tree(cubes: [Cube], body_count: Int) -> Bool {
+  body_count == 0 or any used in 0..=cubes.size { is_linked(cubes[..used], body_count) }
+}
+
 // It's these bodies' tree, and each cube has the mass and center of those that it contains.
 pub spec fn is_tree_of(cubes: [Cube], bodies: [Body]) -> Bool {
   bodies.is_empty()
