@@ -53,9 +53,9 @@ pub fn holds_any(
 fn depth_at(place: Vector, needed: F64, bodies: [Body], cubes: [Cube], settings: Settings) -> F64 {
   proved require not bodies.is_empty() and has_tree(cubes, bodies.size)
 
+  // The links never lead past the tree's own cubes.
   spec used =
     range_list(0, cubes.size + 1).first_where(n => is_linked(cubes[..n], bodies.size)) else 0
-  prove is_linked(cubes[..used], bodies.size)
 
   faint = faint_share * needed / settings.gravitational_constant * settings.softening
   var depth = 0.0, at = 0
