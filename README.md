@@ -150,8 +150,8 @@ src/rules.stet says what a pull has to be, and src/proofs/ has most of the lemma
 - **That valid stars get an answer.** The proofs would allow a call that refused them.
 - **That the answers are accurate.** The proofs don't say that a cube is compact, or far enough away
   to count as one mass. They share the code's vector arithmetic and its formula for 1 over a square
-  root, and don't bound the rounding. So accelerations and energies are compared with direct sums,
-  as are the system's totals for two stars.
+  root, and don't bound the rounding. So accelerations, energies and the system's totals are
+  compared with direct sums.
 - **That no star is stripped that should be held.** Which stars remain is compared with removing one
   at a time, on a few clusters. Drawn galaxies that have lost fast stars, heavy or light, have to
   hold what they would without those.

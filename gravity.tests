@@ -108,6 +108,27 @@ test "each star gets its own answers" (shape: Shape, count: u8, seed: Int) {
   }
 }
 
+test "the system's energy is the sum over its stars and its pairs" (
+  shape: Shape,
+  count: u8,
+  seed: Int,
+) {
+  stars = scatter(shape, count / 2, seed)
+  var kinetic = 0.0, potential = 0.0
+  for index, star in stars {
+    kinetic += star.mass * star.velocity.length_squared() / 2.0
+    for other in stars[..index] {
+      distance = other.position.minus(star.position).length().hypot(exact.softening)
+      potential -= star.mass * other.mass / distance
+    }
+  }
+
+  var caller = Caller(stars)
+  total = caller.accelerate()
+  expect total.kinetic.is_near(kinetic, 1e-12 * kinetic)
+  expect total.potential.is_near(potential, -1e-12 * potential)
+}
+
 test "no stars have no energy" {
   var caller = Caller([])
   expect caller.accelerate() == Energy { kinetic: 0.0, potential: 0.0 }
