@@ -1,6 +1,16 @@
 # Notes
 
 ## Open questions
+- **Should a tight clump that has left still count?** In a galaxy that's mostly whole it does, since
+  its own gravity holds its stars. One of a tenth of the mass, 10,000 radii away, puts the remnant's
+  position 770 radii from the galaxy. Dropping it would change when a star escapes.
+- **Does the search have to find these cores?** Rule 8 says so, but README.md lists them as limits.
+  A core of nothing but tight pairs, whose stars move at 8 where the core's escape speed is 1.4,
+  keeps 3 stars of 1,000 among lost ones. A core can also be missed if single lost stars outweigh
+  it. Finding these would take another kind of search.
+- **Is a minute and a half too long for a million stars on the edge of escape?** Each round then
+  strips only a thin shell. Stripping ahead of the rounds would be quicker, and would change which
+  borderline stars are bound.
 - **May an answer's last digits change, for speed?** The tuning took it that they may not, so every
   answer is the same to the last bit. Adding distant cubes in single precision would probably halve
   the time of a step. It would change the seventh digit, where the tree's own error is in the
@@ -46,5 +56,6 @@
 - Every star needs a home galaxy. Give field stars one of their own.
 - An output for each star may be longer than the count, and the rest is left alone. Every remnant
   is written. Scratch space may be overwritten even by a call that fails.
-- Any units will do in which a distance squared, and a mass over a distance cubed, fit in a double.
-  An overflow fails the call, and an underflow rounds toward 0.
+- Any units will do in which the energies, a distance squared, a mass times a distance, and a mass
+  over a distance cubed fit in a double. An overflow fails the call. An underflow rounds toward 0,
+  and so can misplace a cube's center.

@@ -93,7 +93,8 @@ under a hundred stars takes up to 2 microseconds longer than it did.
   stars share each walk of the tree (src/team.stet).
 - **Stripping** bounds each star's potential cheaply, and finds it only for the stars that may
   escape (src/shortcut.stet). That needs a softening above 0. With none, each round costs as much as
-  a step.
+  a step. A galaxy whose stars are all on the edge of escape takes many rounds: a million in a ball
+  that expands at just its escape speed take a minute and a half.
 
 ## How the core is found
 
@@ -105,8 +106,10 @@ of that group's mass, or of an average star's.
 
 - **Of clumps of like mass you get one,** which may not be the heaviest, and may change from one
   time step to the next. Clumps that move alike count as one group, if none of their stars escapes.
-- **It can miss** a core that's barely bound, is lighter than an average star, or is made mostly of
-  tight pairs.
+- **It can miss** a core that's barely bound, is lighter than some of the lost stars, has nearly all
+  of its mass in one star, or is made mostly of tight pairs. It may also leave out a core's pairs.
+- **A galaxy that's mostly whole keeps a tight clump that has left it,** if the clump's own gravity
+  holds its stars at the speed that it left at. That shifts the remnant's position.
 
 ## What's proved
 
@@ -152,11 +155,14 @@ src/rules.stet says what a pull has to be, and src/proofs/ has most of the lemma
   to count as one mass. They share the code's vector arithmetic and its formula for 1 over a square
   root, and don't bound the rounding. So accelerations, energies and the system's totals are
   compared with direct sums.
-- **That no star is stripped that should be held.** Which stars remain is compared with removing one
-  at a time, on a few clusters. Drawn galaxies that have lost fast stars, heavy or light, have to
-  hold what they would without those.
+- **That no star is stripped that should be held.** The proofs would allow every galaxy to be
+  reported as gone. Which stars remain is compared with removing one at a time, on a few clusters.
+  Drawn galaxies that have lost fast stars, heavy or light, have to hold what they would without
+  those.
 - That the core is found is tested on drawn cores among seven kinds of lost stars. That any other
   galaxy holds just what stripping leaves is tested on drawn galaxies.
+- **That a step is quick.** That rests on cubes not overlapping, which is tested down to stars that
+  are a rounding error apart.
 - The tree, the pulls, each round of stripping and each guess at a core are compared with plain
   versions, most of which are in src/plain.tests, and have to match exactly.
 - test/hosts.sh runs the demo and hosts/c/tests.c, which has a million stars, a million at one
