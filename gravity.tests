@@ -319,6 +319,13 @@ fn Caller.bound_stars(self) -> List<Int> {
   first_stars(@is_bound.size).filter(star => @is_bound[star])
 }
 
+fn Remnant.is_near(self, other: Remnant) -> Bool {
+  @star_count == other.star_count
+    and @mass == other.mass
+    and @position.minus(other.position).length() < 1e-9
+    and @velocity.minus(other.velocity).length() < 1e-9
+}
+
 fn first_stars(count: Size) -> List<Int> { List.filled_by(count, star => star) }
 
 const core_remnant = Remnant {
@@ -420,6 +427,21 @@ test "a pair that's bound in any frame isn't part of the core, even as it passes
 test "a tight pair that moves with the core is part of it" {
   stars = core_of_eight() + at_core(pair(0.002, speed: 16.0)) + ring(792)
   expect one_galaxy(stars, each(0.0, 0.5)).bound_stars() == first_stars(10)
+}
+
+// Nearer the center, even a pair as fast as this one would be let in as two single stars.
+test "a tight pair that moves with the core is part of it, away from its center too" {
+  stars = core_of_eight()
+    + at_core(moved(pair(0.002, speed: 16.0), Vector(0.0, 1.0, 0.0), zero))
+    + ring(24)
+  caller = one_galaxy(stars, each(0.0, 0.5))
+  expect caller.bound_stars() == first_stars(10)
+  expect caller.remnants[0].is_near(Remnant {
+    ..core_remnant,
+    star_count: 10,
+    mass: 10.0,
+    position: Vector(1e5, 0.2, 0.0),
+  })
 }
 
 test "a heavy star that was lost isn't taken for the core" {
