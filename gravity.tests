@@ -340,11 +340,15 @@ fn at_core(stars: [Star]) -> List<Star> {
   moved(stars, core_remnant.position, core_remnant.velocity)
 }
 
-fn core_of_eight() -> List<Star> {
-  at_core(List.filled_by(8, corner => Star {
+// Eight stars of this mass, at rest at the corners of a unit cube around the origin.
+fn block(mass: F64) -> List<Star> {
+  List.filled_by(8, corner => Star {
     position: Vector(F64(corner % 2) - 0.5, F64(corner / 2 % 2) - 0.5, F64(corner / 4) - 0.5),
-  }))
+    mass,
+  })
 }
+
+fn core_of_eight() -> List<Star> { at_core(block(1.0)) }
 
 fn ring(count: Size) -> List<Star> {
   List.filled_by(count, index => {
@@ -575,4 +579,61 @@ test "a galaxy that's mostly whole holds what it would without the stars it has 
 
   // Only a few borderline stars may differ.
   expect alone.count(star => not bound[star]) <= galaxy.size / 50
+}
+
+// Clumps that hold themselves, whether or not their galaxy holds them.
+
+const heavy_remnant = Remnant { star_count: 8, mass: 8.0 }
+
+fn far_away(stars: [Star], speed: F64) -> List<Star> {
+  moved(stars, Vector(1000.0, 0.0, 0.0), Vector(speed, 0.0, 0.0))
+}
+
+test "a far clump that's too fast has left, in any order and whichever way it moves" {
+  var stars = block(1.0) + far_away(block(0.25), each(0.5, -0.5)), rng = random.new(each(1..=4))
+  rng.shuffle(edit stars)
+  caller = one_galaxy(stars, each(0.0, 0.5))
+  expect caller.remnants[0].is_near(heavy_remnant)
+  expect caller.is_bound == stars.map(star => star.mass == 1.0)
+}
+
+test "a far clump that's slow enough is bound" {
+  caller = one_galaxy(block(1.0) + far_away(block(0.25), 0.1), each(0.0, 0.5))
+  expect caller.remnants[0].is_near(Remnant {
+    star_count: 16,
+    mass: 10.0,
+    position: Vector(200.0, 0.0, 0.0),
+    velocity: Vector(0.02, 0.0, 0.0),
+  })
+}
+
+test "a clump that has left doesn't take a bound one with it" {
+  satellite = moved(block(0.25), Vector(0.0, 50.0, 0.0), zero)
+  caller = one_galaxy(block(1.0) + satellite + far_away(block(0.25), 0.5), each(0.0, 0.5))
+  expect caller.bound_stars() == first_stars(16)
+  expect caller.remnants[0].is_near(Remnant {
+    star_count: 16,
+    mass: 10.0,
+    position: Vector(0.0, 10.0, 0.0),
+  })
+}
+
+test "a tight pair that has left isn't bound" {
+  tight = [1.0, -1.0].map(sign => Star {
+    position: Vector(0.0, 0.0, sign * 0.001),
+    velocity: Vector(0.0, sign * 15.0, 0.0),
+  })
+
+  caller = one_galaxy(block(1.0) + far_away(tight, 2.0), each(0.0, 0.5))
+  expect caller.remnants[0].is_near(heavy_remnant) and caller.bound_stars() == first_stars(8)
+}
+
+test "two galaxies that are parting aren't one remnant" {
+  set_time_limit(120s)
+  var rng = random.new(each(1..=2))
+  light = moved(plummer(500, 5e-4, 0.5, edit rng), Vector(100.0, 0.0, 0.0), Vector(0.4, 0.0, 0.0))
+  caller = one_galaxy(plummer(2000, 5e-4, 1.0, edit rng) + light, each(0.0, 0.5), 0.01)
+  expect caller.is_bound[..2000].count(is_held => is_held) >= 1990
+  expect caller.is_bound[2000..].count(is_held => is_held) <= 20
+  expect caller.remnants[0].position.length() < 1.5
 }
