@@ -1,7 +1,10 @@
 import math { tau }
 import random
 import ./src/direct { direct_energy, direct_sum }
-import ./src/samples { Shape, Star, cloud, direction, moved, packed, plummer, scatter, view }
+import ./src/samples {
+  ClumpKind, Shape, Star, between, cloud, direction, far_clump, moved, packed, plummer, scatter,
+  view,
+}
 import ./src/vector { zero }
 
 const exact = Settings { gravitational_constant: 1.0, softening: 0.05, opening_angle: 0.0 }
@@ -550,9 +553,6 @@ test "tracers don't cost a galaxy its stars" {
     == 100
 }
 
-// Each power of ten is as likely as the next.
-fn between(low: F64, high: F64, edit rng: random.Rng) -> F64 { low * (high / low).pow(rng.float()) }
-
 // What's lost weighs less than the galaxy, which has a mass of 1. It's in a few heavy stars or many
 // light ones, is passing through or far away, and is far too fast to be held.
 fn runaways(edit rng: random.Rng) -> List<Star> {
@@ -636,4 +636,43 @@ test "two galaxies that are parting aren't one remnant" {
   expect caller.is_bound[..2000].count(is_held => is_held) >= 1990
   expect caller.is_bound[2000..].count(is_held => is_held) <= 20
   expect caller.remnants[0].position.length() < 1.5
+}
+
+// A sphere of mass 1. It may have a light clump that it holds, or nearly all its mass in one star.
+fn any_galaxy(edit rng: random.Rng) -> List<Star> {
+  count = 100 + rng.below(200)
+  sphere = plummer(count, 1.0 / F64(count), 1.0, edit rng)
+  match rng.below(4) {
+    0 => sphere.map(star => Star { ..star, mass: star.mass / 100.0 })
+      + [Star { position: zero, mass: 0.99 }]
+    1 => {
+      kind = ClumpKind.all[rng.below(ClumpKind.all.size)]
+      sphere + far_clump(sphere, kind, between(1e-4, 1e-3, edit rng), 0.5, edit rng)
+    }
+    else => sphere
+  }
+}
+
+test "a galaxy holds what it would without the clumps that have left" (kind: ClumpKind, seed: Int) {
+  set_time_limit(120s)
+  var rng = random.new(seed)
+  galaxy = any_galaxy(edit rng)
+  count = if rng.chance(0.6) { 1 } else { 2 + rng.below(4) }
+  var stars = copy galaxy
+  for _ in 0..count {
+    mass = between(1e-3, 0.7, edit rng) / F64(count)
+    pace = if rng.chance(0.5) { 1.5 } else { between(1.5, 100.0, edit rng) }
+    stars.append(far_clump(galaxy, kind, mass, pace, edit rng))
+  }
+
+  angle = each(0.0, 0.5)
+  (alone, bound) = (one_galaxy(galaxy, angle).bound_stars(), one_galaxy(stars, angle).bound_stars())
+  expect alone.count(star => not bound.has(star)) <= galaxy.size / 50
+
+  // A star of a clump may stay only if the rest hold it by themselves, give or take a twentieth.
+  rest = bound.filter(star => star < galaxy.size).map(star => stars[star])
+  stronger = Settings { ..unsoftened, gravitational_constant: 1.05 }
+  for star in bound[rest.size..] {
+    expect direct_energy(rest + [stars[star]], rest.size, stronger) <= 0.0
+  }
 }

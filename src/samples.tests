@@ -114,6 +114,82 @@ pub fn cloud(
   })
 }
 
+// Each power of ten is as likely as the next.
+pub fn between(low: F64, high: F64, edit rng: random.Rng) -> F64 {
+  low * (high / low).pow(rng.float())
+}
+
+pub type ClumpKind = pair | pair_of_pairs | cold_knot | sphere
+
+// Stars that hold each other, for G = 1, at rest at the origin. Their half-mass radius is about
+// `radius`.
+pub fn clump(kind: ClumpKind, mass: F64, radius: F64, edit rng: random.Rng) -> List<Star> {
+  stars = match kind {
+    :pair => binary(mass, radius, edit rng)
+    :pair_of_pairs => binary(mass, radius, edit rng).flat_map(half => {
+      moved(binary(half.mass, radius / 100.0, edit rng), half.position, half.velocity)
+    })
+    :cold_knot => cloud(10, mass / 10.0, radius, 0.0, edit rng)
+    :sphere => plummer(100, mass / 100.0, radius / 1.3, edit rng)
+  }
+
+  center = as_one(stars)
+  moved(stars, center.position.times(-1.0), center.velocity.times(-1.0))
+}
+
+// Two stars of unlike masses, each at up to the speed of a circular orbit.
+fn binary(mass: F64, distance: F64, edit rng: random.Rng) -> List<Star> {
+  (share, offset) = (0.1 + 0.4 * rng.float(), direction(edit rng).times(distance))
+  motion = direction(edit rng).times((rng.float() * mass / distance).sqrt())
+  [share, share - 1.0].map(part => Star {
+    position: offset.times(part),
+    velocity: motion.times(part),
+    mass: mass * (1.0 - part.abs()),
+  })
+}
+
+// One star with the mass, the center and the mean velocity of them all.
+pub fn as_one(stars: [Star]) -> Star {
+  var sum = Star { position: zero, mass: 0.0 }
+  for star in stars {
+    sum.position = sum.position.plus(star.position.times(star.mass))
+    sum.velocity = sum.velocity.plus(star.velocity.times(star.mass))
+    sum.mass += star.mass
+  }
+
+  Star {
+    position: sum.position.divided_by(sum.mass),
+    velocity: sum.velocity.divided_by(sum.mass),
+    mass: sum.mass,
+  }
+}
+
+// A clump that's far from a galaxy whose half-mass radius is under 1.5, and moves in any direction
+// at `pace` times their escape speed. It may be as wide as a far clump can be, or very tight.
+pub fn far_clump(
+  galaxy: [Star],
+  kind: ClumpKind,
+  mass: F64,
+  pace: F64,
+  edit rng: random.Rng,
+) -> List<Star> {
+  (host, distance) = (as_one(galaxy), between(15.0, 3000.0, edit rng))
+
+  // Where its own gravity is like the galaxy's, stripping takes just its faster stars.
+  radius = if rng.chance(0.5) {
+    min(distance / 12.0, distance * mass / host.mass / between(1.0, 10.0, edit rng))
+  } else {
+    distance / between(12.0, 1e6, edit rng)
+  }
+
+  speed = pace * (2.0 * (host.mass + mass) / distance).sqrt()
+  moved(
+    clump(kind, mass, radius, edit rng),
+    host.position.plus(direction(edit rng).times(distance)),
+    host.velocity.plus(direction(edit rng).times(speed)),
+  )
+}
+
 pub fn moved(stars: [Star], offset: Vector, boost: Vector) -> List<Star> {
   stars.map(star => Star {
     position: star.position.plus(offset),
