@@ -80,7 +80,7 @@ fn depth_at(place: Vector, needed: F64, bodies: [Body], cubes: [Cube], settings:
 }
 
 // A tracer adds nothing, even at no distance.
-fn depth_of(mass: F64, offset: Vector, settings: Settings) -> F64 {
+pub fn depth_of(mass: F64, offset: Vector, settings: Settings) -> F64 {
   if mass == 0.0 {
     0.0
   } else {
