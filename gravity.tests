@@ -638,6 +638,60 @@ test "two galaxies that are parting aren't one remnant" {
   expect caller.remnants[0].position.length() < 1.5
 }
 
+test "a clump has left at 1.2 times its escape speed, whether it's far or near" {
+  (distance, pace) = (each(1000.0, 4.0), each(1.1, 1.3))
+  speed = pace * (2.0 * 10.0 / distance).sqrt()
+  tight = moved(pair(1e-4), Vector(distance, 0.0, 0.0), Vector(0.0, speed, 0.0))
+  expect one_galaxy(block(1.0) + tight, each(0.0, 0.5)).bound_stars()
+    == first_stars(if pace < 1.2 { 10 } else { 8 })
+}
+
+// It's at 0.96 of its escape speed. The outer blocks keep pace with the center of the other two.
+test "a slow clump is bound, even if much of its galaxy is farther out than it is" {
+  pace = Vector(0.038, 0.0, 0.0)
+  outer = [1.0, -1.0].flat_map(sign => moved(block(0.4), Vector(0.0, sign * 1e5, 0.0), pace))
+  stars = block(1.0) + far_away(block(0.25), 0.19) + outer
+  expect one_galaxy(stars, each(0.0, 0.5)).bound_stars() == first_stars(32)
+}
+
+test "a lost star that's passing through a slow clump doesn't take it along" {
+  passer = Star {
+    position: Vector(1000.0, 0.0, 0.0),
+    velocity: Vector(0.0, each(3.0, 5.0), 0.0),
+    mass: 0.25,
+  }
+
+  stars = block(1.0) + far_away(block(0.25), 0.1) + [passer]
+  expect one_galaxy(stars, each(0.0, 0.5)).bound_stars() == first_stars(16)
+}
+
+test "of clumps that are parting, the heaviest is the galaxy, or one of those that tie" {
+  (mass, speed) = (each(0.95, 1.0), each(0.27, 3.0, 300.0))
+  stars = block(1.0) + far_away(block(mass), speed)
+  third = moved(block(0.9), Vector(0.0, 700.0, 0.0), Vector(0.0, speed, speed))
+  bound = one_galaxy(stars + third[..each(0, 8)], each(0.0, 0.5)).bound_stars()
+  expect bound == first_stars(8) or (mass == 1.0 and bound == first_stars(16)[8..])
+}
+
+test "a star with most of the mass is the galaxy, though a tight pair drags it away" {
+  sun = Star { position: zero, mass: 3.0 }
+  planet = Star { position: Vector(1.0, 0.0, 0.0), velocity: Vector(0.0, 1.5, 0.0), mass: 0.001 }
+  stars = [sun, planet] + far_away(pair(1e-6), each(0.2, 20.0))
+  expect one_galaxy(stars, each(0.0, 0.5)).bound_stars() == [0, 1]
+}
+
+test "a cold clump that has left isn't taken for its heavier galaxy" {
+  var rng = random.new(each(1..=3))
+  stars = plummer(300, 1.0 / 300.0, 1.0, edit rng) + far_away(block(0.11), 10.0)
+  bound = one_galaxy(stars, each(0.0, 0.5)).bound_stars()
+  expect bound.size >= 294 and bound.all(star => star < 300)
+}
+
+test "a clump has left a stripped core too" {
+  stars = core_of_eight() + at_core(far_away(block(0.25), 0.22)) + ring(each(24, 792))
+  expect one_galaxy(stars, each(0.0, 0.5)).bound_stars() == first_stars(8)
+}
+
 // A sphere of mass 1. It may have a light clump that it holds, or nearly all its mass in one star.
 fn any_galaxy(edit rng: random.Rng) -> List<Star> {
   count = 100 + rng.below(200)

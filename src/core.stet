@@ -3,6 +3,7 @@
 // Stripping judges each star by the mean velocity of those that remain. Where lost stars set that
 // mean, it strips the core. So it's then tried on just the stars around each of a few guesses.
 
+import hint
 import ./body { Body, partition }
 import ./group { Pull }
 import ./guess { Guess, guess_core }
@@ -10,8 +11,9 @@ import ./lost { holds_any }
 import ./problem { Problem }
 import ./remnant { are_bound, strip }
 import ./settings { Settings }
+import ./settle { settle }
 import ./stars { Stars }
-import ./tree { Cube }
+import ./tree { Cube, has_tree }
 
 // Each guess seeks a mass that's this many times less than the last one did.
 const mass_step = 4
@@ -63,11 +65,80 @@ pub fn find_core(
   // Nothing can far outweigh a group that has most of the mass. But if it holds a star that was
   // dropped, it's only part of the core.
   is_mostly_whole = mass_of(bodies[..held]) > total / 2.0
-  if is_mostly_whole and not holds_any(stars, settings, bodies[..held], cubes, bodies[held..]) {
-    return held
+    and not holds_any(stars, settings, bodies[..held], cubes, bodies[held..])
+  if is_mostly_whole {
+    held = settle(stars, settings, held, edit bodies, edit pulls, edit cubes)
+    if mass_of(bodies[..held]) > total / 2.0 { return held }
   }
 
-  held = drop_strays(stars, settings, edit bodies[..held], edit pulls[..held], edit cubes)
+  // A star that has most of the mass is the galaxy, and the search only finds groups.
+  if bodies.find_where(body => body.mass > total / 2.0) is some(at) {
+    bodies.swap(0, at)
+    held = strip(stars, settings, edit bodies[..1], edit pulls[..1], edit cubes)
+    return settle(stars, settings, held, edit bodies, edit pulls, edit cubes, may_lack_some: true)
+  }
+
+  held = search(stars, settings, held, edit bodies, edit pulls, edit cubes)
+  held = settle(stars, settings, held, edit bodies, edit pulls, edit cubes)
+
+  // The search can take a tight clump for the galaxy that it has left, if that isn't much heavier.
+  if total / 4.0 < mass_of(bodies[..held]) <= total / 2.0 {
+    return try_the_rest(stars, settings, held, edit bodies, edit pulls, edit cubes)
+  }
+
+  held
+}
+
+// The first `held` bodies hold each other. If the others hold a heavier group, that takes their
+// place. Returns how many are then at the front.
+fn try_the_rest(
+  stars: Stars,
+  settings: Settings,
+  held: Int,
+  edit bodies: [Body],
+  edit pulls: [Pull],
+  edit cubes: [Cube],
+) -> Int fails Problem {
+  proved require stars.has_all(bodies) and pulls.size == bodies.size
+  proved require 0 <= held <= bodies.size and are_bound(bodies[..held], stars, settings)
+  claim if succeeds { 0 <= result <= bodies.size and stars.has_all(bodies) }
+  claim if succeeds { are_bound(bodies[..result], stars, settings) }
+  claim is_permutation(bodies, old bodies)
+  claim if cubes.size >= 2 * bodies.size { never (fails :out_of_scratch) }
+
+  hint.no_inline()  // A call needs less stack if this has its own frame.
+
+  var rival = strip(stars, settings, edit bodies[held..], edit pulls[held..], edit cubes)
+  rival = settle(stars, settings, rival, edit bodies[held..], edit pulls[held..], edit cubes)
+  if rival < 2 or mass_of(bodies[held..held + rival]) <= mass_of(bodies[..held]) { return held }
+
+  bodies.rotate_left(held)
+  rival
+}
+
+// Looks for a heavier group than the first `stripped` bodies, which hold each other.
+fn search(
+  stars: Stars,
+  settings: Settings,
+  stripped: Int,
+  edit bodies: [Body],
+  edit pulls: [Pull],
+  edit cubes: [Cube],
+) -> Int fails Problem {
+  proved require stars.has_all(bodies)
+    and pulls.size == bodies.size
+    and 0 <= stripped <= bodies.size
+  claim if succeeds { 0 <= result <= bodies.size and stars.has_all(bodies) }
+  claim if succeeds {
+    are_bound(bodies[..result], stars, settings) and has_tree(cubes, result)
+  }
+
+  claim is_permutation(bodies, old bodies)
+  claim if cubes.size >= 2 * bodies.size { never (fails :out_of_scratch) }
+
+  total = mass_of(bodies)
+  var held =
+    drop_strays(stars, settings, edit bodies[..stripped], edit pulls[..stripped], edit cubes)
   var best = Clump.of(stars, bodies[..held])
 
   // A core stands out at about a quarter of its mass, so this stops where only a lighter one would.
@@ -139,7 +210,10 @@ fn drop_strays(
 ) -> Int fails Problem {
   proved require stars.has_all(bodies) and pulls.size == bodies.size
   claim if succeeds { 0 <= result <= bodies.size and stars.has_all(bodies) }
-  claim if succeeds { are_bound(bodies[..result], stars, settings) }
+  claim if succeeds {
+    are_bound(bodies[..result], stars, settings) and has_tree(cubes, result)
+  }
+
   claim is_permutation(bodies, old bodies)
   claim if cubes.size >= 2 * bodies.size { never (fails :out_of_scratch) }
 
@@ -159,7 +233,10 @@ fn strip_around(
 ) -> Int fails Problem {
   proved require stars.has_all(bodies) and pulls.size == bodies.size
   claim if succeeds { 0 <= result <= bodies.size and stars.has_all(bodies) }
-  claim if succeeds { are_bound(bodies[..result], stars, settings) }
+  claim if succeeds {
+    are_bound(bodies[..result], stars, settings) and has_tree(cubes, result)
+  }
+
   claim is_permutation(bodies, old bodies)
   claim if cubes.size >= 2 * bodies.size { never (fails :out_of_scratch) }
 

@@ -1,7 +1,7 @@
 import random
-import ./direct { direct_energy }
+import ./direct { direct_energy, direct_sum }
 import ./samples {
-  ClumpKind, Shape, Star, between, bodies_of, far_clump, packed, plummer, scatter, view,
+  ClumpKind, Shape, Star, as_one, between, bodies_of, far_clump, packed, plummer, scatter, view,
 }
 import ./vector { zero }
 
@@ -17,7 +17,32 @@ fn strip_and_search(stars: [Star], settings: Settings) -> (List<Body>, Int, List
   (stripped, left, searched, held)
 }
 
-test "a galaxy that's mostly whole holds what stripping leaves, unless that holds a dropped star" (
+// Whether the stars within some distance of a held one pull on it harder than the other held stars
+// do, and are at about 1.2 times their escape speed or more. They may include the dropped stars.
+fn has_fast_clump(held: [Star], dropped: [Star], settings: Settings) -> Bool {
+  for at, own in held {
+    others = held[..at] + held[at + 1..]
+    distance = (others + dropped).map(star => star.position.minus(own.position).length())
+    for radius in distance {
+      near = others.filter(star => star.position.minus(own.position).length() <= radius)
+      rest = others.filter(star => star.position.minus(own.position).length() > radius)
+      passing = dropped.filter(star => star.position.minus(own.position).length() <= radius)
+      for members in [[own] + near, [own] + near + passing] {
+        (clump, galaxy) = (as_one(members), as_one(rest))
+        depth = -direct_sum([own] + rest, 0, settings).potential
+        kinetic = clump.velocity.minus(galaxy.velocity).length_squared() / 2.0
+        if -direct_sum(members, 0, settings).potential > depth
+            and kinetic > 1.4 * depth * (1.0 + clump.mass / galaxy.mass) {
+          return true
+        }
+      }
+    }
+  }
+
+  false
+}
+
+test "a mostly whole galaxy holds what stripping leaves, but for a held star or a fast clump" (
   shape: Shape,
   count: u8,
   seed: Int,
@@ -35,9 +60,10 @@ test "a galaxy that's mostly whole holds what stripping leaves, unless that hold
   // A borderline star, which a twentieth less pull wouldn't hold, is no reason to search.
   weaker = Settings { ..warm, gravitational_constant: 0.95 * warm.gravitational_constant }
   rest = stripped[..left].map(body => stars[body.star])
-  expect searched[..held] == stripped[..left] or stripped[left..].any(body => {
-    direct_energy(rest + [Star { ..stars[body.star], mass: 0.0 }], left, weaker) < 0.0
-  })
+  dropped = stripped[left..].map(body => stars[body.star])
+  expect searched[..held] == stripped[..left]
+    or dropped.any(star => direct_energy(rest + [Star { ..star, mass: 0.0 }], left, weaker) < 0.0)
+    or has_fast_clump(rest, dropped, warm)
 }
 
 test "a far clump below its escape speed keeps what stripping leaves it" (

@@ -58,7 +58,7 @@ pub fn guess_core(
 }
 
 // The seed is the star's index, so that every call draws the same sample.
-fn is_sampled(body: Body, mass: F64) -> Bool {
+pub fn is_sampled(body: Body, mass: F64) -> Bool {
   var rng = random.new(body.star)
   rng.chance(samples_per_mass * body.mass / mass)
 }

@@ -14,7 +14,7 @@ import ./tree { Cube, has_tree, is_linked, no_cube }
 import ./vector { Vector }
 
 // A star is clearly held if it has under this share of the kinetic energy that it needs to escape.
-const clear_share = 0.9
+pub const clear_share = 0.9
 
 // A cube needn't be opened if, even at no distance, it would give under this share of the depth
 // that a star needs. That spares most of the walk for a fast star.

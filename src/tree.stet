@@ -101,7 +101,31 @@ pub spec fn stands_for(position: Vector, mass: F64, bodies: [Body]) -> Bool {
 
 // The scratch space begins with a tree of this many bodies.
 pub spec fn has_tree(cubes: [Cube], body_count: Int) -> Bool {
-  body_count == 0 or any used in 0..=cubes.size { is_linked(cubes[..used], body_count) }
+  body_count == 0 or any used in 0..=cubes.size {
+    used <= 2 * body_count and is_linked(cubes[..used], body_count)
+  }
+}
+
+// How many cubes that tree has.
+pub fn size_of(cubes: [Cube], body_count: Int) -> Int {
+  proved require body_count > 0 and has_tree(cubes, body_count)
+  claim 0 < result <= min(cubes.size, 2 * body_count) and is_linked(cubes[..result], body_count)
+
+  spec whole = range_list(0, cubes.size + 1)
+      .first_where(n => n <= 2 * body_count and is_linked(cubes[..n], body_count))
+    else 0
+
+  var at = 0, used = 1
+  while at < used {
+    invariant 0 <= at <= used <= whole and 0 < used
+    invariant every cube in cubes[..at] { cube.child < used and cube.next < used }
+    decreases whole - at
+
+    used = max(used, max(cubes[at].child, cubes[at].next) + 1)
+    at += 1
+  }
+
+  used
 }
 
 // It's these bodies' tree, and each cube has the mass and center of those that it contains.
@@ -121,7 +145,7 @@ spec fn is_measured(cube: Cube, bodies: [Body]) -> Bool {
 pub fn build(edit bodies: [Body], edit cubes: [Cube], opening_angle: F64) -> Int fails Problem {
   claim is_permutation(bodies, old bodies)
   claim if succeeds {
-    0 <= result <= cubes.size and is_tree_of(cubes[..result], bodies)
+    0 <= result <= min(cubes.size, 2 * bodies.size) and is_tree_of(cubes[..result], bodies)
   }
 
   claim if cubes.size >= 2 * bodies.size { succeeds }
@@ -145,7 +169,7 @@ fn grow<n>(edit bodies: [Body], edit cubes: [Cube], opening_angle: F64) -> Int f
   require not bodies.is_empty(), not cubes.is_empty()
   claim is_permutation(bodies, old bodies)
   claim if succeeds {
-    0 <= result <= cubes.size
+    0 <= result <= min(cubes.size, 2 * bodies.size)
       and is_tree(cubes[..result], bodies.size)
       and parents_are_measured(cubes[..result], bodies)
   }
