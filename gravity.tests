@@ -730,3 +730,13 @@ test "a galaxy holds what it would without the clumps that have left" (kind: Clu
     expect direct_energy(rest + [stars[star]], rest.size, stronger) <= 0.0
   }
 }
+
+// Lost stars that are passing through the middle of their galaxy.
+
+test "a fast, heavy star in the middle doesn't cost a galaxy its stars" {
+  set_time_limit(120s)
+  var rng = random.new(each(1..=2))
+  passer = Star { position: zero, velocity: Vector(5.0, 0.0, 0.0), mass: each(0.3, 0.2) }
+  caller = one_galaxy(plummer(2000, 5e-4, 1.0, edit rng) + [passer], each(0.0, 0.5), 0.01)
+  expect caller.remnants[0].star_count >= 1990 and not caller.is_bound[2000]
+}
