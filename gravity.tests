@@ -740,3 +740,34 @@ test "a fast, heavy star in the middle doesn't cost a galaxy its stars" {
   caller = one_galaxy(plummer(2000, 5e-4, 1.0, edit rng) + [passer], each(0.0, 0.5), 0.01)
   expect caller.remnants[0].star_count >= 1990 and not caller.is_bound[2000]
 }
+
+test "a galaxy holds what it would without its lost stars, however near they are" (seed: Int) {
+  set_time_limit(120s)
+  var rng = random.new(seed)
+  galaxy = any_galaxy(edit rng)
+  (count, mass) =
+    (if rng.chance(0.6) { 1 } else { 2 + rng.below(3) }, between(0.02, 0.95, edit rng))
+  (angle, softening) = (each(0.0, 0.5), 0.01)
+
+  // Each is at over 2.5 times its escape speed, which the ones before it add to.
+  var stars = copy galaxy
+  for _ in 0..count {
+    position = direction(edit rng).times(between(1e-4, 3.0, edit rng))
+    depth = -direct_sum(stars + [Star { position }], stars.size, Settings {
+      ..exact,
+      softening,
+    }).potential
+
+    speed = between(2.5, 25.0, edit rng) * (2.0 * depth).sqrt()
+    stars.push(Star {
+      position,
+      velocity: direction(edit rng).times(speed),
+      mass: mass / F64(count),
+    })
+  }
+
+  alone = one_galaxy(galaxy, angle, softening).bound_stars()
+  bound = one_galaxy(stars, angle, softening).is_bound
+  expect not bound[galaxy.size..].has(true)
+  expect alone.count(star => not bound[star]) <= galaxy.size / 50
+}
