@@ -78,8 +78,12 @@ pub fn find_core(
     return settle(stars, settings, held, edit bodies, edit pulls, edit cubes, may_lack_some: true)
   }
 
+  // The search can't keep out a lost star that's in the middle, and it passes over the bound clumps
+  // of a galaxy that's mostly whole. The main part of such a galaxy has over a quarter of the mass.
   held = search(stars, settings, held, edit bodies, edit pulls, edit cubes)
-  held = settle(stars, settings, held, edit bodies, edit pulls, edit cubes)
+  may_lack_some = mass_of(bodies[..held]) > total / 4.0
+    or holds_any(stars, settings, bodies[..held], cubes, bodies[held..])
+  held = settle(stars, settings, held, edit bodies, edit pulls, edit cubes, may_lack_some)
 
   // The search can take a tight clump for the galaxy that it has left, if that isn't much heavier.
   if total / 4.0 < mass_of(bodies[..held]) <= total / 2.0 {
