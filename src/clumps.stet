@@ -11,6 +11,7 @@ import ./lost { clear_share }
 import ./settings { Settings }
 import ./shells { Crowd, Sum, edge_of, shell_count }
 import ./stars { Stars }
+import ./vector { Vector }
 
 // A clump is leaving if it moves at over this many times its escape speed.
 const leaving_pace = 1.2
@@ -41,10 +42,13 @@ pub spec fn Galaxy.is_of(self, stars: Stars) -> Bool {
 pub data Clump { radius: F64, mass: F64 }
 
 // What one star sees of its galaxy. The last shell but one ends at `radius`.
-data Surroundings { held: [Sum; shell_count], dropped: [Sum; shell_count], radius: F64 }
+data Surroundings {
+  place: Vector,
+  held: [Sum; shell_count],
+  dropped: [Sum; shell_count],
+  radius: F64,
+}
 
-// This asks only a few stars. A light clump that's leaving has some that the galaxy wouldn't hold
-// as one mass. A heavy one drags the center along with it, but then a sample has some of its stars.
 pub fn Galaxy.has_leaving_clump(self, stars: Stars, settings: Settings) -> Bool {
   proved require @is_of(stars)
 
@@ -52,18 +56,36 @@ pub fn Galaxy.has_leaving_clump(self, stars: Stars, settings: Settings) -> Bool 
   size = max(min_part_size, bodies.size.ceil_div(max_parts))
   var has_one = [false; max_parts]
   parallel.each_index(bodies.size.ceil_div(size), part => {
-    for at in part * size..min(part * size + size, bodies.size) {
-      stars.prefetch_velocity(bodies, at)
-      is_suspect = not @center.would_hold(stars, settings, bodies[at])
-        or is_sampled(bodies[at], @center.mass / 2.0)
-      if is_suspect and @leaving_clump(stars, settings, at) is not none {
-        has_one[part] = true
-        break
-      }
-    }
+    has_one[part] =
+      @has_leaver_among(stars, settings, part * size, min(part * size + size, bodies.size))
   })
 
   has_one.has(true)
+}
+
+// This asks only a few stars. A light clump that's leaving has some that the galaxy wouldn't hold
+// as one mass. A heavy one drags the center along with it, but then a sample has some of its stars.
+fn Galaxy.has_leaver_among(self, stars: Stars, settings: Settings, first: Size, end: Size) -> Bool {
+  proved require @is_of(stars) and end <= @held.bodies.size
+
+  var last: Surroundings? = none
+  for at in first..end {
+    stars.prefetch_velocity(@held.bodies, at)
+    body = @held.bodies[at]
+    if not is_sampled(body, @center.mass) {
+      if @center.would_hold(stars, settings, body) { continue }
+
+      // Any clump that this star needs would take in the last one too, and that one isn't leaving.
+      kinetic = kinetic_energy(stars.velocities.at(body.star).minus(@center.velocity))
+      if last is some(near) and kinetic < near.depth_from_beyond(body.position) { continue }
+    }
+
+    near = @around(stars, settings, body, at, none)
+    if near.leaving_clump(settings) is not none { return true }
+    last = near
+  }
+
+  false
 }
 
 // The clump that takes this held star out of its galaxy, if one does.
@@ -101,10 +123,23 @@ fn Galaxy.around(
 
   radius = reach * (body.position.minus(@center.position).length_squared() + @spread).sqrt()
   Surroundings {
+    place: body.position,
     held: @held.shells(stars, settings, body, held_at, radius),
     dropped: @dropped.shells(stars, settings, body, dropped_at, radius),
     radius,
   }
+}
+
+// The depth of the held stars that are at least twice as far away as this place is.
+fn Surroundings.depth_from_beyond(self, place: Vector) -> F64 {
+  distance = place.minus(@place).length()
+  var depth = 0.0, edge = @radius
+  for k in reverse 2..shell_count {
+    if edge < 2.0 * distance { break }
+    (depth, edge) = (depth + @held[k].depth, edge / 2.0)
+  }
+
+  depth
 }
 
 // The widest clump around the star that's leaving, unless the star stays behind.

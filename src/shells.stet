@@ -3,7 +3,6 @@
 import ./body { Body }
 import ./group { Pull }
 import ./lost { depth_of }
-import ./places { is_within_reach }
 import ./settings { Settings }
 import ./stars { Stars }
 import ./tree { Cube, is_linked, no_cube }
@@ -85,17 +84,19 @@ pub fn Crowd.shells(
   if @bodies.is_empty() { return shells }
 
   (velocity, index) = (stars.velocities.at(body.star), own else -1)
+  narrowing = reach_share(settings.opening_angle).powi(2)
   var at = 0
   loop {
     decreases (@bodies.size - @cubes[at].first, @cubes.size - at)
 
     Cube { first, end, child, next, point } = @cubes[at]
     at = next
-    if not (first <= index < end or is_within_reach(body.position, point)) {
+    offset = point.position.minus(body.position)
+    if offset.length_squared() >= narrowing * point.reach_squared and not first <= index < end {
       before = if first == 0 { zero } else { @momenta[first - 1].acceleration }
       momentum =
         @momenta[end - 1].acceleration.minus(before).plus(@frame.minus(velocity).times(point.mass))
-      add(edit shells, point.mass, point.position.minus(body.position), momentum, radius, settings)
+      add(edit shells, point.mass, offset, momentum, radius, settings)
     } else if child != no_cube {
       at = child
     } else {
@@ -119,6 +120,14 @@ pub fn Crowd.shells(
 
     if at == no_cube { return shells }
   }
+}
+
+// Shells needn't be exact, so a cube is only opened if the star may be next to one of its bodies.
+// Those are within half a diagonal of their middle, and so is their center of mass. That takes at
+// most this share of the cube's reach.
+fn reach_share(opening_angle: F64) -> F64 {
+  ratio = opening_angle * F64(3.0).sqrt() / 2.0
+  max(ratio, 2.0 * ratio / (1.0 + ratio))
 }
 
 inline fn add(
