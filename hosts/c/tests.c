@@ -35,6 +35,24 @@ static void scatter_lost_stars(Universe *u) {
   for (size_t i = 1; i < u->count; i += GALAXIES) u->stars[i].mass *= 10;
 }
 
+// Gives both galaxies one number, 100 apart, with the light one receding at this many times their
+// escape speed. A star with a tenth of their mass is passing through the heavy one's center.
+static void make_one_galaxy(Universe *u, double pace) {
+  for (size_t i = 0; i < u->count; i++) {
+    Star *star = &u->stars[i];
+    if (star->home == 1) {
+      star->position.x += 90;
+      star->velocity.x += 1.1 + pace * sqrt(2 * 1.25 / 100);
+    }
+    star->home = 0;
+  }
+  u->stars[0] = (Star){.position = {-2, -0.4, 0}, .velocity = {0, 10, 0}, .mass = 0.125};
+}
+
+static void part_galaxies(Universe *u) { make_one_galaxy(u, 2); }
+
+static void leave_whole(Universe *u) { (void)u; }
+
 static void *call_both(void *u) {
   assert(accelerate(u).kind == gravity_EnergyOrProblem_ok);
   assert(find_bound(u).kind == gravity_NothingOrProblem_ok);
@@ -115,9 +133,9 @@ static void test_running_out_of_cubes(bool is_pile) {
   universe_free(&before);
 }
 
-static void test_threads_and_dirty_scratch_change_nothing(bool is_stripped) {
+static void test_threads_and_dirty_scratch_change_nothing(void arrange(Universe *)) {
   Universe alone = galaxies(20001);
-  if (is_stripped) scatter_lost_stars(&alone);
+  arrange(&alone);
   gravity_limit_threads(1);
   call_both(&alone);
   gravity_limit_threads(0);
@@ -132,7 +150,7 @@ static void test_threads_and_dirty_scratch_change_nothing(bool is_stripped) {
   pthread_t callers[3];
   for (int i = 0; i < 3; i++) {
     others[i] = galaxies(alone.count);
-    if (is_stripped) scatter_lost_stars(&others[i]);
+    arrange(&others[i]);
     SCRIBBLE(others[i].bodies), SCRIBBLE(others[i].pulls), SCRIBBLE(others[i].cubes);
     assert(pthread_create(&callers[i], &small_stack, call_both, &others[i]) == 0);
   }
@@ -245,6 +263,22 @@ static void test_a_core_among_a_million_stars(void) {
   universe_free(&u);
 }
 
+static void test_two_galaxies_under_one_number(size_t count, double pace) {
+  Universe u = galaxies(count);
+  make_one_galaxy(&u, pace);
+  u.cubes.size = u.count / 2;
+
+  double start = seconds();
+  assert(find_bound(&u).kind == gravity_NothingOrProblem_ok);
+  printf("%zu stars at %g of escape speed: find_bound %.2f s\n", count, pace, seconds() - start);
+
+  size_t held[GALAXIES] = {0};
+  for (size_t i = 0; i < u.count; i++) held[i % GALAXIES] += u.is_bound.data[i];
+  assert(!u.is_bound.data[0] && held[0] > 0.499 * count);
+  assert(pace < 1 ? held[1] > 0.49 * count : held[1] < 0.01 * count);
+  universe_free(&u);
+}
+
 static void test_a_million_stars_at_one_position(void) {
   Universe u = galaxies(1000000);
   pile_up(&u);
@@ -263,13 +297,18 @@ static void test_a_million_stars_at_one_position(void) {
   universe_free(&u);
 }
 
-int main(void) {
+// Usage: tests [STARS]. That many stars go through the slowest test.
+int main(int argc, char **argv) {
+  size_t count = argc > 1 ? strtoul(argv[1], NULL, 10) : 100000;
+  test_two_galaxies_under_one_number(count, 0.5);
+  test_two_galaxies_under_one_number(count, 2);
   test_an_array_for_each_field();
   test_a_bad_star_is_named();
   test_running_out_of_cubes(false);
   test_running_out_of_cubes(true);
-  test_threads_and_dirty_scratch_change_nothing(false);
-  test_threads_and_dirty_scratch_change_nothing(true);
+  test_threads_and_dirty_scratch_change_nothing(leave_whole);
+  test_threads_and_dirty_scratch_change_nothing(scatter_lost_stars);
+  test_threads_and_dirty_scratch_change_nothing(part_galaxies);
   test_bound_stars_hold_each_other();
   test_no_star_that_barely_escapes_is_bound(1e-4);
   test_no_star_that_barely_escapes_is_bound(0.05);
