@@ -23,6 +23,10 @@ const max_overstatement = 2.2
 // A star goes with a clump whose potential there is this many times the rest's, however it moves.
 const tight_grip = 10.0
 
+// A clump has at most about half of the mass. A heavier ball is the galaxy, and it can seem to be
+// leaving if its edge cuts through a clump that it holds.
+const max_share = 0.6
+
 // The shells reach this many times as far as a star is from most of its galaxy.
 const reach = 16.0
 
@@ -81,7 +85,10 @@ fn Galaxy.has_leaver_among(self, stars: Stars, settings: Settings, first: Size, 
     }
 
     near = @around(stars, settings, body, at, none)
-    if near.leaving_clump(settings) is not none { return true }
+    if near.leaving_clump(settings) is some(clump) and clump.mass < max_share * @center.mass {
+      return true
+    }
+
     last = near
   }
 
@@ -159,11 +166,13 @@ fn Surroundings.leaving_clump(self, settings: Settings) -> Clump? {
     }
 
     ball = Sum.of(shells[..end])
-    if is_clump(ball, rest, settings)
-        and is_leaving(ball, Sum { ..rest, depth: depth_to_escape(ball, rest, settings) })
-        and keep_together(shells[..end]) {
+    if not (is_clump(ball, rest, settings) and keep_together(shells[..end])) { continue }
+    if is_leaving(ball, Sum { ..rest, depth: depth_to_escape(ball, rest, settings) }) {
       return if stays_behind(ball, rest) { none } else { Clump { radius, mass: held.mass } }
     }
+
+    // A far clump that's held keeps its parts, though their orbits in it may make them faster.
+    if is_apart { return none }
   }
 
   none

@@ -66,11 +66,7 @@ test "a mostly whole galaxy holds what stripping leaves, but for a held star or 
     or has_fast_clump(rest, dropped, warm)
 }
 
-test "a far clump below its escape speed keeps what stripping leaves it" (
-  kind: ClumpKind,
-  seed: Int,
-) {
-  set_time_limit(120s)
+fn expect_slow_clump_is_kept(kind: ClumpKind, seed: Int) {
   var rng = random.new(seed)
   galaxy = plummer(200, 0.005, 1.0, edit rng)
   pace = if rng.chance(0.5) { 0.999 } else { rng.float() }
@@ -82,4 +78,16 @@ test "a far clump below its escape speed keeps what stripping leaves it" (
   })
 
   expect stripped[..left].all(body => searched[..held].has(body))
+}
+
+test "a far clump below its escape speed keeps what stripping leaves it" (
+  kind: ClumpKind,
+  seed: Int,
+) {
+  set_time_limit(120s)
+  expect_slow_clump_is_kept(kind, seed)
+}
+
+test "a slow pair of pairs keeps its faster pair" {
+  expect_slow_clump_is_kept(:pair_of_pairs, 262196)
 }
