@@ -1,27 +1,5 @@
 # Notes
 
-## Open questions
-- **Should a tight clump that has left still count?** In a galaxy that's mostly whole it does, since
-  its own gravity holds its stars. One of a tenth of the mass, 10,000 radii away, puts the remnant's
-  position 770 radii from the galaxy. Dropping it would change when a star escapes.
-- **Does the search have to find these cores?** Rule 8 says so, but README.md lists them as limits.
-  A core of nothing but tight pairs, whose stars move at 8 where the core's escape speed is 1.4,
-  keeps 3 stars of 1,000 among lost ones. A core can also be missed if single lost stars outweigh
-  it. Finding these would take another kind of search.
-- **Is a minute and a half too long for a million stars on the edge of escape?** Each round then
-  strips only a thin shell. Stripping ahead of the rounds would be quicker, and would change which
-  borderline stars are bound.
-- **May an answer's last digits change, for speed?** The tuning took it that they may not, so every
-  answer is the same to the last bit. Adding distant cubes in single precision would probably halve
-  the time of a step. It would change the seventh digit, where the tree's own error is in the
-  fourth, and with it a few borderline stars.
-- **When is a galaxy "still mostly whole"?** When plain stripping leaves it more than half of its
-  mass, and drops no star that the rest clearly hold, which is one with under nine tenths of the
-  kinetic energy that it needs to escape. It then keeps that answer. Any other galaxy is searched,
-  which takes several times as long.
-- **Is a lone star a group?** No, so a core is reported ahead of a lost star that outweighs it,
-  unless that star has most of the galaxy's mass.
-
 ## Rules that must always hold
 1. Every other star contributes to a star's pull exactly once, alone or as part of one cube.
 2. No star pulls on itself.
@@ -33,7 +11,13 @@
    from those that were stripped.
 7. I never get a NaN or an infinity as an answer.
 8. A galaxy with a clear bound core isn't reported as gone because of the stars that it has already
-   lost, even if they far outnumber it, move quite differently or are passing through it.
+   lost, even if they far outnumber it, move quite differently or are passing through it. The search
+   needn't find the cores that README.md lists as its limits.
+9. A far clump that's clearly escaping isn't reported as part of its galaxy, however tightly it
+   holds itself. It's far at ten times the larger of their half-mass radii, and clearly escaping at
+   1.5 times their escape speed. A star of it may stay only if the rest would hold that star alone.
+10. A galaxy that's mostly whole holds what it would without the stars that it has lost, wherever
+    they are.
 
 ## Other rules
 - A galaxy holds only its own stars. To ask what a merged pair holds, give both the same number.
@@ -47,8 +31,16 @@
 - A star escapes if its energy is above 0, seen from the center of mass of what remains of its
   galaxy. Its potential comes from the tree, so a borderline star depends on the opening angle.
 - The worst escapers are stripped first, so a fast tail seldom takes part of the core with it. If it
-  does, the core is searched for. Each call, and each guess at a core, starts again from all of a
-  galaxy's stars.
+  does, the core is searched for, and takes back what it holds. Each call, and each guess at a core,
+  starts again from all of a galaxy's stars.
+- A galaxy is "mostly whole" if plain stripping leaves it more than half of its mass, and drops no
+  star that the rest clearly hold, which is one with under nine tenths of the kinetic energy that it
+  needs to escape. It keeps that answer unless a clump has left. Any other galaxy is searched.
+- A far clump that's below its escape speed isn't dropped as a clump. Its stars are judged singly.
+- A lone star isn't a group, so a core is reported ahead of a lost star that outweighs it. But a
+  star that has most of the mass is the galaxy.
+- Sums are in double precision. Last digits may differ between versions, but never between runs or
+  numbers of threads.
 - The search samples stars by their indexes. So the same input gives the same answer, but another
   order may change borderline stars, or which of two like clumps is reported.
 - A galaxy that has dissolved may report a few stars that happen to hold each other, or else one

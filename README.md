@@ -4,8 +4,8 @@ A library for an N-body simulator in C. It reads your stars where they lie, and 
 tree in scratch space that you lend it. Time stepping and plotting stay with you.
 
 - `gravity_accelerate` writes each star's acceleration and energy, and returns the total energy.
-- `gravity_find_bound` strips each galaxy's escaping stars until none is left. It marks the stars
-  that remain, and gives each remnant's mass, position and velocity.
+- `gravity_find_bound` strips each galaxy's escaping stars and clumps until none is left. It marks
+  the stars that remain, and gives each remnant's mass, position and velocity.
 
 ## Try it
 
@@ -95,6 +95,26 @@ under a hundred stars takes up to 2 microseconds longer than it did.
   escape (src/shortcut.stet). That needs a softening above 0. With none, each round costs as much as
   a step. A galaxy whose stars are all on the edge of escape takes many rounds: a million in a ball
   that expands at just its escape speed take a minute and a half.
+- **Looking for clumps** came after those timings. It adds up to a fifth to the benchmark's
+  stripping, and up to a millisecond to a small galaxy. If one has left, every star walks the tree
+  again: a million stars in two parting galaxies take 15 to 25 s, or about ten steps' time.
+
+## When a clump has left
+
+A clump's own gravity holds its stars at any speed, so it's also judged as one mass. **It has left
+if it moves at over 1.2 times its escape speed,** whether it's far or near. Its stars then go, apart
+from those that the rest clearly hold and that it doesn't grip tightly. The galaxy takes back any
+stars that it only lost because the clump had dragged its mean velocity.
+
+- **A clump** is the stars within some distance of one star, if they keep together and pull on that
+  star harder than the rest do. A tight pair is one. Two galaxies that overlap aren't two clumps.
+- **Its escape speed** is √(2G(M + m) / d), for the two masses and the distance between their
+  centers. The rest's real potential is used instead where that's deeper, as beside a satellite, and
+  in their midst, where it's less than half as deep.
+- **The limits.** A light clump in the very middle of a galaxy is only noticed if one of its stars
+  is above √(2GM / d). A slow pair can stay behind from a wide clump that has left, and a few of its
+  stars can hold each other just above their escape speed. In drawn clumps, half of them at just 1.5
+  times their escape speed, about 1 in 300 kept a star with a tenth too much kinetic energy.
 
 ## How the core is found
 
@@ -102,14 +122,17 @@ The library searches for a core if stripping leaves a galaxy with half of its ma
 a star that the rest clearly hold. It picks the star that would hold the most of its neighbors if it
 had a quarter of the galaxy's mass, then a sixteenth, and so on, and strips just the stars near each
 pick that move like it. It reports the heaviest group that holds itself, and stops below a quarter
-of that group's mass, or of an average star's.
+of that group's mass, or of an average star's. That group then takes back the other stars and clumps
+that it holds, if it has over a quarter of the mass or clearly holds a dropped star. A star with
+most of the mass needs no search, since it's the galaxy.
 
 - **Of clumps of like mass you get one,** which may not be the heaviest, and may change from one
-  time step to the next. Clumps that move alike count as one group, if none of their stars escapes.
+  time step to the next. Clumps that aren't parting can count as one group.
 - **It can miss** a core that's barely bound, is lighter than some of the lost stars, has nearly all
-  of its mass in one star, or is made mostly of tight pairs. It may also leave out a core's pairs.
-- **A galaxy that's mostly whole keeps a tight clump that has left it,** if the clump's own gravity
-  holds its stars at the speed that it left at. That shifts the remnant's position.
+  of its mass in one star, or is made mostly of tight pairs. It may also leave out the outlying pairs of a core
+  that has under a quarter of the mass.
+- **A fast, heavy star can still cost a galaxy a bound clump,** if it's passing through that clump,
+  or if the clump is a wide pair and the galaxy is too cold to lose any other star to it.
 
 ## What's proved
 
@@ -135,8 +158,8 @@ C has to pass true array sizes that don't overlap, and leave enough stack.
 
 These are proved of the steps inside.
 
-- Building the tree, sorting by galaxy, stripping and searching for a core only reorder the stars,
-  so none is lost or repeated between guesses.
+- Building the tree, sorting by galaxy, stripping, searching for a core and judging clumps only
+  reorder the stars, so none is lost or repeated between guesses.
 - Each potential that the shortcut finds is such a sum too, and goes to its own star.
 
 src/rules.stet says what a pull has to be, and src/proofs/ has most of the lemmas.
@@ -157,14 +180,18 @@ src/rules.stet says what a pull has to be, and src/proofs/ has most of the lemma
   compared with direct sums.
 - **That no star is stripped that should be held.** The proofs would allow every galaxy to be
   reported as gone. Which stars remain is compared with removing one at a time, on a few clusters.
-  Drawn galaxies that have lost fast stars, heavy or light, have to hold what they would without
-  those.
+  Drawn galaxies that have lost fast stars, heavy or light, far or in the very middle, have to hold
+  what they would without those.
+- **That a clump which has left isn't bound, and a slower one is.** The proofs say nothing of
+  clumps. Pairs, pairs of pairs, knots and spheres are drawn at 1.5 to 100 times their escape speed,
+  and below it.
 - That the core is found is tested on drawn cores among seven kinds of lost stars. That any other
-  galaxy holds just what stripping leaves is tested on drawn galaxies.
+  galaxy holds just what stripping leaves, unless a clump has left, is tested on drawn galaxies.
 - **That a step is quick.** That rests on cubes not overlapping, which is tested down to stars that
   are a rounding error apart.
 - The tree, the pulls, each round of stripping and each guess at a core are compared with plain
   versions, most of which are in src/plain.tests, and have to match exactly.
 - test/hosts.sh runs the demo and hosts/c/tests.c, which has a million stars, a million at one
   position, a core among a million, and several callers at once on small stacks. It also checks a
-  tenth of the benchmark against the answers from before the tuning.
+  tenth of the benchmark against the answers from before the tuning. slow/tests.sh also gives a
+  million stars in two galaxies one number.

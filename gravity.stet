@@ -74,9 +74,10 @@ export fn accelerate(
 }
 
 // Finds what each galaxy still holds, by stripping its escaping stars until none is left. Only its
-// own remaining stars count toward holding one. A galaxy is searched for its core if this leaves it
-// with half of its mass or less, or strips a star that the rest clearly hold. If the call fails,
-// `is_bound` and `remnants` are untouched.
+// own remaining stars count toward holding one. A clump at over 1.2 times its escape speed is
+// stripped too. A galaxy is searched for its core if this leaves it with half of its mass or less,
+// or strips a star that the rest clearly hold. If the call fails, `is_bound` and `remnants` are
+// untouched.
 //
 // `homes` gives each star's galaxy, as an index into `remnants`. `bodies`, `pulls` and `cubes` are
 // scratch space, as they are for `accelerate`.
