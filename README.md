@@ -129,8 +129,8 @@ most of the mass needs no search, since it's the galaxy.
 - **Of clumps of like mass you get one,** which may not be the heaviest, and may change from one
   time step to the next. Clumps that aren't parting can count as one group.
 - **It can miss** a core that's barely bound, is lighter than some of the lost stars, has nearly all
-  of its mass in one star, or is made mostly of tight pairs. It may also leave out the outlying pairs of a core
-  that has under a quarter of the mass.
+  of its mass in one star, or is made mostly of tight pairs. It may also leave out the outlying
+  pairs of a core that has under a quarter of the mass.
 - **A fast, heavy star can still cost a galaxy a bound clump,** if it's passing through that clump,
   or if the clump is a wide pair and the galaxy is too cold to lose any other star to it.
 
