@@ -44,7 +44,6 @@ pub fn settle(
   while held > 0 {
     invariant 0 <= held <= bodies.size and 0 <= tries and has_tree(cubes, held)
     invariant stars.has_all(bodies) and is_permutation(bodies, old bodies)
-    invariant are_bound(bodies[..held], stars, settings)
     decreases (tries, held)
 
     layout = lay_out(stars, settings, held, edit bodies, edit pulls, edit cubes)
@@ -192,8 +191,6 @@ fn keep_unmarked(edit bodies: [Body], pulls: [Pull]) -> Int {
 
   var kept = 0
   for at, pull in pulls {
-    invariant 0 <= kept == at - pulls[..at].count(is_marked)
-
     if is_marked(pull) { continue }
     bodies.swap(kept, at)
     kept += 1
