@@ -3,7 +3,6 @@
 // Stripping judges each star by the mean velocity of those that remain. Where lost stars set that
 // mean, it strips the core. So it's then tried on just the stars around each of a few guesses.
 
-import hint
 import ./body { Body, partition }
 import ./group { Pull }
 import ./guess { Guess, guess_core }
@@ -109,8 +108,6 @@ fn try_the_rest(
   claim if succeeds { are_bound(bodies[..result], stars, settings) }
   claim is_permutation(bodies, old bodies)
   claim if cubes.size >= 2 * bodies.size { never (fails :out_of_scratch) }
-
-  hint.no_inline()  // A call needs less stack if this has its own frame.
 
   var rival = strip(stars, settings, edit bodies[held..], edit pulls[held..], edit cubes)
   rival = settle(stars, settings, rival, edit bodies[held..], edit pulls[held..], edit cubes)

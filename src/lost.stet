@@ -3,7 +3,6 @@
 // Stripping judges each star by the mean velocity of those that are left at the time. While lost
 // stars still drag that mean, it can drop stars that aren't escaping at all.
 
-import hint
 import parallel
 import ./body { Body }
 import ./energy { kinetic_energy }
@@ -34,8 +33,6 @@ pub fn holds_any(
   dropped: [Body],
 ) -> Bool {
   proved require stars.has_all(held) and stars.has_all(dropped) and has_tree(cubes, held.size)
-
-  hint.no_inline()  // A call needs less stack if this has its own frame.
 
   if held.is_empty() or dropped.is_empty() { return false }
 

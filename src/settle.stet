@@ -1,7 +1,6 @@
 // Mends what stripping has left of a galaxy. It drops the clumps that have left, and takes back the
 // stars that were only dropped because lost ones dragged the mean velocity.
 
-import hint
 import ./body { Body }
 import ./clumps { Galaxy }
 import ./group { Pull }
@@ -88,8 +87,6 @@ fn lay_out(
   claim is_permutation(bodies, old bodies) and identical(bodies[..held], (old bodies)[..held])
   claim if cubes.size >= 2 * bodies.size { succeeds }
 
-  hint.no_inline()  // A call needs less stack if this has its own frame.
-
   held_cubes = tree.size_of(cubes, held)
   others = tree.build(edit bodies[held..], edit cubes[held_cubes..], settings.opening_angle)
   center = Guess.of(stars, bodies[..held])
@@ -123,8 +120,6 @@ fn Layout.mark_leavers(
 ) -> Bool {
   proved require stars.has_all(bodies) and pulls.size == bodies.size and @fits(bodies.size, cubes)
   claim if result { pulls[..@held].any(is_marked) }
-
-  hint.no_inline()  // A call needs less stack if this has its own frame.
 
   if not @galaxy(bodies, pulls, cubes).has_leaving_clump(stars, settings) { return false }
 
