@@ -15,12 +15,20 @@
    needn't find the cores that README.md lists as its limits.
 9. A far clump that's clearly escaping isn't reported as part of its galaxy, however tightly it
    holds itself. It's far at ten times the larger of their half-mass radii, and clearly escaping at
-   1.5 times their escape speed. A star of it may stay only if the rest would hold that star alone.
+   1.5 times their escape speed. A star of it may stay only if the rest would hold that star alone,
+   apart from the limits that README.md lists under "When a clump has left".
 10. A galaxy that's mostly whole holds what it would without the stars that it has lost, wherever
-    they are.
+    they are, apart from the limits that README.md lists under "How the core is found".
+11. In a census, each star is free or has one surviving holder, and a galaxy's totals count just
+    its held stars, once each.
+12. In a census, a held star is held by its holder's other stars alone, and no survivor's pulling
+    stars would hold a free one.
+
+Rules 4, 5 and 7 cover the census too. Its scratch space depends only on the numbers of stars and
+galaxies.
 
 ## Other rules
-- A galaxy holds only its own stars. To ask what a merged pair holds, give both the same number.
+- In stripping, a galaxy holds only its own stars. To ask what a merged pair holds, take a census.
 - A star's energies are per unit of its mass. The totals are the whole system's.
 - Stars that meet with no softening fail the call, which names one of them.
 - Each cube is shrunk to fit its stars before it's cut in eight. It counts as one mass for a star
@@ -51,3 +59,12 @@
 - Any units will do in which the energies, a distance squared, a mass times a distance, and a mass
   over a distance cubed fit in a double. An overflow fails the call. An underflow rounds toward 0,
   and so can misplace a cube's center.
+- In a census, a rounding error doesn't break a tie for a center or a captor, or put anything
+  outside an edge or just short of half of the mass. Remnants are ranked by the masses that
+  stripping reports, to the last bit.
+- A census takes an opening angle above 1 as 1, once stripping is done, so that a cube is opened for
+  a loose star that's among its stars.
+- A held star was found to be held by one sum over a tree. If the census's last sum is a little
+  shallower, and would put its energy above 0, it stays held, with an energy of 0.
+- Stars that meet with no softening fail a census only where stripping fails, or one of them pulls
+  on the other. So two loose stars of different homes may share a position, if neither ever pulls.
