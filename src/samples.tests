@@ -83,6 +83,13 @@ pub fn knots(edit rng: random.Rng) -> List<Star> {
   stars
 }
 
+// Seven stars at rest: one at the origin, and then two at 1 from there along each axis.
+pub fn jack(star_mass: F64) -> List<Star> {
+  axes = [Vector(1.0, 0.0, 0.0), Vector(0.0, 1.0, 0.0), Vector(0.0, 0.0, 1.0)]
+  arms = axes.flat_map(axis => [axis, zero.minus(axis)])
+  ([zero] + arms).map(position => Star { position, mass: star_mass })
+}
+
 // A Plummer sphere in equilibrium at the origin, for G = 1, after Aarseth, Henon and Wielen (1974).
 pub fn plummer(count: Size, star_mass: F64, radius: F64, edit rng: random.Rng) -> List<Star> {
   List.filled_by(count, _ => {

@@ -1,0 +1,24 @@
+// What a census says of each galaxy.
+
+import ./vector { Vector, zero }
+
+// A fate's status is one of these. They aren't a variant, since a call would then abort on an
+// output that C hadn't initialized.
+export const dissolved = 0
+export const survives = 1
+export const merged = 2
+
+// It stands in place of a galaxy's number.
+export const no_galaxy = -1
+
+// What has become of a galaxy.
+pub data Fate {
+  // It's `dissolved`, `survives` or `merged`.
+  status: Int = dissolved,
+  // The survivor's number if it has merged, or else `no_galaxy`.
+  merged_into: Int = no_galaxy,
+  // The rest are 0 unless it survives. These three are its remnant's.
+  center: Vector = zero,
+  radius: F64 = 0.0,
+  velocity: Vector = zero,
+}

@@ -1,0 +1,96 @@
+// Measures a remnant for the census: its center, its radius and its spread.
+
+import ./body { Body, rounding }
+import ./fate { Fate, survives }
+import ./group { Pull }
+import ./problem { Problem }
+import ./remnant { Remnant }
+import ./settings { Settings }
+import ./stars { Stars }
+import ./tree { Cube }
+import ./vector { Vector }
+import ./walk { walk_tree }
+
+// A census's scratch space for one galaxy.
+pub data Profile {
+  number: Int,
+  // Its remnant's mass, and the root mean square speed of that mass.
+  mass: F64,
+  spread: F64,
+  fate: Fate,
+}
+
+// Measures a remnant that has mass, and reorders its bodies. It survives until it's found to merge.
+pub fn Profile.of(
+  number: Int,
+  stars: Stars,
+  settings: Settings,
+  edit bodies: [Body],
+  edit pulls: [Pull],
+  edit cubes: [Cube],
+) -> Profile fails Problem {
+  proved require stars.has_all(bodies) and pulls.size == bodies.size and not bodies.is_empty()
+
+  // This comes first, since it has to add them up in the order that stripping left.
+  Remnant { mass, velocity, .. } = Remnant.of(stars, bodies)
+
+  used = tree.build(edit bodies, edit cubes, settings.opening_angle)
+  walk_tree(bodies, edit pulls, cubes[..used], settings)
+  central = deepest(bodies, pulls)
+  center = central.position
+  radius = half_mass_radius(bodies, center, mass)
+  spread = spread_of(stars, bodies, velocity, mass)
+  if not (radius.is_finite() and spread.is_finite()) { fail :infinite_result(central.star) }
+
+  Profile { number, mass, spread, fate: Fate { status: survives, center, radius, velocity } }
+}
+
+// The body with mass whose potential is lowest. Of those that tie, it's the lowest star's.
+fn deepest(bodies: [Body], pulls: [Pull]) -> Body {
+  proved require pulls.size == bodies.size and not bodies.is_empty()
+
+  var best = bodies[0], lowest = F64.infinity()
+  for at, body in bodies {
+    if body.mass > 0.0 and pulls[at].potential < lowest {
+      (best, lowest) = (body, pulls[at].potential)
+    }
+  }
+
+  // Like stars add up the same terms in different orders.
+  tie = lowest * (1.0 - rounding(bodies.size))
+  for at, body in bodies {
+    if body.mass > 0.0 and pulls[at].potential <= tie and body.star < best.star { best = body }
+  }
+
+  best
+}
+
+// The least distance from the center that takes in half of the mass. Doubles from 0 up are in the
+// order of their bits, so a search by halves finds its square exactly, in 63 steps.
+fn half_mass_radius(bodies: [Body], center: Vector, mass: F64) -> F64 {
+  enough = mass * (1.0 - rounding(bodies.size))
+  var low: u64 = 0, high = F64.infinity().bits()
+  while low < high {
+    middle = low + (high - low) / 2
+    inside = bodies.sum(body => {
+      is_inside = body.position.minus(center).length_squared() <= F64.from_bits(middle)
+      if is_inside { body.mass } else { 0.0 }
+    })
+
+    if 2.0 * inside >= enough { high = middle } else { low = middle + 1 }
+  }
+
+  F64.from_bits(low).sqrt()
+}
+
+fn spread_of(stars: Stars, bodies: [Body], frame: Vector, mass: F64) -> F64 {
+  proved require stars.has_all(bodies)
+
+  var mean_square = 0.0
+  for at, body in bodies {
+    stars.prefetch_velocity(bodies, at)
+    mean_square += body.mass / mass * stars.velocities.at(body.star).minus(frame).length_squared()
+  }
+
+  mean_square.sqrt()
+}
