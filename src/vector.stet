@@ -43,6 +43,11 @@ pub fn Vector.length_squared(self) -> F64 { @x * @x + @y * @y + @z * @z }
 
 pub fn Vector.length(self) -> F64 { @length_squared().sqrt() }
 
+// The edge is included, even if rounding has put it a little too close.
+pub fn Vector.is_within(self, distance: F64, other: Vector) -> Bool {
+  @minus(other).length() <= distance * (1.0 + 8.0 * F64.epsilon())
+}
+
 pub fn Vector.is_finite(self) -> Bool { @x.is_finite() and @y.is_finite() and @z.is_finite() }
 
 expect Vector(3.0, 5.0, 9.0).minus(Vector(1.0, 2.0, 3.0)).length() == 7.0
