@@ -171,7 +171,7 @@ pub spec fn are_sorted(bodies: [Body], homes: Homes) -> Bool {
 }
 
 // This is Shell's sort, with Knuth's gaps, since it needs neither a heap nor a stack.
-fn sort_by_home(stars: Stars, homes: Homes, edit bodies: [Body]) {
+pub fn sort_by_home(stars: Stars, homes: Homes, edit bodies: [Body]) {
   proved require stars.has_all(bodies) and homes.covers(stars.count)
   claim stars.has_all(bodies) and is_permutation(bodies, old bodies) and are_sorted(bodies, homes)
 

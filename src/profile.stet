@@ -18,7 +18,11 @@ pub data Profile {
   mass: F64,
   spread: F64,
   fate: Fate,
+  plot: Plot = Plot {},
 }
+
+// A galaxy's pulling stars are bodies[first..end], and their tree is cubes[first_cube..end_cube].
+pub data Plot { first: Int = 0, end: Int = 0, first_cube: Int = 0, end_cube: Int = 0 }
 
 // Measures a remnant that has mass, and reorders its bodies. It survives until it's found to merge.
 pub fn Profile.of(
