@@ -7,10 +7,14 @@ must not panic
 
 import ./src/answers
 import ./src/body { Body }
+import ./src/census
 import ./src/energy { Energy }
+import ./src/fate { Fate }
 import ./src/galaxies { Homes, are_marked, are_remnants }
 import ./src/group { Pull }
+import ./src/mergers
 import ./src/problem { Problem }
+import ./src/profile { Profile }
 import ./src/remnant { Remnant }
 import ./src/rules { are_answers }
 import ./src/settings { Settings }
@@ -126,6 +130,56 @@ export fn find_bound(
 
   mark(stars, bodies[..bound], edit is_bound)
   galaxies.summarize(stars, homes, bodies[..bound], edit remnants)
+}
+
+// Finds which galaxies survive. One has dissolved if its remnant, as `find_bound` reports it, has
+// fewer than `least_size` stars with mass. It has merged if that remnant shares its center and
+// velocity with a heavier survivor's. If the call fails, `fates` is untouched.
+//
+// `homes` gives each star's galaxy, as an index into `fates`. Scratch space is as it is for
+// `accelerate`, with one of `profiles` for each galaxy.
+export fn take_census(
+  stars: Stars,
+  homes: Homes,
+  settings: Settings,
+  least_size: Int,
+  edit bodies: [Body],
+  edit pulls: [Pull],
+  edit cubes: [Cube],
+  edit profiles: [Profile],
+  edit fates: [Fate],
+) fails Problem {
+  count = stars.count
+  settings.validate()
+  if least_size < 1 { fail :bad_settings }
+  stars.validate()
+  galaxies.validate(homes, count, fates.size)
+  if profiles.size < fates.size { fail :out_of_scratch }
+
+  load(stars, edit bodies, pulls)
+  bound = galaxies.strip_each(
+    stars,
+    homes,
+    settings,
+    edit bodies[..count],
+    edit pulls[..count],
+    edit cubes,
+  )
+
+  narrowed = census.narrowed(settings)
+  listed = census.list_remnants(
+    stars,
+    homes,
+    narrowed,
+    least_size,
+    edit bodies[..bound],
+    edit pulls[..bound],
+    edit cubes,
+    edit profiles,
+  )
+
+  _ = mergers.merge(edit profiles[..listed])
+  census.write_fates(profiles[..listed], edit fates)
 }
 
 inline fn mark(stars: Stars, bound: [Body], edit is_bound: [Bool]) {

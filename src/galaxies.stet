@@ -280,7 +280,7 @@ inline fn insert(edit bodies: [Body], next: Int, gap: Int, homes: ProofOnly<Home
 }
 
 // Returns how many of the bodies share a home with the first.
-fn galaxy_size(homes: Homes, bodies: [Body]) -> Int {
+pub fn galaxy_size(homes: Homes, bodies: [Body]) -> Int {
   proved require have_homes(bodies, homes) and are_sorted(bodies, homes) and not bodies.is_empty()
   spec first_home = home_of(homes, bodies[0].star)
   claim 0 < result <= bodies.size and are_from(bodies[..result], first_home, homes)

@@ -6,7 +6,7 @@ pub type Problem =
   | bad_layout
   // This star has a negative mass, or a number that isn't finite.
   | bad_star(Int)
-  // This star's home galaxy isn't an index into the remnants.
+  // This star's home galaxy isn't an index into the remnants, or into a census's fates.
   | unknown_galaxy(Int)
   // A scratch array is too small.
   | out_of_scratch

@@ -1,0 +1,63 @@
+// The arrays that a C caller would own for a census.
+
+import /gravity { max_cubes_per_star, take_census }
+import /src/body { Body }
+import /src/fate { Fate }
+import /src/galaxies { Homes }
+import /src/group { Pull }
+import /src/profile { Plot, Profile }
+import /src/samples { Star, packed, view }
+import /src/settings { Settings }
+import /src/tree { Cube }
+import /src/vector { zero }
+
+const old_fate = Fate { status: -7, radius: 7.0 }
+
+pub data Caller {
+  stars: List<Star>,
+  homes: List<i32>,
+  bodies: List<Body>,
+  pulls: List<Pull>,
+  cubes: List<Cube>,
+  profiles: List<Profile>,
+  fates: List<Fate>,
+}
+
+// Scratch space starts out full of nonsense.
+pub fn Caller.new(stars: [Star], homes: [i32], galaxy_count: Size) -> Caller {
+  count = stars.size
+  plot = Plot { first: 9, end: -9, first_cube: 9, end_cube: -9 }
+  profile = Profile { number: -9, mass: F64.nan(), spread: F64.nan(), fate: old_fate, plot }
+  Caller {
+    stars: copy stars,
+    homes: copy homes,
+    bodies: List.filled(count, Body { position: zero, mass: F64.nan(), star: -1 }),
+    pulls: List.filled(count, Pull { acceleration: zero, potential: F64.nan() }),
+    cubes: List.filled(max_cubes_per_star * count, Cube { first: -1, end: -1, next: -1 }),
+    profiles: List.filled(galaxy_count, profile),
+    fates: List.filled(galaxy_count, old_fate),
+  }
+}
+
+// The stars are in the order of their galaxies.
+pub fn Caller.of(galaxies: [List<Star>]) -> Caller {
+  homes = List.filled_by(galaxies.size, home => List.filled(galaxies[home].size, i32(home)))
+  Caller(galaxies.flatten(), homes.flatten(), galaxies.size)
+}
+
+pub fn Caller.take_census(edit self, settings: Settings, least_size: Int = 3) {
+  numbers = packed(@stars)
+  take_census(
+    view(numbers),
+    Homes { values: @homes, stride: 1 },
+    settings,
+    least_size,
+    edit @bodies,
+    edit @pulls,
+    edit @cubes,
+    edit @profiles,
+    edit @fates,
+  )
+}
+
+pub fn Caller.is_untouched(self) -> Bool { @fates.all(each => each == old_fate) }
