@@ -7,9 +7,10 @@ must not panic
 
 import ./src/answers
 import ./src/body { Body }
+import ./src/capture
 import ./src/census
 import ./src/energy { Energy }
-import ./src/fate { Fate }
+import ./src/fate { Fate, Membership }
 import ./src/galaxies { Homes, are_marked, are_remnants }
 import ./src/group { Pull }
 import ./src/mergers
@@ -132,12 +133,15 @@ export fn find_bound(
   galaxies.summarize(stars, homes, bodies[..bound], edit remnants)
 }
 
-// Finds which galaxies survive. One has dissolved if its remnant, as `find_bound` reports it, has
-// fewer than `least_size` stars with mass. It has merged if that remnant shares its center and
-// velocity with a heavier survivor's. If the call fails, `fates` is untouched.
+// Finds which galaxies survive, and which of them holds each star. A galaxy has dissolved if its
+// remnant, as `find_bound` reports it, has fewer than `least_size` stars with mass. It has merged
+// if that remnant is close to a heavier survivor's in both center and velocity. The survivors then
+// capture the other stars that they hold. If the call fails, `memberships` and `fates` are
+// untouched.
 //
-// `homes` gives each star's galaxy, as an index into `fates`. Scratch space is as it is for
-// `accelerate`, with one of `profiles` for each galaxy.
+// `homes` gives each star's galaxy, as an index into `fates`. `bodies`, `pulls` and `cubes` are
+// scratch space, as they are for `accelerate`. So are `holders`, which takes a number for each
+// star, and `profiles`, which takes one for each galaxy.
 export fn take_census(
   stars: Stars,
   homes: Homes,
@@ -146,15 +150,18 @@ export fn take_census(
   edit bodies: [Body],
   edit pulls: [Pull],
   edit cubes: [Cube],
+  edit holders: [i32],
   edit profiles: [Profile],
+  edit memberships: [Membership],
   edit fates: [Fate],
 ) fails Problem {
   count = stars.count
+  if memberships.size < count { fail :bad_layout }
   settings.validate()
   if least_size < 1 { fail :bad_settings }
   stars.validate()
   galaxies.validate(homes, count, fates.size)
-  if profiles.size < fates.size { fail :out_of_scratch }
+  if holders.size < count or profiles.size < fates.size { fail :out_of_scratch }
 
   load(stars, edit bodies, pulls)
   bound = galaxies.strip_each(
@@ -178,7 +185,28 @@ export fn take_census(
     edit profiles,
   )
 
-  _ = mergers.merge(edit profiles[..listed])
+  surviving = mergers.merge(edit profiles[..listed])
+  capture.hold_remnants(profiles[..surviving], bodies[..bound], edit holders[..count])
+
+  // Stripping has overwritten the bodies that it dropped.
+  load(stars, edit bodies, pulls)
+  capture.capture_all(
+    stars,
+    narrowed,
+    edit holders[..count],
+    edit profiles[..surviving],
+    edit bodies[..count],
+    edit pulls[..count],
+    edit cubes,
+  )
+
+  census.write_memberships(
+    profiles[..surviving],
+    holders[..count],
+    bodies[..count],
+    pulls[..count],
+    edit memberships[..count],
+  )
   census.write_fates(profiles[..listed], edit fates)
 }
 

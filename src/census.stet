@@ -1,7 +1,7 @@
 // The first and last steps of a census: listing the remnants, and writing what was found.
 
 import ./body { Body }
-import ./fate { Fate }
+import ./fate { Fate, Membership, no_galaxy }
 import ./galaxies { Homes, galaxy_size }
 import ./group { Pull }
 import ./problem { Problem }
@@ -56,4 +56,21 @@ pub fn list_remnants(
 pub fn write_fates(profiles: [Profile], edit fates: [Fate]) {
   fates.fill(Fate {})
   for profile in profiles { fates[profile.number] = profile.fate }
+}
+
+// Writes what `capture_all` left for each body to its star.
+pub fn write_memberships(
+  survivors: [Profile],
+  holders: [i32],
+  bodies: [Body],
+  pulls: [Pull],
+  edit memberships: [Membership],
+) {
+  for at, body in bodies {
+    rank = holders[body.star]
+    memberships[body.star] = Membership {
+      holder: if rank == no_galaxy { no_galaxy } else { survivors[rank].number },
+      energy: pulls[at].potential,
+    }
+  }
 }

@@ -1,4 +1,4 @@
-// What a census says of each galaxy.
+// What a census says of each galaxy and each star.
 
 import ./vector { Vector, zero }
 
@@ -21,4 +21,13 @@ pub data Fate {
   center: Vector = zero,
   radius: F64 = 0.0,
   velocity: Vector = zero,
+}
+
+// Who holds a star.
+pub data Membership {
+  // A survivor's number, or `no_galaxy` if the star is free.
+  holder: Int,
+  // Its energy per unit mass, toward its holder. A free star's is its lowest toward any survivor,
+  // or 0 if there are none.
+  energy: F64,
 }

@@ -2,7 +2,7 @@
 
 import /gravity { max_cubes_per_star, take_census }
 import /src/body { Body }
-import /src/fate { Fate }
+import /src/fate { Fate, Membership }
 import /src/galaxies { Homes }
 import /src/group { Pull }
 import /src/profile { Plot, Profile }
@@ -11,6 +11,7 @@ import /src/settings { Settings }
 import /src/tree { Cube }
 import /src/vector { zero }
 
+pub const old_membership = Membership { holder: -7, energy: 7.0 }
 const old_fate = Fate { status: -7, radius: 7.0 }
 
 pub data Caller {
@@ -19,7 +20,9 @@ pub data Caller {
   bodies: List<Body>,
   pulls: List<Pull>,
   cubes: List<Cube>,
+  holders: List<i32>,
   profiles: List<Profile>,
+  memberships: List<Membership>,
   fates: List<Fate>,
 }
 
@@ -34,7 +37,9 @@ pub fn Caller.new(stars: [Star], homes: [i32], galaxy_count: Size) -> Caller {
     bodies: List.filled(count, Body { position: zero, mass: F64.nan(), star: -1 }),
     pulls: List.filled(count, Pull { acceleration: zero, potential: F64.nan() }),
     cubes: List.filled(max_cubes_per_star * count, Cube { first: -1, end: -1, next: -1 }),
+    holders: List.filled(count, i32(9)),
     profiles: List.filled(galaxy_count, profile),
+    memberships: List.filled(count, old_membership),
     fates: List.filled(galaxy_count, old_fate),
   }
 }
@@ -55,9 +60,13 @@ pub fn Caller.take_census(edit self, settings: Settings, least_size: Int = 3) {
     edit @bodies,
     edit @pulls,
     edit @cubes,
+    edit @holders,
     edit @profiles,
+    edit @memberships,
     edit @fates,
   )
 }
 
-pub fn Caller.is_untouched(self) -> Bool { @fates.all(each => each == old_fate) }
+pub fn Caller.is_untouched(self) -> Bool {
+  @memberships.all(each => each == old_membership) and @fates.all(each => each == old_fate)
+}

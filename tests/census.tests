@@ -1,8 +1,8 @@
-import /src/fate { Fate, merged, survives }
+import /src/fate { Fate, Membership, dissolved, merged, no_galaxy, survives }
 import /src/samples { Shape, Star, jack, moved, scatter }
 import /src/settings { Settings }
 import /src/vector { Vector, zero }
-import ./caller { Caller }
+import ./caller { Caller, old_membership }
 
 const exact = Settings { gravitational_constant: 1.0, softening: 0.0, opening_angle: 0.0 }
 const rough = Settings { ..exact, opening_angle: 0.5 }
@@ -24,6 +24,59 @@ fn census_of(galaxies: [List<Star>], settings: Settings, least_size: Int = 3) ->
 
 fn statuses(caller: Caller) -> List<Int> { caller.fates.map(fate => fate.status) }
 
+fn holders(caller: Caller) -> List<Int> { caller.memberships.map(each => each.holder) }
+
+// The energy is given to four places, for an opening angle of 0.
+fn Caller.has(self, star: Int, holder: Int, energy: F64, settings: Settings) -> Bool {
+  @memberships[star].holder == holder
+    and (settings.opening_angle > 0.0 or @memberships[star].energy.is_near(energy, 5e-5))
+}
+
+test "each loose star goes to the galaxy that holds it, whatever its home" {
+  (far, moving) = (along_x(100.0), along_x(5.0))
+  settings = each(exact, rough)
+  caller = census_of(
+    [
+      jack(1.0) + [tracer(far.plus(along_y(4.0)), moving)],
+      moved(jack(0.25), far, moving)
+        + [Star { position: along_y(10.0), mass: 0.25 }, tracer(along_y(-10.0), along_y(2.0))],
+    ],
+    settings,
+  )
+
+  expect caller.fates == [
+    Fate { status: survives, radius: 1.0 },
+    Fate { status: survives, center: far, radius: 1.0, velocity: moving },
+  ]
+  expect caller.has(0, 0, -6.0, settings) and caller.has(8, 1, -1.5, settings)
+  expect caller.has(15, 0, -0.7, settings)
+  expect caller.has(7, 1, -0.4384, settings)
+  expect caller.has(16, no_galaxy, 1.3, settings)
+}
+
+// The star is 8, and the tracer is 7.
+fn jack_and_heavy_star(x: F64) -> List<List<Star>> {
+  [jack(1.0) + [tracer(along_x(7.0), along_y(2.0))], [Star { position: along_x(x), mass: 4.0 }]]
+}
+
+test "a star that's captured nearby pulls from the next round on" {
+  settings = each(exact, rough)
+  caller = census_of(jack_and_heavy_star(4.0), settings)
+  expect statuses(caller) == [survives, dissolved]
+  expect caller.has(8, 0, -1.7535, settings) and caller.has(7, 0, -0.3335, settings)
+  expect caller.has(0, 0, -7.0, settings)
+}
+
+test "a star that's captured beyond five radii never pulls" {
+  settings = each(exact, rough)
+  caller = census_of(jack_and_heavy_star(6.0), settings)
+  expect caller.has(8, 0, -1.1671, settings) and caller.has(7, no_galaxy, 0.9998, settings)
+  expect caller.has(0, 0, -6.0, settings)
+
+  expect census_of(jack_and_heavy_star(5.0), settings).has(0, 0, -6.8, settings)
+  expect census_of(jack_and_heavy_star(5.0 + 1e-12), settings).has(0, 0, -6.0, settings)
+}
+
 fn jack_and_pair() -> List<List<Star>> {
   pair = [0.5, -0.5].map(y => Star { position: Vector(20.0, y, 0.0), mass: 0.25 })
   [jack(1.0), pair + [tracer(along_x(20.0))]]
@@ -32,16 +85,20 @@ fn jack_and_pair() -> List<List<Star>> {
 test "a galaxy survives with just the least size" {
   caller = census_of(jack_and_pair(), each(exact, rough), least_size: 2)
   expect statuses(caller) == [survives, survives]
+  expect holders(caller) == caller.homes.map(home => Int(home))
 }
 
 test "a tracer doesn't count toward the least size" {
-  caller = census_of(jack_and_pair(), each(exact, rough))
+  settings = each(exact, rough)
+  caller = census_of(jack_and_pair(), settings)
   expect caller.fates == [Fate { status: survives, radius: 1.0 }, Fate {}]
+  expect holders(caller) == List.filled(10, 0) and caller.has(9, 0, -0.35, settings)
 }
 
 test "every galaxy can dissolve" {
   caller = census_of(jack_and_pair(), each(exact, rough), least_size: 8)
   expect caller.fates == [Fate {}, Fate {}]
+  expect caller.memberships == List.filled(10, Membership { holder: no_galaxy, energy: 0.0 })
 }
 
 // Both spreads are 0.3742.
@@ -54,14 +111,18 @@ fn stirred(stars: [Star]) -> List<Star> {
 }
 
 test "a light galaxy has merged into a heavy one that's in the same place and moves with it" {
-  caller = census_of(overlapping_jacks(0.25, 0.18), each(exact, rough))
+  settings = each(exact, rough)
+  caller = census_of(overlapping_jacks(0.25, 0.18), settings)
   expect caller.fates
     == [Fate { status: survives, radius: 1.0 }, Fate { status: merged, merged_into: 0 }]
+  expect holders(caller) == List.filled(14, 0)
+  expect caller.has(0, 0, -8.0611, settings) and caller.has(7, 0, -9.7282, settings)
 }
 
 test "galaxies that are a little too fast haven't merged" {
   caller = census_of(overlapping_jacks(0.25, 0.19), each(exact, rough))
   expect statuses(caller) == [survives, survives]
+  expect holders(caller) == caller.homes.map(home => Int(home))
 }
 
 test "the heavier galaxy survives a merger, or in a tie the lower number" {
@@ -74,7 +135,73 @@ test "the heavier galaxy survives a merger, or in a tie the lower number" {
   expect fates[1].status == survives and fates[1].center == along_x(0.5)
 }
 
+fn lone_stars(tracers: [F64]) -> List<List<Star>> {
+  [
+    [Star { position: along_x(1.0) }],
+    [Star { position: along_x(-1.0) }],
+    tracers.map(x => tracer(along_x(x))),
+    [],
+  ]
+}
+
+test "lone stars can survive, and the lower number wins a tie for a tracer" {
+  caller = census_of(lone_stars([0.0, -0.5]), each(exact, rough), least_size: 1)
+  expect statuses(caller) == [survives, survives, dissolved, dissolved]
+  expect caller.fates.all(fate => fate.radius == 0.0)
+  expect holders(caller) == [0, 1, 0, 1]
+  expect caller.memberships.map(each => each.energy) == [0.0, 0.0, -1.0, -2.0]
+}
+
+test "a far pair's stars are judged singly, however tightly they grip each other" {
+  settings = each(exact, rough)
+  pair = [
+    Star { position: Vector(1000.0, 0.0, 0.001) },
+    Star { position: Vector(1000.0, 0.0, -0.001), velocity: along_y(10.0) },
+  ]
+
+  caller = census_of([jack(1.0) + pair], settings)
+  expect caller.has(7, 0, -0.007, settings) and caller.has(8, no_galaxy, 49.993, settings)
+}
+
+test "a census of no stars finds nothing, and leaves the outputs past them alone" {
+  var caller = Caller.of(each(List<List<Star>>(), jack_and_pair()))
+  caller.stars.clear()
+  caller.take_census(exact)
+  expect caller.fates.all(fate => fate == Fate {})
+  expect caller.memberships.all(each => each == old_membership)
+}
+
 // Failures.
+
+test "a loose star that meets a pulling one fails the call, and is named" {
+  var caller = Caller.of(lone_stars([0.0, -0.5, 1.0]))
+  expect caller.take_census(each(exact, rough), least_size: 1) fails :infinite_result(4)
+  expect caller.is_untouched()
+}
+
+fn jack_and_twins(x: F64) -> List<List<Star>> {
+  [jack(1.0), [Star { position: along_x(x) }], [tracer(along_x(x))]]
+}
+
+test "loose stars that meet fail the call only if one comes to pull" {
+  var caller = Caller.of(jack_and_twins(4.0))
+  expect caller.take_census(exact) fails :infinite_result(8)
+  expect caller.is_untouched()
+
+  expect holders(census_of(jack_and_twins(6.0), exact)) == List.filled(9, 0)
+}
+
+test "a cube is opened for a loose star that's among its stars, at any angle" {
+  var caller = Caller.of([jack(1.0), [tracer(along_x(1.0))]])
+  expect caller.take_census(Settings { ..exact, opening_angle: 1e6 }) fails :infinite_result(7)
+}
+
+test "a short output is refused" {
+  var caller = Caller.of(jack_and_pair())
+  _ = caller.memberships.pop()
+  expect caller.take_census(exact) fails :bad_layout
+  expect caller.is_untouched()
+}
 
 test "a least size below 1 is a bad setting, as stripping's are" {
   var caller = Caller.of(jack_and_pair())
@@ -96,7 +223,7 @@ test "a bad star, or a home that's unknown or missing, is refused" {
   expect caller.is_untouched()
 }
 
-type Shortage = of_bodies | of_pulls | of_cubes | of_profiles
+type Shortage = of_bodies | of_pulls | of_cubes | of_holders | of_profiles
 
 test "running out of scratch space leaves the outputs untouched" {
   shape = each(Shape.all)
@@ -105,6 +232,7 @@ test "running out of scratch space leaves the outputs untouched" {
     :of_bodies => _ = caller.bodies.pop()
     :of_pulls => _ = caller.pulls.pop()
     :of_cubes => caller.cubes.truncate(5)
+    :of_holders => _ = caller.holders.pop()
     :of_profiles => _ = caller.profiles.pop()
   }
 
