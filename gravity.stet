@@ -200,6 +200,8 @@ export fn take_census(
     edit cubes,
   )
 
+  census.add_up(stars, homes, holders[..count], edit profiles[..surviving])
+
   census.write_memberships(
     profiles[..surviving],
     holders[..count],

@@ -52,6 +52,20 @@ pub fn list_remnants(
   listed
 }
 
+// Adds each held star to its holder's totals. `holders` has their ranks among the survivors.
+pub fn add_up(stars: Stars, homes: Homes, holders: [i32], edit survivors: [Profile]) fails Problem {
+  for star, rank in holders {
+    if rank == no_galaxy { continue }
+
+    (mass, is_foreign) = (stars.masses.at(star), homes.at(star) != survivors[rank].number)
+    edit held = survivors[rank].fate.held
+    held.star_count += 1
+    held.mass += mass
+    if is_foreign { held.foreign_mass += mass }
+    if not (held.mass.is_finite() and held.foreign_mass.is_finite()) { fail :infinite_result(star) }
+  }
+}
+
 // A galaxy that has no profile has dissolved.
 pub fn write_fates(profiles: [Profile], edit fates: [Fate]) {
   fates.fill(Fate {})

@@ -21,7 +21,11 @@ pub data Fate {
   center: Vector = zero,
   radius: F64 = 0.0,
   velocity: Vector = zero,
+  held: Totals = Totals {},
 }
+
+// The stars that a galaxy holds: their number, their mass, and how much of that has another home.
+pub data Totals { star_count: Int = 0, mass: F64 = 0.0, foreign_mass: F64 = 0.0 }
 
 // Who holds a star.
 pub data Membership {

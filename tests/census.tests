@@ -1,4 +1,4 @@
-import /src/fate { Fate, Membership, dissolved, merged, no_galaxy, survives }
+import /src/fate { Fate, Membership, Totals, dissolved, merged, no_galaxy, survives }
 import /src/samples { Shape, Star, jack, moved, scatter }
 import /src/settings { Settings }
 import /src/vector { Vector, zero }
@@ -26,6 +26,13 @@ fn statuses(caller: Caller) -> List<Int> { caller.fates.map(fate => fate.status)
 
 fn holders(caller: Caller) -> List<Int> { caller.memberships.map(each => each.holder) }
 
+fn totals(star_count: Int, mass: F64, foreign_mass: F64) -> Totals {
+  Totals { star_count, mass, foreign_mass }
+}
+
+// The fate of the heavy jack.
+fn holding(held: Totals) -> Fate { Fate { status: survives, radius: 1.0, held } }
+
 // The energy is given to four places, for an opening angle of 0.
 fn Caller.has(self, star: Int, holder: Int, energy: F64, settings: Settings) -> Bool {
   @memberships[star].holder == holder
@@ -45,8 +52,14 @@ test "each loose star goes to the galaxy that holds it, whatever its home" {
   )
 
   expect caller.fates == [
-    Fate { status: survives, radius: 1.0 },
-    Fate { status: survives, center: far, radius: 1.0, velocity: moving },
+    holding(totals(8, 7.25, 0.25)),
+    Fate {
+      status: survives,
+      center: far,
+      radius: 1.0,
+      velocity: moving,
+      held: totals(8, 1.75, 0.0),
+    },
   ]
   expect caller.has(0, 0, -6.0, settings) and caller.has(8, 1, -1.5, settings)
   expect caller.has(15, 0, -0.7, settings)
@@ -62,7 +75,7 @@ fn jack_and_heavy_star(x: F64) -> List<List<Star>> {
 test "a star that's captured nearby pulls from the next round on" {
   settings = each(exact, rough)
   caller = census_of(jack_and_heavy_star(4.0), settings)
-  expect statuses(caller) == [survives, dissolved]
+  expect caller.fates == [holding(totals(9, 11.0, 4.0)), Fate {}]
   expect caller.has(8, 0, -1.7535, settings) and caller.has(7, 0, -0.3335, settings)
   expect caller.has(0, 0, -7.0, settings)
 }
@@ -91,7 +104,7 @@ test "a galaxy survives with just the least size" {
 test "a tracer doesn't count toward the least size" {
   settings = each(exact, rough)
   caller = census_of(jack_and_pair(), settings)
-  expect caller.fates == [Fate { status: survives, radius: 1.0 }, Fate {}]
+  expect caller.fates == [holding(totals(10, 7.5, 0.5)), Fate {}]
   expect holders(caller) == List.filled(10, 0) and caller.has(9, 0, -0.35, settings)
 }
 
@@ -113,8 +126,7 @@ fn stirred(stars: [Star]) -> List<Star> {
 test "a light galaxy has merged into a heavy one that's in the same place and moves with it" {
   settings = each(exact, rough)
   caller = census_of(overlapping_jacks(0.25, 0.18), settings)
-  expect caller.fates
-    == [Fate { status: survives, radius: 1.0 }, Fate { status: merged, merged_into: 0 }]
+  expect caller.fates == [holding(totals(14, 8.75, 1.75)), Fate { status: merged, merged_into: 0 }]
   expect holders(caller) == List.filled(14, 0)
   expect caller.has(0, 0, -8.0611, settings) and caller.has(7, 0, -9.7282, settings)
 }
@@ -194,6 +206,18 @@ test "loose stars that meet fail the call only if one comes to pull" {
 test "a cube is opened for a loose star that's among its stars, at any angle" {
   var caller = Caller.of([jack(1.0), [tracer(along_x(1.0))]])
   expect caller.take_census(Settings { ..exact, opening_angle: 1e6 }) fails :infinite_result(7)
+}
+
+test "a held mass that overflows is refused" {
+  var caller = Caller.of([
+    [Star { position: zero, mass: 1e308 }, Star { position: along_y(1.0) }],
+    [Star { position: along_x(1e10), mass: 1e308 }],
+  ])
+  expect caller.take_census(
+    Settings { ..exact, softening: 1e3 },
+    least_size: 2,
+  ) fails :infinite_result(2)
+  expect caller.is_untouched()
 }
 
 test "a short output is refused" {
