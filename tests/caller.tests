@@ -1,11 +1,12 @@
 // The arrays that a C caller would own for a census.
 
-import /gravity { max_cubes_per_star, take_census }
+import /gravity { find_bound, max_cubes_per_star, take_census }
 import /src/body { Body }
 import /src/fate { Fate, Membership }
 import /src/galaxies { Homes }
 import /src/group { Pull }
 import /src/profile { Plot, Profile }
+import /src/remnant { Remnant }
 import /src/samples { Star, packed, view }
 import /src/settings { Settings }
 import /src/tree { Cube }
@@ -65,6 +66,24 @@ pub fn Caller.take_census(edit self, settings: Settings, least_size: Int = 3) {
     edit @memberships,
     edit @fates,
   )
+}
+
+// Which stars stripping leaves, and each galaxy's remnant.
+pub fn Caller.find_bound(edit self, settings: Settings) -> (List<Bool>, List<Remnant>) {
+  numbers = packed(@stars)
+  var is_bound = List.filled(@stars.size, false), remnants = List.filled(@fates.size, Remnant {})
+  find_bound(
+    view(numbers),
+    Homes { values: @homes, stride: 1 },
+    settings,
+    edit @bodies,
+    edit @pulls,
+    edit @cubes,
+    edit is_bound,
+    edit remnants,
+  )
+
+  (is_bound, remnants)
 }
 
 pub fn Caller.is_untouched(self) -> Bool {
