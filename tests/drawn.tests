@@ -2,11 +2,11 @@
 
 import random
 import /src/fate { dissolved, merged, no_galaxy, survives }
-import /src/samples { Star, between, cloud, direction, moved, plummer }
+import /src/samples { Shape, Star, between, cloud, direction, moved, plummer, scatter }
 import /src/settings { Settings }
-import /src/vector { zero }
+import /src/vector { Vector, zero }
 import ./caller { Caller }
-import ./model { Model }
+import ./model { Model, distance, potential }
 
 // Up to six galaxies, of uneven stars in no order. Some overlap, some are too hot to hold much, and
 // some of their stars have been given another home. One more galaxy has no stars.
@@ -86,4 +86,135 @@ test "a census of many loose stars is the plain model's" {
 
   settings = Settings { gravitational_constant: 1.0, softening: 0.05, opening_angle: 0.0 }
   expect checked(edit caller, settings, 200).rounds >= 3
+}
+
+// What has to hold of the outputs at any opening angle. `error` is the tree's, in a potential.
+fn expect_sound(edit caller: Caller, settings: Settings, least_size: Int, error: F64) {
+  (is_bound, _) = caller.find_bound(settings)
+  caller.take_census(settings, least_size)
+  Caller { stars, homes, memberships, fates, .. } = caller
+  expect memberships.all(each => each.holder == no_galaxy or fates[each.holder].status == survives)
+
+  everyone = List.filled_by(stars.size, star => star)
+  for galaxy, fate in fates {
+    held = everyone.filter(star => memberships[star].holder == galaxy)
+    expect fate.held.star_count == held.size
+      and fate.held.mass == held.sum(star => stars[star].mass)
+    if fate.status != survives { continue }
+
+    pulling = held.filter(star => {
+      (is_bound[star] and homes[star] == galaxy)
+        or distance(stars[star].position, fate.center) <= 5.0 * fate.radius
+    })
+
+    for star, membership in memberships {
+      kinetic = distance(stars[star].velocity, fate.velocity).powi(2) / 2.0
+      depth = -potential(star, pulling, stars, settings)
+      if membership.holder == galaxy {
+        expect membership.energy <= 0.0 and kinetic <= depth * (1.0 + error)
+      } else if membership.holder == no_galaxy {
+        expect membership.energy > 0.0 and kinetic > depth * (1.0 - error)
+      }
+    }
+  }
+}
+
+test "a held star is held by its holder alone, and no survivor would hold a free one" (seed: Int) {
+  var rng = random.new(seed)
+  var caller = encounter(120, edit rng)
+  opening_angle = 0.7 * rng.float()
+  settings = Settings { gravitational_constant: 1.0, softening: 0.01, opening_angle }
+  expect_sound(
+    edit caller,
+    settings,
+    1 + rng.below(20),
+    1e-12 + opening_angle * opening_angle / 8.0,
+  )
+}
+
+test "the same goes for stars that are hard on a tree" (shape: Shape, count: u8, seed: Int) {
+  stars = scatter(shape, count, seed)
+  var caller = Caller(stars, List.filled_by(count, star => i32(star % 3)), 3)
+  gravitational_constant = 4.0 / F64(stars.size + 1)
+  settings = Settings { gravitational_constant, softening: 1.0, opening_angle: 0.0 }
+  expect_sound(edit caller, settings, 2, 1e-12)
+}
+
+test "a held star's energy is never above 0, however near it is to escaping" {
+  var rng = random.new(1)
+  var stars = cloud(400, 0.0025, 1.0, 0.0, edit rng) + cloud(400, 0.0, 1.0, 0.0, edit rng)
+  settings = Settings { gravitational_constant: 1.0, softening: 0.0, opening_angle: 0.7 }
+  massive = List.filled_by(400, star => star)
+  for star in 400..800 {
+    escape_speed = (-2.0 * potential(star, massive, stars, settings)).sqrt()
+    stars[star].velocity = direction(edit rng).times(escape_speed)
+  }
+
+  var caller = Caller(stars, List.filled_by(800, star => i32(star / 600)), 2)
+  expect_sound(edit caller, settings, 3, 0.01)
+  expect caller.memberships.any(each => each.energy == 0.0)
+}
+
+// Each link is only held once the one before it pulls, and the first once the core does.
+test "rounds go on for as long as each captures a star" {
+  var rng = random.new(1)
+  var stars = cloud(20, 1.0, 10.0, 0.0, edit rng) + cloud(150, 0.01, 3.0, 0.0, edit rng)
+  settings = Settings { gravitational_constant: 1.0, softening: 0.0, opening_angle: 0.0 }
+  for link in 20..170 {
+    depth = -potential(link, List.filled_by(link, star => star), stars, settings)
+    stars[link].velocity = direction(edit rng).times((2.0 * depth * (1.0 - 1e-9)).sqrt())
+  }
+
+  var caller = Caller(stars, List.filled_by(170, star => i32(max(0, star - 19))), 151)
+  expect checked(edit caller, settings, 2).rounds == 150
+  expect caller.fates[0].held.star_count == 170
+}
+
+test "any numbers give a finite census, or else a failure that changes nothing" (
+  stars: List<Star>,
+  copies: u8,
+  softening: F64,
+) {
+  all = stars.flat_map(star => List.filled(copies % 4, Star { ..star, mass: star.mass.abs() }))
+  var caller = Caller(all, List.filled_by(all.size, star => i32(star % 3)), 3)
+  settings = Settings {
+    gravitational_constant: 1.0,
+    softening: softening.abs(),
+    opening_angle: 0.7,
+  }
+
+  caller.take_census(settings, 1 + Int(copies) / 128) catch _ {
+    expect caller.is_untouched()
+    return
+  }
+
+  expect caller.memberships.all(each => each.energy.is_finite())
+  for fate in caller.fates {
+    expect fate.center.is_finite() and fate.radius.is_finite() and fate.velocity.is_finite()
+    expect fate.held.mass.is_finite() and fate.held.foreign_mass.is_finite()
+  }
+}
+
+test "one galaxy under two numbers has merged, and holds nearly all of its stars" {
+  var rng = random.new(each(1, 2, 3))
+  stars = plummer(4000, 1.0 / 4000.0, 1.0, edit rng)
+  var caller = Caller(stars, List.filled_by(4000, star => i32(star % 2)), 2)
+  opening_angle = each(0.0, 0.5)
+  caller.take_census(Settings { gravitational_constant: 1.0, softening: 0.05, opening_angle }, 32)
+
+  host = caller.fates.find_where(fate => fate.status == survives) else panic("no survivor")
+  (fate, other) = (caller.fates[host], caller.fates[1 - host])
+  expect other.status == merged and other.merged_into == host
+  expect fate.held.star_count >= 3980 and fate.center.length() <= 0.5 and 1.1 <= fate.radius <= 1.8
+}
+
+test "a passing clump can't haul itself in" {
+  var rng = random.new(each(1, 2, 3))
+  galaxy = plummer(2000, 0.0005, 1.0, edit rng)
+  clump = moved(plummer(500, 0.0005, 0.5, edit rng), Vector(100.0, 0.0, 0.0), Vector(0.4, 0.0, 0.0))
+  var caller = Caller.of([galaxy + clump])
+  opening_angle = each(0.0, 0.5)
+  caller.take_census(Settings { gravitational_constant: 1.0, softening: 0.01, opening_angle }, 32)
+  expect caller.memberships[..2000].count(each => each.holder == 0) >= 1990
+  expect caller.memberships[2000..].count(each => each.holder == no_galaxy) >= 480
 }
