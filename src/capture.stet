@@ -8,19 +8,17 @@ import ./energy { kinetic_energy }
 import ./fate { no_galaxy }
 import ./forest { Forest, Verdict, plant }
 import ./group { Pull }
+import ./places { Places, lanes }
 import ./problem { Problem }
 import ./profile { Plot, Profile }
 import ./settings { Settings }
 import ./stars { Stars }
 import ./tree { Cube }
+import ./vector { Vector }
 import ./walk { walk_tree }
 
 // A captured star pulls if it's within this many radii of its captor's center.
 const pulling_radii = 5.0
-
-// This many bodies are judged at a time, and this many of them in each task.
-const block_size = 1024
-const bodies_per_task = 32
 
 // Has each survivor hold its remnant, which is its plot of `bound`. Every other star is loose.
 pub fn hold_remnants(survivors: [Profile], bound: [Body], edit holders: [i32]) {
@@ -44,11 +42,9 @@ pub fn capture_all(
 
   var held = partition(edit bodies, 0, bodies.size, body => holders[body.star] != no_galaxy)
   var pulling = held
-
-  // This tree only brings neighbors together, so that their walks find the same cubes in the cache.
-  _ = tree.build(edit bodies[held..], edit cubes, settings.opening_angle)
-
   loop {
+    // This tree only brings neighbors together, so that they can walk as groups.
+    _ = tree.build(edit bodies[held..], edit cubes, settings.opening_angle)
     plant(stars, settings, holders, edit survivors, edit bodies[..pulling], edit cubes)
     forest = Forest { survivors, bodies: bodies[..pulling], cubes, settings }
     if not judge_loose(forest, stars, bodies[held..], edit pulls[held..], edit holders) {
@@ -75,27 +71,35 @@ fn judge_loose(
 ) -> Bool fails Problem {
   proved require stars.has_all(loose) and pulls.size == loose.size and holders.size == stars.count
 
-  // The holders are in the stars' order, so the tasks' verdicts wait here.
-  var verdicts = [Verdict {}; block_size], has_captured = false
-  for start in 0..loose.size by block_size {
-    block = loose[start..min(start + block_size, loose.size)]
-    verdicts[..block.size].parallel_chunks(bodies_per_task, (first, edit chunk) => {
-      for at in 0..chunk.size {
-        body = block[first + at]
-        chunk[at] = forest.judge(body.position, stars.velocities.at(body.star))
-      }
-    })
-
-    for at, body in block {
-      Verdict { captor, energy } = verdicts[at]
-      if not energy.is_finite() { fail :infinite_result(body.star) }
-
-      (holders[body.star], pulls[start + at].potential) = (i32(captor), energy)
-      has_captured = has_captured or captor != no_galaxy
+  // The holders are in the stars' order, so each verdict waits in its body's pull.
+  pulls.parallel_chunks(lanes, (first, edit group) => {
+    var velocities = Places {}
+    for lane in 0..group.size {
+      velocities.set(lane, stars.velocities.at(loose[first + lane].star))
     }
+
+    verdicts = forest.judge(Places.of(loose, first), velocities)
+    for lane in 0..group.size {
+      Verdict { captor, energy } = verdicts[lane]
+      group[lane] = Pull { acceleration: Vector(F64(captor), 0.0, 0.0), potential: energy }
+    }
+  })
+
+  var has_captured = false
+  for at, body in loose {
+    if not pulls[at].potential.is_finite() { fail :infinite_result(body.star) }
+
+    captor = captor_in(pulls[at])
+    holders[body.star] = captor
+    has_captured = has_captured or captor != no_galaxy
   }
 
   has_captured
+}
+
+// A double holds any rank exactly.
+fn captor_in(pull: Pull) -> i32 {
+  i32(pull.acceleration.x.to_int_clamped(no_galaxy, i32.max_value()))
 }
 
 // Finds each pulling star's energy toward its holder.
@@ -118,12 +122,18 @@ fn weigh_pulling(forest: Forest, stars: Stars, edit pulls: [Pull]) fails Problem
 fn weigh_far(forest: Forest, stars: Stars, holders: [i32], far: [Body], edit pulls: [Pull]) {
   proved require stars.has_all(far) and pulls.size == far.size and holders.size == stars.count
 
-  pulls.parallel_chunks(bodies_per_task, (first, edit chunk) => {
-    for at in 0..chunk.size {
-      body = far[first + at]
-      holder = forest.survivors[holders[body.star]]
-      energy = forest.energy_toward(holder, body.position, stars.velocities.at(body.star))
-      chunk[at].potential = energy.kinetic + energy.potential
+  pulls.parallel_chunks(lanes, (first, edit group) => {
+    // Neighbors mostly have one holder, and then they share a walk.
+    var depths = [0.0; lanes], walked = no_galaxy
+    for lane in 0..group.size {
+      star = far[first + lane].star
+      holder = forest.survivors[holders[star]]
+      if holders[star] != walked {
+        (depths, walked) = (forest.depths(holder, Places.of(far, first)), holders[star])
+      }
+
+      velocity = stars.velocities.at(star).minus(holder.fate.velocity)
+      group[lane].potential = kinetic_energy(velocity) - depths[lane]
     }
   })
 }

@@ -3,15 +3,15 @@
 // A survivor's rank is its place among the survivors, which are in the order of their numbers.
 
 import ./body { Body, rounding }
-import ./energy { Energy, kinetic_energy }
+import ./energy { kinetic_energy }
 import ./fate { no_galaxy }
 import ./galaxies { Homes, sort_by_home }
-import ./lost { depth_at }
+import ./places { Places, Row, lanes, square_plus }
 import ./problem { Problem }
 import ./profile { Plot, Profile }
 import ./settings { Settings }
 import ./stars { Stars }
-import ./tree { Cube }
+import ./tree { Cube, no_cube }
 import ./vector { Vector }
 
 // Sorts the pulling stars by `holders`, which has each star's holder's rank, and gives each
@@ -44,33 +44,72 @@ pub data Forest { survivors: [Profile], bodies: [Body], cubes: [Cube], settings:
 // else its lowest.
 pub data Verdict { captor: Int = no_galaxy, energy: F64 = 0.0 }
 
-// Judges a loose star. The energy isn't finite if any of its energies isn't.
-pub fn Forest.judge(self, position: Vector, velocity: Vector) -> Verdict {
-  var verdict = Verdict {}
+// Judges a group of loose stars. An energy isn't finite if any of that star's energies isn't.
+pub simd fn Forest.judge(self, places: Places, velocities: Places) -> [Verdict; lanes] {
+  var verdicts = [Verdict {}; lanes]
   for rank, survivor in @survivors {
-    Energy { kinetic, potential } = @energy_toward(survivor, position, velocity)
-    energy = kinetic + potential
-    if not energy.is_finite() { return Verdict { energy } }
+    depths = @depths(survivor, places)
+    for lane in 0..lanes {
+      (best, depth) = (verdicts[lane], depths[lane])
+      energy = kinetic_energy(velocities.at(lane).minus(survivor.fate.velocity)) - depth
 
-    // Like survivors add up the same terms in different orders, which mustn't break their tie.
-    slack = if verdict.captor == no_galaxy { 0.0 } else { -potential * rounding(@bodies.size) }
-    if rank == 0 or energy + slack < verdict.energy {
-      verdict = Verdict { captor: if energy <= 0.0 { rank } else { no_galaxy }, energy }
+      // Like survivors add up the same terms in different orders, which mustn't break their tie.
+      slack = if best.captor == no_galaxy { 0.0 } else { depth * rounding(@bodies.size) }
+      if not energy.is_finite() {
+        verdicts[lane] = Verdict { energy: F64.nan() }
+      } else if rank == 0 or energy + slack < best.energy {
+        verdicts[lane] = Verdict { captor: if energy <= 0.0 { rank } else { no_galaxy }, energy }
+      }
     }
   }
 
-  verdict
+  verdicts
 }
 
-// The energy of a star that isn't one of the survivor's pulling stars.
-pub fn Forest.energy_toward(self, survivor: Profile, position: Vector, velocity: Vector) -> Energy {
+// Minus the potential of a survivor's pulling stars, for a group of other stars. The group opens a
+// cube if any of them has to.
+pub simd fn Forest.depths(self, survivor: Profile, places: Places) -> Row {
   Plot { first, end, first_cube, end_cube } = survivor.plot
-  depth = depth_at(position, 0.0, @bodies[first..end], @cubes[first_cube..end_cube], @settings)
+  (bodies, cubes) = (@bodies[first..end], @cubes[first_cube..end_cube])
+  softening_squared = @settings.softening * @settings.softening
 
-  // A distance whose square overflows would add nothing, however heavy the mass.
-  is_in_range = position.minus(survivor.fate.center).length_squared().is_finite()
-  Energy {
-    kinetic: kinetic_energy(velocity.minus(survivor.fate.velocity)),
-    potential: if is_in_range { -depth } else { F64.nan() },
+  var depths = [0.0; lanes], at = 0
+  loop {
+    decreases (bodies.size - cubes[at].first, cubes.size - at)
+
+    cube = cubes[at]
+    at = cube.next
+    if places.within_reach(cube.point) == 0 {
+      deepen(edit depths, places, cube.point.position, cube.point.mass, softening_squared)
+    } else if cube.child != no_cube {
+      at = cube.child
+    } else {
+      for body in bodies[cube.first..cube.end] {
+        deepen(edit depths, places, body.position, body.mass, softening_squared)
+      }
+    }
+
+    if at == no_cube { break }
+  }
+
+  for edit depth in depths { depth *= @settings.gravitational_constant }
+  depths
+}
+
+// A tracer adds nothing, even at no distance. Any other mass there makes the depth infinite.
+inline fn deepen(
+  edit depths: Row,
+  places: Places,
+  position: Vector,
+  mass: F64,
+  softening_squared: F64,
+) {
+  if mass == 0.0 { return }
+
+  for lane in 0..lanes {
+    // A distance whose square overflows would add nothing, however heavy the mass.
+    square = square_plus(position.minus(places.at(lane)), softening_squared)
+    depth = mass / square.sqrt()
+    depths[lane] += if square < F64.infinity() { depth } else { F64.nan() }
   }
 }

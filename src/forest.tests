@@ -19,7 +19,13 @@ fn verdict_on(star: Star, galaxies: [List<Star>], settings: Settings = exact) ->
   var bodies = bodies_of(stars).reversed()
   var cubes = List.filled(2 * stars.size, Cube { first: -1, end: -1, next: -1 })
   plant(view(numbers), settings, holders.flatten(), edit survivors, edit bodies, edit cubes)
-  Forest { survivors, bodies, cubes, settings }.judge(star.position, star.velocity)
+  var places = Places {}, velocities = Places {}
+  for lane in 0..lanes {
+    places.set(lane, star.position)
+    velocities.set(lane, star.velocity)
+  }
+
+  Forest { survivors, bodies, cubes, settings }.judge(places, velocities)[0]
 }
 
 fn lone(x: F64, mass: F64) -> List<Star> { [Star { position: Vector(x, 0.0, 0.0), mass }] }

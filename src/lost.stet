@@ -50,13 +50,7 @@ pub fn holds_any(
 }
 
 // Minus the bodies' potential at a place. It's rough if it's far below the `needed` depth.
-pub fn depth_at(
-  place: Vector,
-  needed: F64,
-  bodies: [Body],
-  cubes: [Cube],
-  settings: Settings,
-) -> F64 {
+fn depth_at(place: Vector, needed: F64, bodies: [Body], cubes: [Cube], settings: Settings) -> F64 {
   proved require not bodies.is_empty() and has_tree(cubes, bodies.size)
 
   // The links never lead past the tree's own cubes.
