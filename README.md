@@ -65,8 +65,8 @@ int main(void) {
 - **Scratch space** is a body, a pull and at most two cubes for each star, or 232 bytes. Galaxies
   use about 0.3 cubes a star, so you can lend fewer, and try again with more on `out_of_scratch`.
   `gravity_accelerate` touches at most 4 MB of the pulls.
-- **Leave 184,320 bytes of stack for a call,** which gravity.h names `gravity_stet_stack`. The
-  library's own frames take about 66 KB of that. Nothing checks it, and too little can crash.
+- **Leave 188,416 bytes of stack for a call,** which gravity.h names `gravity_stet_stack`. The
+  library's own frames take about 67 KB of that. Nothing checks it, and too little can crash.
 - **Scratch arrays and outputs mustn't overlap** each other or an input. That aborts the program.
 - **Kinetic energy comes from the velocities that you pass,** so read it when they're in step with
   the positions.

@@ -23,10 +23,17 @@ dist/tests
 compile collide
 dist/collide > dist/collide.txt
 cat dist/collide.txt
-awk '
+sed '/^$/,$d' dist/collide.txt | awk '
   NR == 2 { energy = $2 }
   NR >= 2 { if (($2 / energy - 1) ^ 2 > 0.002 ^ 2) drifted = 1; heavy = $4; light = $5 / 0.25 }
   END { exit !(NR == 8 && !drifted && heavy > 0.95 && 0.4 < light && light < 0.9) }
+'
+
+# Both galaxies survive it, and the closing census accounts for every star.
+awk '
+  /^galaxy . survives/ { survivors++; held += $5 }
+  /stars are free$/ { free = $1 }
+  END { exit !(survivors == 2 && held + free == 10000 && 500 < free && free < 3000) }
 ' dist/collide.txt
 
 # A tenth of the benchmark gives the answers that it did before the library was tuned, and the same

@@ -39,6 +39,30 @@ static void report(Universe *u, double time) {
          light.mass);
 }
 
+static void report_census(Universe *u) {
+  gravity_NothingOrProblem outcome = take_census(u);
+  if (outcome.kind == gravity_NothingOrProblem_failed) give_up(outcome.failed);
+
+  puts("\nclosing census");
+  for (int galaxy = 0; galaxy < GALAXIES; galaxy++) {
+    gravity_Fate fate = u->fates.data[galaxy];
+    if (fate.status == gravity_survives) {
+      printf("galaxy %d survives, with %lld stars of mass %.3f, of which %.3f has another home\n",
+             galaxy, (long long)fate.held.star_count, fate.held.mass, fate.held.foreign_mass);
+    } else if (fate.status == gravity_merged) {
+      printf("galaxy %d has merged into galaxy %lld\n", galaxy, (long long)fate.merged_into);
+    } else {
+      printf("galaxy %d has dissolved\n", galaxy);
+    }
+  }
+
+  size_t free_stars = 0;
+  for (size_t i = 0; i < u->count; i++) {
+    free_stars += u->memberships.data[i].holder == gravity_no_galaxy;
+  }
+  printf("%zu stars are free\n", free_stars);
+}
+
 int main(void) {
   Universe u = universe_new(STARS);
   place_galaxies(&u);
@@ -52,5 +76,6 @@ int main(void) {
     if (step % STEPS_PER_REPORT == 0) report(&u, step * time_step);
   }
 
+  report_census(&u);
   universe_free(&u);
 }

@@ -51,17 +51,29 @@ static void make_one_galaxy(Universe *u, double pace) {
 
 static void part_galaxies(Universe *u) { make_one_galaxy(u, 2); }
 
+// One galaxy in equilibrium, whose stars take turns to have each home.
+static void merge_galaxies(Universe *u) {
+  Universe pair = galaxies(GALAXIES * u->count);
+  for (size_t i = 0; i < u->count; i++) {
+    u->stars[i] = pair.stars[GALAXIES * i];
+    u->stars[i].home = i % GALAXIES;
+  }
+  universe_free(&pair);
+}
+
 static void leave_whole(Universe *u) { (void)u; }
 
-static void *call_both(void *u) {
+static void *call_each(void *u) {
   assert(accelerate(u).kind == gravity_EnergyOrProblem_ok);
   assert(find_bound(u).kind == gravity_NothingOrProblem_ok);
+  assert(take_census(u).kind == gravity_NothingOrProblem_ok);
   return NULL;
 }
 
 static bool same_outputs(const Universe *a, const Universe *b) {
   return SAME(a->accelerations, b->accelerations) && SAME(a->energies, b->energies) &&
-         SAME(a->is_bound, b->is_bound) && SAME(a->remnants, b->remnants);
+         SAME(a->is_bound, b->is_bound) && SAME(a->remnants, b->remnants) &&
+         SAME(a->memberships, b->memberships) && SAME(a->fates, b->fates);
 }
 
 static double length(double x, double y, double z) { return sqrt(x * x + y * y + z * z); }
@@ -113,8 +125,8 @@ static void test_a_bad_star_is_named(void) {
 
 static void test_running_out_of_cubes(bool is_pile) {
   Universe u = galaxies(5000), before = galaxies(5000);
-  call_both(&u);
-  call_both(&before);
+  call_each(&u);
+  call_each(&before);
 
   if (is_pile) pile_up(&u);
   u.settings.gravitational_constant = 0.1;  // Any answer that's written would now differ.
@@ -127,6 +139,9 @@ static void test_running_out_of_cubes(bool is_pile) {
   gravity_NothingOrProblem outcome = find_bound(&u);
   assert(outcome.kind == gravity_NothingOrProblem_failed);
   assert(outcome.failed.kind == gravity_Problem_out_of_scratch);
+  outcome = take_census(&u);
+  assert(outcome.kind == gravity_NothingOrProblem_failed);
+  assert(outcome.failed.kind == gravity_Problem_out_of_scratch);
 
   assert(same_outputs(&u, &before) && u.cubes.data[100].first == -12345);
   universe_free(&u);
@@ -137,7 +152,7 @@ static void test_threads_and_dirty_scratch_change_nothing(void arrange(Universe 
   Universe alone = galaxies(20001);
   arrange(&alone);
   gravity_limit_threads(1);
-  call_both(&alone);
+  call_each(&alone);
   gravity_limit_threads(0);
 
   // The library has to work on a thread with a small stack.
@@ -152,7 +167,9 @@ static void test_threads_and_dirty_scratch_change_nothing(void arrange(Universe 
     others[i] = galaxies(alone.count);
     arrange(&others[i]);
     SCRIBBLE(others[i].bodies), SCRIBBLE(others[i].pulls), SCRIBBLE(others[i].cubes);
-    assert(pthread_create(&callers[i], &small_stack, call_both, &others[i]) == 0);
+    SCRIBBLE(others[i].holders), SCRIBBLE(others[i].profiles);
+    SCRIBBLE(others[i].memberships), SCRIBBLE(others[i].fates);
+    assert(pthread_create(&callers[i], &small_stack, call_each, &others[i]) == 0);
   }
   for (int i = 0; i < 3; i++) {
     assert(pthread_join(callers[i], NULL) == 0 && same_outputs(&alone, &others[i]));
@@ -297,6 +314,57 @@ static void test_a_million_stars_at_one_position(void) {
   universe_free(&u);
 }
 
+// Whether a star is in a survivor's remnant, or was captured within five radii of its center.
+static bool is_pulling(const Universe *u, size_t star, int64_t galaxy) {
+  gravity_Fate fate = u->fates.data[galaxy];
+  gravity_Vector offset = u->stars[star].position;
+  advance(&offset, fate.center, -1);
+  return u->memberships.data[star].holder == galaxy &&
+         ((u->is_bound.data[star] && u->stars[star].home == galaxy) ||
+          length(offset.x, offset.y, offset.z) <= 5 * fate.radius);
+}
+
+// A star's energy toward a survivor, by a direct sum.
+static double energy_toward(const Universe *u, size_t star, int64_t galaxy) {
+  gravity_Vector here = u->stars[star].position, motion = u->stars[star].velocity;
+  advance(&motion, u->fates.data[galaxy].velocity, -1);
+  double energy = pow(length(motion.x, motion.y, motion.z), 2) / 2;
+  for (size_t i = 0; i < u->count; i++) {
+    if (i == star || !is_pulling(u, i, galaxy)) continue;
+    gravity_Vector there = u->stars[i].position;
+    double distance = length(there.x - here.x, there.y - here.y, there.z - here.z);
+    energy -= u->stars[i].mass / hypot(distance, u->settings.softening);
+  }
+  return energy;
+}
+
+static void test_a_million_stars_in_two_merged_galaxies(void) {
+  Universe u = universe_new(1000000);
+  merge_galaxies(&u);
+  u.cubes.size = u.count / 2;
+
+  double start = seconds();
+  assert(take_census(&u).kind == gravity_NothingOrProblem_ok);
+  printf("a million stars in two merged galaxies: take_census %.2f s\n", seconds() - start);
+
+  int host = u.fates.data[1].status == gravity_survives;
+  gravity_Fate fate = u.fates.data[host], other = u.fates.data[1 - host];
+  assert(fate.status == gravity_survives && 1.25 < fate.radius && fate.radius < 1.35);
+  assert(other.status == gravity_merged && other.merged_into == host && other.held.mass == 0);
+  assert(fate.held.star_count > 999000 && fabs(fate.held.foreign_mass - 0.5) < 1e-3);
+
+  assert(find_bound(&u).kind == gravity_NothingOrProblem_ok);
+  int64_t held = 0;
+  for (size_t i = 0; i < u.count; i++) {
+    gravity_Membership own = u.memberships.data[i];
+    assert(own.holder == (own.energy <= 0 ? host : gravity_no_galaxy));
+    held += own.holder == host;
+    if (i % 9999 == 0) assert(fabs(own.energy - energy_toward(&u, i, host)) < 5e-4);
+  }
+  assert(held == fate.held.star_count);
+  universe_free(&u);
+}
+
 // Usage: tests [STARS]. That many stars go through the slowest test.
 int main(int argc, char **argv) {
   size_t count = argc > 1 ? strtoul(argv[1], NULL, 10) : 100000;
@@ -309,6 +377,7 @@ int main(int argc, char **argv) {
   test_threads_and_dirty_scratch_change_nothing(leave_whole);
   test_threads_and_dirty_scratch_change_nothing(scatter_lost_stars);
   test_threads_and_dirty_scratch_change_nothing(part_galaxies);
+  test_threads_and_dirty_scratch_change_nothing(merge_galaxies);
   test_bound_stars_hold_each_other();
   test_no_star_that_barely_escapes_is_bound(1e-4);
   test_no_star_that_barely_escapes_is_bound(0.05);
@@ -316,4 +385,5 @@ int main(int argc, char **argv) {
   test_a_million_stars();
   test_a_core_among_a_million_stars();
   test_a_million_stars_at_one_position();
+  test_a_million_stars_in_two_merged_galaxies();
 }

@@ -8,7 +8,7 @@
 
 #include "gravity.h"
 
-enum { GALAXIES = 2 };
+enum { GALAXIES = 2, LEAST_SIZE = 32 };
 
 typedef struct {
   gravity_Vector position, velocity;
@@ -25,12 +25,16 @@ typedef struct {
   gravity_MutableBodySlice bodies;
   gravity_MutablePullSlice pulls;
   gravity_MutableCubeSlice cubes;
+  gravity_MutableI32Slice holders;
+  gravity_MutableProfileSlice profiles;
 
   // Outputs.
   gravity_MutableVectorSlice accelerations;
   gravity_MutableEnergySlice energies;
   gravity_MutableBoolSlice is_bound;
   gravity_MutableRemnantSlice remnants;
+  gravity_MutableMembershipSlice memberships;
+  gravity_MutableFateSlice fates;
 } Universe;
 
 static inline void *allocate(size_t count, size_t size) {
@@ -52,16 +56,21 @@ static inline Universe universe_new(size_t count) {
       .bodies = ARRAY(gravity_Body, count),
       .pulls = ARRAY(gravity_Pull, count),
       .cubes = ARRAY(gravity_Cube, gravity_max_cubes_per_star * count),
+      .holders = ARRAY(int32_t, count),
+      .profiles = ARRAY(gravity_Profile, GALAXIES),
       .accelerations = ARRAY(gravity_Vector, count),
       .energies = ARRAY(gravity_Energy, count),
       .is_bound = ARRAY(bool, count),
       .remnants = ARRAY(gravity_Remnant, GALAXIES),
+      .memberships = ARRAY(gravity_Membership, count),
+      .fates = ARRAY(gravity_Fate, GALAXIES),
   };
 }
 
 static inline void universe_free(Universe *u) {
   void *arrays[] = {u->stars,         u->bodies.data,   u->pulls.data,    u->cubes.data,
-                    u->energies.data, u->is_bound.data, u->remnants.data, u->accelerations.data};
+                    u->energies.data, u->is_bound.data, u->remnants.data, u->accelerations.data,
+                    u->holders.data,  u->profiles.data, u->fates.data,    u->memberships.data};
   for (size_t i = 0; i < sizeof arrays / sizeof *arrays; i++) free(arrays[i]);
 }
 
@@ -90,6 +99,13 @@ static inline gravity_NothingOrProblem find_bound(Universe *u) {
   gravity_StridedI32 homes = FIELD(u, home);
   return gravity_find_bound(&stars, &homes, &u->settings, u->bodies, u->pulls, u->cubes,
                             u->is_bound, u->remnants);
+}
+
+static inline gravity_NothingOrProblem take_census(Universe *u) {
+  gravity_Stars stars = describe_stars(u);
+  gravity_StridedI32 homes = FIELD(u, home);
+  return gravity_take_census(&stars, &homes, &u->settings, LEAST_SIZE, u->bodies, u->pulls,
+                             u->cubes, u->holders, u->profiles, u->memberships, u->fates);
 }
 
 static inline void advance(gravity_Vector *value, gravity_Vector rate, double time) {
