@@ -155,6 +155,17 @@ export fn take_census(
   edit memberships: [Membership],
   edit fates: [Fate],
 ) fails Problem {
+  claim terminates
+  claim if fails {
+    identical(memberships, old memberships) and identical(fates, old fates)
+  }
+
+  claim if has_room(stars.count, bodies.size, pulls.size, cubes.size)
+      and holders.size >= stars.count
+      and profiles.size >= fates.size {
+    never (fails :out_of_scratch)
+  }
+
   count = stars.count
   if memberships.size < count { fail :bad_layout }
   settings.validate()
@@ -164,6 +175,7 @@ export fn take_census(
   if holders.size < count or profiles.size < fates.size { fail :out_of_scratch }
 
   load(stars, edit bodies, pulls)
+  proof has_each_once(stars, bodies[..count])
   bound = galaxies.strip_each(
     stars,
     homes,
@@ -182,7 +194,7 @@ export fn take_census(
     edit bodies[..bound],
     edit pulls[..bound],
     edit cubes,
-    edit profiles,
+    edit profiles[..fates.size],
   )
 
   surviving = mergers.merge(edit profiles[..listed])
@@ -190,6 +202,7 @@ export fn take_census(
 
   // Stripping has overwritten the bodies that it dropped.
   load(stars, edit bodies, pulls)
+  proof has_each_once(stars, bodies[..count])
   capture.capture_all(
     stars,
     narrowed,
@@ -224,7 +237,7 @@ inline fn mark(stars: Stars, bound: [Body], edit is_bound: [Bool]) {
 fn load(stars: Stars, edit bodies: [Body], pulls: [Pull]) fails Problem {
   proved require stars.is_readable()
   claim if succeeds {
-    stars.count <= bodies.size
+    stars.count <= min(bodies.size, pulls.size)
       and identical(bodies[..stars.count], stars.bodies())
       and stars.has_all(bodies[..stars.count])
   }

@@ -3,14 +3,14 @@
 // The bodies are kept in three runs: the pulling stars, those that were captured too far out to
 // pull, and the loose ones. `holders` has the rank of each star's holder, or `no_galaxy`.
 
-import ./body { Body, partition }
+import ./body { Body, have_distinct_stars, partition }
 import ./energy { kinetic_energy }
 import ./fate { no_galaxy }
-import ./forest { Forest, Verdict, plant }
+import ./forest { Forest, Verdict, are_planted, plant }
 import ./group { Pull }
 import ./places { Places, lanes }
 import ./problem { Problem }
-import ./profile { Plot, Profile }
+import ./profile { Plot, Profile, are_same_galaxies }
 import ./settings { Settings }
 import ./stars { Stars }
 import ./tree { Cube }
@@ -20,8 +20,25 @@ import ./walk { walk_tree }
 // A captured star pulls if it's within this many radii of its captor's center.
 const pulling_radii = 5.0
 
+pub spec fn are_ranks(holders: [i32], survivor_count: Int) -> Bool {
+  survivor_count <= 1 << 31 and every rank in holders { no_galaxy <= rank < survivor_count }
+}
+
+spec fn are_held(bodies: [Body], holders: [i32]) -> Bool {
+  every body in bodies {
+    0 <= body.star < holders.size and holders[body.star] != no_galaxy
+  }
+}
+
 // Has each survivor hold its remnant, which is its plot of `bound`. Every other star is loose.
 pub fn hold_remnants(survivors: [Profile], bound: [Body], edit holders: [i32]) {
+  proved require survivors.size <= 1 << 31 and every body in bound { 0 <= body.star < holders.size }
+  proved require every survivor in survivors {
+    0 <= survivor.plot.first <= survivor.plot.end <= bound.size
+  }
+
+  claim are_ranks(holders, survivors.size)
+
   holders.fill(no_galaxy)
   for rank, survivor in survivors {
     for body in bound[survivor.plot.first..survivor.plot.end] { holders[body.star] = i32(rank) }
@@ -39,10 +56,23 @@ pub fn capture_all(
   edit cubes: [Cube],
 ) fails Problem {
   proved require stars.has_all(bodies) and pulls.size == bodies.size and holders.size == stars.count
+  proved require have_distinct_stars(bodies) and are_ranks(holders, survivors.size)
+  claim if succeeds {
+    is_permutation(bodies, old bodies)
+      and are_same_galaxies(survivors, old survivors)
+      and are_ranks(holders, survivors.size)
+  }
 
-  var held = partition(edit bodies, 0, bodies.size, body => holders[body.star] != no_galaxy)
+  claim if cubes.size >= 2 * bodies.size { never (fails :out_of_scratch) }
+
+  var held = gather_held(edit bodies, holders)
   var pulling = held
   loop {
+    invariant 0 <= pulling <= held <= bodies.size and is_permutation(bodies, old bodies)
+    invariant are_same_galaxies(survivors, old survivors) and are_ranks(holders, survivors.size)
+    invariant are_held(bodies[..held], holders)
+    decreases bodies.size - held
+
     // This tree only brings neighbors together, so that they can walk as groups.
     _ = tree.build(edit bodies[held..], edit cubes, settings.opening_angle)
     plant(stars, settings, holders, edit survivors, edit bodies[..pulling], edit cubes)
@@ -53,12 +83,29 @@ pub fn capture_all(
       return finish_held(bodies[..held], edit pulls[..held])
     }
 
-    held = partition(edit bodies, held, bodies.size, body => holders[body.star] != no_galaxy)
-    pulling = partition(edit bodies, pulling, held, body => {
-      captor = survivors[holders[body.star]].fate
-      body.position.is_within(pulling_radii * captor.radius, captor.center)
-    })
+    held += gather_held(edit bodies[held..], holders)
+    pulling += gather_pulling(edit bodies[pulling..held], holders, survivors)
   }
+}
+
+// Moves the held bodies to the front, and returns how many those are.
+fn gather_held(edit bodies: [Body], holders: [i32]) -> Int {
+  proved require every body in bodies { 0 <= body.star < holders.size }
+  claim 0 <= result <= bodies.size and is_permutation(bodies, old bodies)
+  claim every at, body in bodies { (holders[body.star] != no_galaxy) == (at < result) }
+
+  partition(edit bodies, 0, bodies.size, body => holders[body.star] != no_galaxy)
+}
+
+// The same, for the captured bodies that are near enough to pull.
+fn gather_pulling(edit captured: [Body], holders: [i32], survivors: [Profile]) -> Int {
+  proved require are_held(captured, holders) and are_ranks(holders, survivors.size)
+  claim 0 <= result <= captured.size and is_permutation(captured, old captured)
+
+  partition(edit captured, 0, captured.size, body => {
+    captor = survivors[holders[body.star]].fate
+    body.position.is_within(pulling_radii * captor.radius, captor.center)
+  })
 }
 
 // One round. Returns whether it captured any of the bodies.
@@ -70,23 +117,33 @@ fn judge_loose(
   edit holders: [i32],
 ) -> Bool fails Problem {
   proved require stars.has_all(loose) and pulls.size == loose.size and holders.size == stars.count
+  proved require have_distinct_stars(loose) and are_ranks(holders, forest.survivors.size)
+  proved require are_planted(forest.survivors, forest.bodies, forest.cubes)
+  claim are_ranks(holders, forest.survivors.size)
+  claim every star, rank in holders {
+    rank == (old holders)[star] or loose.any(body => body.star == star)
+  }
+
+  claim if succeeds { result == loose.any(body => holders[body.star] != no_galaxy) }
+  claim never (fails :out_of_scratch)
 
   // The holders are in the stars' order, so each verdict waits in its body's pull.
   pulls.parallel_chunks(lanes, (first, edit group) => {
+    invariant every at in 0..min(first, pulls.size) { captor_in(pulls[at]) < forest.survivors.size }
+
     var velocities = Places {}
     for lane in 0..group.size {
       velocities.set(lane, stars.velocities.at(loose[first + lane].star))
     }
 
     verdicts = forest.judge(Places.of(loose, first), velocities)
-    for lane in 0..group.size {
-      Verdict { captor, energy } = verdicts[lane]
-      group[lane] = Pull { acceleration: Vector(F64(captor), 0.0, 0.0), potential: energy }
-    }
+    for lane in 0..group.size { group[lane] = packed(verdicts[lane]) }
   })
 
   var has_captured = false
   for at, body in loose {
+    invariant are_ranks(holders, forest.survivors.size)
+
     if not pulls[at].potential.is_finite() { fail :infinite_result(body.star) }
 
     captor = captor_in(pulls[at])
@@ -98,13 +155,24 @@ fn judge_loose(
 }
 
 // A double holds any rank exactly.
+fn packed(verdict: Verdict) -> Pull {
+  proved require no_galaxy <= verdict.captor < 1 << 31
+  claim captor_in(result) == verdict.captor and identical(result.potential, verdict.energy)
+
+  Pull { acceleration: Vector(F64(verdict.captor), 0.0, 0.0), potential: verdict.energy }
+}
+
 fn captor_in(pull: Pull) -> i32 {
+  claim result >= no_galaxy
+
   i32(pull.acceleration.x.to_int_clamped(no_galaxy, i32.max_value()))
 }
 
 // Finds each pulling star's energy toward its holder.
 fn weigh_pulling(forest: Forest, stars: Stars, edit pulls: [Pull]) fails Problem {
   proved require stars.has_all(forest.bodies) and pulls.size == forest.bodies.size
+  proved require are_planted(forest.survivors, forest.bodies, forest.cubes)
+  claim never (fails :out_of_scratch)
 
   for survivor in forest.survivors {
     Plot { first, end, first_cube, end_cube } = survivor.plot
@@ -121,21 +189,33 @@ fn weigh_pulling(forest: Forest, stars: Stars, edit pulls: [Pull]) fails Problem
 // The same, for the held stars that don't pull.
 fn weigh_far(forest: Forest, stars: Stars, holders: [i32], far: [Body], edit pulls: [Pull]) {
   proved require stars.has_all(far) and pulls.size == far.size and holders.size == stars.count
+  proved require are_held(far, holders) and are_ranks(holders, forest.survivors.size)
+  proved require are_planted(forest.survivors, forest.bodies, forest.cubes)
 
   pulls.parallel_chunks(lanes, (first, edit group) => {
-    // Neighbors mostly have one holder, and then they share a walk.
-    var depths = [0.0; lanes], walked = no_galaxy
-    for lane in 0..group.size {
-      star = far[first + lane].star
-      holder = forest.survivors[holders[star]]
-      if holders[star] != walked {
-        (depths, walked) = (forest.depths(holder, Places.of(far, first)), holders[star])
-      }
-
-      velocity = stars.velocities.at(star).minus(holder.fate.velocity)
-      group[lane].potential = kinetic_energy(velocity) - depths[lane]
-    }
+    weigh_group(forest, stars, holders, far[first..first + group.size], edit group)
   })
+}
+
+fn weigh_group(forest: Forest, stars: Stars, holders: [i32], far: [Body], edit pulls: [Pull]) {
+  proved require stars.has_all(far) and holders.size == stars.count
+  proved require 0 < far.size <= lanes and pulls.size == far.size
+  proved require are_held(far, holders) and are_ranks(holders, forest.survivors.size)
+  proved require are_planted(forest.survivors, forest.bodies, forest.cubes)
+  claim terminates
+
+  // Neighbors mostly have one holder, and then they share a walk.
+  var depths = [0.0; lanes], walked = no_galaxy
+  for lane, body in far {
+    rank = holders[body.star]
+    holder = forest.survivors[rank]
+    if rank != walked {
+      (depths, walked) = (forest.depths(holder, Places.of(far, 0)), rank)
+    }
+
+    velocity = stars.velocities.at(body.star).minus(holder.fate.velocity)
+    pulls[lane].potential = kinetic_energy(velocity) - depths[lane]
+  }
 }
 
 // Each of these was found to be held by an earlier tree, of no more stars than the last one has. So

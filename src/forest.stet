@@ -8,11 +8,23 @@ import ./fate { no_galaxy }
 import ./galaxies { Homes, sort_by_home }
 import ./places { Places, Row, lanes, square_plus }
 import ./problem { Problem }
-import ./profile { Plot, Profile }
+import ./profile { Plot, Profile, are_same_galaxies }
 import ./settings { Settings }
 import ./stars { Stars }
-import ./tree { Cube, no_cube }
+import ./tree { Cube, is_tree_of, no_cube }
 import ./vector { Vector }
+
+// Each survivor's plot has some of the bodies, and their tree.
+pub spec fn are_planted(survivors: [Profile], bodies: [Body], cubes: [Cube]) -> Bool {
+  every survivor in survivors { has_tree(survivor.plot, bodies, cubes) }
+}
+
+spec fn has_tree(plot: Plot, bodies: [Body], cubes: [Cube]) -> Bool {
+  Plot { first, end, first_cube, end_cube } = plot
+  0 <= first <= end <= bodies.size
+    and 0 <= first_cube <= end_cube <= cubes.size
+    and is_tree_of(cubes[first_cube..end_cube], bodies[first..end])
+}
 
 // Sorts the pulling stars by `holders`, which has each star's holder's rank, and gives each
 // survivor a tree of its own.
@@ -25,11 +37,18 @@ pub fn plant(
   edit cubes: [Cube],
 ) fails Problem {
   proved require stars.has_all(bodies) and holders.size == stars.count
+  claim is_permutation(bodies, old bodies) and are_same_galaxies(survivors, old survivors)
+  claim if succeeds { are_planted(survivors, bodies, cubes) }
+  claim if cubes.size >= 2 * bodies.size { succeeds }
 
   sort_by_home(stars, Homes { values: holders, stride: 1 }, edit bodies)
 
   var first = 0, used = 0
   for rank in 0..survivors.size {
+    invariant 0 <= first <= bodies.size and 0 <= used <= min(cubes.size, 2 * first)
+    invariant is_permutation(bodies, old bodies) and are_same_galaxies(survivors, old survivors)
+    invariant are_planted(survivors[..rank], bodies[..first], cubes[..used])
+
     end = first + bodies[first..].partition_point(body => holders[body.star] <= rank)
     size = tree.build(edit bodies[first..end], edit cubes[used..], settings.opening_angle)
     survivors[rank].plot = Plot { first, end, first_cube: used, end_cube: used + size }
@@ -46,6 +65,9 @@ pub data Verdict { captor: Int = no_galaxy, energy: F64 = 0.0 }
 
 // Judges a group of loose stars. An energy isn't finite if any of that star's energies isn't.
 pub simd fn Forest.judge(self, places: Places, velocities: Places) -> [Verdict; lanes] {
+  proved require are_planted(@survivors, @bodies, @cubes)
+  claim every verdict in result { no_galaxy <= verdict.captor < @survivors.size }
+
   var verdicts = [Verdict {}; lanes]
   for rank, survivor in @survivors {
     depths = @depths(survivor, places)
@@ -69,9 +91,13 @@ pub simd fn Forest.judge(self, places: Places, velocities: Places) -> [Verdict; 
 // Minus the potential of a survivor's pulling stars, for a group of other stars. The group opens a
 // cube if any of them has to.
 pub simd fn Forest.depths(self, survivor: Profile, places: Places) -> Row {
+  proved require has_tree(survivor.plot, @bodies, @cubes)
+
   Plot { first, end, first_cube, end_cube } = survivor.plot
   (bodies, cubes) = (@bodies[first..end], @cubes[first_cube..end_cube])
   softening_squared = @settings.softening * @settings.softening
+
+  if bodies.is_empty() { return [0.0; lanes] }
 
   var depths = [0.0; lanes], at = 0
   loop {

@@ -7,6 +7,15 @@ import ./profile { Profile }
 // Moves the survivors to the front, in the order of their numbers, and returns how many those are.
 // Each of the others is told which one it has merged into.
 pub fn merge(edit profiles: [Profile]) -> Int {
+  claim 0 <= result <= profiles.size
+  claim every profile in profiles {
+    any before in old profiles {
+      profile.number == before.number
+        and profile.plot == before.plot
+        and (profile.fate.held.star_count == 0 or identical(profile.fate, before.fate))
+    }
+  }
+
   sort_unstable(edit profiles, (a, b) => (-a.mass, a.number) < (-b.mass, b.number))
 
   var survivors = 0

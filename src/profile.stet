@@ -24,6 +24,22 @@ pub data Profile {
 // A galaxy's pulling stars are bodies[first..end], and their tree is cubes[first_cube..end_cube].
 pub data Plot { first: Int = 0, end: Int = 0, first_cube: Int = 0, end_cube: Int = 0 }
 
+// Each has a galaxy's number, and a plot within this many bodies.
+pub spec fn are_listed(profiles: [Profile], galaxy_count: Int, body_count: Int) -> Bool {
+  profiles.size <= 1 << 31 and every profile in profiles {
+    0 <= profile.number < galaxy_count
+      and profile.fate.held.star_count == 0
+      and 0 <= profile.plot.first <= profile.plot.end <= body_count
+  }
+}
+
+// They differ only in their plots.
+pub spec fn are_same_galaxies(profiles: [Profile], others: [Profile]) -> Bool {
+  profiles.size == others.size and every at, profile in profiles {
+    profile.number == others[at].number and identical(profile.fate, others[at].fate)
+  }
+}
+
 // Measures a remnant that has mass, and reorders its bodies. It survives until it's found to merge.
 pub fn Profile.of(
   number: Int,
@@ -34,6 +50,9 @@ pub fn Profile.of(
   edit cubes: [Cube],
 ) -> Profile fails Problem {
   proved require stars.has_all(bodies) and pulls.size == bodies.size and not bodies.is_empty()
+  claim is_permutation(bodies, old bodies)
+  claim if succeeds { result.number == number and result.fate.held.star_count == 0 }
+  claim if cubes.size >= 2 * bodies.size { never (fails :out_of_scratch) }
 
   // This comes first, since it has to add them up in the order that stripping left.
   Remnant { mass, velocity, .. } = Remnant.of(stars, bodies)
