@@ -8,7 +8,7 @@ must not panic
 import ./src/answers
 import ./src/body { Body }
 import ./src/capture
-import ./src/census
+import ./src/census { are_fates, are_memberships }
 import ./src/energy { Energy }
 import ./src/fate { Fate, Membership }
 import ./src/galaxies { Homes, are_marked, are_remnants }
@@ -166,6 +166,11 @@ export fn take_census(
     never (fails :out_of_scratch)
   }
 
+  // Each star is free or has one surviving holder, and a galaxy's totals count just its held stars,
+  // once each. Every answer is finite.
+  claim if succeeds { are_memberships(memberships[..stars.count], fates) }
+  claim if succeeds { are_fates(fates, memberships[..stars.count], stars, homes) }
+
   count = stars.count
   if memberships.size < count { fail :bad_layout }
   settings.validate()
@@ -213,7 +218,10 @@ export fn take_census(
     edit cubes,
   )
 
+  proof has_each_once(stars, bodies[..count])
+  spec numbers = census.numbered(holders[..count], profiles[..surviving])
   census.add_up(stars, homes, holders[..count], edit profiles[..surviving])
+  prove identical(numbers, census.numbered(holders[..count], profiles[..surviving]))
 
   census.write_memberships(
     profiles[..surviving],
@@ -223,6 +231,15 @@ export fn take_census(
     edit memberships[..count],
   )
   census.write_fates(profiles[..listed], edit fates)
+  proof census.agree(
+    memberships[..count],
+    fates,
+    holders[..count],
+    profiles[..listed],
+    surviving,
+    stars,
+    homes,
+  )
 }
 
 inline fn mark(stars: Stars, bound: [Body], edit is_bound: [Bool]) {

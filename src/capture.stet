@@ -6,7 +6,7 @@
 import ./body { Body, have_distinct_stars, partition }
 import ./energy { kinetic_energy }
 import ./fate { no_galaxy }
-import ./forest { Forest, Verdict, are_planted, plant }
+import ./forest { Forest, Verdict, are_planted, is_on_its_side, plant }
 import ./group { Pull }
 import ./places { Places, lanes }
 import ./problem { Problem }
@@ -27,6 +27,19 @@ pub spec fn are_ranks(holders: [i32], survivor_count: Int) -> Bool {
 spec fn are_held(bodies: [Body], holders: [i32]) -> Bool {
   every body in bodies {
     0 <= body.star < holders.size and holders[body.star] != no_galaxy
+  }
+}
+
+// Each body's pull has an energy that agrees with whether it's held.
+pub spec fn are_weighed(
+  bodies: [Body],
+  pulls: [Pull],
+  holders: [i32],
+  survivor_count: Int,
+) -> Bool {
+  pulls.size == bodies.size and every at, body in bodies {
+    0 <= body.star < holders.size
+      and is_on_its_side(pulls[at].potential, holders[body.star], survivor_count)
   }
 }
 
@@ -61,6 +74,7 @@ pub fn capture_all(
     is_permutation(bodies, old bodies)
       and are_same_galaxies(survivors, old survivors)
       and are_ranks(holders, survivors.size)
+      and are_weighed(bodies, pulls, holders, survivors.size)
   }
 
   claim if cubes.size >= 2 * bodies.size { never (fails :out_of_scratch) }
@@ -124,12 +138,17 @@ fn judge_loose(
     rank == (old holders)[star] or loose.any(body => body.star == star)
   }
 
+  claim if succeeds { are_weighed(loose, pulls, holders, forest.survivors.size) }
   claim if succeeds { result == loose.any(body => holders[body.star] != no_galaxy) }
   claim never (fails :out_of_scratch)
 
   // The holders are in the stars' order, so each verdict waits in its body's pull.
   pulls.parallel_chunks(lanes, (first, edit group) => {
-    invariant every at in 0..min(first, pulls.size) { captor_in(pulls[at]) < forest.survivors.size }
+    invariant every at in 0..min(first, pulls.size) {
+      (captor, energy) = (captor_in(pulls[at]), pulls[at].potential)
+      captor < forest.survivors.size
+        and (not energy.is_finite() or is_on_its_side(energy, captor, forest.survivors.size))
+    }
 
     var velocities = Places {}
     for lane in 0..group.size {
@@ -143,6 +162,7 @@ fn judge_loose(
   var has_captured = false
   for at, body in loose {
     invariant are_ranks(holders, forest.survivors.size)
+    invariant are_weighed(loose[..at], pulls[..at], holders, forest.survivors.size)
 
     if not pulls[at].potential.is_finite() { fail :infinite_result(body.star) }
 
@@ -222,6 +242,11 @@ fn weigh_group(forest: Forest, stars: Stars, holders: [i32], far: [Body], edit p
 // an energy above 0 is within the trees' error of 0.
 fn finish_held(held: [Body], edit pulls: [Pull]) fails Problem {
   proved require pulls.size == held.size
+  claim if succeeds {
+    every pull in pulls { pull.potential.is_finite() and pull.potential <= 0.0 }
+  }
+
+  claim never (fails :out_of_scratch)
 
   for at, body in held {
     energy = pulls[at].potential

@@ -1,15 +1,79 @@
 // The first and last steps of a census: listing the remnants, and writing what was found.
 
 import ./body { Body }
-import ./capture { are_ranks }
-import ./fate { Fate, Membership, no_galaxy }
+import ./capture { are_ranks, are_weighed }
+import ./fate { Fate, Membership, Totals, no_galaxy, survives }
+import ./forest { is_on_its_side }
 import ./galaxies { Homes, are_sorted, galaxy_size, home_of }
 import ./group { Pull }
+import ./mergers { have_merged }
 import ./problem { Problem }
-import ./profile { Plot, Profile, are_listed }
+import ./profile { Plot, Profile, are_listed, are_new, have_distinct_numbers }
 import ./settings { Settings }
 import ./stars { Stars }
 import ./tree { Cube }
+
+// Each star is free or has one holder, which survives, and its energy is on that side of 0.
+pub spec fn are_memberships(memberships: [Membership], fates: [Fate]) -> Bool {
+  every each in memberships {
+    each.energy.is_finite()
+      and if each.holder != no_galaxy {
+        is_survivor(each.holder, fates) and each.energy <= 0.0
+      } else if fates.any(fate => fate.status == survives) {
+        each.energy > 0.0
+      } else {
+        each.energy == 0.0
+      }
+  }
+}
+
+// A survivor's totals are those of the stars that name it. Any other galaxy has dissolved, or has
+// merged into a survivor, and its numbers are 0.
+pub spec fn are_fates(
+  fates: [Fate],
+  memberships: [Membership],
+  stars: Stars,
+  homes: Homes,
+) -> Bool {
+  holders = memberships.map(each => each.holder)
+  every galaxy, fate in fates {
+    (fate.is_survivors() and are_totals(fate.held, galaxy, holders, stars, homes))
+      or (fate.is_merger() and is_survivor(fate.merged_into, fates))
+      or identical(fate, Fate {})
+  }
+}
+
+spec fn is_survivor(galaxy: Int, fates: [Fate]) -> Bool {
+  0 <= galaxy < fates.size and fates[galaxy].status == survives
+}
+
+// Star i's holder is galaxy holders[i].
+spec fn are_totals(
+  totals: Totals,
+  galaxy: Int,
+  holders: [Int],
+  stars: Stars,
+  homes: Homes,
+) -> Bool {
+  totals.star_count == holders.count(holder => holder == galaxy)
+    and identical((totals.mass, totals.foreign_mass), masses_held(galaxy, holders, stars, homes))
+}
+
+// The mass of a galaxy's stars, and of those with another home, as doubles add them up in order.
+spec fn masses_held(galaxy: Int, holders: [Int], stars: Stars, homes: Homes) -> (F64, F64) {
+  holder = holders.last() else return (0.0, 0.0)
+  star = holders.size - 1
+  (all, foreign) = masses_held(galaxy, holders[..star], stars, homes)
+  if holder != galaxy { return (all, foreign) }
+
+  mass = stars.body_for(star).mass
+  (all + mass, if home_of(homes, star) == galaxy { foreign } else { foreign + mass })
+}
+
+// Each star's holder by its number, in place of its rank.
+pub spec fn numbered(ranks: [i32], survivors: [Profile]) -> [Int] {
+  ranks.map(rank => if 0 <= rank < survivors.size { survivors[rank].number } else { no_galaxy })
+}
 
 // The settings for the trees that a census builds after stripping. A loose star isn't in those, so
 // only its distance opens their cubes. Up to an angle of 1, that opens any whose stars it's among.
@@ -36,6 +100,8 @@ pub fn list_remnants(
     0 <= result <= profiles.size
       and stars.has_all(bound)
       and are_listed(profiles[..result], profiles.size, bound.size)
+      and have_distinct_numbers(profiles[..result])
+      and are_new(profiles[..result])
   }
 
   claim if cubes.size >= 2 * bound.size { never (fails :out_of_scratch) }
@@ -46,7 +112,11 @@ pub fn list_remnants(
     invariant stars.has_all(bound)
     invariant 0 <= listed <= profiles.size
       and are_listed(profiles[..listed], profiles.size, bound.size)
-    invariant first == bound.size or listed <= home_of(homes, bound[first].star)
+    invariant have_distinct_numbers(profiles[..listed]) and are_new(profiles[..listed])
+    invariant if first < bound.size {
+      next = home_of(homes, bound[first].star)
+      listed <= next and every profile in profiles[..listed] { profile.number < next }
+    }
 
     (home, end) = (homes.at(bound[first].star), first + galaxy_size(homes, bound[first..]))
     if bound[first..end].count(body => body.mass > 0.0) >= least_size {
@@ -68,16 +138,26 @@ pub fn list_remnants(
   listed
 }
 
+spec fn are_added_up(survivors: [Profile], holders: [Int], stars: Stars, homes: Homes) -> Bool {
+  every each in survivors {
+    each.fate.is_survivors() and are_totals(each.fate.held, each.number, holders, stars, homes)
+  }
+}
+
 // Adds each held star to its holder's totals. `holders` has their ranks among the survivors.
 pub fn add_up(stars: Stars, homes: Homes, holders: [i32], edit survivors: [Profile]) fails Problem {
   proved require stars.is_readable() and homes.covers(stars.count) and holders.size == stars.count
   proved require are_ranks(holders, survivors.size)
-  proved require every survivor in survivors { survivor.fate.held.star_count == 0 }
+  proved require have_distinct_numbers(survivors)
+  proved require every survivor in survivors { survivor.is_new() and survivor.number >= 0 }
+  spec numbers = numbered(holders, old survivors)
   claim every at, survivor in survivors { survivor.number == (old survivors)[at].number }
+  claim if succeeds { are_added_up(survivors, numbers, stars, homes) }
   claim never (fails :out_of_scratch)
 
   for star, rank in holders {
-    invariant every survivor in survivors { 0 <= survivor.fate.held.star_count <= star }
+    invariant every at, survivor in survivors { survivor.number == (old survivors)[at].number }
+    invariant are_added_up(survivors, numbers[..star], stars, homes)
 
     if rank == no_galaxy { continue }
 
@@ -86,16 +166,42 @@ pub fn add_up(stars: Stars, homes: Homes, holders: [i32], edit survivors: [Profi
     held.star_count += 1
     held.mass += mass
     if is_foreign { held.foreign_mass += mass }
-    if not (held.mass.is_finite() and held.foreign_mass.is_finite()) { fail :infinite_result(star) }
+    if not held.is_finite() { fail :infinite_result(star) }
   }
+}
+
+spec fn are_written(profiles: [Profile], fates: [Fate]) -> Bool {
+  (every each in profiles {
+    0 <= each.number < fates.size and identical(fates[each.number], each.fate)
+  })
+    and every galaxy, fate in fates {
+      identical(fate, Fate {}) or profiles.any(each => each.number == galaxy)
+    }
 }
 
 // A galaxy that has no profile has dissolved.
 pub fn write_fates(profiles: [Profile], edit fates: [Fate]) {
   proved require every profile in profiles { 0 <= profile.number < fates.size }
+  proved require have_distinct_numbers(profiles)
+  claim are_written(profiles, fates)
 
   fates.fill(Fate {})
-  for profile in profiles { fates[profile.number] = profile.fate }
+  for at, profile in profiles {
+    invariant are_written(profiles[..at], fates)
+
+    fates[profile.number] = profile.fate
+  }
+}
+
+spec fn is_written(
+  star: Int,
+  memberships: [Membership],
+  ranks: [i32],
+  survivors: [Profile],
+) -> Bool {
+  0 <= star < min(memberships.size, ranks.size)
+    and memberships[star].holder == numbered(ranks, survivors)[star]
+    and is_on_its_side(memberships[star].energy, ranks[star], survivors.size)
 }
 
 // Writes what `capture_all` left for each body to its star.
@@ -108,13 +214,41 @@ pub fn write_memberships(
 ) {
   proved require pulls.size == bodies.size and memberships.size == holders.size
   proved require are_ranks(holders, survivors.size)
-  proved require every body in bodies { 0 <= body.star < holders.size }
+  proved require are_weighed(bodies, pulls, holders, survivors.size)
+  proved require every star in 0..holders.size { bodies.any(body => body.star == star) }
+  claim every star in 0..holders.size { is_written(star, memberships, holders, survivors) }
 
   for at, body in bodies {
+    invariant every done in bodies[..at] { is_written(done.star, memberships, holders, survivors) }
+
     rank = holders[body.star]
     memberships[body.star] = Membership {
       holder: if rank == no_galaxy { no_galaxy } else { survivors[rank].number },
       energy: pulls[at].potential,
     }
   }
+}
+
+// Why the outputs agree with each other, once both are written. The first `count` profiles survive.
+pub proof fn agree(
+  memberships: [Membership],
+  fates: [Fate],
+  ranks: [i32],
+  profiles: [Profile],
+  count: Int,
+  stars: Stars,
+  homes: Homes,
+) {
+  require 0 <= count <= profiles.size, memberships.size == ranks.size
+
+  spec survivors = profiles[..count]
+
+  require are_ranks(ranks, count), have_merged(profiles[count..], survivors)
+  require are_added_up(survivors, numbered(ranks, survivors), stars, homes)
+  require are_written(profiles, fates)
+  require every star in 0..ranks.size { is_written(star, memberships, ranks, survivors) }
+
+  claim are_memberships(memberships, fates) and are_fates(fates, memberships, stars, homes)
+
+  prove identical(memberships.map(each => each.holder), numbered(ranks, survivors))
 }

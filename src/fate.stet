@@ -24,8 +24,22 @@ pub data Fate {
   held: Totals = Totals {},
 }
 
+pub fn Fate.is_finite(self) -> Bool {
+  @center.is_finite() and @radius.is_finite() and @velocity.is_finite() and @held.is_finite()
+}
+
+pub spec fn Fate.is_survivors(self) -> Bool {
+  @status == survives and @merged_into == no_galaxy and @is_finite()
+}
+
+pub spec fn Fate.is_merger(self) -> Bool {
+  identical(self, Fate { status: merged, merged_into: @merged_into })
+}
+
 // The stars that a galaxy holds: their number, their mass, and how much of that has another home.
 pub data Totals { star_count: Int = 0, mass: F64 = 0.0, foreign_mass: F64 = 0.0 }
+
+pub fn Totals.is_finite(self) -> Bool { @mass.is_finite() and @foreign_mass.is_finite() }
 
 // Who holds a star.
 pub data Membership {

@@ -63,10 +63,26 @@ pub data Forest { survivors: [Profile], bodies: [Body], cubes: [Cube], settings:
 // else its lowest.
 pub data Verdict { captor: Int = no_galaxy, energy: F64 = 0.0 }
 
+// A held star's energy isn't above 0. A free star's is, unless no galaxy survives.
+pub spec fn is_on_its_side(energy: F64, rank: Int, survivor_count: Int) -> Bool {
+  energy.is_finite()
+    and if rank != no_galaxy {
+      energy <= 0.0
+    } else if survivor_count > 0 {
+      energy > 0.0
+    } else {
+      energy == 0.0
+    }
+}
+
 // Judges a group of loose stars. An energy isn't finite if any of that star's energies isn't.
 pub simd fn Forest.judge(self, places: Places, velocities: Places) -> [Verdict; lanes] {
   proved require are_planted(@survivors, @bodies, @cubes)
-  claim every verdict in result { no_galaxy <= verdict.captor < @survivors.size }
+  claim every verdict in result {
+    no_galaxy <= verdict.captor < @survivors.size
+      and (not verdict.energy.is_finite()
+        or is_on_its_side(verdict.energy, verdict.captor, @survivors.size))
+  }
 
   var verdicts = [Verdict {}; lanes]
   for rank, survivor in @survivors {

@@ -2,17 +2,23 @@
 
 import sorted { sort_unstable }
 import ./fate { Fate, merged }
-import ./profile { Profile }
+import ./profile { Profile, are_new, have_distinct_numbers }
+
+pub spec fn have_merged(others: [Profile], survivors: [Profile]) -> Bool {
+  every other in others {
+    other.fate.is_merger() and survivors.any(each => each.number == other.fate.merged_into)
+  }
+}
 
 // Moves the survivors to the front, in the order of their numbers, and returns how many those are.
 // Each of the others is told which one it has merged into.
 pub fn merge(edit profiles: [Profile]) -> Int {
-  claim 0 <= result <= profiles.size
+  proved require are_new(profiles) and have_distinct_numbers(profiles)
+  claim 0 <= result <= profiles.size and have_distinct_numbers(profiles)
+  claim are_new(profiles[..result]) and have_merged(profiles[result..], profiles[..result])
   claim every profile in profiles {
     any before in old profiles {
-      profile.number == before.number
-        and profile.plot == before.plot
-        and (profile.fate.held.star_count == 0 or identical(profile.fate, before.fate))
+      profile.number == before.number and profile.plot == before.plot
     }
   }
 
@@ -20,6 +26,9 @@ pub fn merge(edit profiles: [Profile]) -> Int {
 
   var survivors = 0
   for at in 0..profiles.size {
+    invariant 0 <= survivors <= at and have_merged(profiles[survivors..at], profiles[..survivors])
+    invariant are_new(profiles[..survivors]) and are_new(profiles[at..])
+
     if profiles[..survivors].find_where(each => are_one(each, profiles[at])) is some(host) {
       profiles[at].fate = Fate { status: merged, merged_into: profiles[host].number }
     } else {
@@ -28,8 +37,19 @@ pub fn merge(edit profiles: [Profile]) -> Int {
     }
   }
 
+  spec hosts = profiles[..survivors]
   sort_unstable(edit profiles[..survivors], (a, b) => a.number < b.number)
+  proof stay_merged(profiles[survivors..], hosts, profiles[..survivors])
   survivors
+}
+
+proof fn stay_merged(others: [Profile], before: [Profile], survivors: [Profile]) {
+  require have_merged(others, before), is_permutation(survivors, before)
+  claim have_merged(others, survivors)
+
+  prove every other in others { survivors.any(each => each.number == other.fate.merged_into) } by {
+    permutation_all(before, survivors, each => each.number != other.fate.merged_into)
+  }
 }
 
 // Whether two remnants match, in both position and velocity.

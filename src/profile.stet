@@ -1,7 +1,7 @@
 // Measures a remnant for the census: its center, its radius and its spread.
 
 import ./body { Body, rounding }
-import ./fate { Fate, survives }
+import ./fate { Fate, Totals, survives }
 import ./group { Pull }
 import ./problem { Problem }
 import ./remnant { Remnant }
@@ -24,12 +24,23 @@ pub data Profile {
 // A galaxy's pulling stars are bodies[first..end], and their tree is cubes[first_cube..end_cube].
 pub data Plot { first: Int = 0, end: Int = 0, first_cube: Int = 0, end_cube: Int = 0 }
 
+// It survives, and has yet to be given any stars.
+pub spec fn Profile.is_new(self) -> Bool {
+  @fate.is_survivors() and identical(@fate.held, Totals {})
+}
+
+pub spec fn are_new(profiles: [Profile]) -> Bool {
+  every profile in profiles { profile.is_new() }
+}
+
+pub spec fn have_distinct_numbers(profiles: [Profile]) -> Bool {
+  profiles.all_distinct(profile => profile.number)
+}
+
 // Each has a galaxy's number, and a plot within this many bodies.
 pub spec fn are_listed(profiles: [Profile], galaxy_count: Int, body_count: Int) -> Bool {
   profiles.size <= 1 << 31 and every profile in profiles {
-    0 <= profile.number < galaxy_count
-      and profile.fate.held.star_count == 0
-      and 0 <= profile.plot.first <= profile.plot.end <= body_count
+    0 <= profile.number < galaxy_count and 0 <= profile.plot.first <= profile.plot.end <= body_count
   }
 }
 
@@ -51,7 +62,7 @@ pub fn Profile.of(
 ) -> Profile fails Problem {
   proved require stars.has_all(bodies) and pulls.size == bodies.size and not bodies.is_empty()
   claim is_permutation(bodies, old bodies)
-  claim if succeeds { result.number == number and result.fate.held.star_count == 0 }
+  claim if succeeds { result.number == number and result.is_new() }
   claim if cubes.size >= 2 * bodies.size { never (fails :out_of_scratch) }
 
   // This comes first, since it has to add them up in the order that stripping left.
@@ -63,9 +74,10 @@ pub fn Profile.of(
   center = central.position
   radius = half_mass_radius(bodies, center, mass)
   spread = spread_of(stars, bodies, velocity, mass)
-  if not (radius.is_finite() and spread.is_finite()) { fail :infinite_result(central.star) }
+  fate = Fate { status: survives, center, radius, velocity }
+  if not (fate.is_finite() and spread.is_finite()) { fail :infinite_result(central.star) }
 
-  Profile { number, mass, spread, fate: Fate { status: survives, center, radius, velocity } }
+  Profile { number, mass, spread, fate }
 }
 
 // The body with mass whose potential is lowest. Of those that tie, it's the lowest star's.
