@@ -144,19 +144,11 @@ fn judge_loose(
 
   // The holders are in the stars' order, so each verdict waits in its body's pull.
   pulls.parallel_chunks(lanes, (first, edit group) => {
-    invariant every at in 0..min(first, pulls.size) {
-      (captor, energy) = (captor_in(pulls[at]), pulls[at].potential)
-      captor < forest.survivors.size
-        and (not energy.is_finite() or is_on_its_side(energy, captor, forest.survivors.size))
+    invariant every pull in pulls[..min(first, pulls.size)] {
+      unpacked(pull).is_sound(forest.survivors.size)
     }
 
-    var velocities = Places {}
-    for lane in 0..group.size {
-      velocities.set(lane, stars.velocities.at(loose[first + lane].star))
-    }
-
-    verdicts = forest.judge(Places.of(loose, first), velocities)
-    for lane in 0..group.size { group[lane] = packed(verdicts[lane]) }
+    judge_group(forest, stars, loose[first..first + group.size], edit group)
   })
 
   var has_captured = false
@@ -164,28 +156,38 @@ fn judge_loose(
     invariant are_ranks(holders, forest.survivors.size)
     invariant are_weighed(loose[..at], pulls[..at], holders, forest.survivors.size)
 
-    if not pulls[at].potential.is_finite() { fail :infinite_result(body.star) }
+    Verdict { captor, energy } = unpacked(pulls[at])
+    if not energy.is_finite() { fail :infinite_result(body.star) }
 
-    captor = captor_in(pulls[at])
-    holders[body.star] = captor
+    holders[body.star] = i32(captor)
     has_captured = has_captured or captor != no_galaxy
   }
 
   has_captured
 }
 
+fn judge_group(forest: Forest, stars: Stars, loose: [Body], edit pulls: [Pull]) {
+  proved require stars.has_all(loose) and 0 < loose.size <= lanes and pulls.size == loose.size
+  proved require are_planted(forest.survivors, forest.bodies, forest.cubes)
+  proved require forest.survivors.size <= 1 << 31
+  claim every pull in pulls { unpacked(pull).is_sound(forest.survivors.size) }
+
+  var velocities = Places {}
+  for lane, body in loose { velocities.set(lane, stars.velocities.at(body.star)) }
+
+  verdicts = forest.judge(Places.of(loose, 0), velocities)
+  for lane in 0..pulls.size { pulls[lane] = packed(verdicts[lane]) }
+}
+
 // A double holds any rank exactly.
 fn packed(verdict: Verdict) -> Pull {
-  proved require no_galaxy <= verdict.captor < 1 << 31
-  claim captor_in(result) == verdict.captor and identical(result.potential, verdict.energy)
+  claim if no_galaxy <= verdict.captor < 1 << 31 { identical(unpacked(result), verdict) }
 
   Pull { acceleration: Vector(F64(verdict.captor), 0.0, 0.0), potential: verdict.energy }
 }
 
-fn captor_in(pull: Pull) -> i32 {
-  claim result >= no_galaxy
-
-  i32(pull.acceleration.x.to_int_clamped(no_galaxy, i32.max_value()))
+fn unpacked(pull: Pull) -> Verdict {
+  Verdict { captor: pull.acceleration.x.to_int_clamped(no_galaxy, 1 << 31), energy: pull.potential }
 }
 
 // Finds each pulling star's energy toward its holder.

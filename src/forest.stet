@@ -2,15 +2,19 @@
 //
 // A survivor's rank is its place among the survivors, which are in the order of their numbers.
 
+part proofs/forest
+
 import ./body { Body, rounding }
 import ./energy { kinetic_energy }
 import ./fate { no_galaxy }
-import ./galaxies { Homes, sort_by_home }
+import ./galaxies { Homes, home_of, sort_by_home }
 import ./places { Places, Row, lanes, square_plus }
 import ./problem { Problem }
 import ./profile { Plot, Profile, are_same_galaxies }
+import ./rules { Share, each_alone, is_fair, stays_fair_alone }
 import ./settings { Settings }
 import ./stars { Stars }
+import ./team { whole_share }
 import ./tree { Cube, is_tree_of, no_cube }
 import ./vector { Vector }
 
@@ -26,6 +30,15 @@ spec fn has_tree(plot: Plot, bodies: [Body], cubes: [Cube]) -> Bool {
     and is_tree_of(cubes[first_cube..end_cube], bodies[first..end])
 }
 
+// Each survivor's plot has just the bodies that it holds.
+spec fn are_shared_out(survivors: [Profile], bodies: [Body], holders: [i32]) -> Bool {
+  every rank, survivor in survivors {
+    every at, body in bodies {
+      (survivor.plot.first <= at < survivor.plot.end) == (holders.get(body.star) == rank)
+    }
+  }
+}
+
 // Sorts the pulling stars by `holders`, which has each star's holder's rank, and gives each
 // survivor a tree of its own.
 pub fn plant(
@@ -37,17 +50,37 @@ pub fn plant(
   edit cubes: [Cube],
 ) fails Problem {
   proved require stars.has_all(bodies) and holders.size == stars.count
+  proved require every body in bodies { holders[body.star] >= 0 }
   claim is_permutation(bodies, old bodies) and are_same_galaxies(survivors, old survivors)
-  claim if succeeds { are_planted(survivors, bodies, cubes) }
+  claim if succeeds {
+    are_planted(survivors, bodies, cubes) and are_shared_out(survivors, bodies, holders)
+  }
+
   claim if cubes.size >= 2 * bodies.size { succeeds }
 
   sort_by_home(stars, Homes { values: holders, stride: 1 }, edit bodies)
+
+  spec sorted = bodies
+  prove every body in sorted {
+    home_of(Homes { values: holders, stride: 1 }, body.star) == holders[body.star]
+  }
+
+  prove every later in 0..sorted.size {
+    every earlier in 0..later { holders[sorted[earlier].star] <= holders[sorted[later].star] }
+  }
 
   var first = 0, used = 0
   for rank in 0..survivors.size {
     invariant 0 <= first <= bodies.size and 0 <= used <= min(cubes.size, 2 * first)
     invariant is_permutation(bodies, old bodies) and are_same_galaxies(survivors, old survivors)
     invariant are_planted(survivors[..rank], bodies[..first], cubes[..used])
+    invariant identical(bodies[first..], sorted[first..])
+    invariant every at, body in bodies {
+      0 <= body.star < holders.size and holders[body.star] == holders[sorted[at].star]
+    }
+
+    invariant every at, body in sorted { (at < first) == (holders[body.star] < rank) }
+    invariant are_shared_out(survivors[..rank], sorted, holders)
 
     end = first + bodies[first..].partition_point(body => holders[body.star] <= rank)
     size = tree.build(edit bodies[first..end], edit cubes[used..], settings.opening_angle)
@@ -75,14 +108,15 @@ pub spec fn is_on_its_side(energy: F64, rank: Int, survivor_count: Int) -> Bool 
     }
 }
 
+pub spec fn Verdict.is_sound(self, survivor_count: Int) -> Bool {
+  no_galaxy <= @captor < survivor_count
+    and (not @energy.is_finite() or is_on_its_side(@energy, @captor, survivor_count))
+}
+
 // Judges a group of loose stars. An energy isn't finite if any of that star's energies isn't.
 pub simd fn Forest.judge(self, places: Places, velocities: Places) -> [Verdict; lanes] {
   proved require are_planted(@survivors, @bodies, @cubes)
-  claim every verdict in result {
-    no_galaxy <= verdict.captor < @survivors.size
-      and (not verdict.energy.is_finite()
-        or is_on_its_side(verdict.energy, verdict.captor, @survivors.size))
-  }
+  claim every verdict in result { verdict.is_sound(@survivors.size) }
 
   var verdicts = [Verdict {}; lanes]
   for rank, survivor in @survivors {
@@ -108,33 +142,58 @@ pub simd fn Forest.judge(self, places: Places, velocities: Places) -> [Verdict; 
 // cube if any of them has to.
 pub simd fn Forest.depths(self, survivor: Profile, places: Places) -> Row {
   proved require has_tree(survivor.plot, @bodies, @cubes)
+  claim every lane in 0..lanes {
+    is_depth_at(
+      result[lane],
+      places.at(lane),
+      @bodies[survivor.plot.first..survivor.plot.end],
+      @settings,
+    )
+  }
 
   Plot { first, end, first_cube, end_cube } = survivor.plot
   (bodies, cubes) = (@bodies[first..end], @cubes[first_cube..end_cube])
   softening_squared = @settings.softening * @settings.softening
 
-  if bodies.is_empty() { return [0.0; lanes] }
-
-  var depths = [0.0; lanes], at = 0
-  loop {
-    decreases (bodies.size - cubes[at].first, cubes.size - at)
+  var depths = [0.0; lanes], at = 0, is_finished = bodies.is_empty()
+  spec var shares: List<Share> = []
+  while not is_finished {
+    invariant is_finished or 0 <= at < cubes.size
+    invariant is_fair(shares, bodies, if is_finished { bodies.size } else { cubes[at].first }, 0, 0)
+    invariant are_sums(depths, shares, places, softening_squared)
+    decreases (if is_finished { 0 } else { bodies.size - cubes[at].first }, cubes.size - at)
 
     cube = cubes[at]
+    prove 0 <= cube.first < cube.end <= bodies.size
     at = cube.next
     if places.within_reach(cube.point) == 0 {
       deepen(edit depths, places, cube.point.position, cube.point.mass, softening_squared)
+      proof takes_whole(shares, cube, bodies, cubes)
+      spec shares = shares + [whole_share(cube)]
     } else if cube.child != no_cube {
       at = cube.child
     } else {
-      for body in bodies[cube.first..cube.end] {
+      for k, body in bodies[cube.first..cube.end] {
+        invariant are_sums(
+          depths,
+          shares + each_alone(bodies, cube.first, cube.first + k),
+          places,
+          softening_squared,
+        )
+
         deepen(edit depths, places, body.position, body.mass, softening_squared)
       }
+
+      proof stays_fair_alone(shares, cube.first, cube.end, bodies, 0, 0)
+      spec shares = shares + each_alone(bodies, cube.first, cube.end)
     }
 
-    if at == no_cube { break }
+    is_finished = at == no_cube
   }
 
   for edit depth in depths { depth *= @settings.gravitational_constant }
+  spec account = Account { shares }
+  prove is_fair(account.shares, bodies, bodies.size, 0, 0)
   depths
 }
 

@@ -66,7 +66,7 @@ spec fn has_pushed(
   }
 }
 
-spec fn whole_share(cube: Cube) -> Share {
+pub spec fn whole_share(cube: Cube) -> Share {
   Share {
     source: Source { position: cube.point.position, mass: cube.point.mass, first: cube.first },
     end: cube.end,
