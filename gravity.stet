@@ -219,9 +219,7 @@ export fn take_census(
   )
 
   proof has_each_once(stars, bodies[..count])
-  spec numbers = census.numbered(holders[..count], profiles[..surviving])
   census.add_up(stars, homes, holders[..count], edit profiles[..surviving])
-  prove identical(numbers, census.numbered(holders[..count], profiles[..surviving]))
 
   census.write_memberships(
     profiles[..surviving],

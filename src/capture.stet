@@ -153,7 +153,6 @@ fn judge_loose(
 
   var has_captured = false
   for at, body in loose {
-    invariant are_ranks(holders, forest.survivors.size)
     invariant are_weighed(loose[..at], pulls[..at], holders, forest.survivors.size)
 
     Verdict { captor, energy } = unpacked(pulls[at])

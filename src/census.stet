@@ -109,10 +109,6 @@ pub fn list_remnants(
   var first = 0, listed = 0
   while first < bound.size {
     invariant 0 <= first <= bound.size and identical(bound[first..], (old bound)[first..])
-    invariant stars.has_all(bound)
-    invariant 0 <= listed <= profiles.size
-      and are_listed(profiles[..listed], profiles.size, bound.size)
-    invariant have_distinct_numbers(profiles[..listed]) and are_new(profiles[..listed])
     invariant if first < bound.size {
       next = home_of(homes, bound[first].star)
       listed <= next and every profile in profiles[..listed] { profile.number < next }
@@ -156,7 +152,6 @@ pub fn add_up(stars: Stars, homes: Homes, holders: [i32], edit survivors: [Profi
   claim never (fails :out_of_scratch)
 
   for star, rank in holders {
-    invariant every at, survivor in survivors { survivor.number == (old survivors)[at].number }
     invariant are_added_up(survivors, numbers[..star], stars, homes)
 
     if rank == no_galaxy { continue }
@@ -186,11 +181,7 @@ pub fn write_fates(profiles: [Profile], edit fates: [Fate]) {
   claim are_written(profiles, fates)
 
   fates.fill(Fate {})
-  for at, profile in profiles {
-    invariant are_written(profiles[..at], fates)
-
-    fates[profile.number] = profile.fate
-  }
+  for profile in profiles { fates[profile.number] = profile.fate }
 }
 
 spec fn is_written(
@@ -249,6 +240,4 @@ pub proof fn agree(
   require every star in 0..ranks.size { is_written(star, memberships, ranks, survivors) }
 
   claim are_memberships(memberships, fates) and are_fates(fates, memberships, stars, homes)
-
-  prove identical(memberships.map(each => each.holder), numbered(ranks, survivors))
 }

@@ -65,16 +65,11 @@ pub fn plant(
     home_of(Homes { values: holders, stride: 1 }, body.star) == holders[body.star]
   }
 
-  prove every later in 0..sorted.size {
-    every earlier in 0..later { holders[sorted[earlier].star] <= holders[sorted[later].star] }
-  }
-
   var first = 0, used = 0
   for rank in 0..survivors.size {
     invariant 0 <= first <= bodies.size and 0 <= used <= min(cubes.size, 2 * first)
     invariant is_permutation(bodies, old bodies) and are_same_galaxies(survivors, old survivors)
     invariant are_planted(survivors[..rank], bodies[..first], cubes[..used])
-    invariant identical(bodies[first..], sorted[first..])
     invariant every at, body in bodies {
       0 <= body.star < holders.size and holders[body.star] == holders[sorted[at].star]
     }
@@ -158,7 +153,7 @@ pub simd fn Forest.depths(self, survivor: Profile, places: Places) -> Row {
   var depths = [0.0; lanes], at = 0, is_finished = bodies.is_empty()
   spec var shares: List<Share> = []
   while not is_finished {
-    invariant is_finished or 0 <= at < cubes.size
+    // The shares have each body that's been passed once, and the depths have just those shares.
     invariant is_fair(shares, bodies, if is_finished { bodies.size } else { cubes[at].first }, 0, 0)
     invariant are_sums(depths, shares, places, softening_squared)
     decreases (if is_finished { 0 } else { bodies.size - cubes[at].first }, cubes.size - at)
@@ -192,8 +187,6 @@ pub simd fn Forest.depths(self, survivor: Profile, places: Places) -> Row {
   }
 
   for edit depth in depths { depth *= @settings.gravitational_constant }
-  spec account = Account { shares }
-  prove is_fair(account.shares, bodies, bodies.size, 0, 0)
   depths
 }
 

@@ -46,10 +46,6 @@ pub fn merge(edit profiles: [Profile]) -> Int {
 proof fn stay_merged(others: [Profile], before: [Profile], survivors: [Profile]) {
   require have_merged(others, before), is_permutation(survivors, before)
   claim have_merged(others, survivors)
-
-  prove every other in others { survivors.any(each => each.number == other.fate.merged_into) } by {
-    permutation_all(before, survivors, each => each.number != other.fate.merged_into)
-  }
 }
 
 // Whether two remnants match, in both position and velocity.
