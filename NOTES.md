@@ -1,5 +1,10 @@
 # Notes
 
+## Open question
+- Should a tight pair be able to be a remnant's center? With little softening, one of its stars is
+  the deepest, however far out it is. That widens the radius and can hide a merger. The census
+  follows the rule as it was given.
+
 ## Rules that must always hold
 1. Every other star contributes to a star's pull exactly once, alone or as part of one cube.
 2. No star pulls on itself.
@@ -24,8 +29,8 @@
 12. In a census, a held star is held by its holder's other stars alone, and no survivor's pulling
     stars would hold a free one.
 
-Rules 4, 5 and 7 cover the census too. Its scratch space depends only on the numbers of stars and
-galaxies.
+Rules 1 to 5 and rule 7 cover the census too. Its scratch space depends only on the numbers of stars
+and galaxies.
 
 ## Other rules
 - In stripping, a galaxy holds only its own stars. To ask what a merged pair holds, take a census.

@@ -6,6 +6,8 @@ tree in scratch space that you lend it. Time stepping and plotting stay with you
 - `gravity_accelerate` writes each star's acceleration and energy, and returns the total energy.
 - `gravity_find_bound` strips each galaxy's escaping stars and clumps until none is left. It marks
   the stars that remain, and gives each remnant's mass, position and velocity.
+- `gravity_take_census` says which galaxies survive, have dissolved or have merged. It gives each
+  star's holder, whatever its home, and its binding energy.
 
 ## Try it
 
@@ -20,6 +22,11 @@ That sends a light galaxy through a heavy one, with 10,000 stars:
        5  -0.06152       4.8        1.000        0.247
       10  -0.06151       2.4        1.000        0.172
       ...
+
+    closing census
+    galaxy 0 survives, with 5000 stars of mass 0.999, of which 0.000 has another home
+    galaxy 1 survives, with 3488 stars of mass 0.174, of which 0.000 has another home
+    1512 stars are free
 
 ## Call it
 
@@ -73,6 +80,62 @@ int main(void) {
 - **A call uses every core,** and gives the same answers on any number. After
   `gravity_limit_threads(1)` it starts no threads.
 
+## Take a census
+
+Add this to the end of that program's `main`:
+
+```c
+  // The Earth becomes a tracer with a galaxy of its own, which has no mass and so has dissolved.
+  enum { GALAXIES = 2, LEAST_SIZE = 1 };
+  masses[1] = 0;
+  int32_t numbers[N] = {0, 1};
+  gravity_StridedI32 homes = {{numbers, N}, 1};
+
+  int32_t holders[N];  // These two are more scratch space.
+  gravity_Profile profiles[GALAXIES];
+  gravity_Membership memberships[N];
+  gravity_Fate fates[GALAXIES];
+
+  gravity_NothingOrProblem outcome = gravity_take_census(
+      &stars, &homes, &settings, LEAST_SIZE, (gravity_MutableBodySlice){bodies, N},
+      (gravity_MutablePullSlice){pulls, N}, (gravity_MutableCubeSlice){cubes, CUBES},
+      (gravity_MutableI32Slice){holders, N}, (gravity_MutableProfileSlice){profiles, GALAXIES},
+      (gravity_MutableMembershipSlice){memberships, N},
+      (gravity_MutableFateSlice){fates, GALAXIES});
+  if (outcome.kind == gravity_NothingOrProblem_failed) return 1;
+
+  gravity_Membership earth = memberships[1];
+  printf("held by %d, with %.3g J/kg\n", (int)earth.holder, earth.energy);  // 0, with -8.87e+08
+```
+
+It takes stripping's inputs and a least size, from 1 up. Its extra scratch space is 4 bytes for each
+star and 152 for each galaxy.
+
+1. A galaxy has **dissolved** if its remnant has fewer stars with mass than the least size.
+2. Any other remnant's **center** is its deepest star with mass, or in a tie the lowest index. Its
+   **radius** takes in half of its mass from there. Its **spread** is its mass's root mean square
+   speed, relative to its velocity.
+3. From heaviest to lightest, each has **merged** into the first survivor so far whose center is
+   within the smaller radius of its own, and whose velocity is within half of the smaller spread.
+   Otherwise it **survives**, and holds its remnant. Every other star is loose.
+4. A star's **energy** toward a survivor is its kinetic energy relative to that remnant, plus the
+   potential of the survivor's other **pulling stars**, per unit mass. At first those are the
+   remnant's.
+5. In each round, every loose star is captured by the survivor toward which its energy is lowest, if
+   that's 0 or less. If it's within five radii of that center, it pulls from the next round on.
+   Rounds go on until one captures nothing.
+
+"Within" includes the edge, and the lower number wins a tie between galaxies.
+
+- **A star's membership** has its `holder` and its `energy` toward that after the last round. A free
+  star's holder is −1, and its energy is its lowest toward any survivor, or 0 if there are none.
+- **A galaxy's fate** has its `status`, and `merged_into`, which is −1 unless it has merged. A
+  survivor also has its `center`, `radius` and `velocity`, and in `held` its stars' number, their
+  mass, and the `foreign_mass` that has another home.
+- **A census starts from stripping's remnants,** so the limits below apply to it too.
+- **With little softening, a tight pair can be the deepest place** in a remnant, however far out it
+  is. The center is then there, which widens the radius and can hide a merger.
+
 ## Speed
 
 slow/bench.sh times hosts/c/bench.c, which has two galaxies of 500,000 stars, a softening of 0.05
@@ -98,6 +161,11 @@ under a hundred stars takes up to 2 microseconds longer than it did.
 - **Looking for clumps** came after those timings. It adds up to a fifth to the benchmark's
   stripping, and up to a millisecond to a small galaxy. If one has left, every star walks the tree
   again: a million stars in two parting galaxies take 15 to 25 s, or about ten steps' time.
+- **A census of a million stars in two merged galaxies takes 4 to 5 s,** of which stripping is 3.
+  With no softening it takes 20 s, and for two whole galaxies 1.3 s. Each round builds its trees
+  again, and judges every loose star against every survivor. So a core that slowly takes in half of
+  900,000 hot stars takes 10 s, and a million stars in 10,000 galaxies that have each lost a fifth
+  take 7 s. Looking for mergers compares every pair of survivors.
 
 ## When a clump has left
 
@@ -136,13 +204,13 @@ most of the mass needs no search, since it's the galaxy.
 
 ## What's proved
 
-These are proved of the two calls that C makes, for any numbers in the inputs and scratch space.
+These are proved of the three calls that C makes, for any numbers in the inputs and scratch space.
 C has to pass true array sizes that don't overlap, and leave enough stack.
 
-- Both calls end, and neither panics.
+- Each call ends, and none panics.
 - A call that fails, for any reason, leaves its outputs untouched.
 - With a body, a pull and two cubes for each star, scratch space never runs out, even if the stars
-  share one position.
+  share one position. A census also needs a holder for each star and a profile for each galaxy.
 - When `gravity_accelerate` succeeds, each star's outputs are its own kinetic energy and the pull on
   it. That pull is a sum in which each other star counts exactly once, alone or as part of one cube.
   No star pulls on itself, and no cube that it was sorted into counts as one mass for it.
@@ -153,14 +221,21 @@ C has to pass true array sizes that don't overlap, and leave enough stack.
 - **If a remnant has under 256 stars, or the softening is 0,** its stars hold each other. Seen from
   their center of mass, none has an energy above 0, in a potential that's summed as above from those
   stars alone. For any other remnant, that's only tested.
-- Every acceleration, energy and remnant is finite. That holds because they're checked on every
-  call, before anything is written.
+- When `gravity_take_census` succeeds, each star is free or has one holder, which survives. A
+  survivor's totals count just the stars that name it, once each. Any other galaxy has dissolved or
+  has merged into a survivor, and its center, radius, velocity and totals are 0.
+- A free star's reported energy is above 0, or is 0 if no galaxy survives. A held star's is never
+  above 0. That holds because the call reports 0 for one that its last tree puts above it.
+- Every acceleration, energy, remnant and fate is finite. That holds because they're checked on
+  every call, before anything is written.
 
 These are proved of the steps inside.
 
 - Building the tree, sorting by galaxy, stripping, searching for a core and judging clumps only
   reorder the stars, so none is lost or repeated between guesses.
 - Each potential that the shortcut finds is such a sum too, and goes to its own star.
+- In each round of a census, a survivor's tree has just those of the pulling stars that it holds. A
+  star outside that tree feels each of them exactly once, alone or as part of one cube.
 
 src/rules.stet says what a pull has to be, and src/proofs/ has most of the lemmas.
 
@@ -187,11 +262,17 @@ src/rules.stet says what a pull has to be, and src/proofs/ has most of the lemma
   and below it.
 - That the core is found is tested on drawn cores among seven kinds of lost stars. That any other
   galaxy holds just what stripping leaves, unless a clump has left, is tested on drawn galaxies.
+- **That a census follows its five rules.** The proofs would allow every galaxy to be reported as
+  dissolved. Fates, holders and energies are compared with a plain version (tests/model.tests), on
+  drawn encounters of up to six galaxies at an opening angle of 0, and on a chain of 150 rounds.
+- **That a held star is held by its holder's other stars alone, and that no survivor's pulling stars
+  would hold a free one.** Both are checked by direct sums, to within the tree's error, at opening
+  angles up to 0.7.
 - **That a step is quick.** That rests on cubes not overlapping, which is tested down to stars that
   are a rounding error apart.
 - The tree, the pulls, each round of stripping and each guess at a core are compared with plain
   versions, most of which are in src/plain.tests, and have to match exactly.
 - test/hosts.sh runs the demo and hosts/c/tests.c, which has a million stars, a million at one
-  position, a core among a million, and several callers at once on small stacks. It also checks a
-  tenth of the benchmark against the answers from before the tuning. slow/tests.sh also gives a
-  million stars in two galaxies one number.
+  position, a core among a million, a census of a million, and several callers at once on small
+  stacks. It also checks a tenth of the benchmark against the answers from before the tuning.
+  slow/tests.sh also gives a million stars in two galaxies one number.

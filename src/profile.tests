@@ -29,6 +29,11 @@ test "the center is the deepest star with mass, and not a tracer or the heaviest
   expect profile_of([at_x(0.1, 0.0), at_x(0.0, 5.0), at_x(2.0, 1.0)]).fate.center.x == 2.0
 }
 
+test "a tight pair is the center, however far out it is" {
+  fate = profile_of(jack(1.0) + [at_x(20.0, 1.0), at_x(20.001, 1.0)]).fate
+  expect fate.center.x == 20.0 and fate.radius > 20.0
+}
+
 test "the lowest index wins a tie for the center, however the sums round" (seed: Int) {
   var rng = random.new(seed)
   (x, y, z, mass) = (0.1 + rng.float(), 0.1 + rng.float(), 0.1 + rng.float(), 0.1 + rng.float())
