@@ -109,7 +109,7 @@ Add this to the end of that program's `main`:
 ```
 
 It takes stripping's inputs and a least size, from 1 up. Its extra scratch space is 4 bytes for each
-star and 152 for each galaxy.
+star and 160 for each galaxy.
 
 1. A galaxy has **dissolved** if its remnant has fewer stars with mass than the least size.
 2. Any other remnant's **center** is its deepest star with mass, or in a tie the lowest index. Its
@@ -131,7 +131,8 @@ star and 152 for each galaxy.
   star's holder is −1, and its energy is its lowest toward any survivor, or 0 if there are none.
 - **A galaxy's fate** has its `status`, and `merged_into`, which is −1 unless it has merged. A
   survivor also has its `center`, `radius` and `velocity`, and in `held` its stars' number, their
-  mass, and the `foreign_mass` that has another home.
+  mass, and the `foreign_mass` that has another home. `center_star` is the index of the star at a
+  survivor's center, and −1 for any other galaxy.
 - **A census starts from stripping's remnants,** so the limits below apply to it too.
 - **With little softening, a tight pair can be the deepest place** in a remnant, however far out it
   is. The center is then there, which widens the radius and can hide a merger.

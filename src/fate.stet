@@ -11,13 +11,18 @@ export const merged = 2
 // It stands in place of a galaxy's number.
 export const no_galaxy = -1
 
+// It stands in place of a star's index.
+export const no_star = -1
+
 // What has become of a galaxy.
 pub data Fate {
   // It's `dissolved`, `survives` or `merged`.
   status: Int = dissolved,
   // The survivor's number if it has merged, or else `no_galaxy`.
   merged_into: Int = no_galaxy,
-  // The rest are 0 unless it survives. These three are its remnant's.
+  // The index of the star at its center if it survives, or else `no_star`.
+  center_star: Int = no_star,
+  // The rest are 0 unless it survives. The radius and the velocity are its remnant's.
   center: Vector = zero,
   radius: F64 = 0.0,
   velocity: Vector = zero,

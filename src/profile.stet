@@ -74,7 +74,7 @@ pub fn Profile.of(
   center = central.position
   radius = half_mass_radius(bodies, center, mass)
   spread = spread_of(stars, bodies, velocity, mass)
-  fate = Fate { status: survives, center, radius, velocity }
+  fate = Fate { status: survives, center_star: central.star, center, radius, velocity }
   if not (fate.is_finite() and spread.is_finite()) { fail :infinite_result(central.star) }
 
   Profile { number, mass, spread, fate }

@@ -16,7 +16,7 @@ fn at_x(x: F64, mass: F64) -> Star { Star { position: Vector(x, 0.0, 0.0), mass 
 test "a jack is centered on its middle star, with a radius of 1" {
   (center, velocity) = (Vector(100.0, 0.0, 0.0), Vector(5.0, 0.0, 0.0))
   profile = profile_of(moved(jack(0.25), center, velocity))
-  expect profile.fate == Fate { status: survives, center, radius: 1.0, velocity }
+  expect profile.fate == Fate { status: survives, center_star: 0, center, radius: 1.0, velocity }
   expect profile.mass == 1.75 and profile.spread == 0.0
 }
 
@@ -43,7 +43,8 @@ test "the lowest index wins a tie for the center, however the sums round" (seed:
   })
 
   rng.shuffle(edit corners)
-  expect profile_of(corners).fate.center == corners[0].position
+  fate = profile_of(corners).fate
+  expect fate.center_star == 0 and fate.center == corners[0].position
 }
 
 test "just half of the mass is enough for the radius, however the sums round" (seed: Int) {

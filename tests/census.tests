@@ -1,4 +1,4 @@
-import /src/fate { Fate, Membership, Totals, dissolved, merged, no_galaxy, survives }
+import /src/fate { Fate, Membership, Totals, dissolved, merged, no_galaxy, no_star, survives }
 import /src/samples { Shape, Star, jack, moved, scatter }
 import /src/settings { Settings }
 import /src/vector { Vector, zero }
@@ -31,7 +31,7 @@ fn totals(star_count: Int, mass: F64, foreign_mass: F64) -> Totals {
 }
 
 // The fate of the heavy jack.
-fn holding(held: Totals) -> Fate { Fate { status: survives, radius: 1.0, held } }
+fn holding(held: Totals) -> Fate { Fate { status: survives, center_star: 0, radius: 1.0, held } }
 
 // The energy is given to four places, for an opening angle of 0.
 fn Caller.has(self, star: Int, holder: Int, energy: F64, settings: Settings) -> Bool {
@@ -55,6 +55,7 @@ test "each loose star goes to the galaxy that holds it, whatever its home" {
     holding(totals(8, 7.25, 0.25)),
     Fate {
       status: survives,
+      center_star: 8,
       center: far,
       radius: 1.0,
       velocity: moving,
@@ -160,6 +161,7 @@ test "lone stars can survive, and the lower number wins a tie for a tracer" {
   caller = census_of(lone_stars([0.0, -0.5]), each(exact, rough), least_size: 1)
   expect statuses(caller) == [survives, survives, dissolved, dissolved]
   expect caller.fates.all(fate => fate.radius == 0.0)
+  expect caller.fates.map(fate => fate.center_star) == [0, 1, no_star, no_star]
   expect holders(caller) == [0, 1, 0, 1]
   expect caller.memberships.map(each => each.energy) == [0.0, 0.0, -1.0, -2.0]
 }

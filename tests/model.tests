@@ -16,6 +16,7 @@ pub data Model {
 data Galaxy {
   number: Int,
   remnant: Remnant,
+  center_star: Int,
   center: Vector,
   radius: F64,
   spread: F64,
@@ -59,6 +60,7 @@ pub fn Model.of(
     held = everyone.filter(star => holders[star] == place)
     fates[galaxy.number] = Fate {
       status: survives,
+      center_star: galaxy.center_star,
       center: galaxy.center,
       radius: galaxy.radius,
       velocity: galaxy.remnant.velocity,
@@ -105,6 +107,7 @@ fn measured(
   Galaxy {
     number,
     remnant,
+    center_star: deepest,
     center,
     radius,
     spread: (heat / remnant.mass).sqrt(),
