@@ -91,13 +91,17 @@ Add this to the end of that program's `main`:
   int32_t numbers[N] = {0, 1};
   gravity_StridedI32 homes = {{numbers, N}, 1};
 
+  // The Sun is galaxy 0's nucleus, and galaxy 1 has none. To name none at all, pass {NULL, 0}.
+  int64_t indexes[GALAXIES] = {0, gravity_no_star};
+  gravity_IntSlice nuclei = {indexes, GALAXIES};
+
   int32_t holders[N];  // These two are more scratch space.
   gravity_Profile profiles[GALAXIES];
   gravity_Membership memberships[N];
   gravity_Fate fates[GALAXIES];
 
   gravity_NothingOrProblem outcome = gravity_take_census(
-      &stars, &homes, &settings, LEAST_SIZE, (gravity_MutableBodySlice){bodies, N},
+      &stars, &homes, nuclei, &settings, LEAST_SIZE, (gravity_MutableBodySlice){bodies, N},
       (gravity_MutablePullSlice){pulls, N}, (gravity_MutableCubeSlice){cubes, CUBES},
       (gravity_MutableI32Slice){holders, N}, (gravity_MutableProfileSlice){profiles, GALAXIES},
       (gravity_MutableMembershipSlice){memberships, N},
@@ -108,13 +112,13 @@ Add this to the end of that program's `main`:
   printf("held by %d, with %.3g J/kg\n", (int)earth.holder, earth.energy);  // 0, with -8.87e+08
 ```
 
-It takes stripping's inputs and a least size, from 1 up. Its extra scratch space is 4 bytes for each
-star and 160 for each galaxy.
+It takes stripping's inputs, any nuclei, and a least size from 1 up. Its extra scratch space is 4
+bytes for each star and 160 for each galaxy.
 
 1. A galaxy has **dissolved** if its remnant has fewer stars with mass than the least size.
-2. Any other remnant's **center** is its deepest star with mass, or in a tie the lowest index. Its
-   **radius** takes in half of its mass from there. Its **spread** is its mass's root mean square
-   speed, relative to its velocity.
+2. Any other remnant's **center** is its galaxy's nucleus. With none, it's its deepest star with
+   mass, or in a tie the lowest index. Its **radius** takes in half of its mass from there. Its
+   **spread** is its mass's root mean square speed, relative to its velocity.
 3. From heaviest to lightest, each has **merged** into the first survivor so far whose center is
    within the smaller radius of its own, and whose velocity is within half of the smaller spread.
    Otherwise it **survives**, and holds its remnant. Every other star is loose.
@@ -135,7 +139,27 @@ star and 160 for each galaxy.
   survivor's center, and −1 for any other galaxy.
 - **A census starts from stripping's remnants,** so the limits below apply to it too.
 - **With little softening, a tight pair can be the deepest place** in a remnant, however far out it
-  is. The center is then there, which widens the radius and can hide a merger.
+  is. With no nucleus, the center is then there, which widens the radius and can hide a merger.
+
+### Name a nucleus
+
+`nuclei` is empty, or has a number for each galaxy: the index of its nucleus, or −1 for none. A
+nucleus is any star whose home is that galaxy, and may be a tracer. Any other number is
+`bad_settings`, even for a galaxy that has dissolved, and too few are `bad_layout`. To keep the
+centers that one census found, name them in the next:
+
+```c
+  for (int galaxy = 0; galaxy < GALAXIES; galaxy++) {
+    if (indexes[galaxy] == gravity_no_star) indexes[galaxy] = fates[galaxy].center_star;
+  }
+```
+
+- **A survivor holds its nucleus, unless that has escaped.** If its pulling stars don't hold it, the
+  nucleus is free, or another survivor captures it. Its `holder` tells you.
+- **A nucleus that has escaped is still the center,** however far away it is. That widens the
+  radius, so it can hide or fake a merger, and let a passing clump haul itself in. Give −1 for it.
+- **The nucleus of a galaxy that has dissolved or merged is loose,** like its other stars. Naming
+  one never changes which galaxies have dissolved.
 
 ## Speed
 

@@ -142,9 +142,13 @@ export fn find_bound(
 // `homes` gives each star's galaxy, as an index into `fates`. `bodies`, `pulls` and `cubes` are
 // scratch space, as they are for `accelerate`. So are `holders`, which takes a number for each
 // star, and `profiles`, which takes one for each galaxy.
+//
+// `nuclei` is empty, or has a number for each galaxy: the index of one of its own stars, which is
+// then its center, or `no_star` to center it on its remnant's deepest.
 export fn take_census(
   stars: Stars,
   homes: Homes,
+  nuclei: [Int],
   settings: Settings,
   least_size: Int,
   edit bodies: [Body],
@@ -177,6 +181,7 @@ export fn take_census(
   if least_size < 1 { fail :bad_settings }
   stars.validate()
   galaxies.validate(homes, count, fates.size)
+  census.validate_nuclei(nuclei, homes, count, fates.size)
   if holders.size < count or profiles.size < fates.size { fail :out_of_scratch }
 
   load(stars, edit bodies, pulls)
@@ -194,6 +199,7 @@ export fn take_census(
   listed = census.list_remnants(
     stars,
     homes,
+    nuclei,
     narrowed,
     least_size,
     edit bodies[..bound],

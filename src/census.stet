@@ -2,7 +2,7 @@
 
 import ./body { Body }
 import ./capture { are_ranks, are_weighed }
-import ./fate { Fate, Membership, Totals, no_galaxy, survives }
+import ./fate { Fate, Membership, Totals, no_galaxy, no_star, survives }
 import ./forest { is_on_its_side }
 import ./galaxies { Homes, are_sorted, galaxy_size, home_of }
 import ./group { Pull }
@@ -75,6 +75,29 @@ pub spec fn numbered(ranks: [i32], survivors: [Profile]) -> [Int] {
   ranks.map(rank => if 0 <= rank < survivors.size { survivors[rank].number } else { no_galaxy })
 }
 
+// Each galaxy has no nucleus, or one of its own stars.
+pub spec fn are_nuclei(nuclei: [Int], homes: Homes, star_count: Int, galaxy_count: Int) -> Bool {
+  nuclei.is_empty()
+    or (nuclei.size >= galaxy_count and every galaxy in 0..galaxy_count {
+      star = nuclei[galaxy]
+      star == no_star or (0 <= star < star_count and home_of(homes, star) == galaxy)
+    })
+}
+
+pub fn validate_nuclei(nuclei: [Int], homes: Homes, star_count: Int, galaxy_count: Size)
+    fails Problem {
+  proved require homes.covers(star_count)
+  claim succeeds == are_nuclei(nuclei, homes, star_count, galaxy_count)
+
+  if nuclei.is_empty() { return }
+  if nuclei.size < galaxy_count { fail :bad_layout }
+
+  for galaxy, star in nuclei[..galaxy_count] {
+    if star == no_star { continue }
+    if not (0 <= star < star_count and homes.at(star) == galaxy) { fail :bad_settings }
+  }
+}
+
 // The settings for the trees that a census builds after stripping. A loose star isn't in those, so
 // only its distance opens their cubes. Up to an angle of 1, that opens any whose stars it's among.
 pub fn narrowed(settings: Settings) -> Settings {
@@ -86,6 +109,7 @@ pub fn narrowed(settings: Settings) -> Settings {
 pub fn list_remnants(
   stars: Stars,
   homes: Homes,
+  nuclei: [Int],
   settings: Settings,
   least_size: Int,
   edit bound: [Body],
@@ -96,6 +120,7 @@ pub fn list_remnants(
   proved require stars.has_all(bound) and pulls.size == bound.size
   proved require homes.covers(stars.count) and are_sorted(bound, homes)
   proved require every star in 0..stars.count { 0 <= homes.at(star) < profiles.size }
+  proved require are_nuclei(nuclei, homes, stars.count, profiles.size)
   claim if succeeds {
     0 <= result <= profiles.size
       and stars.has_all(bound)
@@ -118,6 +143,7 @@ pub fn list_remnants(
     if bound[first..end].count(body => body.mass > 0.0) >= least_size {
       profile = Profile.of(
         home,
+        if nuclei.is_empty() { no_star } else { nuclei[home] },
         stars,
         settings,
         edit bound[first..end],

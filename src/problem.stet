@@ -1,8 +1,9 @@
 // Why a call was refused. Its outputs are then as they were before the call.
 pub type Problem =
-  // A setting is outside its range, or isn't finite.
+  // A setting is outside its range, or isn't finite, or a nucleus isn't one of its galaxy's stars.
   | bad_settings
-  // The count or a stride is negative, or an input or output is too short for the count.
+  // The count or a stride is negative, or an input or output is too short for the count, or there
+  // are some nuclei but too few.
   | bad_layout
   // This star has a negative mass, or a number that isn't finite.
   | bad_star(Int)

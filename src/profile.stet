@@ -1,7 +1,7 @@
 // Measures a remnant for the census: its center, its radius and its spread.
 
 import ./body { Body, rounding }
-import ./fate { Fate, Totals, survives }
+import ./fate { Fate, Totals, no_star, survives }
 import ./group { Pull }
 import ./problem { Problem }
 import ./remnant { Remnant }
@@ -51,9 +51,11 @@ pub spec fn are_same_galaxies(profiles: [Profile], others: [Profile]) -> Bool {
   }
 }
 
-// Measures a remnant that has mass, and reorders its bodies. It survives until it's found to merge.
+// Measures a remnant that has mass, and may reorder its bodies. It survives until it's found to
+// merge. `nucleus` is any star, even one that was stripped, or else `no_star`.
 pub fn Profile.of(
   number: Int,
+  nucleus: Int,
   stars: Stars,
   settings: Settings,
   edit bodies: [Body],
@@ -61,6 +63,7 @@ pub fn Profile.of(
   edit cubes: [Cube],
 ) -> Profile fails Problem {
   proved require stars.has_all(bodies) and pulls.size == bodies.size and not bodies.is_empty()
+  proved require no_star <= nucleus < stars.count
   claim is_permutation(bodies, old bodies)
   claim if succeeds { result.number == number and result.is_new() }
   claim if cubes.size >= 2 * bodies.size { never (fails :out_of_scratch) }
@@ -68,9 +71,14 @@ pub fn Profile.of(
   // This comes first, since it has to add them up in the order that stripping left.
   Remnant { mass, velocity, .. } = Remnant.of(stars, bodies)
 
-  used = tree.build(edit bodies, edit cubes, settings.opening_angle)
-  walk_tree(bodies, edit pulls, cubes[..used], settings)
-  central = deepest(bodies, pulls)
+  central = if nucleus != no_star {
+    stars.body(nucleus)
+  } else {
+    used = tree.build(edit bodies, edit cubes, settings.opening_angle)
+    walk_tree(bodies, edit pulls, cubes[..used], settings)
+    deepest(bodies, pulls)
+  }
+
   center = central.position
   radius = half_mass_radius(bodies, center, mass)
   spread = spread_of(stars, bodies, velocity, mass)

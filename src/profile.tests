@@ -8,7 +8,7 @@ fn profile_of(stars: [Star]) -> Profile {
   var pulls = List.filled(stars.size, Pull { acceleration: zero, potential: F64.nan() })
   var cubes = List.filled(2 * stars.size, Cube { first: -1, end: -1, next: -1 })
   settings = Settings { gravitational_constant: 1.0, softening: 0.0, opening_angle: 0.0 }
-  Profile.of(0, view(numbers), settings, edit bodies, edit pulls, edit cubes)
+  Profile.of(0, no_star, view(numbers), settings, edit bodies, edit pulls, edit cubes)
 }
 
 fn at_x(x: F64, mass: F64) -> Star { Star { position: Vector(x, 0.0, 0.0), mass } }

@@ -18,6 +18,7 @@ const old_fate = Fate { status: -7, radius: 7.0 }
 pub data Caller {
   stars: List<Star>,
   homes: List<i32>,
+  nuclei: List<Int> = [],
   bodies: List<Body>,
   pulls: List<Pull>,
   cubes: List<Cube>,
@@ -56,6 +57,7 @@ pub fn Caller.take_census(edit self, settings: Settings, least_size: Int = 3) {
   take_census(
     view(numbers),
     Homes { values: @homes, stride: 1 },
+    @nuclei,
     settings,
     least_size,
     edit @bodies,

@@ -22,6 +22,17 @@ fn census_of(galaxies: [List<Star>], settings: Settings, least_size: Int = 3) ->
   caller
 }
 
+fn census_around(
+  nuclei: [Int],
+  galaxies: [List<Star>],
+  settings: Settings,
+  least_size: Int = 3,
+) -> Caller {
+  var caller = Caller { ..Caller.of(galaxies), nuclei: copy nuclei }
+  caller.take_census(settings, least_size)
+  caller
+}
+
 fn statuses(caller: Caller) -> List<Int> { caller.fates.map(fate => fate.status) }
 
 fn holders(caller: Caller) -> List<Int> { caller.memberships.map(each => each.holder) }
@@ -185,6 +196,89 @@ test "a census of no stars finds nothing, and leaves the outputs past them alone
   expect caller.memberships.all(each => each == old_membership)
 }
 
+// Nuclei.
+
+// The radius is given to four places.
+fn Fate.is_around(self, star: Int, center: Vector, radius: F64) -> Bool {
+  @status == survives
+    and @center_star == star
+    and @center == center
+    and @radius.is_near(radius, 5e-5)
+}
+
+test "a nucleus is the center, in place of the deepest star" {
+  settings = each(exact, rough)
+  unnamed = census_around(each(List<Int>(), [no_star]), [jack(1.0)], settings)
+  expect unnamed.fates == [holding(totals(7, 7.0, 0.0))] and unnamed.has(0, 0, -6.0, settings)
+
+  named = census_around([1], [jack(1.0)], settings)
+  expect named.fates[0].is_around(1, along_x(1.0), 1.4142)
+  expect named.fates[0].held == totals(7, 7.0, 0.0) and named.has(0, 0, -6.0, settings)
+}
+
+test "a nucleus keeps the center from a far, tight pair" {
+  settings = each(exact, rough)
+  galaxy = jack(1.0) + [0.001, -0.001].map(z => Star { position: Vector(20.0, 0.0, z) })
+  unnamed = census_of([galaxy], settings).fates[0]
+  expect unnamed.is_around(7, Vector(20.0, 0.0, 0.001), 20.0249)
+  expect unnamed.held == totals(9, 9.0, 0.0)
+
+  expect census_around([0], [galaxy], settings).fates == [holding(totals(9, 9.0, 0.0))]
+}
+
+test "a tracer can be a nucleus" {
+  settings = each(exact, rough)
+  caller = census_around([7], [jack(1.0) + [tracer(along_x(0.5))]], settings)
+  expect caller.fates[0].is_around(7, along_x(0.5), 1.118)
+  expect caller.fates[0].held == totals(8, 7.0, 0.0) and caller.has(7, 0, -8.2444, settings)
+}
+
+test "a merger goes by the nucleus, which is then loose" {
+  settings = each(exact, rough)
+  near = census_around([no_star, 9], overlapping_jacks(0.25, 0.18), settings)
+  expect near.fates[0] == holding(totals(14, 8.75, 1.75)) and near.has(9, 0, -9.3103, settings)
+  expect near.fates[1] == Fate { status: merged, merged_into: 0, center_star: -1 }
+
+  far = census_around([no_star, 8], overlapping_jacks(0.25, 0.18), settings)
+  expect statuses(far) == [survives, survives]
+  expect holders(far) == far.homes.map(home => Int(home))
+  expect far.fates[1].is_around(8, along_x(1.5), 1.4142) and far.fates[1].velocity == along_x(0.18)
+}
+
+test "the five radii go by the nucleus" {
+  settings = each(exact, rough)
+  caller = census_around([1, no_star], jack_and_heavy_star(6.0), settings)
+  expect caller.has(7, 0, -3.0002, settings) and caller.has(0, 0, -6.6667, settings)
+  expect caller.fates[0].held == totals(9, 11.0, 4.0)
+
+  // Five radii are 7.07, and this star is 7.5 from a nucleus on the far side.
+  expect census_around([2, no_star], jack_and_heavy_star(6.5), settings).has(0, 0, -6.0, settings)
+}
+
+test "a nucleus doesn't keep its galaxy from dissolving" {
+  settings = each(exact, rough)
+  gone = census_around([0, 9], jack_and_pair(), settings)
+  expect gone.fates == [holding(totals(10, 7.5, 0.5)), Fate { status: dissolved, center_star: -1 }]
+  expect gone.has(9, 0, -0.35, settings)
+
+  kept = census_around([0, 9], jack_and_pair(), settings, least_size: 2)
+  expect kept.fates[1].is_around(9, along_x(20.0), 0.5)
+  expect kept.fates[1].held == totals(3, 0.5, 0.0) and kept.has(9, 1, -1.0, settings)
+}
+
+test "a nucleus that has escaped is still the center, but it's free and doesn't pull" {
+  settings = each(exact, rough)
+  kicked = Star { position: along_y(10.0), velocity: along_y(2.0), mass: each(0.0, 0.5) }
+  caller = census_around([7], [jack(1.0) + [kicked]], settings)
+  expect caller.fates[0].is_around(7, along_y(10.0), 10.0499)
+  expect caller.fates[0].held == totals(7, 7.0, 0.0)
+  expect caller.has(7, no_galaxy, 1.3, settings) and caller.has(0, 0, -6.0, settings)
+}
+
+test "numbers past the last galaxy's are ignored" {
+  expect census_around([0, 9, 99], jack_and_pair(), exact).fates[0].center_star == 0
+}
+
 // Failures.
 
 test "a loose star that meets a pulling one fails the call, and is named" {
@@ -233,6 +327,20 @@ test "a least size below 1 is a bad setting, as stripping's are" {
   var caller = Caller.of(jack_and_pair())
   expect caller.take_census(exact, each(0, -1, Int.min_value())) fails :bad_settings
   expect caller.take_census(Settings { ..exact, opening_angle: F64.infinity() }) fails :bad_settings
+  expect caller.is_untouched()
+}
+
+test "a nucleus that isn't one of its galaxy's stars is a bad setting" {
+  var caller = Caller.of(jack_and_pair())
+  caller.nuclei = each([0, 10], [-2, 9], [9, -1], [0, 0], [Int.min_value(), 9], [1 << 32, 9])
+  caller.homes.push(1)  // There's no star 10, though it has a home.
+  expect caller.take_census(each(exact, rough)) fails :bad_settings
+  expect caller.is_untouched()
+}
+
+test "too few nuclei are a bad layout" {
+  var caller = Caller { ..Caller.of(jack_and_pair()), nuclei: [each(0, no_star)] }
+  expect caller.take_census(each(exact, rough)) fails :bad_layout
   expect caller.is_untouched()
 }
 

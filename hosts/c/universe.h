@@ -20,6 +20,7 @@ typedef struct {
   size_t count;
   Star *stars;
   gravity_Settings settings;
+  gravity_IntSlice nuclei;  // It's empty until some are named.
 
   // Scratch space, which is allocated once and lent to each call.
   gravity_MutableBodySlice bodies;
@@ -104,8 +105,8 @@ static inline gravity_NothingOrProblem find_bound(Universe *u) {
 static inline gravity_NothingOrProblem take_census(Universe *u) {
   gravity_Stars stars = describe_stars(u);
   gravity_StridedI32 homes = FIELD(u, home);
-  return gravity_take_census(&stars, &homes, &u->settings, LEAST_SIZE, u->bodies, u->pulls,
-                             u->cubes, u->holders, u->profiles, u->memberships, u->fates);
+  return gravity_take_census(&stars, &homes, u->nuclei, &u->settings, LEAST_SIZE, u->bodies,
+                             u->pulls, u->cubes, u->holders, u->profiles, u->memberships, u->fates);
 }
 
 static inline void advance(gravity_Vector *value, gravity_Vector rate, double time) {
