@@ -127,7 +127,7 @@ bytes for each star and 160 for each galaxy.
    remnant's.
 5. In each round, every loose star is captured by the survivor toward which its energy is lowest, if
    that's 0 or less. If it's within five radii of that center, it pulls from the next round on.
-   Rounds go on until one captures nothing.
+   Rounds go on until one captures nothing. A survivor has the first claim on its own nucleus.
 
 "Within" includes the edge, and the lower number wins a tie between galaxies.
 

@@ -144,7 +144,8 @@ export fn find_bound(
 // star, and `profiles`, which takes one for each galaxy.
 //
 // `nuclei` is empty, or has a number for each galaxy: the index of one of its own stars, which is
-// then its center, or `no_star` to center it on its remnant's deepest.
+// then its center, or `no_star` to center it on its remnant's deepest. A survivor holds its
+// nucleus, unless that has escaped.
 export fn take_census(
   stars: Stars,
   homes: Homes,
@@ -216,6 +217,7 @@ export fn take_census(
   proof has_each_once(stars, bodies[..count])
   capture.capture_all(
     stars,
+    homes,
     narrowed,
     edit holders[..count],
     edit profiles[..surviving],

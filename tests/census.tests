@@ -275,6 +275,47 @@ test "a nucleus that has escaped is still the center, but it's free and doesn't 
   expect caller.has(7, no_galaxy, 1.3, settings) and caller.has(0, 0, -6.0, settings)
 }
 
+// Galaxy 0's star 7 is stripped. Galaxy 1 moves with it, and holds it with an energy of -1.7535.
+fn jack_and_rival(mass: F64) -> List<List<Star>> {
+  [
+    jack(1.0) + [Star { position: along_x(7.0), velocity: along_y(2.0), mass }],
+    moved(jack(1.0), Vector(7.0, 4.0, 0.0), along_y(2.0)),
+  ]
+}
+
+test "a survivor gets back its stripped nucleus, though another holds it more tightly" {
+  settings = each(exact, rough)
+
+  // The pair has left as a clump, but its first star is at rest.
+  pair = [
+    Star { position: Vector(1000.0, 0.0, 0.001), mass: 0.001 },
+    Star { position: Vector(1000.0, 0.0, -0.001), velocity: along_y(0.9), mass: 0.001 },
+  ]
+
+  galaxies = [jack(1.0) + pair, moved(jack(1.0), along_x(990.0), zero)]
+  expect census_of(galaxies, settings).has(7, 1, -0.7, settings)
+
+  caller = census_around([7, no_star], galaxies, settings)
+  expect caller.has(7, 0, -0.007, settings) and caller.fates[0].held == totals(8, 7.001, 0.0)
+}
+
+test "a stripped nucleus waits for its survivor to grow" {
+  settings = each(exact, rough)
+  galaxies = jack_and_rival(0.0) + [[Star { position: along_x(6.0), mass: 4.0 }]]
+  expect census_of(galaxies, settings).has(7, 1, -1.7535, settings)
+
+  caller = census_around([7, no_star, no_star], galaxies, settings)
+  expect caller.has(7, 0, -3.0002, settings) and caller.fates[0].held == totals(9, 11.0, 4.0)
+}
+
+test "a nucleus that has escaped goes to another survivor that holds it, and pulls for that one" {
+  settings = each(exact, rough)
+  follower = tracer(Vector(7.0, 0.0, 0.25), along_y(4.0))
+  caller = census_around([7, no_star, no_star], jack_and_rival(0.5) + [[follower]], settings)
+  expect caller.fates[0].center_star == 7 and caller.fates[0].held == totals(7, 7.0, 0.0)
+  expect caller.has(7, 1, -1.7535, settings) and caller.fates[1].held == totals(9, 7.5, 0.5)
+}
+
 test "numbers past the last galaxy's are ignored" {
   expect census_around([0, 9, 99], jack_and_pair(), exact).fates[0].center_star == 0
 }
@@ -284,6 +325,14 @@ test "numbers past the last galaxy's are ignored" {
 test "a loose star that meets a pulling one fails the call, and is named" {
   var caller = Caller.of(lone_stars([0.0, -0.5, 1.0]))
   expect caller.take_census(each(exact, rough), least_size: 1) fails :infinite_result(4)
+  expect caller.is_untouched()
+}
+
+test "a stripped nucleus that meets one of its survivor's pulling stars fails the call" {
+  var caller =
+    Caller.of([jack(1.0) + [tracer(along_x(4.0), along_y(9.0))], [Star { position: along_x(4.0) }]])
+  caller.nuclei = [7, no_star]
+  expect caller.take_census(each(exact, rough)) fails :infinite_result(7)
   expect caller.is_untouched()
 }
 
