@@ -1,7 +1,7 @@
 // The census, on drawn galaxies.
 
 import random
-import /src/fate { dissolved, merged, no_galaxy, survives }
+import /src/fate { dissolved, merged, no_galaxy, no_star, survives }
 import /src/samples { Shape, Star, between, cloud, direction, moved, plummer, scatter }
 import /src/settings { Settings }
 import /src/vector { Vector, zero }
@@ -40,7 +40,8 @@ fn encounter(largest: Int, edit rng: random.Rng) -> Caller {
 // Returns the model's census, which the library's has to match.
 fn checked(edit caller: Caller, settings: Settings, least_size: Int) -> Model {
   (is_bound, remnants) = caller.find_bound(settings)
-  model = Model.of(caller.stars, caller.homes, is_bound, remnants, settings, least_size)
+  model =
+    Model.of(caller.stars, caller.homes, caller.nuclei, is_bound, remnants, settings, least_size)
   caller.take_census(settings, least_size)
   expect caller.fates == model.fates
   for star, membership in caller.memberships {
@@ -52,15 +53,18 @@ fn checked(edit caller: Caller, settings: Settings, least_size: Int) -> Model {
   model
 }
 
-fn drawn_census(seed: Int) -> Model {
-  var rng = random.new(seed)
-  var caller = encounter(90, edit rng)
-  settings = Settings {
+fn exact_settings(edit rng: random.Rng) -> Settings {
+  Settings {
     gravitational_constant: between(0.5, 2.0, edit rng),
     softening: if rng.chance(0.5) { 0.0 } else { between(0.01, 0.5, edit rng) },
     opening_angle: 0.0,
   }
+}
 
+fn drawn_census(seed: Int) -> Model {
+  var rng = random.new(seed)
+  var caller = encounter(90, edit rng)
+  settings = exact_settings(edit rng)
   checked(edit caller, settings, 1 + rng.below(20))
 }
 
@@ -107,6 +111,13 @@ fn expect_sound(edit caller: Caller, settings: Settings, least_size: Int, error:
         or distance(stars[star].position, fate.center) <= 5.0 * fate.radius
     })
 
+    // Its nucleus may leave it in the same round as another's comes, which then deepens it.
+    has_guest = fates.any(other => {
+      other.status == survives
+        and homes[other.center_star] != galaxy
+        and memberships[other.center_star].holder == galaxy
+    })
+
     for star, membership in memberships {
       kinetic = distance(stars[star].velocity, fate.velocity).powi(2) / 2.0
       depth = -potential(star, pulling, stars, settings)
@@ -114,6 +125,8 @@ fn expect_sound(edit caller: Caller, settings: Settings, least_size: Int, error:
         expect membership.energy <= 0.0 and kinetic <= depth * (1.0 + error)
       } else if membership.holder == no_galaxy {
         expect membership.energy > 0.0 and kinetic > depth * (1.0 - error)
+      } else if star == fate.center_star {
+        expect has_guest or kinetic > depth * (1.0 - error)
       }
     }
   }
@@ -138,6 +151,84 @@ test "the same goes for stars that are hard on a tree" (shape: Shape, count: u8,
   gravitational_constant = 4.0 / F64(stars.size + 1)
   settings = Settings { gravitational_constant, softening: 1.0, opening_angle: 0.0 }
   expect_sound(edit caller, settings, 2, 1e-12)
+}
+
+// Most galaxies get a nucleus, and most of those get one that's stripped. Returns which stars
+// aren't.
+fn name_nuclei(edit caller: Caller, settings: Settings, edit rng: random.Rng) -> List<Bool> {
+  (is_bound, _) = caller.find_bound(settings)
+  everyone = List.filled_by(caller.stars.size, star => star)
+  caller.nuclei = List.filled_by(caller.fates.size, galaxy => {
+    own = everyone.filter(star => caller.homes[star] == galaxy)
+    choices = if rng.chance(0.6) { own.filter(star => not is_bound[star]) } else { own }
+    if rng.chance(0.2) { no_star } else { rng.choice(choices) else no_star }
+  })
+
+  is_bound
+}
+
+type Whereabouts = in_remnant | recaptured | with_another | free
+
+// Compares a census with the model's, and returns what became of each survivor's nucleus.
+fn drawn_nuclei(seed: Int) -> List<Whereabouts> {
+  var rng = random.new(seed)
+  var caller = encounter(90, edit rng)
+  settings = exact_settings(edit rng)
+  is_bound = name_nuclei(edit caller, settings, edit rng)
+  Model { memberships, fates, .. } = checked(edit caller, settings, 1 + rng.below(20))
+
+  var found = List<Whereabouts>()
+  for galaxy, nucleus in caller.nuclei {
+    if nucleus == no_star or fates[galaxy].status != survives { continue }
+
+    holder = memberships[nucleus].holder
+    found.push(
+      if is_bound[nucleus] {
+        :in_remnant
+      } else if holder == galaxy {
+        :recaptured
+      } else if holder != no_galaxy {
+        :with_another
+      } else {
+        :free
+      }
+    )
+  }
+
+  found
+}
+
+test "a census with nuclei is the plain model's" (seed: Int) { _ = drawn_nuclei(seed) }
+
+test "the draws have nuclei that stay, come back, change hands and go free" {
+  found = List.filled_by(100, seed => drawn_nuclei(seed)).flatten()
+  for kind in Whereabouts.all { expect found.count(each => each == kind) >= 5 }
+}
+
+test "whichever stars are nuclei, each held star is held, and the same galaxies dissolve" (
+  seed: Int,
+) {
+  var rng = random.new(seed)
+  var caller = encounter(120, edit rng)
+  (opening_angle, least_size) = (0.7 * rng.float(), 1 + rng.below(20))
+  settings = Settings { gravitational_constant: 1.0, softening: 0.01, opening_angle }
+  caller.take_census(settings, least_size)
+  have_dissolved = caller.fates.map(fate => fate.status == dissolved)
+
+  _ = name_nuclei(edit caller, settings, edit rng)
+  expect_sound(edit caller, settings, least_size, 1e-12 + opening_angle * opening_angle / 8.0)
+  expect caller.fates.map(fate => fate.status == dissolved) == have_dissolved
+}
+
+test "naming the centers that a census found changes none of its answers" (seed: Int) {
+  var rng = random.new(seed)
+  var first = encounter(120, edit rng)
+  settings = Settings { ..exact_settings(edit rng), opening_angle: 0.7 * rng.float() }
+  first.take_census(settings)
+
+  var second = Caller { ..first, nuclei: first.fates.map(fate => fate.center_star) }
+  second.take_census(settings)
+  expect second.fates == first.fates and second.memberships == first.memberships
 }
 
 test "a held star's energy is never above 0, however near it is to escaping" {

@@ -27,6 +27,7 @@ data Galaxy {
 pub fn Model.of(
   stars: [Star],
   homes: [i32],
+  nuclei: [Int],
   is_bound: [Bool],
   remnants: [Remnant],
   settings: Settings,
@@ -37,7 +38,7 @@ pub fn Model.of(
   for number, remnant in remnants {
     members = everyone.filter(star => is_bound[star] and homes[star] == number)
     if members.count(star => stars[star].mass > 0.0) >= least_size {
-      left.push(measured(number, remnant, members, stars, settings))
+      left.push(measured(number, nuclei.get(number) else -1, remnant, members, stars, settings))
     }
   }
 
@@ -86,6 +87,7 @@ pub fn Model.of(
 
 fn measured(
   number: Int,
+  nucleus: Int,
   remnant: Remnant,
   members: [Int],
   stars: [Star],
@@ -93,7 +95,8 @@ fn measured(
 ) -> Galaxy {
   massive = members.filter(star => stars[star].mass > 0.0)
   deepest = massive.min_by(star => potential(star, members, stars, settings)) else panic("no mass")
-  center = stars[deepest].position
+  center_star = if nucleus == -1 { deepest } else { nucleus }
+  center = stars[center_star].position
 
   var inside = 0.0, radius = 0.0
   for star in massive.sorted_by(star => distance(stars[star].position, center)) {
@@ -107,7 +110,7 @@ fn measured(
   Galaxy {
     number,
     remnant,
-    center_star: deepest,
+    center_star,
     center,
     radius,
     spread: (heat / remnant.mass).sqrt(),
@@ -127,14 +130,22 @@ fn capture(
   stars: [Star],
   settings: Settings,
 ) -> Bool {
-  var captures = List<(Int, Int)>()
+  var captures = List<(Int, Int)>(), escaped_nuclei = List<(Int, Int)>()
   for star, holder in holders {
     if holder is not none { continue }
 
     energies = survivors.map(galaxy => energy_toward(galaxy, star, stars, settings))
     place = energies.find_min_by(energy => energy) else continue
-    if energies[place] <= 0.0 { captures.push((star, place)) }
+    if energies[place] > 0.0 { continue }
+
+    match survivors.find_where(galaxy => galaxy.center_star == star) {
+      none => captures.push((star, place))
+      some(own) if energies[own] <= 0.0 => captures.push((star, own))
+      some(_) => escaped_nuclei.push((star, place))
+    }
   }
+
+  if captures.is_empty() { captures = escaped_nuclei }
 
   for (star, place) in captures {
     holders[star] = place
