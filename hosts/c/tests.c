@@ -61,6 +61,15 @@ static void merge_galaxies(Universe *u) {
   universe_free(&pair);
 }
 
+// Stars 0 and 1 become the nuclei. The first rests in the middle, and the second is leaving it.
+static void kick_a_nucleus(Universe *u) {
+  static const int64_t nuclei[GALAXIES] = {0, 1};
+  merge_galaxies(u);
+  u->nuclei = (gravity_IntSlice){nuclei, GALAXIES};
+  u->stars[0] = (Star){.position = {-2, -0.4, 0}, .velocity = {0.22, 0, 0}, .mass = 0.01};
+  u->stars[1] = (Star){.position = {-2, -0.3, 0}, .velocity = {0, 10, 0}, .mass = 1e-3, .home = 1};
+}
+
 static void leave_whole(Universe *u) { (void)u; }
 
 static void *call_each(void *u) {
@@ -365,6 +374,23 @@ static void test_a_million_stars_in_two_merged_galaxies(void) {
   universe_free(&u);
 }
 
+static void test_nuclei_among_a_million_stars(void) {
+  Universe u = universe_new(1000000);
+  kick_a_nucleus(&u);
+  u.cubes.size = u.count / 2;
+
+  double start = seconds();
+  assert(take_census(&u).kind == gravity_NothingOrProblem_ok);
+  printf("the same, with nuclei: take_census %.2f s\n", seconds() - start);
+
+  gravity_Fate fate = u.fates.data[0], other = u.fates.data[1];
+  assert(fate.status == gravity_survives && fate.center_star == 0 && fate.held.star_count > 999000);
+  assert(fate.center.x == -2 && fate.center.y == -0.4 && fate.center.z == 0);
+  assert(other.status == gravity_merged && other.center_star == gravity_no_star);
+  assert(u.memberships.data[0].holder == 0 && u.memberships.data[1].holder == gravity_no_galaxy);
+  universe_free(&u);
+}
+
 // Usage: tests [STARS]. That many stars go through the slowest test.
 int main(int argc, char **argv) {
   size_t count = argc > 1 ? strtoul(argv[1], NULL, 10) : 100000;
@@ -378,6 +404,7 @@ int main(int argc, char **argv) {
   test_threads_and_dirty_scratch_change_nothing(scatter_lost_stars);
   test_threads_and_dirty_scratch_change_nothing(part_galaxies);
   test_threads_and_dirty_scratch_change_nothing(merge_galaxies);
+  test_threads_and_dirty_scratch_change_nothing(kick_a_nucleus);
   test_bound_stars_hold_each_other();
   test_no_star_that_barely_escapes_is_bound(1e-4);
   test_no_star_that_barely_escapes_is_bound(0.05);
@@ -386,4 +413,5 @@ int main(int argc, char **argv) {
   test_a_core_among_a_million_stars();
   test_a_million_stars_at_one_position();
   test_a_million_stars_in_two_merged_galaxies();
+  test_nuclei_among_a_million_stars();
 }
