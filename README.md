@@ -249,6 +249,9 @@ C has to pass true array sizes that don't overlap, and leave enough stack.
 - When `gravity_take_census` succeeds, each star is free or has one holder, which survives. A
   survivor's totals count just the stars that name it, once each. Any other galaxy has dissolved or
   has merged into a survivor, and its center, radius, velocity and totals are 0.
+- A census refuses a nucleus that isn't one of its galaxy's stars, and too few nuclei. A survivor's
+  center is the position of its `center_star`, whose home is that galaxy, and which is its nucleus
+  if it has one. Any other galaxy's `center_star` is −1.
 - A free star's reported energy is above 0, or is 0 if no galaxy survives. A held star's is never
   above 0. That holds because the call reports 0 for one that its last tree puts above it.
 - Every acceleration, energy, remnant and fate is finite. That holds because they're checked on
@@ -290,6 +293,9 @@ src/rules.stet says what a pull has to be, and src/proofs/ has most of the lemma
 - **That a census follows its five rules.** The proofs would allow every galaxy to be reported as
   dissolved. Fates, holders and energies are compared with a plain version (tests/model.tests), on
   drawn encounters of up to six galaxies at an opening angle of 0, and on a chain of 150 rounds.
+- **That a survivor holds its nucleus unless that has escaped, and that nuclei don't change which
+  galaxies have dissolved.** Drawn encounters have nuclei that stay, come back, change hands and go
+  free. They're compared with the plain version, and checked by direct sums.
 - **That a held star is held by its holder's other stars alone, and that no survivor's pulling stars
   would hold a free one.** Both are checked by direct sums, to within the tree's error, at opening
   angles up to 0.7.
@@ -298,6 +304,6 @@ src/rules.stet says what a pull has to be, and src/proofs/ has most of the lemma
 - The tree, the pulls, each round of stripping and each guess at a core are compared with plain
   versions, most of which are in src/plain.tests, and have to match exactly.
 - test/hosts.sh runs the demo and hosts/c/tests.c, which has a million stars, a million at one
-  position, a core among a million, a census of a million, and several callers at once on small
-  stacks. It also checks a tenth of the benchmark against the answers from before the tuning.
-  slow/tests.sh also gives a million stars in two galaxies one number.
+  position, a core among a million, a census of a million with nuclei and without, and several
+  callers at once on small stacks. It also checks a tenth of the benchmark against the answers from
+  before the tuning. slow/tests.sh also gives a million stars in two galaxies one number.

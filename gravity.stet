@@ -8,7 +8,7 @@ must not panic
 import ./src/answers
 import ./src/body { Body }
 import ./src/capture
-import ./src/census { are_fates, are_memberships }
+import ./src/census { are_centers, are_fates, are_memberships, are_nuclei }
 import ./src/energy { Energy }
 import ./src/fate { Fate, Membership }
 import ./src/galaxies { Homes, are_marked, are_remnants }
@@ -176,6 +176,11 @@ export fn take_census(
   claim if succeeds { are_memberships(memberships[..stars.count], fates) }
   claim if succeeds { are_fates(fates, memberships[..stars.count], stars, homes) }
 
+  // A nucleus that isn't one of its galaxy's stars is refused. A survivor's center is where one of
+  // its own stars is, and that's its nucleus if it has one.
+  claim if succeeds { are_nuclei(nuclei, homes, stars.count, fates.size) }
+  claim if succeeds { are_centers(fates, stars, homes, nuclei) }
+
   count = stars.count
   if memberships.size < count { fail :bad_layout }
   settings.validate()
@@ -245,6 +250,7 @@ export fn take_census(
     surviving,
     stars,
     homes,
+    nuclei,
   )
 }
 

@@ -34,6 +34,13 @@ spec fn are_held(bodies: [Body], holders: [i32]) -> Bool {
   }
 }
 
+// Only these bodies' stars may have changed hands.
+spec fn differ_only_in(bodies: [Body], holders: [i32], before: [i32]) -> Bool {
+  holders.size == before.size and every star, rank in holders {
+    rank == before[star] or bodies.any(body => body.star == star)
+  }
+}
+
 // Each body's pull has an energy that agrees with whether it's held.
 pub spec fn are_weighed(
   bodies: [Body],
@@ -145,9 +152,7 @@ fn set_nuclei_aside(edit loose: [Body], homes: Homes, holders: [i32], survivors:
 }
 
 // The rank of the survivor whose center is this star.
-fn centered_on(star: Int, homes: Homes, survivors: [Profile]) -> Int? {
-  proved require homes.has(star)
-
+inline fn centered_on(star: Int, homes: Homes, survivors: [Profile]) -> Int? {
   rank = survivors.partition_point(each => each.number < homes.at(star))
   if rank < survivors.size and survivors[rank].fate.center_star == star { rank } else { none }
 }
@@ -166,6 +171,16 @@ fn run_round(
   proved require have_distinct_stars(loose) and are_ranks(holders, forest.survivors.size)
   proved require are_planted(forest.survivors, forest.bodies, forest.cubes)
   proved require homes.covers(stars.count) and 0 <= others <= loose.size
+  claim are_ranks(holders, forest.survivors.size) and differ_only_in(loose, holders, old holders)
+  claim if succeeds {
+    if result {
+      loose.any(body => holders[body.star] != no_galaxy)
+    } else {
+      are_weighed(loose, pulls, holders, forest.survivors.size)
+    }
+  }
+
+  claim never (fails :out_of_scratch)
 
   has_recaptured = recapture_nuclei(forest, stars, homes, loose[others..], edit holders)
   has_captured = judge_loose(forest, stars, loose[..others], edit pulls[..others], edit holders)
@@ -187,6 +202,8 @@ fn recapture_nuclei(
   proved require stars.has_all(loose) and homes.covers(stars.count) and holders.size == stars.count
   proved require are_ranks(holders, forest.survivors.size)
   proved require are_planted(forest.survivors, forest.bodies, forest.cubes)
+  claim are_ranks(holders, forest.survivors.size) and differ_only_in(loose, holders, old holders)
+  claim if succeeds and result { loose.any(body => holders[body.star] != no_galaxy) }
   claim never (fails :out_of_scratch)
 
   var has_captured = false
@@ -214,11 +231,7 @@ fn judge_loose(
   proved require stars.has_all(loose) and pulls.size == loose.size and holders.size == stars.count
   proved require have_distinct_stars(loose) and are_ranks(holders, forest.survivors.size)
   proved require are_planted(forest.survivors, forest.bodies, forest.cubes)
-  claim are_ranks(holders, forest.survivors.size)
-  claim every star, rank in holders {
-    rank == (old holders)[star] or loose.any(body => body.star == star)
-  }
-
+  claim are_ranks(holders, forest.survivors.size) and differ_only_in(loose, holders, old holders)
   claim if succeeds { are_weighed(loose, pulls, holders, forest.survivors.size) }
   claim if succeeds { result == loose.any(body => holders[body.star] != no_galaxy) }
   claim never (fails :out_of_scratch)

@@ -12,6 +12,7 @@ import ./profile { Plot, Profile, are_listed, are_new, have_distinct_numbers }
 import ./settings { Settings }
 import ./stars { Stars }
 import ./tree { Cube }
+import ./vector { Vector }
 
 // Each star is free or has one holder, which survives, and its energy is on that side of 0.
 pub spec fn are_memberships(memberships: [Membership], fates: [Fate]) -> Bool {
@@ -84,10 +85,43 @@ pub spec fn are_nuclei(nuclei: [Int], homes: Homes, star_count: Int, galaxy_coun
     })
 }
 
+// Each survivor is centered on one of its own stars, which is its nucleus if it has one.
+pub spec fn are_centers(fates: [Fate], stars: Stars, homes: Homes, nuclei: [Int]) -> Bool {
+  every galaxy, fate in fates {
+    if fate.status == survives {
+      is_center(fate.center_star, fate.center, galaxy, stars, homes, nuclei)
+    } else {
+      fate.center_star == no_star
+    }
+  }
+}
+
+spec fn is_center(
+  star: Int,
+  center: Vector,
+  galaxy: Int,
+  stars: Stars,
+  homes: Homes,
+  nuclei: [Int],
+) -> Bool {
+  nucleus = nuclei.get(galaxy) else no_star
+  0 <= star < stars.count
+    and home_of(homes, star) == galaxy
+    and (nucleus == no_star or star == nucleus)
+    and identical(center, stars.body_for(star).position)
+}
+
+pub spec fn are_centered(profiles: [Profile], stars: Stars, homes: Homes, nuclei: [Int]) -> Bool {
+  every each in profiles {
+    is_center(each.fate.center_star, each.fate.center, each.number, stars, homes, nuclei)
+  }
+}
+
 pub fn validate_nuclei(nuclei: [Int], homes: Homes, star_count: Int, galaxy_count: Size)
     fails Problem {
   proved require homes.covers(star_count)
   claim succeeds == are_nuclei(nuclei, homes, star_count, galaxy_count)
+  claim never (fails :out_of_scratch)
 
   if nuclei.is_empty() { return }
   if nuclei.size < galaxy_count { fail :bad_layout }
@@ -127,6 +161,7 @@ pub fn list_remnants(
       and are_listed(profiles[..result], profiles.size, bound.size)
       and have_distinct_numbers(profiles[..result])
       and are_new(profiles[..result])
+      and are_centered(profiles[..result], stars, homes, nuclei)
   }
 
   claim if cubes.size >= 2 * bound.size { never (fails :out_of_scratch) }
@@ -173,7 +208,13 @@ pub fn add_up(stars: Stars, homes: Homes, holders: [i32], edit survivors: [Profi
   proved require have_distinct_numbers(survivors)
   proved require every survivor in survivors { survivor.is_new() and survivor.number >= 0 }
   spec numbers = numbered(holders, old survivors)
-  claim every at, survivor in survivors { survivor.number == (old survivors)[at].number }
+  claim every at, survivor in survivors {
+    before = (old survivors)[at]
+    survivor.number == before.number
+      and survivor.fate.center_star == before.fate.center_star
+      and identical(survivor.fate.center, before.fate.center)
+  }
+
   claim if succeeds { are_added_up(survivors, numbers, stars, homes) }
   claim never (fails :out_of_scratch)
 
@@ -255,6 +296,7 @@ pub proof fn agree(
   count: Int,
   stars: Stars,
   homes: Homes,
+  nuclei: [Int],
 ) {
   require 0 <= count <= profiles.size, memberships.size == ranks.size
 
@@ -262,8 +304,9 @@ pub proof fn agree(
 
   require are_ranks(ranks, count), have_merged(profiles[count..], survivors)
   require are_added_up(survivors, numbered(ranks, survivors), stars, homes)
-  require are_written(profiles, fates)
+  require are_written(profiles, fates), are_centered(survivors, stars, homes, nuclei)
   require every star in 0..ranks.size { is_written(star, memberships, ranks, survivors) }
 
   claim are_memberships(memberships, fates) and are_fates(fates, memberships, stars, homes)
+  claim are_centers(fates, stars, homes, nuclei)
 }

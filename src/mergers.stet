@@ -10,6 +10,12 @@ pub spec fn have_merged(others: [Profile], survivors: [Profile]) -> Bool {
   }
 }
 
+spec fn are_among(profiles: [Profile], others: [Profile]) -> Bool {
+  every profile in profiles {
+    any other in others { identical(profile, other) }
+  }
+}
+
 // Moves the survivors to the front, in the order of their numbers, and returns how many those are.
 // Each of the others is told which one it has merged into.
 pub fn merge(edit profiles: [Profile]) -> Int {
@@ -22,12 +28,16 @@ pub fn merge(edit profiles: [Profile]) -> Int {
     }
   }
 
+  claim are_among(profiles[..result], old profiles)
+
   sort_unstable(edit profiles, (a, b) => (-a.mass, a.number) < (-b.mass, b.number))
 
   var survivors = 0
   for at in 0..profiles.size {
     invariant 0 <= survivors <= at and have_merged(profiles[survivors..at], profiles[..survivors])
     invariant are_new(profiles[..survivors]) and are_new(profiles[at..])
+    invariant are_among(profiles[..survivors], old profiles)
+      and are_among(profiles[at..], old profiles)
 
     if profiles[..survivors].find_where(each => are_one(each, profiles[at])) is some(host) {
       profiles[at].fate = Fate { status: merged, merged_into: profiles[host].number }
@@ -40,7 +50,13 @@ pub fn merge(edit profiles: [Profile]) -> Int {
   spec hosts = profiles[..survivors]
   sort_unstable(edit profiles[..survivors], (a, b) => a.number < b.number)
   proof stay_merged(profiles[survivors..], hosts, profiles[..survivors])
+  proof stay_among(hosts, profiles[..survivors], old profiles)
   survivors
+}
+
+proof fn stay_among(before: [Profile], survivors: [Profile], all: [Profile]) {
+  require are_among(before, all), is_permutation(survivors, before)
+  claim are_among(survivors, all)
 }
 
 proof fn stay_merged(others: [Profile], before: [Profile], survivors: [Profile]) {

@@ -66,6 +66,12 @@ pub fn Profile.of(
   proved require no_star <= nucleus < stars.count
   claim is_permutation(bodies, old bodies)
   claim if succeeds { result.number == number and result.is_new() }
+  claim if succeeds {
+    star = result.fate.center_star
+    identical(result.fate.center, stars.body_for(star).position)
+      and if nucleus == no_star { bodies.any(body => body.star == star) } else { star == nucleus }
+  }
+
   claim if cubes.size >= 2 * bodies.size { never (fails :out_of_scratch) }
 
   // This comes first, since it has to add them up in the order that stripping left.
@@ -91,6 +97,7 @@ pub fn Profile.of(
 // The body with mass whose potential is lowest. Of those that tie, it's the lowest star's.
 fn deepest(bodies: [Body], pulls: [Pull]) -> Body {
   proved require pulls.size == bodies.size and not bodies.is_empty()
+  claim any body in bodies { identical(result, body) }
 
   var best = bodies[0], lowest = F64.infinity()
   for at, body in bodies {
