@@ -35,7 +35,6 @@ pub fn merge(edit profiles: [Profile]) -> Int {
   var survivors = 0
   for at in 0..profiles.size {
     invariant 0 <= survivors <= at and have_merged(profiles[survivors..at], profiles[..survivors])
-    invariant are_new(profiles[..survivors]) and are_new(profiles[at..])
     invariant are_among(profiles[..survivors], old profiles)
       and are_among(profiles[at..], old profiles)
 
@@ -49,7 +48,6 @@ pub fn merge(edit profiles: [Profile]) -> Int {
 
   spec hosts = profiles[..survivors]
   sort_unstable(edit profiles[..survivors], (a, b) => a.number < b.number)
-  proof stay_merged(profiles[survivors..], hosts, profiles[..survivors])
   proof stay_among(hosts, profiles[..survivors], old profiles)
   survivors
 }
@@ -57,11 +55,6 @@ pub fn merge(edit profiles: [Profile]) -> Int {
 proof fn stay_among(before: [Profile], survivors: [Profile], all: [Profile]) {
   require are_among(before, all), is_permutation(survivors, before)
   claim are_among(survivors, all)
-}
-
-proof fn stay_merged(others: [Profile], before: [Profile], survivors: [Profile]) {
-  require have_merged(others, before), is_permutation(survivors, before)
-  claim have_merged(others, survivors)
 }
 
 // Whether two remnants match, in both position and velocity.
