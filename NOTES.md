@@ -81,4 +81,5 @@ and galaxies.
 - A survivor's nucleus that was stripped is captured by that survivor in the first round in which
   it's held, even if another holds it more tightly. It pulls from the next round on.
 - No other survivor can capture that nucleus until a round captures nothing else. All such nuclei
-  are then judged at once, like any loose star, and one that's captured stays captured.
+  are then judged at once, like any loose star. One that's captured stays captured, even if its own
+  galaxy then gains another's nucleus, and with that would have held it.

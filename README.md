@@ -191,6 +191,8 @@ under a hundred stars takes up to 2 microseconds longer than it did.
   again, and judges every loose star against every survivor. So a core that slowly takes in half of
   900,000 hot stars takes 10 s, and a million stars in 10,000 galaxies that have each lost a fifth
   take 7 s. Looking for mergers compares every pair of survivors.
+- **A nucleus spares its galaxy one walk of the tree,** so those two merged galaxies take under 4 s.
+  If off-center nuclei keep them from merging, they compete for loose stars, and take 20 to 25 s.
 
 ## When a clump has left
 
