@@ -231,45 +231,67 @@ most of the mass needs no search, since it's the galaxy.
 
 ## What's proved
 
-These are proved of the three calls that C makes, for any numbers in the inputs and scratch space.
-C has to pass true array sizes that don't overlap, and leave enough stack.
+These are proved for any numbers in the inputs and scratch space. C has to pass true array sizes
+that don't overlap, and leave enough stack.
+
+Of all three calls:
 
 - Each call ends, and none panics.
 - A call that fails, for any reason, leaves its outputs untouched.
 - With a body, a pull and two cubes for each star, scratch space never runs out, even if the stars
   share one position. A census also needs a holder for each star and a profile for each galaxy.
-- When `gravity_accelerate` succeeds, each star's outputs are its own kinetic energy and the pull on
-  it. That pull is a sum in which each other star counts exactly once, alone or as part of one cube.
-  No star pulls on itself, and no cube that it was sorted into counts as one mass for it.
-- A cube that counts as one mass has its stars' mass and center of mass, as doubles add them up in
-  some order.
-- When `gravity_find_bound` succeeds, each remnant has the number, mass, center and velocity of just
-  its own galaxy's marked stars, each counted once. It's all 0 if none of those has mass.
+- Every acceleration, energy, remnant and fate is finite. That's checked on every call, before
+  anything is written.
+
+When `gravity_accelerate` succeeds:
+
+- Each star's outputs are its own kinetic energy and the pull on it.
+- Each other star counts exactly once in that pull, alone or as part of one cube. No star pulls on
+  itself, and a cube that it was sorted into never counts as one mass for it.
+- A cube that counts as one mass has its stars' mass and center of mass, apart from rounding.
+
+When `gravity_find_bound` succeeds:
+
+- Each remnant has the number, mass, center and velocity of just its own galaxy's marked stars, each
+  counted once. It's all 0 if none of those has mass.
 - **If a remnant has under 256 stars, or the softening is 0,** its stars hold each other. Seen from
   their center of mass, none has an energy above 0, in a potential that's summed as above from those
   stars alone. For any other remnant, that's only tested.
-- When `gravity_take_census` succeeds, each star is free or has one holder, which survives. A
-  survivor's totals count just the stars that name it, once each. Any other galaxy has dissolved or
-  has merged into a survivor, and its center, radius, velocity and totals are 0.
-- A census refuses a nucleus that isn't one of its galaxy's stars, and too few nuclei. A survivor's
-  center is the position of its `center_star`, whose home is that galaxy, and which is its nucleus
-  if it has one. Any other galaxy's `center_star` is −1.
-- A free star's reported energy is above 0, or is 0 if no galaxy survives. A held star's is never
-  above 0. That holds because the call reports 0 for one that its last tree puts above it.
-- Every acceleration, energy, remnant and fate is finite. That holds because they're checked on
-  every call, before anything is written.
 
-These are proved of the steps inside.
+When `gravity_take_census` succeeds:
+
+- Each star is free or has one holder, which survives. A survivor's totals count just the stars that
+  it holds, once each.
+- Any other galaxy has dissolved or has merged into a survivor. Its center, radius, velocity and
+  totals are 0, and its `center_star` is −1.
+- Each nucleus is one of its galaxy's stars. A census refuses any other, and too few nuclei.
+- A survivor's center is the position of its `center_star`. That's one of its own galaxy's stars,
+  and its nucleus if it has one.
+- A free star's reported energy is above 0, or is 0 if no galaxy survives. A held star's is never
+  above 0, because the call reports 0 in place of anything higher.
+
+Of the steps inside:
 
 - Building the tree, sorting by galaxy, stripping, searching for a core and judging clumps only
-  reorder the stars, so none is lost or repeated between guesses.
-- Each potential that the shortcut finds is such a sum too, and goes to its own star.
-- In each round of a census, a survivor's tree has just those of the pulling stars that it holds. A
-  star outside that tree feels each of them exactly once, alone or as part of one cube.
+  reorder the stars, so none is lost or repeated.
+- Each potential that stripping's shortcut finds counts every other star once, as a pull does.
+- In each round of a census, a survivor's tree has its own pulling stars and no others. A star
+  outside that tree feels each of them exactly once, alone or as part of one cube.
+
+Two gaps run through these rules.
+
+- **To the proofs, a cube is any group of stars,** however wide or near. So they show that each star
+  is counted once, but not that a pull is accurate. The same goes for the potential in which a
+  remnant's stars hold each other.
+- **A census's answers are proved to agree with each other, but not to be right.** Which galaxies
+  survive, which stars pull, who holds a star or a nucleus, and all of an energy but its sign are
+  only tested.
 
 src/rules.stet says what a pull has to be, and src/proofs/ has most of the lemmas.
 
 ## What's only tested
+
+REVIEWS.md has inputs that these tests miss, on which a core is lost or a nucleus isn't held.
 
 - **That a larger remnant's stars hold each other,** with a softening above 0. That rests on the
   shortcut's bounds never being deeper than the walk, and on its margins for rounding.
@@ -279,10 +301,9 @@ src/rules.stet says what a pull has to be, and src/proofs/ has most of the lemma
     where a bound is nearly the whole potential. In C, 50,000 just above are among 200,000 stars.
   - Bound stars are checked by direct sums, in galaxies of up to 3,800 stars.
 - **That valid stars get an answer.** The proofs would allow a call that refused them.
-- **That the answers are accurate.** The proofs don't say that a cube is compact, or far enough away
-  to count as one mass. They share the code's vector arithmetic and its formula for 1 over a square
-  root, and don't bound the rounding. So accelerations, energies and the system's totals are
-  compared with direct sums.
+- **That the answers are accurate.** The proofs share the code's vector arithmetic and its formula
+  for 1 over a square root, and bound neither the rounding nor a cube's error. So accelerations,
+  energies and the system's totals are compared with direct sums.
 - **That no star is stripped that should be held.** The proofs would allow every galaxy to be
   reported as gone. Which stars remain is compared with removing one at a time, on a few clusters.
   Drawn galaxies that have lost fast stars, heavy or light, far or in the very middle, have to hold
