@@ -49,7 +49,7 @@ same mass. Each core is held whole when it's alone, and README.md's limits cover
   0 holds all 15 stars. With −1 for that nucleus, both survive.
 - **README.md's loop that keeps the centers can hide a merger.** It names an ordinary star for good,
   and that star orbits away from the middle. In one of four simulated mergers of equal galaxies, it
-  gave two survivors in 8 of the 21 snapshots in which a census with no nuclei gave a merger.
+  gave two survivors in 6 of the 21 snapshots in which a census with no nuclei gave a merger.
 - **A nucleus with half of its remnant's mass gives a radius of 0.** Nothing then merges with that
   galaxy unless the centers coincide. The heavy jack with a middle star of mass 6 doesn't merge with
   a lighter jack at rest 0.01 away, and with 5.9 it does. That follows the census's rules.
