@@ -77,3 +77,72 @@ All of this was from C, against the built library.
 - Times for 16 shapes of 100,000 stars, such as a pile, a line, a lattice and 50,000 one-star
   galaxies. None took over 4 s. Four of those at a million stars took 7 s at most, and README.md's
   slow expanding ball took 22 s.
+
+## 2027-01-09, second review, at c0df861
+
+The code is as it was for the review above, so its two bugs stand. G is 1, every star has home 0,
+and angles are in radians. "The disk of K stars" has mass 1, radius 1 and equal stars. For i from 0,
+with r = √((i + 0.5) / K) and t = 2.4 i, star i is at r (cos t, sin t, 0), and its velocity is
+1.2 r (−sin t, cos t, 0).
+
+### Bugs
+
+**3. A far clump that's escaping can cost a whole, rotating galaxy a fifth of its stars, against
+rule 10.** A census then gives the galaxy a false velocity, and has it capture that clump.
+
+- Input: the disk of 1,000 stars, and then a jack that's shrunk to ±0.1, with stars of mass 0.01, at
+  (80, −60, 0) with velocity (0.2, −0.15, 0). That's 1.7 times its escape speed. The softening is
+  0.05, the opening angle is 0.5 or 0.7, and the least size is 3.
+- Right: all 1,000 are bound, and the jack is free. The remnant has mass 1 and radius 0.7071, and is
+  at rest to within 0.001. That's the answer without the jack, where no star's energy is above
+  −0.49. It's also the answer at an opening angle of 0, or with the jack leaving the opposite way.
+- Seen: `gravity_find_bound` keeps **817**, with velocity (0.1333, −0.1366, 0). It drops star 380,
+  whose energy toward those 817 is −0.7166. The census reports that velocity and a radius of 0.6366,
+  and holds **all 1,007**, so the jack is reported as part of the galaxy, against rule 9.
+- The jack's speed can be anything from 0.22 to 0.34. Among drawn rotating rings and uniform disks
+  of 100 to 3,000 stars, each with one far clump that's escaping, 25 of 8,000 lost 3% to 27% of
+  their stars. Spheres and exponential disks lost a few in 7 of 16,000, and always under 1%.
+
+**4. Stars in orbit around a binary are stripped when the galaxy has a far, bound companion.**
+
+- Input: stars of mass 0.5 at (±0.03125, 0, 0) with velocities (0, ±2, 0), which is a circular
+  orbit. Star 2 is a tracer at (0.25, 0, 0) with velocity (0, 2, 0), circling them both. Then comes
+  a jack with stars of mass 0.1, at rest at (100, 0, 0). The softening is 0, and the opening angle
+  is 0 or 0.5.
+- Right: all 10 are bound. Star 2's energy is −2.0705, so it has half of the kinetic energy that it
+  needs to escape. Every energy is below 0 and no clump is leaving, so nothing should be stripped.
+  Without the jack, it's bound.
+- Seen: `gravity_find_bound` keeps the binary and the jack, and **strips star 2**. A census takes it
+  back.
+- With 1,000 tracers on circular orbits, at r = 0.25 + i / 1000 and t = 2.4 i, 74 are stripped. A
+  softening of 0.01, or a mass of 0.00001 for each, does much the same. I only saw this where the
+  binary has most of the nearby mass, and never for one in the middle of a Plummer sphere.
+
+### Known gaps that could hurt, for the owner to decide
+
+- **A thin disk's pulls are far less accurate than README.md's one figure, 0.07%, suggests.** On the
+  disk of 100,000 stars, with the benchmark's softening and opening angle, the mean error is 1.4%.
+  It's nearly all one way: the pull is 1.3% too weak. At 0.7, which gravity.h calls usual, the mean
+  error is 2.9%, and at 0.3 it's 0.5%.
+- **A census of very many survivors is slow.** A million stars in 100,000 galaxies that have each
+  lost a fifth took 37 s, where stripping them took 0.7 s.
+
+### Tried, with nothing else found
+
+All of this was from C, against the built library.
+
+- About 500,000 drawn galaxies with far or near companions, escaping or bound, in twelve shapes such
+  as disks, lines, piles, pairs and a point mass with tracers. I traced ten of the misses, and
+  only read the rest. Besides the bugs above, they look like README.md's limits, or like a clump
+  that really was slow enough once a fast star had gone.
+- 60 simulated encounters of galaxies with a disk, a halo and a black hole, at 61 snapshots each,
+  against direct stripping that starts from the last snapshot's remnant. The worst miss was a nearly
+  dissolved core, with 56 stars reported for 92.
+- With no nuclei, 3,000 drawn inputs gave the same bytes from all three calls as before the ticket,
+  at d3c3401. So did a build without AVX-512, and a caller that traps floating-point exceptions,
+  flushes to zero or rounds upward. The header compiles as C99, C11 and C++.
+- Pulls on 200,001 stars against direct sums, with black holes, 99% tracers, a softening wider than
+  the galaxy, or an origin 10^9 away.
+- Times for 14 shapes of 100,000 stars, such as clumps in an expanding box, a tail of clumps, hot
+  binaries and a shearing sheet. None took over 6 s, and four of them took 12 s at most at a million
+  stars. A million one-star galaxies took under 1 s.
