@@ -2,8 +2,8 @@ import math { tau }
 import random
 import ./src/direct { direct_energy, direct_sum }
 import ./src/samples {
-  ClumpKind, Shape, Star, between, cloud, direction, far_clump, moved, packed, plummer, scatter,
-  view,
+  ClumpKind, Shape, Star, between, cloud, direction, far_clump, jack, moved, packed, plummer,
+  scatter, view,
 }
 import ./src/vector { zero }
 
@@ -770,4 +770,32 @@ test "a galaxy holds what it would without its lost stars, however near they are
   bound = one_galaxy(stars, angle, softening).is_bound
   expect not bound[galaxy.size..].has(true)
   expect alone.count(star => not bound[star]) <= galaxy.size / 50
+}
+
+// Stars in orbit, when nothing is leaving.
+
+// A star in the xy plane, which circles the origin.
+fn circling(radius: F64, angle: F64, speed: F64, mass: F64) -> Star {
+  Star {
+    position: Vector(angle.cos(), angle.sin(), 0.0).times(radius),
+    velocity: Vector(-angle.sin(), angle.cos(), 0.0).times(speed),
+    mass,
+  }
+}
+
+fn binary_and_companion(tracer_count: Size) -> List<Star> {
+  binary = [1.0, -1.0].map(sign => circling(sign * 0.03125, 0.0, sign * 2.0, 0.5))
+  tracers = List.filled_by(tracer_count, index => {
+    radius = 0.25 + F64(index) / 1000.0
+    circling(radius, 2.4 * F64(index), 1.0 / radius.sqrt(), 0.0)
+  })
+
+  binary + tracers + moved(jack(0.1), Vector(100.0, 0.0, 0.0), zero)
+}
+
+test "stars that orbit a binary are bound, though their galaxy has a far companion" {
+  stars = binary_and_companion(each(1, 1000))
+  remnant = one_galaxy(stars, each(0.0, 0.5)).remnants[0]
+  expect remnant.star_count == stars.size and remnant.mass.is_near(1.7, 1e-12)
+  expect remnant.position.is_within(5e-5, Vector(41.1765, 0.0, 0.0)) and remnant.velocity == zero
 }
