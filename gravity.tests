@@ -2,8 +2,8 @@ import math { tau }
 import random
 import ./src/direct { direct_energy, direct_sum }
 import ./src/samples {
-  ClumpKind, Shape, Star, between, cloud, direction, far_clump, jack, moved, packed, plummer,
-  scatter, view,
+  ClumpKind, Rotor, Shape, Star, between, circling, cloud, direction, far_clump, jack, moved,
+  packed, plummer, rotor, scatter, view,
 }
 import ./src/vector { zero }
 
@@ -774,15 +774,6 @@ test "a galaxy holds what it would without its lost stars, however near they are
 
 // Stars in orbit, when nothing is leaving.
 
-// A star in the xy plane, which circles the origin.
-fn circling(radius: F64, angle: F64, speed: F64, mass: F64) -> Star {
-  Star {
-    position: Vector(angle.cos(), angle.sin(), 0.0).times(radius),
-    velocity: Vector(-angle.sin(), angle.cos(), 0.0).times(speed),
-    mass,
-  }
-}
-
 fn binary_and_companion(tracer_count: Size) -> List<Star> {
   binary = [1.0, -1.0].map(sign => circling(sign * 0.03125, 0.0, sign * 2.0, 0.5))
   tracers = List.filled_by(tracer_count, index => {
@@ -798,4 +789,34 @@ test "stars that orbit a binary are bound, though their galaxy has a far compani
   remnant = one_galaxy(stars, each(0.0, 0.5)).remnants[0]
   expect remnant.star_count == stars.size and remnant.mass.is_near(1.7, 1e-12)
   expect remnant.position.is_within(5e-5, Vector(41.1765, 0.0, 0.0)) and remnant.velocity == zero
+}
+
+// Returns false, and expects nothing, if a tenth less pull wouldn't hold every star.
+fn expect_all_are_bound(kind: Rotor, seed: Int) -> Bool {
+  var rng = random.new(seed)
+  galaxy = rotor(kind, edit rng)
+  companion = ClumpKind.all[rng.below(ClumpKind.all.size)]
+  (mass, pace) = (between(0.01, 0.9, edit rng), 0.9 * rng.float())
+  stars = galaxy + far_clump(galaxy, companion, mass, pace, edit rng)
+
+  weaker = Settings { ..unsoftened, gravitational_constant: 0.9 }
+  if first_stars(stars.size).any(star => direct_energy(stars, star, weaker) > 0.0) { return false }
+
+  for angle in [0.0, 0.5] {
+    expect one_galaxy(stars, angle).remnants[0].star_count == stars.size
+  }
+
+  true
+}
+
+test "no star is stripped if each is clearly held and no clump is leaving" (
+  kind: Rotor,
+  seed: Int,
+) {
+  _ = expect_all_are_bound(kind, seed)
+}
+
+test "the same goes for a hundred draws of each kind, in most of which each star is clearly held" {
+  kind = each(Rotor.all)
+  expect first_stars(100).count(seed => expect_all_are_bound(kind, seed)) > 50
 }

@@ -1,5 +1,6 @@
 // Stars for the tests to share.
 
+import math { tau }
 import random
 import ./body { Body }
 import ./stars { Stars, Strided, StridedVectors }
@@ -124,6 +125,49 @@ pub fn cloud(
 // Each power of ten is as likely as the next.
 pub fn between(low: F64, high: F64, edit rng: random.Rng) -> F64 {
   low * (high / low).pow(rng.float())
+}
+
+pub type Rotor = disk | ring | disk_around_a_binary | triple
+
+// A flat galaxy whose stars all circle one way, for G = 1. Its mass and its radius are about 1.
+pub fn rotor(kind: Rotor, edit rng: random.Rng) -> List<Star> {
+  (count, spin) = (30 + rng.below(200), 0.6 + 0.5 * rng.float())
+  match kind {
+    :disk | :ring => List.filled_by(count, index => {
+      radius = if kind == :ring { 0.9 + 0.2 * rng.float() } else { rng.float().sqrt() }
+      circling(radius, 2.4 * F64(index), spin * radius, 1.0 / F64(count))
+    })
+    :disk_around_a_binary => {
+      around_a_binary(
+        count,
+        if rng.chance(0.5) { 0.0 } else { between(1e-6, 1e-3, edit rng) },
+        edit rng,
+      )
+    }
+    :triple => around_a_binary(1, between(0.01, 1.0, edit rng), edit rng)
+  }
+}
+
+// The binary's orbit is circular, and so are the others'.
+fn around_a_binary(count: Size, star_mass: F64, edit rng: random.Rng) -> List<Star> {
+  (share, distance) = (min(0.5, between(0.01, 2.0, edit rng)), between(0.01, 0.1, edit rng))
+  middle = [share, share - 1.0].map(part => {
+    circling(part * distance, 0.0, part / distance.sqrt(), 1.0 - part.abs())
+  })
+
+  middle + List.filled_by(count, _ => {
+    radius = 0.25 + rng.float()
+    circling(radius, tau * rng.float(), ((1.0 + star_mass) / radius).sqrt(), star_mass)
+  })
+}
+
+// A star in the xy plane, which circles the origin.
+pub fn circling(radius: F64, angle: F64, speed: F64, mass: F64) -> Star {
+  Star {
+    position: Vector(angle.cos(), angle.sin(), 0.0).times(radius),
+    velocity: Vector(-angle.sin(), angle.cos(), 0.0).times(speed),
+    mass,
+  }
 }
 
 pub type ClumpKind = pair | pair_of_pairs | cold_knot | sphere
