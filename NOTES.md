@@ -53,6 +53,8 @@ and galaxies.
 - A galaxy is "mostly whole" if plain stripping leaves it more than half of its mass, and drops no
   star that the rest clearly hold, which is one with under nine tenths of the kinetic energy that it
   needs to escape. It keeps that answer unless a clump has left. Any other galaxy is searched.
+- If every star is clearly held and no clump is leaving, none is stripped, however fast one side of
+  a binary or a ring is.
 - A far clump that's below its escape speed isn't dropped as a clump. Its stars are judged singly.
 - A lone star isn't a group, so a core is reported ahead of a lost star that outweighs it. But a
   star that has most of the mass is the galaxy.

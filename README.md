@@ -202,7 +202,8 @@ from those that the rest clearly hold and that it doesn't grip tightly. The gala
 stars that it only lost because the clump had dragged its mean velocity.
 
 - **A clump** is the stars within some distance of one star, if they keep together and pull on that
-  star harder than the rest do. A tight pair is one. Two galaxies that overlap aren't two clumps.
+  star harder than the rest do. A tight pair is one. Two galaxies that overlap aren't two clumps,
+  and nor is half of a binary or an arc of a ring, whose speed the stars just beyond it make up for.
 - **Its escape speed** is √(2G(M + m) / d), for the two masses and the distance between their
   centers. The rest's real potential is used instead where that's deeper, as beside a satellite, and
   in their midst, where it's less than half as deep.
@@ -310,7 +311,7 @@ REVIEWS.md has inputs that these tests miss, on which a core is lost or a nucleu
   what they would without those.
 - **That a clump which has left isn't bound, and a slower one is.** The proofs say nothing of
   clumps. Pairs, pairs of pairs, knots and spheres are drawn at 1.5 to 100 times their escape speed,
-  and below it.
+  and below it. Disks, rings and the stars around a binary have to stay whole beside a slow one.
 - That the core is found is tested on drawn cores among seven kinds of lost stars. That any other
   galaxy holds just what stripping leaves, unless a clump has left, is tested on drawn galaxies.
 - **That a census follows its five rules.** The proofs would allow every galaxy to be reported as

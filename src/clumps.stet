@@ -167,7 +167,10 @@ fn Surroundings.leaving_clump(self, settings: Settings) -> Clump? {
 
     ball = Sum.of(shells[..end])
     if not (is_clump(ball, rest, settings) and keep_together(shells[..end])) { continue }
-    if is_leaving(ball, Sum { ..rest, depth: depth_to_escape(ball, rest, settings) }) {
+
+    host = Sum { ..rest, depth: depth_to_escape(ball, rest, settings) }
+    if is_leaving(ball, host) {
+      if is_cut_off(ball, shells[end - 1], shells[end], host) { continue }
       return if stays_behind(ball, rest) { none } else { Clump { radius, mass: held.mass } }
     }
 
@@ -190,6 +193,17 @@ fn depth_to_escape(clump: Sum, rest: Sum, settings: Settings) -> F64 {
   distance = clump.position().minus(rest.position()).length()
   as_one_mass = settings.gravitational_constant * rest.mass / distance
   if rest.depth < as_one_mass <= max_overstatement * rest.depth { as_one_mass } else { rest.depth }
+}
+
+// Half of a binary or an arc of a ring is fast, but isn't leaving. What it was cut from is then in
+// the `next` shell, on the same side as the ball's `last`, and together they're too slow.
+fn is_cut_off(ball: Sum, last: Sum, next: Sum, rest: Sum) -> Bool {
+  whole = ball.plus(rest)
+
+  // This is the test of `is_leaving`, as it's seen from the center of mass of them all.
+  kinetic = kinetic_energy(ball.plus(next).velocity().minus(whole.velocity()))
+  last.position().dot(next.position()) > 0.0
+    and kinetic <= leaving_pace * leaving_pace * rest.depth * (rest.mass / whole.mass)
 }
 
 // The galaxy's own stars may be in a clump's way.

@@ -39,6 +39,8 @@ pub fn Vector.highest(self, other: Vector) -> Vector {
   )
 }
 
+pub fn Vector.dot(self, other: Vector) -> F64 { @x * other.x + @y * other.y + @z * other.z }
+
 pub fn Vector.length_squared(self) -> F64 { @x * @x + @y * @y + @z * @z }
 
 pub fn Vector.length(self) -> F64 { @length_squared().sqrt() }
