@@ -2,8 +2,8 @@ import math { tau }
 import random
 import ./src/direct { direct_energy, direct_sum }
 import ./src/samples {
-  ClumpKind, Rotor, Shape, Star, between, circling, cloud, direction, far_clump, jack, moved,
-  packed, plummer, rotor, scatter, view,
+  ClumpKind, Rotor, Shape, Star, between, circling, cloud, direction, disk_and_clump, far_clump,
+  jack, moved, packed, plummer, rotor, scatter, view,
 }
 import ./src/vector { zero }
 
@@ -690,6 +690,32 @@ test "a cold clump that has left isn't taken for its heavier galaxy" {
 test "a clump has left a stripped core too" {
   stars = core_of_eight() + at_core(far_away(block(0.25), 0.22)) + ring(each(24, 792))
   expect one_galaxy(stars, each(0.0, 0.5)).bound_stars() == first_stars(8)
+}
+
+test "a far clump that's escaping doesn't cost a rotating disk its stars" {
+  caller = one_galaxy(disk_and_clump(), each(0.0, 0.5, 0.7), 0.05)
+  expect caller.bound_stars() == first_stars(1000) and caller.remnants[0].mass.is_near(1.0, 1e-12)
+  expect caller.remnants[0].velocity.is_within(7e-5, Vector(0.0001, -0.0006, 0.0))
+}
+
+fn jack_and_far_pair(star_mass: F64, first: Vector, second: Vector) -> List<Star> {
+  jack(1.0) + [
+    Star { position: Vector(1000.0, 0.0, 0.001), velocity: first, mass: star_mass },
+    Star { position: Vector(1000.0, 0.0, -0.001), velocity: second, mass: star_mass },
+  ]
+}
+
+test "an escaping pair isn't taken for its galaxy, though one of its stars is at rest" {
+  caller = one_galaxy(jack_and_far_pair(1.0, zero, Vector(0.0, 30.0, 0.0)), each(0.0, 0.5))
+  expect caller.bound_stars() == first_stars(7)
+  expect caller.remnants[0] == Remnant { star_count: 7, mass: 7.0 }
+}
+
+test "an escaping pair isn't part of its galaxy, though its own stars are parting" {
+  stars = jack_and_far_pair(0.25, Vector(2.0, 15.0, 0.0), Vector(2.0, -15.0, 0.0))
+  caller = one_galaxy(stars, each(0.0, 0.5))
+  expect caller.bound_stars() == first_stars(7)
+  expect caller.remnants[0] == Remnant { star_count: 7, mass: 7.0 }
 }
 
 // A sphere of mass 1. It may have a light clump that it holds, or nearly all its mass in one star.

@@ -127,6 +127,17 @@ pub fn between(low: F64, high: F64, edit rng: random.Rng) -> F64 {
   low * (high / low).pow(rng.float())
 }
 
+// A whole disk of 1,000 stars, and then a small jack that's leaving at 1.7 times its escape speed.
+pub fn disk_and_clump() -> List<Star> {
+  disk = List.filled_by(1000, index => {
+    radius = ((F64(index) + 0.5) / 1000.0).sqrt()
+    circling(radius, 2.4 * F64(index), 1.2 * radius, 0.001)
+  })
+
+  small = jack(0.01).map(star => Star { ..star, position: star.position.times(0.1) })
+  disk + moved(small, Vector(80.0, -60.0, 0.0), Vector(0.2, -0.15, 0.0))
+}
+
 pub type Rotor = disk | ring | disk_around_a_binary | triple
 
 // A flat galaxy whose stars all circle one way, for G = 1. Its mass and its radius are about 1.

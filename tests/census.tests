@@ -1,5 +1,5 @@
 import /src/fate { Fate, Membership, Totals, dissolved, merged, no_galaxy, no_star, survives }
-import /src/samples { Shape, Star, jack, moved, scatter }
+import /src/samples { Shape, Star, disk_and_clump, jack, moved, scatter }
 import /src/settings { Settings }
 import /src/vector { Vector, zero }
 import ./caller { Caller, old_membership }
@@ -186,6 +186,13 @@ test "a far pair's stars are judged singly, however tightly they grip each other
 
   caller = census_of([jack(1.0) + pair], settings)
   expect caller.has(7, 0, -0.007, settings) and caller.has(8, no_galaxy, 49.993, settings)
+}
+
+test "a rotating disk doesn't capture the clump that's leaving it" {
+  caller =
+    census_of([disk_and_clump()], Settings { ..softened, opening_angle: each(0.0, 0.5, 0.7) })
+  expect caller.fates[0].radius.is_near(0.7071, 5e-5)
+  expect holders(caller) == List.filled(1000, 0) + List.filled(7, no_galaxy)
 }
 
 test "a census of no stars finds nothing, and leaves the outputs past them alone" {
