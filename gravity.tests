@@ -2,8 +2,8 @@ import math { tau }
 import random
 import ./src/direct { direct_energy, direct_sum }
 import ./src/samples {
-  ClumpKind, Rotor, Shape, Star, between, circling, cloud, direction, disk_and_clump, far_clump,
-  jack, moved, packed, plummer, rotor, scatter, view,
+  ClumpKind, Rotor, Shape, Star, as_one, between, circling, cloud, direction, disk_and_clump,
+  far_clump, jack, moved, packed, plummer, rotor, scatter, view,
 }
 import ./src/vector { zero }
 
@@ -745,7 +745,11 @@ test "a galaxy holds what it would without the clumps that have left" (kind: Clu
     stars.append(far_clump(galaxy, kind, mass, pace, edit rng))
   }
 
-  angle = each(0.0, 0.5)
+  expect_clumps_cost_nothing(galaxy, stars, each(0.0, 0.5))
+}
+
+// The stars are the galaxy's, and then those of the clumps that have left it.
+fn expect_clumps_cost_nothing(galaxy: [Star], stars: [Star], angle: F64) {
   (alone, bound) = (one_galaxy(galaxy, angle).bound_stars(), one_galaxy(stars, angle).bound_stars())
   expect alone.count(star => not bound.has(star)) <= galaxy.size / 50
 
@@ -754,6 +758,56 @@ test "a galaxy holds what it would without the clumps that have left" (kind: Clu
   stronger = Settings { ..unsoftened, gravitational_constant: 1.05 }
   for star in bound[rest.size..] {
     expect direct_energy(rest + [stars[star]], rest.size, stronger) <= 0.0
+  }
+}
+
+test "a rotating galaxy holds what it would without a clump that has left" {
+  set_time_limit(120s)
+  (kind, angle) = (each(Rotor.all), each(0.0, 0.5, 0.7))
+  for seed in 0..200 {
+    var rng = random.new(seed)
+    (galaxy, leaver) = (rotor(kind, edit rng), ClumpKind.all[rng.below(ClumpKind.all.size)])
+    (mass, pace) = (between(0.01, 0.5, edit rng), between(1.5, 3.0, edit rng))
+    stars = galaxy + far_clump(galaxy, leaver, mass, pace, edit rng)
+    expect_clumps_cost_nothing(galaxy, stars, angle)
+  }
+}
+
+// Two like stars that have left a galaxy of mass 1. They part at up to 1.4 times their own escape
+// speed, at which stripping still keeps them. Half of the time, one of them is at rest.
+fn far_pair(edit rng: random.Rng) -> List<Star> {
+  (mass, distance) = (between(0.01, 0.3, edit rng), between(20.0, 3000.0, edit rng))
+  gap = distance * mass / between(100.0, 1e5, edit rng)
+  orbit = direction(edit rng).times((0.4 + rng.float()) * (mass / gap).sqrt())
+  speed = between(1.5, 20.0, edit rng) * (2.0 * (1.0 + 2.0 * mass) / distance).sqrt()
+  drift = if rng.chance(0.5) { orbit } else { direction(edit rng).times(speed) }
+  offset = direction(edit rng).times(gap / 2.0)
+  two = [1.0, -1.0].map(sign => Star {
+    position: offset.times(sign),
+    velocity: orbit.times(sign),
+    mass,
+  })
+
+  moved(two, direction(edit rng).times(distance), drift)
+}
+
+type Host = cold | warm | rotating
+
+test "a galaxy holds what it would without a pair that has left, however its two stars move" {
+  set_time_limit(120s)
+  (host, angle) = (each(Host.all), each(0.0, 0.5))
+  for seed in 0..300 {
+    var rng = random.new(seed)
+    count = 5 + rng.below(40)
+    galaxy = match host {
+      :cold => cloud(count, 1.0 / F64(count), 1.0, 0.0, edit rng)
+      :warm => plummer(100, 0.01, 1.0, edit rng)
+      :rotating => rotor(if rng.chance(0.5) { :disk } else { :ring }, edit rng)
+    }
+
+    center = as_one(galaxy)
+    stars = galaxy + moved(far_pair(edit rng), center.position, center.velocity)
+    expect_clumps_cost_nothing(galaxy, stars, angle)
   }
 }
 
