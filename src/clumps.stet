@@ -171,7 +171,11 @@ fn Surroundings.leaving_clump(self, settings: Settings) -> Clump? {
     host = Sum { ..rest, depth: depth_to_escape(ball, rest, settings) }
     if is_leaving(ball, host) {
       if is_cut_off(ball, shells[end - 1], shells[end], host) { continue }
-      return if stays_behind(ball, rest) { none } else { Clump { radius, mass: held.mass } }
+      if stays_behind(ball, rest) { return none }
+
+      // A cube is in the shell of its center of mass, so its stars may be up to twice as far out.
+      is_alone = @held[end].mass == 0.0
+      return Clump { radius: if is_alone { 2.0 * radius } else { radius }, mass: held.mass }
     }
 
     // A far clump that's held keeps its parts, though their orbits in it may make them faster.
