@@ -204,6 +204,8 @@ stars that it only lost because the clump had dragged its mean velocity.
 - **A clump** is the stars within some distance of one star, if they keep together and pull on that
   star harder than the rest do. A tight pair is one. Two galaxies that overlap aren't two clumps,
   and nor is half of a binary or an arc of a ring, whose speed the stars just beyond it make up for.
+- **Parts keep together** unless the lighter has left their center of mass. For like parts, that
+  takes 1.7 times their escape speed.
 - **Its escape speed** is √(2G(M + m) / d), for the two masses and the distance between their
   centers. The rest's real potential is used instead where that's deeper, as beside a satellite, and
   in their midst, where it's less than half as deep.

@@ -227,10 +227,10 @@ fn widest_together(shells: [Sum; shell_count]) -> Int {
   1
 }
 
-// Whether no inner part is leaving the shells around it.
+// Whether no inner part is parting from the shells around it.
 fn keep_together(shells: [Sum]) -> Bool {
   for cut in 1..max(1, shells.size) {
-    if shells[cut].mass > 0.0 and is_leaving(Sum.of(shells[..cut]), Sum.of(shells[cut..])) {
+    if shells[cut].mass > 0.0 and are_parting(Sum.of(shells[..cut]), Sum.of(shells[cut..])) {
       return false
     }
   }
@@ -238,12 +238,21 @@ fn keep_together(shells: [Sum]) -> Bool {
   true
 }
 
+// Whether the lighter is leaving, as it's seen from their center of mass. Slower parts have to be
+// judged as one clump, since each could hide the other's escape from the galaxy.
+fn are_parting(inner: Sum, outer: Sum) -> Bool {
+  margin = (inner.mass + outer.mass) / max(inner.mass, outer.mass)
+  is_leaving(inner, Sum { ..outer, depth: margin * outer.depth })
+}
+
 // Whether they're below their escape speed, at the distance of the farther. Stars that are only
 // passing through a clump would drag its mean velocity.
 fn move_together(held: Sum, dropped: Sum) -> Bool {
   if held.mass == 0.0 or dropped.mass == 0.0 { return false }
 
-  depth = (held.mass + dropped.mass) * min(held.depth / held.mass, dropped.depth / dropped.mass)
+  // If the star is the only one that's held, there's just the one distance.
+  nearness = if held.depth == 0.0 { F64.infinity() } else { held.depth / held.mass }
+  depth = (held.mass + dropped.mass) * min(nearness, dropped.depth / dropped.mass)
   kinetic_energy(held.velocity().minus(dropped.velocity())) < depth
 }
 
