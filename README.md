@@ -224,6 +224,10 @@ of that group's mass, or of an average star's. That group then takes back the ot
 that it holds, if it has over a quarter of the mass or clearly holds a dropped star. A star with
 most of the mass needs no search, since it's the galaxy.
 
+If the search ends with half of the mass or less, and lost stars drag the mean velocity, a whole
+galaxy may be hidden. So all the stars around the group are stripped, however they move, and then
+all those outside it. Either is reported if it has most of the mass.
+
 - **Of clumps of like mass you get one,** which may not be the heaviest, and may change from one
   time step to the next. Clumps that aren't parting can count as one group.
 - **It can miss** a core that's barely bound, is lighter than some of the lost stars, has nearly all
@@ -231,6 +235,9 @@ most of the mass needs no search, since it's the galaxy.
   pairs of a core that has under a quarter of the mass.
 - **A fast, heavy star can still cost a galaxy a bound clump,** if it's passing through that clump,
   or if the clump is a wide pair and the galaxy is too cold to lose any other star to it.
+- **A fast clump with a fifth of a galaxy's mass or more can still mislead it,** mostly if that's a
+  thin ring, or is ruled by a binary. Of 120,000 drawn galaxies with escaping clumps, 16 lost over a
+  tenth of their stars.
 
 ## What's proved
 
@@ -313,7 +320,8 @@ REVIEWS.md has inputs that these tests miss, on which a core is lost or a nucleu
   what they would without those.
 - **That a clump which has left isn't bound, and a slower one is.** The proofs say nothing of
   clumps. Pairs, pairs of pairs, knots and spheres are drawn at 1.5 to 100 times their escape speed,
-  and below it. Disks, rings and the stars around a binary have to stay whole beside a slow one.
+  and below it. Disks, rings and the stars around a binary have to stay whole beside a slow one,
+  and hold what they would alone beside a fast one.
 - That the core is found is tested on drawn cores among seven kinds of lost stars. That any other
   galaxy holds just what stripping leaves, unless a clump has left, is tested on drawn galaxies.
 - **That a census follows its five rules.** The proofs would allow every galaxy to be reported as

@@ -4,6 +4,7 @@
 // mean, it strips the core. So it's then tried on just the stars around each of a few guesses.
 
 import ./body { Body, partition }
+import ./energy { kinetic_energy }
 import ./group { Pull }
 import ./guess { Guess, guess_core }
 import ./lost { holds_any }
@@ -11,6 +12,7 @@ import ./problem { Problem }
 import ./remnant { are_bound, strip }
 import ./settings { Settings }
 import ./settle { settle }
+import ./shells { Sum }
 import ./stars { Stars }
 import ./tree { Cube, has_tree }
 
@@ -19,6 +21,13 @@ const mass_step = 4
 
 // A guess is rough, so it's given this many times its mass before a star is ruled out.
 const mass_allowance = 4.0
+
+// One side of a ring reaches the other within this many times its radius.
+const widening = 4.0
+
+// A mean velocity misleads stripping if it's off by this share of the energy that it takes to
+// escape.
+const misleading_drag = 0.1
 
 // Two or more stars that hold each other, or nothing if its mass is 0. Scratch space has no room
 // for a list of them.
@@ -41,6 +50,30 @@ fn Clump.of(stars: Stars, bodies: [Body]) -> Clump {
   })
 
   Clump { center, radius: 2.0 * mean_distance }
+}
+
+// Whether the rest of these bodies drag their mean velocity far enough to mislead stripping.
+fn Clump.is_dragged(self, stars: Stars, settings: Settings, bodies: [Body]) -> Bool {
+  proved require stars.has_all(bodies)
+
+  drag = kinetic_energy(Guess.of(stars, bodies).velocity.minus(@center.velocity))
+  drag * @radius > misleading_drag * settings.gravitational_constant * @center.mass
+}
+
+// The bodies around it, whether or not they hold each other.
+fn Clump.widened(self, stars: Stars, bodies: [Body]) -> Clump {
+  proved require stars.has_all(bodies)
+
+  radius = widening * @radius
+  var near = Sum {}
+  for body in bodies {
+    if not body.position.is_within(radius, @center.position) { continue }
+
+    near.mass += body.mass
+    near.momentum = near.momentum.plus(stars.velocities.at(body.star).times(body.mass))
+  }
+
+  Clump { center: Guess { ..@center, velocity: near.velocity(), mass: near.mass }, radius }
 }
 
 // Moves the heaviest group that's found to hold itself to the front, and returns its size.
@@ -85,19 +118,26 @@ pub fn find_core(
   held = settle(stars, settings, held, edit bodies, edit pulls, edit cubes, may_lack_some)
 
   // The search can take a tight clump for the galaxy that it has left, if that isn't much heavier.
-  if total / 4.0 < mass_of(bodies[..held]) <= total / 2.0 {
-    return try_the_rest(stars, settings, held, edit bodies, edit pulls, edit cubes)
+  mass = mass_of(bodies[..held])
+  if total / 4.0 < mass <= total / 2.0 {
+    return try_the_rest(stars, settings, held, mass, edit bodies, edit pulls, edit cubes)
+  }
+
+  // A lighter one can do that to a galaxy that's mostly whole, if it's fast enough.
+  if mass <= total / 4.0 and Clump.of(stars, bodies[held..]).is_dragged(stars, settings, bodies) {
+    return try_the_rest(stars, settings, held, total / 2.0, edit bodies, edit pulls, edit cubes)
   }
 
   held
 }
 
-// The first `held` bodies hold each other. If the others hold a heavier group, that takes their
-// place. Returns how many are then at the front.
+// The first `held` bodies hold each other. If the others hold a group that's heavier than
+// `to_beat`, that takes their place. Returns how many are then at the front.
 fn try_the_rest(
   stars: Stars,
   settings: Settings,
   held: Int,
+  to_beat: F64,
   edit bodies: [Body],
   edit pulls: [Pull],
   edit cubes: [Cube],
@@ -111,7 +151,7 @@ fn try_the_rest(
 
   var rival = strip(stars, settings, edit bodies[held..], edit pulls[held..], edit cubes)
   rival = settle(stars, settings, rival, edit bodies[held..], edit pulls[held..], edit cubes)
-  if rival < 2 or mass_of(bodies[held..held + rival]) <= mass_of(bodies[..held]) { return held }
+  if rival < 2 or mass_of(bodies[held..held + rival]) <= to_beat { return held }
 
   bodies.rotate_left(held)
   rival
@@ -164,6 +204,16 @@ fn search(
 
   // The clump's own center is a better guess than the one that led to it.
   best.try_guess(stars, settings, best.center, edit bodies, edit pulls, edit cubes)
+
+  // A guess takes stars that move alike, which are just one side of a galaxy that rotates.
+  if best.center.mass <= total / 2.0 {
+    wide = best.widened(stars, bodies)
+    if wide.center.mass > total / 2.0 and wide.is_dragged(stars, settings, bodies) {
+      held =
+        strip_around(stars, settings, best.center, edit bodies, edit pulls, edit cubes, wide.radius)
+      if mass_of(bodies[..held]) > total / 2.0 { return held }
+    }
+  }
 
   // The stars of a tight pair move too fast to have been let in, so try all those inside the clump.
   held =
