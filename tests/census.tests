@@ -273,6 +273,34 @@ test "a nucleus doesn't keep its galaxy from dissolving" {
   expect kept.fates[1].held == totals(3, 0.5, 0.0) and kept.has(9, 1, -1.0, settings)
 }
 
+test "a nucleus that's passing through another galaxy doesn't merge the two" {
+  settings = each(exact, rough)
+  passer = Star { position: along_x(0.5), velocity: along_x(-2.0), mass: 0.1 }
+  far = moved(jack(0.5), along_x(1000.0), zero)
+  caller = census_around([no_star, 14], [jack(1.0), far + [passer]], settings)
+  expect caller.fates == [
+    holding(totals(8, 7.1, 0.1)),
+    Fate { ..holding(totals(7, 3.5, 0.0)), center_star: 7, center: along_x(1000.0) },
+  ]
+  expect caller.has(14, 0, -6.2444, settings)
+}
+
+test "a nucleus that has escaped isn't the center, and is free and doesn't pull" {
+  settings = each(exact, rough)
+  kicked = Star { position: along_y(10.0), velocity: along_y(2.0), mass: each(0.0, 0.5) }
+  caller = census_around([7], [jack(1.0) + [kicked]], settings)
+  expect caller.fates == [holding(totals(7, 7.0, 0.0))]
+  expect caller.has(7, no_galaxy, 1.3, settings) and caller.has(0, 0, -6.0, settings)
+}
+
+test "a stripped nucleus doesn't wait for its own galaxy to grow" {
+  settings = each(exact, rough)
+  rival = moved(jack(1.0), Vector(7.0, 20.0, 0.0), along_y(2.0))
+  caller = census_around([7, no_star, no_star], jack_and_heavy_star(4.0) + [rival], settings)
+  expect caller.fates[0] == holding(totals(8, 11.0, 4.0))
+  expect caller.has(7, 2, -0.35, settings) and caller.fates[2].held == totals(8, 7.0, 0.0)
+}
+
 test "a nucleus that has escaped is still the center, but it's free and doesn't pull" {
   settings = each(exact, rough)
   kicked = Star { position: along_y(10.0), velocity: along_y(2.0), mass: each(0.0, 0.5) }
