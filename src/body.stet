@@ -15,6 +15,8 @@ pub data Body {
 
 pub spec fn stars_of(bodies: [Body]) -> [Int] { bodies.map(body => body.star) }
 
+pub spec fn has_star(bodies: [Body], star: Int) -> Bool { bodies.any(body => body.star == star) }
+
 pub spec fn have_same_stars(bodies: [Body], others: [Body]) -> Bool {
   bodies.size == others.size and every at, body in bodies { body.star == others[at].star }
 }

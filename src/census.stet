@@ -1,6 +1,6 @@
 // The first and last steps of a census: listing the remnants, and writing what was found.
 
-import ./body { Body }
+import ./body { Body, has_star }
 import ./capture { are_ranks, are_weighed }
 import ./fate { Fate, Membership, Totals, no_galaxy, no_star, survives }
 import ./forest { is_on_its_side }
@@ -117,6 +117,11 @@ pub spec fn are_centered(profiles: [Profile], stars: Stars, homes: Homes, nuclei
   }
 }
 
+// Each is centered on one of the stars that stripping has left.
+spec fn are_in_remnants(profiles: [Profile], bound: [Body]) -> Bool {
+  every each in profiles { has_star(bound, each.fate.center_star) }
+}
+
 pub fn validate_nuclei(nuclei: [Int], homes: Homes, star_count: Int, galaxy_count: Size)
     fails Problem {
   proved require homes.covers(star_count)
@@ -164,6 +169,7 @@ pub fn list_remnants(
       and are_centered(profiles[..result], stars, homes, nuclei)
   }
 
+  claim if succeeds { are_in_remnants(profiles[..result], old bound) }
   claim if cubes.size >= 2 * bound.size { never (fails :out_of_scratch) }
 
   var first = 0, listed = 0

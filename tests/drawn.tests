@@ -1,7 +1,7 @@
 // The census, on drawn galaxies.
 
 import random
-import /src/fate { dissolved, merged, no_galaxy, no_star, survives }
+import /src/fate { Fate, Totals, dissolved, merged, no_galaxy, no_star, survives }
 import /src/samples { Shape, Star, between, cloud, direction, moved, plummer, scatter }
 import /src/settings { Settings }
 import /src/vector { Vector, zero }
@@ -218,6 +218,26 @@ test "whichever stars are nuclei, each held star is held, and the same galaxies 
   _ = name_nuclei(edit caller, settings, edit rng)
   expect_sound(edit caller, settings, least_size, 1e-12 + opening_angle * opening_angle / 8.0)
   expect caller.fates.map(fate => fate.status == dissolved) == have_dissolved
+}
+
+test "a center is a star of its remnant, and a nucleus that isn't in one moves no galaxy" (
+  seed: Int,
+) {
+  var rng = random.new(seed)
+  var named = encounter(120, edit rng)
+  settings = Settings { ..exact_settings(edit rng), opening_angle: 0.7 * rng.float() }
+  is_bound = name_nuclei(edit named, settings, edit rng)
+  named.take_census(settings)
+  for galaxy, fate in named.fates {
+    if fate.status != survives { continue }
+    expect is_bound[fate.center_star] and named.homes[fate.center_star] == galaxy
+  }
+
+  nuclei = named.nuclei.map(star => if star != no_star and is_bound[star] { star } else { no_star })
+  var unnamed = Caller { ..named, nuclei }
+  unnamed.take_census(settings)
+  expect unnamed.fates.map(fate => Fate { ..fate, held: Totals {} })
+    == named.fates.map(fate => Fate { ..fate, held: Totals {} })
 }
 
 test "naming the centers that a census found changes none of its answers" (seed: Int) {
