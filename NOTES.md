@@ -1,11 +1,5 @@
 # Notes
 
-## Open question
-- What should become of a nucleus that has escaped, such as a black hole that was kicked out? "A
-  survivor holds its nucleus" and rule 12 can't both hold for it. Rule 12 is kept, so it's free or
-  another survivor holds it. It's still its galaxy's center, as was asked, however far away it is.
-  That widens the radius, so it can hide or fake a merger, and let a passing clump haul itself in.
-
 ## Rules that must always hold
 1. Every other star contributes to a star's pull exactly once, alone or as part of one cube.
 2. No star pulls on itself.
@@ -30,8 +24,8 @@
 12. In a census, a held star is held by its holder's other stars alone, and no survivor's pulling
     stars would hold a free one.
 13. Naming a nucleus never changes which galaxies have dissolved.
-14. A galaxy's center is its nucleus, if I name one. A survivor holds its nucleus and counts it
-    once, unless that would break rule 12.
+14. A survivor's center is always a star of its own remnant. That's its nucleus, if I name one and
+    it's in the remnant.
 
 Rules 1 to 5 and rule 7 cover the census too. Its scratch space depends only on the numbers of stars
 and galaxies.
@@ -80,8 +74,3 @@ and galaxies.
 - Stars that meet with no softening fail a census only where stripping fails, or one of them pulls
   on the other. So two loose stars of different homes may share a position, if neither ever pulls.
 - Nuclei past the number of galaxies are ignored. They're checked after the stars and their homes.
-- A survivor's nucleus that was stripped is captured by that survivor in the first round in which
-  it's held, even if another holds it more tightly. It pulls from the next round on.
-- No other survivor can capture that nucleus until a round captures nothing else. All such nuclei
-  are then judged at once, like any loose star. One that's captured stays captured, even if its own
-  galaxy then gains another's nucleus, and with that would have held it.

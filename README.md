@@ -116,9 +116,9 @@ It takes stripping's inputs, any nuclei, and a least size from 1 up. Its extra s
 bytes for each star and 160 for each galaxy.
 
 1. A galaxy has **dissolved** if its remnant has fewer stars with mass than the least size.
-2. Any other remnant's **center** is its galaxy's nucleus. With none, it's its deepest star with
-   mass, or in a tie the lowest index. Its **radius** takes in half of its mass from there. Its
-   **spread** is its mass's root mean square speed, relative to its velocity.
+2. Any other remnant's **center** is its galaxy's nucleus, if that's in the remnant. Otherwise it's
+   its deepest star with mass, or in a tie the lowest index. Its **radius** takes in half of its
+   mass from there. Its **spread** is its mass's root mean square speed, relative to its velocity.
 3. From heaviest to lightest, each has **merged** into the first survivor so far whose center is
    within the smaller radius of its own, and whose velocity is within half of the smaller spread.
    Otherwise it **survives**, and holds its remnant. Every other star is loose.
@@ -127,7 +127,7 @@ bytes for each star and 160 for each galaxy.
    remnant's.
 5. In each round, every loose star is captured by the survivor toward which its energy is lowest, if
    that's 0 or less. If it's within five radii of that center, it pulls from the next round on.
-   Rounds go on until one captures nothing. A survivor has the first claim on its own nucleus.
+   Rounds go on until one captures nothing.
 
 "Within" includes the edge, and the lower number wins a tie between galaxies.
 
@@ -154,10 +154,8 @@ centers that one census found, name them in the next:
   }
 ```
 
-- **A survivor holds its nucleus, unless that has escaped.** If its pulling stars don't hold it, the
-  nucleus is free, or another survivor captures it. Its `holder` tells you.
-- **A nucleus that has escaped is still the center,** however far away it is. That widens the
-  radius, so it can hide or fake a merger, and let a passing clump haul itself in. Give −1 for it.
+- **A nucleus that was stripped isn't the center.** Its galaxy is centered as if it had none, and
+  `center_star` says so. The nucleus is loose, and its own galaxy has no first claim on it.
 - **The nucleus of a galaxy that has dissolved or merged is loose,** like its other stars. Naming
   one never changes which galaxies have dissolved.
 
@@ -275,8 +273,7 @@ When `gravity_take_census` succeeds:
 - Any other galaxy has dissolved or has merged into a survivor. Its center, radius, velocity and
   totals are 0, and its `center_star` is −1.
 - Each nucleus is one of its galaxy's stars. A census refuses any other, and too few nuclei.
-- A survivor's center is the position of its `center_star`. That's one of its own galaxy's stars,
-  and its nucleus if it has one.
+- A survivor's center is the position of its `center_star`. That's one of its own galaxy's stars.
 - A free star's reported energy is above 0, or is 0 if no galaxy survives. A held star's is never
   above 0, because the call reports 0 in place of anything higher.
 
@@ -285,6 +282,8 @@ Of the steps inside:
 - Building the tree, sorting by galaxy, stripping, searching for a core and judging clumps only
   reorder the stars, so none is lost or repeated.
 - Each potential that stripping's shortcut finds counts every other star once, as a pull does.
+- A census centers each remnant on a star that stripping left in it, and on its nucleus if that's
+  one of them.
 - In each round of a census, a survivor's tree has its own pulling stars and no others. A star
   outside that tree feels each of them exactly once, alone or as part of one cube.
 
@@ -327,9 +326,9 @@ REVIEWS.md has inputs that these tests miss, on which a core is lost or a nucleu
 - **That a census follows its five rules.** The proofs would allow every galaxy to be reported as
   dissolved. Fates, holders and energies are compared with a plain version (tests/model.tests), on
   drawn encounters of up to six galaxies at an opening angle of 0, and on a chain of 150 rounds.
-- **That a survivor holds its nucleus unless that has escaped, and that nuclei don't change which
-  galaxies have dissolved.** Drawn encounters have nuclei that stay, come back, change hands and go
-  free. They're compared with the plain version, and checked by direct sums.
+- **That a survivor holds the star at its center, and that nuclei don't change which galaxies have
+  dissolved.** Drawn encounters have nuclei that stay, come back, change hands and go free. They're
+  compared with the plain version, and checked by direct sums.
 - **That a held star is held by its holder's other stars alone, and that no survivor's pulling stars
   would hold a free one.** Both are checked by direct sums, to within the tree's error, at opening
   angles up to 0.7.

@@ -143,9 +143,9 @@ export fn find_bound(
 // scratch space, as they are for `accelerate`. So are `holders`, which takes a number for each
 // star, and `profiles`, which takes one for each galaxy.
 //
-// `nuclei` is empty, or has a number for each galaxy: the index of one of its own stars, which is
-// then its center, or `no_star` to center it on its remnant's deepest. A survivor holds its
-// nucleus, unless that has escaped.
+// `nuclei` is empty, or has a number for each galaxy: the index of one of its own stars, or
+// `no_star`. A galaxy is centered on its nucleus if that's in its remnant, and otherwise on its
+// remnant's deepest star.
 export fn take_census(
   stars: Stars,
   homes: Homes,
@@ -177,9 +177,9 @@ export fn take_census(
   claim if succeeds { are_fates(fates, memberships[..stars.count], stars, homes) }
 
   // A nucleus that isn't one of its galaxy's stars is refused. A survivor's center is where one of
-  // its own stars is, and that's its nucleus if it has one.
+  // its own stars is.
   claim if succeeds { are_nuclei(nuclei, homes, stars.count, fates.size) }
-  claim if succeeds { are_centers(fates, stars, homes, nuclei) }
+  claim if succeeds { are_centers(fates, stars, homes) }
 
   count = stars.count
   if memberships.size < count { fail :bad_layout }
@@ -222,7 +222,6 @@ export fn take_census(
   proof has_each_once(stars, bodies[..count])
   capture.capture_all(
     stars,
-    homes,
     narrowed,
     edit holders[..count],
     edit profiles[..surviving],
@@ -250,7 +249,6 @@ export fn take_census(
     surviving,
     stars,
     homes,
-    nuclei,
   )
 }
 

@@ -2,15 +2,11 @@
 //
 // The bodies are kept in three runs: the pulling stars, those that were captured too far out to
 // pull, and the loose ones. `holders` has the rank of each star's holder, or `no_galaxy`.
-//
-// A survivor's nucleus is loose if it was stripped. That survivor has the first claim on it, but
-// has to capture it, since nothing else shows that it hasn't escaped.
 
 import ./body { Body, have_distinct_stars, partition }
 import ./energy { kinetic_energy }
 import ./fate { no_galaxy }
 import ./forest { Forest, Verdict, are_planted, is_on_its_side, plant }
-import ./galaxies { Homes }
 import ./group { Pull }
 import ./places { Places, lanes }
 import ./problem { Problem }
@@ -72,7 +68,6 @@ pub fn hold_remnants(survivors: [Profile], bound: [Body], edit holders: [i32]) {
 // Goes on until a round captures nothing. Each body's energy is then left in its pull's potential.
 pub fn capture_all(
   stars: Stars,
-  homes: Homes,
   settings: Settings,
   edit holders: [i32],
   edit survivors: [Profile],
@@ -82,8 +77,6 @@ pub fn capture_all(
 ) fails Problem {
   proved require stars.has_all(bodies) and pulls.size == bodies.size and holders.size == stars.count
   proved require have_distinct_stars(bodies) and are_ranks(holders, survivors.size)
-  proved require homes.covers(stars.count)
-  proved require every survivor in survivors { 0 <= survivor.fate.center_star < stars.count }
   claim if succeeds {
     is_permutation(bodies, old bodies)
       and are_same_galaxies(survivors, old survivors)
@@ -101,14 +94,11 @@ pub fn capture_all(
     invariant are_held(bodies[..held], holders)
     decreases bodies.size - held
 
-    others = set_nuclei_aside(edit bodies[held..], homes, holders, survivors)
-
     // This tree only brings neighbors together, so that they can walk as groups.
-    _ = tree.build(edit bodies[held..held + others], edit cubes, settings.opening_angle)
+    _ = tree.build(edit bodies[held..], edit cubes, settings.opening_angle)
     plant(stars, settings, holders, edit survivors, edit bodies[..pulling], edit cubes)
     forest = Forest { survivors, bodies: bodies[..pulling], cubes, settings }
-    loose = bodies[held..]
-    if not run_round(forest, stars, homes, loose, others, edit pulls[held..], edit holders) {
+    if not judge_loose(forest, stars, bodies[held..], edit pulls[held..], edit holders) {
       weigh_pulling(forest, stars, edit pulls[..pulling])
       weigh_far(forest, stars, holders, bodies[pulling..held], edit pulls[pulling..held])
       return finish_held(bodies[..held], edit pulls[..held])
@@ -137,87 +127,6 @@ fn gather_pulling(edit captured: [Body], holders: [i32], survivors: [Profile]) -
     captor = survivors[holders[body.star]].fate
     body.position.is_within(pulling_radii * captor.radius, captor.center)
   })
-}
-
-// Moves the survivors' nuclei behind the other loose bodies, and returns how many those others are.
-fn set_nuclei_aside(edit loose: [Body], homes: Homes, holders: [i32], survivors: [Profile]) -> Int {
-  proved require every body in loose { homes.has(body.star) }
-  proved require every survivor in survivors { 0 <= survivor.fate.center_star < holders.size }
-  claim 0 <= result <= loose.size and is_permutation(loose, old loose)
-
-  // There are seldom any, and looking up each body's home would miss the cache.
-  if survivors.all(each => holders[each.fate.center_star] != no_galaxy) { return loose.size }
-
-  partition(edit loose, 0, loose.size, body => centered_on(body.star, homes, survivors) is none)
-}
-
-// The rank of the survivor whose center is this star.
-inline fn centered_on(star: Int, homes: Homes, survivors: [Profile]) -> Int? {
-  rank = survivors.partition_point(each => each.number < homes.at(star))
-  if rank < survivors.size and survivors[rank].fate.center_star == star { rank } else { none }
-}
-
-// Returns whether it captured any of the bodies. The nuclei come after this many others.
-fn run_round(
-  forest: Forest,
-  stars: Stars,
-  homes: Homes,
-  loose: [Body],
-  others: Int,
-  edit pulls: [Pull],
-  edit holders: [i32],
-) -> Bool fails Problem {
-  proved require stars.has_all(loose) and pulls.size == loose.size and holders.size == stars.count
-  proved require have_distinct_stars(loose) and are_ranks(holders, forest.survivors.size)
-  proved require are_planted(forest.survivors, forest.bodies, forest.cubes)
-  proved require homes.covers(stars.count) and 0 <= others <= loose.size
-  claim are_ranks(holders, forest.survivors.size) and differ_only_in(loose, holders, old holders)
-  claim if succeeds {
-    if result {
-      loose.any(body => holders[body.star] != no_galaxy)
-    } else {
-      are_weighed(loose, pulls, holders, forest.survivors.size)
-    }
-  }
-
-  claim never (fails :out_of_scratch)
-
-  has_recaptured = recapture_nuclei(forest, stars, homes, loose[others..], edit holders)
-  has_captured = judge_loose(forest, stars, loose[..others], edit pulls[..others], edit holders)
-
-  // A survivor may yet grow enough to hold its nucleus, so no other gets that while any is growing.
-  has_recaptured
-    or has_captured
-    or judge_loose(forest, stars, loose[others..], edit pulls[others..], edit holders)
-}
-
-// Has each survivor capture its nucleus, if it holds it at all. Returns whether any did.
-fn recapture_nuclei(
-  forest: Forest,
-  stars: Stars,
-  homes: Homes,
-  loose: [Body],
-  edit holders: [i32],
-) -> Bool fails Problem {
-  proved require stars.has_all(loose) and homes.covers(stars.count) and holders.size == stars.count
-  proved require are_ranks(holders, forest.survivors.size)
-  proved require are_planted(forest.survivors, forest.bodies, forest.cubes)
-  claim are_ranks(holders, forest.survivors.size) and differ_only_in(loose, holders, old holders)
-  claim if succeeds and result { loose.any(body => holders[body.star] != no_galaxy) }
-  claim never (fails :out_of_scratch)
-
-  var has_captured = false
-  for at, body in loose {
-    rank = centered_on(body.star, homes, forest.survivors) else continue
-    survivor = forest.survivors[rank]
-    depth = forest.depths(survivor, Places.of(loose[at..at + 1], 0))[0]
-    energy = kinetic_energy(stars.velocities.at(body.star).minus(survivor.fate.velocity)) - depth
-    if not energy.is_finite() { fail :infinite_result(body.star) }
-
-    if energy <= 0.0 { (holders[body.star], has_captured) = (i32(rank), true) }
-  }
-
-  has_captured
 }
 
 // Gives each body to the survivor that holds it most tightly. Returns whether any was captured.

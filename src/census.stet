@@ -85,41 +85,35 @@ pub spec fn are_nuclei(nuclei: [Int], homes: Homes, star_count: Int, galaxy_coun
     })
 }
 
-// Each survivor is centered on one of its own stars, which is its nucleus if it has one.
-pub spec fn are_centers(fates: [Fate], stars: Stars, homes: Homes, nuclei: [Int]) -> Bool {
+// Each survivor is centered on one of its own stars.
+pub spec fn are_centers(fates: [Fate], stars: Stars, homes: Homes) -> Bool {
   every galaxy, fate in fates {
     if fate.status == survives {
-      is_center(fate.center_star, fate.center, galaxy, stars, homes, nuclei)
+      is_center(fate.center_star, fate.center, galaxy, stars, homes)
     } else {
       fate.center_star == no_star
     }
   }
 }
 
-spec fn is_center(
-  star: Int,
-  center: Vector,
-  galaxy: Int,
-  stars: Stars,
-  homes: Homes,
-  nuclei: [Int],
-) -> Bool {
-  nucleus = nuclei.get(galaxy) else no_star
+spec fn is_center(star: Int, center: Vector, galaxy: Int, stars: Stars, homes: Homes) -> Bool {
   0 <= star < stars.count
     and home_of(homes, star) == galaxy
-    and (nucleus == no_star or star == nucleus)
     and identical(center, stars.body_for(star).position)
 }
 
-pub spec fn are_centered(profiles: [Profile], stars: Stars, homes: Homes, nuclei: [Int]) -> Bool {
+pub spec fn are_centered(profiles: [Profile], stars: Stars, homes: Homes) -> Bool {
   every each in profiles {
-    is_center(each.fate.center_star, each.fate.center, each.number, stars, homes, nuclei)
+    is_center(each.fate.center_star, each.fate.center, each.number, stars, homes)
   }
 }
 
-// Each is centered on one of the stars that stripping has left.
-spec fn are_in_remnants(profiles: [Profile], bound: [Body]) -> Bool {
-  every each in profiles { has_star(bound, each.fate.center_star) }
+// Each is centered on one of the stars that stripping has left, and on its nucleus if that's one.
+spec fn are_in_remnants(profiles: [Profile], bound: [Body], nuclei: [Int]) -> Bool {
+  every each in profiles {
+    (star, nucleus) = (each.fate.center_star, nuclei.get(each.number) else no_star)
+    has_star(bound, star) and (star == nucleus or not has_star(bound, nucleus))
+  }
 }
 
 pub fn validate_nuclei(nuclei: [Int], homes: Homes, star_count: Int, galaxy_count: Size)
@@ -166,10 +160,10 @@ pub fn list_remnants(
       and are_listed(profiles[..result], profiles.size, bound.size)
       and have_distinct_numbers(profiles[..result])
       and are_new(profiles[..result])
-      and are_centered(profiles[..result], stars, homes, nuclei)
+      and are_centered(profiles[..result], stars, homes)
   }
 
-  claim if succeeds { are_in_remnants(profiles[..result], old bound) }
+  claim if succeeds { are_in_remnants(profiles[..result], old bound, nuclei) }
   claim if cubes.size >= 2 * bound.size { never (fails :out_of_scratch) }
 
   var first = 0, listed = 0
@@ -177,8 +171,12 @@ pub fn list_remnants(
     invariant 0 <= first <= bound.size and identical(bound[first..], (old bound)[first..])
     invariant if first < bound.size {
       next = home_of(homes, bound[first].star)
-      listed <= next and every profile in profiles[..listed] { profile.number < next }
+      listed <= next
+        and (every profile in profiles[..listed] { profile.number < next })
+        and every body in (old bound)[..first] { home_of(homes, body.star) < next }
     }
+
+    invariant are_in_remnants(profiles[..listed], old bound, nuclei)
 
     (home, end) = (homes.at(bound[first].star), first + galaxy_size(homes, bound[first..]))
     if bound[first..end].count(body => body.mass > 0.0) >= least_size {
@@ -191,6 +189,8 @@ pub fn list_remnants(
         edit pulls[first..end],
         edit cubes,
       )
+      prove has_star((old bound)[first..end], profile.fate.center_star)
+      prove are_in_remnants([profile], old bound, nuclei)
       profiles[listed] = Profile { ..profile, plot: Plot { first, end } }
       listed += 1
     }
@@ -302,7 +302,6 @@ pub proof fn agree(
   count: Int,
   stars: Stars,
   homes: Homes,
-  nuclei: [Int],
 ) {
   require 0 <= count <= profiles.size, memberships.size == ranks.size
 
@@ -310,9 +309,9 @@ pub proof fn agree(
 
   require are_ranks(ranks, count), have_merged(profiles[count..], survivors)
   require are_added_up(survivors, numbered(ranks, survivors), stars, homes)
-  require are_written(profiles, fates), are_centered(survivors, stars, homes, nuclei)
+  require are_written(profiles, fates), are_centered(survivors, stars, homes)
   require every star in 0..ranks.size { is_written(star, memberships, ranks, survivors) }
 
   claim are_memberships(memberships, fates) and are_fates(fates, memberships, stars, homes)
-  claim are_centers(fates, stars, homes, nuclei)
+  claim are_centers(fates, stars, homes)
 }

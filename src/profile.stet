@@ -1,7 +1,7 @@
 // Measures a remnant for the census: its center, its radius and its spread.
 
-import ./body { Body, rounding }
-import ./fate { Fate, Totals, no_star, survives }
+import ./body { Body, has_star, rounding }
+import ./fate { Fate, Totals, survives }
 import ./group { Pull }
 import ./problem { Problem }
 import ./remnant { Remnant }
@@ -52,7 +52,7 @@ pub spec fn are_same_galaxies(profiles: [Profile], others: [Profile]) -> Bool {
 }
 
 // Measures a remnant that has mass, and may reorder its bodies. It survives until it's found to
-// merge. `nucleus` is any star, even one that was stripped, or else `no_star`.
+// merge. It's centered on `nucleus` if that's one of its stars.
 pub fn Profile.of(
   number: Int,
   nucleus: Int,
@@ -63,13 +63,13 @@ pub fn Profile.of(
   edit cubes: [Cube],
 ) -> Profile fails Problem {
   proved require stars.has_all(bodies) and pulls.size == bodies.size and not bodies.is_empty()
-  proved require no_star <= nucleus < stars.count
   claim is_permutation(bodies, old bodies)
   claim if succeeds { result.number == number and result.is_new() }
   claim if succeeds {
     star = result.fate.center_star
     identical(result.fate.center, stars.body_for(star).position)
-      and if nucleus == no_star { bodies.any(body => body.star == star) } else { star == nucleus }
+      and has_star(bodies, star)
+      and (star == nucleus or not has_star(old bodies, nucleus))
   }
 
   claim if cubes.size >= 2 * bodies.size { never (fails :out_of_scratch) }
@@ -77,8 +77,8 @@ pub fn Profile.of(
   // This comes first, since it has to add them up in the order that stripping left.
   Remnant { mass, velocity, .. } = Remnant.of(stars, bodies)
 
-  central = if nucleus != no_star {
-    stars.body(nucleus)
+  central = if bodies.find_where(body => body.star == nucleus) is some(at) {
+    bodies[at]
   } else {
     used = tree.build(edit bodies, edit cubes, settings.opening_angle)
     walk_tree(bodies, edit pulls, cubes[..used], settings)

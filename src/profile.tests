@@ -1,4 +1,5 @@
 import random
+import ./fate { no_star }
 import ./samples { Star, bodies_of, jack, moved, packed, view }
 import ./vector { zero }
 

@@ -301,15 +301,6 @@ test "a stripped nucleus doesn't wait for its own galaxy to grow" {
   expect caller.has(7, 2, -0.35, settings) and caller.fates[2].held == totals(8, 7.0, 0.0)
 }
 
-test "a nucleus that has escaped is still the center, but it's free and doesn't pull" {
-  settings = each(exact, rough)
-  kicked = Star { position: along_y(10.0), velocity: along_y(2.0), mass: each(0.0, 0.5) }
-  caller = census_around([7], [jack(1.0) + [kicked]], settings)
-  expect caller.fates[0].is_around(7, along_y(10.0), 10.0499)
-  expect caller.fates[0].held == totals(7, 7.0, 0.0)
-  expect caller.has(7, no_galaxy, 1.3, settings) and caller.has(0, 0, -6.0, settings)
-}
-
 // Galaxy 0's star 7 is stripped. Galaxy 1 moves with it, and holds it with an energy of -1.7535.
 fn jack_and_rival(mass: F64) -> List<List<Star>> {
   [
@@ -318,7 +309,7 @@ fn jack_and_rival(mass: F64) -> List<List<Star>> {
   ]
 }
 
-test "a survivor gets back its stripped nucleus, though another holds it more tightly" {
+test "a stripped nucleus goes to the survivor that holds it most tightly, and not to its own" {
   settings = each(exact, rough)
 
   // The pair has left as a clump, but its first star is at rest.
@@ -331,23 +322,23 @@ test "a survivor gets back its stripped nucleus, though another holds it more ti
   expect census_of(galaxies, settings).has(7, 1, -0.7, settings)
 
   caller = census_around([7, no_star], galaxies, settings)
-  expect caller.has(7, 0, -0.007, settings) and caller.fates[0].held == totals(8, 7.001, 0.0)
+  expect caller.has(7, 1, -0.7, settings) and caller.fates[0] == holding(totals(7, 7.0, 0.0))
 }
 
-test "a stripped nucleus waits for its survivor to grow" {
+test "a stripped nucleus doesn't widen the five radii of its galaxy" {
   settings = each(exact, rough)
   galaxies = jack_and_rival(0.0) + [[Star { position: along_x(6.0), mass: 4.0 }]]
   expect census_of(galaxies, settings).has(7, 1, -1.7535, settings)
 
   caller = census_around([7, no_star, no_star], galaxies, settings)
-  expect caller.has(7, 0, -3.0002, settings) and caller.fates[0].held == totals(9, 11.0, 4.0)
+  expect caller.has(7, 1, -1.7535, settings) and caller.has(0, 0, -6.0, settings)
 }
 
 test "a nucleus that has escaped goes to another survivor that holds it, and pulls for that one" {
   settings = each(exact, rough)
   follower = tracer(Vector(7.0, 0.0, 0.25), along_y(4.0))
   caller = census_around([7, no_star, no_star], jack_and_rival(0.5) + [[follower]], settings)
-  expect caller.fates[0].center_star == 7 and caller.fates[0].held == totals(7, 7.0, 0.0)
+  expect caller.fates[0] == holding(totals(7, 7.0, 0.0))
   expect caller.has(7, 1, -1.7535, settings) and caller.fates[1].held == totals(9, 7.5, 0.5)
 }
 

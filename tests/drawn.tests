@@ -106,16 +106,11 @@ fn expect_sound(edit caller: Caller, settings: Settings, least_size: Int, error:
       and fate.held.mass == held.sum(star => stars[star].mass)
     if fate.status != survives { continue }
 
+    expect held.has(fate.center_star)
+
     pulling = held.filter(star => {
       (is_bound[star] and homes[star] == galaxy)
         or distance(stars[star].position, fate.center) <= 5.0 * fate.radius
-    })
-
-    // Its nucleus may leave it in the same round as another's comes, which then deepens it.
-    has_guest = fates.any(other => {
-      other.status == survives
-        and homes[other.center_star] != galaxy
-        and memberships[other.center_star].holder == galaxy
     })
 
     for star, membership in memberships {
@@ -125,8 +120,6 @@ fn expect_sound(edit caller: Caller, settings: Settings, least_size: Int, error:
         expect membership.energy <= 0.0 and kinetic <= depth * (1.0 + error)
       } else if membership.holder == no_galaxy {
         expect membership.energy > 0.0 and kinetic > depth * (1.0 - error)
-      } else if star == fate.center_star {
-        expect has_guest or kinetic > depth * (1.0 - error)
       }
     }
   }

@@ -95,7 +95,7 @@ fn measured(
 ) -> Galaxy {
   massive = members.filter(star => stars[star].mass > 0.0)
   deepest = massive.min_by(star => potential(star, members, stars, settings)) else panic("no mass")
-  center_star = if nucleus == -1 { deepest } else { nucleus }
+  center_star = if members.has(nucleus) { nucleus } else { deepest }
   center = stars[center_star].position
 
   var inside = 0.0, radius = 0.0
@@ -130,22 +130,14 @@ fn capture(
   stars: [Star],
   settings: Settings,
 ) -> Bool {
-  var captures = List<(Int, Int)>(), escaped_nuclei = List<(Int, Int)>()
+  var captures = List<(Int, Int)>()
   for star, holder in holders {
     if holder is not none { continue }
 
     energies = survivors.map(galaxy => energy_toward(galaxy, star, stars, settings))
     place = energies.find_min_by(energy => energy) else continue
-    if energies[place] > 0.0 { continue }
-
-    match survivors.find_where(galaxy => galaxy.center_star == star) {
-      none => captures.push((star, place))
-      some(own) if energies[own] <= 0.0 => captures.push((star, own))
-      some(_) => escaped_nuclei.push((star, place))
-    }
+    if energies[place] <= 0.0 { captures.push((star, place)) }
   }
-
-  if captures.is_empty() { captures = escaped_nuclei }
 
   for (star, place) in captures {
     holders[star] = place
