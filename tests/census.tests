@@ -346,6 +346,42 @@ test "numbers past the last galaxy's are ignored" {
   expect census_around([0, 9, 99], jack_and_pair(), exact).fates[0].center_star == 0
 }
 
+// Pairs of nuclei.
+
+// Stars 7 and 8 orbit each other, and the second has a galaxy of its own.
+fn jack_and_binary(x: F64 = 0.5, speed: F64 = 7.0, drift: F64 = 0.0) -> List<List<Star>> {
+  binary = [1.0, -1.0].map(sign => Star {
+    position: Vector(x, sign * 0.005, 0.0),
+    velocity: Vector(sign * speed, 0.0, drift),
+  })
+
+  [jack(1.0) + [binary[0]], [binary[1]]]
+}
+
+test "a survivor captures two nuclei that orbit each other inside it" {
+  settings = each(exact, rough)
+  (drift, energy) = each((0.0, -83.7442), (4.0, -75.7442))
+  caller = census_around([7, 8], jack_and_binary(drift: drift), settings)
+  expect caller.fates == [holding(totals(9, 9.0, 1.0)), Fate {}]
+  expect caller.has(7, 0, energy, settings) and caller.has(8, 0, energy, settings)
+  expect caller.has(0, 0, -9.9998, settings)
+}
+
+test "a pair is free if it's too fast, is parting, is too far out or isn't named" {
+  settings = each(exact, rough)
+  (nuclei, galaxies, energy) = each(
+    ([7, 8], jack_and_binary(drift: 5.0), 28.7558),
+    ([7, 8], jack_and_binary(speed: 15.0), 104.2558),
+    ([7, 8], jack_and_binary(x: 6.0), 23.3329),
+    ([7, no_star], jack_and_binary(), 16.2558),
+    ([no_star, no_star], jack_and_binary(), 16.2558),
+  )
+
+  caller = census_around(nuclei, galaxies, settings)
+  expect caller.fates == [holding(totals(7, 7.0, 0.0)), Fate {}]
+  expect caller.has(7, no_galaxy, energy, settings) and caller.has(8, no_galaxy, energy, settings)
+}
+
 // Failures.
 
 test "a loose star that meets a pulling one fails the call, and is named" {

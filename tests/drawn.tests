@@ -2,7 +2,7 @@
 
 import random
 import /src/fate { Fate, Totals, dissolved, merged, no_galaxy, no_star, survives }
-import /src/samples { Shape, Star, between, cloud, direction, moved, plummer, scatter }
+import /src/samples { Shape, Star, as_one, between, cloud, direction, moved, plummer, scatter }
 import /src/settings { Settings }
 import /src/vector { Vector, zero }
 import ./caller { Caller }
@@ -310,6 +310,30 @@ test "one galaxy under two numbers has merged, and holds nearly all of its stars
   (fate, other) = (caller.fates[host], caller.fates[1 - host])
   expect other.status == merged and other.merged_into == host
   expect fate.held.star_count >= 3980 and fate.center.length() <= 0.5 and 1.1 <= fate.radius <= 1.8
+}
+
+test "two galaxies that have merged hold both of their black holes" {
+  var rng = random.new(each(1, 2, 3))
+  sphere = plummer(4000, 1.0 / 4000.0, 1.0, edit rng)
+  center = as_one(sphere)
+  holes = [1.0, -1.0].map(sign => Star {
+    position: Vector(sign * 0.00025, 0.0, 0.0),
+    velocity: Vector(0.0, sign * F64(10.0).sqrt(), 0.0),
+    mass: 0.01,
+  })
+
+  stars = moved(sphere, zero.minus(center.position), zero.minus(center.velocity)) + holes
+  var caller = Caller(stars, List.filled_by(4002, star => i32(star % 2)), 2)
+  caller.nuclei = [4000, 4001]
+  caller.take_census(
+    Settings { gravitational_constant: 1.0, softening: 1e-4, opening_angle: 0.5 },
+    32,
+  )
+
+  host = caller.fates.find_where(fate => fate.status == survives) else panic("no survivor")
+  expect caller.fates[1 - host].status == merged and caller.fates[1 - host].merged_into == host
+  expect caller.memberships[4000..].all(each => each.holder == host)
+  expect caller.memberships[..4000].count(each => each.holder == host) >= 3980
 }
 
 test "a passing clump can't haul itself in" {
