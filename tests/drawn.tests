@@ -122,6 +122,26 @@ fn expect_sound(edit caller: Caller, settings: Settings, least_size: Int, error:
         expect membership.energy > 0.0 and kinetic > depth * (1.0 - error)
       }
     }
+
+    // Any two free nuclei nearby are either passing through or flying apart.
+    free = caller.nuclei.filter(star => {
+      star != no_star
+        and memberships[star].holder == no_galaxy
+        and stars[star].mass > 0.0
+        and distance(stars[star].position, fate.center) <= 5.0 * fate.radius
+    })
+
+    for at, first in free {
+      for second in free[..at] {
+        drift = distance(as_one([stars[first], stars[second]]).velocity, fate.velocity)
+        expect [first, second].any(star => {
+          depth = -potential(star, pulling, stars, settings) * (1.0 - error)
+          grip = -potential(star, [first, second], stars, settings)
+          drift.powi(2) / 2.0 > depth
+            or distance(stars[star].velocity, fate.velocity).powi(2) / 2.0 > depth + grip
+        })
+      }
+    }
   }
 }
 
@@ -231,6 +251,41 @@ test "a center is a star of its remnant, and a nucleus that isn't in one moves n
   unnamed.take_census(settings)
   expect unnamed.fates.map(fate => Fate { ..fate, held: Totals {} })
     == named.fates.map(fate => Fate { ..fate, held: Totals {} })
+}
+
+// Adds knots of two to four heavy stars, which are as likely to hold each other as not. Most are
+// nuclei, either of the galaxies that are there or of their own.
+fn with_black_holes(before: Caller, edit rng: random.Rng) -> Caller {
+  var stars = copy before.stars, homes = copy before.homes
+  var nuclei = List.filled(before.fates.size, no_star)
+  for _ in 0..1 + rng.below(5) {
+    (host, gap) = (before.stars[rng.below(before.stars.size)], between(1e-3, 0.03, edit rng))
+    mass = between(0.01, 0.3, edit rng)
+    knot = cloud(2 + rng.below(3), mass, gap, 0.7 * (mass / gap).sqrt(), edit rng).map(star => {
+      Star { ..star, mass: if rng.chance(0.1) { 0.0 } else { mass * (0.5 + rng.float()) } }
+    })
+
+    middle = as_one(knot[..2] + [Star { position: zero, mass: 1e-9 }])
+    place = host.position.plus(direction(edit rng).times(between(0.1, 10.0, edit rng)))
+    drift = host.velocity.times(rng.float()).minus(middle.velocity)
+    for star in moved(knot, place, drift) {
+      home = if rng.chance(0.3) { rng.below(nuclei.size) } else { nuclei.size }
+      if home == nuclei.size { nuclei.push(no_star) }
+      if rng.chance(0.9) { nuclei[home] = stars.size }
+      stars.push(star)
+      homes.push(i32(home))
+    }
+  }
+
+  Caller { ..Caller(stars, homes, nuclei.size), nuclei }
+}
+
+test "no survivor would hold a free pair of nuclei, and each that's held is held" (seed: Int) {
+  var rng = random.new(seed)
+  var caller = with_black_holes(encounter(120, edit rng), edit rng)
+  opening_angle = 0.7 * rng.float()
+  settings = Settings { gravitational_constant: 1.0, softening: 1e-4, opening_angle }
+  expect_sound(edit caller, settings, 5, 1e-12 + opening_angle * opening_angle / 8.0)
 }
 
 test "naming the centers that a census found changes none of its answers" (seed: Int) {
