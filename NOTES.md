@@ -26,6 +26,7 @@
 13. Naming a nucleus never changes which galaxies have dissolved.
 14. A survivor's center is always a star of its own remnant. That's its nucleus, if I name one and
     it's in the remnant.
+15. Two nuclei in a tight orbit aren't reported as free, if a survivor would hold them as a pair.
 
 Rules 1 to 5 and rule 7 cover the census too. Its scratch space depends only on the numbers of stars
 and galaxies.
@@ -74,3 +75,5 @@ and galaxies.
 - Stars that meet with no softening fail a census only where stripping fails, or one of them pulls
   on the other. So two loose stars of different homes may share a position, if neither ever pulls.
 - Nuclei past the number of galaxies are ignored. They're checked after the stars and their homes.
+- All the pairs of nuclei that are captured at one time are judged by the same pulling stars. Two
+  that meet with no softening can be such a pair, and then they fail the census.

@@ -127,7 +127,7 @@ bytes for each star and 160 for each galaxy.
    remnant's.
 5. In each round, every loose star is captured by the survivor toward which its energy is lowest, if
    that's 0 or less. If it's within five radii of that center, it pulls from the next round on.
-   Rounds go on until one captures nothing.
+   Rounds go on until one captures nothing, not even a pair of nuclei, as below.
 
 "Within" includes the edge, and the lower number wins a tie between galaxies.
 
@@ -158,6 +158,22 @@ centers that one census found, name them in the next:
   `center_star` says so. The nucleus is loose, and its own galaxy has no first claim on it.
 - **The nucleus of a galaxy that has dissolved or merged is loose,** like its other stars. Naming
   one never changes which galaxies have dissolved.
+
+### Name both black holes of a pair
+
+Two black holes in a tight orbit are each too fast to be captured alone. **A pair has to be named
+to be held in this way,** with each as the nucleus of some galaxy. Their homes don't matter.
+
+When a round captures nothing, a survivor captures two loose nuclei together, if both have mass and
+each of them:
+
+- is within five radii of its center,
+- would have an energy of 0 or less toward it, if it moved at the pair's mass-weighted mean velocity,
+- and has an energy of 0 or less at its own velocity, once the other's potential is added.
+
+Both then pull, and the rounds go on. **Where several pairs or survivors qualify,** the loose nuclei
+are taken in order of x, and then of index. Each goes with the next one that's left with which it
+qualifies, to the lowest-numbered survivor that can capture them.
 
 ## Speed
 
@@ -329,6 +345,8 @@ REVIEWS.md has inputs that these tests miss, on which a core is lost or a nucleu
 - **That a survivor holds the star at its center, and that nuclei don't change which galaxies have
   dissolved.** Drawn encounters have nuclei that stay, come back, change hands and go free. They're
   compared with the plain version, and checked by direct sums.
+- **That a pair of nuclei is captured when it should be.** Drawn knots of two to four are compared
+  with the plain version, and direct sums check that no survivor would hold a pair that's free.
 - **That a held star is held by its holder's other stars alone, and that no survivor's pulling stars
   would hold a free one.** Both are checked by direct sums, to within the tree's error, at opening
   angles up to 0.7.

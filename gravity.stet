@@ -145,7 +145,7 @@ export fn find_bound(
 //
 // `nuclei` is empty, or has a number for each galaxy: the index of one of its own stars, or
 // `no_star`. A galaxy is centered on its nucleus if that's in its remnant, and otherwise on its
-// remnant's deepest star.
+// remnant's deepest star. Two loose nuclei that orbit each other may be captured together.
 export fn take_census(
   stars: Stars,
   homes: Homes,
@@ -222,6 +222,8 @@ export fn take_census(
   proof has_each_once(stars, bodies[..count])
   capture.capture_all(
     stars,
+    homes,
+    nuclei,
     narrowed,
     edit holders[..count],
     edit profiles[..surviving],

@@ -7,7 +7,9 @@ import ./body { Body, have_distinct_stars, partition }
 import ./energy { kinetic_energy }
 import ./fate { no_galaxy }
 import ./forest { Forest, Verdict, are_planted, is_on_its_side, plant }
+import ./galaxies { Homes }
 import ./group { Pull }
+import ./pairs { capture_pairs, line_up_nuclei }
 import ./places { Places, lanes }
 import ./problem { Problem }
 import ./profile { Plot, Profile, are_same_galaxies }
@@ -31,7 +33,7 @@ spec fn are_held(bodies: [Body], holders: [i32]) -> Bool {
 }
 
 // Only these bodies' stars may have changed hands.
-spec fn differ_only_in(bodies: [Body], holders: [i32], before: [i32]) -> Bool {
+pub spec fn differ_only_in(bodies: [Body], holders: [i32], before: [i32]) -> Bool {
   holders.size == before.size and every star, rank in holders {
     rank == before[star] or bodies.any(body => body.star == star)
   }
@@ -65,9 +67,12 @@ pub fn hold_remnants(survivors: [Profile], bound: [Body], edit holders: [i32]) {
   }
 }
 
-// Goes on until a round captures nothing. Each body's energy is then left in its pull's potential.
+// Goes on until a round captures nothing, not even a pair of nuclei. Each body's energy is then
+// left in its pull's potential.
 pub fn capture_all(
   stars: Stars,
+  homes: Homes,
+  nuclei: [Int],
   settings: Settings,
   edit holders: [i32],
   edit survivors: [Profile],
@@ -77,6 +82,7 @@ pub fn capture_all(
 ) fails Problem {
   proved require stars.has_all(bodies) and pulls.size == bodies.size and holders.size == stars.count
   proved require have_distinct_stars(bodies) and are_ranks(holders, survivors.size)
+  proved require homes.covers(stars.count)
   claim if succeeds {
     is_permutation(bodies, old bodies)
       and are_same_galaxies(survivors, old survivors)
@@ -97,8 +103,23 @@ pub fn capture_all(
     // This tree only brings neighbors together, so that they can walk as groups.
     _ = tree.build(edit bodies[held..], edit cubes, settings.opening_angle)
     plant(stars, settings, holders, edit survivors, edit bodies[..pulling], edit cubes)
+    has_captured = judge_loose(
+      Forest { survivors, bodies: bodies[..pulling], cubes, settings },
+      stars,
+      bodies[held..],
+      edit pulls[held..],
+      edit holders,
+    )
+
+    // Pairs are only tried if no star could be captured alone.
+    var end = held
+    if not has_captured {
+      end += line_up_nuclei(nuclei, homes, survivors.size, edit bodies[held..], edit pulls[held..])
+    }
+
     forest = Forest { survivors, bodies: bodies[..pulling], cubes, settings }
-    if not judge_loose(forest, stars, bodies[held..], edit pulls[held..], edit holders) {
+    if not (has_captured
+        or capture_pairs(forest, stars, bodies[held..end], pulls[held..end], edit holders)) {
       weigh_pulling(forest, stars, edit pulls[..pulling])
       weigh_far(forest, stars, holders, bodies[pulling..held], edit pulls[pulling..held])
       return finish_held(bodies[..held], edit pulls[..held])
@@ -124,9 +145,12 @@ fn gather_pulling(edit captured: [Body], holders: [i32], survivors: [Profile]) -
   claim 0 <= result <= captured.size and is_permutation(captured, old captured)
 
   partition(edit captured, 0, captured.size, body => {
-    captor = survivors[holders[body.star]].fate
-    body.position.is_within(pulling_radii * captor.radius, captor.center)
+    would_pull(body, survivors[holders[body.star]])
   })
+}
+
+pub inline fn would_pull(body: Body, captor: Profile) -> Bool {
+  body.position.is_within(pulling_radii * captor.fate.radius, captor.fate.center)
 }
 
 // Gives each body to the survivor that holds it most tightly. Returns whether any was captured.

@@ -382,6 +382,29 @@ test "a pair is free if it's too fast, is parting, is too far out or isn't named
   expect caller.has(7, no_galaxy, energy, settings) and caller.has(8, no_galaxy, energy, settings)
 }
 
+test "a pair pulls once it's captured, and the rounds go on" {
+  settings = each(exact, rough)
+  follower = tracer(along_y(4.0), along_x(2.0))
+  expect census_of(jack_and_binary() + [[follower]], settings).has(9, no_galaxy, 0.2465, settings)
+
+  caller = census_around([7, 8, no_star], jack_and_binary() + [[follower]], settings)
+  expect caller.has(9, 0, -0.2496, settings)
+}
+
+test "a pair needs both of its nuclei to have mass" {
+  var galaxies = jack_and_binary()
+  galaxies[0][7].mass = 0.0
+  caller = census_around([7, 8], galaxies, each(exact, rough))
+  expect caller.fates[0] == holding(totals(7, 7.0, 0.0))
+}
+
+test "the lower number captures a pair that two survivors could, however loosely" {
+  heavier = moved(jack(2.0), along_y(3.0), zero)
+  caller =
+    census_around([7, 8, no_star], jack_and_binary(speed: 9.0) + [heavier], each(exact, rough))
+  expect statuses(caller) == [survives, dissolved, survives] and holders(caller)[7..9] == [0, 0]
+}
+
 // Failures.
 
 test "a loose star that meets a pulling one fails the call, and is named" {
@@ -408,6 +431,17 @@ test "loose stars that meet fail the call only if one comes to pull" {
   expect caller.is_untouched()
 
   expect holders(census_of(jack_and_twins(6.0), exact)) == List.filled(9, 0)
+}
+
+test "two nuclei that meet fail the call only if they're captured" {
+  var galaxies = jack_and_binary(drift: 5.0)
+  galaxies[1][0].position = galaxies[0][7].position
+  expect holders(census_around([7, 8], galaxies, exact))[7..] == [no_galaxy, no_galaxy]
+
+  var caller = Caller { ..Caller.of(galaxies), nuclei: [7, 8] }
+  for edit star in caller.stars { star.velocity.z = 0.0 }
+  expect caller.take_census(each(exact, rough)) fails :infinite_result(_)
+  expect caller.is_untouched()
 }
 
 test "a cube is opened for a loose star that's among its stars, at any angle" {

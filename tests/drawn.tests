@@ -280,6 +280,23 @@ fn with_black_holes(before: Caller, edit rng: random.Rng) -> Caller {
   Caller { ..Caller(stars, homes, nuclei.size), nuclei }
 }
 
+fn drawn_black_holes(seed: Int) -> Model {
+  var rng = random.new(seed)
+  var caller = with_black_holes(encounter(90, edit rng), edit rng)
+  checked(edit caller, Settings { ..exact_settings(edit rng), softening: 1e-4 }, 5)
+}
+
+test "a census with pairs of nuclei is the plain model's" (seed: Int) {
+  _ = drawn_black_holes(seed)
+}
+
+test "the draws capture no pair, one pair and several" {
+  models = List.filled_by(100, seed => drawn_black_holes(seed))
+  for pairs in 0..=2 {
+    expect models.count(model => min(model.pairs, 2) == pairs) >= 5
+  }
+}
+
 test "no survivor would hold a free pair of nuclei, and each that's held is held" (seed: Int) {
   var rng = random.new(seed)
   var caller = with_black_holes(encounter(120, edit rng), edit rng)

@@ -2,15 +2,16 @@
 
 import /src/fate { Fate, Membership, Totals, merged, survives }
 import /src/remnant { Remnant }
-import /src/samples { Star }
+import /src/samples { Star, as_one }
 import /src/settings { Settings }
 import /src/vector { Vector }
 
 pub data Model {
   memberships: List<Membership>,
   fates: List<Fate>,
-  // How many rounds captured a star.
+  // How many rounds captured a star, and how many pairs they captured.
   rounds: Int,
+  pairs: Int,
 }
 
 data Galaxy {
@@ -55,7 +56,22 @@ pub fn Model.of(
   var holders: List<Int?> =
     everyone.map(star => survivors.find_where(each => each.pulling.has(star)))
   var rounds = 0
-  while capture(edit holders, edit survivors, stars, settings) { rounds += 1 }
+  var pairs = 0
+  loop {
+    var captures = lone_captures(holders, survivors, stars, settings)
+    if captures.is_empty() {
+      captures = paired_captures(nuclei, holders, survivors, stars, settings)
+      pairs += captures.size / 2
+    }
+
+    if captures.is_empty() { break }
+
+    rounds += 1
+    for (star, place) in captures {
+      holders[star] = place
+      if is_near(star, survivors[place], stars) { survivors[place].pulling.push(star) }
+    }
+  }
 
   for place, galaxy in survivors {
     held = everyone.filter(star => holders[star] == place)
@@ -82,7 +98,7 @@ pub fn Model.of(
     }
   })
 
-  Model { memberships, fates, rounds }
+  Model { memberships, fates, rounds, pairs }
 }
 
 fn measured(
@@ -123,13 +139,13 @@ fn are_matched(a: Galaxy, b: Galaxy) -> Bool {
   apart <= a.radius and apart <= b.radius and 2.0 * speed <= a.spread and 2.0 * speed <= b.spread
 }
 
-// One round. Returns whether it captured a star.
-fn capture(
-  edit holders: [Int?],
-  edit survivors: [Galaxy],
+// Each star that a round captures, and its captor's place.
+fn lone_captures(
+  holders: [Int?],
+  survivors: [Galaxy],
   stars: [Star],
   settings: Settings,
-) -> Bool {
+) -> List<(Int, Int)> {
   var captures = List<(Int, Int)>()
   for star, holder in holders {
     if holder is not none { continue }
@@ -139,14 +155,46 @@ fn capture(
     if energies[place] <= 0.0 { captures.push((star, place)) }
   }
 
-  for (star, place) in captures {
-    holders[star] = place
-    if distance(stars[star].position, survivors[place].center) <= 5.0 * survivors[place].radius {
-      survivors[place].pulling.push(star)
+  captures
+}
+
+fn paired_captures(
+  nuclei: [Int],
+  holders: [Int?],
+  survivors: [Galaxy],
+  stars: [Star],
+  settings: Settings,
+) -> List<(Int, Int)> {
+  loose = nuclei
+    .filter(star => star != -1 and holders[star] is none and stars[star].mass > 0.0)
+    .sorted_by(star => (stars[star].position.x, star))
+
+  var captures = List<(Int, Int)>()
+  for at, first in loose {
+    for second in loose[at + 1..] {
+      if captures.any(((star, _)) => star == first or star == second) { continue }
+
+      place = survivors.find_where(each => holds_pair(each, [first, second], stars, settings))
+        else continue
+      captures.extend([(first, place), (second, place)])
     }
   }
 
-  not captures.is_empty()
+  captures
+}
+
+fn holds_pair(galaxy: Galaxy, pair: [Int], stars: [Star], settings: Settings) -> Bool {
+  speed = distance(as_one(pair.map(star => stars[star])).velocity, galaxy.remnant.velocity)
+  pair.all(star => {
+    is_near(star, galaxy, stars)
+      and speed.powi(2) / 2.0 + potential(star, galaxy.pulling, stars, settings) <= 0.0
+      and energy_toward(galaxy, star, stars, settings) + potential(star, pair, stars, settings)
+        <= 0.0
+  })
+}
+
+fn is_near(star: Int, galaxy: Galaxy, stars: [Star]) -> Bool {
+  distance(stars[star].position, galaxy.center) <= 5.0 * galaxy.radius
 }
 
 fn energy_toward(galaxy: Galaxy, star: Int, stars: [Star], settings: Settings) -> F64 {
