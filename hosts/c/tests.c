@@ -70,6 +70,16 @@ static void kick_a_nucleus(Universe *u) {
   u->stars[1] = (Star){.position = {-2, -0.3, 0}, .velocity = {0, 10, 0}, .mass = 1e-3, .home = 1};
 }
 
+// The same two become black holes, in a circular orbit near the middle.
+static void pair_the_nuclei(Universe *u) {
+  kick_a_nucleus(u);
+  u->settings.softening = 1e-4;
+  for (int i = 0; i < GALAXIES; i++) {
+    double side = 1 - 2 * i;
+    u->stars[i] = (Star){{-2 + side * 0.00025, -0.4, 0}, {0.22, side * sqrt(10), 0}, 0.01, i};
+  }
+}
+
 static void leave_whole(Universe *u) { (void)u; }
 
 static void *call_each(void *u) {
@@ -391,6 +401,52 @@ static void test_nuclei_among_a_million_stars(void) {
   universe_free(&u);
 }
 
+static void test_a_pair_of_nuclei_among_a_million_stars(void) {
+  Universe u = universe_new(1000000);
+  pair_the_nuclei(&u);
+
+  double start = seconds();
+  assert(take_census(&u).kind == gravity_NothingOrProblem_ok);
+  printf("the same, with a pair of them: take_census %.2f s\n", seconds() - start);
+
+  int host = u.fates.data[1].status == gravity_survives;
+  assert(u.fates.data[1 - host].merged_into == host && u.fates.data[host].center_star >= GALAXIES);
+  assert(u.memberships.data[0].holder == host && u.memberships.data[1].holder == host);
+  assert(u.fates.data[host].held.star_count > 999000);
+  universe_free(&u);
+}
+
+// Inside one galaxy are 100,000 of one star each, in tight pairs. Every other pair is passing through.
+static void test_many_pairs_of_nuclei(void) {
+  enum { LONE = 100000 };
+  static int64_t nuclei[1 + LONE] = {gravity_no_star};
+  Universe u = universe_new(2 * LONE);
+  merge_galaxies(&u);
+  u.settings.softening = 0;
+  u.nuclei = (gravity_IntSlice){nuclei, 1 + LONE};
+  free(u.profiles.data), free(u.fates.data);
+  u.profiles = (gravity_MutableProfileSlice)ARRAY(gravity_Profile, 1 + LONE);
+  u.fates = (gravity_MutableFateSlice)ARRAY(gravity_Fate, 1 + LONE);
+
+  gravity_Vector place;
+  for (int i = 0; i < LONE; i++) {
+    if (i % 2 == 0) place = around((gravity_Vector){-2, -0.4, 0}, 2 * drand48());
+    place.y += 1e-9;
+    u.stars[i] = (Star){place, {0.22, i % 4 < 2 ? 0 : 3, i % 2 ? 5 : -5}, 5e-8, 1 + i};
+    u.stars[LONE + i].mass *= 2, u.stars[LONE + i].home = 0;
+    nuclei[1 + i] = i;
+  }
+
+  double start = seconds();
+  assert(take_census(&u).kind == gravity_NothingOrProblem_ok);
+  printf("%d nuclei in pairs: take_census %.2f s\n", LONE, seconds() - start);
+
+  for (int i = 0; i < LONE; i++) {
+    assert(u.memberships.data[i].holder == (i % 4 < 2 ? 0 : gravity_no_galaxy));
+  }
+  universe_free(&u);
+}
+
 // Usage: tests [STARS]. That many stars go through the slowest test.
 int main(int argc, char **argv) {
   size_t count = argc > 1 ? strtoul(argv[1], NULL, 10) : 100000;
@@ -405,6 +461,7 @@ int main(int argc, char **argv) {
   test_threads_and_dirty_scratch_change_nothing(part_galaxies);
   test_threads_and_dirty_scratch_change_nothing(merge_galaxies);
   test_threads_and_dirty_scratch_change_nothing(kick_a_nucleus);
+  test_threads_and_dirty_scratch_change_nothing(pair_the_nuclei);
   test_bound_stars_hold_each_other();
   test_no_star_that_barely_escapes_is_bound(1e-4);
   test_no_star_that_barely_escapes_is_bound(0.05);
@@ -414,4 +471,6 @@ int main(int argc, char **argv) {
   test_a_million_stars_at_one_position();
   test_a_million_stars_in_two_merged_galaxies();
   test_nuclei_among_a_million_stars();
+  test_a_pair_of_nuclei_among_a_million_stars();
+  test_many_pairs_of_nuclei();
 }
