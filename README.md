@@ -239,8 +239,9 @@ that it holds, if it has over a quarter of the mass or clearly holds a dropped s
 most of the mass needs no search, since it's the galaxy.
 
 If the search ends with half of the mass or less, and lost stars drag the mean velocity, a whole
-galaxy may be hidden. So all the stars around the group are stripped, however they move, and then
-all those outside it. Either is reported if it has most of the mass.
+galaxy may be hidden. So all the stars around the group are stripped, however they move. If plain
+stripping left something like that group, so are all those outside it. Either is reported if it has
+most of the mass.
 
 - **Of clumps of like mass you get one,** which may not be the heaviest, and may change from one
   time step to the next. Clumps that aren't parting can count as one group.

@@ -112,6 +112,7 @@ pub fn find_core(
 
   // The search can't keep out a lost star that's in the middle, and it passes over the bound clumps
   // of a galaxy that's mostly whole. The main part of such a galaxy has over a quarter of the mass.
+  stripped_mass = mass_of(bodies[..held])
   held = search(stars, settings, held, edit bodies, edit pulls, edit cubes)
   may_lack_some = mass_of(bodies[..held]) > total / 4.0
     or holds_any(stars, settings, bodies[..held], cubes, bodies[held..])
@@ -123,8 +124,9 @@ pub fn find_core(
     return try_the_rest(stars, settings, held, mass, edit bodies, edit pulls, edit cubes)
   }
 
-  // A lighter one can do that to a galaxy that's mostly whole, if it's fast enough.
-  if mass <= total / 4.0 and Clump.of(stars, bodies[held..]).is_dragged(stars, settings, bodies) {
+  // A lighter one can do that to a galaxy that's mostly whole, if it's fast and stripping kept it.
+  if mass <= min(total / 4.0, 2.0 * stripped_mass)
+      and Clump.of(stars, bodies[held..]).is_dragged(stars, settings, bodies) {
     return try_the_rest(stars, settings, held, total / 2.0, edit bodies, edit pulls, edit cubes)
   }
 
