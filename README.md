@@ -145,15 +145,14 @@ bytes for each star and 160 for each galaxy.
 
 `nuclei` is empty, or has a number for each galaxy: the index of its nucleus, or −1 for none. A
 nucleus is any star whose home is that galaxy, and may be a tracer. Any other number is
-`bad_settings`, even for a galaxy that has dissolved, and too few are `bad_layout`. To keep the
-centers that one census found, name them in the next:
+`bad_settings`, even for a galaxy that has dissolved, and too few are `bad_layout`.
 
-```c
-  for (int galaxy = 0; galaxy < GALAXIES; galaxy++) {
-    if (indexes[galaxy] == gravity_no_star) indexes[galaxy] = fates[galaxy].center_star;
-  }
-```
-
+- **Only a star that stays in the middle, such as a black hole, makes a good nucleus.** If a galaxy
+  has none, give −1, and each census finds its center afresh.
+- **An ordinary star can hide a merger.** It orbits away from the middle, even if it was once the
+  deepest, and takes the center with it. The radius is then too wide, and two galaxies that have
+  merged can be reported as two survivors, which split the stars between them. So don't name one
+  census's `center_star` in a later one.
 - **A nucleus that was stripped isn't the center.** Its galaxy is centered as if it had none, and
   `center_star` says so. The nucleus is loose, and its own galaxy has no first claim on it.
 - **The nucleus of a galaxy that has dissolved or merged is loose,** like its other stars. Naming

@@ -145,7 +145,8 @@ export fn find_bound(
 //
 // `nuclei` is empty, or has a number for each galaxy: the index of one of its own stars, or
 // `no_star`. A galaxy is centered on its nucleus if that's in its remnant, and otherwise on its
-// remnant's deepest star. Two loose nuclei that orbit each other may be captured together.
+// remnant's deepest star. Two loose nuclei that orbit each other may be captured together. Only
+// name a star that stays in the middle, such as a black hole, since any other can hide a merger.
 export fn take_census(
   stars: Stars,
   homes: Homes,
