@@ -167,7 +167,8 @@ When a round captures nothing, a survivor captures two loose nuclei together, if
 each of them:
 
 - is within five radii of its center,
-- would have an energy of 0 or less toward it, if it moved at the pair's mass-weighted mean velocity,
+- would have an energy of 0 or less toward it, if it moved at the pair's mass-weighted mean
+  velocity,
 - and has an energy of 0 or less at its own velocity, once the other's potential is added.
 
 Both then pull, and the rounds go on. **Where several pairs or survivors qualify,** the loose nuclei
@@ -206,6 +207,8 @@ under a hundred stars takes up to 2 microseconds longer than it did.
   take 7 s. Looking for mergers compares every pair of survivors.
 - **A nucleus spares its galaxy one walk of the tree,** so those two merged galaxies take under 4 s.
   If off-center nuclei keep them from merging, they compete for loose stars, and take 20 to 25 s.
+- **Capturing a pair of nuclei costs one more round,** however many pairs there are: 50,000 in one
+  galaxy take under a second. Each loose nucleus is tried with those that are near it along x.
 
 ## When a clump has left
 
@@ -249,9 +252,9 @@ most of the mass.
   pairs of a core that has under a quarter of the mass.
 - **A fast, heavy star can still cost a galaxy a bound clump,** if it's passing through that clump,
   or if the clump is a wide pair and the galaxy is too cold to lose any other star to it.
-- **A fast clump with a fifth of a galaxy's mass or more can still mislead it,** mostly if that's a
-  thin ring, or is ruled by a binary. Of 120,000 drawn galaxies with escaping clumps, 16 lost over a
-  tenth of their stars.
+- **Heavy clumps that have left can still cost a galaxy its stars,** on rare inputs. Of 120,000
+  drawn galaxies with one to three, 16 lost over a tenth. Ten were ruled by a softened binary, and
+  most of the others were thin rings.
 
 ## What's proved
 
@@ -316,7 +319,7 @@ src/rules.stet says what a pull has to be, and src/proofs/ has most of the lemma
 
 ## What's only tested
 
-REVIEWS.md has inputs that these tests miss, on which a core is lost or a nucleus isn't held.
+REVIEWS.md has inputs that these tests miss, on which cold debris hides a core.
 
 - **That a larger remnant's stars hold each other,** with a softening above 0. That rests on the
   shortcut's bounds never being deeper than the walk, and on its margins for rounding.
@@ -355,6 +358,7 @@ REVIEWS.md has inputs that these tests miss, on which a core is lost or a nucleu
 - The tree, the pulls, each round of stripping and each guess at a core are compared with plain
   versions, most of which are in src/plain.tests, and have to match exactly.
 - test/hosts.sh runs the demo and hosts/c/tests.c, which has a million stars, a million at one
-  position, a core among a million, a census of a million with nuclei and without, and several
-  callers at once on small stacks. It also checks a tenth of the benchmark against the answers from
-  before the tuning. slow/tests.sh also gives a million stars in two galaxies one number.
+  position, a core among a million, a census of a million with nuclei and without, 50,000 pairs of
+  nuclei, and several callers at once on small stacks. It also checks a tenth of the benchmark
+  against the answers from before the tuning. slow/tests.sh also gives a million stars in two
+  galaxies one number.

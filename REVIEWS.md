@@ -1,5 +1,8 @@
 # Reviews
 
+Bugs 1, 3 and 4 are fixed, and their inputs are tests. So is the gap about an escaped nucleus, and
+README.md no longer has the loop that kept the centers. Bug 2 and the other gaps stand.
+
 ## 2027-01-09, at bd80263
 
 G is 1. A jack is as in TICKET.md. "The demo's core of K stars" is the even-numbered stars that

@@ -416,7 +416,7 @@ static void test_a_pair_of_nuclei_among_a_million_stars(void) {
   universe_free(&u);
 }
 
-// Inside one galaxy are 100,000 of one star each, in tight pairs. Every other pair is passing through.
+// Inside one galaxy are 100,000 of one star each, in tight pairs. Half of those are too fast.
 static void test_many_pairs_of_nuclei(void) {
   enum { LONE = 100000 };
   static int64_t nuclei[1 + LONE] = {gravity_no_star};
