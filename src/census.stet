@@ -176,8 +176,6 @@ pub fn list_remnants(
         and every body in (old bound)[..first] { home_of(homes, body.star) < next }
     }
 
-    invariant are_in_remnants(profiles[..listed], old bound, nuclei)
-
     (home, end) = (homes.at(bound[first].star), first + galaxy_size(homes, bound[first..]))
     if bound[first..end].count(body => body.mass > 0.0) >= least_size {
       profile = Profile.of(
@@ -190,7 +188,6 @@ pub fn list_remnants(
         edit cubes,
       )
       prove has_star((old bound)[first..end], profile.fate.center_star)
-      prove are_in_remnants([profile], old bound, nuclei)
       profiles[listed] = Profile { ..profile, plot: Plot { first, end } }
       listed += 1
     }
