@@ -3,7 +3,6 @@
 // The stars of a tight pair are each too fast to be captured alone, even if the pair is at rest.
 // This runs once a round has captured nothing, so each pull has its body's lowest energy.
 
-import arrays
 import sorted { sort_unstable }
 import ./body { Body }
 import ./capture { are_ranks, differ_only_in, would_pull }
@@ -133,8 +132,9 @@ fn Pair.captor(self, forest: Forest, stars: Stars) -> Int? {
   for rank, survivor in forest.survivors {
     if not (would_pull(first, survivor) and would_pull(second, survivor)) { continue }
 
-    drift = kinetic_energy(mean.minus(survivor.fate.velocity))
-    own = arrays.map(velocities, each => kinetic_energy(each.minus(survivor.fate.velocity)))
+    frame = survivor.fate.velocity
+    drift = kinetic_energy(mean.minus(frame))
+    own = [kinetic_energy(velocities[0].minus(frame)), kinetic_energy(velocities[1].minus(frame))]
 
     // The lowest energies bound the depths, which spares a walk for a pair that's passing through.
     if [0, 1].any(side => drift - own[side] + @lowest[side] > 0.0) { continue }
