@@ -718,6 +718,15 @@ test "an escaping pair isn't part of its galaxy, though its own stars are partin
   expect caller.remnants[0] == Remnant { star_count: 7, mass: 7.0 }
 }
 
+test "a wide pair that has left doesn't take a slow star beside it along" {
+  leaving = moved(pair(4.0), Vector(50.0, 0.0, 0.0), Vector(1.0, 0.0, 0.0))
+  slow = Star { position: Vector(55.0, 5.0, 5.0), velocity: Vector(-0.1, 0.0, 0.0), mass: 0.5 }
+  caller = one_galaxy(jack(1.0) + leaving.reversed() + [slow], each(0.0, 0.5))
+  expect caller.bound_stars() == first_stars(7) + [9]
+  expect caller.remnants[0].star_count == 8 and caller.remnants[0].mass == 7.5
+  expect caller.remnants[0].position.is_within(1e-4, Vector(3.6667, 0.3333, 0.3333))
+}
+
 // A sphere of mass 1. It may have a light clump that it holds, or nearly all its mass in one star.
 fn any_galaxy(edit rng: random.Rng) -> List<Star> {
   count = 100 + rng.below(200)

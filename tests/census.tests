@@ -1,4 +1,5 @@
 import /src/fate { Fate, Membership, Totals, dissolved, merged, no_galaxy, no_star, survives }
+import /src/remnant { Remnant }
 import /src/samples { Shape, Star, disk_and_clump, jack, moved, scatter }
 import /src/settings { Settings }
 import /src/vector { Vector, zero }
@@ -188,6 +189,22 @@ test "a far pair's stars are judged singly, however tightly they grip each other
   expect caller.has(7, 0, -0.007, settings) and caller.has(8, no_galaxy, 49.993, settings)
 }
 
+test "a star at rest leaves with its pair, and a census then captures it alone" {
+  settings = each(exact, rough)
+  pair = [
+    Star { position: Vector(1000.0, 0.0, 0.1), velocity: along_y(4.0) },
+    Star { position: Vector(1000.0, 0.0, -0.1) },
+  ]
+
+  var caller = Caller.of([jack(1.0) + pair])
+  (is_bound, remnants) = caller.find_bound(settings)
+  expect is_bound == List.filled(7, true) + [false, false]
+  expect remnants == [Remnant { star_count: 7, mass: 7.0 }]
+
+  caller.take_census(settings)
+  expect caller.has(8, 0, -0.007, settings) and caller.has(7, no_galaxy, 7.993, settings)
+}
+
 test "a rotating disk doesn't capture the clump that's leaving it" {
   caller =
     census_of([disk_and_clump()], Settings { ..softened, opening_angle: each(0.0, 0.5, 0.7) })
@@ -250,6 +267,23 @@ test "a merger goes by the nucleus, which is then loose" {
   expect statuses(far) == [survives, survives]
   expect holders(far) == far.homes.map(home => Int(home))
   expect far.fates[1].is_around(8, along_x(1.5), 1.4142) and far.fates[1].velocity == along_x(0.18)
+}
+
+fn census_around_a_heavy_nucleus(mass: F64, settings: Settings) -> Caller {
+  var heavy = jack(1.0)
+  heavy[0].mass = mass
+  census_around([0, no_star], [heavy, moved(jack(0.25), along_x(0.01), zero)], settings)
+}
+
+test "a center with half of the mass gives a radius of 0, which keeps a merger from showing" {
+  settings = each(exact, rough)
+  half = census_around_a_heavy_nucleus(6.0, settings)
+  expect statuses(half) == [survives, survives] and half.fates[0].radius == 0.0
+  expect holders(half) == List.filled(7, 0) + List.filled(7, 1)
+
+  less = census_around_a_heavy_nucleus(5.9, settings)
+  expect less.fates[0].radius == 1.0 and less.fates[1] == Fate { status: merged, merged_into: 0 }
+  expect less.fates[0].held.star_count == 14 and less.fates[0].held.mass.is_near(13.65, 5e-5)
 }
 
 test "the five radii go by the nucleus" {
@@ -403,6 +437,42 @@ test "the lower number captures a pair that two survivors could, however loosely
   caller =
     census_around([7, 8, no_star], jack_and_binary(speed: 9.0) + [heavier], each(exact, rough))
   expect statuses(caller) == [survives, dissolved, survives] and holders(caller)[7..9] == [0, 0]
+}
+
+// Stars 14, 15 and 16 are nuclei, and star 15 could be captured with either of the others. Galaxy 0
+// would hold it with `slow`, and galaxy 1 with `fast`.
+fn census_of_three_nuclei(is_fast_first: Bool, fast_x: F64, settings: Settings) -> Caller {
+  slow = Star { position: Vector(0.5, 0.01, 0.0), velocity: along_x(7.0) }
+  middle = Star { position: along_x(0.5), velocity: along_x(-7.0) }
+  fast = Star { position: Vector(fast_x, -0.01, 0.0), velocity: Vector(7.0, 0.0, 14.0) }
+  (first, last) = if is_fast_first { (fast, slow) } else { (slow, fast) }
+  rival = moved(jack(1.0), along_y(3.0), Vector(0.0, 0.0, 7.0))
+  census_around(
+    [no_star, no_star, 14, 15, 16],
+    [jack(1.0), rival, [first], [middle], [last]],
+    settings,
+  )
+}
+
+test "loose nuclei are paired in order of x, and then of index" {
+  settings = each(exact, rough)
+  (is_fast_first, fast_x, holder, energy) =
+    each((false, 0.5, 0, -183.7444), (true, 0.5, 1, -153.3136), (false, 0.499, 1, -152.8173))
+  caller = census_of_three_nuclei(is_fast_first, fast_x, settings)
+  expect statuses(caller)[..2] == [survives, survives]
+  expect holders(caller)[14..] == [holder, holder, holder]
+  expect caller.has(15, holder, energy, settings)
+}
+
+test "a pair is captured only if both of its nuclei are within five radii" {
+  settings = each(exact, rough)
+  (shift, holder, inner_energy, outer_energy) =
+    each((0.0, 0, -76.9039, -76.9011), (0.005, no_galaxy, 23.0975, 23.1003))
+  inner = Star { position: along_x(4.99 + shift), velocity: along_y(7.0) }
+  outer = Star { position: along_x(5.0 + shift), velocity: along_y(-7.0) }
+  caller = census_around([7, 8], [jack(1.0) + [inner], [outer]], settings)
+  expect caller.has(7, holder, inner_energy, settings)
+  expect caller.has(8, holder, outer_energy, settings)
 }
 
 // Failures.

@@ -142,6 +142,44 @@ static void test_a_bad_star_is_named(void) {
   universe_free(&u);
 }
 
+static bool has_message(uint8_t kind, const char *expected) {
+  gravity_Problem problem = {.kind = kind};
+  gravity_Str message = gravity_Problem_message(&problem);
+  return message.size == strlen(expected) && memcmp(message.data, expected, message.size) == 0;
+}
+
+static void test_each_failure_has_its_own_message(void) {
+  assert(has_message(gravity_Problem_bad_settings, "a setting is outside its range"));
+  assert(has_message(gravity_Problem_bad_layout,
+                     "the count or a stride is negative, or an array is too short"));
+  assert(has_message(gravity_Problem_bad_star,
+                     "a star has a negative mass, or a number that isn't finite"));
+  assert(has_message(gravity_Problem_unknown_galaxy,
+                     "a star's home galaxy isn't an index into the remnants"));
+  assert(has_message(gravity_Problem_out_of_scratch, "the scratch space ran out"));
+  assert(has_message(gravity_Problem_infinite_result,
+                     "two stars meet with no softening, or a result is too large for a double"));
+}
+
+static void test_a_thin_disk(double opening_angle, double max_mean_error) {
+  enum { STARS = 100000, SPACING = 500 };
+  Universe u = universe_new(STARS);
+  u.settings.opening_angle = opening_angle;
+  for (int i = 0; i < STARS; i++) {
+    double radius = sqrt((i + 0.5) / STARS), angle = 2.4 * i;
+    u.stars[i] = (Star){.position = {radius * cos(angle), radius * sin(angle), 0}, .mass = 1e-5};
+  }
+
+  assert(accelerate(&u).kind == gravity_EnergyOrProblem_ok);
+  double mean_error = 0;
+  for (int i = SPACING / 2; i < STARS; i += SPACING) {
+    mean_error += error_of(&u, i) / (STARS / SPACING);
+  }
+  printf("a thin disk at an opening angle of %g: mean error %.1e\n", opening_angle, mean_error);
+  assert(mean_error < max_mean_error);
+  universe_free(&u);
+}
+
 static void test_running_out_of_cubes(bool is_pile) {
   Universe u = galaxies(5000), before = galaxies(5000);
   call_each(&u);
@@ -454,6 +492,10 @@ int main(int argc, char **argv) {
   test_two_galaxies_under_one_number(count, 2);
   test_an_array_for_each_field();
   test_a_bad_star_is_named();
+  test_each_failure_has_its_own_message();
+  test_a_thin_disk(0.3, 0.006);
+  test_a_thin_disk(0.5, 0.015);
+  test_a_thin_disk(0.7, 0.03);
   test_running_out_of_cubes(false);
   test_running_out_of_cubes(true);
   test_threads_and_dirty_scratch_change_nothing(leave_whole);
