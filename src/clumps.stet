@@ -5,8 +5,9 @@
 
 import parallel
 import ./body { Body }
+import ./center { Center }
 import ./energy { kinetic_energy }
-import ./guess { Guess, is_sampled }
+import ./guess { is_sampled }
 import ./lost { clear_share }
 import ./settings { Settings }
 import ./shells { Crowd, Sum, edge_of, shell_count }
@@ -36,7 +37,7 @@ const min_part_size = 1024
 
 // The stars of a galaxy that hold each other, and the others. `center` and `spread` are those of
 // the first.
-pub data Galaxy { held: Crowd, dropped: Crowd, center: Guess, spread: F64 }
+pub data Galaxy { held: Crowd, dropped: Crowd, center: Center, spread: F64 }
 
 pub spec fn Galaxy.is_of(self, stars: Stars) -> Bool {
   stars.has_all(@held.bodies) and stars.has_all(@dropped.bodies)

@@ -4,9 +4,10 @@
 // mean, it strips the core. So it's then tried on just the stars around each of a few guesses.
 
 import ./body { Body, partition }
+import ./center { Center }
 import ./energy { kinetic_energy }
 import ./group { Pull }
-import ./guess { Guess, guess_core }
+import ./guess { guess_core }
 import ./lost { holds_any }
 import ./problem { Problem }
 import ./remnant { are_bound, strip }
@@ -32,11 +33,11 @@ const misleading_drag = 0.1
 // Two or more stars that hold each other, or nothing if its mass is 0. Scratch space has no room
 // for a list of them.
 data Clump {
-  center: Guess = Guess {},
+  center: Center = Center {},
   // Twice its stars' mean distance from the center, which takes in most of its mass.
   radius: F64 = 0.0,
   // The guess that led to it, or none if stripping the whole galaxy did.
-  source: Guess? = none,
+  source: Center? = none,
 }
 
 fn Clump.of(stars: Stars, bodies: [Body]) -> Clump {
@@ -44,7 +45,7 @@ fn Clump.of(stars: Stars, bodies: [Body]) -> Clump {
 
   if bodies.size < 2 { return Clump {} }
 
-  center = Guess.of(stars, bodies)
+  center = Center.of(stars, bodies)
   mean_distance = bodies.sum(body => {
     body.mass / center.mass * body.position.minus(center.position).length()
   })
@@ -56,7 +57,7 @@ fn Clump.of(stars: Stars, bodies: [Body]) -> Clump {
 fn Clump.is_dragged(self, stars: Stars, settings: Settings, bodies: [Body]) -> Bool {
   proved require stars.has_all(bodies)
 
-  drag = kinetic_energy(Guess.of(stars, bodies).velocity.minus(@center.velocity))
+  drag = kinetic_energy(Center.of(stars, bodies).velocity.minus(@center.velocity))
   drag * @radius > misleading_drag * settings.gravitational_constant * @center.mass
 }
 
@@ -73,7 +74,7 @@ fn Clump.widened(self, stars: Stars, bodies: [Body]) -> Clump {
     near.momentum = near.momentum.plus(stars.velocities.at(body.star).times(body.mass))
   }
 
-  Clump { center: Guess { ..@center, velocity: near.velocity(), mass: near.mass }, radius }
+  Clump { center: Center { ..@center, velocity: near.velocity(), mass: near.mass }, radius }
 }
 
 // Moves the heaviest group that's found to hold itself to the front, and returns its size.
@@ -237,7 +238,7 @@ fn Clump.try_guess(
   edit self,
   stars: Stars,
   settings: Settings,
-  guess: Guess,
+  guess: Center,
   edit bodies: [Body],
   edit pulls: [Pull],
   edit cubes: [Cube],
@@ -270,7 +271,7 @@ fn drop_strays(
   claim is_permutation(bodies, old bodies)
   claim if cubes.size >= 2 * bodies.size { never (fails :out_of_scratch) }
 
-  strip_around(stars, settings, Guess.of(stars, bodies), edit bodies, edit pulls, edit cubes)
+  strip_around(stars, settings, Center.of(stars, bodies), edit bodies, edit pulls, edit cubes)
 }
 
 // Strips just the bodies that the guess might hold, and any others within `radius` of it. Returns
@@ -278,7 +279,7 @@ fn drop_strays(
 fn strip_around(
   stars: Stars,
   settings: Settings,
-  guess: Guess,
+  guess: Center,
   edit bodies: [Body],
   edit pulls: [Pull],
   edit cubes: [Cube],
@@ -293,7 +294,7 @@ fn strip_around(
   claim is_permutation(bodies, old bodies)
   claim if cubes.size >= 2 * bodies.size { never (fails :out_of_scratch) }
 
-  generous = Guess { ..guess, mass: mass_allowance * guess.mass }
+  generous = Center { ..guess, mass: mass_allowance * guess.mass }
   near = partition(edit bodies, 0, bodies.size, body => {
     generous.would_hold(stars, settings, body)
       or body.position.minus(guess.position).length() < radius

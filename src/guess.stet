@@ -2,32 +2,14 @@
 
 import random
 import ./body { Body, partition }
+import ./center { Center }
 import ./group { Pull }
 import ./hosts { best_host, samples_per_mass, weight_of }
 import ./problem { Problem }
-import ./remnant { Remnant }
 import ./settings { Settings }
 import ./stars { Stars }
 import ./tree { Cube, is_tree, no_cube }
-import ./vector { Vector, zero }
-
-// What a core may be like.
-pub data Guess { position: Vector = zero, velocity: Vector = zero, mass: F64 = 0.0 }
-
-pub fn Guess.of(stars: Stars, bodies: [Body]) -> Guess {
-  proved require stars.has_all(bodies)
-
-  Remnant { position, velocity, mass, .. } = Remnant.of(stars, bodies)
-  Guess { position, velocity, mass }
-}
-
-// Whether the body would be held, if all of the mass were at the center.
-pub inline fn Guess.would_hold(self, stars: Stars, settings: Settings, body: Body) -> Bool {
-  offset = body.position.minus(@position)
-  distance = (offset.length_squared() + settings.softening * settings.softening).sqrt()
-  kinetic = stars.velocities.at(body.star).minus(@velocity).length_squared() / 2.0
-  kinetic * distance <= settings.gravitational_constant * @mass
-}
+import ./vector { zero }
 
 // Finds the star that would hold the most of its neighbors' mass, if it had this mass itself.
 //
@@ -40,7 +22,7 @@ pub fn guess_core(
   edit bodies: [Body],
   edit pulls: [Pull],
   edit cubes: [Cube],
-) -> Guess fails Problem {
+) -> Center fails Problem {
   proved require stars.has_all(bodies) and pulls.size == bodies.size
   claim is_permutation(bodies, old bodies)
   claim if cubes.size >= 2 * bodies.size { never (fails :out_of_scratch) }
@@ -53,7 +35,7 @@ pub fn guess_core(
   used = tree.build(edit bodies[..count], edit cubes, angle)
 
   best = best_host(stars, settings, mass, bodies[..count], edit pulls[..count], cubes[..used])
-    else return Guess {}
+    else return Center {}
   companions(stars, settings, mass, best, bodies[..count], cubes[..used])
 }
 
@@ -72,11 +54,11 @@ fn companions(
   host: Int,
   sample: [Body],
   cubes: [Cube],
-) -> Guess {
+) -> Center {
   proved require stars.has_all(sample) and is_tree(cubes, sample.size) and 0 <= host < sample.size
 
   (position, velocity) = (sample[host].position, stars.velocities.at(sample[host].star))
-  probe = Guess { position, velocity, mass: host_mass }
+  probe = Center { position, velocity, mass: host_mass }
   var mass = 0.0, momentum = zero, at = 0
   loop {
     decreases (sample.size - cubes[at].first, cubes.size - at)
@@ -100,5 +82,5 @@ fn companions(
     if at == no_cube { break }
   }
 
-  Guess { position, velocity: velocity.plus(momentum.divided_by(mass)), mass }
+  Center { position, velocity: velocity.plus(momentum.divided_by(mass)), mass }
 }

@@ -1,8 +1,9 @@
 import ./samples { Shape, Star, bodies_of, cloud, moved, packed, plummer, scatter, view }
+import ./vector { Vector }
 
 const unsoftened = Settings { gravitational_constant: 1.0, softening: 0.0, opening_angle: 0.5 }
 
-fn guess_among(stars: [Star], mass: F64) -> Guess {
+fn guess_among(stars: [Star], mass: F64) -> Center {
   numbers = packed(stars)
   var bodies = bodies_of(stars)
   var pulls = List.filled(stars.size, Pull { acceleration: zero, potential: F64.nan() })
@@ -24,7 +25,7 @@ test "a guess lands in the core, and not on a denser clump or a heavier star" {
 }
 
 test "tracers give no guess" {
-  expect guess_among(List.filled(each(0, 20), Star { position: zero, mass: 0.0 }), 1.0) == Guess {}
+  expect guess_among(List.filled(each(0, 20), Star { position: zero, mass: 0.0 }), 1.0) == Center {}
 }
 
 test "the best host is the one that's found by scoring each in turn" (

@@ -2,9 +2,9 @@
 // stars that were only dropped because lost ones dragged the mean velocity.
 
 import ./body { Body }
+import ./center { Center }
 import ./clumps { Galaxy }
 import ./group { Pull }
-import ./guess { Guess }
 import ./problem { Problem }
 import ./remnant { are_bound, strip }
 import ./settings { Settings }
@@ -64,7 +64,7 @@ pub fn settle(
 }
 
 // Scratch space has the held bodies and their tree, and then the dropped ones and theirs.
-data Layout { held: Int, held_cubes: Int, all_cubes: Int, center: Guess }
+data Layout { held: Int, held_cubes: Int, all_cubes: Int, center: Center }
 
 spec fn Layout.fits(self, count: Int, cubes: [Cube]) -> Bool {
   0 < @held <= count
@@ -89,7 +89,7 @@ fn lay_out(
 
   held_cubes = tree.size_of(cubes, held)
   others = tree.build(edit bodies[held..], edit cubes[held_cubes..], settings.opening_angle)
-  center = Guess.of(stars, bodies[..held])
+  center = Center.of(stars, bodies[..held])
   sum_momenta(stars, center.velocity, bodies[..held], edit pulls[..held])
   sum_momenta(stars, center.velocity, bodies[held..], edit pulls[held..])
   Layout { held, held_cubes, all_cubes: held_cubes + others, center }
