@@ -23,6 +23,8 @@ pub spec fn have_same_stars(bodies: [Body], others: [Body]) -> Bool {
 
 pub spec fn have_distinct_stars(bodies: [Body]) -> Bool { bodies.all_distinct(body => body.star) }
 
+pub fn mass_of(bodies: [Body]) -> F64 { bodies.sum(body => body.mass) }
+
 // Where some bodies are, and what they weigh. `low` and `high` are the corners of their box.
 pub data Extent {
   low: Vector,
