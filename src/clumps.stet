@@ -7,19 +7,13 @@ import parallel
 import ./body { Body }
 import ./center { Center }
 import ./energy { kinetic_energy }
+import ./flight { Flight, depth_to_escape, keep_together, move_together, widest_together }
 import ./guess { is_sampled }
 import ./lost { clear_share }
 import ./settings { Settings }
 import ./shells { Crowd, Sum, edge_of, shell_count }
 import ./stars { Stars }
 import ./vector { Vector }
-
-// A clump is leaving if it moves at over this many times its escape speed.
-const leaving_pace = 1.2
-
-// Half of the rest's mass is within 1.1 times a far clump's distance. So taking them as one mass
-// overstates their potential by at most this factor.
-const max_overstatement = 2.2
 
 // A star goes with a clump whose potential there is this many times the rest's, however it moves.
 const tight_grip = 10.0
@@ -157,108 +151,99 @@ fn Surroundings.leaving_clump(self, settings: Settings) -> Clump? {
     rest = rest.plus(@held[end])
     if @held[end - 1].mass + @dropped[end - 1].mass == 0.0 or rest.mass == 0.0 { continue }
 
-    // Stripping may have taken a far clump's faster stars, and the others would then seem slow
-    // enough. Inside a galaxy, the dropped stars are its own debris.
-    (held, radius) = (Sum.of(@held[..end]), edge_of(end - 1, @radius))
-    is_apart = held.mass <= rest.mass and 2.0 * radius < rest.position().length()
-    var shells = copy @held
-    if is_apart and move_together(held, Sum.of(@dropped[..end])) {
-      for k in 0..end { shells[k] = shells[k].plus(@dropped[k]) }
+    ball = @ball(end, rest)
+    if not ball.is_clump(settings) { continue }
+
+    match ball.course(settings) {
+      :leaves_with_star => return ball.as_clump()
+      :leaves_without_star | :held_far_out => return none
+      :held_inside | :cut_off => continue
     }
-
-    ball = Sum.of(shells[..end])
-    if not (is_clump(ball, rest, settings) and keep_together(shells[..end])) { continue }
-
-    host = Sum { ..rest, depth: depth_to_escape(ball, rest, settings) }
-    if is_leaving(ball, host) {
-      if is_cut_off(ball, shells[end - 1], shells[end], host) { continue }
-      if stays_behind(ball, rest) { return none }
-
-      // A cube is in the shell of its center of mass, so its stars may be up to twice as far out.
-      is_alone = @held[end].mass == 0.0
-      return Clump { radius: if is_alone { 2.0 * radius } else { radius }, mass: held.mass }
-    }
-
-    // A far clump that's held keeps its parts, though their orbits in it may make them faster.
-    if is_apart { return none }
   }
 
   none
 }
 
-// A clump pulls on its star harder than the rest do. It's also much nearer, or their potential at
-// the star wouldn't stand for the one that the clump feels.
-fn is_clump(ball: Sum, rest: Sum, settings: Settings) -> Bool {
-  ball.depth > rest.depth
-    and 2.0 * ball.position().length() * rest.depth < settings.gravitational_constant * rest.mass
+// The stars of shells[..end], which are tried as one mass. `rest` is the held stars beyond them.
+data Ball {
+  shells: [Sum; shell_count],
+  end: BallSize,
+  radius: F64,
+  sum: Sum,
+  // How much of its mass is in held stars.
+  held_mass: F64,
+  rest: Sum,
+  // Whether it's the lighter, and is well clear of the rest's center.
+  is_apart: Bool,
 }
 
-// The rest count as one mass if that holds a clump better, except in their midst.
-fn depth_to_escape(clump: Sum, rest: Sum, settings: Settings) -> F64 {
-  distance = clump.position().minus(rest.position()).length()
-  as_one_mass = settings.gravitational_constant * rest.mass / distance
-  if rest.depth < as_one_mass <= max_overstatement * rest.depth { as_one_mass } else { rest.depth }
-}
+type BallSize = Int where 2 <= it < shell_count
 
-// Half of a binary or an arc of a ring is fast, but isn't leaving. What it was cut from is then in
-// the `next` shell, on the same side as the ball's `last`, and together they're too slow.
-fn is_cut_off(ball: Sum, last: Sum, next: Sum, rest: Sum) -> Bool {
-  whole = ball.plus(rest)
+fn Surroundings.ball(self, end: BallSize, rest: Sum) -> Ball {
+  (held, radius) = (Sum.of(@held[..end]), edge_of(end - 1, @radius))
+  is_apart = held.mass <= rest.mass and 2.0 * radius < rest.position().length()
 
-  // This is the test of `is_leaving`, as it's seen from the center of mass of them all.
-  kinetic = kinetic_energy(ball.plus(next).velocity().minus(whole.velocity()))
-  last.position().dot(next.position()) > 0.0
-    and kinetic <= leaving_pace * leaving_pace * rest.depth * (rest.mass / whole.mass)
-}
-
-// The galaxy's own stars may be in a clump's way.
-fn stays_behind(clump: Sum, rest: Sum) -> Bool {
-  kinetic_energy(rest.velocity()) < clear_share * rest.depth
-    and clump.depth < tight_grip * rest.depth
-}
-
-// How many shells the widest ball has that keeps together.
-fn widest_together(shells: [Sum; shell_count]) -> Int {
-  claim 0 < result <= shell_count
-
-  for end in reverse 2..=shell_count {
-    if shells[end - 1].mass > 0.0 and keep_together(shells[..end]) { return end }
+  // Stripping may have taken a far clump's faster stars, and the others would then seem slow
+  // enough. Inside a galaxy, the dropped stars are its own debris.
+  var shells = copy @held
+  if is_apart and move_together(held, Sum.of(@dropped[..end])) {
+    for k in 0..end { shells[k] = shells[k].plus(@dropped[k]) }
   }
 
-  1
+  sum = Sum.of(shells[..end])
+  Ball { shells, end, radius, sum, held_mass: held.mass, rest, is_apart }
 }
 
-// Whether no inner part is parting from the shells around it.
-fn keep_together(shells: [Sum]) -> Bool {
-  for cut in 1..max(1, shells.size) {
-    if shells[cut].mass > 0.0 and are_parting(Sum.of(shells[..cut]), Sum.of(shells[cut..])) {
-      return false
-    }
+// A clump pulls on its star harder than the rest do, and keeps together. It's also much nearer, or
+// their potential at the star wouldn't stand for the one that the clump feels.
+fn Ball.is_clump(self, settings: Settings) -> Bool {
+  @sum.depth > @rest.depth
+    and 2.0 * @sum.position().length() * @rest.depth < settings.gravitational_constant * @rest.mass
+    and keep_together(@shells[..@end])
+}
+
+// What a clump is doing.
+type Course =
+  | leaves_with_star
+  // The star is one of the galaxy's own, and is only in the clump's way.
+  | leaves_without_star
+  // It keeps its parts, though their orbits in it may make them faster.
+  | held_far_out
+  // It's among the rest, and a smaller clump in it may still be leaving.
+  | held_inside
+  // It's half of a binary or an arc of a ring, which is fast but isn't leaving. A part of it may
+  // be.
+  | cut_off
+
+fn Ball.course(self, settings: Settings) -> Course {
+  depth = depth_to_escape(@sum, @rest, settings)
+  if not Flight.between(@sum, @rest, depth).is_leaving() {
+    if @is_apart { :held_far_out } else { :held_inside }
+  } else if @is_cut_off(depth) {
+    :cut_off
+  } else if @leaves_star_behind() {
+    :leaves_without_star
+  } else {
+    :leaves_with_star
   }
-
-  true
 }
 
-// Whether the lighter is leaving, as it's seen from their center of mass. Slower parts have to be
-// judged as one clump, since each could hide the other's escape from the galaxy.
-fn are_parting(inner: Sum, outer: Sum) -> Bool {
-  margin = (inner.mass + outer.mass) / max(inner.mass, outer.mass)
-  is_leaving(inner, Sum { ..outer, depth: margin * outer.depth })
+// Whether what it was cut from is in the next shell, on the same side as its own last, and together
+// they're too slow to leave from this depth.
+fn Ball.is_cut_off(self, depth: F64) -> Bool {
+  (last, next) = (@shells[@end - 1], @shells[@end])
+  together = Flight.from_center(@sum.plus(next).velocity(), @sum, @rest, depth)
+  last.position().dot(next.position()) > 0.0 and together.is_finite() and not together.is_leaving()
 }
 
-// Whether they're below their escape speed, at the distance of the farther. Stars that are only
-// passing through a clump would drag its mean velocity.
-fn move_together(held: Sum, dropped: Sum) -> Bool {
-  if held.mass == 0.0 or dropped.mass == 0.0 { return false }
-
-  // If the star is the only one that's held, there's just the one distance.
-  nearness = if held.depth == 0.0 { F64.infinity() } else { held.depth / held.mass }
-  depth = (held.mass + dropped.mass) * min(nearness, dropped.depth / dropped.mass)
-  kinetic_energy(held.velocity().minus(dropped.velocity())) < depth
+// Whether the rest clearly hold the star, and the clump doesn't grip it tightly.
+fn Ball.leaves_star_behind(self) -> Bool {
+  kinetic_energy(@rest.velocity()) < clear_share * @rest.depth
+    and @sum.depth < tight_grip * @rest.depth
 }
 
-// Each falls toward the other, so their escape speed depends on both masses.
-fn is_leaving(inner: Sum, outer: Sum) -> Bool {
-  kinetic = kinetic_energy(inner.velocity().minus(outer.velocity()))
-  kinetic > leaving_pace * leaving_pace * outer.depth * (1.0 + inner.mass / outer.mass)
+fn Ball.as_clump(self) -> Clump {
+  // A cube is in the shell of its center of mass, so its stars may be up to twice as far out.
+  is_alone = @shells[@end].mass == 0.0
+  Clump { radius: if is_alone { 2.0 * @radius } else { @radius }, mass: @held_mass }
 }
