@@ -12,10 +12,10 @@ import ./src/census { are_centers, are_fates, are_memberships, are_nuclei }
 import ./src/energy { Energy }
 import ./src/fate { Fate, Membership }
 import ./src/galaxies { Homes, are_marked, are_remnants }
-import ./src/group { Pull }
 import ./src/mergers
 import ./src/problem { Problem }
 import ./src/profile { Profile }
+import ./src/pull { Pull }
 import ./src/remnant { Remnant }
 import ./src/rules { are_answers }
 import ./src/settings { Settings }

@@ -6,9 +6,9 @@
 import parallel
 import ./body { Body, have_distinct_stars, have_same_stars, max_bodies }
 import ./energy { Energy, kinetic_energy }
-import ./group { Pull }
 import ./problem { Problem }
 import ./places { lanes }
+import ./pull { Pull }
 import ./rules { are_answers, is_pull_on }
 import ./settings { Settings }
 import ./stars { Stars, stars_per_task }

@@ -8,11 +8,11 @@ import ./energy { kinetic_energy }
 import ./fate { no_galaxy }
 import ./forest { Forest, Verdict, are_planted, is_on_its_side, plant }
 import ./galaxies { Homes }
-import ./group { Pull }
 import ./pairs { capture_pairs, line_up_nuclei }
 import ./places { Places, lanes }
 import ./problem { Problem }
 import ./profile { Plot, Profile, are_same_galaxies }
+import ./pull { Pull }
 import ./settings { Settings }
 import ./stars { Stars }
 import ./tree { Cube }
@@ -48,7 +48,7 @@ pub spec fn are_weighed(
 ) -> Bool {
   pulls.size == bodies.size and every at, body in bodies {
     0 <= body.star < holders.size
-      and is_on_its_side(pulls[at].potential, holders[body.star], survivor_count)
+      and is_on_its_side(pulls[at].energy(), holders[body.star], survivor_count)
   }
 }
 
@@ -68,7 +68,7 @@ pub fn hold_remnants(survivors: [Profile], bound: [Body], edit holders: [i32]) {
 }
 
 // Goes on until a round captures nothing, not even a pair of nuclei. Each body's energy is then
-// left in its pull's potential.
+// left in its pull.
 pub fn capture_all(
   stars: Stars,
   homes: Homes,
@@ -213,7 +213,7 @@ fn packed(verdict: Verdict) -> Pull {
 }
 
 fn unpacked(pull: Pull) -> Verdict {
-  Verdict { captor: pull.acceleration.x.to_int_clamped(no_galaxy, 1 << 31), energy: pull.potential }
+  Verdict { captor: pull.acceleration.x.to_int_clamped(no_galaxy, 1 << 31), energy: pull.energy() }
 }
 
 // Finds each pulling star's energy toward its holder.
@@ -229,7 +229,8 @@ fn weigh_pulling(forest: Forest, stars: Stars, edit pulls: [Pull]) fails Problem
     for at, body in bodies {
       stars.prefetch_velocity(bodies, at)
       velocity = stars.velocities.at(body.star).minus(survivor.fate.velocity)
-      pulls[first + at].potential += kinetic_energy(velocity)
+      edit pull = pulls[first + at]
+      pull.set_energy(pull.potential + kinetic_energy(velocity))
     }
   }
 }
@@ -262,7 +263,7 @@ fn weigh_group(forest: Forest, stars: Stars, holders: [i32], far: [Body], edit p
     }
 
     velocity = stars.velocities.at(body.star).minus(holder.fate.velocity)
-    pulls[lane].potential = kinetic_energy(velocity) - depths[lane]
+    pulls[lane].set_energy(kinetic_energy(velocity) - depths[lane])
   }
 }
 
@@ -271,14 +272,14 @@ fn weigh_group(forest: Forest, stars: Stars, holders: [i32], far: [Body], edit p
 fn finish_held(held: [Body], edit pulls: [Pull]) fails Problem {
   proved require pulls.size == held.size
   claim if succeeds {
-    every pull in pulls { pull.potential.is_finite() and pull.potential <= 0.0 }
+    every pull in pulls { pull.energy().is_finite() and pull.energy() <= 0.0 }
   }
 
   claim never (fails :out_of_scratch)
 
   for at, body in held {
-    energy = pulls[at].potential
+    energy = pulls[at].energy()
     if not energy.is_finite() { fail :infinite_result(body.star) }
-    if energy > 0.0 { pulls[at].potential = 0.0 }
+    if energy > 0.0 { pulls[at].set_energy(0.0) }
   }
 }

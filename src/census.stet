@@ -5,10 +5,10 @@ import ./capture { are_ranks, are_weighed }
 import ./fate { Fate, Membership, Totals, no_galaxy, no_star, survives }
 import ./forest { is_on_its_side }
 import ./galaxies { Homes, are_sorted, galaxy_size, home_of }
-import ./group { Pull }
 import ./mergers { have_merged }
 import ./problem { Problem }
 import ./profile { Plot, Profile, are_listed, are_new, have_distinct_numbers }
+import ./pull { Pull }
 import ./settings { Settings }
 import ./stars { Stars }
 import ./tree { Cube }
@@ -285,7 +285,7 @@ pub fn write_memberships(
     rank = holders[body.star]
     memberships[body.star] = Membership {
       holder: if rank == no_galaxy { no_galaxy } else { survivors[rank].number },
-      energy: pulls[at].potential,
+      energy: pulls[at].energy(),
     }
   }
 }

@@ -8,10 +8,10 @@
 // 4. If that core may only be a clump that has left, the other stars are tried as its rival.
 
 import ./body { Body, mass_of }
-import ./group { Pull }
 import ./lost { holds_any }
 import ./portion { Portion, is_most, most_share }
 import ./problem { Problem }
+import ./pull { Pull }
 import ./region { Region }
 import ./remnant { are_bound, strip }
 import ./search { search }

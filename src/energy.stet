@@ -1,4 +1,4 @@
-import ./group { Pull }
+import ./pull { Pull }
 import ./vector { Vector }
 
 // A star's energy per unit of its mass, or the whole system's energy.

@@ -4,8 +4,8 @@ part proofs/galaxies
 
 import ./body { Body, have_distinct_stars, have_same_stars, max_bodies, stars_of }
 import ./core { find_core }
-import ./group { Pull }
 import ./problem { Problem }
+import ./pull { Pull }
 import ./remnant { Remnant, are_bound, remnant_of }
 import ./settings { Settings }
 import ./stars { Stars, Strided, are_restored, are_still_known, stars_per_task }

@@ -5,20 +5,10 @@ import masks { clear_first_set_bit, first_set_bit }
 import ./batch { Batch, Source, block_size, passes_over }
 import ./body { Body }
 import ./places { Gaps, Places, Row, lanes }
+import ./pull { Pull }
 import ./rules { added, each_alone, with_mass, with_newton }
-import ./vector { Vector }
 
 const no_lane = -1
-
-// Scratch space for what all the other stars do to one.
-pub data Pull { acceleration: Vector, potential: F64 }
-
-pub fn Pull.times(self, factor: F64) -> Pull {
-  Pull { acceleration: @acceleration.times(factor), potential: @potential * factor }
-}
-
-// Two bodies that meet with no softening show up in the acceleration, and not in the potential.
-pub fn Pull.is_finite(self) -> Bool { @acceleration.is_finite() and @potential.is_finite() }
 
 // A pull for each member of a group, without the factor G.
 pub data Sums { acceleration: Places = Places {}, potential: Row = [0.0; lanes] }

@@ -3,9 +3,9 @@
 import random
 import ./body { Body, partition }
 import ./center { Center }
-import ./group { Pull }
 import ./hosts { best_host, samples_per_mass, weight_of }
 import ./problem { Problem }
+import ./pull { Pull }
 import ./settings { Settings }
 import ./stars { Stars }
 import ./tree { Cube, is_tree, no_cube }

@@ -4,8 +4,8 @@
 import masks { bitmask_x16 }
 import parallel
 import ./body { Body }
-import ./group { Pull }
 import ./places { Places, Row, lanes, square_plus }
+import ./pull { Pull }
 import ./settings { Settings }
 import ./stars { Stars, stars_per_task }
 import ./tree { Cube, is_linked, no_cube }
@@ -43,7 +43,7 @@ pub fn best_host(
   pulls.parallel_chunks(stars_per_task, (first, edit chunk) => {
     for at in 0..chunk.size {
       stars.prefetch_velocity(sample, first + at)
-      chunk[at].acceleration = stars.velocities.at(sample[first + at].star)
+      chunk[at].set_velocity(stars.velocities.at(sample[first + at].star))
     }
   })
 
@@ -73,18 +73,18 @@ fn best_among(
   settings: Settings,
   host_mass: F64,
   sample: [Body],
-  velocities: [Pull],
+  pulls: [Pull],
   cubes: [Cube],
   first: Size,
   end: Size,
 ) -> Host {
-  require end <= sample.size, velocities.size == sample.size
+  require end <= sample.size, pulls.size == sample.size
   proved require is_linked(cubes, sample.size)
   claim 0 <= result.at < sample.size
 
   var best = Host {}
   for start in first..end by lanes {
-    found = scores(settings, host_mass, sample, velocities, cubes, start)
+    found = scores(settings, host_mass, sample, pulls, cubes, start)
     for lane in 0..min(lanes, end - start) {
       if found[lane] > best.score { best = Host { at: start + lane, score: found[lane] } }
     }
@@ -99,17 +99,17 @@ simd fn scores(
   settings: Settings,
   host_mass: F64,
   sample: [Body],
-  velocities: [Pull],
+  pulls: [Pull],
   cubes: [Cube],
   first: Size,
 ) -> Row {
-  require first < sample.size, velocities.size == sample.size
+  require first < sample.size, pulls.size == sample.size
   proved require is_linked(cubes, sample.size)
 
   var place = Places.of(sample, first), motion = Places {}, hosts = [0; lanes]
   for k in 0..lanes {
     hosts[k] = min(first + k, sample.size - 1)
-    motion.set(k, velocities[hosts[k]].acceleration)
+    motion.set(k, pulls[hosts[k]].velocity())
   }
 
   grip = settings.gravitational_constant * host_mass
@@ -130,7 +130,7 @@ simd fn scores(
     at = cube.next
     if cube.child == no_cube {
       for other in cube.first..cube.end {
-        (position, velocity) = (sample[other].position, velocities[other].acceleration)
+        (position, velocity) = (sample[other].position, pulls[other].velocity())
         var heat = [0.0; lanes]
         for k in 0..lanes { heat[k] = square_plus(velocity.minus(motion.at(k)), 0.0) }
         if bitmask_x16(k => not heat[k] > hottest) == 0 { continue }

@@ -10,15 +10,15 @@ import ./energy { kinetic_energy }
 import ./fate { no_galaxy }
 import ./forest { Forest, are_planted, is_on_its_side }
 import ./galaxies { Homes }
-import ./group { Pull }
 import ./lost { depth_of }
 import ./places { Places }
+import ./pull { Pull }
 import ./settings { Settings }
 import ./stars { Stars }
 import ./vector { Vector }
 
 spec fn are_free(pulls: [Pull], survivor_count: Int) -> Bool {
-  every pull in pulls { is_on_its_side(pull.potential, no_galaxy, survivor_count) }
+  every pull in pulls { is_on_its_side(pull.energy(), no_galaxy, survivor_count) }
 }
 
 // Moves the nuclei that have mass to the front, in the order of x and then of their stars, and
@@ -43,16 +43,14 @@ pub fn line_up_nuclei(
     if body.mass == 0.0 or nuclei.get(homes.at(body.star)) != body.star { continue }
 
     // The pull is given its body's key, so that both sorts agree.
-    pulls[at].acceleration = Vector(body.position.x, F64(body.star), 0.0)
+    pulls[at].set_sort_key(body)
     loose.swap(count, at)
     pulls.swap(count, at)
     count += 1
   }
 
   sort_unstable(edit loose[..count], (a, b) => (a.position.x, a.star) < (b.position.x, b.star))
-  sort_unstable(edit pulls[..count], (a, b) => {
-    (a.acceleration.x, a.acceleration.y) < (b.acceleration.x, b.acceleration.y)
-  })
+  sort_unstable(edit pulls[..count], (a, b) => a.sort_key() < b.sort_key())
 
   count
 }
@@ -85,9 +83,9 @@ pub fn capture_pairs(
       // From here on, even the heaviest would be too far away to make up the energy.
       second = loose[next]
       gap = Vector(second.position.x - first.position.x, 0.0, 0.0)
-      if pulls[at].potential > grip_of(heaviest.mass, gap, forest.settings) { break }
+      if pulls[at].energy() > grip_of(heaviest.mass, gap, forest.settings) { break }
 
-      pair = Pair { bodies: [first, second], lowest: [pulls[at].potential, pulls[next].potential] }
+      pair = Pair { bodies: [first, second], lowest: [pulls[at].energy(), pulls[next].energy()] }
       if pair.may_hold_itself(forest.settings)
           and holders[second.star] == no_galaxy
           and pair.captor(forest, stars) is some(rank) {

@@ -1,7 +1,7 @@
 // The library without its tuning. The fast code has to give the same answers, to the last bit.
 
 import ./body { Body }
-import ./group { Pull }
+import ./pull { Pull }
 import ./settings { Settings }
 import ./tree { Cube, PointMass, no_cube }
 import ./vector { Vector, zero }

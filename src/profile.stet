@@ -2,8 +2,8 @@
 
 import ./body { Body, has_star, rounding }
 import ./fate { Fate, Totals, survives }
-import ./group { Pull }
 import ./problem { Problem }
+import ./pull { Pull }
 import ./remnant { Remnant }
 import ./settings { Settings }
 import ./stars { Stars }

@@ -2,8 +2,8 @@
 
 import ./body { Body, Extent, center_of_mass, max_bodies, total_mass }
 import ./energy { Energy }
-import ./group { Pull }
 import ./problem { Problem }
+import ./pull { Pull }
 import ./rules { is_pull_on }
 import ./settings { Settings }
 import ./shortcut { try_round }

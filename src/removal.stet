@@ -4,7 +4,7 @@
 // Each pass of `drop_worst` would move every body, and this leaves them just as those passes would.
 
 import ./body { Body, have_same_stars, max_bodies, stars_of }
-import ./group { Pull }
+import ./pull { Pull }
 import ./stars { Stars, are_restored, are_still_known }
 import ./vector { Vector }
 

@@ -5,8 +5,8 @@ part proofs/rules
 import ./batch { Source }
 import ./body { Body, max_bodies }
 import ./energy { Energy }
-import ./group { Pull }
 import ./places { refined, rough_inverse_sqrt, square_plus }
+import ./pull { Pull }
 import ./settings { Settings }
 import ./stars { Stars }
 import ./tree { Order, stands_for }

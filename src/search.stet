@@ -6,10 +6,10 @@
 
 import ./body { Body, mass_of, partition }
 import ./center { Center }
-import ./group { Pull }
 import ./guess { guess_core }
 import ./portion { is_most }
 import ./problem { Problem }
+import ./pull { Pull }
 import ./region { Region }
 import ./remnant { are_bound, strip }
 import ./settings { Settings }

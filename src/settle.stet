@@ -4,8 +4,9 @@
 import ./body { Body }
 import ./center { Center }
 import ./clumps { Galaxy }
-import ./group { Pull }
+import ./mark { Mark, member, outsider }
 import ./problem { Problem }
+import ./pull { Pull }
 import ./remnant { are_bound, strip }
 import ./settings { Settings }
 import ./shells { Crowd, sum_momenta }
@@ -48,11 +49,11 @@ pub fn settle(
     layout = lay_out(stars, settings, held, edit bodies, edit pulls, edit cubes)
     var kept = held
     if layout.mark_leavers(stars, settings, bodies, edit pulls, cubes) {
-      kept = keep_unmarked(edit bodies[..held], pulls[..held])
+      kept = keep_members(edit bodies[..held], pulls[..held])
       should_take_back = true
     } else if should_take_back and tries > 0 and held > held_before {
       layout.mark(stars, settings, held, bodies.size, bodies, edit pulls, cubes)
-      kept += keep_unmarked(edit bodies[held..], pulls[held..])
+      kept += keep_members(edit bodies[held..], pulls[held..])
       (tries, held_before) = (tries - 1, held)
     }
 
@@ -62,6 +63,8 @@ pub fn settle(
 
   held
 }
+
+fn is_outsider(pull: Pull) -> Bool { pull.mark().is_outsider() }
 
 // Scratch space has the held bodies and their tree, and then the dropped ones and theirs.
 data Layout { held: Int, held_cubes: Int, all_cubes: Int, center: Center }
@@ -109,7 +112,7 @@ inline fn Layout.galaxy(self, bodies: [Body], pulls: [Pull], cubes: [Cube]) -> G
   }
 }
 
-// Marks the held bodies that have left, and returns whether there are any.
+// Marks the held bodies, and returns whether any has left.
 fn Layout.mark_leavers(
   self,
   stars: Stars,
@@ -119,15 +122,15 @@ fn Layout.mark_leavers(
   cubes: [Cube],
 ) -> Bool {
   proved require stars.has_all(bodies) and pulls.size == bodies.size and @fits(bodies.size, cubes)
-  claim if result { pulls[..@held].any(is_marked) }
+  claim if result { pulls[..@held].any(is_outsider) }
 
   if not @galaxy(bodies, pulls, cubes).has_leaving_clump(stars, settings) { return false }
 
   @mark(stars, settings, 0, @held, bodies, edit pulls, cubes)
   var heaviest = 0, staying = 0.0
   for at in 0..@held {
-    if not is_marked(pulls[at]) { staying += bodies[at].mass }
-    if pulls[at].potential > pulls[heaviest].potential { heaviest = at }
+    if not is_outsider(pulls[at]) { staying += bodies[at].mass }
+    if pulls[at].mark().is_heavier_than(pulls[heaviest].mark()) { heaviest = at }
   }
 
   // Of two parts that are parting, each is leaving the other. The heavier is the galaxy.
@@ -135,17 +138,14 @@ fn Layout.mark_leavers(
       and clump.mass > staying {
     for at in 0..@held {
       is_inside = bodies[at].position.minus(bodies[heaviest].position).length() < clump.radius
-      pulls[at].potential = if is_inside { 0.0 } else { 1.0 }
+      pulls[at].set_mark(if is_inside { member } else { outsider })
     }
   }
 
-  pulls[..@held].any(is_marked)
+  pulls[..@held].any(is_outsider)
 }
 
-// A mark is kept in a pull's potential. A held body's is the mass of the clump that it leaves with.
-fn is_marked(pull: Pull) -> Bool { pull.potential > 0.0 }
-
-// Marks each of bodies[first..end] that doesn't belong in the galaxy.
+// Marks whether each of bodies[first..end] belongs in the galaxy.
 fn Layout.mark(
   self,
   stars: Stars,
@@ -160,33 +160,37 @@ fn Layout.mark(
   proved require first <= end <= bodies.size
 
   // Each task reads all of the pulls, so its marks wait here.
-  var marks = [0.0; block_size]
+  var marks = [member; block_size]
   for start in first..end by block_size {
     (galaxy, size) = (@galaxy(bodies, pulls, cubes), min(block_size, end - start))
     marks[..size].parallel_chunks(bodies_per_task, (offset, edit chunk) => {
       for k in 0..chunk.size {
         at = start + offset + k
         chunk[k] = if at < @held {
-          galaxy.leaving_clump(stars, settings, at)?.mass else 0.0
+          if galaxy.leaving_clump(stars, settings, at) is some(clump) {
+            Mark.leaving_with(clump.mass)
+          } else {
+            member
+          }
         } else {
-          if galaxy.would_hold(stars, settings, at - @held) { 0.0 } else { 1.0 }
+          if galaxy.would_hold(stars, settings, at - @held) { member } else { outsider }
         }
       }
     })
 
-    for k in 0..size { pulls[start + k].potential = marks[k] }
+    for k in 0..size { pulls[start + k].set_mark(marks[k]) }
   }
 }
 
-// Moves the bodies that have no mark to the front, and returns how many those are.
-fn keep_unmarked(edit bodies: [Body], pulls: [Pull]) -> Int {
+// Moves the bodies that are marked as members to the front, and returns how many those are.
+fn keep_members(edit bodies: [Body], pulls: [Pull]) -> Int {
   proved require pulls.size == bodies.size
   claim is_permutation(bodies, old bodies)
-  claim 0 <= result == bodies.size - pulls.count(is_marked)
+  claim 0 <= result == bodies.size - pulls.count(is_outsider)
 
   var kept = 0
   for at, pull in pulls {
-    if is_marked(pull) { continue }
+    if is_outsider(pull) { continue }
     bodies.swap(kept, at)
     kept += 1
   }

@@ -1,8 +1,8 @@
 // Sums up the stars around one star, in shells that double in radius.
 
 import ./body { Body }
-import ./group { Pull }
 import ./lost { depth_of }
+import ./pull { Pull }
 import ./settings { Settings }
 import ./stars { Stars }
 import ./tree { Cube, is_linked, no_cube }
@@ -44,8 +44,7 @@ pub fn Sum.velocity(self) -> Vector {
   if @mass == 0.0 { zero } else { @momentum.divided_by(@mass) }
 }
 
-// Some bodies and their tree. Each one's pull has the momentum of all those up to it, seen from
-// `frame`, so a cube's is the difference of two.
+// Some bodies and their tree. Their pulls have running momenta, which are seen from `frame`.
 pub type Crowd { pub readonly bodies: [Body], momenta: [Pull], cubes: [Cube], frame: Vector }
   claim @momenta.size == @bodies.size and (@bodies.is_empty() or is_linked(@cubes, @bodies.size))
 
@@ -65,7 +64,7 @@ pub fn sum_momenta(stars: Stars, frame: Vector, bodies: [Body], edit pulls: [Pul
   for at, body in bodies {
     stars.prefetch_velocity(bodies, at)
     momentum = momentum.plus(stars.velocities.at(body.star).minus(frame).times(body.mass))
-    pulls[at].acceleration = momentum
+    pulls[at].set_running_momentum(momentum)
   }
 }
 
@@ -93,9 +92,10 @@ pub fn Crowd.shells(
     at = next
     offset = point.position.minus(body.position)
     if offset.length_squared() >= narrowing * point.reach_squared and not first <= index < end {
-      before = if first == 0 { zero } else { @momenta[first - 1].acceleration }
-      momentum =
-        @momenta[end - 1].acceleration.minus(before).plus(@frame.minus(velocity).times(point.mass))
+      before = if first == 0 { zero } else { @momenta[first - 1].running_momentum() }
+      momentum = @momenta[end - 1].running_momentum()
+        .minus(before)
+        .plus(@frame.minus(velocity).times(point.mass))
       add(edit shells, point.mass, offset, momentum, radius, settings)
     } else if child != no_cube {
       at = child

@@ -6,16 +6,16 @@
 //
 // Here a body's pull holds its velocity, and then one of these:
 // - its potential, which is 0 or less
-// - a depth that its potential is sure to reach, which is above 0
+// - an estimate, which is a depth that its potential is sure to reach, and is above 0
 // - the mark of a dropped body, which is an infinite depth
 
 import parallel
 import ./body { Body, max_bodies, rounding }
 import ./depth { Bounds }
 import ./energy { kinetic_energy }
-import ./group { Pull }
 import ./places { lanes }
 import ./probes { Survey }
+import ./pull { Pull }
 import ./removal { dropped, is_dropped, remove_dropped }
 import ./rules { is_potential_on }
 import ./settings { Settings }
@@ -184,8 +184,8 @@ fn exact_frame(bodies: [Body], pulls: [Pull]) -> Vector? {
   var motion = Motion {}
   for at, body in bodies {
     if body.mass == 0.0 or is_dropped(pulls[at]) { continue }
-    if motion.mass == 0.0 { motion.origin = pulls[at].acceleration }
-    motion.add(body.mass, pulls[at].acceleration)
+    if motion.mass == 0.0 { motion.origin = pulls[at].velocity() }
+    motion.add(body.mass, pulls[at].velocity())
   }
 
   if motion.mass == 0.0 { none } else { motion.velocity() }
@@ -200,7 +200,7 @@ fn load(stars: Stars, origin: Vector, bodies: [Body], edit pulls: [Pull]) -> Par
   for at, body in bodies {
     stars.prefetch_velocity(bodies, at)
     velocity = stars.velocities.at(body.star)
-    pulls[at].acceleration = velocity
+    pulls[at].set_velocity(velocity)
     motion.add(body.mass, velocity)
     fastest = max(fastest, velocity.minus(origin).length_squared())
     farthest = max(farthest, body.position.length_squared())
@@ -226,7 +226,7 @@ fn Round.estimate(self, frame: Vector, tree_size: F64, first: Size, edit pulls: 
     bounds = Bounds.of(@bodies, @cubes, first + start, needed, @settings.softening, tree_size)
     for at in 0..team.size {
       depth = factor * bounds.at(at / lanes, @bodies[first + start + at].position)
-      team[at].potential = max(depth, F64.smallest_normal())
+      team[at].set_estimate(depth)
     }
   }
 }
@@ -279,7 +279,7 @@ fn tally(pulls: [Pull], frame: Vector, doubt: F64) -> (Escapers, Bool) {
   for pull in pulls {
     excess = energy(pull, frame)
     if excess < -doubt { continue }
-    if is_estimate(pull) { return (found, true) }
+    if pull.has_estimate() { return (found, true) }
 
     found.is_unsure = found.is_unsure or excess <= doubt
     if excess > 0.0 {
@@ -319,7 +319,7 @@ fn Round.measure(self, frame: Vector, doubt: F64, first: Size, edit pulls: [Pull
 }
 
 spec fn Round.is_kept_or_measured(self, pull: Pull, before: Pull, at: Int) -> Bool {
-  identical(pull.acceleration, before.acceleration)
+  identical(pull.velocity(), before.velocity())
     and (identical(pull.potential, before.potential)
       or is_potential_on(pull.potential, at, @bodies, @settings))
 }
@@ -333,8 +333,8 @@ inline fn unsure_members(pulls: [Pull], frame: Vector, doubt: F64) -> u16 {
   for lane, pull in pulls {
     invariant members < 1 << lane
 
-    may_escape = kinetic(pull, frame) * (1.0 + foresight) - pull.potential >= -doubt
-    members |= u16(is_estimate(pull) & may_escape) << lane
+    may_escape = kinetic(pull, frame) * (1.0 + foresight) - pull.estimate() >= -doubt
+    members |= u16(pull.has_estimate() & may_escape) << lane
   }
 
   members
@@ -381,16 +381,12 @@ fn drop(
   for at, body in bodies {
     if energy(pulls[at], frame) < cutoff { continue }
 
-    part.motion.add(-body.mass, pulls[at].acceleration)
+    part.motion.add(-body.mass, pulls[at].velocity())
     pulls[at] = dropped(pass)
   }
 }
 
-fn is_estimate(pull: Pull) -> Bool { pull.potential > 0.0 }
-
-inline fn kinetic(pull: Pull, frame: Vector) -> F64 {
-  kinetic_energy(pull.acceleration.minus(frame))
-}
+inline fn kinetic(pull: Pull, frame: Vector) -> F64 { kinetic_energy(pull.velocity().minus(frame)) }
 
 // A body's energy per unit mass, or for an estimate the most that it can be.
-inline fn energy(pull: Pull, frame: Vector) -> F64 { kinetic(pull, frame) - pull.potential.abs() }
+inline fn energy(pull: Pull, frame: Vector) -> F64 { kinetic(pull, frame) - pull.least_depth() }

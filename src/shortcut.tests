@@ -21,5 +21,5 @@ test "no estimate is deeper than its own body's potential, in any part" (seed: I
   round = Round { bodies, cubes: cubes[..used], settings, part_size: 512 }
   var estimates = copy pulls
   estimates.parallel_chunks(512, (first, edit part) => round.estimate(zero, 1e3, first, edit part))
-  for at, estimate in estimates { expect 0.0 < estimate.potential <= -pulls[at].potential }
+  for at, each in estimates { expect 0.0 < each.estimate() <= -pulls[at].potential }
 }

@@ -2,9 +2,10 @@
 
 import ./batch { Batch, shares_for }
 import ./body { Body }
-import ./group { Pull, Sums }
+import ./group { Sums }
 import ./places { Places, lanes }
 import ./problem { Problem }
+import ./pull { Pull }
 import ./rules {
   added, adds_in_turn, each_alone, gives_pull_on, is_pull_on, no_pull, stays_fair_alone, with_mass,
 }

@@ -4,8 +4,8 @@ import /gravity { find_bound, max_cubes_per_star, take_census }
 import /src/body { Body }
 import /src/fate { Fate, Membership }
 import /src/galaxies { Homes }
-import /src/group { Pull }
 import /src/profile { Plot, Profile }
+import /src/pull { Pull }
 import /src/remnant { Remnant }
 import /src/samples { Star, packed, view }
 import /src/settings { Settings }
