@@ -216,7 +216,8 @@ export fn take_census(
   )
 
   surviving = mergers.merge(edit profiles[..listed])
-  capture.hold_remnants(profiles[..surviving], bodies[..bound], edit holders[..count])
+  edit ranks = holders[..count]  // What C lends as holders is only ever given their ranks.
+  capture.hold_remnants(profiles[..surviving], bodies[..bound], edit ranks)
 
   // Stripping has overwritten the bodies that it dropped.
   load(stars, edit bodies, pulls)
@@ -226,7 +227,7 @@ export fn take_census(
     homes,
     nuclei,
     narrowed,
-    edit holders[..count],
+    edit ranks,
     edit profiles[..surviving],
     edit bodies[..count],
     edit pulls[..count],
@@ -234,11 +235,11 @@ export fn take_census(
   )
 
   proof has_each_once(stars, bodies[..count])
-  census.add_up(stars, homes, holders[..count], edit profiles[..surviving])
+  census.add_up(stars, homes, ranks, edit profiles[..surviving])
 
   census.write_memberships(
     profiles[..surviving],
-    holders[..count],
+    ranks,
     bodies[..count],
     pulls[..count],
     edit memberships[..count],
@@ -247,7 +248,7 @@ export fn take_census(
   proof census.agree(
     memberships[..count],
     fates,
-    holders[..count],
+    ranks,
     profiles[..listed],
     surviving,
     stars,

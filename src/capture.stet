@@ -1,69 +1,48 @@
 // The census's rounds, in which the survivors capture loose stars.
 //
 // The bodies are kept in three runs: the pulling stars, those that were captured too far out to
-// pull, and the loose ones. `holders` has the rank of each star's holder, or `no_galaxy`.
+// pull, and the loose ones.
 
 import ./body { Body, have_distinct_stars, partition }
 import ./energy { kinetic_energy }
-import ./fate { no_galaxy }
-import ./forest { Forest, Verdict, are_planted, is_on_its_side, plant }
+import ./forest { Forest, Verdict, are_planted, plant }
 import ./galaxies { Homes }
 import ./pairs { capture_pairs, line_up_nuclei }
 import ./places { Places, lanes }
 import ./problem { Problem }
 import ./profile { Plot, Profile, are_same_galaxies }
 import ./pull { Pull }
+import ./ranks { are_ranks, differ_only_in, is_on_its_side, no_rank }
 import ./settings { Settings }
 import ./stars { Stars }
 import ./tree { Cube }
 import ./vector { Vector }
 import ./walk { walk_tree }
 
-// A captured star pulls if it's within this many radii of its captor's center.
-const pulling_radii = 5.0
-
-pub spec fn are_ranks(holders: [i32], survivor_count: Int) -> Bool {
-  survivor_count <= 1 << 31 and every rank in holders { no_galaxy <= rank < survivor_count }
-}
-
-spec fn are_held(bodies: [Body], holders: [i32]) -> Bool {
-  every body in bodies {
-    0 <= body.star < holders.size and holders[body.star] != no_galaxy
-  }
-}
-
-// Only these bodies' stars may have changed hands.
-pub spec fn differ_only_in(bodies: [Body], holders: [i32], before: [i32]) -> Bool {
-  holders.size == before.size and every star, rank in holders {
-    rank == before[star] or bodies.any(body => body.star == star)
-  }
+spec fn are_held(bodies: [Body], ranks: [i32]) -> Bool {
+  every body in bodies { 0 <= body.star < ranks.size and ranks[body.star] != no_rank }
 }
 
 // Each body's pull has an energy that agrees with whether it's held.
-pub spec fn are_weighed(
-  bodies: [Body],
-  pulls: [Pull],
-  holders: [i32],
-  survivor_count: Int,
-) -> Bool {
+pub spec fn are_weighed(bodies: [Body], pulls: [Pull], ranks: [i32], survivor_count: Int) -> Bool {
   pulls.size == bodies.size and every at, body in bodies {
-    0 <= body.star < holders.size
-      and is_on_its_side(pulls[at].energy(), holders[body.star], survivor_count)
+    0 <= body.star < ranks.size
+      and is_on_its_side(pulls[at].energy(), ranks[body.star], survivor_count)
   }
 }
 
 // Has each survivor hold its remnant, which is its plot of `bound`. Every other star is loose.
-pub fn hold_remnants(survivors: [Profile], bound: [Body], edit holders: [i32]) {
-  proved require survivors.size <= 1 << 31 and every body in bound { 0 <= body.star < holders.size }
+pub fn hold_remnants(survivors: [Profile], bound: [Body], edit ranks: [i32]) {
+  proved require survivors.size <= 1 << 31 and every body in bound { 0 <= body.star < ranks.size }
   proved require every survivor in survivors {
     0 <= survivor.plot.first <= survivor.plot.end <= bound.size
   }
 
-  claim are_ranks(holders, survivors.size)
+  claim are_ranks(ranks, survivors.size)
 
-  holders.fill(no_galaxy)
+  ranks.fill(no_rank)
   for rank, survivor in survivors {
-    for body in bound[survivor.plot.first..survivor.plot.end] { holders[body.star] = i32(rank) }
+    for body in bound[survivor.plot.first..survivor.plot.end] { ranks[body.star] = i32(rank) }
   }
 }
 
@@ -74,41 +53,41 @@ pub fn capture_all(
   homes: Homes,
   nuclei: [Int],
   settings: Settings,
-  edit holders: [i32],
+  edit ranks: [i32],
   edit survivors: [Profile],
   edit bodies: [Body],
   edit pulls: [Pull],
   edit cubes: [Cube],
 ) fails Problem {
-  proved require stars.has_all(bodies) and pulls.size == bodies.size and holders.size == stars.count
-  proved require have_distinct_stars(bodies) and are_ranks(holders, survivors.size)
+  proved require stars.has_all(bodies) and pulls.size == bodies.size and ranks.size == stars.count
+  proved require have_distinct_stars(bodies) and are_ranks(ranks, survivors.size)
   proved require homes.covers(stars.count)
   claim if succeeds {
     is_permutation(bodies, old bodies)
       and are_same_galaxies(survivors, old survivors)
-      and are_ranks(holders, survivors.size)
-      and are_weighed(bodies, pulls, holders, survivors.size)
+      and are_ranks(ranks, survivors.size)
+      and are_weighed(bodies, pulls, ranks, survivors.size)
   }
 
   claim if cubes.size >= 2 * bodies.size { never (fails :out_of_scratch) }
 
-  var held = gather_held(edit bodies, holders)
+  var held = gather_held(edit bodies, ranks)
   var pulling = held
   loop {
     invariant 0 <= pulling <= held <= bodies.size and is_permutation(bodies, old bodies)
-    invariant are_same_galaxies(survivors, old survivors) and are_ranks(holders, survivors.size)
-    invariant are_held(bodies[..held], holders)
+    invariant are_same_galaxies(survivors, old survivors) and are_ranks(ranks, survivors.size)
+    invariant are_held(bodies[..held], ranks)
     decreases bodies.size - held
 
     // This tree only brings neighbors together, so that they can walk as groups.
     _ = tree.build(edit bodies[held..], edit cubes, settings.opening_angle)
-    plant(stars, settings, holders, edit survivors, edit bodies[..pulling], edit cubes)
+    plant(stars, settings, ranks, edit survivors, edit bodies[..pulling], edit cubes)
     has_captured = judge_loose(
       Forest { survivors, bodies: bodies[..pulling], cubes, settings },
       stars,
       bodies[held..],
       edit pulls[held..],
-      edit holders,
+      edit ranks,
     )
 
     // Pairs are only tried if no star could be captured alone.
@@ -119,38 +98,32 @@ pub fn capture_all(
 
     forest = Forest { survivors, bodies: bodies[..pulling], cubes, settings }
     if not (has_captured
-        or capture_pairs(forest, stars, bodies[held..end], pulls[held..end], edit holders)) {
+        or capture_pairs(forest, stars, bodies[held..end], pulls[held..end], edit ranks)) {
       weigh_pulling(forest, stars, edit pulls[..pulling])
-      weigh_far(forest, stars, holders, bodies[pulling..held], edit pulls[pulling..held])
+      weigh_far(forest, stars, ranks, bodies[pulling..held], edit pulls[pulling..held])
       return finish_held(bodies[..held], edit pulls[..held])
     }
 
-    held += gather_held(edit bodies[held..], holders)
-    pulling += gather_pulling(edit bodies[pulling..held], holders, survivors)
+    held += gather_held(edit bodies[held..], ranks)
+    pulling += gather_pulling(edit bodies[pulling..held], ranks, survivors)
   }
 }
 
 // Moves the held bodies to the front, and returns how many those are.
-fn gather_held(edit bodies: [Body], holders: [i32]) -> Int {
-  proved require every body in bodies { 0 <= body.star < holders.size }
+fn gather_held(edit bodies: [Body], ranks: [i32]) -> Int {
+  proved require every body in bodies { 0 <= body.star < ranks.size }
   claim 0 <= result <= bodies.size and is_permutation(bodies, old bodies)
-  claim every at, body in bodies { (holders[body.star] != no_galaxy) == (at < result) }
+  claim every at, body in bodies { (ranks[body.star] != no_rank) == (at < result) }
 
-  partition(edit bodies, 0, bodies.size, body => holders[body.star] != no_galaxy)
+  partition(edit bodies, 0, bodies.size, body => ranks[body.star] != no_rank)
 }
 
 // The same, for the captured bodies that are near enough to pull.
-fn gather_pulling(edit captured: [Body], holders: [i32], survivors: [Profile]) -> Int {
-  proved require are_held(captured, holders) and are_ranks(holders, survivors.size)
+fn gather_pulling(edit captured: [Body], ranks: [i32], survivors: [Profile]) -> Int {
+  proved require are_held(captured, ranks) and are_ranks(ranks, survivors.size)
   claim 0 <= result <= captured.size and is_permutation(captured, old captured)
 
-  partition(edit captured, 0, captured.size, body => {
-    would_pull(body, survivors[holders[body.star]])
-  })
-}
-
-pub inline fn would_pull(body: Body, captor: Profile) -> Bool {
-  body.position.is_within(pulling_radii * captor.fate.radius, captor.fate.center)
+  partition(edit captured, 0, captured.size, body => { survivors[ranks[body.star]].is_near(body) })
 }
 
 // Gives each body to the survivor that holds it most tightly. Returns whether any was captured.
@@ -159,17 +132,17 @@ fn judge_loose(
   stars: Stars,
   loose: [Body],
   edit pulls: [Pull],
-  edit holders: [i32],
+  edit ranks: [i32],
 ) -> Bool fails Problem {
-  proved require stars.has_all(loose) and pulls.size == loose.size and holders.size == stars.count
-  proved require have_distinct_stars(loose) and are_ranks(holders, forest.survivors.size)
+  proved require stars.has_all(loose) and pulls.size == loose.size and ranks.size == stars.count
+  proved require have_distinct_stars(loose) and are_ranks(ranks, forest.survivors.size)
   proved require are_planted(forest.survivors, forest.bodies, forest.cubes)
-  claim are_ranks(holders, forest.survivors.size) and differ_only_in(loose, holders, old holders)
-  claim if succeeds { are_weighed(loose, pulls, holders, forest.survivors.size) }
-  claim if succeeds { result == loose.any(body => holders[body.star] != no_galaxy) }
+  claim are_ranks(ranks, forest.survivors.size) and differ_only_in(loose, ranks, old ranks)
+  claim if succeeds { are_weighed(loose, pulls, ranks, forest.survivors.size) }
+  claim if succeeds { result == loose.any(body => ranks[body.star] != no_rank) }
   claim never (fails :out_of_scratch)
 
-  // The holders are in the stars' order, so each verdict waits in its body's pull.
+  // The ranks are in the stars' order, so each verdict waits in its body's pull.
   pulls.parallel_chunks(lanes, (first, edit group) => {
     invariant every pull in pulls[..min(first, pulls.size)] {
       unpacked(pull).is_sound(forest.survivors.size)
@@ -180,13 +153,13 @@ fn judge_loose(
 
   var has_captured = false
   for at, body in loose {
-    invariant are_weighed(loose[..at], pulls[..at], holders, forest.survivors.size)
+    invariant are_weighed(loose[..at], pulls[..at], ranks, forest.survivors.size)
 
     Verdict { captor, energy } = unpacked(pulls[at])
     if not energy.is_finite() { fail :infinite_result(body.star) }
 
-    holders[body.star] = i32(captor)
-    has_captured = has_captured or captor != no_galaxy
+    ranks[body.star] = i32(captor)
+    has_captured = has_captured or captor != no_rank
   }
 
   has_captured
@@ -207,13 +180,13 @@ fn judge_group(forest: Forest, stars: Stars, loose: [Body], edit pulls: [Pull]) 
 
 // A double holds any rank exactly.
 fn packed(verdict: Verdict) -> Pull {
-  claim if no_galaxy <= verdict.captor < 1 << 31 { identical(unpacked(result), verdict) }
+  claim if no_rank <= verdict.captor < 1 << 31 { identical(unpacked(result), verdict) }
 
   Pull { acceleration: Vector(F64(verdict.captor), 0.0, 0.0), potential: verdict.energy }
 }
 
 fn unpacked(pull: Pull) -> Verdict {
-  Verdict { captor: pull.acceleration.x.to_int_clamped(no_galaxy, 1 << 31), energy: pull.energy() }
+  Verdict { captor: pull.acceleration.x.to_int_clamped(no_rank, 1 << 31), energy: pull.energy() }
 }
 
 // Finds each pulling star's energy toward its holder.
@@ -236,27 +209,27 @@ fn weigh_pulling(forest: Forest, stars: Stars, edit pulls: [Pull]) fails Problem
 }
 
 // The same, for the held stars that don't pull.
-fn weigh_far(forest: Forest, stars: Stars, holders: [i32], far: [Body], edit pulls: [Pull]) {
-  proved require stars.has_all(far) and pulls.size == far.size and holders.size == stars.count
-  proved require are_held(far, holders) and are_ranks(holders, forest.survivors.size)
+fn weigh_far(forest: Forest, stars: Stars, ranks: [i32], far: [Body], edit pulls: [Pull]) {
+  proved require stars.has_all(far) and pulls.size == far.size and ranks.size == stars.count
+  proved require are_held(far, ranks) and are_ranks(ranks, forest.survivors.size)
   proved require are_planted(forest.survivors, forest.bodies, forest.cubes)
 
   pulls.parallel_chunks(lanes, (first, edit group) => {
-    weigh_group(forest, stars, holders, far[first..first + group.size], edit group)
+    weigh_group(forest, stars, ranks, far[first..first + group.size], edit group)
   })
 }
 
-fn weigh_group(forest: Forest, stars: Stars, holders: [i32], far: [Body], edit pulls: [Pull]) {
-  proved require stars.has_all(far) and holders.size == stars.count
+fn weigh_group(forest: Forest, stars: Stars, ranks: [i32], far: [Body], edit pulls: [Pull]) {
+  proved require stars.has_all(far) and ranks.size == stars.count
   proved require 0 < far.size <= lanes and pulls.size == far.size
-  proved require are_held(far, holders) and are_ranks(holders, forest.survivors.size)
+  proved require are_held(far, ranks) and are_ranks(ranks, forest.survivors.size)
   proved require are_planted(forest.survivors, forest.bodies, forest.cubes)
   claim terminates
 
   // Neighbors mostly have one holder, and then they share a walk.
-  var depths = [0.0; lanes], walked = no_galaxy
+  var depths = [0.0; lanes], walked = no_rank
   for lane, body in far {
-    rank = holders[body.star]
+    rank = ranks[body.star]
     holder = forest.survivors[rank]
     if rank != walked {
       (depths, walked) = (forest.depths(holder, Places.of(far, 0)), rank)

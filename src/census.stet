@@ -1,14 +1,14 @@
 // The first and last steps of a census: listing the remnants, and writing what was found.
 
 import ./body { Body, has_star }
-import ./capture { are_ranks, are_weighed }
+import ./capture { are_weighed }
 import ./fate { Fate, Membership, Totals, no_galaxy, no_star, survives }
-import ./forest { is_on_its_side }
 import ./galaxies { Homes, are_sorted, galaxy_size, home_of }
 import ./mergers { have_merged }
 import ./problem { Problem }
 import ./profile { Plot, Profile, are_listed, are_new, have_distinct_numbers }
 import ./pull { Pull }
+import ./ranks { are_ranks, is_on_its_side, no_rank }
 import ./settings { Settings }
 import ./stars { Stars }
 import ./tree { Cube }
@@ -36,9 +36,9 @@ pub spec fn are_fates(
   stars: Stars,
   homes: Homes,
 ) -> Bool {
-  holders = memberships.map(each => each.holder)
+  holder_numbers = memberships.map(each => each.holder)
   every galaxy, fate in fates {
-    (fate.is_survivors() and are_totals(fate.held, galaxy, holders, stars, homes))
+    (fate.is_survivors() and are_totals(fate.held, galaxy, holder_numbers, stars, homes))
       or (fate.is_merger() and is_survivor(fate.merged_into, fates))
       or identical(fate, Fate {})
   }
@@ -48,23 +48,26 @@ spec fn is_survivor(galaxy: Int, fates: [Fate]) -> Bool {
   0 <= galaxy < fates.size and fates[galaxy].status == survives
 }
 
-// Star i's holder is galaxy holders[i].
+// Star i's holder is galaxy holder_numbers[i].
 spec fn are_totals(
   totals: Totals,
   galaxy: Int,
-  holders: [Int],
+  holder_numbers: [Int],
   stars: Stars,
   homes: Homes,
 ) -> Bool {
-  totals.star_count == holders.count(holder => holder == galaxy)
-    and identical((totals.mass, totals.foreign_mass), masses_held(galaxy, holders, stars, homes))
+  totals.star_count == holder_numbers.count(holder => holder == galaxy)
+    and identical(
+      (totals.mass, totals.foreign_mass),
+      masses_held(galaxy, holder_numbers, stars, homes),
+    )
 }
 
 // The mass of a galaxy's stars, and of those with another home, as doubles add them up in order.
-spec fn masses_held(galaxy: Int, holders: [Int], stars: Stars, homes: Homes) -> (F64, F64) {
-  holder = holders.last() else return (0.0, 0.0)
-  star = holders.size - 1
-  (all, foreign) = masses_held(galaxy, holders[..star], stars, homes)
+spec fn masses_held(galaxy: Int, holder_numbers: [Int], stars: Stars, homes: Homes) -> (F64, F64) {
+  holder = holder_numbers.last() else return (0.0, 0.0)
+  star = holder_numbers.size - 1
+  (all, foreign) = masses_held(galaxy, holder_numbers[..star], stars, homes)
   if holder != galaxy { return (all, foreign) }
 
   mass = stars.body_for(star).mass
@@ -198,19 +201,25 @@ pub fn list_remnants(
   listed
 }
 
-spec fn are_added_up(survivors: [Profile], holders: [Int], stars: Stars, homes: Homes) -> Bool {
+spec fn are_added_up(
+  survivors: [Profile],
+  holder_numbers: [Int],
+  stars: Stars,
+  homes: Homes,
+) -> Bool {
   every each in survivors {
-    each.fate.is_survivors() and are_totals(each.fate.held, each.number, holders, stars, homes)
+    each.fate.is_survivors()
+      and are_totals(each.fate.held, each.number, holder_numbers, stars, homes)
   }
 }
 
-// Adds each held star to its holder's totals. `holders` has their ranks among the survivors.
-pub fn add_up(stars: Stars, homes: Homes, holders: [i32], edit survivors: [Profile]) fails Problem {
-  proved require stars.is_readable() and homes.covers(stars.count) and holders.size == stars.count
-  proved require are_ranks(holders, survivors.size)
+// Adds each held star to its holder's totals.
+pub fn add_up(stars: Stars, homes: Homes, ranks: [i32], edit survivors: [Profile]) fails Problem {
+  proved require stars.is_readable() and homes.covers(stars.count) and ranks.size == stars.count
+  proved require are_ranks(ranks, survivors.size)
   proved require have_distinct_numbers(survivors)
   proved require every survivor in survivors { survivor.is_new() and survivor.number >= 0 }
-  spec numbers = numbered(holders, old survivors)
+  spec holder_numbers = numbered(ranks, old survivors)
   claim every at, survivor in survivors {
     before = (old survivors)[at]
     survivor.number == before.number
@@ -218,13 +227,13 @@ pub fn add_up(stars: Stars, homes: Homes, holders: [i32], edit survivors: [Profi
       and identical(survivor.fate.center, before.fate.center)
   }
 
-  claim if succeeds { are_added_up(survivors, numbers, stars, homes) }
+  claim if succeeds { are_added_up(survivors, holder_numbers, stars, homes) }
   claim never (fails :out_of_scratch)
 
-  for star, rank in holders {
-    invariant are_added_up(survivors, numbers[..star], stars, homes)
+  for star, rank in ranks {
+    invariant are_added_up(survivors, holder_numbers[..star], stars, homes)
 
-    if rank == no_galaxy { continue }
+    if rank == no_rank { continue }
 
     (mass, is_foreign) = (stars.masses.at(star), homes.at(star) != survivors[rank].number)
     edit held = survivors[rank].fate.held
@@ -268,23 +277,23 @@ spec fn is_written(
 // Writes what `capture_all` left for each body to its star.
 pub fn write_memberships(
   survivors: [Profile],
-  holders: [i32],
+  ranks: [i32],
   bodies: [Body],
   pulls: [Pull],
   edit memberships: [Membership],
 ) {
-  proved require pulls.size == bodies.size and memberships.size == holders.size
-  proved require are_ranks(holders, survivors.size)
-  proved require are_weighed(bodies, pulls, holders, survivors.size)
-  proved require every star in 0..holders.size { bodies.any(body => body.star == star) }
-  claim every star in 0..holders.size { is_written(star, memberships, holders, survivors) }
+  proved require pulls.size == bodies.size and memberships.size == ranks.size
+  proved require are_ranks(ranks, survivors.size)
+  proved require are_weighed(bodies, pulls, ranks, survivors.size)
+  proved require every star in 0..ranks.size { bodies.any(body => body.star == star) }
+  claim every star in 0..ranks.size { is_written(star, memberships, ranks, survivors) }
 
   for at, body in bodies {
-    invariant every done in bodies[..at] { is_written(done.star, memberships, holders, survivors) }
+    invariant every done in bodies[..at] { is_written(done.star, memberships, ranks, survivors) }
 
-    rank = holders[body.star]
+    rank = ranks[body.star]
     memberships[body.star] = Membership {
-      holder: if rank == no_galaxy { no_galaxy } else { survivors[rank].number },
+      holder: if rank == no_rank { no_galaxy } else { survivors[rank].number },
       energy: pulls[at].energy(),
     }
   }

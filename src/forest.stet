@@ -1,16 +1,14 @@
 // A tree of each survivor's pulling stars, and the energy that another star has toward them.
-//
-// A survivor's rank is its place among the survivors, which are in the order of their numbers.
 
 part proofs/forest
 
 import ./body { Body, rounding }
 import ./energy { kinetic_energy }
-import ./fate { no_galaxy }
 import ./galaxies { Homes, home_of, sort_by_home }
 import ./places { Places, Row, lanes, square_plus }
 import ./problem { Problem }
 import ./profile { Plot, Profile, are_same_galaxies }
+import ./ranks { is_on_its_side, no_rank }
 import ./rules { Share, each_alone, is_fair, stays_fair_alone }
 import ./settings { Settings }
 import ./stars { Stars }
@@ -31,38 +29,37 @@ spec fn has_tree(plot: Plot, bodies: [Body], cubes: [Cube]) -> Bool {
 }
 
 // Each survivor's plot has just the bodies that it holds.
-spec fn are_shared_out(survivors: [Profile], bodies: [Body], holders: [i32]) -> Bool {
+spec fn are_shared_out(survivors: [Profile], bodies: [Body], ranks: [i32]) -> Bool {
   every rank, survivor in survivors {
     every at, body in bodies {
-      (survivor.plot.first <= at < survivor.plot.end) == (holders.get(body.star) == rank)
+      (survivor.plot.first <= at < survivor.plot.end) == (ranks.get(body.star) == rank)
     }
   }
 }
 
-// Sorts the pulling stars by `holders`, which has each star's holder's rank, and gives each
-// survivor a tree of its own.
+// Sorts the pulling stars by their holders' ranks, and gives each survivor a tree of its own.
 pub fn plant(
   stars: Stars,
   settings: Settings,
-  holders: [i32],
+  ranks: [i32],
   edit survivors: [Profile],
   edit bodies: [Body],
   edit cubes: [Cube],
 ) fails Problem {
-  proved require stars.has_all(bodies) and holders.size == stars.count
-  proved require every body in bodies { holders[body.star] >= 0 }
+  proved require stars.has_all(bodies) and ranks.size == stars.count
+  proved require every body in bodies { ranks[body.star] >= 0 }
   claim is_permutation(bodies, old bodies) and are_same_galaxies(survivors, old survivors)
   claim if succeeds {
-    are_planted(survivors, bodies, cubes) and are_shared_out(survivors, bodies, holders)
+    are_planted(survivors, bodies, cubes) and are_shared_out(survivors, bodies, ranks)
   }
 
   claim if cubes.size >= 2 * bodies.size { succeeds }
 
-  sort_by_home(stars, Homes { values: holders, stride: 1 }, edit bodies)
+  sort_by_home(stars, Homes { values: ranks, stride: 1 }, edit bodies)
 
   spec sorted = bodies
   prove every body in sorted {
-    home_of(Homes { values: holders, stride: 1 }, body.star) == holders[body.star]
+    home_of(Homes { values: ranks, stride: 1 }, body.star) == ranks[body.star]
   }
 
   var first = 0, used = 0
@@ -71,13 +68,13 @@ pub fn plant(
     invariant is_permutation(bodies, old bodies) and are_same_galaxies(survivors, old survivors)
     invariant are_planted(survivors[..rank], bodies[..first], cubes[..used])
     invariant every at, body in bodies {
-      0 <= body.star < holders.size and holders[body.star] == holders[sorted[at].star]
+      0 <= body.star < ranks.size and ranks[body.star] == ranks[sorted[at].star]
     }
 
-    invariant every at, body in sorted { (at < first) == (holders[body.star] < rank) }
-    invariant are_shared_out(survivors[..rank], sorted, holders)
+    invariant every at, body in sorted { (at < first) == (ranks[body.star] < rank) }
+    invariant are_shared_out(survivors[..rank], sorted, ranks)
 
-    end = first + bodies[first..].partition_point(body => holders[body.star] <= rank)
+    end = first + bodies[first..].partition_point(body => ranks[body.star] <= rank)
     size = tree.build(edit bodies[first..end], edit cubes[used..], settings.opening_angle)
     survivors[rank].plot = Plot { first, end, first_cube: used, end_cube: used + size }
     (first, used) = (end, used + size)
@@ -87,24 +84,12 @@ pub fn plant(
 // What `plant` has left in scratch space.
 pub data Forest { survivors: [Profile], bodies: [Body], cubes: [Cube], settings: Settings }
 
-// The rank of the survivor that captures a star, or `no_galaxy`, and the star's energy toward it or
+// The rank of the survivor that captures a star, or `no_rank`, and the star's energy toward it or
 // else its lowest.
-pub data Verdict { captor: Int = no_galaxy, energy: F64 = 0.0 }
-
-// A held star's energy isn't above 0. A free star's is, unless no galaxy survives.
-pub spec fn is_on_its_side(energy: F64, rank: Int, survivor_count: Int) -> Bool {
-  energy.is_finite()
-    and if rank != no_galaxy {
-      energy <= 0.0
-    } else if survivor_count > 0 {
-      energy > 0.0
-    } else {
-      energy == 0.0
-    }
-}
+pub data Verdict { captor: Int = no_rank, energy: F64 = 0.0 }
 
 pub spec fn Verdict.is_sound(self, survivor_count: Int) -> Bool {
-  no_galaxy <= @captor < survivor_count
+  no_rank <= @captor < survivor_count
     and (not @energy.is_finite() or is_on_its_side(@energy, @captor, survivor_count))
 }
 
@@ -121,11 +106,11 @@ pub simd fn Forest.judge(self, places: Places, velocities: Places) -> [Verdict; 
       energy = kinetic_energy(velocities.at(lane).minus(survivor.fate.velocity)) - depth
 
       // Like survivors add up the same terms in different orders, which mustn't break their tie.
-      slack = if best.captor == no_galaxy { 0.0 } else { depth * rounding(@bodies.size) }
+      slack = if best.captor == no_rank { 0.0 } else { depth * rounding(@bodies.size) }
       if not energy.is_finite() {
         verdicts[lane] = Verdict { energy: F64.nan() }
       } else if rank == 0 or energy + slack < best.energy {
-        verdicts[lane] = Verdict { captor: if energy <= 0.0 { rank } else { no_galaxy }, energy }
+        verdicts[lane] = Verdict { captor: if energy <= 0.0 { rank } else { no_rank }, energy }
       }
     }
   }

@@ -10,7 +10,7 @@ const exact = Settings { gravitational_constant: 1.0, softening: 0.0, opening_an
 fn verdict_on(star: Star, galaxies: [List<Star>], settings: Settings = exact) -> Verdict {
   stars = galaxies.flatten()
   numbers = packed(stars)
-  holders = List.filled_by(galaxies.size, rank => List.filled(galaxies[rank].size, i32(rank)))
+  ranks = List.filled_by(galaxies.size, rank => List.filled(galaxies[rank].size, i32(rank)))
   var survivors = List.filled_by(galaxies.size, number => {
     Star { position: center, velocity, .. } = galaxies[number][0]
     Profile { number, mass: 1.0, spread: 0.0, fate: Fate { status: survives, center, velocity } }
@@ -18,7 +18,7 @@ fn verdict_on(star: Star, galaxies: [List<Star>], settings: Settings = exact) ->
 
   var bodies = bodies_of(stars).reversed()
   var cubes = List.filled(2 * stars.size, Cube { first: -1, end: -1, next: -1 })
-  plant(view(numbers), settings, holders.flatten(), edit survivors, edit bodies, edit cubes)
+  plant(view(numbers), settings, ranks.flatten(), edit survivors, edit bodies, edit cubes)
   var places = Places {}, velocities = Places {}
   for lane in 0..lanes {
     places.set(lane, star.position)
@@ -32,12 +32,12 @@ fn lone(x: F64, mass: F64) -> List<Star> { [Star { position: Vector(x, 0.0, 0.0)
 
 test "a star goes to the survivor toward which its energy is lowest, if that's 0 or less" {
   galaxies = [lone(-1.0, 1.0), lone(3.0, 6.0), lone(1.0, 1.0)]
-  for (speed, captor, energy) in [(0.0, 1, -2.0), (2.0, 1, 0.0), (3.0, no_galaxy, 2.5)] {
+  for (speed, captor, energy) in [(0.0, 1, -2.0), (2.0, 1, 0.0), (3.0, no_rank, 2.5)] {
     star = Star { position: zero, velocity: Vector(0.0, speed, 0.0) }
     expect verdict_on(star, galaxies) == Verdict { captor, energy }
   }
 
-  expect verdict_on(Star { position: zero }, []) == Verdict { captor: no_galaxy, energy: 0.0 }
+  expect verdict_on(Star { position: zero }, []) == Verdict { captor: no_rank, energy: 0.0 }
 }
 
 test "the lower number wins a tie, however the sums round" (seed: Int) {

@@ -5,20 +5,19 @@
 
 import sorted { sort_unstable }
 import ./body { Body }
-import ./capture { are_ranks, differ_only_in, would_pull }
 import ./energy { kinetic_energy }
-import ./fate { no_galaxy }
-import ./forest { Forest, are_planted, is_on_its_side }
+import ./forest { Forest, are_planted }
 import ./galaxies { Homes }
 import ./lost { depth_of }
 import ./places { Places }
 import ./pull { Pull }
+import ./ranks { are_ranks, differ_only_in, is_on_its_side, no_rank }
 import ./settings { Settings }
 import ./stars { Stars }
 import ./vector { Vector }
 
 spec fn are_free(pulls: [Pull], survivor_count: Int) -> Bool {
-  every pull in pulls { is_on_its_side(pull.energy(), no_galaxy, survivor_count) }
+  every pull in pulls { is_on_its_side(pull.energy(), no_rank, survivor_count) }
 }
 
 // Moves the nuclei that have mass to the front, in the order of x and then of their stars, and
@@ -62,22 +61,18 @@ pub fn capture_pairs(
   stars: Stars,
   loose: [Body],
   pulls: [Pull],
-  edit holders: [i32],
+  edit ranks: [i32],
 ) -> Bool {
-  proved require stars.has_all(loose) and pulls.size == loose.size and holders.size == stars.count
-  proved require are_ranks(holders, forest.survivors.size)
+  proved require stars.has_all(loose) and pulls.size == loose.size and ranks.size == stars.count
+  proved require are_ranks(ranks, forest.survivors.size)
   proved require are_planted(forest.survivors, forest.bodies, forest.cubes)
-  claim are_ranks(holders, forest.survivors.size) and differ_only_in(loose, holders, old holders)
-  claim if result {
-    loose.any(body => holders[body.star] != no_galaxy)
-  } else {
-    holders == old holders
-  }
+  claim are_ranks(ranks, forest.survivors.size) and differ_only_in(loose, ranks, old ranks)
+  claim if result { loose.any(body => ranks[body.star] != no_rank) } else { ranks == old ranks }
 
   heaviest = loose.max_by(body => body.mass) else return false
   var has_captured = false
   for at, first in loose {
-    if holders[first.star] != no_galaxy { continue }
+    if ranks[first.star] != no_rank { continue }
 
     for next in at + 1..loose.size {
       // From here on, even the heaviest would be too far away to make up the energy.
@@ -87,9 +82,9 @@ pub fn capture_pairs(
 
       pair = Pair { bodies: [first, second], lowest: [pulls[at].energy(), pulls[next].energy()] }
       if pair.may_hold_itself(forest.settings)
-          and holders[second.star] == no_galaxy
+          and ranks[second.star] == no_rank
           and pair.captor(forest, stars) is some(rank) {
-        (holders[first.star], holders[second.star], has_captured) = (i32(rank), i32(rank), true)
+        (ranks[first.star], ranks[second.star], has_captured) = (i32(rank), i32(rank), true)
         break
       }
     }
@@ -128,7 +123,7 @@ fn Pair.captor(self, forest: Forest, stars: Stars) -> Int? {
   share = second.mass / (first.mass + second.mass)
   mean = velocities[0].plus(velocities[1].minus(velocities[0]).times(share))
   for rank, survivor in forest.survivors {
-    if not (would_pull(first, survivor) and would_pull(second, survivor)) { continue }
+    if not (survivor.is_near(first) and survivor.is_near(second)) { continue }
 
     frame = survivor.fate.velocity
     drift = kinetic_energy(mean.minus(frame))

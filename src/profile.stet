@@ -11,6 +11,9 @@ import ./tree { Cube }
 import ./vector { Vector }
 import ./walk { walk_tree }
 
+// A captured star pulls if it's within this many radii of its captor's center.
+const pulling_radii = 5.0
+
 // A census's scratch space for one galaxy.
 pub data Profile {
   number: Int,
@@ -23,6 +26,11 @@ pub data Profile {
 
 // A galaxy's pulling stars are bodies[first..end], and their tree is cubes[first_cube..end_cube].
 pub data Plot { first: Int = 0, end: Int = 0, first_cube: Int = 0, end_cube: Int = 0 }
+
+// Whether the body would pull, if this survivor captured it.
+pub inline fn Profile.is_near(self, body: Body) -> Bool {
+  body.position.is_within(pulling_radii * @fate.radius, @fate.center)
+}
 
 // It survives, and has yet to be given any stars.
 pub spec fn Profile.is_new(self) -> Bool {
