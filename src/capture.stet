@@ -82,31 +82,71 @@ pub fn capture_all(
     // This tree only brings neighbors together, so that they can walk as groups.
     _ = tree.build(edit bodies[held..], edit cubes, settings.opening_angle)
     plant(stars, settings, ranks, edit survivors, edit bodies[..pulling], edit cubes)
-    has_captured = judge_loose(
-      Forest { survivors, bodies: bodies[..pulling], cubes, settings },
+    has_captured = run_round(
       stars,
-      bodies[held..],
-      edit pulls[held..],
+      homes,
+      nuclei,
+      settings,
+      survivors,
+      cubes,
+      pulling,
+      bodies[..held],
+      edit bodies[held..],
+      edit pulls,
       edit ranks,
     )
-
-    // Pairs are only tried if no star could be captured alone.
-    var end = held
-    if not has_captured {
-      end += line_up_nuclei(nuclei, homes, survivors.size, edit bodies[held..], edit pulls[held..])
-    }
-
-    forest = Forest { survivors, bodies: bodies[..pulling], cubes, settings }
-    if not (has_captured
-        or capture_pairs(forest, stars, bodies[held..end], pulls[held..end], edit ranks)) {
-      weigh_pulling(forest, stars, edit pulls[..pulling])
-      weigh_far(forest, stars, ranks, bodies[pulling..held], edit pulls[pulling..held])
-      return finish_held(bodies[..held], edit pulls[..held])
-    }
+    if not has_captured { return finish_held(bodies[..held], edit pulls[..held]) }
 
     held += gather_held(edit bodies[held..], ranks)
     pulling += gather_pulling(edit bodies[pulling..held], ranks, survivors)
   }
+}
+
+// Captures the loose stars that are held alone, or else pairs of nuclei, and returns whether there
+// were any. If there weren't, it's the last round, and gives every pull its energy.
+//
+// The first `pulling` of the held bodies have been planted. Their pulls come before the loose
+// ones'.
+fn run_round(
+  stars: Stars,
+  homes: Homes,
+  nuclei: [Int],
+  settings: Settings,
+  survivors: [Profile],
+  cubes: [Cube],
+  pulling: Size,
+  held: [Body],
+  edit loose: [Body],
+  edit pulls: [Pull],
+  edit ranks: [i32],
+) -> Bool fails Problem {
+  proved require stars.has_all(held) and stars.has_all(loose) and have_distinct_stars(held + loose)
+  proved require pulling <= held.size and pulls.size == held.size + loose.size
+  proved require ranks.size == stars.count and homes.covers(stars.count)
+  proved require are_held(held, ranks) and are_ranks(ranks, survivors.size)
+  proved require are_planted(survivors, held[..pulling], cubes)
+  claim is_permutation(loose, old loose)
+  claim are_ranks(ranks, survivors.size) and are_held(held, ranks)
+  claim if succeeds {
+    if result {
+      loose.any(body => ranks[body.star] != no_rank)
+    } else {
+      are_weighed(loose, pulls[held.size..], ranks, survivors.size)
+    }
+  }
+
+  claim never (fails :out_of_scratch)
+
+  forest = Forest { survivors, bodies: held[..pulling], cubes, settings }
+  edit loose_pulls = pulls[held.size..]
+  if capture_singles(forest, stars, loose, edit loose_pulls, edit ranks) { return true }
+
+  count = line_up_nuclei(nuclei, homes, survivors.size, edit loose, edit loose_pulls)
+  if capture_pairs(forest, stars, loose[..count], loose_pulls[..count], edit ranks) { return true }
+
+  weigh_pulling(forest, stars, edit pulls[..pulling])
+  weigh_far(forest, stars, ranks, held[pulling..], edit pulls[pulling..held.size])
+  false
 }
 
 // Moves the held bodies to the front, and returns how many those are.
@@ -127,7 +167,7 @@ fn gather_pulling(edit captured: [Body], ranks: [i32], survivors: [Profile]) -> 
 }
 
 // Gives each body to the survivor that holds it most tightly. Returns whether any was captured.
-fn judge_loose(
+fn capture_singles(
   forest: Forest,
   stars: Stars,
   loose: [Body],
@@ -142,7 +182,7 @@ fn judge_loose(
   claim if succeeds { result == loose.any(body => ranks[body.star] != no_rank) }
   claim never (fails :out_of_scratch)
 
-  // The ranks are in the stars' order, so each verdict waits in its body's pull.
+  // `ranks` is in the stars' order, so each verdict waits in its body's pull.
   pulls.parallel_chunks(lanes, (first, edit group) => {
     invariant every pull in pulls[..min(first, pulls.size)] {
       unpacked(pull).is_sound(forest.survivors.size)

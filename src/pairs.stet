@@ -1,7 +1,7 @@
 // Captures loose nuclei two at a time.
 //
 // The stars of a tight pair are each too fast to be captured alone, even if the pair is at rest.
-// This runs once a round has captured nothing, so each pull has its body's lowest energy.
+// This runs once a round has captured no single star, so each pull has its body's lowest energy.
 
 import sorted { sort_unstable }
 import ./body { Body }
