@@ -1,8 +1,7 @@
 // Finds a depth that each body's potential is sure to reach, in a small part of the time that the
 // potential itself would take. A star that's held by that much needs no more work.
 //
-// Depth is minus the potential, without the factor G. 1 / sqrt(x) is convex, which gives two
-// bounds:
+// The bounds are bare depths, which leave out the factor G. 1 / sqrt(x) is convex, which gives two:
 // - However a walk divides a cube, the parts are no shallower than one mass at the cube's mean
 //   square distance. So a cube needn't be opened, but may only be if the real walk would open it.
 // - 1 / sqrt(x) is above each of its tangents. Those add up to one quadratic for a whole group.
@@ -22,21 +21,21 @@ const max_loss = 2e-4
 const margin = 1e-5
 
 // A bound for each of sixteen groups. At an offset d from its anchor, which is one of its members,
-// a group's depth is at least `depth + slope . d - curve * |d|^2 / 2`.
+// a group's bare depth is at least `bare_depth + slope . d - curve * |d|^2 / 2`.
 pub data Bounds {
   anchor: Places = Places {},
-  depth: Row = [0.0; lanes],
+  bare_depth: Row = [0.0; lanes],
   slope: Places = Places {},
   curve: Row = [0.0; lanes],
 }
 
-pub inline fn Bounds.at(self, group: Int, position: Vector) -> F64 {
+pub inline fn Bounds.bare_depth_at(self, group: Int, position: Vector) -> F64 {
   (offset, slope) = (position.minus(@anchor.at(group)), @slope.at(group))
   rise = slope.x * offset.x + slope.y * offset.y + slope.z * offset.z
-  @depth[group] + rise - @curve[group] * offset.length_squared() / 2.0
+  @bare_depth[group] + rise - @curve[group] * offset.length_squared() / 2.0
 }
 
-// Bounds the groups from bodies[first] on. They're tight for group k if its depth is about
+// Bounds the groups from bodies[first] on. They're tight for group k if its bare depth is about
 // needed[k]. No coordinate or side of the tree is larger than `size`.
 pub simd fn Bounds.of(
   bodies: [Body],
@@ -137,7 +136,7 @@ pub simd fn Bounds.of(
   share = 1.0 - margin - 16.0 * rounding(bodies.size)
   var bounds = Bounds { anchor }
   for k in 0..lanes {
-    (bounds.depth[k], bounds.curve[k]) =
+    (bounds.bare_depth[k], bounds.curve[k]) =
       ((1.5 * weights[k] - 0.5 * excess[k]) * share, curve[k] * share)
     bounds.slope.set(k, slope.at(k).times(share))
   }

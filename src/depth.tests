@@ -5,7 +5,7 @@ import ./settings { Settings }
 import ./tree
 import ./vector { zero }
 
-// Returns each body's bound, and its depth by the plain walk.
+// Returns each body's bound, and its depth by the plain walk. G is 1, so that's its bare depth too.
 fn bounds_and_depths(stars: [Star], settings: Settings, needed: F64) -> List<(F64, F64)> {
   var bodies = bodies_of(stars)
   var cubes = List.filled(2 * stars.size, Cube { first: -1, end: -1, next: -1 })
@@ -17,7 +17,9 @@ fn bounds_and_depths(stars: [Star], settings: Settings, needed: F64) -> List<(F6
   for first in 0..bodies.size by lanes * lanes {
     bounds = Bounds.of(bodies, cubes, first, [needed; lanes], settings.softening, size)
     for at in first..min(first + lanes * lanes, bodies.size) {
-      pairs.push((bounds.at((at - first) / lanes, bodies[at].position), -pulls[at].potential))
+      pairs.push(
+        (bounds.bare_depth_at((at - first) / lanes, bodies[at].position), -pulls[at].potential)
+      )
     }
   }
 

@@ -135,19 +135,19 @@ pub simd fn Forest.depths(self, survivor: Profile, places: Places) -> Row {
   (bodies, cubes) = (@bodies[first..end], @cubes[first_cube..end_cube])
   softening_squared = @settings.softening * @settings.softening
 
-  var depths = [0.0; lanes], at = 0, is_finished = bodies.is_empty()
+  var bare_depths = [0.0; lanes], at = 0, is_finished = bodies.is_empty()
   spec var shares: List<Share> = []
   while not is_finished {
-    // The shares have each body that's been passed once, and the depths have just those shares.
+    // The shares have each body that's been passed once, and the sums have just those shares.
     invariant is_fair(shares, bodies, if is_finished { bodies.size } else { cubes[at].first }, 0, 0)
-    invariant are_sums(depths, shares, places, softening_squared)
+    invariant are_sums(bare_depths, shares, places, softening_squared)
     decreases (if is_finished { 0 } else { bodies.size - cubes[at].first }, cubes.size - at)
 
     cube = cubes[at]
     prove 0 <= cube.first < cube.end <= bodies.size
     at = cube.next
     if places.within_reach(cube.point) == 0 {
-      deepen(edit depths, places, cube.point.position, cube.point.mass, softening_squared)
+      deepen(edit bare_depths, places, cube.point.position, cube.point.mass, softening_squared)
       proof takes_whole(shares, cube, bodies, cubes)
       spec shares = shares + [whole_share(cube)]
     } else if cube.child != no_cube {
@@ -155,13 +155,13 @@ pub simd fn Forest.depths(self, survivor: Profile, places: Places) -> Row {
     } else {
       for k, body in bodies[cube.first..cube.end] {
         invariant are_sums(
-          depths,
+          bare_depths,
           shares + each_alone(bodies, cube.first, cube.first + k),
           places,
           softening_squared,
         )
 
-        deepen(edit depths, places, body.position, body.mass, softening_squared)
+        deepen(edit bare_depths, places, body.position, body.mass, softening_squared)
       }
 
       proof stays_fair_alone(shares, cube.first, cube.end, bodies, 0, 0)
@@ -171,13 +171,17 @@ pub simd fn Forest.depths(self, survivor: Profile, places: Places) -> Row {
     is_finished = at == no_cube
   }
 
-  for edit depth in depths { depth *= @settings.gravitational_constant }
+  var depths = [0.0; lanes]
+  for lane in 0..lanes {
+    depths[lane] = bare_depths[lane] * @settings.gravitational_constant
+  }
+
   depths
 }
 
 // A tracer adds nothing, even at no distance. Any other mass there makes the depth infinite.
 inline fn deepen(
-  edit depths: Row,
+  edit bare_depths: Row,
   places: Places,
   position: Vector,
   mass: F64,
@@ -188,7 +192,7 @@ inline fn deepen(
   for lane in 0..lanes {
     // A distance whose square overflows would add nothing, however heavy the mass.
     square = square_plus(position.minus(places.at(lane)), softening_squared)
-    depth = mass / square.sqrt()
-    depths[lane] += if square < F64.infinity() { depth } else { F64.nan() }
+    bare_depth = mass / square.sqrt()
+    bare_depths[lane] += if square < F64.infinity() { bare_depth } else { F64.nan() }
   }
 }

@@ -161,8 +161,8 @@ inline fn Sums.add_mass(edit self, offsets: Places, nearness: Row, mass: F64, sk
 
   for lane in 0..lanes {
     (before, offset) = (@at(lane), offsets.at(lane))
-    depth = mass * nearness[lane]
-    strength = depth * (nearness[lane] * nearness[lane])
+    bare_depth = mass * nearness[lane]
+    strength = bare_depth * (nearness[lane] * nearness[lane])
     x = strength.mul_add(offset.x, before.acceleration.x)
     y = strength.mul_add(offset.y, before.acceleration.y)
     z = strength.mul_add(offset.z, before.acceleration.z)
@@ -170,7 +170,7 @@ inline fn Sums.add_mass(edit self, offsets: Places, nearness: Row, mass: F64, sk
     @acceleration.x[lane] = if is_skipped { before.acceleration.x } else { x }
     @acceleration.y[lane] = if is_skipped { before.acceleration.y } else { y }
     @acceleration.z[lane] = if is_skipped { before.acceleration.z } else { z }
-    @potential[lane] = if is_skipped { before.potential } else { before.potential - depth }
+    @potential[lane] = if is_skipped { before.potential } else { before.potential - bare_depth }
   }
 }
 

@@ -5,8 +5,8 @@
 
 import parallel
 import ./body { Body }
-import ./energy { kinetic_energy }
-import ./places { is_within_reach, square_plus }
+import ./energy { bare_depth_of, kinetic_energy }
+import ./places { is_within_reach }
 import ./remnant { Remnant }
 import ./settings { Settings }
 import ./stars { Stars }
@@ -58,7 +58,7 @@ fn depth_at(place: Vector, needed: F64, bodies: [Body], cubes: [Cube], settings:
     range_list(0, cubes.size + 1).first_where(n => is_linked(cubes[..n], bodies.size)) else 0
 
   faint = faint_share * needed / settings.gravitational_constant * settings.softening
-  var depth = 0.0, at = 0
+  var bare_depth = 0.0, at = 0
   loop {
     invariant 0 <= at < used
     decreases (bodies.size - cubes[at].first, cubes.size - at)
@@ -66,24 +66,15 @@ fn depth_at(place: Vector, needed: F64, bodies: [Body], cubes: [Cube], settings:
     cube = cubes[at]
     at = cube.next
     if cube.point.mass < faint or not is_within_reach(place, cube.point) {
-      depth += depth_of(cube.point.mass, cube.point.position.minus(place), settings)
+      bare_depth += bare_depth_of(cube.point.mass, cube.point.position.minus(place), settings)
     } else if cube.child != no_cube {
       at = cube.child
     } else {
       for body in bodies[cube.first..cube.end] {
-        depth += depth_of(body.mass, body.position.minus(place), settings)
+        bare_depth += bare_depth_of(body.mass, body.position.minus(place), settings)
       }
     }
 
-    if at == no_cube { return settings.gravitational_constant * depth }
-  }
-}
-
-// A tracer adds nothing, even at no distance.
-pub fn depth_of(mass: F64, offset: Vector, settings: Settings) -> F64 {
-  if mass == 0.0 {
-    0.0
-  } else {
-    mass / square_plus(offset, settings.softening * settings.softening).sqrt()
+    if at == no_cube { return settings.gravitational_constant * bare_depth }
   }
 }

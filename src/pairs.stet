@@ -5,10 +5,9 @@
 
 import sorted { sort_unstable }
 import ./body { Body }
-import ./energy { kinetic_energy }
+import ./energy { depth_of, kinetic_energy }
 import ./forest { Forest, are_planted }
 import ./galaxies { Homes }
-import ./lost { depth_of }
 import ./places { Places }
 import ./pull { Pull }
 import ./ranks { are_ranks, differ_only_in, is_on_its_side, no_rank }
@@ -78,7 +77,7 @@ pub fn capture_pairs(
       // From here on, even the heaviest would be too far away to make up the energy.
       second = loose[next]
       gap = Vector(second.position.x - first.position.x, 0.0, 0.0)
-      if pulls[at].energy() > grip_of(heaviest.mass, gap, forest.settings) { break }
+      if pulls[at].energy() > depth_of(heaviest.mass, gap, forest.settings) { break }
 
       pair = Pair { bodies: [first, second], lowest: [pulls[at].energy(), pulls[next].energy()] }
       if pair.may_hold_itself(forest.settings)
@@ -101,11 +100,7 @@ fn Pair.grip_on(self, side: Int, settings: Settings) -> F64 {
   proved require 0 <= side < 2
 
   other = @bodies[1 - side]
-  grip_of(other.mass, other.position.minus(@bodies[side].position), settings)
-}
-
-fn grip_of(mass: F64, offset: Vector, settings: Settings) -> F64 {
-  settings.gravitational_constant * depth_of(mass, offset, settings)
+  depth_of(other.mass, other.position.minus(@bodies[side].position), settings)
 }
 
 fn Pair.may_hold_itself(self, settings: Settings) -> Bool {

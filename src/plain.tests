@@ -137,14 +137,14 @@ fn pull_on(position: Vector, body: Int, sources: [Source], settings: Settings) -
 
     offset = source.position.minus(position)
     nearness = inverse_sqrt(square_plus(offset, settings.softening * settings.softening))
-    depth = source.mass * nearness
-    strength = depth * (nearness * nearness)
+    bare_depth = source.mass * nearness
+    strength = bare_depth * (nearness * nearness)
     sum = Vector(
       strength.mul_add(offset.x, sum.x),
       strength.mul_add(offset.y, sum.y),
       strength.mul_add(offset.z, sum.z),
     )
-    potential -= depth
+    potential -= bare_depth
   }
 
   factor = settings.gravitational_constant

@@ -1,7 +1,7 @@
 // Sums up the stars around one star, in shells that double in radius.
 
 import ./body { Body }
-import ./lost { depth_of }
+import ./energy { depth_of }
 import ./pull { Pull }
 import ./settings { Settings }
 import ./stars { Stars }
@@ -141,7 +141,7 @@ inline fn add(
   // This is the exponent of the distance squared, in units of the radius squared.
   exponent = Int((offset.length_squared() / (radius * radius)).bits() >> 52) - 1023
   edit shell = shells[(shell_count - 1 + exponent.floor_div(2)).clamp(1, shell_count - 1)]
-  depth = settings.gravitational_constant * depth_of(mass, offset, settings)
+  depth = depth_of(mass, offset, settings)
   shell = shell.plus(Sum { mass, moment: offset.times(mass), momentum, depth })
 }
 

@@ -221,11 +221,11 @@ fn Round.estimate(self, frame: Vector, tree_size: F64, first: Size, edit pulls: 
       needed[at / lanes] = max(needed[at / lanes], kinetic(pull, frame))
     }
 
-    for edit depth in needed { depth /= factor }
+    for edit each in needed { each /= factor }  // The bounds are bare depths.
 
     bounds = Bounds.of(@bodies, @cubes, first + start, needed, @settings.softening, tree_size)
     for at in 0..team.size {
-      depth = factor * bounds.at(at / lanes, @bodies[first + start + at].position)
+      depth = factor * bounds.bare_depth_at(at / lanes, @bodies[first + start + at].position)
       team[at].set_estimate(depth)
     }
   }

@@ -7,24 +7,29 @@ spec data Account { shares: List<Share> }
 // It's the sum over some shares that have each of the bodies exactly once, alone or in one cube.
 spec fn is_depth_at(depth: F64, place: Vector, bodies: [Body], settings: Settings) -> Bool {
   any account: Account {
-    sum = depth_from(account.shares, place, settings.softening * settings.softening)
+    sum = bare_depth_from(account.shares, place, settings.softening * settings.softening)
     is_fair(account.shares, bodies, bodies.size, 0, 0)
       and identical(depth, sum * settings.gravitational_constant)
   }
 }
 
-spec fn depth_from(shares: [Share], place: Vector, softening_squared: F64) -> F64 {
+spec fn bare_depth_from(shares: [Share], place: Vector, softening_squared: F64) -> F64 {
   last = shares.last() else return 0.0
-  before = depth_from(shares[..shares.size - 1], place, softening_squared)
+  before = bare_depth_from(shares[..shares.size - 1], place, softening_squared)
   if last.source.mass == 0.0 { return before }
 
   square = square_plus(last.source.position.minus(place), softening_squared)
   before + if square < F64.infinity() { last.source.mass / square.sqrt() } else { F64.nan() }
 }
 
-spec fn are_sums(depths: Row, shares: [Share], places: Places, softening_squared: F64) -> Bool {
+spec fn are_sums(
+  bare_depths: Row,
+  shares: [Share],
+  places: Places,
+  softening_squared: F64,
+) -> Bool {
   every lane in 0..lanes {
-    identical(depths[lane], depth_from(shares, places.at(lane), softening_squared))
+    identical(bare_depths[lane], bare_depth_from(shares, places.at(lane), softening_squared))
   }
 }
 
