@@ -3,13 +3,13 @@
 // A clump's own gravity holds its stars in any frame, so stripping can't tell that it has left.
 // Here the stars within each distance of a star are tried as one mass.
 
-import parallel
 import ./body { Body }
 import ./center { Center }
 import ./energy { kinetic_energy }
 import ./flight { Flight, depth_to_escape, keep_together, move_together, widest_together }
 import ./guess { is_sampled }
 import ./lost { clear_share }
+import ./parts { any_part, part_size_for }
 import ./settings { Settings }
 import ./shells { Crowd, Sum, edge_of, shell_count }
 import ./stars { Stars }
@@ -24,10 +24,6 @@ const max_share = 0.6
 
 // The shells reach this many times as far as a star is from most of its galaxy.
 const reach = 16.0
-
-// The held bodies are shared among threads in parts.
-const max_parts = 64
-const min_part_size = 1024
 
 // The stars of a galaxy that hold each other, and the others. `center` and `spread` are those of
 // the first.
@@ -51,15 +47,11 @@ data Surroundings {
 pub fn Galaxy.has_leaving_clump(self, stars: Stars, settings: Settings) -> Bool {
   proved require @is_of(stars)
 
-  bodies = @held.bodies
-  size = max(min_part_size, bodies.size.ceil_div(max_parts))
-  var has_one = [false; max_parts]
-  parallel.each_index(bodies.size.ceil_div(size), part => {
-    has_one[part] =
-      @has_leaver_among(stars, settings, part * size, min(part * size + size, bodies.size))
+  count = @held.bodies.size
+  size = part_size_for(count)
+  any_part(count.ceil_div(size), part => {
+    @has_leaver_among(stars, settings, part * size, min(part * size + size, count))
   })
-
-  has_one.has(true)
 }
 
 // This asks only a few stars. A light clump that's leaving has some that the galaxy wouldn't hold

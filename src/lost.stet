@@ -3,9 +3,9 @@
 // Stripping judges each star by the mean velocity of those that are left at the time. While lost
 // stars still drag that mean, it can drop stars that aren't escaping at all.
 
-import parallel
 import ./body { Body }
 import ./energy { bare_depth_of, kinetic_energy }
+import ./parts { any_part, part_size_for }
 import ./places { is_within_reach }
 import ./remnant { Remnant }
 import ./settings { Settings }
@@ -20,10 +20,6 @@ pub const clear_share = 0.9
 // that a star needs. That spares most of the walk for a fast star.
 const faint_share = 0.1
 
-// The dropped bodies are shared among threads in parts.
-const max_parts = 64
-const min_part_size = 1024
-
 // Whether the bodies that remain clearly hold any that was dropped. `cubes` has their tree.
 pub fn holds_any(
   stars: Stars,
@@ -37,16 +33,13 @@ pub fn holds_any(
   if held.is_empty() or dropped.is_empty() { return false }
 
   frame = Remnant.of(stars, held).velocity
-  size = max(min_part_size, dropped.size.ceil_div(max_parts))
-  var has_held = [false; max_parts]
-  parallel.each_index(dropped.size.ceil_div(size), part => {
-    has_held[part] = dropped.chunk_up_to(part, size).any(body => {
+  size = part_size_for(dropped.size)
+  any_part(dropped.size.ceil_div(size), part => {
+    dropped.chunk_up_to(part, size).any(body => {
       kinetic = kinetic_energy(stars.velocities.at(body.star).minus(frame))
       kinetic < clear_share * depth_at(body.position, kinetic, held, cubes, settings)
     })
   })
-
-  has_held.has(true)
 }
 
 // Minus the bodies' potential at a place. It's rough if it's far below the `needed` depth.

@@ -1,5 +1,6 @@
 import random
 import ./direct { direct_sum }
+import ./parts { min_part_size }
 import ./samples { Shape, Star, bodies_of, direction, packed, scatter, view }
 import ./tree
 import ./vector { zero }

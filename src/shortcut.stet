@@ -13,6 +13,7 @@ import parallel
 import ./body { Body, max_bodies, rounding }
 import ./depth { Bounds }
 import ./energy { kinetic_energy }
+import ./parts { any_part, max_parts, part_size_for }
 import ./places { lanes }
 import ./probes { Survey }
 import ./pull { Pull }
@@ -22,10 +23,6 @@ import ./settings { Settings }
 import ./stars { Stars }
 import ./tree { Cube, is_tree_of }
 import ./vector { Vector, zero }
-
-// The bodies are shared among threads in parts, which are whole teams.
-const max_parts = 64
-const min_part_size = 1024
 
 // A walk takes in the stars that are within this share of escaping too, since later passes move
 // the frame a little.
@@ -97,7 +94,7 @@ pub fn try_round(
 
   // Velocities are measured from one of the stars, which keeps the rounding small.
   origin = stars.velocities.at(bodies[0].star)
-  size = max(min_part_size, bodies.size.ceil_div(max_parts).round_up(lanes * lanes))
+  size = part_size_for(bodies.size, step: lanes * lanes)  // Each part has whole teams.
   var all_parts = [Part {}; max_parts]
   edit parts = all_parts[..bodies.size.ceil_div(size)]
   parallel.each_index(parts.size, k => {
@@ -355,14 +352,11 @@ fn is_close_call(
   if escapers.count < 2 { return false }
 
   (low, high) = (escapers.cutoff() - 3.0 * doubt, escapers.cutoff() + 3.0 * doubt)
-  var is_close = [false; max_parts]
-  parallel.each_index(parts.size, k => {
-    is_close[k] = parts[k].escapers.worst >= low
+  any_part(parts.size, k => {
+    parts[k].escapers.worst >= low
       and pulls.chunk_up_to(k, size)
         .any(pull => (energy(pull, frame) >= low) & (energy(pull, frame) <= high))
   })
-
-  is_close.has(true)
 }
 
 // Marks a part's bodies whose energy is at least the cutoff, and takes away their motion.
