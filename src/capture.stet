@@ -19,7 +19,7 @@ import ./tree { Cube }
 import ./vector { Vector }
 import ./walk { walk_tree }
 
-spec fn are_held(bodies: [Body], ranks: [i32]) -> Bool {
+spec fn have_holders(bodies: [Body], ranks: [i32]) -> Bool {
   every body in bodies { 0 <= body.star < ranks.size and ranks[body.star] != no_rank }
 }
 
@@ -76,7 +76,7 @@ pub fn capture_all(
   loop {
     invariant 0 <= pulling <= held <= bodies.size and is_permutation(bodies, old bodies)
     invariant are_same_galaxies(survivors, old survivors) and are_ranks(ranks, survivors.size)
-    invariant are_held(bodies[..held], ranks)
+    invariant have_holders(bodies[..held], ranks)
     decreases bodies.size - held
 
     // This tree only brings neighbors together, so that they can walk as groups.
@@ -123,10 +123,10 @@ fn run_round(
   proved require stars.has_all(held) and stars.has_all(loose) and have_distinct_stars(held + loose)
   proved require pulling <= held.size and pulls.size == held.size + loose.size
   proved require ranks.size == stars.count and homes.covers(stars.count)
-  proved require are_held(held, ranks) and are_ranks(ranks, survivors.size)
+  proved require have_holders(held, ranks) and are_ranks(ranks, survivors.size)
   proved require are_planted(survivors, held[..pulling], cubes)
   claim is_permutation(loose, old loose)
-  claim are_ranks(ranks, survivors.size) and are_held(held, ranks)
+  claim are_ranks(ranks, survivors.size) and have_holders(held, ranks)
   claim if succeeds {
     if result {
       loose.any(body => ranks[body.star] != no_rank)
@@ -160,7 +160,7 @@ fn gather_held(edit bodies: [Body], ranks: [i32]) -> Int {
 
 // The same, for the captured bodies that are near enough to pull.
 fn gather_pulling(edit captured: [Body], ranks: [i32], survivors: [Profile]) -> Int {
-  proved require are_held(captured, ranks) and are_ranks(ranks, survivors.size)
+  proved require have_holders(captured, ranks) and are_ranks(ranks, survivors.size)
   claim 0 <= result <= captured.size and is_permutation(captured, old captured)
 
   partition(edit captured, 0, captured.size, body => { survivors[ranks[body.star]].is_near(body) })
@@ -251,7 +251,7 @@ fn weigh_pulling(forest: Forest, stars: Stars, edit pulls: [Pull]) fails Problem
 // The same, for the held stars that don't pull.
 fn weigh_far(forest: Forest, stars: Stars, ranks: [i32], far: [Body], edit pulls: [Pull]) {
   proved require stars.has_all(far) and pulls.size == far.size and ranks.size == stars.count
-  proved require are_held(far, ranks) and are_ranks(ranks, forest.survivors.size)
+  proved require have_holders(far, ranks) and are_ranks(ranks, forest.survivors.size)
   proved require are_planted(forest.survivors, forest.bodies, forest.cubes)
 
   pulls.parallel_chunks(lanes, (first, edit group) => {
@@ -262,7 +262,7 @@ fn weigh_far(forest: Forest, stars: Stars, ranks: [i32], far: [Body], edit pulls
 fn weigh_group(forest: Forest, stars: Stars, ranks: [i32], far: [Body], edit pulls: [Pull]) {
   proved require stars.has_all(far) and ranks.size == stars.count
   proved require 0 < far.size <= lanes and pulls.size == far.size
-  proved require are_held(far, ranks) and are_ranks(ranks, forest.survivors.size)
+  proved require have_holders(far, ranks) and are_ranks(ranks, forest.survivors.size)
   proved require are_planted(forest.survivors, forest.bodies, forest.cubes)
   claim terminates
 

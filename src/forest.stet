@@ -18,10 +18,10 @@ import ./vector { Vector }
 
 // Each survivor's plot has some of the bodies, and their tree.
 pub spec fn are_planted(survivors: [Profile], bodies: [Body], cubes: [Cube]) -> Bool {
-  every survivor in survivors { has_tree(survivor.plot, bodies, cubes) }
+  every survivor in survivors { is_planted(survivor.plot, bodies, cubes) }
 }
 
-spec fn has_tree(plot: Plot, bodies: [Body], cubes: [Cube]) -> Bool {
+spec fn is_planted(plot: Plot, bodies: [Body], cubes: [Cube]) -> Bool {
   Plot { first, end, first_cube, end_cube } = plot
   0 <= first <= end <= bodies.size
     and 0 <= first_cube <= end_cube <= cubes.size
@@ -121,7 +121,7 @@ pub simd fn Forest.judge(self, places: Places, velocities: Places) -> [Verdict; 
 // Minus the potential of a survivor's pulling stars, for a group of other stars. The group opens a
 // cube if any of them has to.
 pub simd fn Forest.depths(self, survivor: Profile, places: Places) -> Row {
-  proved require has_tree(survivor.plot, @bodies, @cubes)
+  proved require is_planted(survivor.plot, @bodies, @cubes)
   claim every lane in 0..lanes {
     is_depth_at(
       result[lane],

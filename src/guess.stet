@@ -2,8 +2,8 @@
 
 import random
 import ./body { Body, partition }
+import ./candidates { best_candidate, samples_per_mass, weight_of }
 import ./center { Center }
-import ./hosts { best_host, samples_per_mass, weight_of }
 import ./problem { Problem }
 import ./pull { Pull }
 import ./settings { Settings }
@@ -34,7 +34,7 @@ pub fn guess_core(
   angle = 0.7 * (F64(count) / F64(size)).cbrt()
   used = tree.build(edit bodies[..count], edit cubes, angle)
 
-  best = best_host(stars, settings, mass, bodies[..count], edit pulls[..count], cubes[..used])
+  best = best_candidate(stars, settings, mass, bodies[..count], edit pulls[..count], cubes[..used])
     else return Center {}
   companions(stars, settings, mass, best, bodies[..count], cubes[..used])
 }
@@ -45,20 +45,22 @@ pub fn is_sampled(body: Body, mass: F64) -> Bool {
   rng.chance(samples_per_mass * body.mass / mass)
 }
 
-// Sums up the neighbors that sample[host] would hold if it had `host_mass`. Its neighbors are the
-// bodies of each leaf that a walk reaches.
+// Sums up the neighbors that sample[candidate] would hold if it had `sought_mass`. Its neighbors
+// are the bodies of each leaf that a walk reaches.
 fn companions(
   stars: Stars,
   settings: Settings,
-  host_mass: F64,
-  host: Int,
+  sought_mass: F64,
+  candidate: Int,
   sample: [Body],
   cubes: [Cube],
 ) -> Center {
-  proved require stars.has_all(sample) and is_tree(cubes, sample.size) and 0 <= host < sample.size
+  proved require stars.has_all(sample)
+    and is_tree(cubes, sample.size)
+    and 0 <= candidate < sample.size
 
-  (position, velocity) = (sample[host].position, stars.velocities.at(sample[host].star))
-  probe = Center { position, velocity, mass: host_mass }
+  (position, velocity) = (sample[candidate].position, stars.velocities.at(sample[candidate].star))
+  probe = Center { position, velocity, mass: sought_mass }
   var mass = 0.0, momentum = zero, at = 0
   loop {
     decreases (sample.size - cubes[at].first, cubes.size - at)
@@ -68,7 +70,7 @@ fn companions(
       for body in sample[cube.first..cube.end] {
         if not probe.would_hold(stars, settings, body) { continue }
 
-        weight = weight_of(body, host_mass)
+        weight = weight_of(body, sought_mass)
         mass += weight
         momentum = momentum.plus(stars.velocities.at(body.star).minus(velocity).times(weight))
       }
@@ -76,7 +78,7 @@ fn companions(
       at = cube.next
     } else {
       is_near = cube.point.position.minus(position).length_squared() < cube.point.reach_squared
-      at = if is_near or cube.first <= host < cube.end { cube.child } else { cube.next }
+      at = if is_near or cube.first <= candidate < cube.end { cube.child } else { cube.next }
     }
 
     if at == no_cube { break }

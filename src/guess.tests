@@ -28,7 +28,7 @@ test "tracers give no guess" {
   expect guess_among(List.filled(each(0, 20), Star { position: zero, mass: 0.0 }), 1.0) == Center {}
 }
 
-test "the best host is the one that's found by scoring each in turn" (
+test "the best candidate is the one that's found by scoring each in turn" (
   shape: Shape,
   count: u8,
   angle: u8,
@@ -56,11 +56,11 @@ test "the best host is the one that's found by scoring each in turn" (
   var pulls = List.filled(stars.size, Pull { acceleration: zero, potential: F64.nan() })
   var cubes = List.filled(2 * stars.size, Cube { first: -1, end: -1, next: -1 })
   _ = tree.build(edit bodies, edit cubes, F64(angle) / 64.0)
-  host_mass = 0.01 + F64(mass) / 32.0
-  scores = List.filled_by(stars.size, host => {
-    companions(view(numbers), settings, host_mass, host, bodies, cubes).mass
+  sought_mass = 0.01 + F64(mass) / 32.0
+  scores = List.filled_by(stars.size, candidate => {
+    companions(view(numbers), settings, sought_mass, candidate, bodies, cubes).mass
   })
 
-  expect best_host(view(numbers), settings, host_mass, bodies, edit pulls, cubes)
+  expect best_candidate(view(numbers), settings, sought_mass, bodies, edit pulls, cubes)
     == scores.find_max_by(score => score)
 }

@@ -1,5 +1,6 @@
-// Finds the star of a sample that would hold the most of its neighbors. Its scores are the masses
-// that `companions` gives, but it works them out for sixteen stars at once.
+// Tries each star of a sample as a candidate for a core's center, and finds the one that would hold
+// the most of its neighbors. Its scores are the masses that `companions` gives, but it works them
+// out for sixteen stars at once.
 
 import masks { bitmask_x16 }
 import parallel
@@ -13,29 +14,30 @@ import ./tree { Cube, is_linked, no_cube }
 // How many stars of a sample stand for the mass that's sought.
 pub const samples_per_mass = 32.0
 
-// The sample is shared among threads in up to this many parts.
-const max_parts = 256
+// The sample is shared among threads in up to this many parts. Scoring is slow, so they're finer
+// than those of parts.stet.
+const max_sample_parts = 256
 
-// A light star stands for those that weren't drawn. A heavy one counts for no more than the host,
-// or it would hide every lighter core.
-pub fn weight_of(body: Body, host_mass: F64) -> F64 {
-  body.mass.clamp(host_mass / samples_per_mass, host_mass)
+// A light star stands for those that weren't drawn. A heavy one counts for no more than the mass
+// that's sought, or it would hide every lighter core.
+pub fn weight_of(body: Body, sought_mass: F64) -> F64 {
+  body.mass.clamp(sought_mass / samples_per_mass, sought_mass)
 }
 
-data Host { at: Int = 0, score: F64 = -1.0 }
+data Candidate { at: Int = 0, score: F64 = -1.0 }
 
-// Returns the first of the best hosts, or none if the sample is empty.
-pub fn best_host(
+// Returns the first of the best candidates, or none if the sample is empty.
+pub fn best_candidate(
   stars: Stars,
   settings: Settings,
-  host_mass: F64,
+  sought_mass: F64,
   sample: [Body],
   edit pulls: [Pull],
   cubes: [Cube],
 ) -> Int? {
   require pulls.size == sample.size
   proved require stars.has_all(sample) and (sample.is_empty() or is_linked(cubes, sample.size))
-  claim if result is some(host) { 0 <= host < sample.size }
+  claim if result is some(candidate) { 0 <= candidate < sample.size }
 
   if sample.is_empty() { return none }
 
@@ -47,12 +49,12 @@ pub fn best_host(
     }
   })
 
-  size = sample.size.ceil_div(max_parts).round_up(lanes)
-  var bests = [Host {}; max_parts]
+  size = sample.size.ceil_div(max_sample_parts).round_up(lanes)
+  var bests = [Candidate {}; max_sample_parts]
   parallel.each_index(sample.size.ceil_div(size), part => {
     bests[part] = best_among(
       settings,
-      host_mass,
+      sought_mass,
       sample,
       pulls,
       cubes,
@@ -61,9 +63,9 @@ pub fn best_host(
     )
   })
 
-  var best = Host {}
-  for host in bests {
-    if host.score > best.score { best = host }
+  var best = Candidate {}
+  for candidate in bests {
+    if candidate.score > best.score { best = candidate }
   }
 
   best.at
@@ -71,33 +73,33 @@ pub fn best_host(
 
 fn best_among(
   settings: Settings,
-  host_mass: F64,
+  sought_mass: F64,
   sample: [Body],
   pulls: [Pull],
   cubes: [Cube],
   first: Size,
   end: Size,
-) -> Host {
+) -> Candidate {
   require end <= sample.size, pulls.size == sample.size
   proved require is_linked(cubes, sample.size)
   claim 0 <= result.at < sample.size
 
-  var best = Host {}
+  var best = Candidate {}
   for start in first..end by lanes {
-    found = scores(settings, host_mass, sample, pulls, cubes, start)
+    found = scores(settings, sought_mass, sample, pulls, cubes, start)
     for lane in 0..min(lanes, end - start) {
-      if found[lane] > best.score { best = Host { at: start + lane, score: found[lane] } }
+      if found[lane] > best.score { best = Candidate { at: start + lane, score: found[lane] } }
     }
   }
 
   best
 }
 
-// Scores the hosts from sample[first] on. Each has its own neighbors, which are the bodies of every
-// leaf that its own walk would reach.
+// Scores the candidates from sample[first] on. Each has its own neighbors, which are the bodies of
+// every leaf that its own walk would reach.
 simd fn scores(
   settings: Settings,
-  host_mass: F64,
+  sought_mass: F64,
   sample: [Body],
   pulls: [Pull],
   cubes: [Cube],
@@ -106,13 +108,13 @@ simd fn scores(
   require first < sample.size, pulls.size == sample.size
   proved require is_linked(cubes, sample.size)
 
-  var place = Places.of(sample, first), motion = Places {}, hosts = [0; lanes]
+  var place = Places.of(sample, first), motion = Places {}, candidates = [0; lanes]
   for k in 0..lanes {
-    hosts[k] = min(first + k, sample.size - 1)
-    motion.set(k, pulls[hosts[k]].velocity())
+    candidates[k] = min(first + k, sample.size - 1)
+    motion.set(k, pulls[candidates[k]].velocity())
   }
 
-  grip = settings.gravitational_constant * host_mass
+  grip = settings.gravitational_constant * sought_mass
   softening_squared = settings.softening * settings.softening
 
   // These are for two quick tests, of whether a star is too fast to be held at any distance, and at
@@ -142,7 +144,7 @@ simd fn scores(
 
         if may_hold == 0 { continue }
 
-        weight = weight_of(sample[other], host_mass)
+        weight = weight_of(sample[other], sought_mass)
         for k in 0..lanes {
           distance = (position.minus(place.at(k)).length_squared() + softening_squared).sqrt()
           kinetic = velocity.minus(motion.at(k)).length_squared() / 2.0
@@ -153,7 +155,7 @@ simd fn scores(
     } else {
       opening = waiting & bitmask_x16(k => {
         is_near = cube.point.position.minus(place.at(k)).length_squared() < cube.point.reach_squared
-        is_near | ((cube.first <= hosts[k]) & (hosts[k] < cube.end))
+        is_near | ((cube.first <= candidates[k]) & (candidates[k] < cube.end))
       })
 
       if opening != 0 {
