@@ -1,6 +1,7 @@
 import math { tau }
 import random
 import ./src/direct { direct_energy, direct_sum }
+import ./src/dirty { dirty_bodies, dirty_cubes, dirty_pulls }
 import ./src/samples {
   ClumpKind, Rotor, Shape, Star, as_one, between, circling, cloud, direction, disk_and_clump,
   far_clump, jack, moved, packed, plummer, rotor, scatter, view,
@@ -35,9 +36,9 @@ fn Caller.new(stars: [Star]) -> Caller {
   Caller {
     numbers: packed(stars),
     homes: List.filled_by(count, star => i32(if star % 2 == 0 { 2 } else { 0 })),
-    bodies: List.filled(count, Body { position: zero, mass: F64.nan(), star: -1 }),
-    pulls: List.filled(count, Pull { acceleration: zero, potential: F64.nan() }),
-    cubes: List.filled(max_cubes_per_star * count, Cube { first: -1, end: -1, next: -1 }),
+    bodies: dirty_bodies(count),
+    pulls: dirty_pulls(count),
+    cubes: dirty_cubes(max_cubes_per_star * count),
     accelerations: List.filled(count, old_vector),
     energies: List.filled(count, old_energy),
     is_bound: old_flags(count),

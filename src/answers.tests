@@ -1,4 +1,5 @@
 import random
+import ./dirty { dirty_cubes, dirty_pulls }
 import ./places { lanes }
 import ./plain
 import ./samples { Shape, Star, bodies_of, packed, scatter, view }
@@ -27,8 +28,7 @@ test "each star is written its own body's answers, however the threads share the
 fn expect_plain_answers(stars: [Star], settings: Settings, window: Size) {
   numbers = packed(stars)
   var bodies = bodies_of(stars)
-  var pulls = List.filled(stars.size, Pull { acceleration: zero, potential: F64.nan() })
-  var cubes = List.filled(2 * stars.size, Cube { first: -1, end: -1, next: -1 })
+  var pulls = dirty_pulls(stars.size), cubes = dirty_cubes(2 * stars.size)
   _ = tree.build(edit bodies, edit cubes, settings.opening_angle)
   expected = plain.pulls(bodies, cubes, settings)
 

@@ -1,17 +1,16 @@
 import random
 import ./direct { direct_energy, direct_sum }
+import ./dirty { dirty_cubes, dirty_pulls }
 import ./samples {
   ClumpKind, Shape, Star, as_one, between, bodies_of, far_clump, packed, plummer, scatter, view,
 }
-import ./vector { zero }
 
 // The bodies as plain stripping leaves them and how many it holds, and then the same of
 // `find_core`.
 fn strip_and_search(stars: [Star], settings: Settings) -> (List<Body>, Int, List<Body>, Int) {
   numbers = packed(stars)
   var stripped = bodies_of(stars), searched = bodies_of(stars)
-  var pulls = List.filled(stars.size, Pull { acceleration: zero, potential: F64.nan() })
-  var cubes = List.filled(2 * stars.size, Cube { first: -1, end: -1, next: -1 })
+  var pulls = dirty_pulls(stars.size), cubes = dirty_cubes(2 * stars.size)
   left = strip(view(numbers), settings, edit stripped, edit pulls, edit cubes)
   held = find_core(view(numbers), settings, edit searched, edit pulls, edit cubes)
   (stripped, left, searched, held)

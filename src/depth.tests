@@ -1,4 +1,5 @@
 import random
+import ./dirty { dirty_cubes }
 import ./plain
 import ./samples { Shape, Star, bodies_of, knots, moved, plummer, scatter }
 import ./settings { Settings }
@@ -8,7 +9,7 @@ import ./vector { zero }
 // Returns each body's bound, and its depth by the plain walk. G is 1, so that's its bare depth too.
 fn bounds_and_depths(stars: [Star], settings: Settings, needed: F64) -> List<(F64, F64)> {
   var bodies = bodies_of(stars)
-  var cubes = List.filled(2 * stars.size, Cube { first: -1, end: -1, next: -1 })
+  var cubes = dirty_cubes(2 * stars.size)
   _ = tree.build(edit bodies, edit cubes, settings.opening_angle)
   pulls = plain.pulls(bodies, cubes, settings)
   size = 2.0 * (stars.map(star => star.position.length()).max() else 0.0)

@@ -1,5 +1,6 @@
 import random
 import ./direct { direct_sum }
+import ./dirty { dirty_cubes }
 import ./fate { Fate, survives }
 import ./samples { Shape, Star, bodies_of, direction, jack, moved, packed, scatter, view }
 import ./vector { zero }
@@ -17,7 +18,7 @@ fn verdict_on(star: Star, galaxies: [List<Star>], settings: Settings = exact) ->
   })
 
   var bodies = bodies_of(stars).reversed()
-  var cubes = List.filled(2 * stars.size, Cube { first: -1, end: -1, next: -1 })
+  var cubes = dirty_cubes(2 * stars.size)
   plant(view(numbers), settings, ranks.flatten(), edit survivors, edit bodies, edit cubes)
   var places = Places {}, velocities = Places {}
   for lane in 0..lanes {

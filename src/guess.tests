@@ -1,3 +1,4 @@
+import ./dirty { dirty_cubes, dirty_pulls }
 import ./samples { Shape, Star, bodies_of, cloud, moved, packed, plummer, scatter, view }
 import ./vector { Vector }
 
@@ -6,8 +7,7 @@ const unsoftened = Settings { gravitational_constant: 1.0, softening: 0.0, openi
 fn guess_among(stars: [Star], mass: F64) -> Center {
   numbers = packed(stars)
   var bodies = bodies_of(stars)
-  var pulls = List.filled(stars.size, Pull { acceleration: zero, potential: F64.nan() })
-  var cubes = List.filled(2 * stars.size, Cube { first: -1, end: -1, next: -1 })
+  var pulls = dirty_pulls(stars.size), cubes = dirty_cubes(2 * stars.size)
   guess_core(view(numbers), unsoftened, mass, edit bodies, edit pulls, edit cubes)
 }
 
@@ -53,8 +53,7 @@ test "the best candidate is the one that's found by scoring each in turn" (
   }
 
   var bodies = bodies_of(stars)
-  var pulls = List.filled(stars.size, Pull { acceleration: zero, potential: F64.nan() })
-  var cubes = List.filled(2 * stars.size, Cube { first: -1, end: -1, next: -1 })
+  var pulls = dirty_pulls(stars.size), cubes = dirty_cubes(2 * stars.size)
   _ = tree.build(edit bodies, edit cubes, F64(angle) / 64.0)
   sought_mass = 0.01 + F64(mass) / 32.0
   scores = List.filled_by(stars.size, candidate => {

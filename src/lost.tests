@@ -1,5 +1,6 @@
 import random
 import ./direct { direct_sum }
+import ./dirty { dirty_cubes }
 import ./parts { min_part_size }
 import ./samples { Shape, Star, bodies_of, direction, packed, scatter, view }
 import ./tree
@@ -19,7 +20,7 @@ fn holds_a_tracer(held: [Star], place: Vector, shares: [F64], settings: Settings
 
   numbers = packed(stars)
   var bodies = bodies_of(stars)
-  var cubes = List.filled(2 * held.size, Cube { first: -1, end: -1, next: -1 })
+  var cubes = dirty_cubes(2 * held.size)
   _ = tree.build(edit bodies[..held.size], edit cubes, settings.opening_angle)
   holds_any(view(numbers), settings, bodies[..held.size], cubes, bodies[held.size..])
 }

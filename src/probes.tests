@@ -1,4 +1,5 @@
 import random
+import ./dirty { dirty_cubes }
 import ./plain
 import ./samples { Shape, bodies_of, scatter }
 import ./settings { Settings }
@@ -17,7 +18,7 @@ test "a chosen body's potential is exactly the plain walk's" (
   }
 
   var bodies = bodies_of(scatter(shape, 2 * Int(count), seed)), rng = random.new(seed)
-  var cubes = List.filled(2 * bodies.size, Cube { first: -1, end: -1, next: -1 })
+  var cubes = dirty_cubes(2 * bodies.size)
   _ = tree.build(edit bodies, edit cubes, settings.opening_angle)
   pulls = plain.pulls(bodies, cubes, settings)
 

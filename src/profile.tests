@@ -1,13 +1,12 @@
 import random
+import ./dirty { dirty_cubes, dirty_pulls }
 import ./fate { no_star }
 import ./samples { Star, bodies_of, jack, moved, packed, view }
-import ./vector { zero }
 
 fn profile_of(stars: [Star]) -> Profile {
   numbers = packed(stars)
   var bodies = bodies_of(stars).reversed()
-  var pulls = List.filled(stars.size, Pull { acceleration: zero, potential: F64.nan() })
-  var cubes = List.filled(2 * stars.size, Cube { first: -1, end: -1, next: -1 })
+  var pulls = dirty_pulls(stars.size), cubes = dirty_cubes(2 * stars.size)
   settings = Settings { gravitational_constant: 1.0, softening: 0.0, opening_angle: 0.0 }
   Profile.of(0, no_star, view(numbers), settings, edit bodies, edit pulls, edit cubes)
 }

@@ -1,5 +1,6 @@
 import random
 import ./direct { direct_energy }
+import ./dirty { dirty_cubes, dirty_pulls }
 import ./samples { Shape, Star, bodies_of, knots, moved, packed, plummer, scatter, view }
 
 const exact = Settings { gravitational_constant: 1.0, softening: 0.01, opening_angle: 0.0 }
@@ -8,8 +9,7 @@ const exact = Settings { gravitational_constant: 1.0, softening: 0.01, opening_a
 fn survivors(stars: [Star], settings: Settings = exact) -> List<Int> {
   numbers = packed(stars)
   var bodies = bodies_of(stars)
-  var pulls = List.filled(stars.size, Pull { acceleration: zero, potential: F64.nan() })
-  var cubes = List.filled(2 * stars.size, Cube { first: -1, end: -1, next: -1 })
+  var pulls = dirty_pulls(stars.size), cubes = dirty_cubes(2 * stars.size)
   held = strip(view(numbers), settings, edit bodies, edit pulls, edit cubes)
   bodies[..held].map(body => body.star).sorted()
 }
@@ -85,8 +85,7 @@ test "a warm cluster keeps the stars that it would if they left one by one" {
 // The shortcut has to leave all the bodies in the order that the long way does. Returns how many
 // remain.
 fn expect_same_round(stars: Stars, edit bodies: [Body], settings: Settings) -> Int {
-  var pulls = List.filled(bodies.size, Pull { acceleration: zero, potential: F64.nan() })
-  var cubes = List.filled(2 * bodies.size, Cube { first: -1, end: -1, next: -1 })
+  var pulls = dirty_pulls(bodies.size), cubes = dirty_cubes(2 * bodies.size)
   used = tree.build(edit bodies, edit cubes, settings.opening_angle)
   var quick = copy bodies
   kept = try_round(stars, settings, edit quick, edit pulls, cubes[..used])
@@ -172,8 +171,7 @@ test "the shortcut drops what the long way does, in several parts and at any sof
 // escape speed. That moves no star, so the tree and the potentials stay as they are.
 fn near_escape(stars: [Star], settings: Settings, speed: fn(Int) -> F64) -> List<Star> {
   var bodies = bodies_of(stars), moving = stars.list()
-  var pulls = List.filled(stars.size, Pull { acceleration: zero, potential: F64.nan() })
-  var cubes = List.filled(2 * stars.size, Cube { first: -1, end: -1, next: -1 })
+  var pulls = dirty_pulls(stars.size), cubes = dirty_cubes(2 * stars.size)
   used = tree.build(edit bodies, edit cubes, settings.opening_angle)
   walk_tree(bodies, edit pulls, cubes[..used], settings)
 

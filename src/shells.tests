@@ -1,4 +1,5 @@
 import ./direct { direct_sum }
+import ./dirty { dirty_cubes, dirty_pulls }
 import ./samples { Shape, Star, as_one, bodies_of, packed, scatter, view }
 import ./tree
 
@@ -7,8 +8,7 @@ const radius = 2.9
 fn shells_of(stars: [Star], star: Int, settings: Settings) -> [Sum; shell_count] {
   (numbers, frame) = (packed(stars), Vector(1.0, 2.0, 3.0))
   var bodies = bodies_of(stars)
-  var pulls = List.filled(stars.size, Pull { acceleration: zero, potential: F64.nan() })
-  var cubes = List.filled(2 * stars.size, Cube { first: -1, end: -1, next: -1 })
+  var pulls = dirty_pulls(stars.size), cubes = dirty_cubes(2 * stars.size)
   used = tree.build(edit bodies, edit cubes, settings.opening_angle)
   sum_momenta(view(numbers), frame, bodies, edit pulls)
 

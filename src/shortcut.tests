@@ -1,4 +1,5 @@
 import random
+import ./dirty { dirty_cubes, dirty_pulls }
 import ./samples { bodies_of, knots }
 import ./tree
 import ./walk { walk_tree }
@@ -13,8 +14,7 @@ test "no estimate is deeper than its own body's potential, in any part" (seed: I
     opening_angle: 2.0 * rng.float(),
   }
 
-  var pulls = List.filled(bodies.size, Pull { acceleration: zero, potential: F64.nan() })
-  var cubes = List.filled(2 * bodies.size, Cube { first: -1, end: -1, next: -1 })
+  var pulls = dirty_pulls(bodies.size), cubes = dirty_cubes(2 * bodies.size)
   used = tree.build(edit bodies, edit cubes, settings.opening_angle)
   walk_tree(bodies, edit pulls, cubes[..used], settings)
 

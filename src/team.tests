@@ -1,3 +1,4 @@
+import ./dirty { dirty_cubes }
 import ./plain
 import ./samples { Shape, bodies_of, scatter }
 import ./tree
@@ -10,7 +11,7 @@ test "each group gets each body once, as it would alone, and never a cube that i
   seed: Int,
 ) {
   var bodies = bodies_of(scatter(shape, 1 + 2 * Int(count), seed))
-  var cubes = List.filled(2 * bodies.size, Cube { first: -1, end: -1, next: -1 })
+  var cubes = dirty_cubes(2 * bodies.size)
   _ = tree.build(edit bodies, edit cubes, F64(angle) / 32.0)
 
   // A team's groups needn't be next to each other.

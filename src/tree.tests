@@ -1,12 +1,12 @@
 import random
+import ./dirty { dirty_cubes }
 import ./plain
 import ./samples { Shape, Star, bodies_of, plummer, scatter }
 
 data Tree { bodies: List<Body>, cubes: List<Cube> }
 
 fn Tree.of(take bodies: List<Body>, room: Size) -> Tree {
-  // C's scratch space may hold anything.
-  var cubes = List.filled(room, Cube { first: -7, end: 1 << 60, child: 3, next: -1 })
+  var cubes = dirty_cubes(room)
   used = build(edit bodies, edit cubes, 0.5)
   Tree { bodies, cubes: cubes[..used] }
 }

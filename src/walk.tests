@@ -1,5 +1,6 @@
 import random
 import ./direct { direct_sum }
+import ./dirty { dirty_cubes, dirty_pulls }
 import ./plain
 import ./samples { Shape, Star, bodies_of, plummer, scatter }
 import ./tree
@@ -8,8 +9,7 @@ import ./vector { Vector, zero }
 // Returns the pulls in the stars' own order.
 fn pulls_on(stars: [Star], settings: Settings) -> List<Pull> {
   var bodies = bodies_of(stars)
-  var pulls = List.filled(stars.size, Pull { acceleration: zero, potential: F64.nan() })
-  var cubes = List.filled(2 * stars.size, Cube { first: -1, end: -1, next: -1 })
+  var pulls = dirty_pulls(stars.size), cubes = dirty_cubes(2 * stars.size)
   _ = tree.build(edit bodies, edit cubes, settings.opening_angle)
   walk_tree(bodies, edit pulls, cubes, settings)
 
@@ -81,15 +81,14 @@ test "two piles that are a rounding error apart aren't summed pair by pair" {
     position: Vector(if star % 2 == 0 { place } else { next }, 0.0, 0.0),
   }))
 
-  var cubes = List.filled(2 * bodies.size, Cube { first: -1, end: -1, next: -1 })
+  var cubes = dirty_cubes(2 * bodies.size)
   _ = tree.build(edit bodies, edit cubes, 0.5)
   expect plain.walk(bodies, cubes, 0, lanes).size <= 2 * lanes
 }
 
 fn expect_plain_pulls(stars: [Star], settings: Settings) {
   var bodies = bodies_of(stars)
-  var pulls = List.filled(stars.size, Pull { acceleration: zero, potential: F64.nan() })
-  var cubes = List.filled(2 * stars.size, Cube { first: -1, end: -1, next: -1 })
+  var pulls = dirty_pulls(stars.size), cubes = dirty_cubes(2 * stars.size)
   _ = tree.build(edit bodies, edit cubes, settings.opening_angle)
   walk_tree(bodies, edit pulls, cubes, settings)
   expect pulls == plain.pulls(bodies, cubes, settings)

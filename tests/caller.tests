@@ -2,6 +2,7 @@
 
 import /gravity { find_bound, max_cubes_per_star, take_census }
 import /src/body { Body }
+import /src/dirty { dirty_bodies, dirty_cubes, dirty_pulls }
 import /src/fate { Fate, Membership }
 import /src/galaxies { Homes }
 import /src/profile { Plot, Profile }
@@ -10,7 +11,6 @@ import /src/remnant { Remnant }
 import /src/samples { Star, packed, view }
 import /src/settings { Settings }
 import /src/tree { Cube }
-import /src/vector { zero }
 
 pub const old_membership = Membership { holder: -7, energy: 7.0 }
 const old_fate = Fate { status: -7, radius: 7.0 }
@@ -36,9 +36,9 @@ pub fn Caller.new(stars: [Star], homes: [i32], galaxy_count: Size) -> Caller {
   Caller {
     stars: copy stars,
     homes: copy homes,
-    bodies: List.filled(count, Body { position: zero, mass: F64.nan(), star: -1 }),
-    pulls: List.filled(count, Pull { acceleration: zero, potential: F64.nan() }),
-    cubes: List.filled(max_cubes_per_star * count, Cube { first: -1, end: -1, next: -1 }),
+    bodies: dirty_bodies(count),
+    pulls: dirty_pulls(count),
+    cubes: dirty_cubes(max_cubes_per_star * count),
     holders: List.filled(count, i32(9)),
     profiles: List.filled(galaxy_count, profile),
     memberships: List.filled(count, old_membership),
