@@ -3,9 +3,8 @@ import /src/remnant { Remnant }
 import /src/samples { Shape, Star, disk_and_clump, jack, moved, scatter }
 import /src/settings { Settings }
 import /src/vector { Vector, zero }
-import ./caller { Caller, old_membership }
+import ./caller { Caller, Shortage, exact, old_membership }
 
-const exact = Settings { gravitational_constant: 1.0, softening: 0.0, opening_angle: 0.0 }
 const rough = Settings { ..exact, opening_angle: 0.5 }
 const softened = Settings { ..rough, softening: 0.05 }
 
@@ -197,9 +196,9 @@ test "a star at rest leaves with its pair, and a census then captures it alone" 
   ]
 
   var caller = Caller.of([jack(1.0) + pair])
-  (is_bound, remnants) = caller.find_bound(settings)
-  expect is_bound == List.filled(7, true) + [false, false]
-  expect remnants == [Remnant { star_count: 7, mass: 7.0 }]
+  caller.find_bound(settings)
+  expect caller.is_bound == List.filled(7, true) + [false, false]
+  expect caller.remnants == [Remnant { star_count: 7, mass: 7.0 }]
 
   caller.take_census(settings)
   expect caller.has(8, 0, -0.007, settings) and caller.has(7, no_galaxy, 7.993, settings)
@@ -572,19 +571,10 @@ test "a bad star, or a home that's unknown or missing, is refused" {
   expect caller.is_untouched()
 }
 
-type Shortage = of_bodies | of_pulls | of_cubes | of_holders | of_profiles
-
 test "running out of scratch space leaves the outputs untouched" {
   shape = each(Shape.all)
   var caller = Caller.of([scatter(shape, 100, 1), scatter(shape, 100, 2)])
-  match each(Shortage.all) {
-    :of_bodies => _ = caller.bodies.pop()
-    :of_pulls => _ = caller.pulls.pop()
-    :of_cubes => caller.cubes.truncate(5)
-    :of_holders => _ = caller.holders.pop()
-    :of_profiles => _ = caller.profiles.pop()
-  }
-
+  caller.run_short(each(Shortage.all))
   expect caller.take_census(softened) fails :out_of_scratch
   expect caller.is_untouched()
 }

@@ -39,9 +39,9 @@ fn encounter(largest: Int, edit rng: random.Rng) -> Caller {
 
 // Returns the model's census, which the library's has to match.
 fn checked(edit caller: Caller, settings: Settings, least_size: Int) -> Model {
-  (is_bound, remnants) = caller.find_bound(settings)
-  model =
-    Model.of(caller.stars, caller.homes, caller.nuclei, is_bound, remnants, settings, least_size)
+  caller.find_bound(settings)
+  Caller { stars, homes, nuclei, is_bound, remnants, .. } = caller
+  model = Model.of(stars, homes, nuclei, is_bound, remnants, settings, least_size)
   caller.take_census(settings, least_size)
   expect caller.fates == model.fates
   for star, membership in caller.memberships {
@@ -94,9 +94,9 @@ test "a census of many loose stars is the plain model's" {
 
 // What has to hold of the outputs at any opening angle. `error` is the tree's, in a potential.
 fn expect_sound(edit caller: Caller, settings: Settings, least_size: Int, error: F64) {
-  (is_bound, _) = caller.find_bound(settings)
+  caller.find_bound(settings)
   caller.take_census(settings, least_size)
-  Caller { stars, homes, memberships, fates, .. } = caller
+  Caller { stars, homes, is_bound, memberships, fates, .. } = caller
   expect memberships.all(each => each.holder == no_galaxy or fates[each.holder].status == survives)
 
   everyone = List.filled_by(stars.size, star => star)
@@ -166,18 +166,15 @@ test "the same goes for stars that are hard on a tree" (shape: Shape, count: u8,
   expect_sound(edit caller, settings, 2, 1e-12)
 }
 
-// Most galaxies get a nucleus, and most of those get one that's stripped. Returns which stars
-// aren't.
-fn name_nuclei(edit caller: Caller, settings: Settings, edit rng: random.Rng) -> List<Bool> {
-  (is_bound, _) = caller.find_bound(settings)
+// Most galaxies get a nucleus, and most of those get one that's stripped.
+fn name_nuclei(edit caller: Caller, settings: Settings, edit rng: random.Rng) {
+  caller.find_bound(settings)
   everyone = List.filled_by(caller.stars.size, star => star)
   caller.nuclei = List.filled_by(caller.fates.size, galaxy => {
     own = everyone.filter(star => caller.homes[star] == galaxy)
-    choices = if rng.chance(0.6) { own.filter(star => not is_bound[star]) } else { own }
+    choices = if rng.chance(0.6) { own.filter(star => not caller.is_bound[star]) } else { own }
     if rng.chance(0.2) { no_star } else { rng.choice(choices) else no_star }
   })
-
-  is_bound
 }
 
 type Whereabouts = in_remnant | recaptured | with_another | free
@@ -187,7 +184,7 @@ fn drawn_nuclei(seed: Int) -> List<Whereabouts> {
   var rng = random.new(seed)
   var caller = encounter(90, edit rng)
   settings = exact_settings(edit rng)
-  is_bound = name_nuclei(edit caller, settings, edit rng)
+  name_nuclei(edit caller, settings, edit rng)
   Model { memberships, fates, .. } = checked(edit caller, settings, 1 + rng.below(20))
 
   var found = List<Whereabouts>()
@@ -196,7 +193,7 @@ fn drawn_nuclei(seed: Int) -> List<Whereabouts> {
 
     holder = memberships[nucleus].holder
     found.push(
-      if is_bound[nucleus] {
+      if caller.is_bound[nucleus] {
         :in_remnant
       } else if holder == galaxy {
         :recaptured
@@ -228,7 +225,7 @@ test "whichever stars are nuclei, each held star is held, and the same galaxies 
   caller.take_census(settings, least_size)
   have_dissolved = caller.fates.map(fate => fate.status == dissolved)
 
-  _ = name_nuclei(edit caller, settings, edit rng)
+  name_nuclei(edit caller, settings, edit rng)
   expect_sound(edit caller, settings, least_size, 1e-12 + opening_angle * opening_angle / 8.0)
   expect caller.fates.map(fate => fate.status == dissolved) == have_dissolved
 }
@@ -239,14 +236,15 @@ test "a center is a star of its remnant, and a nucleus that isn't in one moves n
   var rng = random.new(seed)
   var named = encounter(120, edit rng)
   settings = Settings { ..exact_settings(edit rng), opening_angle: 0.7 * rng.float() }
-  is_bound = name_nuclei(edit named, settings, edit rng)
+  name_nuclei(edit named, settings, edit rng)
   named.take_census(settings)
   for galaxy, fate in named.fates {
     if fate.status != survives { continue }
-    expect is_bound[fate.center_star] and named.homes[fate.center_star] == galaxy
+    expect named.is_bound[fate.center_star] and named.homes[fate.center_star] == galaxy
   }
 
-  nuclei = named.nuclei.map(star => if star != no_star and is_bound[star] { star } else { no_star })
+  nuclei =
+    named.nuclei.map(star => if star != no_star and named.is_bound[star] { star } else { no_star })
   var unnamed = Caller { ..named, nuclei }
   unnamed.take_census(settings)
   expect unnamed.fates.map(fate => Fate { ..fate, held: Totals {} })

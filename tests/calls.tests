@@ -1,89 +1,22 @@
 import math { tau }
 import random
-import ./src/direct { direct_energy, direct_sum }
-import ./src/dirty { dirty_bodies, dirty_cubes, dirty_pulls }
-import ./src/samples {
+import /src/direct { direct_energy, direct_sum }
+import /src/energy { Energy }
+import /src/remnant { Remnant }
+import /src/samples {
   ClumpKind, Rotor, Shape, Star, as_one, between, circling, cloud, direction, disk_and_clump,
-  far_clump, jack, moved, packed, plummer, rotor, scatter, view,
+  far_clump, jack, moved, plummer, rotor, scatter,
 }
-import ./src/vector { zero }
-
-const exact = Settings { gravitational_constant: 1.0, softening: 0.05, opening_angle: 0.0 }
-const unsoftened = Settings { ..exact, softening: 0.0 }
-
-const old_vector = Vector(7.0, 8.0, 9.0)
-const old_energy = Energy { kinetic: 5.0, potential: 6.0 }
-const old_remnant = Remnant { star_count: -1 }
-
-fn old_flags(count: Size) -> List<Bool> { List.filled_by(count, star => star % 3 == 0) }
-
-// The arrays that a C caller would own.
-data Caller {
-  numbers: List<F64>,
-  homes: List<i32>,
-  bodies: List<Body>,
-  pulls: List<Pull>,
-  cubes: List<Cube>,
-  accelerations: List<Vector>,
-  energies: List<Energy>,
-  is_bound: List<Bool>,
-  remnants: List<Remnant>,
-}
-
-// The stars take turns to be in galaxies 2 and 0, and galaxy 1 has none.
-fn Caller.new(stars: [Star]) -> Caller {
-  count = stars.size
-  Caller {
-    numbers: packed(stars),
-    homes: List.filled_by(count, star => i32(if star % 2 == 0 { 2 } else { 0 })),
-    bodies: dirty_bodies(count),
-    pulls: dirty_pulls(count),
-    cubes: dirty_cubes(max_cubes_per_star * count),
-    accelerations: List.filled(count, old_vector),
-    energies: List.filled(count, old_energy),
-    is_bound: old_flags(count),
-    remnants: List.filled(3, old_remnant),
-  }
-}
-
-fn Caller.accelerate(edit self, settings: Settings = exact) -> Energy {
-  accelerate(
-    view(@numbers),
-    settings,
-    edit @bodies,
-    edit @pulls,
-    edit @cubes,
-    edit @accelerations,
-    edit @energies,
-  )
-}
-
-fn Caller.find_bound(edit self, settings: Settings = exact) {
-  find_bound(
-    view(@numbers),
-    Homes { values: @homes, stride: 1 },
-    settings,
-    edit @bodies,
-    edit @pulls,
-    edit @cubes,
-    edit @is_bound,
-    edit @remnants,
-  )
-}
-
-fn Caller.is_untouched(self) -> Bool {
-  @accelerations.all(each => each == old_vector)
-    and @energies.all(each => each == old_energy)
-    and @is_bound == old_flags(@is_bound.size)
-    and @remnants.all(each => each == old_remnant)
-}
+import /src/settings { Settings }
+import /src/vector { Vector, zero }
+import ./caller { Caller, Shortage, exact, old_energy, old_vector, softened_exact }
 
 test "two stars follow Newton's law" {
-  var caller = Caller([
+  var caller = Caller.in_turns([
     Star { position: Vector(0.0, 2.0, 0.0), velocity: Vector(3.0, 0.0, 4.0), mass: 1.0 },
     Star { position: zero, mass: 8.0 },
   ])
-  total = caller.accelerate(unsoftened)
+  total = caller.accelerate(exact)
   expect caller.accelerations[0].minus(Vector(0.0, -2.0, 0.0)).length() < 1e-14
   expect caller.accelerations[1].minus(Vector(0.0, 0.25, 0.0)).length() < 1e-14
   expect caller.energies[0].kinetic == 12.5 and caller.energies[0].potential.is_near(-4.0, 1e-14)
@@ -91,21 +24,21 @@ test "two stars follow Newton's law" {
 }
 
 test "galaxies can be measured in meters and kilograms" {
-  var caller = Caller([
+  var caller = Caller.in_turns([
     Star { position: zero, mass: 2e42 },
     Star { position: Vector(2e22, 0.0, 0.0), mass: 4e42 },
   ])
-  total = caller.accelerate(Settings { ..unsoftened, gravitational_constant: 6.674e-11 })
+  total = caller.accelerate(Settings { ..exact, gravitational_constant: 6.674e-11 })
   expect (caller.accelerations[0].x / 6.674e-13).is_near(1.0, 1e-14)
   expect (total.potential / -2.6696e52).is_near(1.0, 1e-14)
 }
 
 test "each star gets its own answers" (shape: Shape, count: u8, seed: Int) {
   stars = scatter(shape, count / 2, seed)
-  var caller = Caller(stars)
+  var caller = Caller.in_turns(stars)
   _ = caller.accelerate()
   for index, star in stars {
-    sum = direct_sum(stars, index, exact)
+    sum = direct_sum(stars, index, softened_exact)
     expect caller.accelerations[index].minus(sum.acceleration).length() <= 1e-13 * sum.scale
     expect caller.energies[index].potential.is_near(sum.potential, 1e-10)
     expect caller.energies[index].kinetic == star.velocity.length_squared() / 2.0
@@ -122,56 +55,46 @@ test "the system's energy is the sum over its stars and its pairs" (
   for index, star in stars {
     kinetic += star.mass * star.velocity.length_squared() / 2.0
     for other in stars[..index] {
-      distance = other.position.minus(star.position).length().hypot(exact.softening)
+      distance = other.position.minus(star.position).length().hypot(softened_exact.softening)
       potential -= star.mass * other.mass / distance
     }
   }
 
-  var caller = Caller(stars)
+  var caller = Caller.in_turns(stars)
   total = caller.accelerate()
   expect total.kinetic.is_near(kinetic, 1e-12 * kinetic)
   expect total.potential.is_near(potential, -1e-12 * potential)
 }
 
 test "no stars have no energy" {
-  var caller = Caller([])
+  var caller = Caller.in_turns([])
   expect caller.accelerate() == Energy { kinetic: 0.0, potential: 0.0 }
 }
 
 test "a lone star feels nothing, and the outputs past it are left alone" {
-  var caller = Caller(scatter(:ball, 2, 1))
-  caller.numbers = packed([Star { position: old_vector }])
-  expect caller.accelerate(each(exact, unsoftened)) == Energy { kinetic: 0.0, potential: 0.0 }
+  var caller = Caller.in_turns(scatter(:ball, 2, 1))
+  caller.stars = [Star { position: old_vector }]
+  expect caller.accelerate(each(softened_exact, exact)) == Energy { kinetic: 0.0, potential: 0.0 }
   expect caller.accelerations == [zero, old_vector] and caller.energies[1] == old_energy
 }
 
-type Shortage = of_bodies | of_pulls | of_cubes
-
-fn Caller.run_short(edit self, shortage: Shortage) {
-  match shortage {
-    :of_bodies => _ = @bodies.pop()
-    :of_pulls => _ = @pulls.pop()
-    :of_cubes => @cubes.truncate(5)
-  }
-}
-
 test "running out of scratch space leaves the outputs untouched" {
-  var caller = Caller(scatter(each(Shape.all), 200, 1))
-  caller.run_short(each(Shortage.all))
+  var caller = Caller.in_turns(scatter(each(Shape.all), 200, 1))
+  caller.run_short(each(Shortage.of_bodies, :of_pulls, :of_cubes))
   expect caller.accelerate() fails :out_of_scratch
   expect caller.find_bound() fails :out_of_scratch
   expect caller.is_untouched()
 }
 
 test "stars at one position need softening, unless they're all tracers" {
-  var caller = Caller(List.filled(each(2, 100), Star { position: old_vector }))
+  var caller = Caller.in_turns(List.filled(each(2, 100), Star { position: old_vector }))
   caller.homes.fill(0)
-  expect caller.accelerate(unsoftened) fails :infinite_result(_)
-  expect caller.find_bound(unsoftened) fails :infinite_result(_)
+  expect caller.accelerate(exact) fails :infinite_result(_)
+  expect caller.find_bound(exact) fails :infinite_result(_)
   expect caller.is_untouched()
 
-  var tracers = Caller(List.filled(100, Star { position: old_vector, mass: 0.0 }))
-  expect tracers.accelerate(unsoftened) == Energy { kinetic: 0.0, potential: 0.0 }
+  var tracers = Caller.in_turns(List.filled(100, Star { position: old_vector, mass: 0.0 }))
+  expect tracers.accelerate(exact) == Energy { kinetic: 0.0, potential: 0.0 }
 }
 
 test "any numbers give finite answers, or else a failure that changes nothing" (
@@ -179,8 +102,8 @@ test "any numbers give finite answers, or else a failure that changes nothing" (
   copies: u8,
   softening: F64,
 ) {
-  var caller = Caller(stars.flat_map(star => List.filled(copies % 8, star)))
-  total = caller.accelerate(Settings { ..exact, softening, opening_angle: 0.7 }) catch _ {
+  var caller = Caller.in_turns(stars.flat_map(star => List.filled(copies % 8, star)))
+  total = caller.accelerate(Settings { ..softened_exact, softening, opening_angle: 0.7 }) catch _ {
     expect caller.is_untouched()
     return
   }
@@ -196,7 +119,7 @@ test "an answer that overflows is refused" {
     Star { position: zero, velocity: huge },
     Star { position: zero, mass: 1e308 },
   )
-  var caller = Caller(scatter(:ball, 40, 1) + List.filled(4, extreme))
+  var caller = Caller.in_turns(scatter(:ball, 40, 1) + List.filled(4, extreme))
   expect caller.accelerate() fails :infinite_result(_)
   expect caller.find_bound() fails :infinite_result(_)
   expect caller.is_untouched()
@@ -205,18 +128,18 @@ test "an answer that overflows is refused" {
 test "bad settings are refused" {
   bad = each(-1.0, F64.nan(), F64.infinity())
   settings = each(
-    Settings { ..exact, gravitational_constant: 0.0 },
-    Settings { ..exact, gravitational_constant: bad },
-    Settings { ..exact, softening: bad },
-    Settings { ..exact, opening_angle: bad },
+    Settings { ..softened_exact, gravitational_constant: 0.0 },
+    Settings { ..softened_exact, gravitational_constant: bad },
+    Settings { ..softened_exact, softening: bad },
+    Settings { ..softened_exact, opening_angle: bad },
   )
-  var caller = Caller(scatter(:ball, 3, 1))
+  var caller = Caller.in_turns(scatter(:ball, 3, 1))
   expect caller.accelerate(settings) fails :bad_settings
   expect caller.find_bound(settings) fails :bad_settings
 }
 
 test "a short output is refused" {
-  var caller = Caller(scatter(:ball, 3, 1))
+  var caller = Caller.in_turns(scatter(:ball, 3, 1))
   if each(true, false) { caller.accelerations.truncate(2) } else { caller.energies.truncate(2) }
   expect caller.accelerate() fails :bad_layout
 
@@ -226,7 +149,7 @@ test "a short output is refused" {
 
 test "each galaxy reports what it holds, and holds only its own stars" {
   (near, far, fast) = (Vector(4.0, 0.0, 0.0), Vector(1e3, 0.0, 0.0), Vector(0.0, 50.0, 0.0))
-  var caller = Caller([
+  var caller = Caller.in_turns([
     Star { position: zero, mass: 3.0 },
     Star { position: far, velocity: fast, mass: 5.0 },
     Star { position: far, velocity: fast },  // This one has left with the other galaxy.
@@ -254,12 +177,12 @@ test "every bound star is held by the bound stars of its galaxy" (
 ) {
   stars = scatter(shape, count, seed)
   settings = Settings {
-    ..exact,
+    ..softened_exact,
     gravitational_constant: 16.0 / F64(stars.size + 1),
     softening: 1.0,
   }
 
-  var caller = Caller(stars)
+  var caller = Caller.in_turns(stars)
   caller.find_bound(settings)
   for galaxy, remnant in caller.remnants {
     var held = List<Star>(), mass = 0.0
@@ -276,7 +199,7 @@ test "every bound star is held by the bound stars of its galaxy" (
 }
 
 test "running out in the last galaxy leaves the first one's outputs untouched too" {
-  var caller = Caller(scatter(:pile, 200, 1))
+  var caller = Caller.in_turns(scatter(:pile, 200, 1))
   caller.homes.fill(2)
   caller.homes[..3].fill(0)
   caller.run_short(:of_cubes)
@@ -285,7 +208,7 @@ test "running out in the last galaxy leaves the first one's outputs untouched to
 }
 
 test "a home that's unknown or missing is refused" {
-  var caller = Caller(scatter(:ball, 3, 1))
+  var caller = Caller.in_turns(scatter(:ball, 3, 1))
   caller.homes[1] = each(-1, 3)
   expect caller.find_bound() fails :unknown_galaxy(1)
 
@@ -297,8 +220,8 @@ test "any numbers give finite remnants, or else a failure that changes nothing" 
   stars: List<Star>,
   copies: u8,
 ) {
-  var caller = Caller(stars.flat_map(star => List.filled(copies % 8, star)))
-  caller.find_bound(Settings { ..exact, opening_angle: 0.7 }) catch _ {
+  var caller = Caller.in_turns(stars.flat_map(star => List.filled(copies % 8, star)))
+  caller.find_bound(Settings { ..softened_exact, opening_angle: 0.7 }) catch _ {
     expect caller.is_untouched()
     return
   }
@@ -313,7 +236,7 @@ test "any numbers give finite remnants, or else a failure that changes nothing" 
 // Galaxies that have lost most of their stars.
 
 fn one_galaxy(stars: [Star], opening_angle: F64, softening: F64 = 0.0) -> Caller {
-  var caller = Caller(stars)
+  var caller = Caller.in_turns(stars)
   caller.homes.fill(0)
   caller.find_bound(Settings { gravitational_constant: 1.0, softening, opening_angle })
   caller
@@ -402,12 +325,12 @@ test "a tight pair isn't taken for the core" {
 }
 
 test "each of two galaxies finds its own core" {
-  var caller = Caller((core_of_eight() + ring(24)).flat_map(star => [
+  var caller = Caller.in_turns((core_of_eight() + ring(24)).flat_map(star => [
     star,
     Star { position: star.position.times(-1.0), velocity: star.velocity.times(-1.0) },
   ]))
   caller.homes = List.filled_by(64, star => i32(star % 2))
-  caller.find_bound(Settings { ..unsoftened, opening_angle: each(0.0, 0.5) })
+  caller.find_bound(Settings { ..exact, opening_angle: each(0.0, 0.5) })
   expect caller.bound_stars() == first_stars(16)
   expect caller.remnants[0] == core_remnant
   expect caller.remnants[1] == Remnant {
@@ -468,14 +391,14 @@ test "a galaxy that has split into like clumps holds one, unless they move toget
 
 test "a core is found in any units" {
   (length, speed) = each((3e19, 2e5), (1e-9, 1e-12))
-  var caller = Caller((core_of_eight() + ring(24)).map(star => Star {
+  var caller = Caller.in_turns((core_of_eight() + ring(24)).map(star => Star {
     position: star.position.times(length),
     velocity: star.velocity.times(speed),
     mass: length * speed * speed / 6.674e-11,
   }))
 
   caller.homes.fill(0)
-  caller.find_bound(Settings { ..unsoftened, gravitational_constant: 6.674e-11 })
+  caller.find_bound(Settings { ..exact, gravitational_constant: 6.674e-11 })
   expect caller.bound_stars() == first_stars(8)
 }
 
@@ -523,7 +446,7 @@ fn expect_core_is_held(kind: Debris, size: u8, loss: u8, seed: Int) {
   expect bound.count(star => star >= core.size) <= 20
 
   held = bound.map(star => stars[star])
-  for index in 0..held.size { expect direct_energy(held, index, unsoftened) <= 1e-12 }
+  for index in 0..held.size { expect direct_energy(held, index, exact) <= 1e-12 }
 }
 
 test "a galaxy holds its core, whatever it has lost" (kind: Debris, size: u8, loss: u8, seed: Int) {
@@ -765,7 +688,7 @@ fn expect_clumps_cost_nothing(galaxy: [Star], stars: [Star], angle: F64) {
 
   // A star of a clump may stay only if the rest hold it by themselves, give or take a twentieth.
   rest = bound.filter(star => star < galaxy.size).map(star => stars[star])
-  stronger = Settings { ..unsoftened, gravitational_constant: 1.05 }
+  stronger = Settings { ..exact, gravitational_constant: 1.05 }
   for star in bound[rest.size..] {
     expect direct_energy(rest + [stars[star]], rest.size, stronger) <= 0.0
   }
@@ -844,7 +767,7 @@ test "a galaxy holds what it would without its lost stars, however near they are
   for _ in 0..count {
     position = direction(edit rng).times(between(1e-4, 3.0, edit rng))
     depth = -direct_sum(stars + [Star { position }], stars.size, Settings {
-      ..exact,
+      ..softened_exact,
       softening,
     }).potential
 
@@ -889,7 +812,7 @@ fn expect_all_are_bound(kind: Rotor, seed: Int) -> Bool {
   (mass, pace) = (between(0.01, 0.9, edit rng), 0.9 * rng.float())
   stars = galaxy + far_clump(galaxy, companion, mass, pace, edit rng)
 
-  weaker = Settings { ..unsoftened, gravitational_constant: 0.9 }
+  weaker = Settings { ..exact, gravitational_constant: 0.9 }
   if first_stars(stars.size).any(star => direct_energy(stars, star, weaker) > 0.0) { return false }
 
   for angle in [0.0, 0.5] {
