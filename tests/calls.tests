@@ -255,6 +255,27 @@ fn Remnant.is_near(self, other: Remnant) -> Bool {
 
 fn first_stars(count: Size) -> List<Int> { List.filled_by(count, star => star) }
 
+// A galaxy's bound stars, which are its own or are among those that it has lost.
+data Bound { own: List<Star>, lost: List<Star> }
+
+// The stars are the galaxy's, and then those that it has lost. It has to hold what it would alone,
+// apart from borderline stars, which may be one in `rarity`.
+fn expect_holds_as_alone(
+  galaxy: [Star],
+  stars: [Star],
+  opening_angle: F64,
+  softening: F64 = 0.0,
+  rarity: Int = 50,
+) -> Bound {
+  alone = one_galaxy(galaxy, opening_angle, softening)
+  among = one_galaxy(stars, opening_angle, softening)
+  expect alone.bound_stars().count(star => not among.is_bound[star]) <= galaxy.size / rarity
+
+  bound = among.bound_stars().map(star => stars[star])
+  own_count = among.is_bound[..galaxy.size].count(is_held => is_held)
+  Bound { own: bound[..own_count], lost: bound[own_count..] }
+}
+
 const core_remnant = Remnant {
   star_count: 8,
   mass: 8.0,
@@ -439,13 +460,10 @@ fn expect_core_is_held(kind: Debris, size: u8, loss: u8, seed: Int) {
   core = plummer(40 + size / 2, 1.0 / F64(40 + size / 2), 1.0, edit rng)
   lost = debris(kind, 2.0 + F64(loss) / 16.0, edit rng)
   stars = moved(core + lost, direction(edit rng).times(1e3), direction(edit rng).times(1e2))
-  bound = one_galaxy(stars, 0.0).bound_stars()
+  Bound { own, lost: stragglers } = expect_holds_as_alone(core, stars, 0.0, rarity: 20)
+  expect stragglers.size <= 20
 
-  alone = one_galaxy(core, 0.0).bound_stars()
-  expect alone.count(star => not bound.has(star)) <= core.size / 20
-  expect bound.count(star => star >= core.size) <= 20
-
-  held = bound.map(star => stars[star])
+  held = own + stragglers
   for index in 0..held.size { expect direct_energy(held, index, exact) <= 1e-12 }
 }
 
@@ -497,12 +515,8 @@ test "a galaxy that's mostly whole holds what it would without the stars it has 
     + tracers.map(star => Star { ..star, mass: 0.0 })
 
   (angle, softening) = (each(0.0, 0.5), if rng.chance(0.3) { 0.0 } else { 0.05 })
-  alone = one_galaxy(galaxy, angle, softening).bound_stars()
-  bound = one_galaxy(galaxy + runaways(edit rng), angle, softening).is_bound
-  expect not bound[galaxy.size..].has(true)
-
-  // Only a few borderline stars may differ.
-  expect alone.count(star => not bound[star]) <= galaxy.size / 50
+  expect expect_holds_as_alone(galaxy, galaxy + runaways(edit rng), angle, softening).lost
+    .is_empty()
 }
 
 // Clumps that hold themselves, whether or not their galaxy holds them.
@@ -683,14 +697,12 @@ test "a galaxy holds what it would without the clumps that have left" (kind: Clu
 
 // The stars are the galaxy's, and then those of the clumps that have left it.
 fn expect_clumps_cost_nothing(galaxy: [Star], stars: [Star], angle: F64) {
-  (alone, bound) = (one_galaxy(galaxy, angle).bound_stars(), one_galaxy(stars, angle).bound_stars())
-  expect alone.count(star => not bound.has(star)) <= galaxy.size / 50
+  Bound { own, lost } = expect_holds_as_alone(galaxy, stars, angle)
 
   // A star of a clump may stay only if the rest hold it by themselves, give or take a twentieth.
-  rest = bound.filter(star => star < galaxy.size).map(star => stars[star])
   stronger = Settings { ..exact, gravitational_constant: 1.05 }
-  for star in bound[rest.size..] {
-    expect direct_energy(rest + [stars[star]], rest.size, stronger) <= 0.0
+  for star in lost {
+    expect direct_energy(own + [star], own.size, stronger) <= 0.0
   }
 }
 
@@ -779,10 +791,7 @@ test "a galaxy holds what it would without its lost stars, however near they are
     })
   }
 
-  alone = one_galaxy(galaxy, angle, softening).bound_stars()
-  bound = one_galaxy(stars, angle, softening).is_bound
-  expect not bound[galaxy.size..].has(true)
-  expect alone.count(star => not bound[star]) <= galaxy.size / 50
+  expect expect_holds_as_alone(galaxy, stars, angle, softening).lost.is_empty()
 }
 
 // Stars in orbit, when nothing is leaving.
@@ -829,7 +838,7 @@ test "no star is stripped if each is clearly held and no clump is leaving" (
   _ = expect_all_are_bound(kind, seed)
 }
 
-test "the same goes for a hundred draws of each kind, in most of which each star is clearly held" {
+test "no clearly held star is stripped in a hundred draws of each rotor, most of which qualify" {
   kind = each(Rotor.all)
   expect first_stars(100).count(seed => expect_all_are_bound(kind, seed)) > 50
 }
