@@ -123,6 +123,11 @@ pub fn Caller.take_census(edit self, settings: Settings, least_size: Int = 3) {
   )
 }
 
+// The indexes of the stars that `find_bound` has marked.
+pub fn Caller.bound_stars(self) -> List<Int> {
+  List.filled_by(@is_bound.size, star => star).filter(star => @is_bound[star])
+}
+
 pub fn Caller.is_untouched(self) -> Bool {
   @accelerations.all(each => each == old_vector)
     and @energies.all(each => each == old_energy)
