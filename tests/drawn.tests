@@ -92,55 +92,107 @@ test "a census of many loose stars is the plain model's" {
   expect checked(edit caller, settings, 200).rounds >= 3
 }
 
-// What has to hold of the outputs at any opening angle. `error` is the tree's, in a potential.
-fn expect_sound(edit caller: Caller, settings: Settings, least_size: Int, error: F64) {
+// The share of a potential by which the tree may be off. One mass in place of a cube leaves out its
+// quadrupole, which for an even square is angle^2 / 8. The rest allows for rounding.
+fn tree_error(settings: Settings) -> F64 { 1e-12 + settings.opening_angle.powi(2) / 8.0 }
+
+// Takes a census, and checks each rule that has to hold at any opening angle.
+fn expect_sound(
+  edit caller: Caller,
+  settings: Settings,
+  least_size: Int,
+  tighter_error: F64? = none,
+) {
+  error = tighter_error else tree_error(settings)
   caller.find_bound(settings)
   caller.take_census(settings, least_size)
-  Caller { stars, homes, is_bound, memberships, fates, .. } = caller
-  expect memberships.all(each => each.holder == no_galaxy or fates[each.holder].status == survives)
-
-  everyone = List.filled_by(stars.size, star => star)
-  for galaxy, fate in fates {
-    held = everyone.filter(star => memberships[star].holder == galaxy)
-    expect fate.held.star_count == held.size
-      and fate.held.mass == held.sum(star => stars[star].mass)
+  expect_holders_survive(caller)
+  expect_totals_count_held_stars(caller)
+  for galaxy, fate in caller.fates {
     if fate.status != survives { continue }
 
-    expect held.has(fate.center_star)
+    survivor = Survivor.of(caller, galaxy, settings)
+    expect caller.memberships[fate.center_star].holder == galaxy
+    expect_held_stars_are_held(caller, survivor, error)
+    expect_no_free_star_is_held(caller, survivor, error)
+    expect_no_free_pair_is_held(caller, survivor, error)
+  }
+}
 
-    pulling = held.filter(star => {
-      (is_bound[star] and homes[star] == galaxy)
-        or distance(stars[star].position, fate.center) <= 5.0 * fate.radius
-    })
+fn stars_held_by(caller: Caller, holder: Int) -> List<Int> {
+  List
+    .filled_by(caller.stars.size, star => star)
+    .filter(star => caller.memberships[star].holder == holder)
+}
 
-    for star, membership in memberships {
-      kinetic = distance(stars[star].velocity, fate.velocity).powi(2) / 2.0
-      depth = -potential(star, pulling, stars, settings)
-      if membership.holder == galaxy {
-        expect membership.energy <= 0.0 and kinetic <= depth * (1.0 + error)
-      } else if membership.holder == no_galaxy {
-        expect membership.energy > 0.0 and kinetic > depth * (1.0 - error)
-      }
-    }
+fn expect_holders_survive(caller: Caller) {
+  expect caller.memberships.all(
+    each => each.holder == no_galaxy or caller.fates[each.holder].status == survives
+  )
+}
 
-    // Any two free nuclei nearby are either passing through or flying apart.
-    free = caller.nuclei.filter(star => {
-      star != no_star
-        and memberships[star].holder == no_galaxy
-        and stars[star].mass > 0.0
-        and distance(stars[star].position, fate.center) <= 5.0 * fate.radius
-    })
+fn expect_totals_count_held_stars(caller: Caller) {
+  for galaxy, fate in caller.fates {
+    held = stars_held_by(caller, galaxy)
+    expect fate.held.star_count == held.size
+    expect fate.held.mass == held.sum(star => caller.stars[star].mass)
+  }
+}
 
-    for at, first in free {
-      for second in free[..at] {
-        drift = distance(as_one([stars[first], stars[second]]).velocity, fate.velocity)
-        expect [first, second].any(star => {
-          depth = -potential(star, pulling, stars, settings) * (1.0 - error)
-          grip = -potential(star, [first, second], stars, settings)
-          drift.powi(2) / 2.0 > depth
-            or distance(stars[star].velocity, fate.velocity).powi(2) / 2.0 > depth + grip
-        })
-      }
+// A survivor as a census's outputs show it, for direct sums.
+data Survivor { number: Int, fate: Fate, pulling: List<Int>, settings: Settings }
+
+fn Survivor.of(caller: Caller, number: Int, settings: Settings) -> Survivor {
+  fate = caller.fates[number]
+  pulling = stars_held_by(caller, number).filter(star => {
+    (caller.is_bound[star] and caller.homes[star] == number) or is_near(caller.stars[star], fate)
+  })
+
+  Survivor { number, fate, pulling, settings }
+}
+
+fn is_near(star: Star, fate: Fate) -> Bool {
+  distance(star.position, fate.center) <= 5.0 * fate.radius
+}
+
+fn Survivor.kinetic(self, star: Star) -> F64 {
+  distance(star.velocity, @fate.velocity).powi(2) / 2.0
+}
+
+fn Survivor.depth(self, star: Int, stars: [Star]) -> F64 {
+  -potential(star, @pulling, stars, @settings)
+}
+
+fn expect_held_stars_are_held(caller: Caller, survivor: Survivor, error: F64) {
+  for star in stars_held_by(caller, survivor.number) {
+    expect caller.memberships[star].energy <= 0.0
+    expect survivor.kinetic(caller.stars[star])
+      <= survivor.depth(star, caller.stars) * (1.0 + error)
+  }
+}
+
+fn expect_no_free_star_is_held(caller: Caller, survivor: Survivor, error: F64) {
+  for star in stars_held_by(caller, no_galaxy) {
+    expect caller.memberships[star].energy > 0.0
+    expect survivor.kinetic(caller.stars[star]) > survivor.depth(star, caller.stars) * (1.0 - error)
+  }
+}
+
+// Any two free nuclei nearby are either passing through or flying apart.
+fn expect_no_free_pair_is_held(caller: Caller, survivor: Survivor, error: F64) {
+  stars = caller.stars
+  free = stars_held_by(caller, no_galaxy).filter(star => {
+    caller.nuclei.has(star) and stars[star].mass > 0.0 and is_near(stars[star], survivor.fate)
+  })
+
+  for at, first in free {
+    for second in free[..at] {
+      drift = survivor.kinetic(as_one([stars[first], stars[second]]))
+      expect [first, second].any(star => {
+        depth = survivor.depth(star, stars) * (1.0 - error)
+        grip = -potential(star, [first, second], stars, survivor.settings)
+        drift > depth or survivor.kinetic(stars[star]) > depth + grip
+      })
     }
   }
 }
@@ -150,20 +202,19 @@ test "a held star is held by its holder alone, and no survivor would hold a free
   var caller = encounter(120, edit rng)
   opening_angle = 0.7 * rng.float()
   settings = Settings { gravitational_constant: 1.0, softening: 0.01, opening_angle }
-  expect_sound(
-    edit caller,
-    settings,
-    1 + rng.below(20),
-    1e-12 + opening_angle * opening_angle / 8.0,
-  )
+  expect_sound(edit caller, settings, 1 + rng.below(20))
 }
 
-test "the same goes for stars that are hard on a tree" (shape: Shape, count: u8, seed: Int) {
+test "among stars that are hard on a tree, each held star is held and no free one would be" (
+  shape: Shape,
+  count: u8,
+  seed: Int,
+) {
   stars = scatter(shape, count, seed)
   var caller = Caller(stars, List.filled_by(count, star => i32(star % 3)), 3)
   gravitational_constant = 4.0 / F64(stars.size + 1)
   settings = Settings { gravitational_constant, softening: 1.0, opening_angle: 0.0 }
-  expect_sound(edit caller, settings, 2, 1e-12)
+  expect_sound(edit caller, settings, 2)
 }
 
 // Most galaxies get a nucleus, and most of those get one that's stripped.
@@ -226,7 +277,7 @@ test "whichever stars are nuclei, each held star is held, and the same galaxies 
   have_dissolved = caller.fates.map(fate => fate.status == dissolved)
 
   name_nuclei(edit caller, settings, edit rng)
-  expect_sound(edit caller, settings, least_size, 1e-12 + opening_angle * opening_angle / 8.0)
+  expect_sound(edit caller, settings, least_size)
   expect caller.fates.map(fate => fate.status == dissolved) == have_dissolved
 }
 
@@ -300,7 +351,7 @@ test "no survivor would hold a free pair of nuclei, and each that's held is held
   var caller = with_black_holes(encounter(120, edit rng), edit rng)
   opening_angle = 0.7 * rng.float()
   settings = Settings { gravitational_constant: 1.0, softening: 1e-4, opening_angle }
-  expect_sound(edit caller, settings, 5, 1e-12 + opening_angle * opening_angle / 8.0)
+  expect_sound(edit caller, settings, 5)
 }
 
 test "naming the centers that a census found changes none of its answers" (seed: Int) {
@@ -325,7 +376,7 @@ test "a held star's energy is never above 0, however near it is to escaping" {
   }
 
   var caller = Caller(stars, List.filled_by(800, star => i32(star / 600)), 2)
-  expect_sound(edit caller, settings, 3, 0.01)
+  expect_sound(edit caller, settings, 3, tighter_error: 0.01)
   expect caller.memberships.any(each => each.energy == 0.0)
 }
 
