@@ -82,10 +82,15 @@ static void pair_the_nuclei(Universe *u) {
 
 static void leave_whole(Universe *u) { (void)u; }
 
+typedef enum { ACCELERATE, FIND_BOUND, TAKE_CENSUS } Call;
+
+static bool succeeds(Call call, Universe *u) {
+  if (call == ACCELERATE) return accelerate(u).kind == gravity_EnergyOrProblem_ok;
+  return (call == FIND_BOUND ? find_bound(u) : take_census(u)).kind == gravity_NothingOrProblem_ok;
+}
+
 static void *call_each(void *u) {
-  assert(accelerate(u).kind == gravity_EnergyOrProblem_ok);
-  assert(find_bound(u).kind == gravity_NothingOrProblem_ok);
-  assert(take_census(u).kind == gravity_NothingOrProblem_ok);
+  for (Call call = ACCELERATE; call <= TAKE_CENSUS; call++) assert(succeeds(call, u));
   return NULL;
 }
 
@@ -116,6 +121,14 @@ static double seconds(void) {
   struct timespec now;
   clock_gettime(CLOCK_MONOTONIC, &now);
   return now.tv_sec + now.tv_nsec * 1e-9;
+}
+
+// Makes a call that has to succeed, and prints how long it took.
+static void time_call(Call call, Universe *u, const char *input) {
+  static const char *const names[] = {"accelerate", "find_bound", "take_census"};
+  double start = seconds();
+  assert(succeeds(call, u));
+  printf("%zu stars, %s: %s %.2f s\n", u->count, input, names[call], seconds() - start);
 }
 
 static void test_an_array_for_each_field(void) {
@@ -170,7 +183,7 @@ static void test_a_thin_disk(double opening_angle, double max_mean_error) {
     u.stars[i] = (Star){.position = {radius * cos(angle), radius * sin(angle), 0}, .mass = 1e-5};
   }
 
-  assert(accelerate(&u).kind == gravity_EnergyOrProblem_ok);
+  assert(succeeds(ACCELERATE, &u));
   double mean_error = 0;
   for (int i = SPACING / 2; i < STARS; i += SPACING) {
     mean_error += error_of(&u, i) / (STARS / SPACING);
@@ -275,7 +288,7 @@ static void test_bound_stars_hold_each_other(void) {
                                     .softening = pow(10, 0.5 - 4.5 * drand48()),
                                     .opening_angle = 0};
     if (draw % 4 == 3) scatter_lost_stars(&u);
-    assert(find_bound(&u).kind == gravity_NothingOrProblem_ok);
+    assert(succeeds(FIND_BOUND, &u));
     checked += check_bound_stars(&u), count += u.count;
     universe_free(&u);
   }
@@ -293,13 +306,13 @@ static void test_no_star_that_barely_escapes_is_bound(double softening) {
     if (i % 8 < 2) u.stars[i].mass = 0;
   }
 
-  assert(accelerate(&u).kind == gravity_EnergyOrProblem_ok);
+  assert(succeeds(ACCELERATE, &u));
   for (size_t i = 0; i < u.count; i++) {
     double speed = (1 + 1e-9) * sqrt(-2 * u.energies.data[i].potential);
     if (u.stars[i].mass == 0) u.stars[i].velocity = around(u.stars[i].velocity, speed);
   }
 
-  assert(find_bound(&u).kind == gravity_NothingOrProblem_ok);
+  assert(succeeds(FIND_BOUND, &u));
   for (size_t i = 0; i < u.count; i++) assert(u.is_bound.data[i] == (u.stars[i].mass > 0));
   universe_free(&u);
 }
@@ -308,16 +321,12 @@ static void test_a_million_stars(void) {
   Universe u = galaxies(1000000);
   u.cubes.size = u.count / 2;
 
-  double start = seconds();
-  assert(accelerate(&u).kind == gravity_EnergyOrProblem_ok);
-  double middle = seconds();
-  assert(find_bound(&u).kind == gravity_NothingOrProblem_ok);
-  double end = seconds();
+  time_call(ACCELERATE, &u, "two whole galaxies");
+  time_call(FIND_BOUND, &u, "two whole galaxies");
 
   double mean_error = 0;
   for (size_t i = 0; i < 100; i++) mean_error += error_of(&u, i * 9999) / 100;
-  printf("a million stars: accelerate %.2f s, find_bound %.2f s, mean error %.1e\n",
-         middle - start, end - middle, mean_error);
+  printf("two whole galaxies: mean error %.1e\n", mean_error);
   assert(mean_error < 2e-3);
   assert(u.remnants.data[0].star_count > 499000 && u.remnants.data[1].star_count > 499000);
   universe_free(&u);
@@ -328,9 +337,7 @@ static void test_a_core_among_a_million_stars(void) {
   scatter_lost_stars(&u);
   u.cubes.size = u.count / 2;
 
-  double start = seconds();
-  assert(find_bound(&u).kind == gravity_NothingOrProblem_ok);
-  printf("a core among a million stars: find_bound %.2f s\n", seconds() - start);
+  time_call(FIND_BOUND, &u, "a core among lost stars");
 
   assert(u.remnants.data[0].star_count > 499000 && u.remnants.data[1].star_count > 49900);
   for (size_t i = 0; i < u.count; i++) assert(!(is_lost(i) && u.is_bound.data[i]));
@@ -342,9 +349,7 @@ static void test_two_galaxies_under_one_number(size_t count, double pace) {
   make_one_galaxy(&u, pace);
   u.cubes.size = u.count / 2;
 
-  double start = seconds();
-  assert(find_bound(&u).kind == gravity_NothingOrProblem_ok);
-  printf("%zu stars at %g of escape speed: find_bound %.2f s\n", count, pace, seconds() - start);
+  time_call(FIND_BOUND, &u, pace < 1 ? "a bound companion" : "two parting galaxies");
 
   size_t held[GALAXIES] = {0};
   for (size_t i = 0; i < u.count; i++) held[i % GALAXIES] += u.is_bound.data[i];
@@ -357,9 +362,7 @@ static void test_a_million_stars_at_one_position(void) {
   Universe u = galaxies(1000000);
   pile_up(&u);
 
-  double start = seconds();
-  assert(accelerate(&u).kind == gravity_EnergyOrProblem_ok);
-  printf("a million stars at one position: accelerate %.2f s\n", seconds() - start);
+  time_call(ACCELERATE, &u, "all at one position");
 
   // The lightest star adds 1e-5 to a potential, so one too many or too few would show.
   for (size_t i = 0; i < u.count; i++) {
@@ -400,9 +403,7 @@ static void test_a_million_stars_in_two_merged_galaxies(void) {
   merge_galaxies(&u);
   u.cubes.size = u.count / 2;
 
-  double start = seconds();
-  assert(take_census(&u).kind == gravity_NothingOrProblem_ok);
-  printf("a million stars in two merged galaxies: take_census %.2f s\n", seconds() - start);
+  time_call(TAKE_CENSUS, &u, "two merged galaxies");
 
   int host = u.fates.data[1].status == gravity_survives;
   gravity_Fate fate = u.fates.data[host], other = u.fates.data[1 - host];
@@ -410,7 +411,7 @@ static void test_a_million_stars_in_two_merged_galaxies(void) {
   assert(other.status == gravity_merged && other.merged_into == host && other.held.mass == 0);
   assert(fate.held.star_count > 999000 && fabs(fate.held.foreign_mass - 0.5) < 1e-3);
 
-  assert(find_bound(&u).kind == gravity_NothingOrProblem_ok);
+  assert(succeeds(FIND_BOUND, &u));
   int64_t held = 0;
   for (size_t i = 0; i < u.count; i++) {
     gravity_Membership own = u.memberships.data[i];
@@ -427,9 +428,7 @@ static void test_nuclei_among_a_million_stars(void) {
   kick_a_nucleus(&u);
   u.cubes.size = u.count / 2;
 
-  double start = seconds();
-  assert(take_census(&u).kind == gravity_NothingOrProblem_ok);
-  printf("the same, with nuclei: take_census %.2f s\n", seconds() - start);
+  time_call(TAKE_CENSUS, &u, "merged galaxies with nuclei");
 
   gravity_Fate fate = u.fates.data[0], other = u.fates.data[1];
   assert(fate.status == gravity_survives && fate.center_star == 0 && fate.held.star_count > 999000);
@@ -443,9 +442,7 @@ static void test_a_pair_of_nuclei_among_a_million_stars(void) {
   Universe u = universe_new(1000000);
   pair_the_nuclei(&u);
 
-  double start = seconds();
-  assert(take_census(&u).kind == gravity_NothingOrProblem_ok);
-  printf("the same, with a pair of them: take_census %.2f s\n", seconds() - start);
+  time_call(TAKE_CENSUS, &u, "merged galaxies with a pair of nuclei");
 
   int host = u.fates.data[1].status == gravity_survives;
   assert(u.fates.data[1 - host].merged_into == host && u.fates.data[host].center_star >= GALAXIES);
@@ -475,9 +472,7 @@ static void test_many_pairs_of_nuclei(void) {
     nuclei[1 + i] = i;
   }
 
-  double start = seconds();
-  assert(take_census(&u).kind == gravity_NothingOrProblem_ok);
-  printf("%d nuclei in pairs: take_census %.2f s\n", LONE, seconds() - start);
+  time_call(TAKE_CENSUS, &u, "half of them nuclei in pairs");
 
   for (int i = 0; i < LONE; i++) {
     assert(u.memberships.data[i].holder == (i % 4 < 2 ? 0 : gravity_no_galaxy));
