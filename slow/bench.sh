@@ -1,5 +1,5 @@
 #!/bin/sh
-# Times the whole benchmark, and checks that its answers are the untuned library's.
+# Times the whole benchmark, and checks that it gives its known answers.
 set -eu
 
 stet build --lib c gravity.stet -o dist

@@ -16,6 +16,15 @@ if nm dist/libgravity.a 2> /dev/null | grep -q ' U gravity_stet_alloc$'; then ex
 stack=$(sed -n 's/^#define gravity_stet_stack //p' dist/gravity.h)
 tr -d , < README.md | grep -q "Leave $stack bytes of stack"
 
+# README.md's example runs as it's shown. It gets a folder of its own, with the library built.
+block() { sed -n "/^\`\`\`$1\$/,/^\`\`\`\$/p" README.md | sed '1d;$d'; }
+mkdir -p dist/example/dist
+cp dist/gravity.h dist/gravity_rt.h dist/libgravity.a dist/example/dist
+block c > dist/example/earth.c
+printed=$(block sh | grep -v '^stet build' | (cd dist/example && sh -e))
+[ -n "$printed" ]
+[ "$printed" = "$(block text)" ]
+
 compile tests
 dist/tests
 
@@ -36,8 +45,7 @@ awk '
   END { exit !(survivors == 2 && held + free == 10000 && 500 < free && free < 3000) }
 ' dist/collide.txt
 
-# A tenth of the benchmark gives the answers that it did before the library was tuned, and the same
-# bytes on one core as on all of them.
+# A tenth of the benchmark gives its known answers, and the same bytes on one core as on all.
 compile bench
 dist/bench 100000 dist/bench.bin | tee dist/bench.txt
 for answer in 'energy -0.125992000873' '50000 and 32982' '50000 and 5170' '50000 and 10548'; do
