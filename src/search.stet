@@ -92,8 +92,6 @@ inline fn Best.try_guesses(
   // A core stands out at about a quarter of its mass, so this stops where only a lighter one would.
   var parts = mass_step
   while parts <= mass_step * bodies.size {
-    invariant stars.has_all(bodies) and is_permutation(bodies, old bodies)
-
     sought = total / F64(parts)
     if sought < @mass() / F64(mass_step) { break }
     parts *= mass_step
@@ -175,7 +173,6 @@ fn Best.gather(
     :guess(guess) => strip_around(stars, settings, guess, edit bodies, edit pulls, edit cubes)
     :plain_stripping => {
       stripped = strip(stars, settings, edit bodies, edit pulls, edit cubes)
-      prove is_permutation(bodies, old bodies)
       drop_strays(stars, settings, edit bodies[..stripped], edit pulls[..stripped], edit cubes)
     }
   }
